@@ -1,0 +1,14 @@
+# Notes
+
+## Open questions about the spec
+- **Does "no solution without it" mean under the teacher's rules?** We take it that it does. A puzzle needs multiplication if the other permitted operations can't make its target, with any of its cards, within the limit and without fractions or negative numbers.
+- **Does the limit cover cards and targets, or only the values between them?** We take it to cover them all, and refuse a card or a target that's above it.
+- **What is a grade?** We count the steps of the shortest answer, as schools do for word problems: one step is easy, two are medium, and more are hard.
+
+## Rules that must always hold
+1. No answer uses a card twice, or a card that isn't in the hand.
+2. Every step of an answer is right, uses an operation that I permitted, and never gives a fraction, a negative number or a value above my limit. The last step gives the target.
+3. A puzzle that's labeled as needing an operation has no solution without it.
+4. No child can find an answer with fewer cards than the printed one.
+5. If I'm told that a target can't be made, it can't.
+6. A hand's results are the same whichever hands were looked at before it.
