@@ -1,0 +1,60 @@
+// What a teacher allows in a single step of arithmetic.
+
+// The spec sets no largest number. This range is a machine word's: a table spends one bit on each
+// number, so at the top of the range a single table takes 512 MB.
+pub type Value = Int where 0 <= it < 1 << 32
+
+// The operations, from the gentlest to the hardest.
+pub table Operation | symbol: Str | noun: Str {
+  add               | "+"         | "addition"
+  subtract          | "-"         | "subtraction"
+  multiply          | "×"         | "multiplication"
+  divide            | "÷"         | "division"
+}
+
+pub data Rules { operations: List<Operation>, limit: Value }
+
+pub fn Rules.permits(self, operation: Operation) -> Bool { @operations.has(operation) }
+
+pub fn Rules.without(self, banned: Operation) -> Rules {
+  claim result.limit == @limit
+  claim every operation: Operation {
+    result.operations.has(operation) == (@operations.has(operation) and operation != banned)
+  }
+
+  Rules { operations: @operations.filter(operation => operation != banned), limit: @limit }
+}
+
+pub data Step { left: Value, operation: Operation, right: Value, outcome: Value }
+
+pub fn Rules.allows(self, step: Step) -> Bool {
+  claim result == is_legal(step, self)
+
+  Step { left, operation, right, outcome } = step
+  is_right = match operation {
+    :add => left + right == outcome
+    :subtract => left - right == outcome
+    :multiply => u64(left) * u64(right) == u64(outcome)
+    :divide => right != 0 and left % right == 0 and left / right == outcome
+  }
+
+  is_right and @permits(operation) and max(max(left, right), outcome) <= @limit
+}
+
+// The step is permitted, its numbers are whole and from 0 to the limit, and it's exactly right.
+pub spec fn is_legal(step: Step, rules: Rules) -> Bool {
+  rules.operations.has(step.operation)
+    and 0 <= step.left <= rules.limit
+    and 0 <= step.right <= rules.limit
+    and 0 <= step.outcome <= rules.limit
+    and match step.operation {
+      :add => step.outcome == step.left + step.right
+      :subtract => step.outcome + step.right == step.left
+      :multiply => step.outcome == step.left * step.right
+      :divide => step.right != 0 and step.outcome * step.right == step.left
+    }
+}
+
+pub Step is Shown {
+  fn text(self) -> Text { "{@left} {@operation.symbol} {@right} = {@outcome}" }
+}

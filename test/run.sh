@@ -1,0 +1,6 @@
+#!/bin/sh
+# Tests the built program, $PROGRAM. It runs in an empty folder.
+set -eu
+
+"$PROGRAM" --help > out
+grep -q usage out
