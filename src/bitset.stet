@@ -1,5 +1,7 @@
 // A set of numbers, with one bit for each: n is bit n % 64 of word n / 64.
-import ./rules { Value }
+part bitset_arithmetic
+
+import ./rules { Operation, Value }
 
 const all_ones = ~u64(0)
 
@@ -35,6 +37,13 @@ pub fn Bitset.largest(self) -> Value? {
 // Visits the members in rising order.
 pub inline fn Bitset.each(self, visit: fn(Value)) {
   for at, word in @words { each_bit(word, position => visit(64 * at + position)) }
+}
+
+inline fn Bitset.each_up_to(self, top: Value, visit: fn(Value)) {
+  for at, word in @words.first_items((top >> 6) + 1) {
+    wanted = if at == top >> 6 { word & bits_up_to(top) } else { word }
+    each_bit(wanted, position => visit(64 * at + position))
+  }
 }
 
 pub fn Bitset.members(self) -> List<Value> {

@@ -1,3 +1,5 @@
+import ./model
+
 // These span five words.
 type Small = Int where 0 <= it < 320
 
@@ -28,4 +30,50 @@ test "a range is kept exactly, wherever its ends fall in a word" {
   var set = set_of(numbers)
   set.keep_within(Range { low, high })
   expect set == set_of(numbers.filter(n => low <= n <= high))
+}
+
+fn expect_plain_outcomes(
+  operation: Operation,
+  had: [Small],
+  few: [Small],
+  many: [Small],
+  limit: Value,
+) {
+  var expected = set_of(had)
+  for a in few {
+    for b in many {
+      if model.plain_outcome(a, operation, b, limit) is some(n) { expected.add(n) }
+      if model.plain_outcome(b, operation, a, limit) is some(n) { expected.add(n) }
+    }
+  }
+
+  var set = set_of(had)
+  set.add_outcomes(operation, set_of(few), set_of(many), limit)
+  expect set == expected
+}
+
+test "arithmetic on sets matches trying each pair" (
+  had: List<Small>,
+  few: List<Small>,
+  many: List<Small>,
+  headroom: u16,
+) {
+  limit = Int((had + few + many).max() else 0) + headroom
+  for operation in Operation.all { expect_plain_outcomes(operation, had, few, many, limit) }
+}
+
+test "every shift carries its bits across the words" {
+  edges: List<Small> = [0, 1, 62, 63, 64, 65, 127, 128, 191]
+  operation = each(Operation.all)
+  limit = each(191, 192, 255, 300, 100_000)
+  for n in 0..192 {
+    expect_plain_outcomes(operation, [], [n], edges, limit)
+    expect_plain_outcomes(operation, [], edges, [n], limit)
+  }
+}
+
+test "quotients are found beyond a run of numbers that were already made" {
+  had = List.filled_by(each(2, 63, 64, 65, 128), n => Small(n))
+  expect_plain_outcomes(:divide, had, [2, 3], [4, 126, 128, 130, 189, 192, 195, 256], 300)
+  expect_plain_outcomes(:divide, had, [1], [63, 64, 127], 300)
 }
