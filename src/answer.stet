@@ -1,6 +1,6 @@
 // An answer that has been checked. The search is only trusted to propose steps: all that's printed
 // as an answer comes through `Answer.check`, which plays them out as a child would.
-import ./rules { Rules, Step, Value, is_legal }
+import ./rules { Operation, Rules, Step, Value, is_legal }
 
 pub type Answer {
   pub readonly hand: List<Value>,
@@ -35,6 +35,10 @@ pub fn Answer.check(hand: [Value], target: Value, rules: Rules, steps: [Step]) -
 
 // Each step joins two numbers into one.
 pub fn Answer.card_count(self) -> Int { @steps.size + 1 }
+
+pub fn Answer.has_operation(self, operation: Operation) -> Bool {
+  @steps.any(step => step.operation == operation)
+}
 
 pub Answer is Shown {
   fn text(self) -> Text {

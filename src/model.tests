@@ -56,3 +56,8 @@ fn play(piles: [Pile], rules: Rules, edit fewest: Map<Int, Int>) {
     }
   }
 }
+
+pub fn totals_without(banned: Operation, hand: [Value], rules: Rules) -> Set<Int> {
+  operations = rules.operations.filter(operation => operation != banned)
+  Set.of(fewest_cards(hand, Rules { operations, limit: rules.limit }).keys())
+}

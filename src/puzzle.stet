@@ -1,0 +1,57 @@
+// Turns a hand's targets into graded, labeled puzzles.
+import ./answer { Answer }
+import ./bitset { Range }
+import ./cards { Cards }
+import ./rules { Operation, Rules }
+import ./search { Search }
+import ./tables { Tables }
+
+pub type Grade = easy | medium | hard
+
+// A target that's one of the cards is no puzzle, and has no grade.
+pub table grade_of(step_count: Size) -> Grade? {
+  0    => none
+  1    => :easy
+  2    => :medium
+  else => :hard
+}
+
+// `needs` has each operation without which the target can't be made.
+pub data Puzzle { answer: Answer, needs: List<Operation> }
+
+pub fn Puzzle.grade(self) -> Grade? { grade_of(@answer.steps.size) }
+
+// Keeps the tables for the teacher's rules, and those for the same rules with each operation
+// banned.
+pub type Setter { tables: Tables, without: List<Tables> }
+
+pub fn Setter.new(rules: Rules) -> Setter {
+  Setter {
+    tables: Tables(rules),
+    without: Operation.all.map(banned => Tables(rules.without(banned))),
+  }
+}
+
+// Returns a puzzle for each of the targets that the hand can make, in rising order.
+pub fn Setter.puzzles(edit self, hand: Cards, targets: Range) -> List<Puzzle> {
+  reach = @tables.explore(hand, targets)
+  var search = Search(@tables, hand), puzzles = List<Puzzle>()
+  for step_count, made in reach.by_steps {
+    made.each(target => puzzles.push(Puzzle {
+      answer: search.answer(target, step_count),
+      needs: [],
+    }))
+  }
+
+  for operation in Operation.all {
+    // An answer that doesn't use the operation already shows that it isn't needed.
+    if not puzzles.any(puzzle => puzzle.answer.has_operation(operation)) { continue }
+
+    otherwise = @without[Int(operation)].explore(hand, targets).all
+    for edit puzzle in puzzles {
+      if not otherwise.has(puzzle.answer.target) { puzzle.needs.push(operation) }
+    }
+  }
+
+  puzzles.sorted_by(puzzle => puzzle.answer.target)
+}

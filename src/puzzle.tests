@@ -1,0 +1,37 @@
+import ./model { Game }
+import ./rules { Value }
+
+fn puzzle_for(hand: Cards, target: Value, limit: Value = 100) -> Puzzle {
+  var setter = Setter(Rules { operations: Operation.all, limit })
+  setter.puzzles(hand, Range { low: target, high: target })[0]
+}
+
+test "a puzzle needs just the operations that the plain version can't do without" (game: Game) {
+  (hand, rules) = (game.hand(), game.rules())
+  var setter = Setter(rules)
+  puzzles = setter.puzzles(hand, Range { low: 0, high: rules.limit })
+  expect puzzles.map(puzzle => Int(puzzle.answer.target))
+    == model.fewest_cards(hand, rules).keys().sorted()
+
+  for operation in Operation.all {
+    otherwise = model.totals_without(operation, hand, rules)
+    for puzzle in puzzles {
+      expect puzzle.needs.has(operation) == not otherwise.has(puzzle.answer.target)
+    }
+  }
+}
+
+test "an operation isn't needed if a longer answer avoids it" {
+  puzzle = puzzle_for([3, 4, 5], 12)
+  expect "{puzzle.answer}" == "4 × 3 = 12" and puzzle.needs.is_empty()
+  expect puzzle_for([3, 4, 5], 20).needs == [:multiply]
+  expect puzzle_for([3, 4, 5], 23).needs == [:add, :multiply]
+}
+
+test "the grade follows the shortest answer" {
+  hand: Cards = [1, 2, 4, 8]
+  expect puzzle_for(hand, 8).grade() is none
+  expect puzzle_for(hand, 32).grade() == :easy
+  expect puzzle_for(hand, 33).grade() == :medium
+  expect puzzle_for(hand, 65).grade() == :hard
+}
