@@ -1,17 +1,13 @@
 // A set of numbers, with one bit for each: n is bit n % 64 of word n / 64.
 part bitset_arithmetic
 
+import ./range { Range }
 import ./rules { Operation, Value }
 
 const all_ones = ~u64(0)
 
 // The last word is never zero, so a set of small numbers is short whatever the limit is.
 pub type Bitset { words: List<u64> }
-
-// Both ends are included.
-pub data Range { low: Value, high: Value } where low <= high
-
-pub fn Range.size(self) -> Int { @high - @low + 1 }
 
 pub fn Bitset.new() -> Bitset { Bitset { words: [] } }
 

@@ -19,7 +19,7 @@ pub Subsets is Iterator {
     if @is_done { return none }
     subset = @positions.map(at => @cards[at])
     @advance()
-    subset
+    subset  // allow(slow-guard): a subset has only a few cards
   }
 }
 

@@ -1,12 +1,41 @@
-// The command line of make-target.
+// make-target COMMAND CARDS...
+//
+// Exits with 1 if the cards can't make what was asked for, and with 2 for a wrong command line.
 import cli
-
-// Sets puzzles in which children combine number cards to make a target.
-data Options {}
-
-Options is cli.Cli
+import io
+import system
+import ./options { Conflict, Options }
+import ./puzzle { Setter }
+import ./range { Range }
+import ./report
 
 fn main() -> u8 {
-  _ = cli.read<Options>("make-target") catch e { return cli.report(e) }
-  0
+  options = cli.read<Options>("make-target") catch e { return cli.report(e) }
+  run(options) catch e {
+    match e {
+      Conflict(conflict) => complain(2, conflict.message)
+      io.Error(error) => complain(3, "the output is incomplete: {error.text()}")
+    }
+  }
+}
+
+fn run(options: Options) -> u8 {
+  match options.command {
+    :solve(cards) => solve(options, cards)
+  }
+}
+
+fn solve(options: Options, cards: [Range]) -> u8 {
+  hand = options.cards(cards)
+  targets = options.target_range()
+  var setter = Setter(options.rules())
+  puzzles = setter.puzzles(hand, targets)
+  print(report.solutions(puzzles, targets))
+  if puzzles.is_empty() { 1 } else { 0 }
+}
+
+fn print(text: Str) { io.with_stdout(add => add(text)) }
+
+fn complain(exit_code: u8, message: Str) -> u8 {
+  io.report(exit_code, "make-target: {system.unquoted_line(message)}")
 }

@@ -1,8 +1,73 @@
 // These tests run the real main on a simulated machine.
-import server/scenarios { run_command }
+import server/scenarios { CommandResult, run_command, start_command }
 
 fn with_tool(scene: fn()) { scenarios.run(main, autostart: false, scene) }
 
+fn expect_output(arguments: Str, lines: Str) {
+  expect run_command(arguments) == CommandResult { stdout: "{lines}\n" }
+}
+
+fn expect_complaint(arguments: Str, exit_code: u8, message: Str) {
+  expect run_command(arguments) == CommandResult { exit_code, stderr: "make-target: {message}\n" }
+}
+
 test "it has help" with scenarios {
   with_tool(() => { expect run_command("--help").stdout.contains("usage") })
+}
+
+test "solve lists each target" with scenarios {
+  with_tool(() => {
+    expect_output(
+      "solve 5 3-4 --targets 5-16",
+      """
+        Target  Grade   Needs  Answer
+             5                 it's one of the cards
+             6  medium  + -    4 - 3 = 1, 5 + 1 = 6
+             7  easy           4 + 3 = 7
+             8  easy           5 + 3 = 8
+             9  easy    +      5 + 4 = 9
+            11  medium  - ×    5 × 3 = 15, 15 - 4 = 11
+            12  easy           4 × 3 = 12
+            15  easy    ×      5 × 3 = 15
+        Can't be made: 10, 13-14, 16
+        """,
+    )
+  })
+}
+
+test "solve keeps to the teacher's operations and limit" with scenarios {
+  with_tool(() => {
+    expect_output(
+      "solve 3 4 5 --targets 12 --ops subtract,add",
+      """
+        Target  Grade   Needs  Answer
+            12  medium  +      4 + 3 = 7, 7 + 5 = 12
+        """,
+    )
+    expect run_command("solve 3 4 5 --targets 11 --limit 14")
+      == CommandResult { exit_code: 1, stdout: "Can't be made: 11\n" }
+  })
+}
+
+test "a wrong command line is refused" with scenarios {
+  with_tool(() => {
+    expect_complaint("solve 3 101", 2, "the card 101 is above the limit of 100 (see --limit)")
+    expect_complaint(
+      "solve 3 --limit 20 --targets 1-21",
+      2,
+      "the target 21 is above the limit of 20 (see --limit)",
+    )
+    for arguments in ["", "solve", "solve -3", "solve 3 --ops add,", "solve 0 --limit 0"] {
+      result = run_command(arguments)
+      expect result.exit_code == 2 and result.stdout.is_empty()
+    }
+  })
+}
+
+test "a reader that goes away ends the tool with 141" with scenarios {
+  with_tool(() => {
+    process = start_command("solve 3 4")
+    process.close_output()
+    expect process.wait_for_exit(1m) == 141
+  })
 }

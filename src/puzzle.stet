@@ -1,6 +1,6 @@
 // Turns a hand's targets into graded, labeled puzzles.
 import ./answer { Answer }
-import ./bitset { Range }
+import ./range { Range }
 import ./cards { Cards }
 import ./rules { Operation, Rules }
 import ./search { Search }

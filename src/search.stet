@@ -74,8 +74,9 @@ fn endings(tables: Tables, cards: Cards, total: Value) -> List<Ending> {
           }
 
           if not tables.rules.allows(step) { continue }
-          (left_cards, right_cards) = if known >= partner { (few, many) } else { (many, few) }
-          found.push(Ending { step, left_cards, right_cards })
+          left_cards = if known >= partner { few } else { many }
+          right_cards = if known >= partner { many } else { few }
+          found.push(Ending { step, left_cards: copy left_cards, right_cards: copy right_cards })
         }
       }
     })

@@ -1,4 +1,4 @@
-import ./bitset { Range }
+import ./range { Range }
 import ./model { Game }
 import ./rules { Operation, Rules }
 

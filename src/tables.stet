@@ -1,7 +1,8 @@
 // The totals that cards can make. A subset's table has the totals that use all of its cards, and
 // depends on nothing but those cards and the rules, so every hand that holds them shares it.
 import parallel
-import ./bitset { Bitset, Range }
+import ./bitset { Bitset }
+import ./range { Range }
 import ./cards { Cards, each_split, subsets }
 import ./rules { Rules }
 

@@ -1,0 +1,76 @@
+// The command line, and the checks that its parts agree with each other.
+import cli
+import ./cards { Cards }
+import ./range { Range }
+import ./rules { Operation, Rules, Value }
+
+// Sets puzzles in which children combine number cards to make a target. Give cards as numbers or
+// ranges, as in 1-10 25 50.
+pub data Options {
+  // the permitted ones, out of add,subtract,multiply,divide (default: all)
+  operations: Operations?,
+  limit: Limit = 100,  // the largest number that may appear anywhere
+  targets: Range?,     // one target, or a range such as 20-50 (default: 1 to the limit)
+  command: Command,
+}
+
+pub type Command =
+  | solve(cards: CardRanges)  // print a simplest answer for each target of one hand
+
+pub Options is cli.Cli {
+  operations as "--ops LIST",
+  limit as "--limit N",
+  targets as "--targets RANGE",
+  command as "COMMAND"
+}
+
+pub type Limit = Int where 1 <= it < 1 << 32
+pub type CardRanges = List<Range> where it.size > 0
+
+// A command line whose parts are each well formed, but don't fit together.
+pub data Conflict { message: Text }
+
+pub fn Options.rules(self) -> Rules {
+  operations = if @operations is some(chosen) { chosen.permitted } else { Operation.all.list() }
+  Rules { operations, limit: @limit }
+}
+
+pub fn Options.target_range(self) -> Range {
+  targets = @targets else Range { low: 1, high: @limit }
+  @check_within_limit("target", targets)
+  targets
+}
+
+pub fn Options.cards(self, ranges: [Range]) -> Cards {
+  var numbers = List<Value>()
+  for range in ranges {
+    @check_within_limit("card", range)
+    for n in range.low..=range.high { numbers.push(n) }
+  }
+
+  numbers.sorted()
+}
+
+fn Options.check_within_limit(self, what: Str, range: Range) {
+  if range.high > @limit {
+    fail Conflict {
+      message: "the {what} {range.high} is above the limit of {@limit} (see --limit)",
+    }
+  }
+}
+
+pub data Operations { permitted: List<Operation> }
+
+pub Operations is Shown {
+  fn text(self) -> Text { @permitted.map(operation => "{operation.name}").join(",") }
+}
+
+pub Operations is FromText {
+  misfit = "must be some of add, subtract, multiply and divide, with commas between"
+
+  fn read(text: Str) -> Operations? {
+    var named = List<Operation>()
+    for name in text.split(',') { named.push(try Operation.from_name(name.trim())) }
+    Operations { permitted: Operation.all.filter(operation => named.has(operation)) }
+  }
+}

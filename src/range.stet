@@ -1,0 +1,38 @@
+// A run of numbers, which a teacher writes as 1-10, or as 7 if it has only one.
+import ./rules { Value }
+
+// Both ends are included.
+pub data Range { low: Value, high: Value } where low <= high
+
+pub fn Range.size(self) -> Int { @high - @low + 1 }
+
+pub Range is Shown {
+  fn text(self) -> Text {
+    if @low == @high { "{@low}" } else { "{@low}-{@high}" }
+  }
+}
+
+pub Range is FromText {
+  misfit = "must be a number from 0 to 4294967295, or a rising range such as 1-10"
+
+  fn read(text: Str) -> Range? {
+    (first, last) = text.cut('-')
+    low = try read_value(first)
+    high = try read_value(last else first)
+    if low <= high { Range { low, high } } else { none }
+  }
+}
+
+// Returns the runs of this range that are left between the numbers, which are in rising order.
+pub fn Range.gaps(self, numbers: [Value]) -> List<Range> {
+  var gaps = List<Range>(), low: Int = @low
+  for n in numbers {
+    if low < n { gaps.push(Range { low, high: n - 1 }) }
+    low = n + 1
+  }
+
+  if low <= @high { gaps.push(Range { low, high: @high }) }
+  gaps
+}
+
+fn read_value(digits: Str) -> Value? { Value.of(try digits.parse_digits(10)) }
