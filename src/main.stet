@@ -4,10 +4,11 @@
 import cli
 import io
 import system
-import ./options { Conflict, Options }
+import ./options { Conflict, Options, SurveyOptions }
 import ./puzzle { Setter }
 import ./range { Range }
 import ./report
+import ./survey { Survey }
 
 fn main() -> u8 {
   options = cli.read<Options>("make-target") catch e { return cli.report(e) }
@@ -22,6 +23,7 @@ fn main() -> u8 {
 fn run(options: Options) -> u8 {
   match options.command {
     :solve(cards) => solve(options, cards)
+    :survey(cards, choices) => survey_deck(options, cards, choices)
   }
 }
 
@@ -32,6 +34,12 @@ fn solve(options: Options, cards: [Range]) -> u8 {
   puzzles = setter.puzzles(hand, targets)
   print(report.solutions(puzzles, targets))
   if puzzles.is_empty() { 1 } else { 0 }
+}
+
+fn survey_deck(options: Options, cards: [Range], choices: SurveyOptions) -> u8 {
+  lesson = options.lesson(cards, choices.hand, choices.teach)
+  print(report.rankings(Survey.of(lesson, choices.top), lesson))
+  0
 }
 
 fn print(text: Str) { io.with_stdout(add => add(text)) }

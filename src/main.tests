@@ -49,6 +49,35 @@ test "solve keeps to the teacher's operations and limit" with scenarios {
   })
 }
 
+test "survey ranks the hands of a deck" with scenarios {
+  with_tool(() => {
+    expect_output(
+      "survey 1-4 --hand 2 --teach multiply --top 4",
+      """
+        Hands of 2 cards: 6
+        Hands with a puzzle needing multiplication: 3
+
+        Cards      Puzzles  Easy  Medium  Hard
+        2 3              1     1       0     0
+        2 4              1     1       0     0
+        3 4              1     1       0     0
+        All hands        3     3       0     0
+        """,
+    )
+  })
+}
+
+test "a lesson that contradicts itself is refused" with scenarios {
+  with_tool(() => {
+    expect_complaint("survey 1-3", 2, "a hand of 4 takes more cards than the deck has (see --hand)")
+    expect_complaint(
+      "survey 1-9 --ops add --teach divide",
+      2,
+      "division is being taught, but isn't permitted (see --ops)",
+    )
+  })
+}
+
 test "a wrong command line is refused" with scenarios {
   with_tool(() => {
     expect_complaint("solve 3 101", 2, "the card 101 is above the limit of 100 (see --limit)")

@@ -1,5 +1,7 @@
 // The plain version, written from the spec's words. It calls none of the program's code.
 import ./cards { Cards }
+import ./puzzle { Lesson }
+import ./range { Range }
 import ./rules { Operation, Rules, Value }
 
 type Pip = Int where 0 <= it <= 12
@@ -15,6 +17,20 @@ pub fn Game.hand(self) -> Cards {
 pub fn Game.rules(self) -> Rules {
   operations = Operation.all.filter(operation => @is_permitted[Int(operation)])
   Rules { operations, limit: 12 + @headroom }
+}
+
+// A game whose hand is dealt from a deck with one more card.
+pub type SmallLesson { game: Game, extra: Pip, taught: Operation?, lowest: Pip }
+
+pub fn SmallLesson.lesson(self) -> Lesson {
+  (hand, rules) = (@game.hand(), @game.rules())
+  Lesson {
+    deck: (hand + [Value(@extra)]).sorted(),
+    hand_size: hand.size,
+    rules,
+    targets: Range { low: @lowest, high: max(@lowest, rules.limit / 2) },
+    taught: @taught,
+  }
 }
 
 pub fn plain_outcome(left: Int, operation: Operation, right: Int, limit: Int) -> Int? {
@@ -60,4 +76,34 @@ fn play(piles: [Pile], rules: Rules, edit fewest: Map<Int, Int>) {
 pub fn totals_without(banned: Operation, hand: [Value], rules: Rules) -> Set<Int> {
   operations = rules.operations.filter(operation => operation != banned)
   Set.of(fewest_cards(hand, Rules { operations, limit: rules.limit }).keys())
+}
+
+// Returns the fewest cards for each target that makes a puzzle for the lesson.
+pub fn lesson_puzzles(hand: [Value], lesson: Lesson) -> Map<Int, Int> {
+  var puzzles = fewest_cards(hand, lesson.rules)
+  puzzles.retain((target, card_count) => {
+    card_count > 1 and lesson.targets.low <= target <= lesson.targets.high
+  })
+
+  if lesson.taught is some(taught) {
+    otherwise = totals_without(taught, hand, lesson.rules)
+    puzzles.retain((target, _) => not otherwise.has(target))
+  }
+
+  puzzles
+}
+
+// Returns each different hand, in rising order.
+pub fn lesson_hands(lesson: Lesson) -> List<List<Value>> {
+  var hands = Set<List<Value>>()
+  for mask in 0..1 << lesson.deck.size {
+    var hand = List<Value>()
+    for at, card in lesson.deck {
+      if (mask >> at) & 1 == 1 { hand.push(card) }
+    }
+
+    if hand.size == lesson.hand_size { hands.add(hand) }
+  }
+
+  hands.keys().sorted()
 }

@@ -1,6 +1,7 @@
 // The command line, and the checks that its parts agree with each other.
 import cli
 import ./cards { Cards }
+import ./puzzle { Lesson }
 import ./range { Range }
 import ./rules { Operation, Rules, Value }
 
@@ -16,6 +17,16 @@ pub data Options {
 
 pub type Command =
   | solve(cards: CardRanges)  // print a simplest answer for each target of one hand
+  // rank every hand from a deck by how many puzzles it has
+  | survey(cards: CardRanges, SurveyOptions)
+
+pub data SurveyOptions {
+  hand: HandSize = 4,  // how many cards are in a hand
+  teach: Operation?,   // only count the puzzles that need this operation
+  top: RowCount = 10,  // how many hands to list
+}
+
+pub SurveyOptions is cli.Cli { teach as "--teach" }
 
 pub Options is cli.Cli {
   operations as "--ops LIST",
@@ -25,6 +36,8 @@ pub Options is cli.Cli {
 }
 
 pub type Limit = Int where 1 <= it < 1 << 32
+pub type HandSize = Int where it >= 2
+pub type RowCount = Int where it >= 0
 pub type CardRanges = List<Range> where it.size > 0
 
 // A command line whose parts are each well formed, but don't fit together.
@@ -49,6 +62,22 @@ pub fn Options.cards(self, ranges: [Range]) -> Cards {
   }
 
   numbers.sorted()
+}
+
+pub fn Options.lesson(self, ranges: [Range], hand_size: HandSize, taught: Operation?) -> Lesson {
+  deck = @cards(ranges)
+  if hand_size > deck.size {
+    fail Conflict {
+      message: "a hand of {hand_size} takes more cards than the deck has (see --hand)",
+    }
+  }
+
+  rules = @rules()
+  if taught is some(operation) and not rules.permits(operation) {
+    fail Conflict { message: "{operation.noun} is being taught, but isn't permitted (see --ops)" }
+  }
+
+  Lesson { deck, hand_size, rules, targets: @target_range(), taught }
 }
 
 fn Options.check_within_limit(self, what: Str, range: Range) {

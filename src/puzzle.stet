@@ -1,10 +1,11 @@
 // Turns a hand's targets into graded, labeled puzzles.
 import ./answer { Answer }
 import ./range { Range }
+import ./bitset { Bitset }
 import ./cards { Cards }
 import ./rules { Operation, Rules }
 import ./search { Search }
-import ./tables { Tables }
+import ./tables { Reach, Tables }
 
 pub type Grade = easy | medium | hard
 
@@ -20,6 +21,27 @@ pub table grade_of(step_count: Size) -> Grade? {
 pub data Puzzle { answer: Answer, needs: List<Operation> }
 
 pub fn Puzzle.grade(self) -> Grade? { grade_of(@answer.steps.size) }
+
+// What a teacher wants from the hands of a deck. If an operation is being taught, a target only
+// counts as a puzzle if it needs that operation.
+pub data Lesson { deck: Cards, hand_size: Size, rules: Rules, targets: Range, taught: Operation? }
+  where 2 <= hand_size <= deck.size
+
+// The targets of one hand that make puzzles for a lesson.
+pub type Pool { by_grade: List<Bitset> }
+
+pub fn Pool.targets(self, grade: Grade) -> read Bitset { @by_grade[Int(grade)] }
+
+// `excluded` has the targets that can be made without the operation being taught.
+pub fn Pool.of(reach: Reach, excluded: Bitset) -> Pool {
+  var by_grade = Grade.all.map(_ => Bitset())
+  for step_count, made in reach.by_steps {
+    if grade_of(step_count) is some(grade) { by_grade[Int(grade)].add_all(made) }
+  }
+
+  for edit targets in by_grade { targets.remove_all(excluded) }
+  Pool { by_grade }
+}
 
 // Keeps the tables for the teacher's rules, and those for the same rules with each operation
 // banned.

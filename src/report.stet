@@ -1,8 +1,9 @@
 // Lays results out as plain text.
 import unicode
-import ./puzzle { Puzzle }
+import ./puzzle { Grade, Lesson, Puzzle }
 import ./range { Range }
 import ./rules { Operation, Value }
+import ./survey { Survey, Tally }
 
 pub fn solutions(puzzles: [Puzzle], targets: Range) -> Text {
   var rows: List<List<Text>> = [["Target", "Grade", "Needs", "Answer"]]
@@ -23,6 +24,25 @@ pub fn solutions(puzzles: [Puzzle], targets: Range) -> Text {
 
   text
 }
+
+pub fn rankings(survey: Survey, lesson: Lesson) -> Text {
+  needing = if lesson.taught is some(operation) { " needing {operation.noun}" } else { "" }
+  var rows: List<List<Text>> = [["Cards", "Puzzles", "Easy", "Medium", "Hard"]]
+  for rating in survey.best { rows.push(tally_row(spaced(rating.hand), rating.tally)) }
+  rows.push(tally_row("All hands", survey.tally))
+
+  "Hands of {lesson.hand_size} cards: {survey.hand_count.with_commas()}\n"
+    + "Hands with a puzzle{needing}: {survey.useful_count.with_commas()}\n\n"
+    + unicode.format_table(rows, [:left, :right, :right, :right, :right])
+}
+
+fn tally_row(title: Text, tally: Tally) -> List<Text> {
+  var row: List<Text> = [title, tally.total().with_commas()]
+  for grade in Grade.all { row.push(tally.count(grade).with_commas()) }
+  row
+}
+
+fn spaced(cards: [Value]) -> Text { cards.map(card => "{card}").join(" ") }
 
 fn grade_name(puzzle: Puzzle) -> Text { puzzle.grade()?.name else "" }
 

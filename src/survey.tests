@@ -1,0 +1,39 @@
+import ./model { SmallLesson }
+import ./range { Range }
+import ./rules { Value }
+
+fn plain_rating(hand: Cards, lesson: Lesson) -> Rating {
+  counts = model.lesson_puzzles(hand, lesson).values()
+  by_grade = [counts.count(n => n == 2), counts.count(n => n == 3), counts.count(n => n > 3)]
+  Rating { hand, tally: Tally { by_grade } }
+}
+
+fn expect_ratings(survey: Survey, ratings: [Rating], top: Int) {
+  useful = ratings.filter(rating => rating.tally.total() > 0)
+  expect survey.hand_count == ratings.size and survey.useful_count == useful.size
+  expect survey.best
+    == useful.sorted_by(rating => (-rating.tally.total(), rating.hand)).first_items(top)
+  for grade in Grade.all {
+    expect survey.tally.count(grade) == ratings.sum(rating => rating.tally.count(grade))
+  }
+}
+
+test "a survey counts and ranks as the plain version does" (small: SmallLesson) {
+  lesson = small.lesson()
+  ratings = model.lesson_hands(lesson).map(hand => plain_rating(hand, lesson))
+  for top in [0, 2, 100] { expect_ratings(Survey.of(lesson, top), ratings, top) }
+}
+
+test "the ranking holds across batches" {
+  lesson = Lesson {
+    deck: List.filled_by(130, at => Value(at + 1)),
+    hand_size: 2,
+    rules: Rules { operations: [:subtract, :divide], limit: 130 },
+    targets: Range { low: 1, high: 130 },
+    taught: none,
+  }
+
+  ratings = subsets(lesson.deck, 2).map(hand => plain_rating(hand, lesson))
+  expect ratings.size > batch_size
+  expect_ratings(Survey.of(lesson, 600), ratings, 600)
+}
