@@ -54,6 +54,16 @@ pub fn Setter.new(rules: Rules) -> Setter {
   }
 }
 
+pub fn Setter.pool(edit self, hand: Cards, targets: Range, taught: Operation?) -> Pool {
+  excluded = if taught is some(operation) {
+    @made_without(operation, hand, targets)
+  } else {
+    Bitset()
+  }
+
+  Pool.of(@tables.explore(hand, targets), excluded)
+}
+
 // Returns a puzzle for each of the targets that the hand can make, in rising order.
 pub fn Setter.puzzles(edit self, hand: Cards, targets: Range) -> List<Puzzle> {
   reach = @tables.explore(hand, targets)
@@ -69,11 +79,15 @@ pub fn Setter.puzzles(edit self, hand: Cards, targets: Range) -> List<Puzzle> {
     // An answer that doesn't use the operation already shows that it isn't needed.
     if not puzzles.any(puzzle => puzzle.answer.has_operation(operation)) { continue }
 
-    otherwise = @without[Int(operation)].explore(hand, targets).all
+    otherwise = @made_without(operation, hand, targets)
     for edit puzzle in puzzles {
       if not otherwise.has(puzzle.answer.target) { puzzle.needs.push(operation) }
     }
   }
 
   puzzles.sorted_by(puzzle => puzzle.answer.target)
+}
+
+fn Setter.made_without(edit self, banned: Operation, hand: Cards, targets: Range) -> Bitset {
+  @without[Int(banned)].explore(hand, targets).all
 }

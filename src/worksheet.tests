@@ -1,0 +1,60 @@
+import ./model { SmallLesson }
+import ./rules { Operation, Rules }
+
+fn one_to_ten(taught: Operation?) -> Lesson {
+  Lesson {
+    deck: List.filled_by(10, at => Value(at + 1)),
+    hand_size: 4,
+    rules: Rules { operations: Operation.all, limit: 100 },
+    targets: Range { low: 1, high: 100 },
+    taught,
+  }
+}
+
+fn plain_grade(card_count: Int) -> Grade {
+  if card_count == 2 { :easy } else if card_count == 3 { :medium } else { :hard }
+}
+
+// Asking for all that there are shows that none is missed, repeated or wrongly included.
+test "it can set every puzzle that the plain version finds, and no more" (
+  small: SmallLesson,
+  only: Grade?,
+  seed: u32,
+) {
+  lesson = small.lesson()
+  grades = Grade.all.filter(grade => only is none or only == grade)
+  var expected = List<(List<Value>, Int, Int)>()
+  for hand in model.lesson_hands(lesson) {
+    for target, card_count in model.lesson_puzzles(hand, lesson) {
+      if grades.has(plain_grade(card_count)) { expected.push((copy hand, target, card_count)) }
+    }
+  }
+
+  puzzles = choose(lesson, grades, expected.size, seed)
+  found = puzzles.map(puzzle => {
+    (copy puzzle.answer.hand, Int(puzzle.answer.target), puzzle.answer.card_count())
+  })
+
+  expect found.sorted() == expected.sorted()
+  expect found.is_sorted_by(entry => entry.2)
+  if lesson.taught is some(taught) { expect puzzles.all(puzzle => puzzle.needs.has(taught)) }
+
+  _ = choose(lesson, grades, expected.size + 1, seed) catch too_few {
+    expect too_few.available == expected.size
+    return
+  }
+
+  panic("it set more puzzles than there are")
+}
+
+test "the seed decides the sheet" {
+  sheet = choose(one_to_ten(:divide), Grade.all, 10, 1)
+  expect choose(one_to_ten(:divide), Grade.all, 10, 1) == sheet
+  expect choose(one_to_ten(:divide), Grade.all, 10, 2) != sheet
+}
+
+test "a sheet mixes the grades and the targets" {
+  puzzles = choose(one_to_ten(none), Grade.all, 9, each(1, 2, 3))
+  for grade in Grade.all { expect puzzles.count(puzzle => puzzle.grade() == grade) == 3 }
+  expect Set.of(puzzles.map(puzzle => puzzle.answer.target)).size == 9
+}
