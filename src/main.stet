@@ -4,16 +4,18 @@
 import cli
 import io
 import system
-import ./options { Conflict, Options, SurveyOptions }
-import ./puzzle { Setter }
+import ./options { Conflict, Options, SurveyOptions, WorksheetOptions }
+import ./puzzle { Grade, Setter }
 import ./range { Range }
 import ./report
 import ./survey { Survey }
+import ./worksheet { TooFewPuzzles }
 
 fn main() -> u8 {
   options = cli.read<Options>("make-target") catch e { return cli.report(e) }
   run(options) catch e {
     match e {
+      TooFewPuzzles(too_few) => complain(1, report.shortage(too_few.available))
       Conflict(conflict) => complain(2, conflict.message)
       io.Error(error) => complain(3, "the output is incomplete: {error.text()}")
     }
@@ -24,6 +26,7 @@ fn run(options: Options) -> u8 {
   match options.command {
     :solve(cards) => solve(options, cards)
     :survey(cards, choices) => survey_deck(options, cards, choices)
+    :worksheet(cards, choices) => set_worksheet(options, cards, choices)
   }
 }
 
@@ -39,6 +42,15 @@ fn solve(options: Options, cards: [Range]) -> u8 {
 fn survey_deck(options: Options, cards: [Range], choices: SurveyOptions) -> u8 {
   lesson = options.lesson(cards, choices.hand, choices.teach)
   print(report.rankings(Survey.of(lesson, choices.top), lesson))
+  0
+}
+
+fn set_worksheet(options: Options, cards: [Range], choices: WorksheetOptions) -> u8 {
+  lesson = options.lesson(cards, choices.hand, choices.teach)
+  grades = Grade.all.filter(grade => choices.grade is none or choices.grade == grade)
+  seed = choices.seed else u32(Random.below(1_000_000))  // It's short enough to type back in.
+  puzzles = worksheet.choose(lesson, grades, choices.count, seed)
+  print(report.questions(puzzles, lesson) + report.page_break + report.answers(puzzles, seed))
   0
 }
 

@@ -67,6 +67,63 @@ test "survey ranks the hands of a deck" with scenarios {
   })
 }
 
+test "a worksheet has its answers on a page of their own" with scenarios {
+  questions = """
+    Make the Target Number                    Name: ____________________
+
+    Use each card once at most. You don't have to use them all.
+    You may use: + - × ÷
+    Every step has to give a whole number from 0 to 50.
+
+    1. Make 40 from [4] [8] [9] [10]   (easy, needs ×)
+
+       ________________________________________________________________
+
+    2. Make 24 from [2] [3] [6] [9]   (medium, needs ×)
+
+       ________________________________________________________________
+
+    3. Make 35 from [3] [6] [8] [10]   (hard, needs ×)
+
+       ________________________________________________________________
+    """
+  answers = """
+    Answers (seed 7)
+    Each uses as few cards as possible. Other answers may be right too.
+
+        Cards     Target  Grade   Needs  Answer
+    1.  4 8 9 10      40  easy    ×      10 × 4 = 40
+    2.  2 3 6 9       24  medium  ×      6 + 2 = 8, 8 × 3 = 24
+    3.  3 6 8 10      35  hard    - ×    10 - 6 = 4, 8 × 4 = 32, 32 + 3 = 35
+    """
+  with_tool(() => {
+    expect_output(
+      "worksheet 1-10 --teach multiply --count 3 --seed 7 --limit 50",
+      "{questions}\n\u{c}\n{answers}",
+    )
+  })
+}
+
+test "the printed seed makes the same sheet again" with scenarios {
+  with_tool(() => {
+    first = run_command("worksheet 1-10 --grade medium")
+    (_, some(rest)) = first.stdout.cut_text("(seed ") else panic("no seed was printed")
+    expect run_command("worksheet 1-10 --grade medium --seed {rest.cut(')').0}") == first
+    expect first.stdout.count("(medium)") == 10
+  })
+}
+
+test "no sheet is printed if there are too few puzzles" with scenarios {
+  with_tool(() => {
+    expect_complaint("worksheet 2 3 --hand 2", 1, "these cards have only 3 puzzles of that kind")
+    expect_complaint(
+      "worksheet 1-10 --hand 3 --grade hard",
+      1,
+      "these cards have no puzzles of that kind",
+    )
+  })
+}
+
 test "a lesson that contradicts itself is refused" with scenarios {
   with_tool(() => {
     expect_complaint("survey 1-3", 2, "a hand of 4 takes more cards than the deck has (see --hand)")

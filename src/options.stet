@@ -1,7 +1,7 @@
 // The command line, and the checks that its parts agree with each other.
 import cli
 import ./cards { Cards }
-import ./puzzle { Lesson }
+import ./puzzle { Grade, Lesson }
 import ./range { Range }
 import ./rules { Operation, Rules, Value }
 
@@ -16,9 +16,12 @@ pub data Options {
 }
 
 pub type Command =
-  | solve(cards: CardRanges)  // print a simplest answer for each target of one hand
+  // print a simplest answer for each target of one hand
+  | solve(cards: CardRanges)
   // rank every hand from a deck by how many puzzles it has
   | survey(cards: CardRanges, SurveyOptions)
+  // print puzzles from hands that are dealt from a deck, and then their answers
+  | worksheet(cards: CardRanges, WorksheetOptions)
 
 pub data SurveyOptions {
   hand: HandSize = 4,  // how many cards are in a hand
@@ -27,6 +30,16 @@ pub data SurveyOptions {
 }
 
 pub SurveyOptions is cli.Cli { teach as "--teach" }
+
+pub data WorksheetOptions {
+  hand: HandSize = 4,       // how many cards are in a hand
+  teach: Operation?,        // only set puzzles that need this operation
+  grade: Grade?,            // only set puzzles of this grade
+  count: PuzzleCount = 10,  // how many puzzles to set
+  seed: u32?,               // print an earlier sheet again, by the seed on its answer page
+}
+
+pub WorksheetOptions is cli.Cli { teach as "--teach", grade as "--grade" }
 
 pub Options is cli.Cli {
   operations as "--ops LIST",
@@ -37,6 +50,7 @@ pub Options is cli.Cli {
 
 pub type Limit = Int where 1 <= it < 1 << 32
 pub type HandSize = Int where it >= 2
+pub type PuzzleCount = Int where it >= 1
 pub type RowCount = Int where it >= 0
 pub type CardRanges = List<Range> where it.size > 0
 
