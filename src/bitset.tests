@@ -77,3 +77,8 @@ test "quotients are found beyond a run of numbers that were already made" {
   expect_plain_outcomes(:divide, had, [2, 3], [4, 126, 128, 130, 189, 192, 195, 256], 300)
   expect_plain_outcomes(:divide, had, [1], [63, 64, 127], 300)
 }
+
+test "sets that hold zero, or nothing else" {
+  sets: List<List<Small>> = [[], [0], [5], [0, 5]]
+  expect_plain_outcomes(each(Operation.all), [], sets[each(0..4)], sets[each(0..4)], 30)
+}
