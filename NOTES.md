@@ -12,3 +12,14 @@
 4. No child can find an answer with fewer cards than the printed one.
 5. If I'm told that a target can't be made, it can't.
 6. A hand's results are the same whichever hands were looked at before it.
+
+## Other rules
+- Numbers go from 0 to 4,294,967,295. Zero can be a card, a target or the outcome of a step, but nothing is divided by it.
+- Of the answers with the fewest cards, the gentlest is printed. Each step counts 0 for +, 1 for -, 2 for × and 3 for ÷, and the lowest sum wins. Smaller numbers break a tie.
+- A target that's one of the hand's cards is no puzzle. `solve` lists it without a grade, and worksheets and surveys leave it out.
+- Hands with the same numbers are one hand, however many ways the deck can deal them.
+- A survey only lists hands that have a puzzle, and lower cards win a tie.
+- With `--teach`, every puzzle on the sheet needs that operation, which has to be a permitted one.
+- A sheet never sets the same target for the same hand twice. It evens out the grades and avoids repeating a target as far as the dealt hands allow, and puts the shortest answers first.
+- If the deck has fewer puzzles than were asked for, no sheet is printed, and the message says how many there are.
+- The question page only names the operation being taught. The answer page, after a form feed, names every operation that a puzzle needs.

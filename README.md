@@ -1,3 +1,74 @@
 # make-target
 
-Sets arithmetic puzzles in which children combine a few number cards to make a target.
+Sets arithmetic puzzles in which children combine a few number cards to make a target. You choose the cards, the operations and the largest number that may appear, and it prints worksheets with answers.
+
+Build it with `stet build -o tmp/make-target`.
+
+## Worksheets
+
+    tmp/make-target worksheet 1-10 --teach multiply --count 3 --limit 50 --seed 7
+
+This deals hands of four from the cards 1 to 10, and prints puzzles such as
+
+    2. Make 24 from [2] [3] [6] [9]   (medium, needs ×)
+
+The answers follow on a page of their own:
+
+        Cards     Target  Grade   Needs  Answer
+    1.  4 8 9 10      40  easy    ×      10 × 4 = 40
+    2.  2 3 6 9       24  medium  ×      6 + 2 = 8, 8 × 3 = 24
+    3.  3 6 8 10      35  hard    - ×    10 - 6 = 4, 8 × 4 = 32, 32 + 3 = 35
+
+Each answer uses the fewest cards possible. A puzzle is easy if that takes one step, medium if it takes two, and hard if it takes more. It *needs* an operation if the other permitted ones can't make its target, however many of the cards they use.
+
+## One hand, or a whole deck
+
+`solve` lists what one hand can and can't make:
+
+    tmp/make-target solve 3 4 5 --targets 10-20
+
+`survey` tries every hand from a deck, and lists those with the most puzzles:
+
+    tmp/make-target survey 1-10 1-10 25 50 75 100 --hand 6 --limit 1000 --teach divide
+
+## Options
+
+Give cards as numbers or ranges, and repeat a number to have it twice.
+
+| Option | Commands | Meaning | Default |
+|-|-|-|-|
+| `--ops add,subtract` | all | The permitted operations, out of add, subtract, multiply and divide | all four |
+| `--limit N` | all | The largest number that may appear, as a card, a target or a step | 100 |
+| `--targets 20-50` | all | One target, or a range of them | 1 to the limit |
+| `--hand N` | worksheet, survey | How many cards are in a hand | 4 |
+| `--teach divide` | worksheet, survey | Only take puzzles that need this operation | |
+| `--grade easy` | worksheet | Only take easy, medium or hard puzzles | a mix |
+| `--count N` | worksheet | How many puzzles to set | 10 |
+| `--seed N` | worksheet | With the same options, prints an earlier sheet again. It's on the answer page | random |
+| `--top N` | survey | How many hands to list | 10 |
+
+It exits with 1 if the cards can't make any of the targets, or enough puzzles for the sheet, and with 2 for a wrong command line.
+
+## How it works
+
+Each subset of cards has a table, with a bit for each total that it can make. Adding or subtracting a number shifts a whole table, 64 totals to a word. Hands that hold the same subset share its table.
+
+| On four cores | Hands | Time |
+|-|-:|-:|
+| Surveying the deck above, up to 1,000 | 13,243 | 0.1 s |
+| The same, up to 100,000 | 13,243 | 1 s |
+| Surveying four cards out of 1 to 100 | 3,921,225 | 3 s |
+
+Hands can be any size, but each extra card can triple the work. Solving 15 cards up to 1,000 takes a second. Memory grows with the totals that the cards can make, and cards in the billions take gigabytes.
+
+## What's proved, and what isn't
+
+**Checked on every answer, by a check that's proved exact.** No answer uses a card twice, or one that isn't in the hand. Every step is right, uses a permitted operation, and gives a whole number from 0 to the limit. The last step gives the target. The program would stop before it printed an answer that failed this check.
+
+**Only tested.** These are compared, on generated hands of three and four cards, with a plain version that plays out every possible game:
+- Each answer uses the fewest cards.
+- A puzzle that's labeled as needing an operation has no solution without it.
+- A target that's reported as impossible can't be made.
+- A survey's counts and ranking are right, and a worksheet's puzzles are all different and fit the options.
+
+For six cards, a survey agrees with the known number of solvable games in Countdown's numbers round. Sharing tables, reading the command line and laying out the pages are tested by examples.
