@@ -13,6 +13,7 @@ pub type Number = Int where 0 <= it <= largest_number
 pub type Block = [u64; block_words]
 
 pub const empty: Block = [0; block_words]
+pub const positive = of_range(Range { low: 1, high: largest_number })
 
 pub fn of_range(range: Range) -> Block {
   var block = empty
@@ -24,14 +25,19 @@ pub fn of_range(range: Range) -> Block {
 
 // Returns one of the blocks that are laid end to end in `words`.
 pub inline fn load(words: [u64], slot: Int) -> Block {
-  stored = words[block_words * slot..][..block_words]
+  stored = words[block_words * slot..block_words * (slot + 1)]
   var block = empty
   for k in 0..block_words { block[k] = stored[k] }
   block
 }
 
+// Returns a slot's words, between those of the slots on both sides.
+pub inline fn around(words: [u64], slot: Size) -> [u64] {
+  words[block_words * (slot - 1)..block_words * (slot + 2)]
+}
+
 pub inline fn store(edit words: [u64], slot: Int, block: Block) {
-  edit stored = words[block_words * slot..][..block_words]
+  edit stored = words[block_words * slot..block_words * (slot + 1)]
   for k in 0..block_words { stored[k] = block[k] }
 }
 
@@ -107,35 +113,38 @@ pub type Shifts {
 
 pub inline fn Shifts.new() -> Shifts { Shifts {} }
 
-// Takes in n plus each member of a slot's block. The slot before it has to exist.
-pub inline fn Shifts.add_sums(edit self, words: [u64], slot: Int, n: Number) {
-  skipped = n >> 6
-  below = words[block_words * slot - skipped..][..block_words]
-  var moved = empty
-  for k in 0..block_words {
-    moved[k] = if k >= skipped { below[k] } else { 0 }
-  }
+// Takes in n plus each member of a block, which is the middle one of the three in `words`.
+pub inline fn Shifts.add_sums(edit self, words: [u64], n: Number) {
+  require words.size == 3 * block_words
 
+  skipped = n >> 6
+  wanted = lane_masks[skipped]
+  var moved = empty
+  for k in 0..block_words { moved[k] = words[block_words - skipped + k] & wanted[k] }
   or_shifted(edit @kept, edit @carried, moved, n & 63)
 }
 
-// Takes in each member of a slot's block less n. The slots on both sides have to exist.
-pub inline fn Shifts.add_differences(edit self, words: [u64], slot: Int, n: Number) {
+// Takes in each member of the middle block less n.
+pub inline fn Shifts.add_differences(edit self, words: [u64], n: Number) {
+  require words.size == 3 * block_words
+
   distance = 64 * block_words - n
   skipped = distance >> 6
-  around = words[block_words * slot - skipped..][..2 * block_words]
+  wanted = lane_masks[skipped]
   var negative = empty, moved = empty
-  for k in 0..block_words {
-    negative[k] = if k >= skipped { around[k] } else { 0 }
-  }
-
-  for k in 0..block_words {
-    moved[k] = if k < skipped { around[block_words + k] } else { 0 }
-  }
-
+  for k in 0..block_words { negative[k] = words[block_words - skipped + k] & wanted[k] }
+  for k in 0..block_words { moved[k] = words[2 * block_words - skipped + k] & ~wanted[k] }
   or_shifted(edit @negative_kept, edit @negative_carried, negative, distance & 63)
   or_shifted(edit @kept, edit @carried, moved, distance & 63)
 }
+
+const lane_masks = List.filled_by(block_words + 1, skipped => {
+  var mask = empty
+  mask[skipped..].fill(~u64(0))
+  mask
+})
+
+const bit_masks = List.filled_by(64, bits => ~u64(0) <<% bits)
 
 // Drops the signs, since a difference that's below zero can be taken the other way around.
 pub inline fn Shifts.magnitudes(self) -> Block {
@@ -155,7 +164,7 @@ pub inline fn Shifts.magnitudes(self) -> Block {
 inline fn or_shifted(edit kept: Block, edit carried: Block, block: Block, bits: Int) {
   require 0 <= bits < 64
 
-  staying = ~u64(0) <<% bits
+  staying = bit_masks[bits]
   for k in 0..block_words {
     rotated = block[k].rotate_left(bits)
     kept[k] |= rotated & staying

@@ -45,8 +45,8 @@ test "every shift matches trying each member, and ignores the blocks beside it" 
   store(edit words, 1, block_of(numbers))
   for n in 0..=largest_number {
     var sums = Shifts(), differences = Shifts()
-    sums.add_sums(words, 1, n)
-    differences.add_differences(words, 1, n)
+    sums.add_sums(words, n)
+    differences.add_differences(words, n)
     expect sums.magnitudes() == block_of(plain_outcomes(numbers, :add, n))
     expect differences.magnitudes() == block_of(numbers.map(k => Number((k - n).abs())))
   }

@@ -83,6 +83,16 @@ pub fn Deck.subset_at(self, size: Size, rank: Size) -> Kinds {
 
 pub fn Deck.cards(self, kinds: [Kind]) -> Cards { kinds.map(kind => @numbers[kind]) }
 
+// Divides the ranks of one size into shares for the cores, of at least `least` if there's more than
+// one. Returns where each share starts, and then the end.
+pub fn Deck.shares(self, size: Size, least: Int) -> List<Int> {
+  count = @subset_count(size)
+  share_count = (count / least).clamp(1, max_share_count)
+  List.filled_by(share_count + 1, share => Int(i128(count) * share / share_count))
+}
+
+const max_share_count = 256
+
 // A choice among a run's fixed cards, with a bit for each.
 pub type Mask = Int where 0 <= it < mask_count
 
@@ -106,6 +116,30 @@ pub inline fn Run.all_fixed(self) -> Mask { (1 << (@size - 1)) - 1 }
 
 // Of the choices that differ only in which equal cards they take, this is true of just one.
 pub inline fn Run.is_distinct(self, mask: Mask) -> Bool { (mask >> 1) & ~mask & @repeats == 0 }
+
+// Returns each choice of from `fewest` to `most` fixed cards, with the smaller choices first.
+pub inline fn Run.piles(self, fewest: Int, most: Int) -> [SmallMask] {
+  piles = all_piles[@size - 1]
+  piles.masks[Int(piles.starts[fewest])..Int(piles.starts[most + 1])]
+}
+
+pub type SmallMask = u8 where it < 128
+
+// Every choice among some cards. Those of n cards begin at `starts[n]`.
+data Piles { masks: [SmallMask; mask_count], starts: [u8; max_hand_size + 1] }
+
+const all_piles = List.filled_by(max_hand_size, piles_of)
+
+fn piles_of(card_count: Int) -> Piles {
+  masks = List.filled_by(1 << card_count, mask => mask).sorted_by(mask => mask.count_ones())
+  var piles = Piles { masks: [0; mask_count], starts: [0; max_hand_size + 1] }
+  for at, mask in masks {
+    piles.masks[at] = u8(mask)
+    piles.starts[mask.count_ones() + 1] = u8(at + 1)
+  }
+
+  piles
+}
 
 // Makes `run` the run of just this subset.
 pub inline fn Deck.place(self, kinds: Kinds, size: Size, edit run: Run) {

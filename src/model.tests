@@ -1,4 +1,5 @@
 // The plain version, written from the spec's words. It calls none of the program's code.
+import random
 import ./cards { Cards }
 import ./puzzle { Lesson }
 import ./range { Range }
@@ -30,6 +31,32 @@ pub fn SmallLesson.lesson(self) -> Lesson {
     rules,
     targets: Range { low: @lowest, high: max(@lowest, rules.limit / 2) },
     taught: @taught,
+  }
+}
+
+// A lesson that's too large for the plain version, for comparing the program's ways with each
+// other. Its limit is often next to one at which the program changes its way.
+pub type WideLesson { seed: u32 }
+
+pub fn WideLesson.lesson(self) -> Lesson {
+  var rng = random.new(@seed)
+  limits = [1 + rng.below(1100), 1 + rng.below(130), 63, 64, 100, 127, 128, 1000, 1023, 1024]
+  limit = limits[rng.below(limits.size)]
+  hand_size = 2 + rng.below(5) + (if rng.below(8) == 0 { 3 } else { 0 })
+  deck_size = hand_size + rng.below(max(1, 22 / hand_size - 1))
+  largest = min(limit, [4, 12, 30, 100, limit][rng.below(5)])
+  deck = List.filled_by(deck_size, _ => {
+    Value(rng.below(1 + (if rng.below(5) == 0 { limit } else { largest })))
+  })
+
+  operations = Operation.all.filter(_ => rng.below(4) > 0)
+  low = [0, 1, rng.below(limit + 1)][rng.below(3)]
+  Lesson {
+    deck: deck.sorted(),
+    hand_size,
+    rules: Rules { operations, limit },
+    targets: Range { low, high: if rng.below(3) > 0 { limit } else { rng.between(low, limit) } },
+    taught: operations.get(rng.below(5)),
   }
 }
 

@@ -1,5 +1,10 @@
 // Counts the puzzles of every hand from a deck, on all cores.
+part survey_blocks
+
+import hint
 import parallel
+import ./block
+import ./deck { Deck, Kind, Run }
 import ./bitset { Bitset }
 import ./cards { Cards, subsets }
 import ./puzzle { Grade, Lesson, Pool }
@@ -18,13 +23,28 @@ pub fn Tally.total(self) -> Int { @by_grade.sum() }
 pub data Rating { hand: Cards, tally: Tally }
 
 // A useful hand has at least one puzzle. `best` has those with the most, and lower cards win a tie.
-pub data Survey { hand_count: Int, useful_count: Int, tally: Tally, best: List<Rating> }
+pub data Survey {
+  hand_count: Int = 0,
+  useful_count: Int = 0,
+  tally: Tally = Tally {},
+  best: List<Rating> = [],
+}
 
 pub fn Survey.of(lesson: Lesson, top: Int) -> Survey {
   require top >= 0
 
+  if lesson.rules.limit <= block.largest_number
+      and Deck.of(lesson.deck, lesson.hand_size) is some(deck) {
+    return Survey.by_blocks(lesson, deck, top)
+  }
+
+  Survey.by_bitsets(lesson, top)
+}
+
+// Takes any limit and any size of hand.
+fn Survey.by_bitsets(lesson: Lesson, top: Int) -> Survey {
   rater = Rater(lesson)
-  var survey = Survey { hand_count: 0, useful_count: 0, tally: Tally {}, best: [] }
+  var survey = Survey {}
   var hands = subsets(lesson.deck, lesson.hand_size)
   loop {
     var batch = List<Cards>()
@@ -48,10 +68,44 @@ fn Survey.add(edit self, take rating: Rating) {
   @best.push(rating)
 }
 
-// Hands arrive in rising order, and the sort is stable.
 fn Survey.keep_best(edit self, top: Int) {
-  @best.sort_by_int(rating => -rating.tally.total())
+  @best.sort_by(rating => (-rating.tally.total(), rating.hand[..]))
   @best.truncate(top)
+}
+
+// Has the cores survey a share of a deck's hands at a time, by their ranks.
+inline fn Survey.of_shares(bounds: [Int], top: Int, rate: pure fn(Int, Int, edit Share)) -> Survey {
+  shares = parallel.filled_by(bounds.size - 1, at => {
+    var share = Share { top, survey: Survey { hand_count: bounds[at + 1] - bounds[at] } }
+    rate(bounds[at], bounds[at + 1], edit share)
+    share.survey.keep_best(top)
+    share.survey
+  })
+
+  var whole = Survey {}
+  for share in take shares {
+    whole.hand_count += share.hand_count
+    whole.useful_count += share.useful_count
+    for at, count in share.tally.by_grade { whole.tally.by_grade[at] += count }
+    whole.best.append(take share.best)
+  }
+
+  whole.keep_best(top)
+  whole
+}
+
+// A hand with fewer puzzles than `least_total` isn't among the best.
+type Share { top: Int, survey: Survey, least_total: Int = 1 }
+
+fn Share.nominate(edit self, deck: Deck, run: Run, lowest: Kind, tally: Tally) {
+  hint.no_inline()
+  var kinds = run.kinds
+  kinds[0] = lowest
+  @survey.best.push(Rating { hand: deck.cards(kinds[..run.size]), tally })
+  if @survey.best.size / 2 < @top { return }
+
+  @survey.keep_best(@top)
+  @least_total = @survey.best.last()?.tally.total() else Int.max_value()
 }
 
 // Has the tables of every part of every hand, built ahead so that threads only read them.

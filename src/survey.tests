@@ -1,4 +1,4 @@
-import ./model { SmallLesson }
+import ./model { SmallLesson, WideLesson }
 import ./range { Range }
 import ./rules { Value }
 
@@ -21,10 +21,22 @@ fn expect_ratings(survey: Survey, ratings: [Rating], top: Int) {
 test "a survey counts and ranks as the plain version does" (small: SmallLesson) {
   lesson = small.lesson()
   ratings = model.lesson_hands(lesson).map(hand => plain_rating(hand, lesson))
-  for top in [0, 2, 100] { expect_ratings(Survey.of(lesson, top), ratings, top) }
+  for top in [0, 2, 100] {
+    expect_ratings(Survey.of(lesson, top), ratings, top)
+    expect_ratings(Survey.by_bitsets(lesson, top), ratings, top)
+  }
 }
 
-test "the ranking holds across batches" {
+test "each way of surveying agrees with the general one" (drawn: WideLesson, top: u8) {
+  lesson = drawn.lesson()
+  expected = Survey.by_bitsets(lesson, top)
+  expect Survey.of(lesson, top) == expected
+  if Deck.of(lesson.deck, lesson.hand_size) is some(deck) and lesson.rules.limit < 1024 {
+    expect Survey.by_blocks(lesson, deck, top) == expected
+  }
+}
+
+test "the ranking holds across batches and shares" {
   lesson = Lesson {
     deck: List.filled_by(130, at => Value(at + 1)),
     hand_size: 2,
@@ -35,5 +47,6 @@ test "the ranking holds across batches" {
 
   ratings = subsets(lesson.deck, 2).map(hand => plain_rating(hand, lesson))
   expect ratings.size > batch_size
-  expect_ratings(Survey.of(lesson, 600), ratings, 600)
+  expect_ratings(Survey.by_bitsets(lesson, 600), ratings, 600)
+  for top in [1, 600] { expect_ratings(Survey.of(lesson, top), ratings, top) }
 }
