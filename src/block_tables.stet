@@ -5,9 +5,10 @@ import parallel
 import cpu/simd512
 import ./block { Block, Number, Partners, Products, Shifts, block_words }
 import ./deck { Deck, Kind, Mask, Run }
-import ./operands { Division, Operands, Queue, divisions }
+import ./operands { Division, Operands, divisions }
+import ./queue { Queue }
 import ./range { Range }
-import ./rules { Rules }
+import ./rules { Permitted, Rules }
 import ./splits { Splits }
 
 pub type BlockTables {
@@ -16,20 +17,12 @@ pub type BlockTables {
   permitted: Permitted,
 }
 
-data Permitted { add: Bool, subtract: Bool, multiply: Bool, divide: Bool }
-
 pub fn BlockTables.new(deck: Deck, rules: Rules) -> BlockTables {
   require rules.limit <= block.largest_number
 
-  permitted = Permitted {
-    add: rules.permits(:add),
-    subtract: rules.permits(:subtract),
-    multiply: rules.permits(:multiply),
-    divide: rules.permits(:divide),
-  }
-
+  permitted = rules.permitted()
   var words = List.filled(block_words * deck.first_slot(deck.hand_size), u64(0))
-  var operands = Operands()
+  var operands = Operands {}
   operands.skip_to(deck.first_slot(1))
   for kind, number in deck.numbers {
     card = block.of_range(Range { low: number, high: number })
@@ -66,7 +59,7 @@ fn build(
   allowed = block.of_range(Range { low: 0, high: limit })
   parallel.map_parts(edit words, bounds.map(rank => block_words * rank), (part, edit out) => {
     var combiner = Combiner.over(smaller, operands, permitted), splits = Splits()
-    var found = Operands(), at = 0
+    var found = Operands {}, at = 0
     deck.each_run(size, bounds[part], bounds[part + 1], run => {
       splits.find(run)
       combiner.start_run()
@@ -126,8 +119,8 @@ data Outcomes {
 simd fn Combiner.outcomes(edit self, splits: Splits, lowest: Kind, wanted: Block) -> Outcomes {
   simd512.enable()
   words = @words[block_words * lowest..]
-  var of_fewer = block.load(@words, splits.lowest_in_few.all()[0].many)
-  for split in splits.lowest_in_many.all()[..splits.single_count] {
+  var of_fewer = block.load(@words, splits.lowest_in_few.up_to(splits.half)[0].many)
+  for split in splits.lowest_in_many.up_to(1) {
     block.add_all(edit of_fewer, block.load(words, split.many))
   }
 
@@ -155,7 +148,7 @@ simd fn Combiner.outcomes(edit self, splits: Splits, lowest: Kind, wanted: Block
     if needs_quotients { @remove_quotients(splits, lowest, partners, edit missing) }
   }
 
-  // With no addition, a difference can't be taken apart as `Role.term` says.
+  // With no addition, a difference can't be taken apart as `Operands.terms` says.
   separable = if @permitted.add { sums } else { block.empty }
   Outcomes { totals: block.difference(wanted, missing), of_fewer, sums: separable, products }
 }
@@ -164,15 +157,26 @@ simd fn Combiner.outcomes(edit self, splits: Splits, lowest: Kind, wanted: Block
 // any product.
 inline fn Combiner.queue(edit self, splits: Splits, lowest: Kind) {
   if not @is_run_queued {
-    @terms.start_run(@operands, :term, splits.lowest_in_many.all())
-    @small_factors.start_run(@operands, :small_factor, splits.lowest_in_many.all())
-    @large_factors.start_run(@operands, :large_factor, splits.lowest_in_many.unequal())
+    @terms.start_run(@operands.terms, splits.lowest_in_many.up_to(splits.half))
+    @small_factors.start_run(@operands.small_factors, splits.lowest_in_many.up_to(splits.half))
+    @large_factors.start_run(
+      @operands.large_factors,
+      splits.lowest_in_many.up_to(splits.under_half),
+    )
     @is_run_queued = true
   }
 
-  @terms.start_subset(@operands, :term, splits.lowest_in_few.unequal(), lowest)
-  @small_factors.start_subset(@operands, :small_factor, splits.lowest_in_few.all(), lowest)
-  @large_factors.start_subset(@operands, :large_factor, splits.lowest_in_few.unequal(), lowest)
+  @terms.start_subset(@operands.terms, splits.lowest_in_few.up_to(splits.under_half), lowest)
+  @small_factors.start_subset(
+    @operands.small_factors,
+    splits.lowest_in_few.up_to(splits.half),
+    lowest,
+  )
+  @large_factors.start_subset(
+    @operands.large_factors,
+    splits.lowest_in_few.up_to(splits.under_half),
+    lowest,
+  )
 }
 
 simd fn sums_and_differences(words: [u64], terms: Queue, permitted: Permitted) -> Block {
@@ -231,15 +235,12 @@ simd fn Combiner.remove_quotients(
 
   // In an equal split, a quotient that isn't small has a small divisor.
   is_small = least <= block.largest_small_factor
-  for split in if is_small {
-    splits.lowest_in_many.all()
-  } else {
-    splits.lowest_in_many.unequal()
-  } {
+  most = if is_small { splits.half } else { splits.under_half }
+  for split in splits.lowest_in_many.up_to(most) {
     @add_few_over_many(edit quotients, split.few, Int(split.many) + lowest, least)
   }
 
-  for split in if is_small { splits.lowest_in_few.all() } else { splits.lowest_in_few.unequal() } {
+  for split in splits.lowest_in_few.up_to(most) {
     @add_few_over_many(edit quotients, Int(split.few) + lowest, split.many, least)
   }
 
@@ -261,7 +262,7 @@ inline fn Combiner.add_few_over_many(
   many: Int,
   least: Number,
 ) {
-  for dividend in reverse @operands.of(:any, few) {
+  for dividend in reverse @operands.all.of(few) {
     if Int(dividend) < 2 * least { break }
 
     for Division { divisor, quotient } in divisions(dividend) {

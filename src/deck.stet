@@ -48,6 +48,7 @@ pub fn Deck.of(cards: Cards, hand_size: Size) -> Deck? {
   }
 
   var first_slots = [spare_slots; max_hand_size + 1]
+  first_slots[0] = 0  // No cards make nothing, which is what a spare slot holds.
   for size in 1..hand_size {
     first_slots[size + 1] = Int(try u32.of(i128(first_slots[size]) + row[size] + spare_slots))
   }

@@ -1,150 +1,52 @@
 // The totals of small subsets as lists, which hold only those that are worth trying in a step.
-import hint
-import cpu/simd512
 import ./block { Block, Number, largest_number, largest_small_factor }
-import ./deck { Kind }
+import ./queue { SlotLists }
 import ./range { Range }
-import ./splits { Split }
 
-// What a total may be tried as. No role has zero, or a total that fewer of the cards make, since
-// a shorter answer then does as well.
-pub type Role =
-  | any
+// The lists are in rising order. None has zero, or a total that fewer of the cards make, since a
+// shorter answer then does as well.
+pub data Operands {
+  all: SlotLists = SlotLists(),
   // To add or subtract. A sum or a difference is left out, as its two numbers can be added or
   // taken away in turn, in whichever order stays from 0 to the limit.
-  | term
+  terms: SlotLists = SlotLists(),
   // To multiply or divide by. A product is left out, as its two factors can be used in turn.
-  | small_factor
+  small_factors: SlotLists = SlotLists(),
   // The same, for the rest of the numbers that can be doubled.
-  | large_factor
-
-const role_count = 4
-
-// A queue copies this many numbers at once.
-const stride = 8
-
-// Each slot has a list for each role, which ends where the next one starts.
-pub type Operands { starts: List<u32> = [0], numbers: List<u16> = [] }
-
-pub fn Operands.new() -> Operands { Operands {} }
-
-// Returns a slot's operands in rising order.
-pub inline fn Operands.of(self, role: Role, slot: Int) -> [u16] {
-  at = role_count * slot + Int(role)
-  @numbers[Int(@starts[at])..Int(@starts[at + 1])]
+  large_factors: SlotLists = SlotLists(),
 }
 
 // Fills the next slot. `fresh` has the totals that take all of its subset's cards.
 pub simd fn Operands.push(edit self, fresh: Block, sums: Block, products: Block) {
   factors = block.difference(fresh, products)
-  @push_list(block.intersection(fresh, block.positive))
-  @push_list(block.intersection(block.difference(fresh, sums), block.positive))
-  @push_list(block.intersection(factors, small_factors))
-  @push_list(block.intersection(factors, large_factors))
+  push_list(edit @all, fresh, block.positive)
+  push_list(edit @terms, block.difference(fresh, sums), block.positive)
+  push_list(edit @small_factors, factors, small_numbers)
+  push_list(edit @large_factors, factors, large_numbers)
 }
 
 pub fn Operands.append(edit self, later: Operands) {
-  for start in later.starts[1..] { @starts.push(u32(@numbers.size) + start) }
-  @numbers.extend(later.numbers)
+  @all.append(later.all)
+  @terms.append(later.terms)
+  @small_factors.append(later.small_factors)
+  @large_factors.append(later.large_factors)
 }
 
-// Passes over the spare slots before this one, and uses them for what a queue reads past a list.
 pub fn Operands.skip_to(edit self, slot: Int) {
-  @numbers.grow_by(stride, 0)
-  @starts.grow_to(role_count * slot + 1, u32(@numbers.size))
+  @all.skip_to(slot)
+  @terms.skip_to(slot)
+  @small_factors.skip_to(slot)
+  @large_factors.skip_to(slot)
 }
 
-const small_factors = block.of_range(Range { low: 2, high: largest_small_factor })
+const small_numbers = block.of_range(Range { low: 2, high: largest_small_factor })
 
-const large_factors =
+const large_numbers =
   block.of_range(Range { low: largest_small_factor + 1, high: largest_number / 2 })
 
-inline fn Operands.push_list(edit self, members: Block) {
-  block.each_member(members, n => @numbers.push(u16(n)))
-  @starts.push(u32(@numbers.size))
-}
-
-// Operands, each with the table that it's to be joined with. The first ones serve a whole run, and
-// the rest one subset. An entry has the operand in its low bits, and then the table's slot less the
-// kind of the lowest card.
-pub type Queue { entries: List<u64>, size: Size, run_size: Size }
-
-const operand_bits = 10
-
-pub fn Queue.new() -> Queue { Queue { entries: [], size: 0, run_size: 0 } }
-
-// In these splits, the lowest card is in the larger pile.
-pub inline fn Queue.start_run(edit self, operands: Operands, role: Role, splits: [Split]) {
-  @run_size = fill(edit @entries, 0, operands.starts[Int(role)..], operands.numbers, splits, 0)
-}
-
-// In these, it's in the smaller one.
-pub inline fn Queue.start_subset(
-  edit self,
-  operands: Operands,
-  role: Role,
-  splits: [Split],
-  lowest: Kind,
-) {
-  starts = operands.starts[role_count * lowest + Int(role)..]
-  @size = fill(edit @entries, @run_size, starts, operands.numbers, splits, lowest)
-}
-
-// Visits each operand, with its table's slot less the kind of the lowest card.
-pub inline fn Queue.each(self, visit: fn(Number, Size)) {
-  for entry in @entries[..@size] {
-    visit(Int(entry & ((1 << operand_bits) - 1)), Int(entry >> operand_bits))
-  }
-}
-
-// Returns where the entries end.
-inline fn fill(
-  edit entries: List<u64>,
-  at: Size,
-  starts: [u32],
-  numbers: [u16],
-  splits: [Split],
-  lowest: Kind,
-) -> Size {
-  loop {
-    if try_fill(edit entries, at, starts, numbers, splits, lowest) is some(end) { return end }
-    entries.grow_by(entries.size + 16 * stride, 0)
-  }
-}
-
-// Returns none if there's no room.
-simd fn try_fill(
-  edit entries: [u64],
-  at: Size,
-  starts: [u32],
-  numbers: [u16],
-  splits: [Split],
-  lowest: Kind,
-) -> Size? {
-  simd512.enable()
-  var to: Int = at
-  for split in splits {
-    bounds = starts[role_count * Int(split.few)..role_count * Int(split.few) + 2]
-    (start, count) = (Int(bounds[0]), Int(bounds[1] -% bounds[0]))
-    if to + count + stride > entries.size { return none }
-
-    table = (u64(split.many) -% u64(lowest)) <<% operand_bits
-    copy_entries(edit entries[to..to + stride], numbers[start..start + stride], table)
-    if count > stride {
-      hint.cold_path()
-      for k in stride..count { entries[to + k] = table | u64(numbers[start + k]) }
-    }
-
-    to += count
-  }
-
-  to
-}
-
-inline fn copy_entries(edit entries: [u64], numbers: [u16], table: u64) {
-  var row = [u64(0); stride]
-  for k in 0..stride { row[k] = table | u64(numbers[k]) }
-  for k in 0..stride { entries[k] = row[k] }
+inline fn push_list(edit lists: SlotLists, totals: Block, wanted: Block) {
+  block.each_member(block.intersection(totals, wanted), n => lists.push(n))
+  lists.end_slot()
 }
 
 pub data Division { divisor: u16, quotient: u16 }

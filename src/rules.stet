@@ -16,6 +16,18 @@ pub data Rules { operations: List<Operation>, limit: Value }
 
 pub fn Rules.permits(self, operation: Operation) -> Bool { @operations.has(operation) }
 
+// The same as a list of operations, for hot loops to test.
+pub data Permitted { add: Bool, subtract: Bool, multiply: Bool, divide: Bool }
+
+pub fn Rules.permitted(self) -> Permitted {
+  Permitted {
+    add: @permits(:add),
+    subtract: @permits(:subtract),
+    multiply: @permits(:multiply),
+    divide: @permits(:divide),
+  }
+}
+
 pub fn Rules.without(self, banned: Operation) -> Rules {
   claim result.limit == @limit
   claim every operation: Operation {

@@ -1,9 +1,10 @@
 // Counts the puzzles of every hand from a deck, on all cores.
-part survey_blocks
+part survey_blocks, survey_lanes
 
 import hint
 import parallel
 import ./block
+import ./lanes
 import ./deck { Deck, Kind, Run }
 import ./bitset { Bitset }
 import ./cards { Cards, subsets }
@@ -20,6 +21,10 @@ pub fn Tally.count(self, grade: Grade) -> Int { @by_grade[Int(grade)] }
 
 pub fn Tally.total(self) -> Int { @by_grade.sum() }
 
+fn Tally.of(total: Int, easy: Int, not_hard: Int) -> Tally {
+  Tally { by_grade: [easy, not_hard - easy, total - not_hard] }
+}
+
 pub data Rating { hand: Cards, tally: Tally }
 
 // A useful hand has at least one puzzle. `best` has those with the most, and lower cards win a tie.
@@ -33,12 +38,14 @@ pub data Survey {
 pub fn Survey.of(lesson: Lesson, top: Int) -> Survey {
   require top >= 0
 
-  if lesson.rules.limit <= block.largest_number
-      and Deck.of(lesson.deck, lesson.hand_size) is some(deck) {
-    return Survey.by_blocks(lesson, deck, top)
+  deck = Deck.of(lesson.deck, lesson.hand_size) else return Survey.by_bitsets(lesson, top)
+  if lesson.rules.limit <= lanes.largest_number and lesson.hand_size <= max_lane_hand {
+    Survey.by_lanes(lesson, deck, top)
+  } else if lesson.rules.limit <= block.largest_number {
+    Survey.by_blocks(lesson, deck, top)
+  } else {
+    Survey.by_bitsets(lesson, top)
   }
-
-  Survey.by_bitsets(lesson, top)
 }
 
 // Takes any limit and any size of hand.

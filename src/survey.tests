@@ -1,6 +1,6 @@
 import ./model { SmallLesson, WideLesson }
 import ./range { Range }
-import ./rules { Value }
+import ./rules { Operation, Value }
 
 fn plain_rating(hand: Cards, lesson: Lesson) -> Rating {
   counts = model.lesson_puzzles(hand, lesson).values()
@@ -34,6 +34,18 @@ test "each way of surveying agrees with the general one" (drawn: WideLesson, top
   if Deck.of(lesson.deck, lesson.hand_size) is some(deck) and lesson.rules.limit < 1024 {
     expect Survey.by_blocks(lesson, deck, top) == expected
   }
+}
+
+test "runs that are longer than the lanes, with cards in both words" {
+  lesson = Lesson {
+    deck: List.filled_by(24, at => Value(at * at / 5)),
+    hand_size: 3,
+    rules: Rules { operations: Operation.all.filter(_ => each(true, false)), limit: 120 },
+    targets: Range { low: 1, high: 120 },
+    taught: each(none, :subtract),
+  }
+
+  expect Survey.of(lesson, 50) == Survey.by_bitsets(lesson, 50)
 }
 
 test "the ranking holds across batches and shares" {

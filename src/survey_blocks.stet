@@ -17,7 +17,7 @@ simd fn Share.rate_blocks(edit self, lesson: BlockLesson, first: Int, end: Int) 
 
     easy = block.count(lesson.within(2, run, lowest, puzzles))
     not_hard = block.count(lesson.within(3, run, lowest, puzzles))
-    tally = Tally { by_grade: [easy, not_hard - easy, total - not_hard] }
+    tally = Tally.of(total, easy, not_hard)
     @survey.useful_count += 1
     for at, count in tally.by_grade { @survey.tally.by_grade[at] += count }
     if total >= @least_total { @nominate(lesson.deck, run, lowest, tally) }

@@ -1,0 +1,136 @@
+// A survey whose limit fits in a lane.
+part of survey
+
+import cpu/simd512
+import ./lane_tables { Combiner, LaneTables, made_by }
+import ./lanes { Lanes, lane_count }
+
+// Larger hands have too many operands in their larger piles, and do better in blocks.
+const max_lane_hand = 5
+
+data LaneLesson {
+  deck: read Deck,
+  tables: LaneTables,
+  without_taught: LaneTables?,
+  targets: lanes.Lane,
+}
+
+fn Survey.by_lanes(lesson: Lesson, deck: Deck, top: Int) -> Survey {
+  (tables, without_taught) = parallel.both_complete(
+    () => LaneTables(deck, lesson.rules),
+    () => lesson.taught.map(taught => LaneTables(deck, lesson.rules.without(taught))),
+  )
+
+  prepared = LaneLesson { deck, tables, without_taught, targets: lanes.lane_of(lesson.targets) }
+  Survey.of_shares(deck.shares(deck.hand_size, 16_384), top, (first, end, edit share) => {
+    share.rate_lanes(prepared, first, end)
+  })
+}
+
+simd fn Share.rate_lanes(edit self, lesson: LaneLesson, first: Int, end: Int) {
+  simd512.enable()
+  words = lesson.tables.words[..]
+  is_teaching = lesson.without_taught is not none
+  var combiner = Combiner(lesson.tables)
+  var without_taught = Combiner(lesson.without_taught else lesson.tables)
+  var counts = LaneCounts {}
+  lesson.deck.each_run(lesson.deck.hand_size, first, end, run => {
+    combiner.start_run(run)
+    if is_teaching { without_taught.start_run(run) }
+    for lowest in run.first..run.end by lane_count {
+      excluded = if is_teaching {
+        without_taught.totals(run, lowest)
+      } else {
+        made_by(words, 1, run, lowest)
+      }
+
+      wanted = lanes.first_lanes(lanes.repeated(lesson.targets), run.end - lowest)
+      puzzles = lanes.difference(lanes.intersection(combiner.totals(run, lowest), wanted), excluded)
+      easy = if run.size > 2 {
+        lanes.intersection(puzzles, made_by(words, 2, run, lowest))
+      } else {
+        puzzles
+      }
+
+      not_hard = if run.size > 3 {
+        lanes.intersection(puzzles, made_by(words, 3, run, lowest))
+      } else {
+        puzzles
+      }
+
+      @add_lanes(edit counts, lesson.deck, run, lowest, puzzles, easy, not_hard)
+    }
+  })
+
+  @add_counts(counts)
+}
+
+// Counts of puzzles and hands, which are only added together at the end of a share.
+data LaneCounts {
+  puzzles: [u64; 8] = [0; 8],
+  easy: [u64; 8] = [0; 8],
+  not_hard: [u64; 8] = [0; 8],
+  useful: Int = 0,
+}
+
+inline fn Share.add_lanes(
+  edit self,
+  edit counts: LaneCounts,
+  deck: Deck,
+  run: Run,
+  lowest: Kind,
+  puzzles: Lanes,
+  easy: Lanes,
+  not_hard: Lanes,
+) {
+  var totals = lanes.empty
+  for k in 0..2 * lane_count { totals[k] = u64(puzzles[k].count_ones()) }
+  for row in 0..lane_count / 4 {
+    for k in 0..8 {
+      counts.puzzles[k] = counts.puzzles[k] +% totals[8 * row + k]
+      counts.easy[k] = counts.easy[k] +% u64(easy[8 * row + k].count_ones())
+      counts.not_hard[k] = counts.not_hard[k] +% u64(not_hard[8 * row + k].count_ones())
+    }
+  }
+
+  var useful: u32 = 0, best: u32 = 0, both = lanes.empty
+  for k in 0..2 * lane_count { both[k] = totals[k] +% totals[k ^ 1] }
+  for k in 0..2 * lane_count {
+    useful |= if both[k] != 0 { u32(1) << k } else { 0 }
+  }
+
+  for k in 0..2 * lane_count {
+    best |= if both[k] >= u64(@least_total) { u32(1) << k } else { 0 }
+  }
+
+  counts.useful += useful.count_ones() / 2
+  if best == 0 { return }
+
+  hint.cold_path()
+  @nominate_lanes(deck, run, lowest, puzzles, easy, not_hard)
+}
+
+simd fn Share.nominate_lanes(
+  edit self,
+  deck: Deck,
+  run: Run,
+  lowest: Kind,
+  puzzles: Lanes,
+  easy: Lanes,
+  not_hard: Lanes,
+) {
+  hint.no_inline()
+  for lane in 0..lane_count {
+    total = lanes.count(puzzles, lane)
+    if total < @least_total { continue }
+
+    tally = Tally.of(total, lanes.count(easy, lane), lanes.count(not_hard, lane))
+    @nominate(deck, run, lowest + lane, tally)
+  }
+}
+
+fn Share.add_counts(edit self, counts: LaneCounts) {
+  @survey.useful_count = counts.useful
+  @survey.tally =
+    Tally.of(Int(counts.puzzles.sum()), Int(counts.easy.sum()), Int(counts.not_hard.sum()))
+}
