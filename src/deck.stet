@@ -105,6 +105,8 @@ pub data Run {
   kinds: Kinds = [0; max_hand_size],
   first: Kind = 0,
   end: Kind = 0,
+  // The cards above this position are the same as in the run that was visited before.
+  highest_change: Int where 0 <= it < max_hand_size = 0,
   // The slot of each choice of fixed cards.
   fixed_slots: [Int; mask_count] = [0; mask_count],
   // The slot of each choice together with the lowest card, less that card's kind.
@@ -150,18 +152,31 @@ pub inline fn Deck.place(self, kinds: Kinds, size: Size, edit run: Run) {
 
 // Visits the subsets with ranks in `first..end`, in order.
 pub inline fn Deck.each_run(self, size: Size, first: Size, end: Size, visit: fn(Run)) {
-  var run = Run { size, kinds: @subset_at(size, first) }, left = end - first
+  @walk(size, first, end, (edit run) => {
+    @find_slots(edit run)
+    visit(run)
+  })
+}
+
+// The same, for a caller that doesn't use the runs' slots.
+pub inline fn Deck.each_run_of_cards(self, size: Size, first: Size, end: Size, visit: fn(Run)) {
+  @walk(size, first, end, (edit run) => visit(run))
+}
+
+inline fn Deck.walk(self, size: Size, first: Size, end: Size, visit: fn(edit Run)) {
+  var run = Run { size, kinds: @subset_at(size, first), highest_change: size - 1 }
+  var left = end - first
   loop {
     run.first = run.kinds[0]
     run.end = min(@highest_kind(run, 0) + 1, run.first + left)
-    @find_slots(edit run)
-    visit(run)
+    visit(edit run)
     left -= run.end - run.first
     if left == 0 { return }
 
     var at = 1
     while run.kinds[at] == @highest_kind(run, at) { at += 1 }
     run.kinds[at] += 1
+    run.highest_change = at
     for below in 0..at { run.kinds[below] = @lowest_cards[below] }
   }
 }

@@ -9,7 +9,7 @@ pub const lane_count = 16
 pub const lane_words = 2
 pub const largest_number = 64 * lane_words - 1
 
-const word_count = lane_words * lane_count
+pub const word_count = lane_words * lane_count
 
 pub type Number = Int where 0 <= it <= largest_number
 

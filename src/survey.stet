@@ -1,5 +1,5 @@
 // Counts the puzzles of every hand from a deck, on all cores.
-part survey_blocks, survey_lanes
+part survey_blocks, survey_lanes, survey_sums
 
 import hint
 import parallel
@@ -39,7 +39,9 @@ pub fn Survey.of(lesson: Lesson, top: Int) -> Survey {
   require top >= 0
 
   deck = Deck.of(lesson.deck, lesson.hand_size) else return Survey.by_bitsets(lesson, top)
-  if lesson.rules.limit <= lanes.largest_number and lesson.hand_size <= max_lane_hand {
+  if suits_sums(lesson) {
+    Survey.by_sums(lesson, deck, top)
+  } else if lesson.rules.limit <= lanes.largest_number and lesson.hand_size <= max_lane_hand {
     Survey.by_lanes(lesson, deck, top)
   } else if lesson.rules.limit <= block.largest_number {
     Survey.by_blocks(lesson, deck, top)

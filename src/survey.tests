@@ -36,6 +36,19 @@ test "each way of surveying agrees with the general one" (drawn: WideLesson, top
   }
 }
 
+test "sums and differences whose running totals leave the range" {
+  lesson = Lesson {
+    deck: [0, 1, 63, 64, 64, 65, 120, 125, 126, 127, 127],
+    hand_size: each(2, 5, 8),
+    rules: Rules { operations: Operation.all.first_items(each(1, 2)), limit: 127 },
+    targets: Range { low: 1, high: 127 },
+    taught: each(none, :subtract),
+  }
+
+  expect suits_sums(lesson)
+  expect Survey.of(lesson, 500) == Survey.by_bitsets(lesson, 500)
+}
+
 test "runs that are longer than the lanes, with cards in both words" {
   lesson = Lesson {
     deck: List.filled_by(24, at => Value(at * at / 5)),

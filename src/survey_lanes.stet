@@ -70,7 +70,7 @@ data LaneCounts {
   puzzles: [u64; 8] = [0; 8],
   easy: [u64; 8] = [0; 8],
   not_hard: [u64; 8] = [0; 8],
-  useful: Int = 0,
+  useful: [u64; 8] = [0; 8],  // This counts a hand in both of its words.
 }
 
 inline fn Share.add_lanes(
@@ -83,27 +83,25 @@ inline fn Share.add_lanes(
   easy: Lanes,
   not_hard: Lanes,
 ) {
-  var totals = lanes.empty
-  for k in 0..2 * lane_count { totals[k] = u64(puzzles[k].count_ones()) }
-  for row in 0..lane_count / 4 {
+  var most = [u64(0); 8]
+  for row in 0..lanes.word_count / 8 {
+    var halves = [u64(0); 8]
+    for k in 0..8 { halves[k] = u64(puzzles[8 * row + k].count_ones()) }
     for k in 0..8 {
-      counts.puzzles[k] = counts.puzzles[k] +% totals[8 * row + k]
+      total = halves[k] + halves[k ^ 1]
+      most[k] = max(most[k], total)
+      counts.useful[k] = counts.useful[k] +% min(total, 1)
+      counts.puzzles[k] = counts.puzzles[k] +% halves[k]
       counts.easy[k] = counts.easy[k] +% u64(easy[8 * row + k].count_ones())
       counts.not_hard[k] = counts.not_hard[k] +% u64(not_hard[8 * row + k].count_ones())
     }
   }
 
-  var useful: u32 = 0, best: u32 = 0, both = lanes.empty
-  for k in 0..2 * lane_count { both[k] = totals[k] +% totals[k ^ 1] }
-  for k in 0..2 * lane_count {
-    useful |= if both[k] != 0 { u32(1) << k } else { 0 }
+  var best: u8 = 0
+  for k in 0..8 {
+    best |= if most[k] >= u64(@least_total) { u8(1) << k } else { 0 }
   }
 
-  for k in 0..2 * lane_count {
-    best |= if both[k] >= u64(@least_total) { u32(1) << k } else { 0 }
-  }
-
-  counts.useful += useful.count_ones() / 2
   if best == 0 { return }
 
   hint.cold_path()
@@ -130,7 +128,7 @@ simd fn Share.nominate_lanes(
 }
 
 fn Share.add_counts(edit self, counts: LaneCounts) {
-  @survey.useful_count = counts.useful
+  @survey.useful_count = Int(counts.useful.sum()) / lanes.lane_words
   @survey.tally =
     Tally.of(Int(counts.puzzles.sum()), Int(counts.easy.sum()), Int(counts.not_hard.sum()))
 }
