@@ -42,6 +42,29 @@ inline fn Bitset.each_up_to(self, top: Value, visit: fn(Value)) {
   }
 }
 
+// Counts the members that `other` doesn't have.
+pub simd fn Bitset.count_outside(self, other: Bitset) -> Int {
+  var count = 0
+  for at, word in @words { count += (word & ~(other.words.get(at) else 0)).count_ones() }
+  count
+}
+
+// Returns one of those, by how many of them are smaller.
+pub simd fn Bitset.nth_outside(self, other: Bitset, place: Size) -> Value? {
+  var left: Int = place
+  for at, word in @words {
+    var outside = word & ~(other.words.get(at) else 0)
+    if left < outside.count_ones() {
+      for _ in 0..left { outside &= outside - 1 }
+      return 64 * at + outside.trailing_zeros()
+    }
+
+    left -= outside.count_ones()
+  }
+
+  none
+}
+
 pub fn Bitset.members(self) -> List<Value> {
   var members = List<Value>()
   @each(n => members.push(n))
@@ -51,6 +74,13 @@ pub fn Bitset.members(self) -> List<Value> {
 pub fn Bitset.add(edit self, n: Value) {
   @make_room_for(n)
   @words[n >> 6] |= bit(n)
+}
+
+// Makes this the set that has these words, and keeps its memory.
+pub inline fn Bitset.set_words(edit self, words: [u64]) {
+  @words.clear()
+  @words.extend(words)
+  @trim()
 }
 
 pub fn Bitset.add_all(edit self, other: Bitset) {

@@ -23,6 +23,17 @@ test "union and difference" (first: List<Small>, second: List<Small>) {
   expect difference == set_of(first.filter(n => not second.has(n)))
 }
 
+test "members outside another set are counted and picked" (
+  first: List<Small>,
+  second: List<Small>,
+) {
+  expected = Set.of(first).keys().sorted().filter(n => not second.has(n))
+  expect set_of(first).count_outside(set_of(second)) == expected.size
+  for at in 0..=expected.size {
+    expect set_of(first).nth_outside(set_of(second), at) == expected.get(at).map(n => Value(n))
+  }
+}
+
 test "a range is kept exactly, wherever its ends fall in a word" {
   low = each(0, 1, 63, 64, 65, 191, 192, 300)
   high = low + each(0, 1, 62, 63, 64, 200)

@@ -14,7 +14,7 @@ import ./splits { Splits }
 pub type BlockTables {
   pub readonly words: List<u64>,
   pub readonly operands: Operands,
-  permitted: Permitted,
+  pub readonly permitted: Permitted,
 }
 
 pub fn BlockTables.new(deck: Deck, rules: Rules) -> BlockTables {

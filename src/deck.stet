@@ -82,6 +82,15 @@ pub fn Deck.subset_at(self, size: Size, rank: Size) -> Kinds {
   kinds
 }
 
+pub fn Deck.kinds(self, cards: Cards) -> Kinds {
+  var kinds: Kinds = [0; max_hand_size]
+  for at, card in cards {
+    kinds[at] = @numbers.partition_point(number => number < card)
+  }
+
+  kinds
+}
+
 pub fn Deck.cards(self, kinds: [Kind]) -> Cards { kinds.map(kind => @numbers[kind]) }
 
 // Divides the ranks of one size into shares for the cores, of at least `least` if there's more than
@@ -205,6 +214,17 @@ inline fn Deck.find_slots(self, edit run: Run) {
       mask = lower + (1 << card)
       run.fixed_slots[mask] = run.fixed_slots[lower] + ways[size] + @slots_before(size)
       run.moving_slots[mask] = run.moving_slots[lower] + ways[size + 1] + @slots_before(size + 1)
+    }
+  }
+}
+
+// Finds the slot of each choice of a hand's cards, which has a bit for each. They have to fit.
+pub inline fn Deck.find_all_slots(self, hand: Kinds, edit slots: [u32; 2 * mask_count]) {
+  for card in 0..@hand_size {
+    ways = @ways[hand[card]]
+    for lower in 0..1 << card {
+      size = lower.count_ones() + 1
+      slots[lower + (1 << card)] = u32(slots[lower] + ways[size] + @slots_before(size))
     }
   }
 }

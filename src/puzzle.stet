@@ -32,15 +32,25 @@ pub type Pool { by_grade: List<Bitset> }
 
 pub fn Pool.targets(self, grade: Grade) -> read Bitset { @by_grade[Int(grade)] }
 
+pub fn Pool.new() -> Pool { Pool { by_grade: Grade.all.map(_ => Bitset()) } }
+
 // `excluded` has the targets that can be made without the operation being taught.
 pub fn Pool.of(reach: Reach, excluded: Bitset) -> Pool {
-  var by_grade = Grade.all.map(_ => Bitset())
+  var pool = Pool()
   for step_count, made in reach.by_steps {
-    if grade_of(step_count) is some(grade) { by_grade[Int(grade)].add_all(made) }
+    if grade_of(step_count) is some(grade) { pool.by_grade[Int(grade)].add_all(made) }
   }
 
-  for edit targets in by_grade { targets.remove_all(excluded) }
-  Pool { by_grade }
+  pool.remove_all(excluded)
+  pool
+}
+
+pub fn Pool.remove_all(edit self, removed: Bitset) {
+  for edit targets in @by_grade { targets.remove_all(removed) }
+}
+
+pub inline fn Pool.set(edit self, grade: Grade, words: [u64]) {
+  @by_grade[Int(grade)].set_words(words)
 }
 
 // Keeps the tables for the teacher's rules, and those for the same rules with each operation

@@ -2,74 +2,89 @@
 import random
 import ./bitset { Bitset }
 import ./cards { Cards, subsets }
-import ./puzzle { Grade, Lesson, Puzzle, Setter }
-import ./range { Range }
-import ./rules { Value }
+import ./puzzle { Grade, Lesson, Pool, Puzzle }
+import ./stock { DealtStock, Stock, SurveyedStock }
 
 // Every hand was tried, and this is how many puzzles they have between them.
 pub data TooFewPuzzles { available: Int }
 
 // Returns different puzzles of the given grades, with the shortest answers first.
 pub fn choose(lesson: Lesson, grades: [Grade], count: Int, seed: u32) -> List<Puzzle> {
-  var draft = Draft { lesson, grades, setter: Setter(lesson.rules), rng: random.new(seed) }
+  match take SurveyedStock.of(lesson, count) {
+    some(stock) => choose_from(stock, lesson, grades, count, seed)
+    none => choose_from(DealtStock(lesson), lesson, grades, count, seed)
+  }
+}
+
+fn choose_from<S: Stock>(
+  take stock: S,
+  lesson: Lesson,
+  grades: [Grade],
+  count: Int,
+  seed: u32,
+) -> List<Puzzle> {
+  var draft = Draft { lesson, grades, stock, rng: random.new(seed) }
 
   // Dealing can't show that no puzzles are left. Once it has missed as many times as there are
   // hands, it costs no more to go through them all.
   var allowance = subsets(lesson.deck, lesson.hand_size)
-  while draft.puzzles.size < count {
+  while draft.count < count {
     hand = draft.rng.sample(lesson.deck, lesson.hand_size).sorted()
     if not draft.add_from(hand) and allowance.next() is none { break }
   }
 
-  if draft.puzzles.size < count { draft.fill_from_every_hand(count) }
-  if draft.puzzles.size < count { fail TooFewPuzzles { available: draft.puzzles.size } }
+  if draft.count < count { draft.fill_from_every_hand(count) }
+  if draft.count < count { fail TooFewPuzzles { available: draft.count } }
 
-  draft.puzzles.sorted_by(puzzle => puzzle.answer.card_count())
+  draft.stock.puzzles().sorted_by(puzzle => puzzle.answer.card_count())
 }
 
-type Draft {
+type Draft<S: Stock> {
   lesson: read Lesson,
   grades: [Grade],
-  setter: Setter,
+  stock: S,
   rng: random.Rng,
-  puzzles: List<Puzzle> = [],
+  count: Int = 0,
   grade_counts: [Int; 3] = [0; 3],
   used_targets: Bitset = Bitset(),
-  used_by_hand: Map<Cards, Bitset> = Map(),
+  // The unused targets of the hand that was last looked at.
+  pool: Pool = Pool(),
 }
 
 // Takes a puzzle from each hand in turn, until there are enough or the hands run out.
 fn Draft.fill_from_every_hand(edit self, count: Int) {
-  var hands = subsets(@lesson.deck, @lesson.hand_size).filter(hand => not @unused(hand).is_empty())
+  var hands = subsets(@lesson.deck, @lesson.hand_size).filter(hand => @look_at(hand) is not none)
   @rng.shuffle(edit hands)
-  while not hands.is_empty() {
-    hands.retain(hand => @puzzles.size < count and @add_from(hand))
-  }
+  while not hands.is_empty() { hands.retain(hand => @count < count and @add_from(hand)) }
 }
 
-// Returns false if the hand has no puzzle left. For variety, it prefers the grade that the sheet
-// has least of, and then a target that isn't on it yet.
+// Returns false if the hand has no puzzle left. For variety, it prefers a target that isn't on the
+// sheet yet.
 fn Draft.add_from(edit self, hand: Cards) -> Bool {
-  choices = @unused(hand)
-  (grade, targets) = choices.min_by(((grade, _)) => @grade_counts[Int(grade)]) else return false
-  members = targets.members()
-  fresh = members.filter(target => not @used_targets.has(target))
-  target =
-    @rng.choice(if fresh.is_empty() { members } else { fresh }) else panic("a choice has targets")
+  grade = @look_at(hand) else return false
+  targets = @pool.targets(grade)
+  nothing = Bitset()
+  avoided = if targets.count_outside(@used_targets) > 0 { @used_targets } else { nothing }
+  place = @rng.below(targets.count_outside(avoided))
+  target = targets.nth_outside(avoided, place) else panic("it's one of those that were counted")
 
-  @puzzles.append(@setter.puzzles(hand, Range { low: target, high: target }))
+  @stock.choose(hand, target)
+  @count += 1
   @grade_counts[Int(grade)] += 1
   @used_targets.add(target)
-  @used_by_hand.get_or_insert(hand, Bitset()).add(target)
   true
 }
 
-// Returns the targets that haven't been set with this hand, for each grade that has any.
-fn Draft.unused(edit self, hand: Cards) -> List<(Grade, Bitset)> {
-  pool = @setter.pool(hand, @lesson.targets, @lesson.taught)
-  @grades.filter_map(grade => {
-    var targets = copy pool.targets(grade)
-    if @used_by_hand.get(hand) is some(used) { targets.remove_all(used) }
-    if targets.is_empty() { none } else { (grade, targets) }
-  })
+// Of the grades in which the hand has a puzzle left, returns the one that the sheet has least of.
+fn Draft.look_at(edit self, hand: Cards) -> Grade? {
+  @stock.look_at(hand, edit @pool)
+  var rarest: Grade? = none
+  for grade in @grades {
+    if @pool.targets(grade).is_empty() { continue }
+    if rarest is not some(other) or @grade_counts[Int(grade)] < @grade_counts[Int(other)] {
+      rarest = grade
+    }
+  }
+
+  rarest
 }

@@ -1,5 +1,6 @@
-import ./model { SmallLesson }
-import ./rules { Operation, Rules }
+import ./model { SmallLesson, WideLesson }
+import ./range { Range }
+import ./rules { Operation, Rules, Value }
 
 fn one_to_ten(taught: Operation?) -> Lesson {
   Lesson {
@@ -57,4 +58,18 @@ test "a sheet mixes the grades and the targets" {
   puzzles = choose(one_to_ten(none), Grade.all, 9, each(1, 2, 3))
   for grade in Grade.all { expect puzzles.count(puzzle => puzzle.grade() == grade) == 3 }
   expect Set.of(puzzles.map(puzzle => puzzle.answer.target)).size == 9
+}
+
+test "both kinds of stock give the same sheet" (drawn: WideLesson, seed: u32) {
+  lesson = drawn.lesson()
+  surveyed = SurveyedStock.of(lesson, 1_000_000) else return
+  expected = sheet_from(DealtStock(lesson), lesson, seed)
+  expect sheet_from(surveyed, lesson, seed) == expected
+}
+
+// Returns twelve puzzles, or as many as there are.
+fn sheet_from<S: Stock + Copy>(stock: S, lesson: Lesson, seed: u32) -> List<Puzzle> {
+  choose_from(stock, lesson, Grade.all, 12, seed) catch too_few {
+    choose_from(stock, lesson, Grade.all, too_few.available, seed)
+  }
 }

@@ -1,0 +1,182 @@
+// Finds the same answers as src/search does, in tables of blocks. A pile of a hand's cards is a bit
+// for each, so nothing is copied or allocated on the way.
+import ./block { Number, largest_number }
+import ./block_tables { BlockTables }
+import ./deck { Deck, Kinds, max_hand_size }
+import ./rules { Operation, Step }
+
+const pile_count = 1 << max_hand_size
+
+type Pile = Int where 0 <= it < pile_count
+
+// It serves one hand at a time.
+pub type BlockSearch {
+  deck: read Deck,
+  tables: read BlockTables,
+  slots: [u32; pile_count] = [0; pile_count],
+  // This has the bit of each card that's the same as the next.
+  repeats: Pile = 0,
+  routes: Map<Int, Route> = Map(),
+}
+
+// The gentlest way to a total of a pile, by its last step.
+data Route { cost: Int, step: Step, left_pile: Pile }
+
+pub fn BlockSearch.new(deck: Deck, tables: BlockTables) -> BlockSearch {
+  BlockSearch { deck, tables }
+}
+
+pub simd fn BlockSearch.start_hand(edit self, hand: Kinds) {
+  @repeats = 0
+  for at in 1..@deck.hand_size { @repeats |= Int(hand[at - 1] == hand[at]) << (at - 1) }
+  @deck.find_all_slots(hand, edit @slots)
+  @routes.clear()
+}
+
+// Adds the steps of the gentlest of the shortest answers. The hand has to make the target.
+pub simd fn BlockSearch.find_steps(edit self, target: Number, edit steps: List<Step>) {
+  var best = @whole_hand(), least_cost = Int.max_value()
+  if @is_made_by_fewer(@tables, target) {
+    for pile in piles_in_order(@deck.hand_size) {
+      if pile.count_ones() > best.count_ones() { break }
+      if not @has(@tables, pile, target) { continue }
+
+      cost = @cost(pile, target)
+      if cost < least_cost { (best, least_cost) = (pile, cost) }
+    }
+  }
+
+  @add_steps(best, target, edit steps)
+}
+
+// Returns whether the hand makes the target under the rules of some other tables of this deck.
+pub simd fn BlockSearch.is_made_in(self, tables: BlockTables, target: Number) -> Bool {
+  if @is_made_by_fewer(tables, target) { return true }
+
+  for few in splits_of(@whole_hand()) {
+    if not @is_distinct(few, @whole_hand()) { continue }
+
+    var is_made = false
+    each_last_step(tables, @slots[few], @slots[@whole_hand() ^ few], target, (_, _) => {
+      is_made = true
+    })
+
+    if is_made { return true }
+  }
+
+  false
+}
+
+inline fn BlockSearch.whole_hand(self) -> Pile { (1 << @deck.hand_size) - 1 }
+
+inline fn BlockSearch.has(self, tables: BlockTables, pile: Pile, total: Number) -> Bool {
+  block.has(tables.words, @slots[pile], total)
+}
+
+inline fn BlockSearch.is_made_by_fewer(self, tables: BlockTables, target: Number) -> Bool {
+  var is_made = false
+  for card in 0..@deck.hand_size { is_made |= @has(tables, @whole_hand() ^ (1 << card), target) }
+  is_made
+}
+
+// A pile that takes a card, and leaves the same card before it, is like one that came earlier.
+inline fn BlockSearch.is_distinct(self, few: Pile, pile: Pile) -> Bool {
+  (few >> 1) & ~few & pile & @repeats == 0
+}
+
+fn BlockSearch.add_steps(edit self, pile: Pile, total: Number, edit steps: List<Step>) {
+  if pile.is_power_of_two() { return }
+
+  Route { step, left_pile, .. } = @route(pile, total)
+  @add_steps(left_pile, step.left, edit steps)
+  @add_steps(pile ^ left_pile, step.right, edit steps)
+  steps.push(step)
+}
+
+inline fn BlockSearch.cost(edit self, pile: Pile, total: Number) -> Int {
+  if pile.is_power_of_two() { 0 } else { @route(pile, total).cost }
+}
+
+// A step's operation counts for more than all of the numbers of an answer together.
+inline fn step_cost(step: Step) -> Int {
+  (Int(step.operation) << 32) + max(step.left, step.outcome)
+}
+
+// No part of the pile may make the total. That holds for every total in a shortest answer, so these
+// tables find just the steps that those of src/tables do.
+simd fn BlockSearch.route(edit self, pile: Pile, total: Number) -> Route {
+  key = pile_count * total + pile
+  if @routes.get(key) is some(known) { return known }
+
+  var best: Route? = none
+  tables = @tables
+  for few in splits_of(pile) {
+    if not @is_distinct(few, pile) { continue }
+
+    many = pile ^ few
+    each_last_step(tables, @slots[few], @slots[many], total, (step, is_few_left) => {
+      left_pile = if is_few_left { few } else { many }
+      cost = step_cost(step) + @cost(left_pile, step.left) + @cost(pile ^ left_pile, step.right)
+      if best is not some(route) or cost < route.cost { best = Route { cost, step, left_pile } }
+    })
+  }
+
+  found = best else panic("a total that's in a table can be made")
+  @routes[key] = found
+  found
+}
+
+// Visits the steps that make the total from a number of each slot's table, in the order of
+// `search.endings`, with whether the step's left number is from `few`.
+inline fn each_last_step(
+  tables: BlockTables,
+  few: Int,
+  many: Int,
+  total: Number,
+  visit: fn(Step, Bool),
+) {
+  partners = tables.words[block.block_words * many..block.block_words * (many + 1)]
+  for operand in tables.operands.all.of(few) {
+    known = Number(operand)
+    (high, low) = (u32(max(known, total)), u32(max(min(known, total), 1)))
+    candidates = [(total - known).abs(), total + known, total * known, Int(high / low)]
+    var found = u64(0)
+    for at, partner in candidates {
+      is_possible = (partner <= largest_number) & ((at < 3) | (high % low == 0))
+      found |= (u64(is_possible) & (partners[(partner >> 6) & 15] >> (partner & 63))) << at
+    }
+
+    if total == 0 { found &= 1 }
+    while found != 0 {
+      partner = candidates[found.trailing_zeros()]
+      found &= found - 1
+      (left, right) = (max(known, partner), min(known, partner))
+      if tables.permitted.operation_for(u16(left), u16(right), u16(total)) is some(operation) {
+        visit(Step { left, operation, right, outcome: total }, known >= partner)
+      }
+    }
+  }
+}
+
+// Returns the smaller pile of each way to divide a pile, in the order of `cards.each_split`.
+inline fn splits_of(pile: Pile) -> [u8] { all_splits[pile] }
+
+// Returns each pile that isn't empty or the whole hand, in the order of `cards.subsets`, by size.
+inline fn piles_in_order(hand_size: Int) -> [u8] { all_piles[hand_size] }
+
+const all_piles = List.filled_by(max_hand_size + 1, size => parts_of((1 << size) - 1))
+
+const all_splits = List.filled_by(pile_count, pile => {
+  // Of two equal piles, the one with the first card comes first.
+  parts_of(pile).filter(few => {
+    (few.count_ones(), few.trailing_zeros())
+      < ((pile ^ few).count_ones(), (pile ^ few).trailing_zeros())
+  })
+})
+
+fn parts_of(pile: Int) -> List<u8> {
+  List
+    .filled_by(pile, part => u8(part))
+    .filter(part => part != 0 and Int(part) & ~pile == 0)
+    .sorted_by(part => (part.count_ones(), ~part.reverse_bits()))
+}

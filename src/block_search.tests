@@ -1,0 +1,24 @@
+import ./model { WideLesson }
+import ./puzzle { Setter }
+import ./range { Range }
+
+test "it finds the general search's answers, and what other rules make" (drawn: WideLesson) {
+  lesson = drawn.lesson()
+  (hand, rules) = (lesson.deck.last_items(lesson.hand_size).list(), lesson.rules)
+  if rules.limit > largest_number { return }
+
+  deck = Deck.of(hand, hand.size) else return
+  tables = BlockTables(deck, rules)
+  without = Operation.all.map(banned => BlockTables(deck, rules.without(banned)))
+  var setter = Setter(rules), search = BlockSearch(deck, tables)
+  search.start_hand(deck.kinds(hand))
+  for puzzle in setter.puzzles(hand, Range { low: 0, high: rules.limit }) {
+    var steps = List<Step>()
+    search.find_steps(puzzle.answer.target, edit steps)
+    expect steps == puzzle.answer.steps
+    for banned in Operation.all {
+      is_made = search.is_made_in(without[Int(banned)], puzzle.answer.target)
+      expect is_made == not puzzle.needs.has(banned)
+    }
+  }
+}
