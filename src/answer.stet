@@ -40,10 +40,19 @@ pub fn Answer.has_operation(self, operation: Operation) -> Bool {
   @steps.any(step => step.operation == operation)
 }
 
+pub fn Answer.add_to(self, edit text: Text) {
+  if @steps.is_empty() { text.add("it's one of the cards") }
+  for at, step in @steps {
+    if at > 0 { text.add(", ") }
+    step.add_to(edit text)
+  }
+}
+
 pub Answer is Shown {
   fn text(self) -> Text {
-    if @steps.is_empty() { return "it's one of the cards" }
-    @steps.map(step => "{step}").join(", ")
+    var text = ""
+    @add_to(edit text)
+    text
   }
 }
 

@@ -1,6 +1,8 @@
 // Finds the same answers as src/search does, in tables of blocks. A pile of a hand's cards is a bit
 // for each, so nothing is copied or allocated on the way.
-import ./block { Number, largest_number }
+import masks
+import cpu/simd512
+import ./block { Block, Number, largest_number }
 import ./block_tables { BlockTables }
 import ./deck { Deck, Kinds, max_hand_size }
 import ./rules { Operation, Step }
@@ -135,27 +137,54 @@ inline fn each_last_step(
   total: Number,
   visit: fn(Step, Bool),
 ) {
-  partners = tables.words[block.block_words * many..block.block_words * (many + 1)]
-  for operand in tables.operands.all.of(few) {
-    known = Number(operand)
-    (high, low) = (u32(max(known, total)), u32(max(min(known, total), 1)))
-    candidates = [(total - known).abs(), total + known, total * known, Int(high / low)]
-    var found = u64(0)
-    for at, partner in candidates {
-      is_possible = (partner <= largest_number) & ((at < 3) | (high % low == 0))
-      found |= (u64(is_possible) & (partners[(partner >> 6) & 15] >> (partner & 63))) << at
-    }
-
-    if total == 0 { found &= 1 }
+  partners = block.load(tables.words, many)
+  operands = tables.operands.all.of(few)
+  for first in 0..operands.size by row_size {
+    row = tables.operands.all.padded(few, first, row_size)
+    var found =
+      possible_operands(row, partners, total) & ((1 << min(operands.size - first, row_size)) - 1)
     while found != 0 {
-      partner = candidates[found.trailing_zeros()]
+      known = Number(row[found.trailing_zeros()])
       found &= found - 1
-      (left, right) = (max(known, partner), min(known, partner))
-      if tables.permitted.operation_for(u16(left), u16(right), u16(total)) is some(operation) {
-        visit(Step { left, operation, right, outcome: total }, known >= partner)
+      quotient = if total == 0 { 0 } else { Int(u32(max(known, total)) / u32(min(known, total))) }
+      for partner in [(total - known).abs(), total + known, total * known, quotient] {
+        if partner > largest_number or not block.has(tables.words, many, partner) { continue }
+
+        (left, right) = (u16(max(known, partner)), u16(min(known, partner)))
+        if right > 0
+            and tables.permitted.operation_for(left, right, u16(total)) is some(operation) {
+          visit(Step { left, operation, right, outcome: total }, known >= partner)
+        }
       }
     }
   }
+}
+
+const row_size = 16
+
+// Returns a bit for each of a row of operands that might make the total with one of the partners.
+inline fn possible_operands(row: [u16], partners: Block, total: Number) -> u32 {
+  require row.size == row_size
+
+  simd512.enable()
+  var words = [u32(0); 32], found = [u32(0); row_size]
+  for k in 0..32 { words[k] = u32.wrap(partners[k >> 1] >> (32 * (k & 1))) }
+  for k in 0..row_size {
+    (high, low) = (max(u32(row[k]), u32(total)), min(u32(row[k]), u32(total)))
+    quotient = u32.wrap((F32(high) / F32(max(low, 1))).to_int_clamped(0, 65_535))
+    found[k] = has_bit(words, high - low)
+      | has_bit(words, high + low)
+      | has_bit(words, high * low)
+      | (if quotient * low == high { has_bit(words, quotient) } else { 0 })
+  }
+
+  u32(masks.bitmask_x16(k => found[k] & 1 != 0))
+}
+
+// Any number that's too large for a block counts as its largest.
+inline fn has_bit(words: [u32; 32], n: u32) -> u32 {
+  bit = min(n, largest_number)
+  words[Int(bit >> 5)] >> Int(bit & 31)
 }
 
 // Returns the smaller pile of each way to divide a pile, in the order of `cards.each_split`.

@@ -50,7 +50,7 @@ fn set_worksheet(options: Options, cards: [Range], choices: WorksheetOptions) ->
   grades = Grade.all.filter(grade => choices.grade is none or choices.grade == grade)
   seed = choices.seed else u32(Random.below(1_000_000))  // It's short enough to type back in.
   puzzles = worksheet.choose(lesson, grades, choices.count, seed)
-  print(report.questions(puzzles, lesson) + report.page_break + report.answers(puzzles, seed))
+  io.with_stdout(add => report.worksheet(puzzles, lesson, seed, add))
   0
 }
 

@@ -21,6 +21,12 @@ pub inline fn SlotLists.of(self, slot: Int) -> [u16] {
   @items[Int(@starts[slot])..Int(@starts[slot + 1])]
 }
 
+// Returns some items from a place in a slot's list on, even if that goes a little past its end.
+pub inline fn SlotLists.padded(self, slot: Int, first: Int, count: Int) -> [u16] {
+  start = Int(@starts[slot]) + first
+  @items[start..start + count]
+}
+
 pub inline fn SlotLists.push(edit self, item: Item) { @items.push(u16(item)) }
 
 // What's pushed after this goes in the next slot's list.
@@ -33,7 +39,7 @@ pub fn SlotLists.append(edit self, later: SlotLists) {
 
 // Passes over the spare slots before this one, and uses them for what a queue reads past a list.
 pub fn SlotLists.skip_to(edit self, slot: Int) {
-  @items.grow_by(stride, 0)
+  @items.grow_by(2 * stride, 0)
   @starts.grow_to(slot + 1, u32(@items.size))
 }
 

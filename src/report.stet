@@ -5,8 +5,6 @@ import ./range { Range }
 import ./rules { Operation, Value }
 import ./survey { Survey, Tally }
 
-pub const page_break = "\u{c}\n"
-
 pub fn solutions(puzzles: [Puzzle], targets: Range) -> Text {
   rows = [answer_headings] + puzzles.map(answer_cells)
   var text = if puzzles.is_empty() { "" } else { unicode.format_table(rows, [:right]) }
@@ -29,8 +27,67 @@ pub fn rankings(survey: Survey, lesson: Lesson) -> Text {
     + unicode.format_table(rows, [:left, :right, :right, :right, :right])
 }
 
-pub fn questions(puzzles: [Puzzle], lesson: Lesson) -> Text {
-  var text = """
+// Passes the question page and then the answer page to `write`, a piece at a time.
+pub fn worksheet<E>(puzzles: [Puzzle], lesson: Lesson, seed: u32, write: fn([u8]) fails E) {
+  require puzzles.size > 0
+
+  columns = Columns.of(puzzles)
+  var pieces = List<Text>.filled(8, "")
+  write(instructions(lesson))
+  for first in 0..puzzles.size by pieces.size * piece_size {
+    lay_out(edit pieces, puzzles, first, (edit text, number, puzzle) => {
+      add_question(edit text, columns, number, puzzle, lesson.taught)
+    })
+
+    for piece in pieces { write(piece) }
+  }
+
+  write(answer_heading(columns, seed))
+  for first in 0..puzzles.size by pieces.size * piece_size {
+    lay_out(edit pieces, puzzles, first, (edit text, number, puzzle) => {
+      add_answer(edit text, columns, number, puzzle)
+    })
+
+    for piece in pieces { write(piece) }
+  }
+}
+
+const piece_size = 256
+
+// Has the cores fill the pieces with the lines of the puzzles from `first` on.
+inline fn lay_out(
+  edit pieces: [Text],
+  puzzles: [Puzzle],
+  first: Int,
+  add: pure fn(edit Text, Int, Puzzle),
+) {
+  for edit piece in pieces { piece.clear() }
+  pieces.first_items((puzzles.size - first).ceil_div(piece_size))
+    .parallel_each((at, edit piece) => {
+      start = first + at * piece_size
+      for offset, puzzle in puzzles[start..].first_items(piece_size) {
+        add(edit piece, start + offset + 1, puzzle)
+      }
+    })
+}
+
+// The widths of a sheet's columns, which are at least those of their headings.
+data Columns { number: Int, cards: Int = 5, target: Int = 6, grade: Int = 5, needs: Int = 5 }
+
+fn Columns.of(puzzles: [Puzzle]) -> Columns {
+  var columns = Columns { number: digit_count(puzzles.size) }
+  for puzzle in puzzles {
+    columns.cards = max(columns.cards, cards_width(puzzle))
+    columns.target = max(columns.target, digit_count(puzzle.answer.target))
+    columns.grade = max(columns.grade, grade_name(puzzle).size)
+    columns.needs = max(columns.needs, needs_width(puzzle))
+  }
+
+  columns
+}
+
+fn instructions(lesson: Lesson) -> Text {
+  """
     Make the Target Number                    Name: ____________________
 
     Use each card once at most. You don't have to use them all.
@@ -38,28 +95,61 @@ pub fn questions(puzzles: [Puzzle], lesson: Lesson) -> Text {
     Every step has to give a whole number from 0 to {lesson.rules.limit}.
 
     """
-  number_width = "{puzzles.size}".size
-  for at, puzzle in puzzles {
-    number = "{at + 1}".pad_start(number_width)
-    cards = puzzle.answer.hand.map(card => "[{card}]").join(" ")
-    label = question_label(puzzle, lesson.taught)
-    text.add("\n{number}. Make {puzzle.answer.target} from {cards}   ({label})\n\n")
-    text.add("{" ".repeat(number_width + 2)}{"_".repeat(64)}\n")
-  }
-
-  text
 }
 
-pub fn answers(puzzles: [Puzzle], seed: u32) -> Text {
-  var rows: List<List<Text>> = [["", "Cards"] + answer_headings]
-  for at, puzzle in puzzles {
-    rows.push(["{at + 1}.", spaced(puzzle.answer.hand)] + answer_cells(puzzle))
+// Children only see the operation being taught, since the rest would give too much away.
+fn add_question(
+  edit text: Text,
+  columns: Columns,
+  number: Int,
+  puzzle: Puzzle,
+  taught: Operation?,
+) {
+  text.add("\n{spaces(columns.number - digit_count(number))}{number}. ")
+  text.add("Make {puzzle.answer.target} from")
+  for card in puzzle.answer.hand { text.add(" [{card}]") }
+  text.add("   ({grade_name(puzzle)}")
+  if taught is some(operation) and puzzle.needs.has(operation) {
+    text.add(", needs {operation.symbol}")
   }
 
-  "Answers (seed {seed})\n"
+  text.add(")\n\n{spaces(columns.number + 2)}{writing_line}\n")
+}
+
+const writing_line = "_".repeat(64)
+
+fn answer_heading(columns: Columns, seed: u32) -> Text {
+  "\u{c}\nAnswers (seed {seed})\n"
     + "Each uses as few cards as possible. Other answers may be right too.\n\n"
-    + unicode.format_table(rows, [:right, :left, :right])
+    + "{spaces(columns.number + 1)}  {"Cards".pad_end(columns.cards)}"
+    + "  {"Target".pad_start(columns.target)}  {"Grade".pad_end(columns.grade)}"
+    + "  {"Needs".pad_end(columns.needs)}  Answer\n"
 }
+
+fn add_answer(edit text: Text, columns: Columns, number: Int, puzzle: Puzzle) {
+  text.add("{spaces(columns.number - digit_count(number))}{number}. ")
+  for card in puzzle.answer.hand { text.add(" {card}") }
+  target = puzzle.answer.target
+  for _ in cards_width(puzzle)..columns.cards { text.push(' ') }
+  text.add("{spaces(2 + columns.target - digit_count(target))}{target}  ")
+  text.add("{grade_name(puzzle)}{spaces(columns.grade - grade_name(puzzle).size)} ")
+  for operation in puzzle.needs { text.add(" {operation.symbol}") }
+  text.add(spaces(columns.needs - needs_width(puzzle) + 2))
+  puzzle.answer.add_to(edit text)
+  text.push('\n')
+}
+
+fn cards_width(puzzle: Puzzle) -> Int { puzzle.answer.hand.sum(card => digit_count(card) + 1) - 1 }
+
+// With no symbols, this is -1, for the space that would have come before the first.
+fn needs_width(puzzle: Puzzle) -> Int { 2 * puzzle.needs.size - 1 }
+
+inline fn digit_count(n: Size) -> Int {
+  if n < 10_000 { 1 + Int(n >= 10) + Int(n >= 100) + Int(n >= 1000) } else { u64(n).ilog10() + 1 }
+}
+
+// No column that's padded with this is as wide as the longest number.
+inline fn spaces(count: Int) -> Str { "                        "[..count] }
 
 pub fn shortage(available: Int) -> Text {
   found = if available == 0 {
@@ -71,19 +161,10 @@ pub fn shortage(available: Int) -> Text {
   "these cards have {found} of that kind"
 }
 
-// Children only see the operation being taught, since the rest would give too much away.
-fn question_label(puzzle: Puzzle, taught: Operation?) -> Text {
-  if taught is some(operation) and puzzle.needs.has(operation) {
-    return "{grade_name(puzzle)}, needs {operation.symbol}"
-  }
-
-  grade_name(puzzle)
-}
-
 const answer_headings: List<Text> = ["Target", "Grade", "Needs", "Answer"]
 
 fn answer_cells(puzzle: Puzzle) -> List<Text> {
-  ["{puzzle.answer.target}", grade_name(puzzle), symbols(puzzle.needs), "{puzzle.answer}"]
+  ["{puzzle.answer.target}", "{grade_name(puzzle)}", symbols(puzzle.needs), "{puzzle.answer}"]
 }
 
 fn tally_row(title: Text, tally: Tally) -> List<Text> {
@@ -94,7 +175,7 @@ fn tally_row(title: Text, tally: Tally) -> List<Text> {
 
 fn spaced(cards: [Value]) -> Text { cards.map(card => "{card}").join(" ") }
 
-fn grade_name(puzzle: Puzzle) -> Text { puzzle.grade()?.name else "" }
+fn grade_name(puzzle: Puzzle) -> Str { puzzle.grade()?.name else "" }
 
 fn symbols(operations: [Operation]) -> Text {
   operations.map(operation => operation.symbol).join(" ")

@@ -76,6 +76,14 @@ pub spec fn is_legal(step: Step, rules: Rules) -> Bool {
     }
 }
 
+pub fn Step.add_to(self, edit text: Text) {
+  text.add("{@left} {@operation.symbol} {@right} = {@outcome}")
+}
+
 pub Step is Shown {
-  fn text(self) -> Text { "{@left} {@operation.symbol} {@right} = {@outcome}" }
+  fn text(self) -> Text {
+    var text = ""
+    @add_to(edit text)
+    text
+  }
 }

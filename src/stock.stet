@@ -19,7 +19,8 @@ pub trait Stock {
   // The hand is the one that was last looked at.
   choose(edit self, hand: Cards, target: Value)
 
-  // Returns the puzzles in the order that they were chosen.
+  // Returns those with the shortest answers first, and otherwise in the order that they were
+  // chosen.
   puzzles(edit self) -> List<Puzzle>
 }
 
@@ -46,7 +47,9 @@ pub DealtStock is Stock {
     @used_by_hand.get_or_insert(hand, Bitset()).add(target)
   }
 
-  fn puzzles(edit self) -> List<Puzzle> { @chosen.take() }
+  fn puzzles(edit self) -> List<Puzzle> {
+    @chosen.take().sorted_by(puzzle => puzzle.answer.card_count())
+  }
 }
 
 // Finds every hand's puzzles ahead, and the answers afterward, both on all cores.
@@ -61,7 +64,7 @@ pub type SurveyedStock {
   chosen: List<Choice> = [],
 }
 
-data Choice { rank: Size, target: block.Number }
+data Choice { order: Size, rank: Size, target: block.Number }
 
 // This many subsets take about as long to survey as one puzzle does in a `DealtStock`.
 const subsets_per_puzzle = 32
@@ -94,7 +97,7 @@ pub SurveyedStock is Stock {
 
   fn choose(edit self, _hand: Cards, target: Value) {
     @unused[block_words * @rank + (target >> 6)] &= ~(u64(1) << (target & 63))
-    @chosen.push(Choice { rank: @rank, target })
+    @chosen.push(Choice { order: @chosen.size, rank: @rank, target })
   }
 
   fn puzzles(edit self) -> List<Puzzle> {
@@ -104,12 +107,22 @@ pub SurveyedStock is Stock {
     doubted = @lesson.rules.operations.filter(operation => operation != @lesson.taught)
     without =
       parallel.map(doubted, banned => BlockTables(@blocks.deck, @lesson.rules.without(banned)))
-    parallel
-      .map(@chosen.chunks(64).list(), batch => {
-        var search = BlockSearch(@blocks.deck, @blocks.tables)
-        batch.map(choice => @solve(edit search, choice, doubted, without))
-      })
-      .flatten()
+
+    // Hands with close ranks share most of their tables, which then stay in the processor's cache.
+    @chosen.sort_by_int(choice => choice.rank)
+    var solved = List<Puzzle?>.filled(@chosen.size, none)
+    solved.parallel_chunks(128, (first, edit batch) => {
+      var search = BlockSearch(@blocks.deck, @blocks.tables)
+      for at, edit puzzle in batch {
+        puzzle = @solve(edit search, @chosen[first + at], doubted, without)
+      }
+    })
+
+    var places = List.filled_by(solved.size, at => at)
+    places.sort_by_int(
+      at => (solved[at]?.answer.card_count() else 0) * solved.size + @chosen[at].order
+    )
+    places.map(at => solved[at].take() else panic("each place is taken once"))
   }
 }
 

@@ -36,7 +36,7 @@ fn choose_from<S: Stock>(
   if draft.count < count { draft.fill_from_every_hand(count) }
   if draft.count < count { fail TooFewPuzzles { available: draft.count } }
 
-  draft.stock.puzzles().sorted_by(puzzle => puzzle.answer.card_count())
+  draft.stock.puzzles()
 }
 
 type Draft<S: Stock> {

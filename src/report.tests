@@ -1,0 +1,53 @@
+import ./model { WideLesson }
+import ./puzzle { Setter }
+import ./rules { Rules }
+
+// Builds both pages whole, and leaves the columns to the library.
+fn plain_worksheet(puzzles: [Puzzle], lesson: Lesson, seed: u32) -> Text {
+  var text = instructions(lesson), rows: List<List<Text>> = [["", "Cards"] + answer_headings]
+  width = "{puzzles.size}".size
+  for at, puzzle in puzzles {
+    cards = puzzle.answer.hand.map(card => "[{card}]").join(" ")
+    taught = puzzle.needs.filter(operation => operation == lesson.taught)
+    label = "{grade_name(puzzle)}{if taught.is_empty() { "" } else { ", needs " }}{symbols(taught)}"
+    text.add("\n{"{at + 1}".pad_start(width)}. Make {puzzle.answer.target} from {cards}")
+    text.add("   ({label})\n\n{" ".repeat(width + 2)}{"_".repeat(64)}\n")
+    rows.push(["{at + 1}.", spaced(puzzle.answer.hand)] + answer_cells(puzzle))
+  }
+
+  text
+    + "\u{c}\nAnswers (seed {seed})\n"
+    + "Each uses as few cards as possible. Other answers may be right too.\n\n"
+    + unicode.format_table(rows, [:right, :left, :right])
+}
+
+fn expect_plain_layout(puzzles: [Puzzle], lesson: Lesson) {
+  var written = List<u8>()
+  worksheet(puzzles, lesson, 7, piece => written.extend(piece))
+  expect written.utf8() == plain_worksheet(puzzles, lesson, 7)
+}
+
+fn lesson_puzzles(lesson: Lesson) -> List<Puzzle> {
+  var setter = Setter(lesson.rules)
+  setter.puzzles(lesson.deck.first_items(4).list(), lesson.targets)
+}
+
+test "a worksheet is laid out as the plain version does it" (drawn: WideLesson) {
+  puzzles = lesson_puzzles(drawn.lesson())
+  if puzzles.size > 0 { expect_plain_layout(puzzles, drawn.lesson()) }  // A sheet is never empty.
+}
+
+test "a sheet of many pieces, with narrow and wide rows" {
+  lesson = Lesson {
+    deck: [1, 7, 40, 1_000_000],
+    hand_size: 4,
+    rules: Rules { operations: Operation.all, limit: 2_000_000 },
+    targets: Range { low: 1, high: 2_000_000 },
+    taught: :divide,
+  }
+
+  var setter = Setter(lesson.rules)
+  kinds = lesson_puzzles(lesson) + setter.puzzles([2, 3], lesson.targets)
+  count = each(1, piece_size, 8 * piece_size + 1)
+  expect_plain_layout(List.filled_by(count, at => kinds[at % kinds.size]), lesson)
+}
