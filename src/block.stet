@@ -71,6 +71,9 @@ pub inline fn count(block: Block) -> Int {
 
 pub inline fn is_empty(block: Block) -> Bool { used_words(block) == 0 }
 
+// Counts the words up to the last that isn't zero.
+pub inline fn used_size(block: Block) -> Size { u64(used_words(block)).bit_width() }
+
 pub inline fn smallest(block: Block) -> Number? {
   used = used_words(block)
   if used == 0 { return none }

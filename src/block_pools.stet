@@ -1,7 +1,8 @@
 // Finds the puzzles of each hand for a lesson whose limit fits in a block.
 import ./block { Block }
 import ./block_tables { BlockTables, Combiner }
-import ./deck { Deck, Kind, Run }
+import ./deck { Deck, Kind, Kinds, Run, max_hand_size }
+import ./rules { Value }
 import ./puzzle { Lesson }
 import ./splits { Splits }
 
@@ -10,15 +11,25 @@ pub type BlockLesson {
   pub readonly tables: BlockTables,
   pub readonly without_taught: BlockTables?,
   targets: Block,
+  kind_by_number: List<u16>,
 }
 
 pub fn BlockLesson.new(lesson: Lesson, deck: Deck) -> BlockLesson {
+  var kind_by_number = List.filled(lesson.rules.limit + 1, u16(0))
+  for kind, number in deck.numbers { kind_by_number[number] = u16(kind) }
   BlockLesson {
+    kind_by_number,
     tables: BlockTables(deck, lesson.rules),
     without_taught: lesson.taught.map(taught => BlockTables(deck, lesson.rules.without(taught))),
     targets: block.of_range(lesson.targets),
     deck,
   }
+}
+
+pub inline fn BlockLesson.kinds(self, hand: [Value]) -> Kinds {
+  var kinds: Kinds = [0; max_hand_size]
+  for at, card in hand { kinds[at] = @kind_by_number[card] }
+  kinds
 }
 
 // Visits each hand with a rank in `first..end`, with the targets that make puzzles for it.

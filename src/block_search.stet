@@ -5,7 +5,7 @@ import cpu/simd512
 import ./block { Block, Number, largest_number }
 import ./block_tables { BlockTables }
 import ./deck { Deck, Kinds, max_hand_size }
-import ./rules { Operation, Step }
+import ./rules { Operation, Permitted, Step }
 
 const pile_count = 1 << max_hand_size
 
@@ -18,11 +18,25 @@ pub type BlockSearch {
   slots: [u32; pile_count] = [0; pile_count],
   // This has the bit of each card that's the same as the next.
   repeats: Pile = 0,
-  routes: Map<Int, Route> = Map(),
+  // The routes that were found last, each in a place that its key picks.
+  routes: [Route; route_count] = [Route {}; route_count],
+  hand_count: Int = 0,
 }
 
+const route_bits = 8
+const route_count = 1 << route_bits
+
 // The gentlest way to a total of a pile, by its last step.
-data Route { cost: Int, step: Step, left_pile: Pile }
+data Route {
+  key: Int = -1,
+  cost: u32 = u32.max_value(),
+  left: u16 = 0,
+  right: u16 = 0,
+  operation: Operation = :add,
+  left_pile: u8 = 0,
+  // This has the bit of each operation that every way uses, gentle or not.
+  always_used: u8 = 0b1111,
+}
 
 pub fn BlockSearch.new(deck: Deck, tables: BlockTables) -> BlockSearch {
   BlockSearch { deck, tables }
@@ -32,23 +46,26 @@ pub simd fn BlockSearch.start_hand(edit self, hand: Kinds) {
   @repeats = 0
   for at in 1..@deck.hand_size { @repeats |= Int(hand[at - 1] == hand[at]) << (at - 1) }
   @deck.find_all_slots(hand, edit @slots)
-  @routes.clear()
+  @hand_count += 1
 }
 
-// Adds the steps of the gentlest of the shortest answers. The hand has to make the target.
-pub simd fn BlockSearch.find_steps(edit self, target: Number, edit steps: List<Step>) {
-  var best = @whole_hand(), least_cost = Int.max_value()
-  if @is_made_by_fewer(@tables, target) {
-    for pile in piles_in_order(@deck.hand_size) {
-      if pile.count_ones() > best.count_ones() { break }
-      if not @has(@tables, pile, target) { continue }
+// Adds the steps of the gentlest of the shortest answers. The hand has to make the target. Returns
+// the bit of each operation that all of the shortest answers use.
+pub simd fn BlockSearch.find_steps(edit self, target: Number, edit steps: List<Step>) -> u8 {
+  if not @is_made_by_fewer(@tables, target) { return @add_steps(@whole_hand(), target, edit steps) }
 
-      cost = @cost(pile, target)
-      if cost < least_cost { (best, least_cost) = (pile, cost) }
-    }
+  var best = @whole_hand(), least_cost = u32.max_value(), always_used: u8 = 0b1111
+  for pile in piles_in_order(@deck.hand_size) {
+    if pile.count_ones() > best.count_ones() { break }
+    if not @has(@tables, pile, target) or not @is_distinct(pile, @whole_hand()) { continue }
+
+    route = @route(pile, target)
+    always_used &= route.always_used
+    if route.cost < least_cost { (best, least_cost) = (pile, route.cost) }
   }
 
-  @add_steps(best, target, edit steps)
+  _ = @add_steps(best, target, edit steps)
+  always_used
 }
 
 // Returns whether the hand makes the target under the rules of some other tables of this deck.
@@ -59,7 +76,7 @@ pub simd fn BlockSearch.is_made_in(self, tables: BlockTables, target: Number) ->
     if not @is_distinct(few, @whole_hand()) { continue }
 
     var is_made = false
-    each_last_step(tables, @slots[few], @slots[@whole_hand() ^ few], target, (_, _) => {
+    each_last_step(tables, @slots[few], @slots[@whole_hand() ^ few], target, (_, _, _) => {
       is_made = true
     })
 
@@ -86,56 +103,68 @@ inline fn BlockSearch.is_distinct(self, few: Pile, pile: Pile) -> Bool {
   (few >> 1) & ~few & pile & @repeats == 0
 }
 
-fn BlockSearch.add_steps(edit self, pile: Pile, total: Number, edit steps: List<Step>) {
-  if pile.is_power_of_two() { return }
+// Returns the operations that every route uses.
+simd fn BlockSearch.add_steps(edit self, pile: Pile, total: Number, edit steps: List<Step>) -> u8 {
+  if pile.is_power_of_two() { return 0 }
 
-  Route { step, left_pile, .. } = @route(pile, total)
-  @add_steps(left_pile, step.left, edit steps)
-  @add_steps(pile ^ left_pile, step.right, edit steps)
-  steps.push(step)
-}
-
-inline fn BlockSearch.cost(edit self, pile: Pile, total: Number) -> Int {
-  if pile.is_power_of_two() { 0 } else { @route(pile, total).cost }
-}
-
-// A step's operation counts for more than all of the numbers of an answer together.
-inline fn step_cost(step: Step) -> Int {
-  (Int(step.operation) << 32) + max(step.left, step.outcome)
+  Route { left, right, operation, left_pile, always_used, .. } = @route(pile, total)
+  _ = @add_steps(left_pile, left, edit steps)
+  _ = @add_steps(pile ^ left_pile, right, edit steps)
+  steps.push(Step { left, operation, right, outcome: total })
+  always_used
 }
 
 // No part of the pile may make the total. That holds for every total in a shortest answer, so these
-// tables find just the steps that those of src/tables do.
-simd fn BlockSearch.route(edit self, pile: Pile, total: Number) -> Route {
-  key = pile_count * total + pile
-  if @routes.get(key) is some(known) { return known }
+// tables give just the steps that those of src/tables do.
+inline fn BlockSearch.route(edit self, pile: Pile, total: Number) -> Route {
+  if pile.is_power_of_two() { return Route { cost: 0, always_used: 0 } }
 
-  var best: Route? = none
+  question = pile_count * total + pile
+  key = pile_count * (largest_number + 1) * @hand_count + question
+  place = Int((u32(question) *% 0x9e37_79b1) >> (32 - route_bits))
+  if @routes[place].key != key { @routes[place] = @find_route(key, pile, total) }
+  @routes[place]
+}
+
+simd fn BlockSearch.find_route(edit self, key: Int, pile: Pile, total: Number) -> Route {
+  var best = Route {}, always_used: u8 = 0b1111
   tables = @tables
   for few in splits_of(pile) {
     if not @is_distinct(few, pile) { continue }
 
     many = pile ^ few
-    each_last_step(tables, @slots[few], @slots[many], total, (step, is_few_left) => {
-      left_pile = if is_few_left { few } else { many }
-      cost = step_cost(step) + @cost(left_pile, step.left) + @cost(pile ^ left_pile, step.right)
-      if best is not some(route) or cost < route.cost { best = Route { cost, step, left_pile } }
+    each_last_step(tables, @slots[few], @slots[many], total, (known, partner, operations) => {
+      (to_known, to_partner) = (@route(few, known), @route(many, partner))
+      (left, right) = (u16(max(known, partner)), u16(min(known, partner)))
+      operation = Operation.all[operations.trailing_zeros()]
+      cost = step_cost(operation, left, total) + to_known.cost + to_partner.cost
+      if cost < best.cost {
+        left_pile = u8(if known >= partner { few } else { many })
+        best = Route { key, cost, left, right, operation, left_pile }
+      }
+
+      only_operation = if operations.is_power_of_two() { operations } else { 0 }
+      always_used &= only_operation | to_known.always_used | to_partner.always_used
     })
   }
 
-  found = best else panic("a total that's in a table can be made")
-  @routes[key] = found
-  found
+  if best.key != key { panic("a total that's in a table can be made") }
+  Route { ..best, always_used }
 }
 
-// Visits the steps that make the total from a number of each slot's table, in the order of
-// `search.endings`, with whether the step's left number is from `few`.
+// A step's operation counts for more than all of the numbers of an answer together.
+inline fn step_cost(operation: Operation, left: u16, outcome: Number) -> u32 {
+  u32(Int(operation) * max_hand_size * (largest_number + 1) + max(Int(left), outcome))
+}
+
+// Visits a number from each slot's table and the bits of the operations by which they make the
+// total, in the order of `search.endings`.
 inline fn each_last_step(
   tables: BlockTables,
   few: Int,
   many: Int,
   total: Number,
-  visit: fn(Step, Bool),
+  visit: fn(Number, Number, u8),
 ) {
   partners = block.load(tables.words, many)
   operands = tables.operands.all.of(few)
@@ -147,17 +176,30 @@ inline fn each_last_step(
       known = Number(row[found.trailing_zeros()])
       found &= found - 1
       quotient = if total == 0 { 0 } else { Int(u32(max(known, total)) / u32(min(known, total))) }
-      for partner in [(total - known).abs(), total + known, total * known, quotient] {
-        if partner > largest_number or not block.has(tables.words, many, partner) { continue }
+      candidates = [(total - known).abs(), total + known, total * known, quotient]
+      var present = 0
+      for at, partner in candidates {
+        is_present = block.has(tables.words, many, min(partner, largest_number))
+        present |= Int(is_present & (0 < partner) & (partner <= largest_number)) << at
+      }
 
-        (left, right) = (u16(max(known, partner)), u16(min(known, partner)))
-        if right > 0
-            and tables.permitted.operation_for(left, right, u16(total)) is some(operation) {
-          visit(Step { left, operation, right, outcome: total }, known >= partner)
-        }
+      while present != 0 {
+        partner = Number(candidates[present.trailing_zeros()])
+        present &= present - 1
+        (left, right) = (max(known, partner), min(known, partner))
+        operations = operations_for(tables.permitted, left, right, total)
+        if operations != 0 { visit(known, partner, operations) }
       }
     }
   }
+}
+
+// Returns the bit of each permitted operation that gives the outcome. `right` isn't zero.
+inline fn operations_for(permitted: Permitted, left: Number, right: Number, outcome: Number) -> u8 {
+  u8(permitted.add & (left + right == outcome))
+    | (u8(permitted.subtract & (left - right == outcome)) << 1)
+    | (u8(permitted.multiply & (left * right == outcome)) << 2)
+    | (u8(permitted.divide & (outcome * right == left)) << 3)
 }
 
 const row_size = 16

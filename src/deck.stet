@@ -64,6 +64,9 @@ pub fn Deck.subset_count(self, size: Size) -> Size { @ways[@numbers.size][size] 
 // A subset's slot is its place among those of every size: its size's first slot, plus its rank.
 pub fn Deck.first_slot(self, size: Size) -> Size { @first_slots[size] }
 
+// This counts the hands too, though they have no tables.
+pub fn Deck.slot_count(self) -> Size { @first_slot(@hand_size) + @subset_count(@hand_size) }
+
 pub fn Deck.rank(self, kinds: [Kind]) -> Size {
   var rank = 0
   for at, kind in kinds { rank += @ways[kind][at + 1] }
@@ -77,15 +80,6 @@ pub fn Deck.subset_at(self, size: Size, rank: Size) -> Kinds {
   for at in reverse 0..size {
     kinds[at] = @ways.partition_point(row => row[at + 1] <= left) - 1
     left -= @ways[kinds[at]][at + 1]
-  }
-
-  kinds
-}
-
-pub fn Deck.kinds(self, cards: Cards) -> Kinds {
-  var kinds: Kinds = [0; max_hand_size]
-  for at, card in cards {
-    kinds[at] = @numbers.partition_point(number => number < card)
   }
 
   kinds

@@ -28,15 +28,6 @@ pub fn Rules.permitted(self) -> Permitted {
   }
 }
 
-// Returns the gentlest operation that gives the outcome, if there's one.
-pub inline fn Permitted.operation_for(self, left: u16, right: u16, outcome: u16) -> Operation? {
-  if @add and Int(left) + right == outcome { return :add }
-  if @subtract and Int(left) - right == outcome { return :subtract }
-  if @multiply and Int(left) * right == outcome { return :multiply }
-  if @divide and right != 0 and Int(outcome) * right == left { return :divide }
-  none
-}
-
 pub fn Rules.without(self, banned: Operation) -> Rules {
   claim result.limit == @limit
   claim every operation: Operation {

@@ -1,5 +1,10 @@
 // Chooses a worksheet's puzzles, from hands that are dealt at random.
+import parallel
 import random
+import ./block
+import ./block_pools { BlockLesson }
+import ./block_setter { BlockSetter, tables_without }
+import ./deck { Deck }
 import ./bitset { Bitset }
 import ./cards { Cards, subsets }
 import ./puzzle { Grade, Lesson, Pool, Puzzle }
@@ -10,33 +15,46 @@ pub data TooFewPuzzles { available: Int }
 
 // Returns different puzzles of the given grades, with the shortest answers first.
 pub fn choose(lesson: Lesson, grades: [Grade], count: Int, seed: u32) -> List<Puzzle> {
-  match take SurveyedStock.of(lesson, count) {
-    some(stock) => choose_from(stock, lesson, grades, count, seed)
-    none => choose_from(DealtStock(lesson), lesson, grades, count, seed)
+  // Surveying the deck only pays if it isn't much larger than the sheet.
+  if lesson.rules.limit <= block.largest_number
+      and Deck.of(lesson.deck, lesson.hand_size) is some(deck)
+      and u32.of(deck.slot_count()) is not none
+      and deck.slot_count() / subsets_per_puzzle <= count {
+    return choose_after_survey(lesson, deck, grades, count, seed)
   }
+
+  choose_as_dealt(lesson, grades, count, seed)
 }
 
-fn choose_from<S: Stock>(
-  take stock: S,
+// Surveying this many subsets takes about as long as setting one puzzle without a survey.
+const subsets_per_puzzle = 32
+
+fn choose_as_dealt(lesson: Lesson, grades: [Grade], count: Int, seed: u32) -> List<Puzzle> {
+  var draft = Draft { lesson, grades, stock: DealtStock(lesson), rng: random.new(seed) }
+  draft.deal(count)
+  draft.stock.finish().sorted_by(puzzle => puzzle.answer.card_count())
+}
+
+fn choose_after_survey(
   lesson: Lesson,
+  deck: Deck,
   grades: [Grade],
   count: Int,
   seed: u32,
 ) -> List<Puzzle> {
-  var draft = Draft { lesson, grades, stock, rng: random.new(seed) }
+  blocks = BlockLesson(lesson, deck)
+  var draft = Draft { lesson, grades, stock: SurveyedStock(blocks), rng: random.new(seed) }
 
-  // Dealing can't show that no puzzles are left. Once it has missed as many times as there are
-  // hands, it costs no more to go through them all.
-  var allowance = subsets(lesson.deck, lesson.hand_size)
-  while draft.count < count {
-    hand = draft.rng.sample(lesson.deck, lesson.hand_size).sorted()
-    if not draft.add_from(hand) and allowance.next() is none { break }
-  }
+  // Each deal depends on those before it, so the other cores prepare for the answers meanwhile.
+  (choices, without) = parallel.both_complete(
+    () => {
+      draft.deal(count)
+      draft.stock.finish()
+    },
+    () => tables_without(lesson, deck),
+  )
 
-  if draft.count < count { draft.fill_from_every_hand(count) }
-  if draft.count < count { fail TooFewPuzzles { available: draft.count } }
-
-  draft.stock.puzzles()
+  BlockSetter { lesson, blocks, without }.puzzles(choices)
 }
 
 type Draft<S: Stock> {
@@ -49,6 +67,19 @@ type Draft<S: Stock> {
   used_targets: Bitset = Bitset(),
   // The unused targets of the hand that was last looked at.
   pool: Pool = Pool(),
+}
+
+fn Draft.deal(edit self, count: Int) {
+  // Dealing can't show that no puzzles are left. Once it has missed as many times as there are
+  // hands, it costs no more to go through them all.
+  var allowance = subsets(@lesson.deck, @lesson.hand_size)
+  while @count < count {
+    hand = @rng.sample(@lesson.deck, @lesson.hand_size).sorted()
+    if not @add_from(hand) and allowance.next() is none { break }
+  }
+
+  if @count < count { @fill_from_every_hand(count) }
+  if @count < count { fail TooFewPuzzles { available: @count } }
 }
 
 // Takes a puzzle from each hand in turn, until there are enough or the hands run out.

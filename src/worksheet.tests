@@ -60,16 +60,15 @@ test "a sheet mixes the grades and the targets" {
   expect Set.of(puzzles.map(puzzle => puzzle.answer.target)).size == 9
 }
 
-test "both kinds of stock give the same sheet" (drawn: WideLesson, seed: u32) {
+test "surveying the deck first gives the same sheet" (drawn: WideLesson, seed: u32) {
   lesson = drawn.lesson()
-  surveyed = SurveyedStock.of(lesson, 1_000_000) else return
-  expected = sheet_from(DealtStock(lesson), lesson, seed)
-  expect sheet_from(surveyed, lesson, seed) == expected
-}
+  if lesson.rules.limit > block.largest_number { return }
 
-// Returns twelve puzzles, or as many as there are.
-fn sheet_from<S: Stock + Copy>(stock: S, lesson: Lesson, seed: u32) -> List<Puzzle> {
-  choose_from(stock, lesson, Grade.all, 12, seed) catch too_few {
-    choose_from(stock, lesson, Grade.all, too_few.available, seed)
+  deck = Deck.of(lesson.deck, lesson.hand_size) else return
+  expected = choose_as_dealt(lesson, Grade.all, 12, seed) catch too_few {
+    expect choose_after_survey(lesson, deck, Grade.all, 12, seed) fails TooFewPuzzles { .. }
+    choose_as_dealt(lesson, Grade.all, too_few.available, seed)
   }
+
+  expect choose_after_survey(lesson, deck, Grade.all, expected.size, seed) == expected
 }
