@@ -34,7 +34,7 @@ pub inline fn BlockLesson.kinds(self, hand: [Value]) -> Kinds {
 
 // Visits each hand with a rank in `first..end`, with the targets that make puzzles for it.
 pub inline fn BlockLesson.each_hand(self, first: Int, end: Int, visit: fn(Run, Kind, Block)) {
-  var combiner = Combiner(@tables), splits = Splits()
+  var combiner = Combiner(@tables), splits = Splits(@deck)
   var without_taught = Combiner(@without_taught else @tables)
   @deck.each_run(@deck.hand_size, first, end, run => {
     splits.find(run)

@@ -7,8 +7,22 @@ import masks
 // A product that fits in a block has a factor no larger than this.
 pub const largest_small_factor = 31
 
-// A block for each small factor, of the numbers that it multiplies or divides.
-pub type Partners = [Block; largest_small_factor + 1]
+pub const half_words = block_words / 2
+
+// For each small factor, one half of the block of the numbers that it multiplies or divides.
+pub type Partners = [Half; largest_small_factor + 1]
+pub type Half = [u64; half_words]
+
+pub inline fn no_partners() -> Partners { [[0; half_words]; largest_small_factor + 1] }
+
+// Returns the lower half of a slot's block if `half` is 0, and the upper if it's 1.
+pub inline fn load_half(words: [u64], slot: Size, half: Int) -> Half {
+  start = block_words * slot + half_words * half
+  stored = words[start..start + half_words]
+  var loaded: Half = [0; half_words]
+  for k in 0..half_words { loaded[k] = stored[k] }
+  loaded
+}
 
 const block_bytes = 8 * block_words
 
@@ -17,16 +31,19 @@ pub type Products { bytes: [u8; block_bytes] = [0; block_bytes] }
 
 pub inline fn Products.new() -> Products { Products {} }
 
-// Takes in each small factor times each of its partners.
-pub inline fn Products.add_small(edit self, partners: Partners) {
-  for stretch in small_stretches { @add_stretched(partners[stretch.factor], stretch.pattern) }
+// Takes in each small factor times each of its partners. Here and below, if `first_half` is 1, the
+// products in the lower half are left out.
+pub inline fn Products.add_small<first_half>(edit self, partners: Partners) {
+  for stretch in small_stretches {
+    @add_stretched<first_half>(partners[stretch.factor], stretch.pattern)
+  }
 }
 
 // Takes in a factor that isn't small times each member of a block.
-pub inline fn Products.add_large(edit self, factor: Number, block: Block) {
+pub inline fn Products.add_large<first_half>(edit self, factor: Number, lower: Half) {
   require largest_small_factor < factor <= largest_number / 2
 
-  @add_stretched(block, large_stretches[factor - largest_small_factor - 1])
+  @add_stretched<first_half>(lower, large_stretches[factor - largest_small_factor - 1])
 }
 
 pub inline fn Products.block(self) -> Block {
@@ -36,11 +53,11 @@ pub inline fn Products.block(self) -> Block {
 }
 
 // Adds the whole quotients of each small factor's partners by it. It may skip any below `least`.
-pub inline fn add_small_quotients(edit quotients: Block, partners: Partners, least: Number) {
+pub inline fn add_small_quotients(edit quotients: Block, partners: [Partners; 2], least: Number) {
   for shrink in shrinks {
     if shrink.largest_quotient < least { break }
 
-    source = half_bytes(partners[shrink.divisor], shrink.half)
+    source = half_bytes(partners[shrink.half][shrink.divisor])
     quotients[shrink.largest_quotient >> 6] |= masks.bitmask_x64(
       k => source[Int(shrink.byte[k] & 63)] & shrink.bit[k] != 0
     )
@@ -74,19 +91,16 @@ const large_stretches = List.filled_by(
 
 const shrinks = list_shrinks()
 
-inline fn Products.add_stretched(edit self, block: Block, pattern: StretchPattern) {
-  source = half_bytes(block, 0)  // Twice any number in the other half is too large.
-  for k in 0..block_bytes {
+inline fn Products.add_stretched<first_half>(edit self, lower: Half, pattern: StretchPattern) {
+  source = half_bytes(lower)  // Twice any number in the other half is too large.
+  for k in 64 * first_half..block_bytes {
     is_member = source[Int(pattern.byte[k] & 63)] & pattern.bit[k] != 0
     @bytes[k] |= if is_member { pattern.set[k] } else { 0 }
   }
 }
 
-inline fn half_bytes(block: Block, half: Int) -> [u8; 64] {
-  require 0 <= half <= 1
-
-  var words = [u64(0); 8], bytes = [u8(0); 64]
-  for k in 0..8 { words[k] = block[8 * half + k] }
+inline fn half_bytes(half: Half) -> [u8; 64] {
+  var words = half, bytes = [u8(0); 64]
   for k in 0..64 { bytes[k] = u8.wrap(words[k >> 3] >> (8 * (k & 7))) }
   bytes
 }

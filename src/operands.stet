@@ -9,9 +9,11 @@ pub data Operands {
   all: SlotLists = SlotLists(),
   // To add or subtract. A sum or a difference is left out, as its two numbers can be added or
   // taken away in turn, in whichever order stays from 0 to the limit.
+  // A single card below 64 is left out too, as it has a quicker way.
   terms: SlotLists = SlotLists(),
   // To multiply or divide by. A product is left out, as its two factors can be used in turn.
   small_factors: SlotLists = SlotLists(),
+  small_factor_bits: List<u32> = [],
   // The same, for the rest of the numbers that can be doubled.
   large_factors: SlotLists = SlotLists(),
 }
@@ -22,6 +24,7 @@ pub simd fn Operands.push(edit self, fresh: Block, sums: Block, products: Block)
   push_list(edit @all, fresh, block.positive)
   push_list(edit @terms, block.difference(fresh, sums), block.positive)
   push_list(edit @small_factors, factors, small_numbers)
+  @small_factor_bits.push(u32(factors[0] & small_numbers[0]))
   push_list(edit @large_factors, factors, large_numbers)
 }
 
@@ -29,6 +32,7 @@ pub fn Operands.append(edit self, later: Operands) {
   @all.append(later.all)
   @terms.append(later.terms)
   @small_factors.append(later.small_factors)
+  @small_factor_bits.extend(later.small_factor_bits)
   @large_factors.append(later.large_factors)
 }
 
@@ -36,6 +40,7 @@ pub fn Operands.skip_to(edit self, slot: Int) {
   @all.skip_to(slot)
   @terms.skip_to(slot)
   @small_factors.skip_to(slot)
+  @small_factor_bits.grow_to(slot, 0)
   @large_factors.skip_to(slot)
 }
 
@@ -47,29 +52,4 @@ const large_numbers =
 inline fn push_list(edit lists: SlotLists, totals: Block, wanted: Block) {
   block.each_member(block.intersection(totals, wanted), n => lists.push(n))
   lists.end_slot()
-}
-
-pub data Division { divisor: u16, quotient: u16 }
-
-// Returns each exact division of a number by 2 or more, with the largest quotient first.
-pub inline fn divisions(dividend: Number) -> [Division] {
-  all_divisions[Int(division_starts[dividend])..Int(division_starts[dividend + 1])]
-}
-
-const all_divisions = List.filled_by(largest_number + 1, list_divisions).flatten()
-
-const division_starts = List.filled_by(
-  largest_number + 2,
-  n => u16(all_divisions.partition_point(step => Int(step.divisor * step.quotient) < n)),
-)
-
-fn list_divisions(dividend: Int) -> List<Division> {
-  var found = List<Division>()
-  for divisor in 2..=dividend {
-    if dividend % divisor == 0 {
-      found.push(Division { divisor: u16(divisor), quotient: u16(dividend / divisor) })
-    }
-  }
-
-  found
 }

@@ -1,5 +1,6 @@
 // The different ways to divide each subset of a run into two piles, by the slots of their tables.
-import ./deck { Kind, Run, max_hand_size }
+import ./rules { Value }
+import ./deck { Deck, Kind, Run, max_hand_size }
 
 pub data Split { few: u32 = 0, many: u32 = 0 }
 
@@ -49,12 +50,34 @@ pub type Splits {
   // The most cards that `few` has, in any split and in an unequal one.
   pub readonly half: Size = 0,
   pub readonly under_half: Size = 0,
+  numbers: [Value],
+  size: Size = 0,
+  // Each fixed card, and the slot of the other cards less the lowest one's kind.
+  cards: [(Value, u32); max_hand_size] = [(0, 0); max_hand_size],
+  all_fixed_slot: Size = 0,
 }
 
-pub fn Splits.new() -> Splits { Splits {} }
+pub fn Splits.new(deck: Deck) -> Splits { Splits { numbers: deck.numbers } }
 
 pub simd fn Splits.find(edit self, run: Run) {
   (@half, @under_half) = (run.size / 2, (run.size - 1) / 2)
   @lowest_in_many.find_lowest_in_many(run, @half)
   @lowest_in_few.find_lowest_in_few(run, @half)
+  (@size, @all_fixed_slot) = (run.size, run.fixed_slots[run.all_fixed()])
+  for card in 0..run.size - 1 {
+    others = run.moving_slots[run.all_fixed() ^ (1 << card)]
+    @cards[card] = (@numbers[run.kinds[card + 1]], u32(others))
+  }
+}
+
+// Visits each card of one of the run's subsets, with the slot of the other cards.
+pub inline fn Splits.each_card(self, lowest: Kind, visit: fn(Value, Size)) {
+  visit(@numbers[lowest], @all_fixed_slot)
+  for (card, others) in @cards[..@size - 1] { visit(card, Int(others) + lowest) }
+}
+
+// Visits the slots of both piles, for each split whose smaller pile has at most this many cards.
+pub inline fn Splits.each(self, lowest: Kind, most: Int, visit: fn(Size, Size)) {
+  for split in @lowest_in_many.up_to(most) { visit(split.few, Int(split.many) + lowest) }
+  for split in @lowest_in_few.up_to(most) { visit(Int(split.few) + lowest, split.many) }
 }

@@ -19,7 +19,7 @@ pub type Tally { by_grade: [Int; 3] = [0; 3] }
 
 pub fn Tally.count(self, grade: Grade) -> Int { @by_grade[Int(grade)] }
 
-pub fn Tally.total(self) -> Int { @by_grade.sum() }
+pub inline fn Tally.total(self) -> Int { @by_grade.sum() }
 
 fn Tally.of(total: Int, easy: Int, not_hard: Int) -> Tally {
   Tally { by_grade: [easy, not_hard - easy, total - not_hard] }

@@ -11,12 +11,13 @@ fn Survey.by_blocks(lesson: Lesson, deck: Deck, top: Int) -> Survey {
 }
 
 simd fn Share.rate_blocks(edit self, lesson: BlockLesson, first: Int, end: Int) {
+  simd512.enable()
   lesson.each_hand(first, end, (run, lowest, puzzles) => {
     total = block.count(puzzles)
     if total == 0 { return }
 
-    easy = block.count(lesson.within(2, run, lowest, puzzles))
     not_hard = block.count(lesson.within(3, run, lowest, puzzles))
+    easy = if not_hard == 0 { 0 } else { block.count(lesson.within(2, run, lowest, puzzles)) }
     tally = Tally.of(total, easy, not_hard)
     @survey.useful_count += 1
     for at, count in tally.by_grade { @survey.tally.by_grade[at] += count }
