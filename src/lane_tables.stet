@@ -194,7 +194,7 @@ pub simd fn Combiner.totals(self, run: Run, lowest: Kind) -> Lanes {
   permitted = @parts.permitted
   var shifts = Shifts()
   @terms.each((term, slot) => {
-    others = lanes.load(words, slot)
+    others: Lanes = lanes.load(words, slot)
     if permitted.add { shifts.add_sums(others, term) }
     if permitted.subtract { shifts.add_differences(others, term) }
   })
@@ -213,7 +213,7 @@ pub simd fn Combiner.totals(self, run: Run, lowest: Kind) -> Lanes {
   })
 
   lanes.add_all(edit totals, made_by(@words, run.size - 1, run, lowest))
-  lanes.intersection(totals, lanes.repeated(@parts.allowed))
+  lanes.intersection(totals, lanes.repeated<lanes.word_count>(@parts.allowed))
 }
 
 // Returns what any part of this size makes, for each of the run's subsets from this one on.
@@ -224,7 +224,7 @@ pub inline fn made_by(words: [u64], size: Int, run: Run, lowest: Kind) -> Lanes 
     fixed = [fixed[0] | lane[0], fixed[1] | lane[1]]
   }
 
-  var made = lanes.repeated(fixed)
+  var made = lanes.repeated<lanes.word_count>(fixed)
   for pile in run.piles(size - 1, size - 1) {
     lanes.add_all(edit made, lanes.load(words, run.moving_slots[pile] + lowest))
   }

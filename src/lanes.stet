@@ -5,7 +5,7 @@ part lanes_scaling
 
 import ./range { Range }
 
-pub const lane_count = 16
+pub const lane_count = 16  // A deck has to have this many spare slots.
 pub const lane_words = 2
 pub const largest_number = 64 * lane_words - 1
 
@@ -16,8 +16,6 @@ pub type Number = Int where 0 <= it <= largest_number
 // The number n is bit n % 64 of word n / 64.
 pub type Lane = [u64; lane_words]
 pub type Lanes = [u64; word_count]
-
-pub const empty: Lanes = [0; word_count]
 
 pub fn lane_of(range: Range) -> Lane {
   var lane: Lane = [0; lane_words]
@@ -41,13 +39,14 @@ pub inline fn each_positive(lane: Lane, visit: fn(Number)) {
   }
 }
 
-pub inline fn count(lanes: Lanes, lane: Int) -> Int {
+// The functions that take `n` work on that many words, which is two for each lane.
+pub inline fn count<n>(lanes: [u64; n], lane: Int) -> Int {
   lanes[lane_words * lane].count_ones() + lanes[lane_words * lane + 1].count_ones()
 }
 
-pub inline fn repeated(lane: Lane) -> Lanes {
-  var lanes = empty
-  for k in 0..word_count { lanes[k] = lane[k & 1] }
+pub inline fn repeated<n>(lane: Lane) -> [u64; n] {
+  var lanes = [u64(0); n]
+  for k in 0..n { lanes[k] = lane[k & 1] }
   lanes
 }
 
@@ -57,10 +56,11 @@ pub inline fn load_one(words: [u64], slot: Size) -> Lane {
 }
 
 // Returns that lane and those after it.
-pub inline fn load(words: [u64], slot: Size) -> Lanes {
-  stored = words[lane_words * slot..lane_words * slot + word_count]
-  var lanes = empty
-  for k in 0..word_count { lanes[k] = stored[k] }
+pub inline fn load<n>(words: [u64], slot: Size) -> [u64; n] {
+  start = lane_words * slot
+  stored = words[start..start + n]
+  var lanes = [u64(0); n]
+  for k in 0..n { lanes[k] = stored[k] }
   lanes
 }
 
@@ -68,22 +68,22 @@ pub inline fn add_all(edit lanes: Lanes, other: Lanes) {
   for k in 0..word_count { lanes[k] |= other[k] }
 }
 
-pub inline fn intersection(a: Lanes, b: Lanes) -> Lanes {
-  var lanes = empty
-  for k in 0..word_count { lanes[k] = a[k] & b[k] }
+pub inline fn intersection<n>(a: [u64; n], b: [u64; n]) -> [u64; n] {
+  var lanes = [u64(0); n]
+  for k in 0..n { lanes[k] = a[k] & b[k] }
   lanes
 }
 
-pub inline fn difference(a: Lanes, b: Lanes) -> Lanes {
-  var lanes = empty
-  for k in 0..word_count { lanes[k] = a[k] & ~b[k] }
+pub inline fn difference<n>(a: [u64; n], b: [u64; n]) -> [u64; n] {
+  var lanes = [u64(0); n]
+  for k in 0..n { lanes[k] = a[k] & ~b[k] }
   lanes
 }
 
 // Empties all but the first `count` lanes.
-pub inline fn first_lanes(lanes: Lanes, count: Int) -> Lanes {
-  var kept = empty
-  for k in 0..word_count {
+pub inline fn first_lanes<n>(lanes: [u64; n], count: Int) -> [u64; n] {
+  var kept = [u64(0); n]
+  for k in 0..n {
     kept[k] = if k < lane_words * count { lanes[k] } else { 0 }
   }
 
@@ -93,10 +93,10 @@ pub inline fn first_lanes(lanes: Lanes, count: Int) -> Lanes {
 // Collects shifted lanes. Each word is rotated where it stands, and its bits are kept apart by how
 // many words they have yet to move, which is done just once, at the end.
 pub type Shifts {
-  up_one: Lanes = empty,
-  staying: Lanes = empty,
-  down_one: Lanes = empty,
-  down_two: Lanes = empty,
+  up_one: Lanes = [0; word_count],
+  staying: Lanes = [0; word_count],
+  down_one: Lanes = [0; word_count],
+  down_two: Lanes = [0; word_count],
 }
 
 pub inline fn Shifts.new() -> Shifts { Shifts {} }
@@ -125,7 +125,7 @@ pub inline fn Shifts.add_differences(edit self, lanes: Lanes, n: Number) {
 // Drops the signs, since a difference that's below zero can be taken the other way around.
 pub inline fn Shifts.magnitudes(self) -> Lanes {
   // Each lane's first word has the numbers from -1 down to -64, and its second has the rest.
-  var negative = empty, lanes = empty
+  var negative: Lanes = [0; word_count], lanes: Lanes = [0; word_count]
   for k in 0..word_count {
     word = @down_two[k ^ 1] | (if k & 1 == 0 { @down_one[k] } else { 0 })
     negative[k] = word.reverse_bits()

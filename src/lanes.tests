@@ -7,7 +7,7 @@ fn sample(lane: Int) -> List<Number> {
 }
 
 fn lanes_of(members: fn(Int) -> List<Number>) -> Lanes {
-  var lanes = empty
+  var lanes: Lanes = [0; word_count]
   for at in 0..lane_count {
     for n in members(at) { lanes[lane_words * at + (n >> 6)] |= u64(1) << (n & 63) }
   }

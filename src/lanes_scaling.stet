@@ -34,7 +34,7 @@ pub inline fn Shuffles.add(edit self, lanes: Lanes, number: Int) {
 }
 
 pub inline fn Shuffles.products(self) -> Lanes {
-  var lanes = empty
+  var lanes: Lanes = [0; word_count]
   for row in 0..row_count {
     for k in 0..8 { lanes[8 * row + k] = @rows[row].load_le64(8 * k) }
   }
@@ -46,7 +46,7 @@ pub inline fn Shuffles.products(self) -> Lanes {
 // of a lane collects those, and the second collects the rest, which are below 64.
 pub inline fn Shuffles.quotients(self) -> Lanes {
   words = @products()
-  var lanes = empty
+  var lanes: Lanes = [0; word_count]
   for k in 0..word_count {
     halves = words[k] | (words[k] >> 32)
     quarters = halves | (halves >> 16)

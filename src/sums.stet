@@ -4,7 +4,13 @@
 // others' tables also keep the totals that are out of range. No other subset needs a table.
 import ./deck { Run, max_hand_size }
 import ./rules { Value }
-import ./lanes { Lanes, Number, lane_words }
+import ./lanes { Number, lane_words }
+
+// Little is shared within a run here, so it pays to waste fewer lanes than src/lanes does.
+pub const lane_count = 8
+pub const word_count = lane_words * lane_count
+
+pub type Lanes = [u64; word_count]
 
 // A set of numbers that may be negative. Bit 0 of the word `zero_word` is the number 0.
 type Signed = [u64; 2 * zero_word]
@@ -119,8 +125,8 @@ inline fn join_row(
 
 // Each word takes the bits that it needs from two others, and then rotates them into place.
 inline fn join_lanes(kept: Signed, moved: Signed, cards: Lanes, subtracts: Bool) -> Lanes {
-  var made = lanes.repeated([kept[zero_word], kept[zero_word + 1]])
-  for k in 0..lanes.word_count {
+  var made = lanes.repeated<word_count>([kept[zero_word], kept[zero_word + 1]])
+  for k in 0..word_count {
     (at, bits) = (zero_word + (k & 1), Int(cards[k] & 63))
     word = if cards[k] < 64 { moved[at] } else { moved[at - 1] }
     below = if cards[k] < 64 { moved[at - 1] } else { moved[at - 2] }
@@ -129,7 +135,7 @@ inline fn join_lanes(kept: Signed, moved: Signed, cards: Lanes, subtracts: Bool)
 
   if not subtracts { return made }
 
-  for k in 0..lanes.word_count {
+  for k in 0..word_count {
     (at, bits) = (zero_word + (k & 1), Int(cards[k] & 63))
     word = if cards[k] < 64 { moved[at] } else { moved[at + 1] }
     above = if cards[k] < 64 { moved[at + 1] } else { moved[at + 2] }

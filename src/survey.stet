@@ -82,8 +82,17 @@ fn Survey.keep_best(edit self, top: Int) {
   @best.truncate(top)
 }
 
-// Has the cores survey a share of a deck's hands at a time, by their ranks.
-inline fn Survey.of_shares(bounds: [Int], top: Int, rate: pure fn(Int, Int, edit Share)) -> Survey {
+// Has the cores survey a share of a deck's hands at a time, by their ranks. A share has at least
+// `least` hands, unless it's the only one.
+inline fn Survey.of_shares(
+  deck: Deck,
+  least: Int,
+  top: Int,
+  rate: pure fn(Int, Int, edit Share),
+) -> Survey {
+  // Each share keeps its own best, so a long list is better made from a few large shares.
+  for_top = min(top.saturating_mul(64), deck.subset_count(deck.hand_size) / 4)
+  bounds = deck.shares(deck.hand_size, max(least, for_top))
   shares = parallel.filled_by(bounds.size - 1, at => {
     var share = Share { top, survey: Survey { hand_count: bounds[at + 1] - bounds[at] } }
     rate(bounds[at], bounds[at + 1], edit share)

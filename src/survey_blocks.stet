@@ -5,7 +5,7 @@ import ./block_pools { BlockLesson }
 
 fn Survey.by_blocks(lesson: Lesson, deck: Deck, top: Int) -> Survey {
   blocks = BlockLesson(lesson, deck)
-  Survey.of_shares(deck.shares(deck.hand_size, 256), top, (first, end, edit share) => {
+  Survey.of_shares(deck, 256, top, (first, end, edit share) => {
     share.rate_blocks(blocks, first, end)
   })
 }

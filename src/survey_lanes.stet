@@ -22,7 +22,7 @@ fn Survey.by_lanes(lesson: Lesson, deck: Deck, top: Int) -> Survey {
   )
 
   prepared = LaneLesson { deck, tables, without_taught, targets: lanes.lane_of(lesson.targets) }
-  Survey.of_shares(deck.shares(deck.hand_size, 16_384), top, (first, end, edit share) => {
+  Survey.of_shares(deck, 32_768, top, (first, end, edit share) => {
     share.rate_lanes(prepared, first, end)
   })
 }
@@ -44,7 +44,7 @@ simd fn Share.rate_lanes(edit self, lesson: LaneLesson, first: Int, end: Int) {
         made_by(words, 1, run, lowest)
       }
 
-      wanted = lanes.first_lanes(lanes.repeated(lesson.targets), run.end - lowest)
+      wanted = lanes.first_lanes(lanes.repeated<lanes.word_count>(lesson.targets), run.end - lowest)
       puzzles = lanes.difference(lanes.intersection(combiner.totals(run, lowest), wanted), excluded)
       easy = if run.size > 2 {
         lanes.intersection(puzzles, made_by(words, 2, run, lowest))
@@ -73,18 +73,18 @@ data LaneCounts {
   useful: [u64; 8] = [0; 8],  // This counts a hand in both of its words.
 }
 
-inline fn Share.add_lanes(
+inline fn Share.add_lanes<n>(
   edit self,
   edit counts: LaneCounts,
   deck: Deck,
   run: Run,
   lowest: Kind,
-  puzzles: Lanes,
-  easy: Lanes,
-  not_hard: Lanes,
+  puzzles: [u64; n],
+  easy: [u64; n],
+  not_hard: [u64; n],
 ) {
   var most = [u64(0); 8]
-  for row in 0..lanes.word_count / 8 {
+  for row in 0..n / 8 {
     var halves = [u64(0); 8]
     for k in 0..8 { halves[k] = u64(puzzles[8 * row + k].count_ones()) }
     for k in 0..8 {
@@ -108,17 +108,17 @@ inline fn Share.add_lanes(
   @nominate_lanes(deck, run, lowest, puzzles, easy, not_hard)
 }
 
-simd fn Share.nominate_lanes(
+simd fn Share.nominate_lanes<n>(
   edit self,
   deck: Deck,
   run: Run,
   lowest: Kind,
-  puzzles: Lanes,
-  easy: Lanes,
-  not_hard: Lanes,
+  puzzles: [u64; n],
+  easy: [u64; n],
+  not_hard: [u64; n],
 ) {
   hint.no_inline()
-  for lane in 0..lane_count {
+  for lane in 0..n / lanes.lane_words {
     total = lanes.count(puzzles, lane)
     if total < @least_total { continue }
 

@@ -16,9 +16,9 @@ fn suits_sums(lesson: Lesson) -> Bool {
 
 fn Survey.by_sums(lesson: Lesson, deck: Deck, top: Int) -> Survey {
   var cards = deck.numbers.flat_map(number => List.filled(lanes.lane_words, u64(number)))
-  cards.grow_by(lanes.word_count, 0)
+  cards.grow_by(sums.word_count, 0)
   targets = lanes.lane_of(lesson.targets)
-  Survey.of_shares(deck.shares(deck.hand_size, 32_768), top, (first, end, edit share) => {
+  Survey.of_shares(deck, 65_536, top, (first, end, edit share) => {
     share.rate_sums(lesson, deck, cards, targets, first, end)
   })
 }
@@ -38,9 +38,9 @@ simd fn Share.rate_sums(
   var tables = SumTables(lesson.rules.permits(:subtract)), counts = LaneCounts {}
   deck.each_run_of_cards(deck.hand_size, first, end, run => {
     tables.start_run(deck.numbers, run)
-    for lowest in run.first..run.end by lane_count {
+    for lowest in run.first..run.end by sums.lane_count {
       made = tables.made(lanes.load(cards, lowest))
-      wanted = lanes.first_lanes(lanes.repeated(targets), run.end - lowest)
+      wanted = lanes.first_lanes(lanes.repeated<sums.word_count>(targets), run.end - lowest)
       excluded = if is_teaching { made.by_adding } else { made.cards }
       puzzles = lanes.difference(lanes.intersection(made.all, wanted), excluded)
       easy = lanes.intersection(puzzles, made.within_two)
