@@ -1,4 +1,5 @@
 // Finds the puzzles of each hand for a lesson whose limit fits in a block.
+import parallel
 import ./block { Block }
 import ./block_tables { BlockTables, Combiner }
 import ./deck { Deck, Kind, Kinds, Run, max_hand_size }
@@ -17,12 +18,17 @@ pub type BlockLesson {
 pub fn BlockLesson.new(lesson: Lesson, deck: Deck) -> BlockLesson {
   var kind_by_number = List.filled(lesson.rules.limit + 1, u16(0))
   for kind, number in deck.numbers { kind_by_number[number] = u16(kind) }
+  (tables, without_taught) = parallel.both_complete(
+    () => BlockTables(deck, lesson.rules),
+    () => lesson.taught.map(taught => BlockTables(deck, lesson.rules.without(taught))),
+  )
+
   BlockLesson {
-    kind_by_number,
-    tables: BlockTables(deck, lesson.rules),
-    without_taught: lesson.taught.map(taught => BlockTables(deck, lesson.rules.without(taught))),
-    targets: block.of_range(lesson.targets),
     deck,
+    tables,
+    without_taught,
+    targets: block.of_range(lesson.targets),
+    kind_by_number,
   }
 }
 

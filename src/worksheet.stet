@@ -3,7 +3,7 @@ import parallel
 import random
 import ./block
 import ./block_pools { BlockLesson }
-import ./block_setter { BlockSetter, tables_without }
+import ./block_setter { set_puzzles, tables_without }
 import ./deck { Deck }
 import ./bitset { Bitset }
 import ./cards { Cards, subsets }
@@ -54,7 +54,7 @@ fn choose_after_survey(
     () => tables_without(lesson, deck),
   )
 
-  BlockSetter { lesson, blocks, without }.puzzles(choices)
+  set_puzzles(lesson, blocks, without, choices)
 }
 
 type Draft<S: Stock> {

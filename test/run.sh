@@ -17,6 +17,23 @@ expect_line '^All hands +10,868,004 '
 "$PROGRAM" survey 1-100 > out
 expect_line '^Hands of 4 cards: 3,921,225$'
 
+# These figures and the sheet below are from the general tables, before the faster ones were written.
+"$PROGRAM" survey 1-20 1-20 25 50 75 100 --hand 6 --limit 1000 --teach divide > out
+expect_line '^12 13 25 50 75 100 +732 +3 +29 +700$'
+expect_line '^All hands +11,137,188 +25,477 +172,902 +10,938,809$'
+
+"$PROGRAM" survey 1-100 --teach divide > out
+expect_line '^5 10 45 90 +54 +3 +23 +28$'
+expect_line '^All hands +21,224,540 +917,903 +7,058,223 +13,248,414$'
+
+"$PROGRAM" survey 1-50 --hand 5 --ops add,subtract --teach subtract > out
+expect_line '^28 36 39 41 48 +74 +10 +30 +34$'
+expect_line '^All hands +91,505,600 +16,900,362 +36,086,425 +38,518,813$'
+
+"$PROGRAM" worksheet $television_deck --hand 6 --limit 1000 --teach divide --count 12000 --seed 1 |
+  cksum > out
+expect_line '^1316053462 3092097$'
+
 # Every one of these answers is checked before it's printed.
 "$PROGRAM" worksheet $television_deck --hand 6 --limit 1000 --teach divide --count 2000 --seed 1 > out
 [ "$(grep -c 'needs ÷)$' out)" = 2000 ]
