@@ -1,4 +1,4 @@
-// Arithmetic on two whole sets at once. This is where a survey spends its time.
+// Arithmetic on two whole sets at once. This is where the general tables take their time.
 part of bitset
 
 // Adds every whole number from 0 to the limit that the operation makes from a member of each set,

@@ -67,7 +67,7 @@ pub inline fn difference(a: Block, b: Block) -> Block {
 
 pub inline fn count(block: Block) -> Int {
   var total: u64 = 0
-  for k in 0..block_words { total = total +% u64(block[k].count_ones()) }
+  for k in 0..block_words { total += u64(block[k].count_ones()) }
   Int(total)
 }
 

@@ -109,7 +109,6 @@ inline fn Combiner.queue(edit self, splits: Splits, lowest: Kind) {
 
 simd fn Combiner.sums_and_differences<first_half>(self, words: [u64]) -> Block {
   simd512.enable()
-  hint.no_inline()
   var shifts = Shifts()
   if @permitted.add and @permitted.subtract {
     @terms.each((term, slot) => {
@@ -129,7 +128,6 @@ simd fn Combiner.sums_and_differences<first_half>(self, words: [u64]) -> Block {
 // If `first_half` is 1, it leaves out those in the lower half.
 simd fn Combiner.products<first_half>(self, words: [u64]) -> Block {
   simd512.enable()
-  hint.no_inline()
   var partners = block.no_partners(), products = Products()
   @small_factors.each((factor, slot) => {
     add_partners(edit partners, factor, block.load_half(words, slot, 0))

@@ -11,7 +11,6 @@ data Dividends {
 
 simd fn Combiner.quotients(edit self, splits: Splits, lowest: Kind, missing: Block) -> Block {
   simd512.enable()
-  hint.no_inline()
   var quotients = block.empty
   first_least = least_positive(missing) else return quotients
   @gather_dividends(splits, lowest, min(block.largest_number / first_least, largest_small_factor))

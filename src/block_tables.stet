@@ -2,7 +2,6 @@
 // those of src/tables, each has the totals of any of its subset's cards, and not only of all.
 part block_combiner, block_quotients
 
-import hint
 import parallel
 import cpu/simd512
 import ./block { Block, Number, Partners, Products, Shifts, block_words, largest_small_factor }

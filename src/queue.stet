@@ -1,6 +1,5 @@
 // Short lists of numbers for each slot, and a queue that strings those of many slots together. One
 // long loop over a queue is much faster than many short ones, whose ends are hard to predict.
-import hint
 import cpu/simd512
 import ./deck { Kind }
 import ./splits { Split }
@@ -101,7 +100,6 @@ simd fn try_fill(
     slot = u64(Int(split.many) - lowest) << item_bits
     copy_entries(edit entries[to..to + stride], items[start..start + stride], slot)
     if end - start > stride {
-      hint.cold_path()
       for k in stride..end - start { entries[to + k] = slot | u64(items[start + k]) }
     }
 

@@ -53,24 +53,22 @@ pub inline fn SumTables.start_run(edit self, numbers: [Value], run: Run) {
   @take_card(1, numbers[run.kinds[1]], zero_word - lane_words, 1)
 }
 
-// What each lane's hand makes.
-pub data SumLanes {
-  cards: Lanes,
-  within_two: Lanes,
-  within_three: Lanes,
-  all: Lanes,
-  by_adding: Lanes,
-}
+// What each lane's hand makes. `excluded` is what it makes by adding, or else just its cards.
+pub data SumLanes { within_two: Lanes, within_three: Lanes, all: Lanes, excluded: Lanes }
 
-// `lowest` has the lowest card of each hand, in both words of its lane.
-pub inline fn SumTables.made(self, lowest: Lanes) -> SumLanes {
+// `lowest` has the lowest card of each hand, in both words of its lane. With `words` 1, they all
+// have to be below 64.
+pub inline fn SumTables.made<words>(self, lowest: Lanes, excludes_adding: Bool) -> SumLanes {
   fixed = @tables[1]
   SumLanes {
-    cards: join_lanes(fixed.of_one, only_zero, lowest, false),
-    within_two: join_lanes(fixed.within_two, fixed.of_one, lowest, @subtracts),
-    within_three: join_lanes(fixed.within_three, fixed.within_two, lowest, @subtracts),
-    all: join_lanes(fixed.all, fixed.all, lowest, @subtracts),
-    by_adding: join_lanes(fixed.by_adding, fixed.by_adding, lowest, false),
+    within_two: join_lanes<words>(fixed.within_two, fixed.of_one, lowest, @subtracts),
+    within_three: join_lanes<words>(fixed.within_three, fixed.within_two, lowest, @subtracts),
+    all: join_lanes<words>(fixed.all, fixed.all, lowest, @subtracts),
+    excluded: if excludes_adding {
+      join_lanes<words>(fixed.by_adding, fixed.by_adding, lowest, false)
+    } else {
+      join_lanes<words>(fixed.of_one, only_zero, lowest, false)
+    },
   }
 }
 
@@ -124,12 +122,12 @@ inline fn join_row(
 }
 
 // Each word takes the bits that it needs from two others, and then rotates them into place.
-inline fn join_lanes(kept: Signed, moved: Signed, cards: Lanes, subtracts: Bool) -> Lanes {
+inline fn join_lanes<words>(kept: Signed, moved: Signed, cards: Lanes, subtracts: Bool) -> Lanes {
   var made = lanes.repeated<word_count>([kept[zero_word], kept[zero_word + 1]])
   for k in 0..word_count {
     (at, bits) = (zero_word + (k & 1), Int(cards[k] & 63))
-    word = if cards[k] < 64 { moved[at] } else { moved[at - 1] }
-    below = if cards[k] < 64 { moved[at - 1] } else { moved[at - 2] }
+    word = if words == 1 or cards[k] < 64 { moved[at] } else { moved[at - 1] }
+    below = if words == 1 or cards[k] < 64 { moved[at - 1] } else { moved[at - 2] }
     made[k] |= blend(word, below, ~u64(0) >> bits).rotate_left(bits)
   }
 
@@ -137,8 +135,8 @@ inline fn join_lanes(kept: Signed, moved: Signed, cards: Lanes, subtracts: Bool)
 
   for k in 0..word_count {
     (at, bits) = (zero_word + (k & 1), Int(cards[k] & 63))
-    word = if cards[k] < 64 { moved[at] } else { moved[at + 1] }
-    above = if cards[k] < 64 { moved[at + 1] } else { moved[at + 2] }
+    word = if words == 1 or cards[k] < 64 { moved[at] } else { moved[at + 1] }
+    above = if words == 1 or cards[k] < 64 { moved[at + 1] } else { moved[at + 2] }
     made[k] |= blend(word, above, ~u64(0) <<% bits).rotate_right(bits)
   }
 

@@ -1,7 +1,6 @@
 // Counts the puzzles of every hand from a deck, on all cores.
 part survey_blocks, survey_lanes, survey_sums
 
-import hint
 import parallel
 import ./block
 import ./lanes
@@ -35,18 +34,19 @@ pub data Survey {
   best: List<Rating> = [],
 }
 
+// Takes the fastest way that suits the lesson. They all give the same survey.
 pub fn Survey.of(lesson: Lesson, top: Int) -> Survey {
   require top >= 0
+
+  if lesson.rules.limit > block.largest_number { return Survey.by_bitsets(lesson, top) }
 
   deck = Deck.of(lesson.deck, lesson.hand_size) else return Survey.by_bitsets(lesson, top)
   if suits_sums(lesson) {
     Survey.by_sums(lesson, deck, top)
   } else if lesson.rules.limit <= lanes.largest_number and lesson.hand_size <= max_lane_hand {
     Survey.by_lanes(lesson, deck, top)
-  } else if lesson.rules.limit <= block.largest_number {
-    Survey.by_blocks(lesson, deck, top)
   } else {
-    Survey.by_bitsets(lesson, top)
+    Survey.by_blocks(lesson, deck, top)
   }
 }
 
@@ -116,7 +116,6 @@ inline fn Survey.of_shares(
 type Share { top: Int, survey: Survey, least_total: Int = 1 }
 
 fn Share.nominate(edit self, deck: Deck, run: Run, lowest: Kind, tally: Tally) {
-  hint.no_inline()
   var kinds = run.kinds
   kinds[0] = lowest
   @survey.best.push(Rating { hand: deck.cards(kinds[..run.size]), tally })

@@ -49,6 +49,18 @@ test "sums and differences whose running totals leave the range" {
   expect Survey.of(lesson, 500) == Survey.by_bitsets(lesson, 500)
 }
 
+test "hands of six that miss only large targets" {
+  lesson = Lesson {
+    deck: [2, 3, 3, 7, 8, 13, 25, 75, 100],
+    hand_size: 6,
+    rules: Rules { operations: Operation.all, limit: each(1000, 1023, 1024) },
+    targets: Range { low: each(0, 512, 576), high: 1000 },
+    taught: each(none, :subtract, :divide),
+  }
+
+  expect Survey.of(lesson, 100) == Survey.by_bitsets(lesson, 100)
+}
+
 test "runs that are longer than the lanes, with cards in both words" {
   lesson = Lesson {
     deck: List.filled_by(24, at => Value(at * at / 5)),

@@ -83,18 +83,25 @@ inline fn Share.add_lanes<n>(
   easy: [u64; n],
   not_hard: [u64; n],
 ) {
-  var most = [u64(0); 8]
+  var most = [u64(0); 8], added = LaneCounts {}
   for row in 0..n / 8 {
     var halves = [u64(0); 8]
     for k in 0..8 { halves[k] = u64(puzzles[8 * row + k].count_ones()) }
     for k in 0..8 {
       total = halves[k] + halves[k ^ 1]
       most[k] = max(most[k], total)
-      counts.useful[k] = counts.useful[k] +% min(total, 1)
-      counts.puzzles[k] = counts.puzzles[k] +% halves[k]
-      counts.easy[k] = counts.easy[k] +% u64(easy[8 * row + k].count_ones())
-      counts.not_hard[k] = counts.not_hard[k] +% u64(not_hard[8 * row + k].count_ones())
+      added.useful[k] += min(total, 1)
+      added.puzzles[k] += halves[k]
+      added.easy[k] += u64(easy[8 * row + k].count_ones())
+      added.not_hard[k] += u64(not_hard[8 * row + k].count_ones())
     }
+  }
+
+  for k in 0..8 {
+    counts.useful[k] += added.useful[k]
+    counts.puzzles[k] += added.puzzles[k]
+    counts.easy[k] += added.easy[k]
+    counts.not_hard[k] += added.not_hard[k]
   }
 
   var best: u8 = 0
@@ -104,7 +111,6 @@ inline fn Share.add_lanes<n>(
 
   if best == 0 { return }
 
-  hint.cold_path()
   @nominate_lanes(deck, run, lowest, puzzles, easy, not_hard)
 }
 
@@ -117,7 +123,6 @@ simd fn Share.nominate_lanes<n>(
   easy: [u64; n],
   not_hard: [u64; n],
 ) {
-  hint.no_inline()
   for lane in 0..n / lanes.lane_words {
     total = lanes.count(puzzles, lane)
     if total < @least_total { continue }

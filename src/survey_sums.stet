@@ -39,10 +39,15 @@ simd fn Share.rate_sums(
   deck.each_run_of_cards(deck.hand_size, first, end, run => {
     tables.start_run(deck.numbers, run)
     for lowest in run.first..run.end by sums.lane_count {
-      made = tables.made(lanes.load(cards, lowest))
+      lowest_cards: sums.Lanes = lanes.load(cards, lowest)
+      made = if deck.numbers[run.end - 1] < 64 {
+        tables.made<1>(lowest_cards, is_teaching)
+      } else {
+        tables.made<2>(lowest_cards, is_teaching)
+      }
+
       wanted = lanes.first_lanes(lanes.repeated<sums.word_count>(targets), run.end - lowest)
-      excluded = if is_teaching { made.by_adding } else { made.cards }
-      puzzles = lanes.difference(lanes.intersection(made.all, wanted), excluded)
+      puzzles = lanes.difference(lanes.intersection(made.all, wanted), made.excluded)
       easy = lanes.intersection(puzzles, made.within_two)
       not_hard = lanes.intersection(puzzles, made.within_three)
       @add_lanes(edit counts, deck, run, lowest, puzzles, easy, not_hard)

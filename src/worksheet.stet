@@ -19,15 +19,15 @@ pub fn choose(lesson: Lesson, grades: [Grade], count: Int, seed: u32) -> List<Pu
   if lesson.rules.limit <= block.largest_number
       and Deck.of(lesson.deck, lesson.hand_size) is some(deck)
       and u32.of(deck.slot_count()) is not none
-      and deck.slot_count() / subsets_per_puzzle <= count {
+      and deck.slot_count() / subsets_per_puzzle(deck) <= count {
     return choose_after_survey(lesson, deck, grades, count, seed)
   }
 
   choose_as_dealt(lesson, grades, count, seed)
 }
 
-// Surveying this many subsets takes about as long as setting one puzzle without a survey.
-const subsets_per_puzzle = 32
+// Without a survey, each puzzle takes tables for about this many new subsets.
+fn subsets_per_puzzle(deck: Deck) -> Int { 1 << (deck.hand_size - 1) }
 
 fn choose_as_dealt(lesson: Lesson, grades: [Grade], count: Int, seed: u32) -> List<Puzzle> {
   var draft = Draft { lesson, grades, stock: DealtStock(lesson), rng: random.new(seed) }
