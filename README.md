@@ -53,11 +53,26 @@ It exits with 1 if the cards can't make any of the targets, or enough puzzles fo
 
 Each subset of cards has a table, with a bit for each total that it can make. Adding or subtracting a number shifts a whole table, 64 totals to a word. Hands that hold the same subset share its table.
 
-| On four cores | Hands | Time |
-|-|-:|-:|
-| Surveying the deck above, up to 1,000 | 13,243 | 0.1 s |
-| The same, up to 100,000 | 13,243 | 1 s |
-| Surveying four cards out of 1 to 100 | 3,921,225 | 3 s |
+The general tables, in `src/tables.stet`, take any limit and any hand, and `solve` always uses them. Surveys and long worksheets with hands of up to eight cards take a faster way if the limit allows, and give the same results:
+
+| Way | For | What it does |
+|-|-|-|
+| Blocks | Limits up to 1,023 | Gives each subset of the deck a table of two vectors, and builds them all in advance |
+| Lanes | Surveys of up to five cards, with limits up to 127 | Rates sixteen hands at once, which differ only in their lowest card |
+| Sums | Surveys that only add and subtract, with limits up to 127, unless they teach addition or have 0 as a target | Shifts the other cards' table by the lowest card, and needs no other subset |
+
+A long worksheet surveys its deck first, so that it only searches for the answers that it prints. One that takes a few puzzles from a large deck rates its hands as they're dealt.
+
+| On four cores, teaching division unless it says otherwise | Hands | Time | Memory |
+|-|-:|-:|-:|
+| Surveying the deck above, up to 1,000 | 13,243 | 7 ms | 5 MB |
+| The same, up to 100,000 | 13,243 | 800 ms | 100 MB |
+| Surveying six cards out of `1-20 1-20 25 50 75 100`, up to 1,000 | 356,726 | 90 ms | 29 MB |
+| Surveying four cards out of 1 to 100 | 3,921,225 | 20 ms | 8 MB |
+| Surveying five cards out of 1 to 50, with only + and -, teaching subtraction | 2,118,760 | 4 ms | 2 MB |
+| Setting 12,000 puzzles from the deck above, up to 1,000 | 13,243 | 20 ms | 13 MB |
+
+Those times are with AVX-512. Built without it, the last four take 1.3 to 2.5 times as long.
 
 Hands can be any size, but each extra card can triple the work. Solving 15 cards up to 1,000 takes a second. Memory grows with the totals that the cards can make, and cards in the billions take gigabytes.
 
@@ -71,4 +86,6 @@ Hands can be any size, but each extra card can triple the work. Solving 15 cards
 - A target that's reported as impossible can't be made.
 - A survey's counts and ranking are right, and a worksheet's puzzles are all different and fit the options.
 
-For six cards, a survey agrees with the known number of solvable games in Countdown's numbers round. Sharing tables, reading the command line and laying out the pages are tested by examples.
+Blocks, lanes and sums aren't proved either. They're also compared with the general tables, on generated lessons with hands of two to eight cards, and `test/run.sh` checks the last four of the timed runs against what the general tables gave.
+
+For six cards, a survey with the general tables agrees with the known number of solvable games in Countdown's numbers round. Sharing tables, reading the command line and laying out the pages are tested by examples.
