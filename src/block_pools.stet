@@ -16,6 +16,8 @@ pub type BlockLesson {
 }
 
 pub fn BlockLesson.new(lesson: Lesson, deck: Deck) -> BlockLesson {
+  proved require lesson.rules.limit <= block.largest_number
+
   var kind_by_number = List.filled(lesson.rules.limit + 1, u16(0))
   for kind, number in deck.numbers { kind_by_number[number] = u16(kind) }
   (tables, without_taught) = parallel.both_complete(

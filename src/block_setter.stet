@@ -1,6 +1,7 @@
 // Answers and labels the puzzles that were chosen from a surveyed deck, on all cores.
 import parallel
 import ./answer { Answer }
+import ./block
 import ./block_pools { BlockLesson }
 import ./block_search { BlockSearch }
 import ./block_tables { BlockTables }
@@ -11,6 +12,8 @@ import ./stock { Choice }
 
 // Returns the tables that ban each operation, or none if it's banned already or is being taught.
 pub fn tables_without(lesson: Lesson, deck: Deck) -> List<BlockTables?> {
+  proved require lesson.rules.limit <= block.largest_number
+
   parallel.map(Operation.all, banned => {
     if not lesson.rules.permits(banned) or banned == lesson.taught { return none }
     some(BlockTables(deck, lesson.rules.without(banned)))

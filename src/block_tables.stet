@@ -20,6 +20,7 @@ pub type BlockTables {
 
 pub fn BlockTables.new(deck: Deck, rules: Rules) -> BlockTables {
   require rules.limit <= block.largest_number
+  proved require rules.limit <= block.largest_number
 
   permitted = rules.permitted()
   var words = List.filled(block_words * deck.first_slot(deck.hand_size), u64(0))

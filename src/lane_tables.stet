@@ -28,6 +28,7 @@ type Parts {
 
 pub fn LaneTables.new(deck: Deck, rules: Rules) -> LaneTables {
   require rules.limit <= lanes.largest_number
+  proved require rules.limit <= lanes.largest_number
 
   var parts = Parts(deck, rules)
   var words = List.filled(lane_words * deck.first_slot(deck.hand_size), u64(0))

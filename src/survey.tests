@@ -87,3 +87,16 @@ test "the ranking holds across batches and shares" {
   expect_ratings(Survey.by_bitsets(lesson, 600), ratings, 600)
   for top in [1, 600] { expect_ratings(Survey.of(lesson, top), ratings, top) }
 }
+
+test "a survey is the same on both sides of each limit at which it changes its way" {
+  (hand_size, limit) = each((5, 127), (6, 127), (5, 128), (3, 1023), (3, 1024), (8, 30), (9, 30))
+  lesson = Lesson {
+    deck: [1, 1, 1, 2, 2, 2, 3, 3, limit - 1, limit],
+    hand_size,
+    rules: Rules { operations: Operation.all.first_items(each(2, 4)), limit },
+    targets: Range { low: each(0, 1), high: limit },
+    taught: each(none, :add, :subtract),
+  }
+
+  expect Survey.of(lesson, 100) == Survey.by_bitsets(lesson, 100)
+}

@@ -4,6 +4,8 @@ part of survey
 import ./block_pools { BlockLesson }
 
 fn Survey.by_blocks(lesson: Lesson, deck: Deck, top: Int) -> Survey {
+  proved require lesson.rules.limit <= block.largest_number
+
   blocks = BlockLesson(lesson, deck)
   Survey.of_shares(deck, 256, top, (first, end, edit share) => {
     share.rate_blocks(blocks, first, end)

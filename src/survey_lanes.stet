@@ -16,6 +16,8 @@ data LaneLesson {
 }
 
 fn Survey.by_lanes(lesson: Lesson, deck: Deck, top: Int) -> Survey {
+  proved require lesson.rules.limit <= lanes.largest_number
+
   (tables, without_taught) = parallel.both_complete(
     () => LaneTables(deck, lesson.rules),
     () => lesson.taught.map(taught => LaneTables(deck, lesson.rules.without(taught))),

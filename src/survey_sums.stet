@@ -15,6 +15,8 @@ fn suits_sums(lesson: Lesson) -> Bool {
 }
 
 fn Survey.by_sums(lesson: Lesson, deck: Deck, top: Int) -> Survey {
+  proved require lesson.rules.limit <= lanes.largest_number
+
   var cards = deck.numbers.flat_map(number => List.filled(lanes.lane_words, u64(number)))
   cards.grow_by(sums.word_count, 0)
   targets = lanes.lane_of(lesson.targets)

@@ -42,6 +42,8 @@ fn choose_after_survey(
   count: Int,
   seed: u32,
 ) -> List<Puzzle> {
+  proved require lesson.rules.limit <= block.largest_number
+
   blocks = BlockLesson(lesson, deck)
   var draft = Draft { lesson, grades, stock: SurveyedStock(blocks), rng: random.new(seed) }
 

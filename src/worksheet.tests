@@ -72,3 +72,17 @@ test "surveying the deck first gives the same sheet" (drawn: WideLesson, seed: u
 
   expect choose_after_survey(lesson, deck, Grade.all, expected.size, seed) == expected
 }
+
+// The sheet is long enough to be worth a survey, so only the limit or the hand decides the way.
+test "a long sheet is the same on both sides of each limit of the blocks" {
+  (hand_size, limit) = each((3, 1022), (3, 1023), (3, 1024), (3, 1025), (8, 500), (9, 500))
+  lesson = Lesson {
+    deck: [1, 1, 1, 2, 2, 2, 3, 3, 3, limit - 1, limit],
+    hand_size,
+    rules: Rules { operations: Operation.all, limit },
+    targets: Range { low: limit - 20, high: limit },
+    taught: each(none, :subtract),
+  }
+
+  expect choose(lesson, Grade.all, 40, 1) == choose_as_dealt(lesson, Grade.all, 40, 1)
+}
