@@ -1,7 +1,9 @@
-// The plain version, written from the spec's words. It calls none of the program's code.
+// The plain version, written from the spec's words. It calls none of the program's code. Hands that
+// are too large for it go to test/plain.
 import random
+import /test/plain
 import ./cards { Cards }
-import ./puzzle { Lesson }
+import ./puzzle { Lesson, Puzzle }
 import ./range { Range }
 import ./rules { Operation, Rules, Value }
 
@@ -34,8 +36,8 @@ pub fn SmallLesson.lesson(self) -> Lesson {
   }
 }
 
-// A lesson that's too large for the plain version, for comparing the program's ways with each
-// other. Its limit is often next to one at which the program changes its way.
+// A lesson with hands of two to nine cards. Its limit is often next to one at which the program
+// changes its way.
 pub type WideLesson { seed: u32 }
 
 pub fn WideLesson.lesson(self) -> Lesson {
@@ -71,9 +73,14 @@ pub fn plain_outcome(left: Int, operation: Operation, right: Int, limit: Int) ->
   if 0 <= outcome <= limit { outcome } else { none }
 }
 
-// Returns the fewest cards that make each total. It plays every game that a child could, with no
-// subsets and no tables: pick up two numbers, put down their outcome, and go on.
+// Returns the fewest cards that make each total.
 pub fn fewest_cards(hand: [Value], rules: Rules) -> Map<Int, Int> {
+  if hand.size <= 4 { play_every_game(hand, rules) } else { plain.fewest_cards(hand, rules) }
+}
+
+// Plays as a child could, with no subsets and no tables: pick up two numbers, put down their
+// outcome, and go on.
+pub fn play_every_game(hand: [Value], rules: Rules) -> Map<Int, Int> {
   var fewest = Map<Int, Int>()
   for card in hand { fewest[card] = 1 }
   play(hand.map(card => Pile { total: card, card_count: 1 }), rules, edit fewest)
@@ -120,6 +127,18 @@ pub fn lesson_puzzles(hand: [Value], lesson: Lesson) -> Map<Int, Int> {
   puzzles
 }
 
+// Expects each answer to have the fewest cards, and each puzzle to need just what it's said to.
+pub fn expect_plain_labels(puzzles: [Puzzle], rules: Rules) {
+  for hand, of_hand in puzzles.group_by(puzzle => copy puzzle.answer.hand) {
+    fewest = fewest_cards(hand, rules)
+    otherwise = Operation.all.map(banned => totals_without(banned, hand, rules))
+    for Puzzle { answer, needs } in of_hand {
+      expect answer.rules == rules and answer.card_count() == fewest.get(answer.target)
+      expect needs == Operation.all.filter(banned => not otherwise[Int(banned)].has(answer.target))
+    }
+  }
+}
+
 // Returns each different hand, in rising order.
 pub fn lesson_hands(lesson: Lesson) -> List<List<Value>> {
   var hands = Set<List<Value>>()
@@ -133,4 +152,10 @@ pub fn lesson_hands(lesson: Lesson) -> List<List<Value>> {
   }
 
   hands.keys().sorted()
+}
+
+test "the two plain versions agree, on hands of up to five cards" (drawn: WideLesson) {
+  lesson = drawn.lesson()
+  hand = lesson.deck.last_items(min(lesson.hand_size, 5))
+  expect plain.fewest_cards(hand, lesson.rules) == play_every_game(hand, lesson.rules)
 }

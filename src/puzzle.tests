@@ -1,4 +1,4 @@
-import ./model { Game }
+import ./model { Game, WideLesson }
 import ./rules { Value }
 
 fn puzzle_for(hand: Cards, target: Value, limit: Value = 100) -> Puzzle {
@@ -19,6 +19,18 @@ test "a puzzle needs just the operations that the plain version can't do without
       expect puzzle.needs.has(operation) == not otherwise.has(puzzle.answer.target)
     }
   }
+}
+
+test "a large hand's answers and labels are the plain version's" (drawn: WideLesson) {
+  set_time_limit(120s)
+  lesson = drawn.lesson()
+  hand: Cards = lesson.deck.last_items(lesson.hand_size).list()
+  var setter = Setter(lesson.rules)
+  puzzles = setter.puzzles(hand, lesson.targets)
+  made = model.fewest_cards(hand, lesson.rules).keys().sorted()
+  expect puzzles.map(puzzle => Int(puzzle.answer.target))
+    == made.filter(target => lesson.targets.low <= target <= lesson.targets.high)
+  model.expect_plain_labels(puzzles, lesson.rules)
 }
 
 test "an operation isn't needed if a longer answer avoids it" {

@@ -27,6 +27,14 @@ test "a survey counts and ranks as the plain version does" (small: SmallLesson) 
   }
 }
 
+test "a survey of large hands counts and ranks as the plain version does" (drawn: WideLesson) {
+  set_time_limit(120s)
+  lesson = drawn.lesson()
+  ratings = model.lesson_hands(lesson).map(hand => plain_rating(hand, lesson))
+  expect_ratings(Survey.of(lesson, 100), ratings, 100)
+  expect_ratings(Survey.by_bitsets(lesson, 100), ratings, 100)
+}
+
 test "each way of surveying agrees with the general one" (drawn: WideLesson, top: u8) {
   lesson = drawn.lesson()
   expected = Survey.by_bitsets(lesson, top)

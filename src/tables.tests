@@ -27,7 +27,7 @@ test "five cards, with totals that span many words" {
   rules = Rules { operations: Operation.all, limit: each(100, 1000, 70_000) }
   hand: Cards = [3, 7, 7, 25, 100]
   var tables = Tables(rules)
-  expect card_counts(tables.explore(hand, up_to(rules.limit))) == model.fewest_cards(hand, rules)
+  expect card_counts(tables.explore(hand, up_to(rules.limit))) == model.play_every_game(hand, rules)
 }
 
 test "a total that's only reached by way of a value above the limit is left out" {

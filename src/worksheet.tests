@@ -38,6 +38,7 @@ test "it can set every puzzle that the plain version finds, and no more" (
 
   expect found.sorted() == expected.sorted()
   expect found.is_sorted_by(entry => entry.2)
+  model.expect_plain_labels(puzzles, lesson.rules)
   if lesson.taught is some(taught) { expect puzzles.all(puzzle => puzzle.needs.has(taught)) }
 
   _ = choose(lesson, grades, expected.size + 1, seed) catch too_few {
@@ -46,6 +47,20 @@ test "it can set every puzzle that the plain version finds, and no more" (
   }
 
   panic("it set more puzzles than there are")
+}
+
+// Asking for all that there are takes every hand's every target through the search and the labels.
+test "the longest sheet of large hands has the plain version's puzzles" (drawn: WideLesson) {
+  set_time_limit(120s)
+  lesson = drawn.lesson()
+  expected = model.lesson_hands(lesson).flat_map(hand => {
+    model.lesson_puzzles(hand, lesson).keys().map(target => (copy hand, target))
+  })
+
+  puzzles = choose(lesson, Grade.all, expected.size, 1)
+  expect puzzles.map(puzzle => (copy puzzle.answer.hand, Int(puzzle.answer.target))).sorted()
+    == expected.sorted()
+  model.expect_plain_labels(puzzles, lesson.rules)
 }
 
 test "the seed decides the sheet" {
