@@ -1,0 +1,168 @@
+// Has the built program print long worksheets, and marks each from its printed words alone, against
+// the plain version. Unlike a checksum, this can't be renewed when the layout changes.
+import exec
+import parallel
+import /src/rules { Operation, Rules, Value }
+import ./plain
+
+const television_deck = "1-10 1-10 25 50 75 100"
+
+const orders: List<Order> = [
+  Order { deck: "1-10 25 50", hand: 6, limit: 1000, count: 300 },
+  Order { deck: television_deck, hand: 6, limit: 1000, count: 4000, taught: :divide },
+  Order { deck: "1-12", hand: 5, limit: 144, count: 3000, taught: :subtract },
+  Order { deck: "0-20", hand: 5, limit: 100, count: 2000, operations: [:add, :subtract] },
+  Order { deck: "1-12 24 60", hand: 6, limit: 720, count: 500, operations: [:multiply, :divide] },
+  Order { deck: "1-5 1-3 50 75", hand: 7, limit: 1023, count: 3000 },
+  Order { deck: "1-3 1-3 1-2 100", hand: 8, limit: 800, count: 1500 },
+  // These take the general tables.
+  Order { deck: "1-10", hand: 4, limit: 1024, count: 100 },
+  Order { deck: "1-2 1-2 1-2 1-2 3 50", hand: 9, limit: 400, count: 100 },
+  Order { deck: "1-100", hand: 4, limit: 100, count: 200, taught: :multiply },
+]
+
+data Order {
+  deck: Text,
+  hand: Int,
+  limit: Value,
+  count: Int,
+  operations: List<Operation> = Operation.all,
+  taught: Operation? = none,
+}
+
+fn Order.rules(self) -> Rules { Rules { operations: @operations, limit: @limit } }
+
+fn Order.arguments(self) -> Text {
+  names = @operations.map(operation => "{operation.name}").join(",")
+  teach = if @taught is some(operation) { " --teach {operation.name}" } else { "" }
+  "worksheet {@deck} --hand {@hand} --limit {@limit} --ops {names}{teach} --count {@count} --seed 1"
+}
+
+fn main() -> u8 {
+  var exit_code: u8 = 0
+  for order in orders {
+    sheet = exec.output(exec.any_shell("sh", "\"$PROGRAM\" {order.arguments()}"), timeout: 1m)
+    faults = faults_of_sheet(sheet, order)
+    if faults.is_empty() { continue }
+
+    Console.print("{order.arguments()} has {faults.size.with_noun("fault", "faults")}:")
+    for fault in faults.first_items(5) { Console.print("  {fault}") }
+    exit_code = 1
+  }
+
+  exit_code
+}
+
+fn faults_of_sheet(sheet: Str, order: Order) -> List<Text> {
+  (question_page, some(answer_page)) = sheet.cut('\u{c}') else return ["there's no answer page"]
+  questions = numbered_lines(question_page)
+  rows = numbered_lines(answer_page).filter_map(read_row)
+  if questions.size != order.count or rows.size != order.count {
+    return ["it has {questions.size} questions, and {rows.size} answers that can be read"]
+  }
+
+  var faults = List<Text>()
+  for at, row in rows {
+    if questions[at] != question_for(row, order) { faults.push("{row.line}: wrong question") }
+  }
+
+  if Set.of(rows.map(row => (copy row.hand, row.target))).size != rows.size {
+    faults.push("a puzzle is set twice")
+  }
+
+  by_hand = rows.group_by(row => copy row.hand).values()
+  faults + parallel.map(by_hand, of_hand => faults_of_hand(of_hand, order)).flatten()
+}
+
+// Returns the lines that begin with a number and a full stop, with single spaces.
+fn numbered_lines(page: Str) -> List<Text> {
+  page.lines()
+    .filter(line => line.contains(".") and line.cut('.').0.trim().to_int() is not none)
+    .map(line => line.words().list().join(" "))
+}
+
+// A line of the answer page.
+data Row {
+  line: Text,
+  number: Text,
+  hand: List<Value>,
+  target: Int,
+  grade: Text,
+  needs: List<Operation>,
+  steps: List<Step>,
+}
+
+data Step { left: Int, operation: Operation, right: Int, outcome: Int }
+
+fn read_row(line: Text) -> Row? {
+  words = line.words().list()
+  grade_at = try words.find_where(word => word is "easy" | "medium" | "hard")
+  steps_at = try words.find("=") - 3
+  var hand = List<Value>(), needs = List<Operation>(), steps = List<Step>()
+  for word in words[1..grade_at - 1] { hand.push(try Value.of(try word.to_int())) }
+  for word in words[grade_at + 1..steps_at] { needs.push(try read_symbol(word)) }
+  for step in words[steps_at..].chunks(5) {
+    [left, symbol, right, "=", outcome] = step else return none
+    steps.push(Step {
+      left: try left.to_int(),
+      operation: try read_symbol(symbol),
+      right: try right.to_int(),
+      outcome: try outcome.trim_suffix(",").to_int(),
+    })
+  }
+
+  target = try words[grade_at - 1].to_int()
+  Row { line, number: words[0], hand, target, grade: words[grade_at], needs, steps }
+}
+
+table read_symbol(symbol: Str) -> Operation? {
+  "+"  => :add
+  "-"  => :subtract
+  "×"  => :multiply
+  "÷"  => :divide
+  else => none
+}
+
+fn question_for(row: Row, order: Order) -> Text {
+  cards = row.hand.map(card => "[{card}]").join(" ")
+  label = if order.taught is some(operation) { ", needs {operation.symbol}" } else { "" }
+  "{row.number} Make {row.target} from {cards} ({row.grade}{label})"
+}
+
+// The rows all have the same hand.
+fn faults_of_hand(rows: [Row], order: Order) -> List<Text> {
+  (hand, rules) = (rows[0].hand, order.rules())
+  fewest = plain.fewest_cards(hand, rules)
+  otherwise = Operation.all.map(banned => plain.totals_without(banned, hand, rules))
+  var faults = List<Text>()
+  for row in rows {
+    needs = Operation.all.filter(banned => not otherwise[Int(banned)].has(row.target))
+    checks = [
+      (hand.size == order.hand, "wrong size of hand"),
+      (plays_out(row, rules), "the answer breaks the rules"),
+      (row.steps.size + 1 == fewest.get(row.target), "not the fewest cards"),
+      (row.grade == ["easy", "medium", "hard"][min(row.steps.size, 3) - 1], "wrong grade"),
+      (row.needs == needs, "it needs {needs}"),
+      (order.taught is not some(taught) or needs.has(taught), "doesn't need what's taught"),
+    ]
+
+    for (is_right, fault) in checks {
+      if not is_right { faults.push("{row.line}: {fault}") }
+    }
+  }
+
+  faults
+}
+
+fn plays_out(row: Row, rules: Rules) -> Bool {
+  var numbers = row.hand.map(card => Int(card))
+  for Step { left, operation, right, outcome } in row.steps {
+    if not rules.operations.has(operation) { return false }
+    if plain.outcome(left, operation, right, rules.limit) != outcome { return false }
+    numbers.remove(numbers.find(left) else return false)
+    numbers.remove(numbers.find(right) else return false)
+    numbers.push(outcome)
+  }
+
+  numbers.last() == row.target
+}
