@@ -32,20 +32,23 @@ data Order {
 
 fn Order.rules(self) -> Rules { Rules { operations: @operations, limit: @limit } }
 
-fn Order.arguments(self) -> Text {
-  names = @operations.map(operation => "{operation.name}").join(",")
-  teach = if @taught is some(operation) { " --teach {operation.name}" } else { "" }
-  "worksheet {@deck} --hand {@hand} --limit {@limit} --ops {names}{teach} --count {@count} --seed 1"
+fn Order.command(self) -> Command {
+  program = Env.get("PROGRAM") else panic("stet test --scripts names the built program")
+  cards = exec.any_argument(@deck.words().list())
+  names = exec.any_argument(@operations.map(operation => "{operation.name}").join(","))
+  taught = exec.any_argument(@taught.map(operation => "{operation.name}"))
+  "{program} worksheet {cards} --hand {@hand} --limit {@limit} --ops={names} --teach={taught} --count {@count} --seed 1"
 }
 
 fn main() -> u8 {
   var exit_code: u8 = 0
   for order in orders {
-    sheet = exec.output(exec.any_shell("sh", "\"$PROGRAM\" {order.arguments()}"), timeout: 1m)
+    sheet = exec.output(order.command(), timeout: 1m)
     faults = faults_of_sheet(sheet, order)
     if faults.is_empty() { continue }
 
-    Console.print("{order.arguments()} has {faults.size.with_noun("fault", "faults")}:")
+    Console.print("{order.command().words()[1..].join(" ")}")
+    Console.print("has {faults.size.with_noun("fault", "faults")}:")
     for fault in faults.first_items(5) { Console.print("  {fault}") }
     exit_code = 1
   }
