@@ -1,19 +1,34 @@
 // A set of numbers, with one bit for each: n is bit n % 64 of word n / 64.
 part bitset_arithmetic
 
+import ./bits { has_number, is_set }
 import ./range { Range }
 import ./rules { Operation, Value }
 
 const all_ones = ~u64(0)
 
-// The last word is never zero, so a set of small numbers is short whatever the limit is.
 pub type Bitset { words: List<u64> }
+  // The last word is never zero, so a set of small numbers is short whatever the limit is.
+  claim @words.size == 0 or @words[@words.size - 1] != 0
 
-pub fn Bitset.new() -> Bitset { Bitset { words: [] } }
+pub spec fn Bitset.holds(self, n: Int) -> Bool { has_number(@words, n) }
+
+pub fn Bitset.new() -> Bitset {
+  claim every n: Int { not result.holds(n) }
+
+  Bitset { words: [] }
+}
 
 pub fn Bitset.of(numbers: [Value]) -> Bitset {
+  claim every n: Value { result.holds(n) == numbers.has(n) }
+
   var set = Bitset()
-  for n in numbers { set.add(n) }
+  for at, number in numbers {
+    invariant every n: Value { set.holds(n) == numbers[..at].has(n) }
+
+    set.add(number)
+  }
+
   set
 }
 
@@ -22,11 +37,19 @@ pub fn Bitset.is_empty(self) -> Bool { @words.is_empty() }
 pub fn Bitset.count(self) -> Int { @words.sum(word => word.count_ones()) }
 
 pub fn Bitset.has(self, n: Int) -> Bool {
+  claim result == @holds(n)
+
   n >= 0 and @words.get(n >> 6) is some(word) and word & bit(n) != 0
 }
 
 pub fn Bitset.largest(self) -> Value? {
+  claim if result is some(top) { @holds(top) }
+  claim every n: Int {
+    if @holds(n) { result is some(top) and n <= top }
+  }
+
   last = try @words.last()
+  proof bits.highest_bit(last)
   64 * (@words.size - 1) + last.bit_width() - 1
 }
 
@@ -71,51 +94,106 @@ pub fn Bitset.members(self) -> List<Value> {
   members
 }
 
-pub fn Bitset.add(edit self, n: Value) {
-  @make_room_for(n)
-  @words[n >> 6] |= bit(n)
+pub fn Bitset.add(edit self, number: Value) {
+  claim every n: Int { @holds(n) == ((old self).holds(n) or n == number) }
+
+  make_room_for(edit @words, number)
+  set_bit(edit @words, number)
 }
 
 // Makes this the set that has these words, and keeps its memory.
 pub inline fn Bitset.set_words(edit self, words: [u64]) {
   @words.clear()
   @words.extend(words)
-  @trim()
+  trim(edit @words)
 }
 
 pub fn Bitset.add_all(edit self, other: Bitset) {
+  claim every n: Int { @holds(n) == ((old self).holds(n) or other.holds(n)) }
+
   @words.grow_to(other.words.size, 0)
   for at, word in other.words { @words[at] |= word }
 }
 
 pub fn Bitset.remove_all(edit self, other: Bitset) {
+  claim every n: Int { @holds(n) == ((old self).holds(n) and not other.holds(n)) }
+
   for at, word in other.words.first_items(@words.size) { @words[at] &= ~word }
-  @trim()
+  trim(edit @words)
 }
 
 pub fn Bitset.keep_within(edit self, range: Range) {
-  @words.first_items(range.low >> 6).fill(0)
-  if edit @words.get(range.low >> 6) is some(word) { word &= all_ones <<% (range.low & 63) }
-  @drop_above(range.high)
+  claim every n: Int {
+    @holds(n) == ((old self).holds(n) and range.low <= n <= range.high)
+  }
+
+  drop_below(edit @words, range.low)
+  drop_above(edit @words, range.high)
 }
 
-fn Bitset.make_room_for(edit self, n: Value) { @words.grow_to((n >> 6) + 1, 0) }
+// The helpers from here on take the words, since a set isn't whole until they're trimmed.
+fn make_room_for(edit words: List<u64>, number: Value) {
+  claim words.size == max(old words.size, number / 64 + 1)
+  claim words.size == old words.size or words[words.size - 1] == 0
+  claim words[..old words.size] == old words
+  claim every n: Int { has_number(words, n) == has_number(old words, n) }
 
-fn Bitset.drop_above(edit self, limit: Value) {
-  @words.truncate((limit >> 6) + 1)
-  if edit @words.get(limit >> 6) is some(word) { word &= bits_up_to(limit) }
-  @trim()
+  words.grow_to((number >> 6) + 1, 0)
 }
 
-fn Bitset.trim(edit self) {
-  while @words.last() == 0 { @words.pop() }
+inline fn set_bit(edit words: [u64], number: Size) {
+  claim every n: Int {
+    has_number(words, n) == (has_number(old words, n) or n == number)
+  }
+
+  words[number >> 6] |= bit(number)
+}
+
+fn drop_below(edit words: [u64], low: Value) {
+  claim every n: Int {
+    has_number(words, n) == (has_number(old words, n) and n >= low)
+  }
+
+  words.first_items(low >> 6).fill(0)
+  if edit words.get(low >> 6) is some(word) { word &= all_ones <<% (low & 63) }
+}
+
+fn drop_above(edit words: List<u64>, limit: Value) {
+  claim words.size == 0 or words[words.size - 1] != 0
+  claim every n: Int {
+    has_number(words, n) == (has_number(old words, n) and n <= limit)
+  }
+
+  words.truncate((limit >> 6) + 1)
+  if edit words.get(limit >> 6) is some(word) { word &= bits_up_to(limit) }
+  trim(edit words)
+}
+
+fn trim(edit words: List<u64>) {
+  claim words.size <= old words.size
+  claim words.size == 0 or words[words.size - 1] != 0
+  claim every n: Int { has_number(words, n) == has_number(old words, n) }
+
+  while words.last() == 0 {
+    invariant every n: Int { has_number(words, n) == has_number(old words, n) }
+
+    words.pop()
+  }
 }
 
 // Returns n's bit in the word that holds it.
-inline fn bit(n: Int) -> u64 { u64(1) << (n & 63) }
+inline fn bit(n: Int) -> u64 {
+  claim every k in 0..64 { is_set(result, k) == (k == n & 63) }
+
+  u64(1) << (n & 63)
+}
 
 // Returns n's bit and those below it, in the word that holds it.
-inline fn bits_up_to(n: Int) -> u64 { all_ones >> (63 - (n & 63)) }
+inline fn bits_up_to(n: Int) -> u64 {
+  claim every k in 0..64 { is_set(result, k) == (k <= n & 63) }
+
+  all_ones >> (63 - (n & 63))
+}
 
 inline fn each_bit(word: u64, visit: fn(Int)) {
   var remaining = word

@@ -16,25 +16,25 @@ pub fn Bitset.add_outcomes(
   many_top = many.largest() else return
   match operation {
     :add => {
-      @make_room_for(min(few_top + many_top, limit))
+      make_room_for(edit @words, min(few_top + many_top, limit))
       or_sums(edit @words, few, many)
     }
     :subtract => {
-      @make_room_for(max(few_top, many_top))
+      make_room_for(edit @words, max(few_top, many_top))
       or_differences(edit @words, few, many)
     }
     :multiply => {
-      @make_room_for(Int(min(u64(few_top) * u64(many_top), u64(limit))))
+      make_room_for(edit @words, Int(min(u64(few_top) * u64(many_top), u64(limit))))
       or_products(edit @words, few, many, limit)
     }
     :divide => {
-      @make_room_for(max(few_top, many_top))
+      make_room_for(edit @words, max(few_top, many_top))
       or_quotients(edit @words, many, few)
       or_quotients(edit @words, few, many)
     }
   }
 
-  @drop_above(limit)
+  drop_above(edit @words, limit)
 }
 
 pub fn Bitset.is_within(self, limit: Value) -> Bool { @largest() is not some(top) or top <= limit }

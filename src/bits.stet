@@ -1,0 +1,97 @@
+// What a row of words means as a set of numbers, and what each trick on one word does to its bits.
+// Only proofs use this.
+
+// The number n is bit n % 64 of word n / 64.
+pub spec fn has_number(words: [u64], n: Int) -> Bool {
+  0 <= n < 64 * words.size and is_set(words[n / 64], n % 64)
+}
+
+pub spec fn is_set(word: u64, k: Int) -> Bool {
+  opaque
+
+  claim if result { 0 <= k < 64 and word != 0 }
+
+  has_bit(word, k)
+}
+
+pub proof fn bits_of_union(a: u64, b: u64, k: Int) {
+  about is_set(a | b, k)
+  claim is_set(a | b, k) == (is_set(a, k) or is_set(b, k))
+}
+
+pub proof fn bits_of_intersection(a: u64, b: u64, k: Int) {
+  about is_set(a & b, k)
+  claim is_set(a & b, k) == (is_set(a, k) and is_set(b, k))
+}
+
+pub proof fn bits_of_complement(a: u64, k: Int) {
+  about is_set(~a, k)
+  claim is_set(~a, k) == (0 <= k < 64 and not is_set(a, k))
+}
+
+pub proof fn bits_of_shift_up(a: u64, distance: Int, k: Int) {
+  require 0 <= distance < 64
+
+  about is_set(a <<% distance, k)
+  claim is_set(a <<% distance, k) == (k < 64 and is_set(a, k - distance))
+}
+
+pub proof fn bits_of_shift_down(a: u64, distance: Int, k: Int) {
+  require 0 <= distance < 64
+
+  about is_set(a >> distance, k)
+  claim is_set(a >> distance, k) == (k >= 0 and is_set(a, k + distance))
+}
+
+pub proof fn bits_of_reversal(a: u64, k: Int) {
+  about is_set(a.reverse_bits(), k)
+  claim is_set(a.reverse_bits(), k) == is_set(a, 63 - k)
+}
+
+pub proof fn lowest_bit(a: u64) {
+  require a != 0
+  claim is_set(a, a.trailing_zeros())
+  claim every k in 0..64 {
+    if is_set(a, k) { k >= a.trailing_zeros() }
+  }
+
+  claim every k in 0..64 {
+    is_set(a & (a - 1), k) == (is_set(a, k) and k != a.trailing_zeros())
+  }
+}
+
+pub proof fn highest_bit(a: u64) {
+  require a != 0
+  claim is_set(a, a.bit_width() - 1)
+  claim every k in 0..64 {
+    if is_set(a, k) { k < a.bit_width() }
+  }
+}
+
+pub proof fn bits_of_constants(k: Int) {
+  claim not is_set(0, k)
+  claim is_set(1, k) == (k == 0)
+  claim is_set(~u64(0), k) == (0 <= k < 64)
+}
+
+pub proof fn count_of_bits(word: u64) {
+  claim word.count_ones() == range_list(0, 64).count(k => is_set(word, k))
+
+  count_of_high_bits(word, 0)
+}
+
+proof fn count_of_high_bits(word: u64, first: Int) {
+  require 0 <= first < 64
+  decreases 64 - first
+  claim (word >> first).count_ones() == range_list(first, 64).count(k => is_set(word, k))
+
+  lowest_bit_counts(word >> first)
+  if first < 63 {
+    count_of_high_bits(word, first + 1)
+    prove (word >> first) >> 1 == word >> (first + 1) by bits
+  }
+}
+
+proof fn lowest_bit_counts(word: u64) {
+  claim word.count_ones() == (word >> 1).count_ones() + Int(word & 1) by bits
+}
