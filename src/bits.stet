@@ -43,10 +43,11 @@ pub proof fn bits_of_shift_down(a: u64, distance: Int, k: Int) {
   claim is_set(a >> distance, k) == (k >= 0 and is_set(a, k + distance))
 }
 
-pub proof fn bits_of_reversal(a: u64, k: Int) {
-  about is_set(a.reverse_bits(), k)
-  claim is_set(a.reverse_bits(), k) == is_set(a, 63 - k)
+pub spec fn is_reversal(a: u64, b: u64) -> Bool {
+  every k in 0..64 { is_set(a, k) == is_set(b, 63 - k) }
 }
+
+pub proof fn reverses(a: u64) { claim is_reversal(a.reverse_bits(), a) }
 
 pub proof fn lowest_bit(a: u64) {
   require a != 0

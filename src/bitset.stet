@@ -3,7 +3,7 @@ part bitset_arithmetic
 
 import ./bits { has_number, is_set }
 import ./range { Range }
-import ./rules { Operation, Value }
+import ./rules { Operation, Value, is_outcome }
 
 const all_ones = ~u64(0)
 
@@ -53,15 +53,38 @@ pub fn Bitset.largest(self) -> Value? {
   64 * (@words.size - 1) + last.bit_width() - 1
 }
 
-// Visits the members in rising order.
-pub inline fn Bitset.each(self, visit: fn(Value)) {
-  for at, word in @words { each_bit(word, position => visit(64 * at + position)) }
+// Lists the members in rising order.
+pub inline fn Bitset.rising(self) -> Members {
+  claim every n: Int { result.has_left(n) == @holds(n) }
+
+  Members { words: @words, at: 0, remaining: @words.first() else 0 }
 }
 
-inline fn Bitset.each_up_to(self, top: Value, visit: fn(Value)) {
-  for at, word in @words.first_items((top >> 6) + 1) {
-    wanted = if at == top >> 6 { word & bits_up_to(top) } else { word }
-    each_bit(wanted, position => visit(64 * at + position))
+// `remaining` has the bits of the word `at` that are still to come.
+pub type Members { words: [u64], at: Size, remaining: u64 }
+
+pub spec fn Members.has_left(self, n: Int) -> Bool {
+  n >= 64 * @at and if n / 64 == @at { is_set(@remaining, n % 64) } else { has_number(@words, n) }
+}
+
+pub Members is Iterator {
+  inline fn next(edit self) -> Value? {
+    claim every n: Int { (old self).has_left(n) == (@has_left(n) or result == n) }
+    claim every n: Int {
+      if @has_left(n) { result is some(least) and least < n }
+    }
+
+    while @remaining == 0 {
+      invariant every n: Int { @has_left(n) == (old self).has_left(n) }
+
+      @remaining = try @words.get(@at + 1)
+      @at += 1
+    }
+
+    proof bits.lowest_bit(@remaining)
+    least = 64 * @at + @remaining.trailing_zeros()
+    @remaining &= @remaining - 1
+    least
   }
 }
 
@@ -88,11 +111,7 @@ pub simd fn Bitset.nth_outside(self, other: Bitset, place: Size) -> Value? {
   none
 }
 
-pub fn Bitset.members(self) -> List<Value> {
-  var members = List<Value>()
-  @each(n => members.push(n))
-  members
-}
+pub fn Bitset.members(self) -> List<Value> { @rising().list() }
 
 pub fn Bitset.add(edit self, number: Value) {
   claim every n: Int { @holds(n) == ((old self).holds(n) or n == number) }
@@ -193,12 +212,4 @@ inline fn bits_up_to(n: Int) -> u64 {
   claim every k in 0..64 { is_set(result, k) == (k <= n & 63) }
 
   all_ones >> (63 - (n & 63))
-}
-
-inline fn each_bit(word: u64, visit: fn(Int)) {
-  var remaining = word
-  while remaining != 0 {
-    visit(remaining.trailing_zeros())
-    remaining &= remaining - 1
-  }
 }

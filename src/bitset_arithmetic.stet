@@ -1,6 +1,15 @@
 // Arithmetic on two whole sets at once. This is where the general tables take their time.
 part of bitset
 
+// The operation gives n from a member of the first set, on its left, and one of the second.
+pub spec fn comes_from(n: Int, lefts: Bitset, operation: Operation, rights: Bitset) -> Bool {
+  any left: Value {
+    any right: Value {
+      lefts.holds(left) and rights.holds(right) and is_outcome(n, left, operation, right)
+    }
+  }
+}
+
 // Adds every whole number from 0 to the limit that the operation makes from a member of each set,
 // in either order. It's quickest if `few` is the smaller set.
 pub fn Bitset.add_outcomes(
@@ -11,6 +20,16 @@ pub fn Bitset.add_outcomes(
   limit: Value,
 ) {
   require @is_within(limit), few.is_within(limit), many.is_within(limit)
+  claim every n: Int {
+    if @holds(n) { n <= limit }
+  }
+
+  claim every n in 0..=limit {
+    @holds(n)
+      == ((old self).holds(n)
+        or comes_from(n, few, operation, many)
+        or comes_from(n, many, operation, few))
+  }
 
   few_top = few.largest() else return
   many_top = many.largest() else return
@@ -37,72 +56,281 @@ pub fn Bitset.add_outcomes(
   drop_above(edit @words, limit)
 }
 
-pub fn Bitset.is_within(self, limit: Value) -> Bool { @largest() is not some(top) or top <= limit }
+pub fn Bitset.is_within(self, limit: Value) -> Bool {
+  claim result == every n: Int {
+    if @holds(n) { n <= limit }
+  }
+
+  @largest() is not some(top) or top <= limit
+}
 
 // Adding n to every member moves the whole set up by n bits.
 simd fn or_sums(edit out: [u64], few: Bitset, many: Bitset) {
-  few.each(n => or_shifted_up(edit out[n >> 6..], many.words, n & 63))
+  claim every n in 0..64 * out.size {
+    has_number(out, n)
+      == (has_number(old out, n) or any term: Value { few.holds(term) and many.holds(n - term) })
+  }
+
+  for term in few.rising() {
+    invariant every n: Int {
+      if _rest.has_left(n) { few.holds(n) }
+    }
+
+    invariant every n in 0..64 * out.size {
+      has_number(out, n)
+        == (has_number(old out, n) or any done: Value {
+          few.holds(done) and not _rest.has_left(done) and many.holds(n - done)
+        })
+    }
+
+    or_shifted_up(edit out, many.words, term)
+  }
 }
 
 // Taking n from every member moves the set down by n bits, and the negative results fall off the
 // end. Taking every member from n is the same move, of the set's mirror image.
 simd fn or_differences(edit out: [u64], few: Bitset, many: Bitset) {
-  size = few.words.size
-  var mirror = List.filled(size, u64(0))
-  for at, word in many.words.first_items(size) { mirror[size - 1 - at] = word.reverse_bits() }
+  claim every n in 0..64 * out.size {
+    has_number(out, n)
+      == (has_number(old out, n) or any term: Value { few.holds(term) and is_apart(many, n, term) })
+  }
 
-  few.each(n => {
-    or_shifted_down(edit out, many.words, n)
-    or_shifted_down(edit out, mirror, 64 * size - 1 - n)
-  })
+  size = few.words.size
+  mirror = mirror_image(many.words, size)
+  for term in few.rising() {
+    invariant every n: Int {
+      if _rest.has_left(n) { few.holds(n) }
+    }
+
+    invariant every n in 0..64 * out.size {
+      has_number(out, n)
+        == (has_number(old out, n) or any done: Value {
+          few.holds(done) and not _rest.has_left(done) and is_apart(many, n, done)
+        })
+    }
+
+    or_shifted_down(edit out, many.words, term)
+    or_shifted_down(edit out, mirror, 64 * size - 1 - term)
+  }
+}
+
+inline fn mirror_image(words: [u64], size: Size) -> List<u64> {
+  claim result.size == size
+  claim every n in 0..64 * size {
+    has_number(result, n) == has_number(words, 64 * size - 1 - n)
+  }
+
+  var mirror = List.filled(size, u64(0))
+  for at, word in words.first_items(size) {
+    invariant every i in 0..size - at { mirror[i] == 0 }
+    invariant every i in size - at..size { bits.is_reversal(mirror[i], words[size - 1 - i]) }
+
+    proof bits.reverses(word)
+    mirror[size - 1 - at] = word.reverse_bits()
+  }
+
+  mirror
+}
+
+spec fn is_apart(set: Bitset, distance: Int, from: Int) -> Bool {
+  set.holds(from + distance) or set.holds(from - distance)
 }
 
 // Only visits the pairs whose product is within the limit.
 fn or_products(edit out: [u64], few: Bitset, many: Bitset, limit: Value) {
-  few.each(n => {
-    if n == 0 {
-      out[0] |= bit(0)
-      return
+  proved require any n: Value { many.holds(n) }
+  claim every n in 0..=limit {
+    has_number(out, n)
+      == (has_number(old out, n)
+        or any factor: Value { few.holds(factor) and is_multiple(n, factor, many) })
+  }
+
+  for factor in few.rising() {
+    invariant every n: Int {
+      if _rest.has_left(n) { few.holds(n) }
     }
 
-    many.each_up_to(limit / n, factor => { out[(n * factor) >> 6] |= bit(n * factor) })
-  })
+    invariant every n in 0..=limit {
+      has_number(out, n)
+        == (has_number(old out, n) or any done: Value {
+          few.holds(done) and not _rest.has_left(done) and is_multiple(n, done, many)
+        })
+    }
+
+    or_multiples(edit out, factor, many, limit)
+  }
+}
+
+spec fn is_multiple(n: Int, factor: Int, others: Bitset) -> Bool {
+  any other: Value { others.holds(other) and n == factor * other }
+}
+
+inline fn or_multiples(edit out: [u64], factor: Value, others: Bitset, limit: Value) {
+  proved require any n: Value { others.holds(n) }
+  claim every n in 0..=limit {
+    has_number(out, n) == (has_number(old out, n) or is_multiple(n, factor, others))
+  }
+
+  if factor == 0 { return set_bit(edit out, 0) }
+
+  largest = limit / factor
+  for other in others.rising() {
+    invariant every n: Int {
+      if _rest.has_left(n) { others.holds(n) }
+    }
+
+    invariant every n in 0..=limit {
+      has_number(out, n)
+        == (has_number(old out, n) or any done: Value {
+          others.holds(done) and not _rest.has_left(done) and n == factor * done
+        })
+    }
+
+    if other > largest { return }
+    set_bit(edit out, factor * other)
+  }
 }
 
 // Quotients are small, and most small numbers have been made already. So this doesn't divide each
 // pair, but asks of each number that's still missing whether it's a quotient.
 fn or_quotients(edit out: [u64], dividends: Bitset, divisors: Bitset) {
-  top = dividends.largest() else return
-  if dividends.has(0) and not divisors.is_within(0) { out[0] |= bit(0) }
-
-  divisors.each_up_to(top / first_positive_gap(out), divisor => {
-    if divisor == 0 { return }
-    last = top / divisor
-    for at, edit word in out[..=last >> 6] {
-      gaps = if at == last >> 6 { ~word & bits_up_to(last) } else { ~word }
-      each_bit(gaps, position => {
-        word |= u64(dividends.has((64 * at + position) * divisor)) << position
+  claim every n in 0..64 * out.size {
+    has_number(out, n)
+      == (has_number(old out, n) or any divisor: Value {
+        divisors.holds(divisor) and is_quotient(n, dividends, divisor)
       })
+  }
+
+  top = dividends.largest() else return
+  if dividends.has(0) and not divisors.is_within(0) { set_bit(edit out, 0) }
+
+  spec start = out
+  gap = first_positive_gap(out)
+  largest = top / gap
+  prove every divisor: Value {
+    every n in 0..64 * out.size {
+      if divisor > largest and divisors.holds(divisor) and is_quotient(n, dividends, divisor) {
+        has_number(out, n)
+      }
     }
-  })
+  } by {
+    small_quotient(n, divisor, top, gap)
+  }
+
+  for divisor in divisors.rising() {
+    invariant every n: Int {
+      if _rest.has_left(n) { divisors.holds(n) }
+    }
+
+    invariant every n in 0..64 * out.size {
+      has_number(out, n)
+        == (has_number(start, n) or any done: Value {
+          divisors.holds(done) and not _rest.has_left(done) and is_quotient(n, dividends, done)
+        })
+    }
+
+    if divisor > largest { return }
+    if divisor > 0 { or_quotients_by(edit out, dividends, divisor, top / divisor) }
+  }
+}
+
+proof fn small_quotient(quotient: Int, divisor: Int, top: Int, gap: Int) {
+  claim if gap > 0 and top >= 0 and divisor > top / gap and quotient * divisor <= top {
+    quotient < gap
+  }
+}
+
+spec fn is_quotient(n: Int, dividends: Bitset, divisor: Int) -> Bool {
+  divisor > 0 and dividends.holds(n * divisor)
+}
+
+inline fn or_quotients_by(edit out: [u64], dividends: Bitset, divisor: Value, last: Value) {
+  proved require divisor > 0
+  claim every n in 0..64 * out.size {
+    has_number(out, n)
+      == (has_number(old out, n) or n <= last and is_quotient(n, dividends, divisor))
+  }
+
+  for at in 0..(last >> 6) + 1 {
+    invariant every n in 0..64 * out.size {
+      has_number(out, n)
+        == (has_number(old out, n)
+          or n < 64 * at and n <= last and is_quotient(n, dividends, divisor))
+    }
+
+    gaps = if at == last >> 6 { ~out[at] & bits_up_to(last) } else { ~out[at] }
+    out[at] |= quotients_among(gaps, 64 * at, dividends, divisor)
+  }
+}
+
+// Returns those of the bits that are quotients, where bit 0 is the number `first`.
+inline fn quotients_among(word: u64, first: Int, dividends: Bitset, divisor: Value) -> u64 {
+  proved require divisor > 0
+  claim every k in 0..64 {
+    is_set(result, k) == (is_set(word, k) and is_quotient(first + k, dividends, divisor))
+  }
+
+  var remaining = word, found: u64 = 0
+  while remaining != 0 {
+    invariant every k in 0..64 {
+      if is_set(remaining, k) { is_set(word, k) }
+    }
+
+    invariant every k in 0..64 {
+      is_set(found, k)
+        == (is_set(word, k)
+          and not is_set(remaining, k)
+          and is_quotient(first + k, dividends, divisor))
+    }
+
+    proof bits.lowest_bit(remaining)
+    position = remaining.trailing_zeros()
+    found |= u64(dividends.has((first + position) * divisor)) << position
+    remaining &= remaining - 1
+  }
+
+  found
 }
 
 // Returns the smallest number above 0 whose bit isn't set.
 fn first_positive_gap(words: [u64]) -> Int {
+  claim every n in 1..result { has_number(words, n) }
+
   for at, word in words {
+    invariant every n in 1..64 * at { has_number(words, n) }
+
     gaps = if at == 0 { ~word & ~bit(0) } else { ~word }
-    if gaps != 0 { return 64 * at + gaps.trailing_zeros() }
+    if gaps != 0 {
+      proof bits.lowest_bit(gaps)
+      return 64 * at + gaps.trailing_zeros()
+    }
   }
 
   64 * words.size
 }
 
 // The bits that would land past the end of `out` are dropped.
-inline fn or_shifted_up(edit out: [u64], words: [u64], bits: Int) {
+inline fn or_shifted_up(edit out: [u64], words: [u64], distance: Size) {
+  claim every n in 0..64 * out.size {
+    has_number(out, n) == (has_number(old out, n) or has_number(words, n - distance))
+  }
+
+  or_nudged_up(edit out[distance >> 6..], words, distance & 63)
+}
+
+inline fn or_nudged_up(edit out: [u64], words: [u64], bits: Int) {
   require 0 <= bits < 64, out.size > 0, words.size > 0
+  claim every n in 0..64 * out.size {
+    has_number(out, n) == (has_number(old out, n) or has_number(words, n - bits))
+  }
 
   out[0] |= words[0] <<% bits
   for at in 1..min(out.size, words.size) {
+    invariant every i in at..out.size { out[i] == (old out)[i] }
+    invariant every n in 0..64 * at {
+      has_number(out, n) == (has_number(old out, n) or has_number(words, n - bits))
+    }
+
     out[at] |= (words[at] <<% bits) | carried_up(words[at - 1], bits)
   }
 
@@ -111,6 +339,9 @@ inline fn or_shifted_up(edit out: [u64], words: [u64], bits: Int) {
 
 inline fn or_shifted_down(edit out: [u64], words: [u64], distance: Size) {
   require out.size >= words.size
+  claim every n in 0..64 * out.size {
+    has_number(out, n) == (has_number(old out, n) or has_number(words, n + distance))
+  }
 
   if distance >> 6 >= words.size { return }
   kept = words[distance >> 6..]
@@ -125,6 +356,14 @@ inline fn or_shifted_down(edit out: [u64], words: [u64], distance: Size) {
 
 // These return the bits that a shift pushes into the next word. They shift twice, since a single
 // shift can't be by 64.
-inline fn carried_up(word: u64, bits: Int) -> u64 { (word >> 1) >> (63 - bits) }
+inline fn carried_up(word: u64, bits: Int) -> u64 {
+  claim every k in 0..64 { is_set(result, k) == is_set(word, k + 64 - bits) }
 
-inline fn carried_down(word: u64, bits: Int) -> u64 { (word <<% 1) <<% (63 - bits) }
+  (word >> 1) >> (63 - bits)
+}
+
+inline fn carried_down(word: u64, bits: Int) -> u64 {
+  claim every k in 0..64 { is_set(result, k) == is_set(word, k - 64 + bits) }
+
+  (word <<% 1) <<% (63 - bits)
+}

@@ -79,10 +79,9 @@ pub fn Setter.puzzles(edit self, hand: Cards, targets: Range) -> List<Puzzle> {
   reach = @tables.explore(hand, targets)
   var search = Search(@tables, hand), puzzles = List<Puzzle>()
   for step_count, made in reach.by_steps {
-    made.each(target => puzzles.push(Puzzle {
-      answer: search.answer(target, step_count),
-      needs: [],
-    }))
+    for target in made.rising() {
+      puzzles.push(Puzzle { answer: search.answer(target, step_count), needs: [] })
+    }
   }
 
   for operation in Operation.all {

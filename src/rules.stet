@@ -59,12 +59,16 @@ pub spec fn is_legal(step: Step, rules: Rules) -> Bool {
     and 0 <= step.left <= rules.limit
     and 0 <= step.right <= rules.limit
     and 0 <= step.outcome <= rules.limit
-    and match step.operation {
-      :add => step.outcome == step.left + step.right
-      :subtract => step.outcome + step.right == step.left
-      :multiply => step.outcome == step.left * step.right
-      :divide => step.right != 0 and step.outcome * step.right == step.left
-    }
+    and is_outcome(step.outcome, step.left, step.operation, step.right)
+}
+
+pub spec fn is_outcome(outcome: Int, left: Int, operation: Operation, right: Int) -> Bool {
+  match operation {
+    :add => outcome == left + right
+    :subtract => outcome + right == left
+    :multiply => outcome == left * right
+    :divide => right != 0 and outcome * right == left
+  }
 }
 
 pub fn Step.add_to(self, edit text: Text) {

@@ -62,7 +62,7 @@ fn endings(tables: Tables, cards: Cards, total: Value) -> List<Ending> {
   var found = List<Ending>()
   each_split(cards, (few, many) => {
     many_totals = tables.totals(many)
-    tables.totals(few).each(known => {
+    for known in tables.totals(few).rising() {
       for partner in partners(known, total) {
         if not many_totals.has(partner) { continue }
         for operation in tables.rules.operations {
@@ -79,7 +79,7 @@ fn endings(tables: Tables, cards: Cards, total: Value) -> List<Ending> {
           found.push(Ending { step, left_cards: copy left_cards, right_cards: copy right_cards })
         }
       }
-    })
+    }
   })
 
   found
