@@ -229,7 +229,7 @@ inline fn has_bit(words: [u32; 32], n: u32) -> u32 {
   words[Int(bit >> 5)] >> Int(bit & 31)
 }
 
-// Returns the smaller pile of each way to divide a pile, in the order of `cards.each_split`.
+// Returns the smaller pile of each way to divide a pile, in the order of `cards.splits`.
 inline fn splits_of(pile: Pile) -> [u8] { all_splits[pile] }
 
 // Returns each pile that isn't empty or the whole hand, in the order of `cards.subsets`, by size.

@@ -26,8 +26,7 @@ test "each different subset is listed once, in order" (pips: Pips) {
 
 test "each different split is visited once" (pips: Pips) {
   cards = cards_of(pips)
-  var visited = List<(Cards, Cards)>()
-  each_split(cards, (few, many) => visited.push((few, many)))
+  visited = splits(cards).map(split => (copy split.few, copy split.many))
   expected = plain_splits(cards)
     .filter(((few, many)) => few.size > 0 and (few.size, few) <= (many.size, many))
   expect visited.sorted() == Set.of(expected).keys().sorted()

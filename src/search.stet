@@ -1,6 +1,6 @@
 // Finds the steps behind a total, by working back through the tables.
 import ./answer { Answer }
-import ./cards { Cards, each_split, subsets }
+import ./cards { Cards, Split, splits, subsets }
 import ./rules { Step, Value }
 import ./tables { Tables }
 
@@ -60,7 +60,7 @@ data Ending { step: Step, left_cards: Cards, right_cards: Cards }
 
 fn endings(tables: Tables, cards: Cards, total: Value) -> List<Ending> {
   var found = List<Ending>()
-  each_split(cards, (few, many) => {
+  for Split { few, many } in splits(cards) {
     many_totals = tables.totals(many)
     for known in tables.totals(few).rising() {
       for partner in partners(known, total) {
@@ -80,7 +80,7 @@ fn endings(tables: Tables, cards: Cards, total: Value) -> List<Ending> {
         }
       }
     }
-  })
+  }
 
   found
 }

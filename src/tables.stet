@@ -3,7 +3,7 @@
 import parallel
 import ./bitset { Bitset }
 import ./range { Range }
-import ./cards { Cards, each_split, subsets }
+import ./cards { Cards, Split, splits, subsets }
 import ./rules { Rules }
 
 pub type Tables { pub readonly rules: Rules, by_cards: Map<Cards, Bitset> }
@@ -48,13 +48,13 @@ fn Tables.combine(self, cards: Cards) -> Bitset {
   if cards.size == 1 { return Bitset.of(cards) }
 
   var totals = Bitset()
-  each_split(cards, (few, many) => {
+  for Split { few, many } in splits(cards) {
     few_totals = @totals(few)
     many_totals = @totals(many)
     for operation in @rules.operations {
       totals.add_outcomes(operation, few_totals, many_totals, @rules.limit)
     }
-  })
+  }
 
   totals
 }
