@@ -73,17 +73,24 @@ fn has_numbers_for(steps: [Step], hand: [Value]) -> Bool {
   true
 }
 
+// The steps are an answer: they make the target from the hand, and break no rule.
+pub spec fn solves(steps: [Step], hand: [Value], target: Value, rules: Rules) -> Bool {
+  (every step in steps { is_legal(step, rules) })
+    and uses_nothing_twice(steps, hand)
+    and ends_at(steps, hand, target)
+}
+
 // Each number that a step takes is a card or an earlier outcome that no other step has taken.
-spec fn uses_nothing_twice(steps: [Step], hand: [Value]) -> Bool {
+pub spec fn uses_nothing_twice(steps: [Step], hand: [Value]) -> Bool {
   every i in 0..steps.size { can_take(steps[i], hand, steps[..i]) }
 }
 
-spec fn can_take(step: Step, hand: [Value], earlier: [Step]) -> Bool {
+pub spec fn can_take(step: Step, hand: [Value], earlier: [Step]) -> Bool {
   needed = if step.left == step.right { 2 } else { 1 }
   left_over(step.left, hand, earlier) >= needed and left_over(step.right, hand, earlier) >= needed
 }
 
-spec fn left_over(n: Int, hand: [Value], steps: [Step]) -> Int {
+pub spec fn left_over(n: Int, hand: [Value], steps: [Step]) -> Int {
   copies(hand, n)
     + steps.count(step => step.outcome == n)
     - steps.count(step => step.left == n)

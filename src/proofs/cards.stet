@@ -2,7 +2,7 @@
 // choice lies between one and the next.
 part of cards
 
-spec fn is_rising(cards: [Value]) -> Bool {
+pub spec fn is_rising(cards: [Value]) -> Bool {
   every j in 0..cards.size {
     every i in 0..j { cards[i] <= cards[j] }
   }
@@ -127,4 +127,45 @@ proof fn same_counts_are_equal(a: [Value], b: [Value]) {
 
   none_is_lower(a, b)
   none_is_lower(b, a)
+}
+
+pub proof fn part_is_no_larger(pile: Cards, cards: Cards) {
+  require is_part_of(pile, cards)
+  claim pile.size <= cards.size
+  claim if pile.size == cards.size { pile == cards }
+
+  none_is_lower(pile, cards)
+  if pile.size == cards.size { full_part_is_whole(pile, cards) }
+}
+
+proof fn full_part_is_whole(pile: [Value], cards: [Value]) {
+  require is_rising(pile), is_rising(cards), is_part_of(pile, cards), pile.size == cards.size
+  decreases cards.size
+  claim pile == cards
+
+  skip_lowest(pile, cards)
+  if pile.size > 0 {
+    if pile[0] == cards[0] {
+      full_part_is_whole(pile[1..], cards[1..])
+    } else {
+      none_is_lower(pile, cards[1..])
+    }
+  }
+}
+
+// Puts two piles together, in order.
+pub spec fn merged(first: [Value], second: [Value]) -> [Value] {
+  decreases first.size + second.size
+  claim result.size == first.size + second.size
+  claim every n: Value { result.count_of(n) == first.count_of(n) + second.count_of(n) }
+  claim if result.size > 0 { result[0] == first.first() or result[0] == second.first() }
+  claim if is_rising(first) and is_rising(second) { is_rising(result) }
+
+  if first.size == 0 { return second }
+  if second.size == 0 { return first }
+  if first[0] <= second[0] {
+    [first[0]] + merged(first[1..], second)
+  } else {
+    [second[0]] + merged(first, second[1..])
+  }
 }
