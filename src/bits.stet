@@ -75,24 +75,59 @@ pub proof fn bits_of_constants(k: Int) {
   claim is_set(~u64(0), k) == (0 <= k < 64)
 }
 
-pub proof fn count_of_bits(word: u64) {
-  claim word.count_ones() == range_list(0, 64).count(k => is_set(word, k))
-
-  count_of_high_bits(word, 0)
+proof fn lowest_bit_counts(word: u64) {
+  claim word.count_ones() == (word >> 1).count_ones() + Int(word & 1) by bits
 }
 
-proof fn count_of_high_bits(word: u64, first: Int) {
-  require 0 <= first < 64
-  decreases 64 - first
-  claim (word >> first).count_ones() == range_list(first, 64).count(k => is_set(word, k))
+// If a row has no number outside a range, its bits count those inside.
+pub proof fn count_of_numbers(words: [u64], low: Int, end: Int) {
+  require 0 <= low <= end
+  claim if every n in 0..64 * words.size {
+    if has_number(words, n) { low <= n < end }
+  } {
+    words.sum(word => word.count_ones()) == numbers_in(words, low, end)
+  }
 
-  lowest_bit_counts(word >> first)
-  if first < 63 {
-    count_of_high_bits(word, first + 1)
-    prove (word >> first) >> 1 == word >> (first + 1) by bits
+  count_of_words(words, words.size)
+  if every n in 0..64 * words.size {
+    if has_number(words, n) { low <= n < end }
+  } {
+    top = max(end, 64 * words.size)
+    prove numbers_in(words, 64 * words.size, top) == 0
+    prove numbers_in(words, 0, top) == numbers_in(words, 0, 64 * words.size)
+    prove numbers_in(words, 0, low) == 0 and numbers_in(words, end, top) == 0
+    prove numbers_in(words, 0, top) == numbers_in(words, 0, low) + numbers_in(words, low, top)
+    prove numbers_in(words, low, top) == numbers_in(words, low, end) + numbers_in(words, end, top)
   }
 }
 
-proof fn lowest_bit_counts(word: u64) {
-  claim word.count_ones() == (word >> 1).count_ones() + Int(word & 1) by bits
+pub spec fn numbers_in(words: [u64], low: Int, end: Int) -> Int {
+  range_list(low, end).count(n => has_number(words, n))
+}
+
+proof fn count_of_words(words: [u64], size: Int) {
+  require 0 <= size <= words.size
+  decreases size
+  claim words[..size].sum(word => word.count_ones()) == numbers_in(words, 0, 64 * size)
+
+  if size > 0 {
+    count_of_words(words, size - 1)
+    count_of_word(words, size - 1, 0)
+    prove numbers_in(words, 0, 64 * size)
+      == numbers_in(words, 0, 64 * size - 64) + numbers_in(words, 64 * size - 64, 64 * size)
+  }
+}
+
+proof fn count_of_word(words: [u64], at: Int, first: Int) {
+  require 0 <= at < words.size, 0 <= first < 64
+  decreases 64 - first
+  claim (words[at] >> first).count_ones() == numbers_in(words, 64 * at + first, 64 * at + 64)
+
+  word = words[at]
+  lowest_bit_counts(word >> first)
+  prove has_number(words, 64 * at + first) == ((word >> first) & 1 == 1)
+  if first < 63 {
+    count_of_word(words, at, first + 1)
+    prove (word >> first) >> 1 == word >> (first + 1) by bits
+  }
 }

@@ -20,11 +20,15 @@ pub fn Bitset.new() -> Bitset {
 }
 
 pub fn Bitset.of(numbers: [Value]) -> Bitset {
-  claim every n: Value { result.holds(n) == numbers.has(n) }
+  claim every n: Int {
+    result.holds(n) == any number in numbers { number == n }
+  }
 
   var set = Bitset()
   for at, number in numbers {
-    invariant every n: Value { set.holds(n) == numbers[..at].has(n) }
+    invariant every n: Int {
+      set.holds(n) == any i in 0..at { numbers[i] == n }
+    }
 
     set.add(number)
   }
@@ -34,7 +38,19 @@ pub fn Bitset.of(numbers: [Value]) -> Bitset {
 
 pub fn Bitset.is_empty(self) -> Bool { @words.is_empty() }
 
-pub fn Bitset.count(self) -> Int { @words.sum(word => word.count_ones()) }
+pub fn Bitset.count(self) -> Int {
+  claim every range: Range {
+    if every n: Int {
+      if @holds(n) { range.has(n) }
+    } {
+      result == range.count(n => @holds(n))
+    }
+  } by {
+    bits.count_of_numbers(@words, range.low, range.high + 1)
+  }
+
+  @words.sum(word => word.count_ones())
+}
 
 pub fn Bitset.has(self, n: Int) -> Bool {
   claim result == @holds(n)

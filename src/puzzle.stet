@@ -1,10 +1,11 @@
 // Turns a hand's targets into graded, labeled puzzles.
-import ./answer { Answer }
+import ./answer { Answer, solves }
 import ./range { Range }
 import ./bitset { Bitset }
 import ./cards { Cards }
-import ./rules { Operation, Rules }
+import ./rules { Operation, Rules, Step, Value }
 import ./search { Search }
+import ./solvable { can_make, makes_within, takes }
 import ./tables { Reach, Tables }
 
 pub type Grade = easy | medium | hard
@@ -20,6 +21,26 @@ pub table grade_of(step_count: Size) -> Grade? {
 // `needs` has each operation without which the target can't be made.
 pub data Puzzle { answer: Answer, needs: List<Operation> }
 
+// The two promises that a puzzle makes, against every answer that a child could write.
+pub spec fn Puzzle.is_honest(self) -> Bool {
+  has_fewest_cards(@answer)
+    and every operation: Operation { @needs.has(operation) == is_needed(operation, @answer) }
+}
+
+pub spec fn has_fewest_cards(answer: Answer) -> Bool {
+  every steps: List<Step> {
+    if solves(steps, answer.hand, answer.target, answer.rules) { steps.size >= answer.steps.size }
+  }
+}
+
+pub spec fn is_needed(operation: Operation, answer: Answer) -> Bool {
+  every steps: List<Step> {
+    if solves(steps, answer.hand, answer.target, answer.rules) {
+      any step in steps { step.operation == operation }
+    }
+  }
+}
+
 pub fn Puzzle.grade(self) -> Grade? { grade_of(@answer.steps.size) }
 
 // What a teacher wants from the hands of a deck. If an operation is being taught, a target only
@@ -27,17 +48,60 @@ pub fn Puzzle.grade(self) -> Grade? { grade_of(@answer.steps.size) }
 pub data Lesson { deck: Cards, hand_size: Size, rules: Rules, targets: Range, taught: Operation? }
   where 2 <= hand_size <= deck.size
 
+// The hand and the target make a puzzle of this grade for the lesson.
+pub spec fn Lesson.is_puzzle(self, hand: [Value], target: Int, grade: Grade) -> Bool {
+  @targets.has(target)
+    and has_grade(hand, target, @rules, grade)
+    and not (@taught is some(operation) and can_make(hand, target, @rules.without(operation)))
+}
+
+pub spec fn has_grade(hand: [Value], target: Int, rules: Rules, grade: Grade) -> Bool {
+  match grade {
+    :easy => takes(hand, 2, target, rules)
+    :medium => takes(hand, 3, target, rules)
+    :hard => can_make(hand, target, rules) and not makes_within(hand, 3, target, rules)
+  }
+}
+
 // The targets of one hand that make puzzles for a lesson.
 pub type Pool { by_grade: List<Bitset> }
+  claim @by_grade.size == 3
+
+pub spec fn Pool.holds(self, target: Int, grade: Grade) -> Bool {
+  @by_grade[Int(grade)].holds(target)
+}
 
 pub fn Pool.targets(self, grade: Grade) -> read Bitset { @by_grade[Int(grade)] }
 
-pub fn Pool.new() -> Pool { Pool { by_grade: Grade.all.map(_ => Bitset()) } }
+pub fn Pool.new() -> Pool {
+  claim every grade: Grade {
+    every n: Int { not result.holds(n, grade) }
+  }
+
+  Pool { by_grade: [Bitset(), Bitset(), Bitset()] }
+}
 
 // `excluded` has the targets that can be made without the operation being taught.
 pub fn Pool.of(reach: Reach, excluded: Bitset) -> Pool {
+  claim every grade: Grade {
+    every n: Int {
+      result.holds(n, grade)
+        == (not excluded.holds(n) and any steps in 0..reach.by_steps.size {
+          grade_of(steps) == grade and reach.by_steps[steps].holds(n)
+        })
+    }
+  }
+
   var pool = Pool()
   for step_count, made in reach.by_steps {
+    invariant every grade: Grade {
+      every n: Int {
+        pool.holds(n, grade) == any steps in 0..step_count {
+          grade_of(steps) == grade and reach.by_steps[steps].holds(n)
+        }
+      }
+    }
+
     if grade_of(step_count) is some(grade) { pool.by_grade[Int(grade)].add_all(made) }
   }
 
@@ -46,6 +110,12 @@ pub fn Pool.of(reach: Reach, excluded: Bitset) -> Pool {
 }
 
 pub fn Pool.remove_all(edit self, removed: Bitset) {
+  claim every grade: Grade {
+    every n: Int {
+      @holds(n, grade) == ((old self).holds(n, grade) and not removed.holds(n))
+    }
+  }
+
   for edit targets in @by_grade { targets.remove_all(removed) }
 }
 
@@ -56,8 +126,14 @@ pub inline fn Pool.set(edit self, grade: Grade, words: [u64]) {
 // Keeps the tables for the teacher's rules, and those for the same rules with each operation
 // banned.
 pub type Setter { tables: Tables, without: List<Tables> }
+  claim @without.size == 4
+  claim every banned: Operation { @without[Int(banned)].rules == @tables.rules.without(banned) }
+
+pub spec fn Setter.rules(self) -> Rules { @tables.rules }
 
 pub fn Setter.new(rules: Rules) -> Setter {
+  claim result.rules() == rules
+
   Setter {
     tables: Tables(rules),
     without: Operation.all.map(banned => Tables(rules.without(banned))),
@@ -65,6 +141,8 @@ pub fn Setter.new(rules: Rules) -> Setter {
 }
 
 pub fn Setter.pool(edit self, hand: Cards, targets: Range, taught: Operation?) -> Pool {
+  claim @rules() == old @rules()
+
   excluded = if taught is some(operation) {
     @made_without(operation, hand, targets)
   } else {
@@ -76,27 +154,184 @@ pub fn Setter.pool(edit self, hand: Cards, targets: Range, taught: Operation?) -
 
 // Returns a puzzle for each of the targets that the hand can make, in rising order.
 pub fn Setter.puzzles(edit self, hand: Cards, targets: Range) -> List<Puzzle> {
+  claim @rules() == old @rules()
+  claim every puzzle in result {
+    puzzle.answer.hand == hand
+      and puzzle.answer.rules == @rules()
+      and targets.has(puzzle.answer.target)
+  }
+
+  // No answer has fewer cards, and a puzzle needs an operation exactly if every answer uses it.
+  claim every puzzle in result { puzzle.is_honest() }
+
+  // A target is only left out if it has no answer.
+  claim every target in targets.low..=targets.high {
+    every steps: List<Step> {
+      if solves(steps, hand, target, @rules()) {
+        any puzzle in result { puzzle.answer.target == target }
+      }
+    }
+  }
+
+  claim every at in 1..result.size { result[at - 1].answer.target <= result[at].answer.target }
+
   reach = @tables.explore(hand, targets)
-  var search = Search(@tables, hand), puzzles = List<Puzzle>()
-  for step_count, made in reach.by_steps {
-    for target in made.rising() {
-      puzzles.push(Puzzle { answer: search.answer(target, step_count), needs: [] })
+  var puzzles = unlabeled_puzzles(@tables, hand, targets, reach)
+  spec unlabeled = puzzles
+  for at, operation in Operation.all {
+    invariant @rules() == old @rules() and puzzles.size == unlabeled.size
+    invariant every i in 0..puzzles.size { puzzles[i].answer == unlabeled[i].answer }
+    invariant every puzzle in puzzles {
+      every other: Operation {
+        puzzle.needs.has(other) == (Int(other) < at and is_needed(other, puzzle.answer))
+      }
     }
+
+    @label(edit puzzles, operation, hand, targets)
   }
 
-  for operation in Operation.all {
-    // An answer that doesn't use the operation already shows that it isn't needed.
-    if not puzzles.any(puzzle => puzzle.answer.has_operation(operation)) { continue }
-
-    otherwise = @made_without(operation, hand, targets)
-    for edit puzzle in puzzles {
-      if not otherwise.has(puzzle.answer.target) { puzzle.needs.push(operation) }
+  prove every target in targets.low..=targets.high {
+    every steps: List<Step> {
+      if solves(steps, hand, target, @rules()) { reach.all.holds(target) }
     }
+  } by {
+    solvable.every_answer_counts(steps, hand, target, @rules())
   }
 
+  prove every puzzle in puzzles { puzzle.is_honest() }
   puzzles.sorted_by(puzzle => puzzle.answer.target)
 }
 
+fn unlabeled_puzzles(tables: Tables, hand: Cards, targets: Range, reach: Reach) -> List<Puzzle> {
+  proved require reach.is_of(hand, targets, tables.rules)
+  claim every puzzle in result {
+    puzzle.needs.is_empty() and is_shortest(puzzle.answer, hand, targets, tables.rules)
+  }
+
+  claim every n: Int {
+    if reach.all.holds(n) {
+      any puzzle in result { puzzle.answer.target == n }
+    }
+  }
+
+  var search = Search(tables, hand), puzzles = List<Puzzle>()
+  for step_count, made in reach.by_steps {
+    invariant search.is_for(hand, tables.rules)
+    invariant every puzzle in puzzles {
+      puzzle.needs.is_empty() and is_shortest(puzzle.answer, hand, targets, tables.rules)
+    }
+
+    invariant every n: Int {
+      every i in 0..step_count {
+        if reach.by_steps[i].holds(n) {
+          any puzzle in puzzles { puzzle.answer.target == n }
+        }
+      }
+    }
+
+    spec earlier = puzzles
+    for target in made.rising() {
+      invariant search.is_for(hand, tables.rules) and earlier.is_prefix_of(puzzles)
+      invariant every n: Int {
+        if _rest.has_left(n) { made.holds(n) }
+      }
+
+      invariant every puzzle in puzzles {
+        puzzle.needs.is_empty() and is_shortest(puzzle.answer, hand, targets, tables.rules)
+      }
+
+      invariant every n: Int {
+        if made.holds(n) and not _rest.has_left(n) {
+          any puzzle in puzzles { puzzle.answer.target == n }
+        }
+      }
+
+      answer = search.answer(target, step_count)
+      proof none_is_shorter(answer, hand)
+      puzzles.push(Puzzle { answer, needs: [] })
+    }
+  }
+
+  puzzles
+}
+
+spec fn is_shortest(answer: Answer, hand: [Value], targets: Range, rules: Rules) -> Bool {
+  answer.hand == hand
+    and answer.rules == rules
+    and targets.has(answer.target)
+    and has_fewest_cards(answer)
+}
+
+// Adds the operation to the needs of each puzzle that has no answer without it.
+fn Setter.label(
+  edit self,
+  edit puzzles: [Puzzle],
+  operation: Operation,
+  hand: Cards,
+  targets: Range,
+) {
+  proved require every puzzle in puzzles { is_shortest(puzzle.answer, hand, targets, @rules()) }
+  claim @rules() == old @rules()
+  claim every at, puzzle in puzzles { is_labeled(puzzle, (old puzzles)[at], operation) }
+
+  // An answer that doesn't use the operation already shows that it isn't needed.
+  if not puzzles.any(puzzle => puzzle.answer.has_operation(operation)) { return }
+
+  otherwise = @made_without(operation, hand, targets)
+  for at, edit puzzle in puzzles {
+    invariant every i in 0..at { is_labeled(puzzles[i], (old puzzles)[i], operation) }
+    invariant every i in at..puzzles.size { puzzles[i] == (old puzzles)[i] }
+
+    proof needed_unless_made_without(operation, puzzle.answer, hand)
+    if not otherwise.has(puzzle.answer.target) { puzzle.needs.push(operation) }
+  }
+}
+
+spec fn is_labeled(puzzle: Puzzle, before: Puzzle, operation: Operation) -> Bool {
+  puzzle.answer == before.answer and every other: Operation {
+    puzzle.needs.has(other)
+      == (before.needs.has(other) or other == operation and is_needed(operation, puzzle.answer))
+  }
+}
+
 fn Setter.made_without(edit self, banned: Operation, hand: Cards, targets: Range) -> Bitset {
+  claim @rules() == old @rules()
+  claim every n: Int {
+    result.holds(n) == (targets.has(n) and can_make(hand, n, @rules().without(banned)))
+  }
+
   @without[Int(banned)].explore(hand, targets).all
+}
+
+pub proof fn none_is_shorter(answer: Answer, hand: Cards) {
+  require answer.hand == hand,
+    not makes_within(hand, answer.steps.size, answer.target, answer.rules)
+  claim has_fewest_cards(answer)
+
+  prove every steps: List<Step> {
+    if solves(steps, hand, answer.target, answer.rules) { steps.size >= answer.steps.size }
+  } by {
+    solvable.every_answer_counts(steps, hand, answer.target, answer.rules)
+  }
+}
+
+pub proof fn needed_unless_made_without(operation: Operation, answer: Answer, hand: Cards) {
+  require answer.hand == hand
+
+  spec others = answer.rules.without(operation)
+  claim is_needed(operation, answer) == not can_make(hand, answer.target, others)
+
+  prove every steps: List<Step> {
+    solves(steps, hand, answer.target, others)
+      == (solves(steps, hand, answer.target, answer.rules)
+        and every step in steps { step.operation != operation })
+  }
+
+  if can_make(hand, answer.target, others) {
+    solvable.every_total_has_an_answer(hand, hand.size, answer.target, others)
+  } else {
+    prove every steps: List<Step> { not solves(steps, hand, answer.target, others) } by {
+      solvable.every_answer_counts(steps, hand, answer.target, others)
+    }
+  }
 }

@@ -6,6 +6,22 @@ pub data Range { low: Value, high: Value } where low <= high
 
 pub fn Range.size(self) -> Int { @high - @low + 1 }
 
+pub spec fn Range.has(self, n: Int) -> Bool { @low <= n <= @high }
+
+// Counts the numbers in this range that pass a test.
+pub spec fn Range.count(self, passes: fn(Int) -> Bool) -> Int {
+  range_list(@low, @high + 1).count(passes)
+}
+
+pub proof fn Range.full_count(self, passes: fn(Int) -> Bool) {
+  claim if @count(passes) == @high - @low + 1 {
+    every n in @low..=@high { passes(n) }
+  }
+
+  count_range(range_list(@low, @high + 1), n => not passes(n))
+  prove every n in @low..=@high { range_list(@low, @high + 1)[n - @low] == n }
+}
+
 pub Range is Shown {
   fn text(self) -> Text {
     if @low == @high { "{@low}" } else { "{@low}-{@high}" }

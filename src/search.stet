@@ -1,11 +1,15 @@
 // Finds the steps behind a total, by working back through the tables.
 import ./answer { Answer }
 import ./cards { Cards, Split, splits, subsets }
-import ./rules { Step, Value }
+import ./rules { Rules, Step, Value }
 import ./tables { Tables }
 
 // It remembers the best way to each total of each subset, since a hand's targets share many.
 pub type Search { tables: read Tables, hand: Cards, routes: Map<(Cards, Value), Route> }
+
+pub spec fn Search.is_for(self, hand: [Value], rules: Rules) -> Bool {
+  @hand == hand and @tables.rules == rules
+}
 
 // The hand has to have been explored in these tables.
 pub fn Search.new(tables: Tables, hand: Cards) -> Search { Search { tables, hand, routes: Map() } }

@@ -1,84 +1,256 @@
 // The totals that cards can make. A subset's table has the totals that use all of its cards, and
 // depends on nothing but those cards and the rules, so every hand that holds them shares it.
 import parallel
-import ./bitset { Bitset }
+import ./bitset { Bitset, comes_from }
 import ./range { Range }
-import ./cards { Cards, Split, splits, subsets }
-import ./rules { Rules }
+import ./cards { Cards, Split, is_part_of, is_split, splits, subsets }
+import ./rules { Operation, Rules, Step, Value, is_legal, is_outcome }
+import ./solvable { all_make, can_make, makes_within, takes }
 
 pub type Tables { pub readonly rules: Rules, by_cards: Map<Cards, Bitset> }
+  // Each table is exact, whichever hands were looked at before.
+  claim every cards, totals in @by_cards { is_table(totals, cards, @rules) }
+
+spec fn is_table(totals: Bitset, cards: [Value], rules: Rules) -> Bool {
+  every n: Int { totals.holds(n) == all_make(cards, n, rules) }
+}
 
 // The targets that a hand can make. `by_steps[n]` has those whose shortest answer takes n steps,
 // and so n + 1 cards. The list ends early once every target has been made.
 pub data Reach { by_steps: List<Bitset>, all: Bitset }
 
-pub fn Tables.new(rules: Rules) -> Tables { Tables { rules, by_cards: Map() } }
+pub spec fn Reach.is_of(self, hand: [Value], targets: Range, rules: Rules) -> Bool {
+  @is_so_far(hand, targets, rules) and every n: Int {
+    @all.holds(n) == (targets.has(n) and can_make(hand, n, rules))
+  }
+}
+
+spec fn Reach.is_so_far(self, hand: [Value], targets: Range, rules: Rules) -> Bool {
+  (every n: Int {
+    @all.holds(n) == (targets.has(n) and makes_within(hand, @by_steps.size, n, rules))
+  })
+    and (every n: Int {
+      @all.holds(n) == any made in @by_steps { made.holds(n) }
+    })
+    and every step_count, made in @by_steps {
+      every n: Int {
+        made.holds(n) == (targets.has(n) and takes(hand, step_count + 1, n, rules))
+      }
+    }
+}
+
+pub fn Tables.new(rules: Rules) -> Tables {
+  claim result.rules == rules
+
+  Tables { rules, by_cards: Map() }
+}
 
 // Only builds the tables that it needs and doesn't have.
 pub fn Tables.explore(edit self, hand: Cards, targets: Range) -> Reach {
-  Reach.gather(hand, targets, size => {
+  claim @rules == old @rules
+  claim result.is_of(hand, targets, @rules)
+
+  var reach = Reach { by_steps: [], all: Bitset() }
+  while not reach.is_complete(hand, targets) {
+    invariant @rules == old @rules
+    invariant reach.by_steps.size <= hand.size and reach.is_so_far(hand, targets, @rules)
+
+    size = reach.by_steps.size + 1
     if size < hand.size { @build(hand, size) }
-    @totals_of_any(hand, size)
-  })
+    @add_next_size(edit reach, hand, targets)
+  }
+
+  reach
 }
 
 // Builds all that `reach` needs for any hand from this deck.
 pub fn Tables.prepare(edit self, deck: Cards, hand_size: Size) {
+  claim @rules == old @rules
+
   for size in 1..hand_size { @build(deck, size) }
 }
 
 // This is `explore` for a hand whose tables are prepared. It only reads, so threads can share it.
 pub fn Tables.reach(self, hand: Cards, targets: Range) -> Reach {
-  Reach.gather(hand, targets, size => @totals_of_any(hand, size))
+  claim result.is_of(hand, targets, @rules)
+
+  var reach = Reach { by_steps: [], all: Bitset() }
+  while not reach.is_complete(hand, targets) {
+    invariant reach.by_steps.size <= hand.size and reach.is_so_far(hand, targets, @rules)
+
+    @add_next_size(edit reach, hand, targets)
+  }
+
+  reach
 }
 
 pub fn Tables.totals(self, cards: Cards) -> read Bitset {
+  claim is_table(result, cards, @rules)
+
   @by_cards.get(cards) else panic("a table is built before those of larger subsets")
 }
 
 // Builds the table of each subset of this size, from those of the smaller ones.
 fn Tables.build(edit self, cards: Cards, size: Size) {
+  claim @rules == old @rules
+
   missing = subsets(cards, size).filter(subset => not @by_cards.has(subset))
   built = parallel.map(missing, subset => @combine(subset))
-  for at, totals in take built { @by_cards[missing[at]] = totals }
+  prove every at in 0..missing.size { is_table(built[at], missing[at], @rules) }
+  for at, totals in take built {
+    invariant @rules == old @rules
+    invariant every subset, known in @by_cards { is_table(known, subset, @rules) }
+
+    @by_cards[missing[at]] = totals
+  }
 }
 
 // The last step of any answer joins a total of some of the cards with a total of the others.
 fn Tables.combine(self, cards: Cards) -> Bitset {
+  claim is_table(result, cards, @rules)
+
   if cards.size == 1 { return Bitset.of(cards) }
 
   var totals = Bitset()
-  for Split { few, many } in splits(cards) {
-    few_totals = @totals(few)
-    many_totals = @totals(many)
-    for operation in @rules.operations {
-      totals.add_outcomes(operation, few_totals, many_totals, @rules.limit)
+  ways = splits(cards)
+  for at, split in ways {
+    invariant every n: Int {
+      totals.holds(n) == any i in 0..at { joins_to(n, ways[i].few, ways[i].many, @rules) }
     }
+
+    @add_joined(edit totals, split.few, split.many)
+  }
+
+  prove every n: Int { totals.holds(n) == all_make(cards, n, @rules) } by {
+    unfold all_make(cards, n, @rules)
   }
 
   totals
+}
+
+// A legal step gives n from a total of each pile, in either order.
+spec fn joins_to(n: Int, few: [Value], many: [Value], rules: Rules) -> Bool {
+  any step: Step {
+    is_legal(step, rules)
+      and step.outcome == n
+      and (all_make(few, step.left, rules) and all_make(many, step.right, rules)
+        or all_make(many, step.left, rules) and all_make(few, step.right, rules))
+  }
+}
+
+inline fn Tables.add_joined(self, edit totals: Bitset, few: Cards, many: Cards) {
+  claim every n: Int {
+    totals.holds(n) == ((old totals).holds(n) or joins_to(n, few, many, @rules))
+  }
+
+  few_totals = @totals(few)
+  many_totals = @totals(many)
+  for at, operation in @rules.operations {
+    invariant every n: Int {
+      totals.holds(n)
+        == ((old totals).holds(n) or any i in 0..at {
+          is_step_to(n, few_totals, @rules.operations[i], many_totals, @rules.limit)
+        })
+    }
+
+    invariant at == 0 or few_totals.is_within(@rules.limit) and many_totals.is_within(@rules.limit)
+
+    totals.add_outcomes(operation, few_totals, many_totals, @rules.limit)
+  }
+
+  prove every n: Int {
+    joins_to(n, few, many, @rules) == any operation in @rules.operations {
+      is_step_to(n, few_totals, operation, many_totals, @rules.limit)
+    }
+  } by {
+    prove every operation in @rules.operations {
+      every left: Value {
+        every right: Value {
+          if 0 <= n <= @rules.limit
+              and left <= @rules.limit
+              and right <= @rules.limit
+              and is_outcome(n, left, operation, right) {
+            is_legal(Step { left, operation, right, outcome: n }, @rules)
+          }
+        }
+      }
+    }
+  }
+}
+
+spec fn is_step_to(n: Int, few: Bitset, operation: Operation, many: Bitset, limit: Int) -> Bool {
+  0 <= n <= limit and (comes_from(n, few, operation, many) or comes_from(n, many, operation, few))
 }
 
 // Returns the totals that take exactly `size` of the hand's cards. The whole hand's table isn't
 // kept, as it's no part of any other hand.
 fn Tables.totals_of_any(self, hand: Cards, size: Size) -> Bitset {
-  if size == hand.size { return @combine(hand) }
+  claim every n: Int {
+    result.holds(n) == any pile: Cards {
+      pile.size == size and is_part_of(pile, hand) and all_make(pile, n, @rules)
+    }
+  }
+
+  if size == hand.size {
+    prove every pile: Cards {
+      if is_part_of(pile, hand) and pile.size == size { pile == hand }
+    } by {
+      cards.part_is_no_larger(pile, hand)
+    }
+
+    prove is_part_of(hand, hand)
+    return @combine(hand)
+  }
 
   var totals = Bitset()
-  for subset in subsets(hand, size) { totals.add_all(@totals(subset)) }
+  for subset in subsets(hand, size) {
+    invariant every pile: Cards {
+      if _rest.has_left(pile) { pile.size == size and is_part_of(pile, hand) }
+    }
+
+    invariant every n: Int {
+      totals.holds(n) == any pile: Cards {
+        pile.size == size
+          and is_part_of(pile, hand)
+          and not _rest.has_left(pile)
+          and all_make(pile, n, @rules)
+      }
+    }
+
+    totals.add_all(@totals(subset))
+  }
+
   totals
 }
 
-fn Reach.gather(hand: Cards, targets: Range, totals_of_any: fn(Size) -> Bitset) -> Reach {
-  var reach = Reach { by_steps: [], all: Bitset() }
-  for size in 1..=hand.size {
-    var fresh = totals_of_any(size)
-    fresh.keep_within(targets)
-    fresh.remove_all(reach.all)
-    reach.all.add_all(fresh)
-    reach.by_steps.push(fresh)
-    if reach.all.count() == targets.size() { break }
+// Adds the targets that take one more card than any so far.
+fn Tables.add_next_size(self, edit reach: Reach, hand: Cards, targets: Range) {
+  proved require reach.is_so_far(hand, targets, @rules)
+  claim reach.by_steps.size == old reach.by_steps.size + 1
+  claim reach.is_so_far(hand, targets, @rules)
+
+  var fresh = @totals_of_any(hand, reach.by_steps.size + 1)
+  fresh.keep_within(targets)
+  fresh.remove_all(reach.all)
+  prove every n: Int {
+    fresh.holds(n) == (targets.has(n) and takes(hand, reach.by_steps.size + 1, n, @rules))
   }
 
-  reach
+  reach.all.add_all(fresh)
+  reach.by_steps.push(fresh)
+}
+
+fn Reach.is_complete(self, hand: Cards, targets: Range) -> Bool {
+  proved require every n: Int {
+    if @all.holds(n) { targets.has(n) }
+  }
+
+  claim if result {
+    @by_steps.size == hand.size or every n in targets.low..=targets.high { @all.holds(n) }
+  }
+
+  claim result or @by_steps.size != hand.size
+
+  proof targets.full_count(n => @all.holds(n))
+  @by_steps.size == hand.size or @all.count() == targets.size()
 }
