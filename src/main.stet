@@ -5,7 +5,7 @@ import cli
 import io
 import system
 import ./options { Conflict, Options, SurveyOptions, WorksheetOptions }
-import ./puzzle { Grade, Setter }
+import ./puzzle { Grade, Solutions }
 import ./range { Range }
 import ./report
 import ./survey { Survey }
@@ -31,12 +31,9 @@ fn run(options: Options) -> u8 {
 }
 
 fn solve(options: Options, cards: [Range]) -> u8 {
-  hand = options.cards(cards)
-  targets = options.target_range()
-  var setter = Setter(options.rules())
-  puzzles = setter.puzzles(hand, targets)
-  print(report.solutions(puzzles, targets))
-  if puzzles.is_empty() { 1 } else { 0 }
+  found = Solutions.of(options.cards(cards), options.target_range(), options.rules())
+  print(report.solutions(found))
+  if found.puzzles.is_empty() { 1 } else { 0 }
 }
 
 fn survey_deck(options: Options, cards: [Range], choices: SurveyOptions) -> u8 {

@@ -123,6 +123,33 @@ pub inline fn Pool.set(edit self, grade: Grade, words: [u64]) {
   @by_grade[Int(grade)].set_words(words)
 }
 
+// All that one hand can and can't make.
+pub data Solutions { puzzles: List<Puzzle>, impossible: List<Range> }
+
+pub fn Solutions.of(hand: Cards, targets: Range, rules: Rules) -> Solutions {
+  claim every puzzle in result.puzzles {
+    puzzle.answer.hand == hand and puzzle.answer.rules == rules and puzzle.is_honest()
+  }
+
+  // Every target either has a puzzle or is called impossible, and then it has no answer.
+  claim every target: Value {
+    targets.has(target)
+      == ((any puzzle in result.puzzles { puzzle.answer.target == target })
+        or any run in result.impossible { run.has(target) })
+  }
+
+  claim every target: Value {
+    every steps: List<Step> {
+      if any run in result.impossible { run.has(target) } { not solves(steps, hand, target, rules) }
+    }
+  }
+
+  var setter = Setter(rules)
+  puzzles = setter.puzzles(hand, targets)
+  impossible = targets.gaps(puzzles.map(puzzle => puzzle.answer.target))
+  Solutions { puzzles, impossible }
+}
+
 // Keeps the tables for the teacher's rules, and those for the same rules with each operation
 // banned.
 pub type Setter { tables: Tables, without: List<Tables> }

@@ -41,10 +41,22 @@ pub Range is FromText {
 
 // Returns the runs of this range that are left between the numbers, which are in rising order.
 pub fn Range.gaps(self, numbers: [Value]) -> List<Range> {
+  proved require every n in numbers { @has(n) }
+  proved require every at in 1..numbers.size { numbers[at - 1] <= numbers[at] }
+  claim every n: Value {
+    (any gap in result { gap.has(n) }) == (@has(n) and not numbers.has(n))
+  }
+
   var gaps = List<Range>(), low: Int = @low
-  for n in numbers {
-    if low < n { gaps.push(Range { low, high: n - 1 }) }
-    low = n + 1
+  for at, number in numbers {
+    invariant low == if at == 0 { @low } else { numbers[at - 1] + 1 }
+    invariant every i in 0..at { numbers[i] < low }
+    invariant every n: Value {
+      (any gap in gaps { gap.has(n) }) == (@low <= n < low and not numbers[..at].has(n))
+    }
+
+    if low < number { gaps.push(Range { low, high: number - 1 }) }
+    low = number + 1
   }
 
   if low <= @high { gaps.push(Range { low, high: @high }) }

@@ -1,16 +1,15 @@
 // Lays results out as plain text.
 import unicode
-import ./puzzle { Grade, Lesson, Puzzle }
-import ./range { Range }
+import ./puzzle { Grade, Lesson, Puzzle, Solutions }
 import ./rules { Operation, Value }
 import ./survey { Survey, Tally }
 
-pub fn solutions(puzzles: [Puzzle], targets: Range) -> Text {
+pub fn solutions(found: Solutions) -> Text {
+  Solutions { puzzles, impossible } = found
   rows = [answer_headings] + puzzles.map(answer_cells)
   var text = if puzzles.is_empty() { "" } else { unicode.format_table(rows, [:right]) }
-  gaps = targets.gaps(puzzles.map(puzzle => puzzle.answer.target))
-  if not gaps.is_empty() {
-    text.add("Can't be made: {gaps.map(gap => "{gap}").join(", ")}\n")
+  if not impossible.is_empty() {
+    text.add("Can't be made: {impossible.map(run => "{run}").join(", ")}\n")
   }
 
   text

@@ -1,5 +1,6 @@
 import ./model { WideLesson }
 import ./puzzle { Setter }
+import ./range { Range }
 import ./rules { Rules }
 
 // Builds both pages whole, and leaves the columns to the library.

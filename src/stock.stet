@@ -7,7 +7,7 @@ import ./cards { Cards }
 import ./deck { Kind, Run }
 import ./puzzle { Lesson, Pool, Puzzle, Setter }
 import ./range { Range }
-import ./rules { Value }
+import ./rules { Rules, Value }
 
 pub trait Stock {
   // Fills the pool with the hand's targets that haven't been chosen.
@@ -24,12 +24,21 @@ pub type DealtStock {
   chosen: List<Puzzle> = [],
   used_by_hand: Map<Cards, Bitset> = Map(),
 }
+  claim every puzzle in @chosen {
+    puzzle.is_honest() and puzzle.answer.rules == @setter.rules()
+  }
+
+pub spec fn DealtStock.rules(self) -> Rules { @setter.rules() }
 
 pub fn DealtStock.new(lesson: Lesson) -> DealtStock {
   DealtStock { lesson, setter: Setter(lesson.rules) }
 }
 
-pub fn DealtStock.finish(edit self) -> List<Puzzle> { @chosen.take() }
+pub fn DealtStock.finish(edit self) -> List<Puzzle> {
+  claim every puzzle in result { puzzle.is_honest() and puzzle.answer.rules == @rules() }
+
+  @chosen.take()
+}
 
 pub DealtStock is Stock {
   fn look_at(edit self, hand: Cards, edit pool: Pool) {

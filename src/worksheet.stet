@@ -30,6 +30,10 @@ pub fn choose(lesson: Lesson, grades: [Grade], count: Int, seed: u32) -> List<Pu
 fn subsets_per_puzzle(deck: Deck) -> Int { 1 << (deck.hand_size - 1) }
 
 fn choose_as_dealt(lesson: Lesson, grades: [Grade], count: Int, seed: u32) -> List<Puzzle> {
+  claim if succeeds {
+    every puzzle in result { puzzle.is_honest() and puzzle.answer.rules == lesson.rules }
+  }
+
   var draft = Draft { lesson, grades, stock: DealtStock(lesson), rng: random.new(seed) }
   draft.deal(count)
   draft.stock.finish().sorted_by(puzzle => puzzle.answer.card_count())
