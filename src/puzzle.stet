@@ -2,7 +2,7 @@
 import ./answer { Answer, solves }
 import ./range { Range }
 import ./bitset { Bitset }
-import ./cards { Cards }
+import ./cards { Cards, is_part_of }
 import ./rules { Operation, Rules, Step, Value }
 import ./search { Search }
 import ./solvable { can_make, makes_within, takes }
@@ -55,6 +55,20 @@ pub spec fn Lesson.is_puzzle(self, hand: [Value], target: Int, grade: Grade) -> 
     and not (@taught is some(operation) and can_make(hand, target, @rules.without(operation)))
 }
 
+pub spec fn Lesson.puzzle_count(self, hand: [Value], grade: Grade) -> Int {
+  claim 0 <= result <= 1 << 32
+
+  @targets.count(target => @is_puzzle(hand, target, grade))
+}
+
+pub spec fn Lesson.puzzle_total(self, hand: [Value]) -> Int {
+  @puzzle_count(hand, :easy) + @puzzle_count(hand, :medium) + @puzzle_count(hand, :hard)
+}
+
+pub spec fn Lesson.deals(self, hand: [Value]) -> Bool {
+  hand.size == @hand_size and is_part_of(hand, @deck)
+}
+
 pub spec fn has_grade(hand: [Value], target: Int, rules: Rules, grade: Grade) -> Bool {
   match grade {
     :easy => takes(hand, 2, target, rules)
@@ -71,7 +85,11 @@ pub spec fn Pool.holds(self, target: Int, grade: Grade) -> Bool {
   @by_grade[Int(grade)].holds(target)
 }
 
-pub fn Pool.targets(self, grade: Grade) -> read Bitset { @by_grade[Int(grade)] }
+pub fn Pool.targets(self, grade: Grade) -> read Bitset {
+  claim every n: Int { result.holds(n) == @holds(n, grade) }
+
+  @by_grade[Int(grade)]
+}
 
 pub fn Pool.new() -> Pool {
   claim every grade: Grade {
@@ -361,4 +379,21 @@ pub proof fn needed_unless_made_without(operation: Operation, answer: Answer, ha
       solvable.every_answer_counts(steps, hand, answer.target, others)
     }
   }
+}
+
+pub proof fn steps_give_grade(
+  reach: Reach,
+  hand: Cards,
+  targets: Range,
+  rules: Rules,
+  n: Int,
+  grade: Grade,
+) {
+  require reach.is_of(hand, targets, rules)
+  claim (any steps in 0..reach.by_steps.size {
+    grade_of(steps) == grade and reach.by_steps[steps].holds(n)
+  }) == (targets.has(n) and has_grade(hand, n, rules, grade))
+
+  solvable.within_the_hand(hand, 2, n, rules)
+  solvable.within_the_hand(hand, 3, n, rules)
 }

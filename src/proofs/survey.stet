@@ -1,0 +1,131 @@
+// Why a survey may drop all but its best hands as it goes.
+part of survey
+
+// Counts the ratings that have at least this many puzzles.
+spec fn at_least(ratings: [Rating], total: Int) -> Int {
+  ratings.count(rating => rating.total() >= total)
+}
+
+// A useful hand is only off the list if `top` others on it are as good.
+spec fn Survey.is_so_far(self, hands: [[Value]], lesson: Lesson, top: Int) -> Bool {
+  @has_counted(hands, lesson)
+    and (every rating in @best { rating.is_right(lesson) and rating.total() > 0 })
+    and (every hand: Cards { rows_for(@best, hand) <= hands.count_of(hand) })
+    and min(top, @useful_count) <= @best.size <= @useful_count
+    and every hand in hands {
+      lesson.puzzle_total(hand) == 0
+        or @lists(hand)
+        or at_least(@best, lesson.puzzle_total(hand)) >= top
+    }
+}
+
+spec fn Survey.has_added(self, before: Survey, rating: Rating) -> Bool {
+  @hand_count == before.hand_count + 1
+    and @useful_count == before.useful_count + Int(rating.total() > 0)
+    and (every at in 0..3 {
+      @tally.by_grade[at] == before.tally.by_grade[at] + rating.tally.by_grade[at]
+    })
+    and @best == if rating.total() > 0 { before.best + [rating] } else { before.best }
+}
+
+proof fn adding_keeps_order(
+  before: Survey,
+  after: Survey,
+  hands: [[Value]],
+  hand: Cards,
+  lesson: Lesson,
+  top: Int,
+) {
+  require before.is_so_far(hands, lesson, top)
+  require any rating: Rating {
+    rating.hand == hand and rating.is_right(lesson) and after.has_added(before, rating)
+  }
+
+  claim after.is_so_far(hands + [hand], lesson, top)
+}
+
+spec fn Survey.has_kept_best(self, before: Survey, top: Int) -> Bool {
+  @hand_count == before.hand_count
+    and @useful_count == before.useful_count
+    and @tally == before.tally
+    and are_best_of(@best, before.best, top)
+}
+
+// Their totals can't overflow.
+spec fn are_small(ratings: [Rating]) -> Bool {
+  every rating in ratings {
+    every at in 0..3 { 0 <= rating.tally.by_grade[at] <= 1 << 32 }
+  }
+}
+
+spec fn are_best_of(kept: [Rating], all: [Rating], top: Int) -> Bool {
+  kept.size == min(top, all.size)
+    and is_ranked(kept)
+    and (every rating in kept { all.has(rating) })
+    and (every hand: Cards { rows_for(kept, hand) <= rows_for(all, hand) })
+    and (every rating in all { kept.has(rating) or at_least(kept, rating.total()) >= top })
+    and every total: Int { at_least(kept, total) == min(top, at_least(all, total)) }
+}
+
+proof fn keeps_best(before: Survey, sorted: Survey, top: Int) {
+  require is_permutation(sorted.best, before.best)
+  require is_ranked(sorted.best)
+
+  spec kept = sorted.best[..min(max(top, 0), sorted.best.size)]
+  claim if top >= 0 { are_best_of(kept, before.best, top) }
+
+  if top >= 0 {
+    dropped = sorted.best[kept.size..]
+    prove every total: Int {
+      at_least(kept, total) == min(top, at_least(before.best, total))
+    } by {
+      prove at_least(before.best, total) == at_least(sorted.best, total)
+      prove at_least(sorted.best, total) == at_least(kept, total) + at_least(dropped, total)
+      prove at_least(dropped, total) == 0 or at_least(kept, total) == kept.size
+    }
+
+    prove every hand: Cards { rows_for(kept, hand) <= rows_for(before.best, hand) } by {
+      prove rows_for(before.best, hand) == rows_for(sorted.best, hand)
+    }
+
+    prove every rating in dropped { at_least(kept, rating.total()) >= top }
+  }
+}
+
+proof fn dropping_keeps_order(
+  before: Survey,
+  after: Survey,
+  hands: [[Value]],
+  lesson: Lesson,
+  top: Int,
+) {
+  require top >= 0, before.is_so_far(hands, lesson, top)
+  require if are_small(before.best) { after.has_kept_best(before, top) }
+  claim after.is_so_far(hands, lesson, top) and after.best.size <= top and is_ranked(after.best)
+
+  prove are_small(before.best)
+}
+
+proof fn ends_exact(survey: Survey, all: Hands, lesson: Lesson, top: Int) {
+  require survey.is_so_far(all.list, lesson, top),
+    survey.best.size <= top,
+    is_ranked(survey.best),
+    all.are_those_of(lesson)
+  claim survey.is_exact(lesson, top)
+
+  prove every hand: Cards {
+    if lesson.deals(hand) and not survey.lists(hand) {
+      every rating in survey.best { rating.total() >= lesson.puzzle_total(hand) }
+    }
+  } by {
+    prove all.list.has(hand)
+    if lesson.puzzle_total(hand) > 0 { all_are_at_least(survey.best, lesson.puzzle_total(hand)) }
+  }
+}
+
+proof fn all_are_at_least(ratings: [Rating], total: Int) {
+  require at_least(ratings, total) >= ratings.size
+  claim every rating in ratings { rating.total() >= total }
+
+  count_range(ratings, rating => rating.total() < total)
+}
