@@ -131,3 +131,26 @@ proof fn count_of_word(words: [u64], at: Int, first: Int) {
     prove (word >> first) >> 1 == word >> (first + 1) by bits
   }
 }
+
+pub proof fn bits_of_loaded_word(bytes: [u8], at: Int) {
+  require 0 <= at, at + 8 <= bytes.size
+  claim every k in 0..64 {
+    is_set(bytes.load_le64(at), k) == has_bit(bytes[at + k / 8], k % 8)
+  } by {
+    bit_of_byte(bytes.load_le64(at), k / 8, k % 8)
+  }
+
+  loaded_word_has_bytes(bytes, at)
+}
+
+pub proof fn bit_of_byte(word: u64, byte: Int, bit: Int) {
+  require 0 <= byte < 8, 0 <= bit < 8
+  claim has_bit(byte_of(word, byte), bit) == is_set(word, 8 * byte + bit)
+  claim has_bit(u8.wrap(word >> (8 * byte)), bit) == is_set(word, 8 * byte + bit)
+
+  unfold is_set(word, 8 * byte + bit)
+}
+
+pub proof fn bytes_meet(a: u8, b: u8) {
+  claim (a & b != 0) == any bit in 0..8 { has_bit(a, bit) and has_bit(b, bit) }
+}

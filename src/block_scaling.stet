@@ -13,10 +13,21 @@ pub const half_words = block_words / 2
 pub type Partners = [Half; largest_small_factor + 1]
 pub type Half = [u64; half_words]
 
-pub inline fn no_partners() -> Partners { [[0; half_words]; largest_small_factor + 1] }
+pub inline fn no_partners() -> Partners {
+  claim every half in result {
+    every n: Int { not has_number(half, n) }
+  }
+
+  [[0; half_words]; largest_small_factor + 1]
+}
 
 // Returns the lower half of a slot's block if `half` is 0, and the upper if it's 1.
 pub inline fn load_half(words: [u64], slot: Size, half: Int) -> Half {
+  proved require 0 <= half < 2
+  claim every n: Int {
+    has_number(result, n) == (0 <= n < 512 and slot_has(words, slot, 512 * half + n))
+  }
+
   start = block_words * slot + half_words * half
   stored = words[start..start + half_words]
   var loaded: Half = [0; half_words]
@@ -29,39 +40,103 @@ const block_bytes = 8 * block_words
 // Collects products.
 pub type Products { bytes: [u8; block_bytes] = [0; block_bytes] }
 
-pub inline fn Products.new() -> Products { Products {} }
+pub spec fn Products.holds(self, n: Int) -> Bool {
+  0 <= n <= largest_number and has_bit(@bytes[n / 8], n % 8)
+}
+
+pub spec fn is_multiple(n: Int, factor: Int, lower: Half) -> Bool {
+  any other in 0..512 { has_number(lower, other) and factor * other == n }
+}
+
+pub inline fn Products.new() -> Products {
+  claim every n: Int { not result.holds(n) }
+
+  Products {}
+}
 
 // Takes in each small factor times each of its partners. Here and below, if `first_half` is 1, the
 // products in the lower half are left out.
 pub inline fn Products.add_small<first_half>(edit self, partners: Partners) {
-  for stretch in small_stretches {
+  claim every n in 0..=largest_number {
+    @holds(n) == ((old self).holds(n) or n >= 512 * first_half and is_small_product(n, partners))
+  } by {
+    small_stretches_multiply(n, partners)
+  }
+
+  for at, stretch in small_stretches {
+    invariant every n in 0..=largest_number {
+      @holds(n)
+        == ((old self).holds(n)
+          or n >= 512 * first_half and any i in 0..at { small_stretches[i].gives(n, partners) })
+    }
+
     @add_stretched<first_half>(partners[stretch.factor], stretch.pattern)
   }
+}
+
+pub spec fn is_small_product(n: Int, partners: Partners) -> Bool {
+  any factor in 2..=largest_small_factor { is_multiple(n, factor, partners[factor]) }
 }
 
 // Takes in a factor that isn't small times each member of a block.
 pub inline fn Products.add_large<first_half>(edit self, factor: Number, lower: Half) {
   require largest_small_factor < factor <= largest_number / 2
+  claim every n in 0..=largest_number {
+    @holds(n) == ((old self).holds(n) or n >= 512 * first_half and is_multiple(n, factor, lower))
+  } by {
+    large_stretch_multiplies(n, factor, lower)
+  }
 
   @add_stretched<first_half>(lower, large_stretches[factor - largest_small_factor - 1])
 }
 
 pub inline fn Products.block(self) -> Block {
+  claim every n: Int { has_number(result, n) == @holds(n) }
+
   var block = empty
-  for k in 0..block_words { block[k] = @bytes.load_le64(8 * k) }
+  for k in 0..block_words {
+    invariant every n in 0..64 * k { has_number(block, n) == @holds(n) }
+
+    proof bits.bits_of_loaded_word(@bytes, 8 * k)
+    block[k] = @bytes.load_le64(8 * k)
+  }
+
   block
 }
 
 // Adds the whole quotients of each small factor's partners by it. It may skip any below `least`.
 pub inline fn add_small_quotients(edit quotients: Block, partners: [Partners; 2], least: Number) {
-  for shrink in shrinks {
+  claim every n in 0..=largest_number {
+    if has_number(old quotients, n) or n >= least and is_small_quotient(n, partners) {
+      has_number(quotients, n)
+    } else {
+      is_small_quotient(n, partners) or not has_number(quotients, n)
+    }
+  } by {
+    shrinks_divide(n, partners)
+  }
+
+  for at, shrink in shrinks {
+    invariant every n in 0..=largest_number {
+      has_number(quotients, n)
+        == (has_number(old quotients, n) or any i in 0..at { shrinks[i].gives(n, partners) })
+    }
+
+    proof shrinks_are_in_order(at)
     if shrink.largest_quotient < least { break }
 
-    source = half_bytes(partners[shrink.half][shrink.divisor])
-    quotients[shrink.largest_quotient >> 6] |= masks.bitmask_x64(
-      k => source[Int(shrink.byte[k] & 63)] & shrink.bit[k] != 0
-    )
+    quotients[shrink.largest_quotient >> 6] |= shrink.quotients(partners)
   }
+}
+
+pub spec fn is_small_quotient(n: Int, partners: [Partners; 2]) -> Bool {
+  any divisor in 2..=largest_small_factor { is_partner(n * divisor, divisor, partners) }
+}
+
+pub spec fn is_partner(n: Int, divisor: Int, partners: [Partners; 2]) -> Bool {
+  require 0 <= divisor <= largest_small_factor
+
+  0 <= n <= largest_number and has_number(partners[n / 512][divisor], n % 512)
 }
 
 // Byte k of the products gets `set[k]` if byte `byte[k]` of the block has `bit[k]`.
@@ -82,24 +157,64 @@ data Shrink {
   bit: [u8; 64] = [0; 64],
 }
 
-const small_stretches = list_small_stretches()
+// The build tests these three, and so fails if any pattern is wrong.
+type SmallStretches = List<SmallStretch> where are_small_stretches(it)
+type LargeStretches = List<StretchPattern> where are_large_stretches(it)
+type Shrinks = List<Shrink> where are_shrinks(it)
 
-const large_stretches = List.filled_by(
+const small_stretches: SmallStretches = list_small_stretches()
+
+const large_stretches: LargeStretches = List.filled_by(
   largest_number / 2 - largest_small_factor,
   at => stretch_pattern(largest_small_factor + 1 + at, 0),
 )
 
-const shrinks = list_shrinks()
+const shrinks: Shrinks = list_shrinks()
 
 inline fn Products.add_stretched<first_half>(edit self, lower: Half, pattern: StretchPattern) {
+  claim every n in 0..=largest_number {
+    @holds(n) == ((old self).holds(n) or n >= 512 * first_half and pattern.gives(n, lower))
+  }
+
   source = half_bytes(lower)  // Twice any number in the other half is too large.
   for k in 64 * first_half..block_bytes {
-    is_member = source[Int(pattern.byte[k] & 63)] & pattern.bit[k] != 0
+    invariant every i in 0..block_bytes {
+      @bytes[i]
+        == (old @bytes)[i]
+          | if 64 * first_half <= i < k and picks(lower, pattern.byte[i], pattern.bit[i]) {
+            pattern.set[i]
+          } else {
+            0
+          }
+    }
+
+    is_member = is_picked(source, pattern.byte[k], pattern.bit[k])
+    prove is_member == picks(lower, pattern.byte[k], pattern.bit[k])
     @bytes[k] |= if is_member { pattern.set[k] } else { 0 }
   }
 }
 
+// Returns the word of quotients that has this one's largest.
+inline fn Shrink.quotients(self, partners: [Partners; 2]) -> u64 {
+  claim every k in 0..64 {
+    is_set(result, k) == picks(partners[@half][@divisor], @byte[k], @bit[k])
+  }
+
+  source = half_bytes(partners[@half][@divisor])
+  masks.bitmask_x64(k => is_picked(source, @byte[k], @bit[k]))
+}
+
+inline fn is_picked(source: [u8; 64], byte: u8, bit: u8) -> Bool {
+  source[Int(byte & 63)] & bit != 0
+}
+
 inline fn half_bytes(half: Half) -> [u8; 64] {
+  claim every byte: u8 {
+    every bit: u8 { is_picked(result, byte, bit) == picks(half, byte, bit) }
+  } by {
+    picks_from_bytes(half, result, byte, bit)
+  }
+
   var words = half, bytes = [u8(0); 64]
   for k in 0..64 { bytes[k] = u8.wrap(words[k >> 3] >> (8 * (k & 7))) }
   bytes
