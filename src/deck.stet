@@ -1,7 +1,9 @@
 // Numbers the different subsets of a deck, so that a subset's table is found by adding and not by
 // hashing. Subsets of one size are ranked by their highest card, then by the next one down, and so
 // on. Those that differ only in their lowest card then have ranks in a row, and make up a *run*.
-import ./cards { Cards }
+part proofs/deck
+
+import ./cards { Cards, is_part_of, is_rising }
 import ./rules { Value }
 
 // Larger hands are left to src/tables, which can stop before it has listed all of their subsets.
@@ -16,80 +18,203 @@ pub type Kind = Int where 0 <= it < 1 << 32
 // The kinds of a subset's cards in rising order, and then anything.
 pub type Kinds = [Kind; max_hand_size]
 
+type Ways = [Int; max_hand_size + 1]
+
 pub type Deck {
   pub readonly numbers: List<Value>,
   pub readonly hand_size: Size,
+  pub readonly all_cards: ProofOnly<Cards>,
   copies: List<Int>,
   lowest_cards: Kinds,
   // `ways[kind][size]` is the number of subsets that have only lower kinds.
-  ways: List<[Int; max_hand_size + 1]>,
+  ways: List<Ways>,
   first_slots: [Int; max_hand_size + 1],
 } where 2 <= hand_size <= max_hand_size
+  claim are_kinds(@numbers, @copies, @all_cards, @all_cards.size)
+  claim are_ways(@ways, @copies, @hand_size)
+  claim @hand_size <= @all_cards.size
+    and are_lowest(@lowest_cards, @hand_size, @numbers, @ways, @all_cards)
+  claim are_first_slots(@first_slots, @ways[@numbers.size], @hand_size)
+
+// The pile is in order, and can be dealt from the deck.
+pub spec fn Deck.has(self, pile: [Value]) -> Bool {
+  is_rising(pile) and is_part_of(pile, @all_cards)
+}
+
+pub spec fn Deck.rank_of(self, pile: [Value]) -> Int {
+  decreases pile.size
+
+  top = pile.last() else return 0
+  @rank_of(pile[..pile.size - 1]) + @ways_below(@kind_of(top), pile.size)
+}
+
+pub spec fn Deck.slot_of(self, pile: [Value]) -> Int { @start_of(pile.size) + @rank_of(pile) }
+
+pub spec fn Deck.start_of(self, size: Int) -> Int { @first_slots.get(size) else 0 }
+
+pub spec fn Deck.count_of(self, size: Int) -> Int { @ways_below(@numbers.size, size) }
+
+pub spec fn Deck.pile_of(self, kinds: [Kind]) -> [Value] {
+  claim result.size == kinds.size
+  claim every at, kind in kinds {
+    if kind < @numbers.size { result[at] == @numbers[kind] }
+  }
+
+  kinds.map(kind => @numbers.get(kind) else 0)
+}
+
+pub spec fn Deck.has_kinds(self, kinds: [Kind]) -> Bool {
+  every kind in kinds { kind < @numbers.size }
+}
 
 // Returns none if the hands are too large, or their parts too many, to be numbered.
 pub fn Deck.of(cards: Cards, hand_size: Size) -> Deck? {
   require 2 <= hand_size <= cards.size
+  claim if result is some(deck) { deck.all_cards == cards and deck.hand_size == hand_size }
 
   if hand_size > max_hand_size { return none }
-  groups = cards.chunks_by(card => card)
-  var row = [0; max_hand_size + 1], lowest_cards: Kinds = [0; max_hand_size], dealt = 0
-  row[0] = 1
-  var ways: List<[Int; max_hand_size + 1]> = [row]
-  for kind, group in groups {
-    for size in reverse 1..=hand_size {
-      for taken in 1..=min(group.size, size) {
-        row[size] = try row[size].checked_add(row[size - taken])
-      }
+  var numbers = List<Value>(), copies = List<Int>(), lowest_cards: Kinds = [0; max_hand_size]
+  var ways: List<Ways> = [[1, 0, 0, 0, 0, 0, 0, 0, 0]], dealt = 0
+  while dealt < cards.size {
+    invariant 0 <= dealt <= cards.size and are_kinds(numbers, copies, cards, dealt)
+    invariant are_ways(ways, copies, hand_size)
+    invariant are_lowest(lowest_cards, min(dealt, hand_size), numbers, ways, cards)
+    invariant every size in dealt + 1..=hand_size { ways[numbers.size][size] == 0 }
+
+    (kind, count) = (numbers.size, copies_at(cards, dealt))
+    for at in dealt..min(dealt + count, max_hand_size) { lowest_cards[at] = kind }
+    row = try with_kind(ways[kind], count, hand_size)
+    prove every size in dealt + count + 1..=hand_size { row[size] == 0 }
+    ways.push(row)
+    numbers.push(cards[dealt])
+    copies.push(count)
+    dealt += count
+  }
+
+  first_slots = try list_first_slots(ways[numbers.size], hand_size)
+  Deck { numbers, hand_size, all_cards: proof_only(cards), copies, lowest_cards, ways, first_slots }
+}
+
+// Counts the copies of the card at this position, which is the first of them.
+fn copies_at(cards: Cards, first: Size) -> Int {
+  proved require first < cards.size and (first == 0 or cards[first - 1] < cards[first])
+  claim 1 <= result <= cards.size - first and result == cards.count_of(cards[first])
+  claim every at in first..first + result { cards[at] == cards[first] }
+  claim first + result == cards.size or cards[first] < cards[first + result]
+
+  count = cards[first..].find_where(card => card != cards[first]) else (cards.size - first)
+  prove cards[..first].count_of(cards[first]) == 0
+    and cards[first + count..].count_of(cards[first]) == 0
+  prove cards[first..first + count].count_of(cards[first]) == count
+  count
+}
+
+// Counts the subsets of each size once there's one more kind. Returns none if that overflows.
+fn with_kind(lower: Ways, copies: Int, hand_size: Size) -> Ways? {
+  proved require copies >= 0 and hand_size <= max_hand_size
+  claim if result is some(row) {
+    every size in 0..=hand_size { row[size] == with_copies(lower, size, copies) }
+  }
+
+  var row = lower
+  for size in 1..hand_size + 1 {
+    invariant every done in 0..size { row[done] == with_copies(lower, done, copies) }
+
+    var total = lower[size]
+    for taken in 1..min(copies, size) + 1 {
+      invariant total == with_copies(lower, size, taken - 1)
+
+      total = try total.checked_add(lower[size - taken])
     }
 
-    ways.push(row)
-    for at in dealt..min(dealt + group.size, max_hand_size) { lowest_cards[at] = kind }
-    dealt += group.size
+    row[size] = total
   }
+
+  row
+}
+
+fn list_first_slots(counts: Ways, hand_size: Size) -> [Int; max_hand_size + 1]? {
+  proved require 1 <= hand_size <= max_hand_size
+  claim if result is some(first_slots) { are_first_slots(first_slots, counts, hand_size) }
 
   var first_slots = [spare_slots; max_hand_size + 1]
   first_slots[0] = 0  // No cards make nothing, which is what a spare slot holds.
   for size in 1..hand_size {
-    first_slots[size + 1] = Int(try u32.of(i128(first_slots[size]) + row[size] + spare_slots))
+    invariant are_first_slots(first_slots, counts, size)
+
+    first_slots[size + 1] = Int(try u32.of(i128(first_slots[size]) + counts[size] + spare_slots))
   }
 
-  _ = try first_slots[hand_size].checked_add(row[hand_size])
-  numbers = groups.map(group => group[0])
-  copies = groups.map(group => Int(group.size))
-  Deck { numbers, hand_size, copies, lowest_cards, ways, first_slots }
+  _ = try first_slots[hand_size].checked_add(counts[hand_size])
+  first_slots
 }
 
-pub fn Deck.subset_count(self, size: Size) -> Size { @ways[@numbers.size][size] }
+pub fn Deck.subset_count(self, size: Size) -> Size {
+  claim result == @count_of(size)
+
+  @ways[@numbers.size][size]
+}
 
 // A subset's slot is its place among those of every size: its size's first slot, plus its rank.
-pub fn Deck.first_slot(self, size: Size) -> Size { @first_slots[size] }
+pub fn Deck.first_slot(self, size: Size) -> Size {
+  claim result == @start_of(size)
+
+  @first_slots[size]
+}
 
 // This counts the hands too, though they have no tables.
 pub fn Deck.slot_count(self) -> Size { @first_slot(@hand_size) + @subset_count(@hand_size) }
 
 pub fn Deck.rank(self, kinds: [Kind]) -> Size {
+  claim if @has_kinds(kinds) { result == @rank_of(@pile_of(kinds)) }
+
   var rank = 0
-  for at, kind in kinds { rank += @ways[kind][at + 1] }
+  for at, kind in kinds {
+    invariant if @has_kinds(kinds) { rank == @rank_of(@pile_of(kinds)[..at]) }
+
+    proof if @has_kinds(kinds) { @rank_grows(@pile_of(kinds), at, kind) }
+    rank += @ways[kind][at + 1]
+  }
+
   rank
 }
 
 pub fn Deck.subset_at(self, size: Size, rank: Size) -> Kinds {
   require rank < @subset_count(size)
+  proved require size <= @hand_size
+  claim @has_kinds(result[..size]) and @has(@pile_of(result[..size]))
+  claim @rank_of(@pile_of(result[..size])) == rank
 
   var kinds: Kinds = [0; max_hand_size], left: Int = rank
+  spec var above: [Value] = []
   for at in reverse 0..size {
-    kinds[at] = @ways.partition_point(row => row[at + 1] <= left) - 1
-    left -= @ways[kinds[at]][at + 1]
+    invariant @has_kinds(kinds[at..size]) and above == @pile_of(kinds[at..size])
+    invariant @has(above) and 0 <= left < @room_below(above, at)
+    invariant rank == left + @rank_above(above, at)
+
+    kind = @ways.partition_point(row => row[at + 1] <= left) - 1
+    proof @next_card_fits(above, at, kind, left)
+    kinds[at] = kind
+    left -= @ways[kind][at + 1]
+    spec above = [@numbers[kind]] + above
   }
 
+  proof @rank_splits([], above)
+  prove left == 0 by { @no_room_but_one(above) }
   kinds
 }
 
-pub fn Deck.cards(self, kinds: [Kind]) -> Cards { kinds.map(kind => @numbers[kind]) }
+pub fn Deck.cards(self, kinds: [Kind]) -> Cards {
+  claim result == @pile_of(kinds)
+
+  kinds.map(kind => @numbers[kind])
+}
 
 // Divides the ranks of one size into shares for the cores, of at least `least` if there's more than
 // one. Returns where each share starts, and then the end.
 pub fn Deck.shares(self, size: Size, least: Int) -> List<Int> {
+  claim result.size >= 2 and result[0] == 0 and result[result.size - 1] == @count_of(size)
+
   count = @subset_count(size)
   share_count = (count / least).clamp(1, max_share_count)
   List.filled_by(share_count + 1, share => Int(i128(count) * share / share_count))
@@ -108,6 +233,8 @@ pub data Run {
   kinds: Kinds = [0; max_hand_size],
   first: Kind = 0,
   end: Kind = 0,
+  // The rank of the first of them.
+  rank: Size = 0,
   // The cards above this position are the same as in the run that was visited before.
   highest_change: Int where 0 <= it < max_hand_size = 0,
   // The slot of each choice of fixed cards.
@@ -116,6 +243,32 @@ pub data Run {
   moving_slots: [Int; mask_count] = [0; mask_count],
   // This has the bit of each fixed card that's the same as the next.
   repeats: Mask = 0,
+}
+
+pub spec fn Run.fixed(self, deck: Deck) -> [Value] { deck.pile_of(@kinds[1..@size]) }
+
+pub spec fn Run.pile(self, deck: Deck, lowest: Kind) -> [Value] {
+  deck.pile_of([lowest]) + @fixed(deck)
+}
+
+// Each of its subsets can be dealt, and has the rank that follows the one before.
+pub spec fn Run.is_of(self, deck: Deck) -> Bool {
+  @size <= deck.hand_size
+    and deck.has_kinds(@kinds[1..@size])
+    and @first < @end <= deck.numbers.size
+    and every lowest in @first..@end {
+      deck.has(@pile(deck, lowest)) and deck.rank_of(@pile(deck, lowest)) == @rank + lowest - @first
+    }
+}
+
+// The rank that follows its last subset's.
+pub spec fn Run.end_rank(self) -> Int { @rank + @end - @first }
+
+// It's one of the runs that cover some ranks up to `end`, and is only cut short if it's the last.
+pub spec fn Run.leads_to(self, deck: Deck, end: Int) -> Bool {
+  @is_of(deck)
+    and @end_rank() <= end <= deck.count_of(@size)
+    and (@end_rank() == end or deck.is_highest(@end - 1, @fixed(deck)))
 }
 
 pub inline fn Run.all_fixed(self) -> Mask { (1 << (@size - 1)) - 1 }
@@ -155,41 +308,103 @@ pub inline fn Deck.place(self, kinds: Kinds, size: Size, edit run: Run) {
 
 // Visits the subsets with ranks in `first..end`, in order.
 pub inline fn Deck.each_run(self, size: Size, first: Size, end: Size, visit: fn(Run)) {
-  @walk(size, first, end, (edit run) => {
+  var run = @first_run(size, first, end)
+  loop {
+    invariant run.leads_to(self, end)
+
     @find_slots(edit run)
     visit(run)
-  })
+    if not @next_run(edit run, end) { return }
+  }
 }
 
 // The same, for a caller that doesn't use the runs' slots.
 pub inline fn Deck.each_run_of_cards(self, size: Size, first: Size, end: Size, visit: fn(Run)) {
-  @walk(size, first, end, (edit run) => visit(run))
+  var run = @first_run(size, first, end)
+  loop {
+    invariant run.leads_to(self, end)
+
+    visit(run)
+    if not @next_run(edit run, end) { return }
+  }
 }
 
-inline fn Deck.walk(self, size: Size, first: Size, end: Size, visit: fn(edit Run)) {
-  var run = Run { size, kinds: @subset_at(size, first), highest_change: size - 1 }
-  var left = end - first
-  loop {
-    run.first = run.kinds[0]
-    run.end = min(@highest_kind(run, 0) + 1, run.first + left)
-    visit(edit run)
-    left -= run.end - run.first
-    if left == 0 { return }
+// Returns the first of the runs that cover the ranks in `first..end`, without its slots.
+pub inline fn Deck.first_run(self, size: Size, first: Size, end: Size) -> Run {
+  require size <= @hand_size, first < end <= @subset_count(size)
+  claim result.leads_to(self, end) and result.size == size and result.rank == first
 
-    var at = 1
-    while run.kinds[at] == @highest_kind(run, at) { at += 1 }
-    run.kinds[at] += 1
-    run.highest_change = at
-    for below in 0..at { run.kinds[below] = @lowest_cards[below] }
+  var run = Run { size, kinds: @subset_at(size, first), rank: first, highest_change: size - 1 }
+  @begin(edit run, end)
+  run
+}
+
+// Moves on to the next of them, unless that was the last.
+pub inline fn Deck.next_run(self, edit run: Run, end: Size) -> Bool {
+  proved require run.leads_to(self, end)
+  claim result == ((old run).end_rank() < end)
+  claim if result {
+    run.leads_to(self, end) and run.size == old run.size and run.rank == (old run).end_rank()
   }
+
+  spec last = run.pile(self, run.end - 1)
+  run.rank += run.end - run.first
+  if run.rank == end { return false }
+
+  prove last[1..] == run.fixed(self)
+  proof @lowest_is_highest(last, run.end - 1)
+  var at = 1
+  while run.kinds[at] == @highest_kind(run, at) {
+    invariant 1 <= at < run.size and @is_last_below(last, at)
+
+    prove last[at + 1..] == @pile_of(run.kinds[at + 1..run.size])
+    proof @stays_last(last, at, run.kinds[at])
+    at += 1
+  }
+
+  prove last[at + 1..] == @pile_of(run.kinds[at + 1..run.size])
+  proof @raising_gives_next(last, at, run.kinds[at])
+  run.kinds[at] += 1
+  run.highest_change = at
+  for below in 0..at { run.kinds[below] = @lowest_cards[below] }
+  prove @has_kinds(run.kinds[..run.size])
+  prove @pile_of(run.kinds[..run.size])
+    == @all_cards[..at] + [@numbers[run.kinds[at]]] + last[at + 1..]
+  @begin(edit run, end)
+  true
+}
+
+// Has the run go from the subset in its `kinds` as far as the lowest card can.
+inline fn Deck.begin(self, edit run: Run, end: Size) {
+  proved require run.size <= @hand_size and run.rank < end <= @count_of(run.size)
+  proved require @has_kinds(run.kinds[..run.size]) and @has(@pile_of(run.kinds[..run.size]))
+  proved require @rank_of(@pile_of(run.kinds[..run.size])) == run.rank
+  claim run.leads_to(self, end) and run.size == old run.size and run.rank == old run.rank
+
+  run.first = run.kinds[0]
+  highest = @highest_kind(run, 0)
+  prove @pile_of(run.kinds[..run.size]) == run.pile(self, run.first)
+  proof @lowest_can_rise(run.fixed(self), run.first, highest)
+  run.end = min(highest + 1, run.first + (end - run.rank))
 }
 
 // Returns the highest kind that a card can have, given the cards above it.
 inline fn Deck.highest_kind(self, run: Run, at: Size) -> Int {
+  claim if at < run.size
+      and @has_kinds(run.kinds[at + 1..run.size])
+      and @has(@pile_of(run.kinds[at + 1..run.size])) {
+    @is_highest(result, @pile_of(run.kinds[at + 1..run.size]))
+  }
+
   if at + 1 == run.size { return @numbers.size - 1 }
 
   above = run.kinds[at + 1]
   last_copy = at + @copies[above]
+  proof if at < run.size and @has_kinds(run.kinds[at + 1..run.size]) {
+    @kind_of_number(above)
+    copies_in_a_row(@pile_of(run.kinds[at + 1..run.size]), @copies[above])
+  }
+
   above - Int(last_copy < run.size and run.kinds[last_copy] == above)
 }
 

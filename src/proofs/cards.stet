@@ -78,7 +78,7 @@ proof fn skip_lowest(pile: [Value], cards: [Value]) {
   }
 }
 
-proof fn none_is_lower(pile: [Value], cards: [Value]) {
+pub proof fn none_is_lower(pile: [Value], cards: [Value]) {
   require is_rising(pile), is_rising(cards), is_part_of(pile, cards)
   decreases cards.size
   claim pile.size <= cards.size
@@ -121,7 +121,7 @@ proof fn chosen_is_choice(cards: [Value], positions: [Int]) {
   }
 }
 
-proof fn same_counts_are_equal(a: [Value], b: [Value]) {
+pub proof fn same_counts_are_equal(a: [Value], b: [Value]) {
   require is_rising(a), is_rising(b), is_part_of(a, b), is_part_of(b, a)
   claim a == b
 
