@@ -43,6 +43,8 @@ pub fn BlockSearch.new(deck: Deck, tables: BlockTables) -> BlockSearch {
 }
 
 pub simd fn BlockSearch.start_hand(edit self, hand: Kinds) {
+  proved require @deck.has_kinds(hand[..@deck.hand_size])
+
   @repeats = 0
   for at in 1..@deck.hand_size { @repeats |= Int(hand[at - 1] == hand[at]) << (at - 1) }
   @deck.find_all_slots(hand, edit @slots)

@@ -4,6 +4,7 @@
 part proofs/deck
 
 import ./cards { Cards, is_part_of, is_rising }
+import ./picks { is_picked, picked }
 import ./rules { Value }
 
 // Larger hands are left to src/tables, which can stop before it has listed all of their subsets.
@@ -271,6 +272,22 @@ pub spec fn Run.leads_to(self, deck: Deck, end: Int) -> Bool {
     and (@end_rank() == end or deck.is_highest(@end - 1, @fixed(deck)))
 }
 
+pub spec fn Run.has_slots(self, deck: Deck) -> Bool {
+  (every mask in 0..1 << (@size - 1) { @has_slots_for(deck, mask) }) and every at in 0..8 {
+    if is_picked(@repeats, at) { at + 2 < @size and @kinds[at + 1] == @kinds[at + 2] }
+  }
+}
+
+pub spec fn Run.has_slots_for(self, deck: Deck, mask: Mask) -> Bool {
+  pile = picked(@fixed(deck), mask)
+  @fixed_slots[mask] == deck.slot_of(pile) and @moving_slots[mask] == deck.slot_above_lowest(pile)
+}
+
+pub spec fn Run.is_same_as(self, other: Run) -> Bool {
+  (@size, @kinds, @first, @end, @rank)
+    == (other.size, other.kinds, other.first, other.end, other.rank)
+}
+
 pub inline fn Run.all_fixed(self) -> Mask { (1 << (@size - 1)) - 1 }
 
 // Of the choices that differ only in which equal cards they take, this is true of just one.
@@ -278,6 +295,12 @@ pub inline fn Run.is_distinct(self, mask: Mask) -> Bool { (mask >> 1) & ~mask & 
 
 // Returns each choice of from `fewest` to `most` fixed cards, with the smaller choices first.
 pub inline fn Run.piles(self, fewest: Int, most: Int) -> [SmallMask] {
+  claim if 0 <= fewest <= most < @size {
+    (every mask in result { is_pile(mask, @size - 1, fewest, most) }) and every mask: SmallMask {
+      if is_pile(mask, @size - 1, fewest, most) { result.has(mask) }
+    }
+  }
+
   piles = all_piles[@size - 1]
   piles.masks[Int(piles.starts[fewest])..Int(piles.starts[most + 1])]
 }
@@ -287,7 +310,17 @@ pub type SmallMask = u8 where it < 128
 // Every choice among some cards. Those of n cards begin at `starts[n]`.
 data Piles { masks: [SmallMask; mask_count], starts: [u8; max_hand_size + 1] }
 
-const all_piles = List.filled_by(max_hand_size, piles_of)
+pub type FixedCount = Int where 0 <= it < max_hand_size
+
+pub fn is_pile(mask: SmallMask, card_count: FixedCount, fewest: Int, most: Int) -> Bool {
+  Int(mask) < 1 << card_count and fewest <= mask.count_ones() <= most
+}
+
+// The build tests this.
+type AllPiles = List<Piles>
+  where it.size == max_hand_size and every count in 0..max_hand_size { are_piles(it[count], count) }
+
+const all_piles: AllPiles = List.filled_by(max_hand_size, piles_of)
 
 fn piles_of(card_count: Int) -> Piles {
   masks = List.filled_by(1 << card_count, mask => mask).sorted_by(mask => mask.count_ones())
@@ -302,6 +335,8 @@ fn piles_of(card_count: Int) -> Piles {
 
 // Makes `run` the run of just this subset.
 pub inline fn Deck.place(self, kinds: Kinds, size: Size, edit run: Run) {
+  require every kind in kinds[..size] { kind < @numbers.size }
+
   (run.size, run.kinds, run.first, run.end) = (size, kinds, kinds[0], kinds[0] + 1)
   @find_slots(edit run)
 }
@@ -408,17 +443,36 @@ inline fn Deck.highest_kind(self, run: Run, at: Size) -> Int {
   above - Int(last_copy < run.size and run.kinds[last_copy] == above)
 }
 
-inline fn Deck.find_slots(self, edit run: Run) {
+pub inline fn Deck.find_slots(self, edit run: Run) {
+  proved require @has_kinds(run.kinds[1..run.size])
+  claim run.is_same_as(old run) and run.has_slots(self)
+
+  spec fixed = run.fixed(self)
   run.fixed_slots[0] = @first_slots[0]
   run.moving_slots[0] = @first_slots[1]
   run.repeats = 0
+  proof picks.picked_from_first(fixed, 0, 0)
   for card in 0..run.size - 1 {
+    invariant run.is_same_as(old run)
+    invariant every mask in 0..1 << card { run.has_slots_for(self, mask) }
+    invariant every at in 0..8 {
+      if is_picked(run.repeats, at) { at + 2 < run.size and run.kinds[at + 1] == run.kinds[at + 2] }
+    }
+
     ways = @ways[run.kinds[card + 1]]
     if card > 0 {
+      proof picks.one_more_bit(run.repeats, card - 1, run.kinds[card] == run.kinds[card + 1])
       run.repeats |= Int(run.kinds[card] == run.kinds[card + 1]) << (card - 1)
     }
 
+    spec repeats = run.repeats
     for lower in 0..1 << card {
+      invariant run.is_same_as(old run) and run.repeats == repeats
+      invariant every mask in 0..lower + (1 << card) { run.has_slots_for(self, mask) }
+
+      proof picks.one_more_pick(fixed, lower, card)
+      proof @slot_with_top(picked(fixed, lower), run.kinds[card + 1])
+      prove run.has_slots_for(self, lower)
       size = lower.count_ones() + 1
       mask = lower + (1 << card)
       run.fixed_slots[mask] = run.fixed_slots[lower] + ways[size] + @slots_before(size)
@@ -429,9 +483,23 @@ inline fn Deck.find_slots(self, edit run: Run) {
 
 // Finds the slot of each choice of a hand's cards, which has a bit for each. They have to fit.
 pub inline fn Deck.find_all_slots(self, hand: Kinds, edit slots: [u32; 2 * mask_count]) {
+  proved require @has_kinds(hand[..@hand_size])
+  spec cards = @pile_of(hand[..@hand_size])
+  claim every mask in 0..1 << @hand_size { slots[mask] == @slot_of(picked(cards, mask)) }
+
+  slots[0] = 0
+  proof picks.picked_from_first(cards, 0, 0)
   for card in 0..@hand_size {
+    invariant every mask in 0..1 << card { slots[mask] == @slot_of(picked(cards, mask)) }
+
     ways = @ways[hand[card]]
     for lower in 0..1 << card {
+      invariant every mask in 0..lower + (1 << card) {
+        slots[mask] == @slot_of(picked(cards, mask))
+      }
+
+      proof picks.one_more_pick(cards, lower, card)
+      proof @slot_with_top(picked(cards, lower), hand[card])
       size = lower.count_ones() + 1
       slots[lower + (1 << card)] = u32(slots[lower] + ways[size] + @slots_before(size))
     }

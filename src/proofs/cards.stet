@@ -64,7 +64,7 @@ proof fn nothing_between(before: [Value], after: [Value], pile: [Value], slot: I
 }
 
 // The lowest card is either the pile's lowest too, or isn't in the pile.
-proof fn skip_lowest(pile: [Value], cards: [Value]) {
+pub proof fn skip_lowest(pile: [Value], cards: [Value]) {
   require is_rising(pile), is_rising(cards), is_part_of(pile, cards)
   claim if pile.size > 0 { cards.size > 0 and cards[0] <= pile[0] }
   claim if cards.size > 0 {

@@ -480,3 +480,52 @@ proof fn Deck.no_room_but_one(self, above: [Value]) {
     @ways_unfold(@kind_of(above[0]), 0, @all_cards.count_of(above[0]) - above.count_of(above[0]))
   }
 }
+
+fn are_piles(piles: Piles, card_count: FixedCount) -> Bool {
+  every most in 0..card_count + 1 {
+    every fewest in 0..most + 1 {
+      piles.starts[fewest] <= piles.starts[most + 1] <= 128
+        and are_those_piles(
+          piles.masks[Int(piles.starts[fewest])..Int(piles.starts[most + 1])],
+          card_count,
+          fewest,
+          most,
+        )
+    }
+  }
+}
+
+fn are_those_piles(masks: [SmallMask], card_count: FixedCount, fewest: Int, most: Int) -> Bool {
+  masks.all(mask => is_pile(mask, card_count, fewest, most)) and every mask in 0..mask_count {
+    not is_pile(u8(mask), card_count, fewest, most) or masks.has(u8(mask))
+  }
+}
+
+// The slot of a pile with one more card below it, less that card's kind.
+pub spec fn Deck.slot_above_lowest(self, pile: [Value]) -> Int {
+  @start_of(pile.size + 1) + @rank_above(pile, 1)
+}
+
+pub proof fn Deck.slot_with_lowest(self, lowest: Int, pile: [Value]) {
+  require 0 <= lowest < @numbers.size
+  claim @slot_of([@numbers[lowest]] + pile) == @slot_above_lowest(pile) + lowest
+
+  @rank_splits([@numbers[lowest]], pile)
+  @rank_of_card(lowest)
+}
+
+proof fn Deck.slot_with_top(self, pile: [Value], kind: Int) {
+  require 0 <= kind < @numbers.size
+
+  spec larger = pile + [@numbers[kind]]
+  claim @rank_of(larger) == @rank_of(pile) + @ways_below(kind, larger.size)
+  claim @rank_above(larger, 1) == @rank_above(pile, 1) + @ways_below(kind, larger.size + 1)
+
+  @rank_grows(larger, pile.size, kind)
+  prove larger[..pile.size] == pile and larger[..larger.size] == larger
+  @rank_splits([0], pile)
+  @rank_splits([0], larger)
+  @rank_grows([0] + larger, pile.size + 1, kind)
+  prove ([0] + larger)[..pile.size + 1] == [0] + pile
+    and ([0] + larger)[..pile.size + 2] == [0] + larger
+}
