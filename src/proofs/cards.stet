@@ -169,3 +169,19 @@ pub spec fn merged(first: [Value], second: [Value]) -> [Value] {
     [second[0]] + merged(first, second[1..])
   }
 }
+
+pub proof fn smaller_part_leaves_a_card(pile: [Value], cards: [Value]) {
+  require is_rising(pile), is_rising(cards), is_part_of(pile, cards), pile.size < cards.size
+  decreases cards.size
+  claim any at in 0..cards.size { is_part_of(pile, cards.without(at)) }
+
+  skip_lowest(pile, cards)
+  if pile.size > 0 and pile[0] == cards[0] {
+    smaller_part_leaves_a_card(pile[1..], cards[1..])
+    prove every at in 0..cards.size - 1 {
+      if is_part_of(pile[1..], cards[1..].without(at)) { is_part_of(pile, cards.without(at + 1)) }
+    }
+  } else {
+    prove is_part_of(pile, cards.without(0))
+  }
+}

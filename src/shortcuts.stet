@@ -1,0 +1,368 @@
+// Why the fixed-size tables may skip most steps. Each total that takes all of a pile's cards has a
+// last step of one of a few kinds, and those are all that they try. Nothing here runs.
+import ./cards { Cards, is_part_of, is_split, merged }
+import ./rules { Operation, Rules, Step, Value, is_legal, is_outcome }
+import ./solvable { all_make, can_make, makes_within, piles_join, within_the_hand }
+
+// The total takes every one of the pile's cards.
+pub spec fn is_fresh(pile: [Value], total: Int, rules: Rules) -> Bool {
+  can_make(pile, total, rules) and not makes_within(pile, pile.size - 1, total, rules)
+}
+
+pub spec fn is_within(pile: [Value], limit: Int) -> Bool {
+  every card in pile { card <= limit }
+}
+
+// This is `is_legal`, for any numbers.
+pub spec fn gives(left: Int, operation: Operation, right: Int, outcome: Int, rules: Rules) -> Bool {
+  rules.operations.has(operation)
+    and 0 <= left <= rules.limit
+    and 0 <= right <= rules.limit
+    and 0 <= outcome <= rules.limit
+    and is_outcome(outcome, left, operation, right)
+}
+
+// The total is the sum of two numbers, or their difference either way around.
+pub spec fn is_sum_of(total: Int, a: Int, b: Int, rules: Rules) -> Bool {
+  gives(a, :add, b, total, rules)
+    or gives(a, :subtract, b, total, rules)
+    or gives(b, :subtract, a, total, rules)
+}
+
+pub spec fn is_step_of(total: Int, a: Int, b: Int, rules: Rules) -> Bool {
+  is_sum_of(total, a, b, rules)
+    or gives(a, :multiply, b, total, rules)
+    or gives(a, :divide, b, total, rules)
+    or gives(b, :divide, a, total, rules)
+}
+
+// The two numbers of a last step, and the piles that make them.
+pub spec data Way { few: Cards, operand: Value, many: Cards, partner: Value }
+
+pub spec fn Way.is_in(self, pile: [Value], rules: Rules) -> Bool {
+  is_split(pile, @few, @many)
+    and can_make(@few, @operand, rules)
+    and can_make(@many, @partner, rules)
+}
+
+pub spec fn Way.flipped(self) -> Way {
+  Way { few: @many, operand: @partner, many: @few, partner: @operand }
+}
+
+pub spec fn is_sum(pile: [Value], total: Int, rules: Rules) -> Bool {
+  any way: Way {
+    way.is_in(pile, rules) and is_sum_of(total, way.operand, way.partner, rules)
+  }
+}
+
+pub spec fn is_product(pile: [Value], total: Int, rules: Rules) -> Bool {
+  any way: Way {
+    way.is_in(pile, rules) and gives(way.operand, :multiply, way.partner, total, rules)
+  }
+}
+
+// It's worth adding or taking away. A sum or a difference isn't, if it can be taken apart.
+pub spec fn is_term(pile: [Value], total: Int, rules: Rules) -> Bool {
+  total > 0
+    and is_fresh(pile, total, rules)
+    and not (rules.operations.has(:add) and is_sum(pile, total, rules))
+}
+
+// It's worth multiplying or dividing by.
+pub spec fn is_factor(pile: [Value], total: Int, rules: Rules) -> Bool {
+  total > 1 and is_fresh(pile, total, rules) and not is_product(pile, total, rules)
+}
+
+// The operand multiplies or divides its partner.
+pub spec fn Way.scales_to(self, total: Int, rules: Rules) -> Bool {
+  gives(@operand, :multiply, @partner, total, rules)
+    or gives(@partner, :divide, @operand, total, rules)
+}
+
+pub proof fn more_cards_make_more(pile: Cards, hand: Cards, total: Int, rules: Rules) {
+  require is_part_of(pile, hand)
+  claim if can_make(pile, total, rules) {
+    makes_within(hand, pile.size, total, rules) and can_make(hand, total, rules)
+  }
+
+  within_the_hand(hand, pile.size, total, rules)
+}
+
+pub proof fn totals_are_within(pile: [Value], total: Int, rules: Rules) {
+  require is_within(pile, rules.limit), can_make(pile, total, rules)
+  claim 0 <= total <= rules.limit
+
+  prove every used: Cards {
+    if is_part_of(used, pile) and all_make(used, total, rules) { total <= rules.limit }
+  } by {
+    if used.size == 1 { prove used.count_of(used[0]) > 0 and pile.has(used[0]) }
+  }
+}
+
+pub proof fn parts_are_within(pile: [Value], hand: [Value], limit: Int) {
+  require is_part_of(pile, hand), is_within(hand, limit)
+  claim is_within(pile, limit)
+
+  prove every card in pile { hand.has(card) } by { prove pile.count_of(card) > 0 }
+}
+
+pub proof fn one_card(pile: Cards, total: Int, rules: Rules) {
+  require pile.size == 1
+  claim can_make(pile, total, rules) == (total == pile[0])
+  claim not makes_within(pile, 0, total, rules) and not is_sum(pile, total, rules)
+
+  solvable.card_makes_itself(pile, pile[0], rules)
+  prove every used: Cards {
+    if is_part_of(used, pile) and used.size == 1 { used == pile }
+  } by {
+    cards.part_is_no_larger(used, pile)
+  }
+}
+
+// Fewer cards make a total just if the pile can spare one.
+pub proof fn spares_a_card(pile: Cards, total: Int, rules: Rules) {
+  claim makes_within(pile, pile.size - 1, total, rules)
+    == any at in 0..pile.size { can_make(pile.without(at), total, rules) }
+
+  prove every at in 0..pile.size { is_part_of(pile.without(at), pile) }
+  prove every used: Cards {
+    if used.size < pile.size and is_part_of(used, pile) {
+      any at in 0..pile.size { is_part_of(used, pile.without(at)) }
+    }
+  } by {
+    cards.smaller_part_leaves_a_card(used, pile)
+  }
+}
+
+proof fn steps_add_cards(
+  pile: Cards,
+  way: Way,
+  few_count: Int,
+  many_count: Int,
+  total: Int,
+  rules: Rules,
+) {
+  require is_split(pile, way.few, way.many), is_step_of(total, way.operand, way.partner, rules)
+  claim if makes_within(way.few, few_count, way.operand, rules)
+      and makes_within(way.many, many_count, way.partner, rules) {
+    makes_within(pile, few_count + many_count, total, rules)
+  }
+
+  prove every first: Cards {
+    every second: Cards {
+      if first.size <= few_count
+          and is_part_of(first, way.few)
+          and all_make(first, way.operand, rules)
+          and second.size <= many_count
+          and is_part_of(second, way.many)
+          and all_make(second, way.partner, rules) {
+        makes_within(pile, few_count + many_count, total, rules)
+      }
+    }
+  } by {
+    cards.part_is_no_larger(first, way.few)
+    cards.part_is_no_larger(second, way.many)
+    both: Cards = merged(first, second)
+    step_joins(both, Way { ..way, few: first, many: second }, total, rules)
+    prove is_part_of(both, pile)
+  }
+}
+
+proof fn step_joins(pile: Cards, way: Way, total: Value, rules: Rules) {
+  require is_split(pile, way.few, way.many), is_step_of(total, way.operand, way.partner, rules)
+  require all_make(way.few, way.operand, rules), all_make(way.many, way.partner, rules)
+  claim all_make(pile, total, rules)
+
+  (a, b) = (way.operand, way.partner)
+  prove is_split(pile, way.many, way.few)
+  prove every operation: Operation {
+    if gives(a, operation, b, total, rules) or gives(b, operation, a, total, rules) {
+      all_make(pile, total, rules)
+    }
+  } by {
+    prove is_legal(Step { left: a, operation, right: b, outcome: total }, rules)
+      or is_legal(Step { left: b, operation, right: a, outcome: total }, rules)
+  }
+}
+
+// If the step's total takes every card, so do its two numbers, and it's neither of them.
+pub proof fn way_makes(pile: Cards, way: Way, total: Int, rules: Rules) {
+  require way.is_in(pile, rules), is_step_of(total, way.operand, way.partner, rules)
+  claim can_make(pile, total, rules)
+  claim if is_fresh(pile, total, rules) {
+    is_fresh(way.few, way.operand, rules)
+      and is_fresh(way.many, way.partner, rules)
+      and total != way.operand
+      and total != way.partner
+      and way.operand > 0
+      and way.partner > 0
+  }
+
+  steps_add_cards(pile, way, way.few.size, way.many.size, total, rules)
+  steps_add_cards(pile, way, way.few.size - 1, way.many.size, total, rules)
+  steps_add_cards(pile, way, way.few.size, way.many.size - 1, total, rules)
+  more_cards_make_more(way.few, pile, total, rules)
+  more_cards_make_more(way.many, pile, total, rules)
+}
+
+pub proof fn fresh_has_a_way(pile: Cards, total: Int, rules: Rules) {
+  require pile.size > 1, is_fresh(pile, total, rules)
+  claim any way: Way {
+    way.is_in(pile, rules) and is_step_of(total, way.operand, way.partner, rules)
+  }
+
+  prove all_make(pile, total, rules) by {
+    prove every used: Cards {
+      if is_part_of(used, pile) and used.size == pile.size { used == pile }
+    } by {
+      cards.part_is_no_larger(used, pile)
+    }
+  }
+
+  prove every few: Cards {
+    every many: Cards {
+      every step: Step {
+        if is_split(pile, few, many)
+            and is_legal(step, rules)
+            and step.outcome == total
+            and all_make(few, step.left, rules)
+            and all_make(many, step.right, rules) {
+          any way: Way {
+            way.is_in(pile, rules) and is_step_of(total, way.operand, way.partner, rules)
+          }
+        }
+      }
+    }
+  } by {
+    found = Way { few, operand: step.left, many, partner: step.right }
+    prove is_part_of(few, few) and is_part_of(many, many)
+    prove found.is_in(pile, rules) and is_step_of(total, found.operand, found.partner, rules)
+  }
+}
+
+// The way is `first`, or has moved some of the cards of its `few` pile over to the other.
+pub spec fn Way.refines(self, first: Way) -> Bool {
+  self == first or @few.size < first.few.size and is_part_of(first.many, @many)
+}
+
+// Takes the operand apart: its own operand stays, and its partner goes into a step with the way's.
+spec fn regrouped(way: Way, inner: Way, middle: Value) -> Way {
+  require inner.many.size + way.many.size <= 1 << 48
+
+  Way {
+    few: inner.few,
+    operand: inner.operand,
+    many: merged(inner.many, way.many),
+    partner: middle,
+  }
+}
+
+proof fn regroups(pile: Cards, way: Way, inner: Way, middle: Value, rules: Rules) {
+  require way.is_in(pile, rules),
+    inner.is_in(way.few, rules),
+    is_step_of(middle, inner.partner, way.partner, rules)
+
+  spec next = regrouped(way, inner, middle)
+  claim next.is_in(pile, rules) and next.few.size < way.few.size and is_part_of(way.many, next.many)
+
+  way_makes(
+    next.many,
+    Way { few: inner.many, operand: inner.partner, many: way.many, partner: way.partner },
+    middle,
+    rules,
+  )
+}
+
+// A sum or a difference can be added or taken away a number at a time, in an order that stays
+// within the limit.
+pub proof fn some_term_will_do(pile: Cards, way: Way, total: Int, rules: Rules) {
+  require is_fresh(pile, total, rules),
+    way.is_in(pile, rules),
+    is_sum_of(total, way.operand, way.partner, rules)
+  decreases way.few.size
+  claim has_term(pile, way, total, rules)
+
+  way_makes(pile, way, total, rules)
+  if not is_term(way.few, way.operand, rules) {
+    prove every found: Way {
+      if found.is_in(way.few, rules)
+          and is_sum_of(way.operand, found.operand, found.partner, rules) {
+        has_term(pile, way, total, rules)
+      }
+    } by {
+      inner = if goes_between(total, found, way.partner, rules) { found } else { found.flipped() }
+      prove goes_between(total, inner, way.partner, rules)
+      middle: Value = middle_of(total, inner, way.partner, rules)
+      regroups(pile, way, inner, middle, rules)
+      some_term_will_do(pile, regrouped(way, inner, middle), total, rules)
+    }
+  }
+}
+
+pub spec fn has_term(pile: [Value], first: Way, total: Int, rules: Rules) -> Bool {
+  any way: Way {
+    way.refines(first)
+      and way.is_in(pile, rules)
+      and is_term(way.few, way.operand, rules)
+      and is_sum_of(total, way.operand, way.partner, rules)
+  }
+}
+
+// The inner partner can go first, and the inner operand last.
+spec fn goes_between(total: Int, inner: Way, partner: Int, rules: Rules) -> Bool {
+  middle = middle_of(total, inner, partner, rules)
+  is_sum_of(middle, inner.partner, partner, rules)
+    and is_sum_of(total, inner.operand, middle, rules)
+}
+
+spec fn middle_of(total: Int, inner: Way, partner: Int, rules: Rules) -> Int {
+  sum = inner.partner + partner
+  if is_sum_of(total, inner.operand, sum, rules) {
+    sum
+  } else {
+    max(inner.partner - partner, partner - inner.partner)
+  }
+}
+
+// A product can multiply or divide a factor at a time.
+pub proof fn some_factor_will_do(pile: Cards, way: Way, total: Int, rules: Rules) {
+  require is_fresh(pile, total, rules), way.is_in(pile, rules), way.scales_to(total, rules)
+  decreases way.few.size
+  claim has_factor(pile, way, total, rules)
+
+  way_makes(pile, way, total, rules)
+  if not is_factor(way.few, way.operand, rules) {
+    prove every inner: Way {
+      if inner.is_in(way.few, rules)
+          and gives(inner.operand, :multiply, inner.partner, way.operand, rules) {
+        has_factor(pile, way, total, rules)
+      }
+    } by {
+      is_multiplied = gives(way.operand, :multiply, way.partner, total, rules)
+      factors_in_turn(inner.operand, inner.partner, if is_multiplied { way.partner } else { total })
+      middle: Value = if is_multiplied {
+        inner.partner * way.partner
+      } else {
+        total * inner.operand
+      }
+
+      regroups(pile, way, inner, middle, rules)
+      some_factor_will_do(pile, regrouped(way, inner, middle), total, rules)
+    }
+  }
+}
+
+pub spec fn has_factor(pile: [Value], first: Way, total: Int, rules: Rules) -> Bool {
+  any way: Way {
+    way.refines(first)
+      and way.is_in(pile, rules)
+      and is_factor(way.few, way.operand, rules)
+      and way.scales_to(total, rules)
+  }
+}
+
+proof fn factors_in_turn(a: Int, b: Int, n: Int) {
+  require a > 0, b > 0, n >= 0
+  claim 0 <= n * a <= n * (a * b) and 0 <= b * n <= (a * b) * n
+  claim (n * a) * b == n * (a * b) and a * (b * n) == (a * b) * n
+}
