@@ -14,15 +14,24 @@ pub type Number = Int where 0 <= it <= largest_number
 pub type Block = [u64; block_words]
 
 pub const empty: Block = [0; block_words]
-pub const positive = of_range(Range { low: 1, high: largest_number })
+
+// The build tests this.
+pub type Positive = Block where is_range(it, 1, largest_number)
+
+pub const positive: Positive = of_range(Range { low: 1, high: largest_number })
 
 // The number is in one of the blocks that are laid end to end in `words`.
 pub spec fn slot_has(words: [u64], slot: Int, n: Int) -> Bool {
   0 <= n <= largest_number and has_number(words, 64 * block_words * slot + n)
 }
 
-pub proof fn empty_has_nothing() {
-  claim every n: Int { not has_number(empty, n) }
+// The block has just the numbers from `low` to `high`.
+pub fn is_range(block: Block, low: Number, high: Number) -> Bool {
+  claim if result {
+    every n: Int { has_number(block, n) == (low <= n <= high) }
+  }
+
+  low <= high and block == of_range(Range { low, high })
 }
 
 pub fn of_range(range: Range) -> Block {
@@ -153,18 +162,33 @@ pub inline fn smallest(block: Block) -> Number? {
   64 * at + block[at].trailing_zeros()
 }
 
-// Visits the members in rising order.
-pub inline fn each_member(block: Block, visit: fn(Number)) {
-  var used = used_words(block)
-  while used != 0 {
-    at = used.trailing_zeros()
-    var word = block[at]
-    while word != 0 {
-      visit(64 * at + word.trailing_zeros())
-      word &= word - 1
+// Lists the members in rising order.
+pub inline fn rising(block: Block) -> Members {
+  claim every n: Int { result.has_left(n) == has_number(block, n) }
+
+  Members { block, used: used_words(block) }
+}
+
+// `block` has the members that are still to come, and `used` has a bit for each word with any.
+pub type Members { block: Block, used: u16 }
+  claim every k in 0..block_words { ((@used >> k) & 1 == 1) == (@block[k] != 0) }
+
+pub spec fn Members.has_left(self, n: Int) -> Bool { has_number(@block, n) }
+
+pub Members is Iterator {
+  inline fn next(edit self) -> Number? {
+    claim every n: Int { (old self).has_left(n) == (@has_left(n) or result == n) }
+    claim every n: Int {
+      if @has_left(n) { result is some(least) and least < n }
     }
 
-    used &= used - 1
+    if @used == 0 { return none }
+    at = @used.trailing_zeros()
+    word = @block[at]
+    proof bits.lowest_bit(word)
+    @block[at] = word & (word - 1)
+    if @block[at] == 0 { @used &= @used - 1 }
+    64 * at + word.trailing_zeros()
   }
 }
 

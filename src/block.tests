@@ -7,11 +7,7 @@ fn block_of(numbers: [Number]) -> Block {
   block
 }
 
-fn members(block: Block) -> List<Number> {
-  var found = List<Number>()
-  each_member(block, n => found.push(n))
-  found
-}
+fn members(block: Block) -> List<Number> { rising(block).list() }
 
 fn plain_outcomes(numbers: [Number], operation: Operation, right: Int) -> List<Number> {
   numbers.filter_map(

@@ -110,10 +110,10 @@ pub inline fn add_small_quotients(edit quotients: Block, partners: [Partners; 2]
     if has_number(old quotients, n) or n >= least and is_small_quotient(n, partners) {
       has_number(quotients, n)
     } else {
-      is_small_quotient(n, partners) or not has_number(quotients, n)
+      is_quotient_down_to(least, n, partners) or not has_number(quotients, n)
     }
   } by {
-    shrinks_divide(n, partners)
+    shrinks_divide(n, partners, least)
   }
 
   for at, shrink in shrinks {
@@ -121,6 +121,8 @@ pub inline fn add_small_quotients(edit quotients: Block, partners: [Partners; 2]
       has_number(quotients, n)
         == (has_number(old quotients, n) or any i in 0..at { shrinks[i].gives(n, partners) })
     }
+
+    invariant every i in 0..at { shrinks[i].largest_quotient >= least }
 
     proof shrinks_are_in_order(at)
     if shrink.largest_quotient < least { break }
@@ -131,6 +133,13 @@ pub inline fn add_small_quotients(edit quotients: Block, partners: [Partners; 2]
 
 pub spec fn is_small_quotient(n: Int, partners: [Partners; 2]) -> Bool {
   any divisor in 2..=largest_small_factor { is_partner(n * divisor, divisor, partners) }
+}
+
+// The same, for a divisor that can give a quotient as large as `least`. No others are read.
+pub spec fn is_quotient_down_to(least: Int, n: Int, partners: [Partners; 2]) -> Bool {
+  any divisor in 2..=largest_small_factor {
+    divisor * least <= largest_number and is_partner(n * divisor, divisor, partners)
+  }
 }
 
 pub spec fn is_partner(n: Int, divisor: Int, partners: [Partners; 2]) -> Bool {

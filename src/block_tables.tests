@@ -11,9 +11,8 @@ test "each table has what the general tables reach with those cards" (drawn: Wid
   for size in 1..deck.hand_size {
     for rank in 0..deck.subset_count(size) {
       cards = deck.cards(deck.subset_at(size, rank)[..size])
-      var totals = List<Number>()
       table = block.load(tables.words, deck.first_slot(size) + rank)
-      block.each_member(table, n => totals.push(n))
+      totals = block.rising(table).list()
       expected = general.explore(cards, Range { low: 0, high: lesson.rules.limit }).all
       expect totals == expected.members()
     }

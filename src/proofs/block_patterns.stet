@@ -130,7 +130,9 @@ fn Shrink.finds(self, n: Number) -> Bool {
 }
 
 fn Shrink.only_divides(self) -> Bool {
-  @divisor >= 2 and every k in 0..64 { @bit[k] == 0 or @finds(@largest_quotient / 64 * 64 + k) }
+  @divisor >= 2
+    and @divisor * @largest_quotient <= largest_number
+    and every k in 0..64 { @bit[k] == 0 or @finds(@largest_quotient / 64 * 64 + k) }
 }
 
 fn has_shrink(all: [Shrink], n: Number, divisor: Int) -> Bool {
@@ -154,20 +156,26 @@ proof fn shrinks_are_in_order(at: Int) {
   claim every i in at..shrinks.size { shrinks[i].largest_quotient <= shrinks[at].largest_quotient }
 }
 
-proof fn shrinks_divide(n: Number, partners: [Partners; 2]) {
+proof fn shrinks_divide(n: Number, partners: [Partners; 2], least: Number) {
   claim (any shrink in shrinks { shrink.gives(n, partners) }) == is_small_quotient(n, partners)
   claim every shrink in shrinks {
-    if shrink.gives(n, partners) { n <= shrink.largest_quotient }
+    if shrink.gives(n, partners) {
+      n <= shrink.largest_quotient
+        and (shrink.largest_quotient < least or is_quotient_down_to(least, n, partners))
+    }
   }
 
-  all_divide(shrinks, n, partners)
+  all_divide(shrinks, n, partners, least)
 }
 
-proof fn all_divide(all: [Shrink], n: Number, partners: [Partners; 2]) {
+proof fn all_divide(all: [Shrink], n: Number, partners: [Partners; 2], least: Number) {
   require are_shrinks(all)
   claim (any shrink in all { shrink.gives(n, partners) }) == is_small_quotient(n, partners)
   claim every shrink in all {
-    if shrink.gives(n, partners) { n <= shrink.largest_quotient }
+    if shrink.gives(n, partners) {
+      n <= shrink.largest_quotient
+        and (shrink.largest_quotient < least or is_quotient_down_to(least, n, partners))
+    }
   }
 
   prove every shrink in all {
