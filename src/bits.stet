@@ -154,3 +154,15 @@ pub proof fn bit_of_byte(word: u64, byte: Int, bit: Int) {
 pub proof fn bytes_meet(a: u8, b: u8) {
   claim (a & b != 0) == any bit in 0..8 { has_bit(a, bit) and has_bit(b, bit) }
 }
+
+pub proof fn bits_of_intersection32(a: u32, b: u32) {
+  claim every k in 0..32 { has_bit32(a & b, k) == (has_bit32(a, k) and has_bit32(b, k)) }
+}
+
+pub proof fn lowest_bit32(a: u32) {
+  require a != 0
+  claim has_bit32(a, a.trailing_zeros())
+  claim every k in 0..32 {
+    has_bit32(a & (a - 1), k) == (has_bit32(a, k) and k != a.trailing_zeros())
+  }
+}

@@ -78,7 +78,22 @@ pub inline fn has(words: [u64], slot: Int, n: Number) -> Bool {
   (words[block_words * slot + (n >> 6)] >> (n & 63)) & 1 == 1
 }
 
-pub inline fn add(edit block: Block, n: Number) { block[n >> 6] |= u64(1) << (n & 63) }
+pub inline fn add_if(edit block: Block, n: Number, is_member: Bool) {
+  claim every m: Int {
+    has_number(block, m) == (has_number(old block, m) or is_member and m == n)
+  }
+
+  block[n >> 6] |= u64(is_member) << (n & 63)
+}
+
+// The same, for a number in the first word.
+pub inline fn add_small_if(edit block: Block, n: Number, is_member: Bool) {
+  claim every m: Int {
+    has_number(block, m) == (has_number(old block, m) or is_member and m == n)
+  }
+
+  block[0] |= u64(is_member) << n
+}
 
 pub inline fn add_all(edit block: Block, other: Block) {
   claim every n: Int {

@@ -3,7 +3,7 @@ import ./rules { Operation }
 
 fn block_of(numbers: [Number]) -> Block {
   var block = empty
-  for n in numbers { add(edit block, n) }
+  for n in numbers { add_if(edit block, n, true) }
   block
 }
 

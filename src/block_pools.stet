@@ -49,6 +49,8 @@ pub inline fn BlockLesson.each_hand(self, first: Int, end: Int, visit: fn(Run, K
     combiner.start_run()
     without_taught.start_run()
     for lowest in run.first..run.end {
+      invariant combiner.is_ready_for(splits) and without_taught.is_ready_for(splits)
+
       excluded = if @without_taught is none {
         @made_by(1, run, lowest)
       } else {

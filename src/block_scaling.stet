@@ -35,6 +35,14 @@ pub inline fn load_half(words: [u64], slot: Size, half: Int) -> Half {
   loaded
 }
 
+pub inline fn add_half(edit half: Half, other: Half) {
+  claim every n: Int {
+    has_number(half, n) == (has_number(old half, n) or has_number(other, n))
+  }
+
+  for k in 0..half_words { half[k] |= other[k] }
+}
+
 const block_bytes = 8 * block_words
 
 // Collects products.

@@ -118,9 +118,7 @@ pub spec fn Queue.of_run(self) -> [u64] { @entries[..@run_size] }
 
 pub spec fn Queue.of_subset(self) -> [u64] { @entries[@run_size..@size] }
 
-pub spec fn Queue.has(self, item: Int, slot: Int) -> Bool {
-  has_entry(@of_run() + @of_subset(), item, slot)
-}
+pub spec fn Queue.queued(self) -> [u64] { @of_run() + @of_subset() }
 
 pub spec fn has_entry(entries: [u64], item: Int, slot: Int) -> Bool {
   any entry in entries { item_of(entry) == item and slot_of(entry) == slot }
@@ -166,7 +164,7 @@ pub inline fn Queue.start_subset(edit self, lists: SlotLists, splits: [Split], l
 }
 
 pub inline fn Queue.all(self) -> [u64] {
-  claim result == @of_run() + @of_subset()
+  claim result == @queued()
 
   @entries[..@size]
 }

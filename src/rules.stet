@@ -19,7 +19,16 @@ pub fn Rules.permits(self, operation: Operation) -> Bool { @operations.has(opera
 // The same as a list of operations, for hot loops to test.
 pub data Permitted { add: Bool, subtract: Bool, multiply: Bool, divide: Bool }
 
+pub spec fn Permitted.is_of(self, rules: Rules) -> Bool {
+  @add == rules.operations.has(:add)
+    and @subtract == rules.operations.has(:subtract)
+    and @multiply == rules.operations.has(:multiply)
+    and @divide == rules.operations.has(:divide)
+}
+
 pub fn Rules.permitted(self) -> Permitted {
+  claim result.is_of(self)
+
   Permitted {
     add: @permits(:add),
     subtract: @permits(:subtract),

@@ -199,14 +199,11 @@ pub simd fn Splits.find(edit self, run: Run) {
   prove @are_of_run(run)
 }
 
-// Visits each card of one of the run's subsets, with the slot of the other cards.
-pub inline fn Splits.each_card(self, lowest: Kind, visit: fn(Value, Size)) {
-  visit(@numbers[lowest], @all_fixed_slot)
-  for (card, others) in @cards[..@size - 1] { visit(card, Int(others) + lowest) }
-}
+// Returns one card of a subset of the run, and the slot of the other cards.
+pub inline fn Splits.card(self, at: Int, lowest: Kind) -> (Value, Size) {
+  claim result.0 == @card_at(at, lowest) and result.1 == @slot_without(at, lowest)
 
-// Visits the slots of both piles, for each split whose smaller pile has at most this many cards.
-pub inline fn Splits.each(self, lowest: Kind, most: Int, visit: fn(Size, Size)) {
-  for split in @lowest_in_many.up_to(most) { visit(split.few, Int(split.many) + lowest) }
-  for split in @lowest_in_few.up_to(most) { visit(Int(split.few) + lowest, split.many) }
+  if at == 0 { return (@numbers[lowest], @all_fixed_slot) }
+  (card, others) = @cards[at - 1]
+  (card, Int(others) + lowest)
 }

@@ -185,3 +185,20 @@ pub proof fn smaller_part_leaves_a_card(pile: [Value], cards: [Value]) {
     prove is_part_of(pile, cards.without(0))
   }
 }
+
+pub proof fn card_splits_off(cards: [Value], at: Int) {
+  require is_rising(cards), cards.size > 1, 0 <= at < cards.size
+  claim is_rising(cards.without(at)) and is_split(cards, [cards[at]], cards.without(at))
+}
+
+pub proof fn split_off_a_card(cards: [Value], few: [Value], many: [Value]) {
+  require is_rising(cards), is_rising(many), is_split(cards, few, many), few.size == 1
+  claim any at in 0..cards.size { cards[at] == few[0] and cards.without(at) == many }
+
+  prove few == [few[0]] and cards.count_of(few[0]) > 0
+
+  if cards.find(few[0]) is some(at) {
+    card_splits_off(cards, at)
+    same_counts_are_equal(cards.without(at), many)
+  }
+}

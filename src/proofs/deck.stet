@@ -529,3 +529,21 @@ proof fn Deck.slot_with_top(self, pile: [Value], kind: Int) {
   prove ([0] + larger)[..pile.size + 1] == [0] + pile
     and ([0] + larger)[..pile.size + 2] == [0] + larger
 }
+
+// Single cards come first, after some spare slots, and each has its kind as its rank.
+pub proof fn Deck.slots_of_cards(self) {
+  claim @start_of(1) == spare_slots and @start_of(1) + @numbers.size < @start_of(2)
+  claim every pile: Cards {
+    if @has(pile) and pile.size == 1 {
+      0 <= @kind_of(pile[0]) < @numbers.size
+        and @numbers[@kind_of(pile[0])] == pile[0]
+        and @rank_of(pile) == @kind_of(pile[0])
+    }
+  } by {
+    @card_has_kind(pile, 0)
+    @rank_of_card(@kind_of(pile[0]))
+    prove pile == [pile[0]]
+  }
+
+  @ways_are_counts(@numbers.size)
+}
