@@ -78,6 +78,14 @@ pub inline fn has(words: [u64], slot: Int, n: Number) -> Bool {
   (words[block_words * slot + (n >> 6)] >> (n & 63)) & 1 == 1
 }
 
+pub inline fn remove(edit words: [u64], slot: Int, n: Number) {
+  claim every m: Int {
+    if has_number(words, m) { has_number(old words, m) }
+  }
+
+  words[block_words * slot + (n >> 6)] &= ~(u64(1) << (n & 63))
+}
+
 pub inline fn add_if(edit block: Block, n: Number, is_member: Bool) {
   claim every m: Int {
     has_number(block, m) == (has_number(old block, m) or is_member and m == n)

@@ -3,6 +3,7 @@ import ./answer { Answer, solves }
 import ./range { Range }
 import ./bitset { Bitset }
 import ./cards { Cards, is_part_of }
+import ./deck { Deck }
 import ./rules { Operation, Rules, Step, Value }
 import ./search { Search }
 import ./solvable { can_make, makes_within, takes }
@@ -46,12 +47,22 @@ pub fn Puzzle.grade(self) -> Grade? { grade_of(@answer.steps.size) }
 // What a teacher wants from the hands of a deck. If an operation is being taught, a target only
 // counts as a puzzle if it needs that operation.
 pub data Lesson { deck: Cards, hand_size: Size, rules: Rules, targets: Range, taught: Operation? }
-  where 2 <= hand_size <= deck.size
+  where 2 <= hand_size <= deck.size, deck[deck.size - 1] <= rules.limit, targets.high <= rules.limit
 
 // The hand and the target make a puzzle of this grade for the lesson.
 pub spec fn Lesson.is_puzzle(self, hand: [Value], target: Int, grade: Grade) -> Bool {
+  @is_wanted(hand, target) and has_grade(hand, target, @rules, grade)
+}
+
+// The same, for any grade.
+pub spec fn Lesson.has_puzzle(self, hand: [Value], target: Int) -> Bool {
+  @is_wanted(hand, target)
+    and can_make(hand, target, @rules)
+    and not makes_within(hand, 1, target, @rules)
+}
+
+pub spec fn Lesson.is_wanted(self, hand: [Value], target: Int) -> Bool {
   @targets.has(target)
-    and has_grade(hand, target, @rules, grade)
     and not (@taught is some(operation) and can_make(hand, target, @rules.without(operation)))
 }
 
@@ -63,6 +74,10 @@ pub spec fn Lesson.puzzle_count(self, hand: [Value], grade: Grade) -> Int {
 
 pub spec fn Lesson.puzzle_total(self, hand: [Value]) -> Int {
   @puzzle_count(hand, :easy) + @puzzle_count(hand, :medium) + @puzzle_count(hand, :hard)
+}
+
+pub spec fn Lesson.has_deck(self, deck: Deck) -> Bool {
+  deck.all_cards == @deck and deck.hand_size == @hand_size
 }
 
 pub spec fn Lesson.deals(self, hand: [Value]) -> Bool {

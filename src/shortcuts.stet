@@ -366,3 +366,96 @@ proof fn factors_in_turn(a: Int, b: Int, n: Int) {
   claim 0 <= n * a <= n * (a * b) and 0 <= b * n <= (a * b) * n
   claim (n * a) * b == n * (a * b) and a * (b * n) == (a * b) * n
 }
+
+// Whatever a few cards make, some part of each larger size makes too.
+pub proof fn some_part_makes(hand: Cards, size: Int, total: Int, rules: Rules) {
+  require 0 < size <= hand.size
+  decreases hand.size
+  claim makes_within(hand, size, total, rules) == any pile: Cards {
+    pile.size == size and is_part_of(pile, hand) and can_make(pile, total, rules)
+  }
+
+  prove is_part_of(hand, hand)
+
+  if size < hand.size {
+    prove every used: Cards {
+      if used.size <= size and is_part_of(used, hand) and all_make(used, total, rules) {
+        any pile: Cards {
+          pile.size == size and is_part_of(pile, hand) and can_make(pile, total, rules)
+        }
+      }
+    } by {
+      cards.smaller_part_leaves_a_card(used, hand)
+      prove every at in 0..hand.size {
+        if is_part_of(used, hand.without(at)) {
+          any pile: Cards {
+            pile.size == size and is_part_of(pile, hand) and can_make(pile, total, rules)
+          }
+        }
+      } by {
+        cards.card_splits_off(hand, at)
+        some_part_makes(hand.without(at), size, total, rules)
+      }
+    }
+  }
+}
+
+// One card makes the same whatever the rules are.
+pub proof fn cards_need_no_step(hand: Cards, total: Int, rules: Rules, others: Rules) {
+  claim if makes_within(hand, 1, total, rules) { can_make(hand, total, others) }
+
+  prove every pile: Cards {
+    if pile.size <= 1 and all_make(pile, total, rules) { all_make(pile, total, others) }
+  }
+
+  within_the_hand(hand, 1, total, others)
+}
+
+// The rules have the same limit, and permit nothing that the others don't.
+pub spec fn is_stricter(rules: Rules, others: Rules) -> Bool {
+  rules.limit == others.limit
+    and every operation in rules.operations { others.operations.has(operation) }
+}
+
+pub proof fn stricter_rules_make_less(
+  hand: [Value],
+  most: Int,
+  total: Int,
+  rules: Rules,
+  others: Rules,
+) {
+  require is_stricter(rules, others)
+  claim if makes_within(hand, most, total, rules) { makes_within(hand, most, total, others) }
+
+  prove every pile: Cards {
+    if all_make(pile, total, rules) { all_make(pile, total, others) }
+  } by {
+    steps_stay_legal(pile, total, rules, others)
+  }
+}
+
+proof fn steps_stay_legal(pile: Cards, total: Int, rules: Rules, others: Rules) {
+  require is_stricter(rules, others), all_make(pile, total, rules)
+  decreases pile.size
+  claim all_make(pile, total, others)
+
+  if pile.size > 1 {
+    prove every first: Cards {
+      every second: Cards {
+        every step: Step {
+          if is_split(pile, first, second)
+              and is_legal(step, rules)
+              and all_make(first, step.left, rules)
+              and all_make(second, step.right, rules) {
+            is_legal(step, others)
+              and all_make(first, step.left, others)
+              and all_make(second, step.right, others)
+          }
+        }
+      }
+    } by {
+      steps_stay_legal(first, step.left, rules, others)
+      steps_stay_legal(second, step.right, rules, others)
+    }
+  }
+}

@@ -2,9 +2,11 @@
 part proofs/splits
 
 import ./cards { Cards, is_part_of, is_rising, is_split }
-import ./rules { Value }
+import ./rules { Rules, Value }
 import ./deck { Deck, Kind, Mask, Run, SmallMask, is_pile, max_hand_size }
 import ./picks { is_picked, picked }
+import ./shortcuts
+import ./solvable { can_make, makes_within }
 
 pub data Split { few: u32 = 0, many: u32 = 0 }
 

@@ -1,10 +1,10 @@
 // The puzzles that a worksheet can still choose from.
 import parallel
 import ./bitset { Bitset }
-import ./block { block_words }
-import ./block_pools { BlockLesson }
+import ./block { block_words, slot_has }
+import ./block_pools { BlockLesson, Finder }
 import ./cards { Cards }
-import ./deck { Kind, Run }
+import ./deck { Run }
 import ./puzzle { Lesson, Pool, Puzzle, Setter }
 import ./range { Range }
 import ./rules { Rules, Value }
@@ -54,7 +54,7 @@ pub DealtStock is Stock {
 
 // Finds the puzzles of every hand ahead, on all cores, and leaves their answers for later.
 pub type SurveyedStock {
-  blocks: read BlockLesson,
+  pub readonly blocks: read BlockLesson,
   // A block for each hand, by its rank.
   unused: List<u64>,
   is_all_hard: List<Bool>,
@@ -63,16 +63,42 @@ pub type SurveyedStock {
   rank: Size = 0,
   chosen: List<Choice> = [],
 }
+  claim are_puzzles(@unused, @blocks, 0, @blocks.deck.count_of(@blocks.deck.hand_size))
+  claim every choice in @chosen { choice.is_puzzle(@blocks) }
 
 pub data Choice { order: Size, rank: Size, target: block.Number }
 
+pub spec fn Choice.is_puzzle(self, blocks: BlockLesson) -> Bool {
+  every hand: Cards {
+    if blocks.lesson.deals(hand) and blocks.deck.rank_of(hand) == @rank {
+      blocks.lesson.has_puzzle(hand, @target)
+    }
+  }
+}
+
+// The blocks of the hands with ranks in `first..end` have nothing but their puzzles.
+spec fn are_puzzles(words: [u64], blocks: BlockLesson, first: Int, end: Int) -> Bool {
+  every hand: Cards {
+    rank = blocks.deck.rank_of(hand)
+    if blocks.lesson.deals(hand) and first <= rank < end {
+      every n: Int {
+        if slot_has(words, rank - first, n) { blocks.lesson.has_puzzle(hand, n) }
+      }
+    }
+  }
+}
+
 pub fn SurveyedStock.new(blocks: BlockLesson) -> SurveyedStock {
+  claim result.blocks == blocks
+
   bounds = blocks.deck.shares(blocks.deck.hand_size, 128)
   var unused = List.filled(block_words * blocks.deck.subset_count(blocks.deck.hand_size), u64(0))
   is_all_hard = parallel.map_parts(
     edit unused,
     bounds.map(rank => block_words * rank),
     (share, edit out) => {
+      invariant are_puzzles(unused, blocks, 0, bounds[share])
+
       list_puzzles(blocks, bounds[share], bounds[share + 1], edit out)
     },
   )
@@ -82,6 +108,8 @@ pub fn SurveyedStock.new(blocks: BlockLesson) -> SurveyedStock {
 
 // Returns what was chosen, and frees the rest.
 pub fn SurveyedStock.finish(edit self) -> List<Choice> {
+  claim every choice in result { choice.is_puzzle(@blocks) }
+
   @unused = []
   @chosen.take()
 }
@@ -90,20 +118,66 @@ pub SurveyedStock is Stock {
   fn look_at(edit self, hand: Cards, edit pool: Pool) { @fill(hand, edit pool) }
 
   fn choose(edit self, _hand: Cards, target: Value) {
-    @unused[block_words * @rank + (target >> 6)] &= ~(u64(1) << (target & 63))
+    if not block.has(@unused, @rank, target) { panic("the hand has that puzzle left") }
+
+    proof @blocks.deck.ranks_are_in_range()
+    block.remove(edit @unused, @rank, target)
     @chosen.push(Choice { order: @chosen.size, rank: @rank, target })
   }
 }
 
 // Stores the puzzles of some hands, and returns whether each one's are all hard.
 simd fn list_puzzles(blocks: BlockLesson, first: Int, end: Int, edit out: [u64]) -> List<Bool> {
-  var is_all_hard = List<Bool>()
-  blocks.each_hand(first, end, (run, lowest, puzzles) => {
-    block.store(edit out, is_all_hard.size, puzzles)
-    is_all_hard.push(block.is_empty(blocks.within(3, run, lowest, puzzles)))
-  })
+  claim are_puzzles(out, blocks, first, end)
 
-  is_all_hard
+  deck = blocks.deck
+  var finder = Finder(blocks), run = deck.first_run(deck.hand_size, first, end)
+  var is_all_hard = List<Bool>()
+  loop {
+    invariant finder.is_for(blocks) and run.leads_to(deck, end) and run.size == deck.hand_size
+    invariant is_all_hard.size == run.rank - first and are_puzzles(out, blocks, first, run.rank)
+
+    finder.start_run(edit run)
+    prove run.leads_to(deck, end)
+    for lowest in run.first..run.end {
+      invariant finder.blocks == blocks and finder.is_at(run)
+      invariant is_all_hard.size == run.rank + lowest - run.first - first
+      invariant are_puzzles(out, blocks, first, first + is_all_hard.size)
+
+      spec earlier = out
+      puzzles = finder.puzzles(run, lowest)
+      block.store(edit out, is_all_hard.size, puzzles)
+      proof one_more_hand(earlier, out, blocks, run.pile(deck, lowest), first)
+      is_all_hard.push(block.is_empty(blocks.within(3, run, lowest, puzzles)))
+    }
+
+    if not deck.next_run(edit run, end) { return is_all_hard }
+  }
+}
+
+proof fn one_more_hand(before: [u64], after: [u64], blocks: BlockLesson, hand: Cards, first: Int) {
+  spec rank = blocks.deck.rank_of(hand)
+
+  require blocks.lesson.deals(hand),
+    are_puzzles(before, blocks, first, rank),
+    before.size == after.size
+  require every n: Int {
+    slot_has(after, rank - first, n) == blocks.lesson.has_puzzle(hand, n)
+  }
+
+  require every at in 0..after.size { at / block_words == rank - first or after[at] == before[at] }
+
+  claim are_puzzles(after, blocks, first, rank + 1)
+
+  prove every other: Cards {
+    if blocks.lesson.deals(other) and blocks.deck.rank_of(other) == rank { other == hand }
+  } by {
+    blocks.deck.rank_is_unique(other, hand)
+  }
+
+  prove every slot in 0..rank - first {
+    every n: Int { slot_has(after, slot, n) == slot_has(before, slot, n) }
+  }
 }
 
 simd fn SurveyedStock.fill(edit self, hand: Cards, edit pool: Pool) {

@@ -46,7 +46,7 @@ fn choose_after_survey(
   count: Int,
   seed: u32,
 ) -> List<Puzzle> {
-  proved require lesson.rules.limit <= block.largest_number
+  proved require lesson.rules.limit <= block.largest_number and lesson.has_deck(deck)
 
   blocks = BlockLesson(lesson, deck)
   var draft = Draft { lesson, grades, stock: SurveyedStock(blocks), rng: random.new(seed) }

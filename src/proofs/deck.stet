@@ -547,3 +547,11 @@ pub proof fn Deck.slots_of_cards(self) {
 
   @ways_are_counts(@numbers.size)
 }
+
+pub proof fn Deck.ranks_are_in_range(self) {
+  claim every hand: Cards {
+    if @has(hand) and hand.size == @hand_size { 0 <= @rank_of(hand) < @count_of(@hand_size) }
+  } by {
+    @rank_is_in_range(hand)
+  }
+}

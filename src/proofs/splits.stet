@@ -334,3 +334,76 @@ proof fn split_has_mask(
   prove few == few_of(run, deck, lowest, mask, is_lowest_in_few)
   cards.same_counts_are_equal(many, many_of(run, deck, lowest, mask, is_lowest_in_few))
 }
+
+// It's a subset of the run that can be dealt, and the run has the slots of its parts.
+pub spec fn is_placed(run: Run, deck: Deck, lowest: Kind) -> Bool {
+  run.has_slots(deck)
+    and deck.has_kinds(run.kinds[1..run.size])
+    and lowest < deck.numbers.size
+    and deck.has(run.pile(deck, lowest))
+}
+
+// One of the parts of this size, of a subset of the run, has a slot that passes the test.
+pub spec fn has_part(run: Run, lowest: Kind, size: Int, passes: fn(Int) -> Bool) -> Bool {
+  any mask: SmallMask {
+    is_pile(mask, run.size - 1, size, size) and passes(run.fixed_slots[mask])
+      or is_pile(mask, run.size - 1, size - 1, size - 1) and passes(run.moving_slots[mask] + lowest)
+  }
+}
+
+// If the test is whether a slot's cards make a total, that's whether so few of the subset's do.
+pub proof fn parts_make(
+  run: Run,
+  deck: Deck,
+  lowest: Kind,
+  size: Int,
+  total: Int,
+  rules: Rules,
+  passes: fn(Int) -> Bool,
+) {
+  require is_placed(run, deck, lowest), 0 < size < run.size
+  require every pile: Cards {
+    if deck.has(pile) and pile.size == size {
+      passes(deck.slot_of(pile)) == can_make(pile, total, rules)
+    }
+  }
+
+  spec whole = run.pile(deck, lowest)
+  claim has_part(run, lowest, size, passes) == makes_within(whole, size, total, rules)
+
+  shortcuts.some_part_makes(whole, size, total, rules)
+  prove every mask: SmallMask {
+    if is_pile(mask, run.size - 1, size, size) and passes(run.fixed_slots[mask]) {
+      makes_within(whole, size, total, rules)
+    }
+  } by {
+    mask_divides(run, deck, lowest, mask)
+    pile: Cards = picked(run.fixed(deck), mask)
+    prove is_part_of(pile, whole) and deck.has(pile) and can_make(pile, total, rules)
+  }
+
+  prove every mask: SmallMask {
+    if is_pile(mask, run.size - 1, size - 1, size - 1) and passes(run.moving_slots[mask] + lowest) {
+      makes_within(whole, size, total, rules)
+    }
+  } by {
+    mask_divides(run, deck, lowest, mask)
+    pile: Cards = [deck.numbers[lowest]] + picked(run.fixed(deck), mask)
+    prove is_part_of(pile, whole) and deck.has(pile) and can_make(pile, total, rules)
+  }
+
+  prove every pile: Cards {
+    if pile.size == size and is_part_of(pile, whole) and can_make(pile, total, rules) {
+      has_part(run, lowest, size, passes)
+    }
+  } by {
+    cards.skip_lowest(pile, whole)
+    prove whole[1..] == run.fixed(deck) and whole[0] == deck.numbers[lowest] and deck.has(pile)
+    fixed = if pile[0] == whole[0] { pile[1..] } else { pile[..] }
+    part_has_mask(run, deck, lowest, fixed)
+    mask = u8(picks.mask_for(run.fixed(deck), fixed, run.all_fixed()))
+    mask_divides(run, deck, lowest, mask)
+    prove pile == if pile[0] == whole[0] { [deck.numbers[lowest]] + fixed } else { fixed }
+    prove is_pile(mask, run.size - 1, fixed.size, fixed.size)
+  }
+}
