@@ -166,3 +166,17 @@ pub proof fn lowest_bit32(a: u32) {
     has_bit32(a & (a - 1), k) == (has_bit32(a, k) and k != a.trailing_zeros())
   }
 }
+
+pub proof fn one_more_bit32(word: u32, at: Int, is_on: Bool) {
+  require 0 <= at < 32
+  claim every k in 0..32 {
+    has_bit32(word | (u32(is_on) << at), k) == (has_bit32(word, k) or is_on and k == at)
+  }
+}
+
+pub proof fn bit_of_half(word: u64, half: Int, bit: Int) {
+  require 0 <= half < 2, 0 <= bit < 32
+  claim has_bit32(u32.wrap(word >> (32 * half)), bit) == is_set(word, 32 * half + bit)
+
+  unfold is_set(word, 32 * half + bit)
+}

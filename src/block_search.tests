@@ -10,7 +10,7 @@ test "it finds the general search's answers, and what other rules make" (drawn: 
   deck = Deck.of(hand, hand.size) else return
   tables = BlockTables(deck, rules)
   without = Operation.all.map(banned => BlockTables(deck, rules.without(banned)))
-  var setter = Setter(rules), search = BlockSearch(deck, tables)
+  var setter = Setter(rules), search = BlockSearch(deck, tables, rules)
   search.start_hand(deck.subset_at(hand.size, 0))
   for puzzle in setter.puzzles(hand, Range { low: 0, high: rules.limit }) {
     var steps = List<Step>()

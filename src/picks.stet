@@ -251,3 +251,41 @@ pub proof fn is_first_copies(mask: Pick, whole: Pick, repeats: Pick) {
 
   claim (mask >> 1) & ~mask & whole & repeats == 0 by bits
 }
+
+// Returns where the first card that a mask picks is.
+pub spec fn first_pick(cards: [Value], mask: Pick) -> Int {
+  require cards.size <= 8, 0 < mask < 1 << cards.size
+  claim result == mask.trailing_zeros() and result < cards.size
+  claim picked(cards[..result], mask).size == 0 and picked(cards, mask).count_of(cards[result]) > 0
+
+  at = mask.trailing_zeros()
+  proof lowest_pick(mask, cards.size)
+  proof same_picks(cards[..at], mask, 0)
+  proof picked_from_first(cards[..at], 0, 0)
+  proof has_each_pick(cards, mask, at)
+  at
+}
+
+proof fn lowest_pick(mask: Pick, count: Int) {
+  require 0 <= count <= 8, 0 < mask < 1 << count
+  claim mask.trailing_zeros() < count and is_picked(mask, mask.trailing_zeros()) by bits
+  claim every at in 0..8 { at >= mask.trailing_zeros() or not is_picked(mask, at) } by bits
+}
+
+proof fn has_each_pick(cards: [Value], mask: Pick, at: Int) {
+  require 0 <= at < cards.size, is_picked(mask, at)
+  decreases cards.size
+  claim picked(cards, mask).count_of(cards[at]) > 0
+
+  if at < cards.size - 1 { has_each_pick(cards[..cards.size - 1], mask, at) }
+}
+
+pub proof fn mask_takes_first_pick(cards: [Value], pile: [Value], whole: Pick) {
+  require cards.size <= 8, 0 < whole < 1 << cards.size
+
+  spec first = first_pick(cards, whole)
+  claim if pile.count_of(cards[first]) > 0 { is_picked(mask_for(cards, pile, whole), first) }
+
+  mask_takes_enough(cards, pile, whole)
+  lowest_pick(whole, cards.size)
+}

@@ -15,6 +15,11 @@ pub data TooFewPuzzles { available: Int }
 
 // Returns different puzzles of the given grades, with the shortest answers first.
 pub fn choose(lesson: Lesson, grades: [Grade], count: Int, seed: u32) -> List<Puzzle> {
+  // No answer has fewer cards, and a puzzle needs an operation exactly if every answer uses it.
+  claim if succeeds {
+    every puzzle in result { puzzle.is_honest() and puzzle.answer.rules == lesson.rules }
+  }
+
   // Surveying the deck only pays if it isn't much larger than the sheet.
   if lesson.rules.limit <= block.largest_number
       and Deck.of(lesson.deck, lesson.hand_size) is some(deck)
@@ -47,6 +52,9 @@ fn choose_after_survey(
   seed: u32,
 ) -> List<Puzzle> {
   proved require lesson.rules.limit <= block.largest_number and lesson.has_deck(deck)
+  claim if succeeds {
+    every puzzle in result { puzzle.is_honest() and puzzle.answer.rules == lesson.rules }
+  }
 
   blocks = BlockLesson(lesson, deck)
   var draft = Draft { lesson, grades, stock: SurveyedStock(blocks), rng: random.new(seed) }
