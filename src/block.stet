@@ -132,7 +132,7 @@ pub inline fn difference(a: Block, b: Block) -> Block {
 }
 
 pub inline fn count(block: Block) -> Int {
-  claim result == bits.numbers_in(block, 0, largest_number + 1)
+  claim result == block.sum(word => word.count_ones())
 
   var total: u64 = 0
   for k in 0..block_words {
@@ -141,7 +141,6 @@ pub inline fn count(block: Block) -> Int {
     total += u64(block[k].count_ones())
   }
 
-  proof bits.count_of_numbers(block, 0, largest_number + 1)
   Int(total)
 }
 

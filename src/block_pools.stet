@@ -33,7 +33,7 @@ pub spec fn is_pool(puzzles: Block, hand: [Value], lesson: Lesson) -> Bool {
 
 pub fn BlockLesson.new(lesson: Lesson, deck: Deck) -> BlockLesson {
   proved require lesson.rules.limit <= block.largest_number and lesson.has_deck(deck)
-  claim result.lesson == lesson
+  claim result.lesson == lesson and result.deck == deck
 
   var kind_by_number = List.filled(lesson.rules.limit + 1, u16(0))
   for kind, number in deck.numbers { kind_by_number[number] = u16(kind) }

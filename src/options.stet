@@ -4,6 +4,7 @@ import ./cards { Cards }
 import ./puzzle { Grade, Lesson }
 import ./range { Range }
 import ./rules { Operation, Rules, Value }
+import ./survey { RowCount }
 
 // Sets puzzles in which children combine number cards to make a target. Give cards as numbers or
 // ranges, as in 1-10 25 50.
@@ -51,7 +52,6 @@ pub Options is cli.Cli {
 pub type Limit = Int where 1 <= it < 1 << 32
 pub type HandSize = Int where it >= 2
 pub type PuzzleCount = Int where it >= 1
-pub type RowCount = Int where it >= 0
 pub type CardRanges = List<Range> where it.size > 0
 
 // A command line whose parts are each well formed, but don't fit together.

@@ -1,6 +1,7 @@
 // Turns a hand's targets into graded, labeled puzzles.
 import ./answer { Answer, solves }
 import ./range { Range }
+import ./bits { has_number }
 import ./bitset { Bitset }
 import ./cards { Cards, is_part_of }
 import ./deck { Deck }
@@ -411,4 +412,52 @@ pub proof fn steps_give_grade(
 
   solvable.within_the_hand(hand, 2, n, rules)
   solvable.within_the_hand(hand, 3, n, rules)
+}
+
+// Counts a hand's puzzles that take no more than this many cards.
+pub spec fn Lesson.count_within(self, hand: [Value], most: Int) -> Int {
+  opaque
+
+  claim result >= 0
+
+  @targets.count(n => @has_puzzle(hand, n) and makes_within(hand, most, n, @rules))
+}
+
+// The words have just those puzzles.
+pub spec fn Lesson.are_within(self, words: [u64], hand: [Value], most: Int) -> Bool {
+  every n: Int {
+    has_number(words, n) == (@has_puzzle(hand, n) and makes_within(hand, most, n, @rules))
+  }
+}
+
+pub proof fn Lesson.bits_count_puzzles(self, words: [u64], hand: [Value], most: Int) {
+  require @are_within(words, hand, most), words.size <= 1 << 48
+  claim words.sum(word => word.count_ones()) == @count_within(hand, most)
+
+  bits.count_of_numbers(words, @targets.low, @targets.high + 1)
+  unfold @count_within(hand, most)
+}
+
+pub proof fn Lesson.grades_from_counts(self, hand: Cards) {
+  claim @puzzle_count(hand, :easy) == @count_within(hand, 2)
+  claim @puzzle_count(hand, :medium) == @count_within(hand, 3) - @count_within(hand, 2)
+  claim @puzzle_count(hand, :hard) == @count_within(hand, hand.size) - @count_within(hand, 3)
+
+  prove every n: Int {
+    if makes_within(hand, 3, n, @rules) { can_make(hand, n, @rules) }
+  } by {
+    solvable.within_the_hand(hand, 3, n, @rules)
+  }
+
+  prove every n: Int {
+    if makes_within(hand, 2, n, @rules) { makes_within(hand, 3, n, @rules) }
+  }
+
+  prove every n: Int {
+    if makes_within(hand, 1, n, @rules) { makes_within(hand, 2, n, @rules) }
+  }
+
+  unfold @count_within(hand, 2)
+  unfold @count_within(hand, 3)
+  unfold @count_within(hand, hand.size)
 }

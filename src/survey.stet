@@ -1,5 +1,5 @@
 // Counts the puzzles of every hand from a deck, on all cores.
-part survey_blocks, survey_lanes, survey_sums, proofs/survey
+part survey_shares, survey_blocks, survey_lanes, survey_sums, proofs/survey
 
 import parallel
 import ./block
@@ -10,10 +10,14 @@ import ./cards { Cards, Subsets, subsets }
 import ./puzzle { Grade, Lesson, Pool }
 import ./rules { Rules, Value }
 import ./solvable { can_make, makes_within, takes }
+import ./splits
 import ./tables { Tables }
 
 // Hands are rated a batch at a time, so that a large deck's are never all in memory.
 const batch_size = 8192
+
+// How many hands a survey lists.
+pub type RowCount = Int where it >= 0
 
 pub type Tally { by_grade: [Int; 3] = [0; 3] }
 
@@ -22,6 +26,10 @@ pub fn Tally.count(self, grade: Grade) -> Int { @by_grade[Int(grade)] }
 pub inline fn Tally.total(self) -> Int { @by_grade[0] + @by_grade[1] + @by_grade[2] }
 
 fn Tally.of(total: Int, easy: Int, not_hard: Int) -> Tally {
+  claim result.by_grade[0] == easy
+    and result.by_grade[1] == not_hard - easy
+    and result.by_grade[2] == total - not_hard
+
   Tally { by_grade: [easy, not_hard - easy, total - not_hard] }
 }
 
@@ -88,9 +96,7 @@ spec fn Rating.is_right(self, lesson: Lesson) -> Bool {
 spec fn Rating.total(self) -> Int { @tally.by_grade[0] + @tally.by_grade[1] + @tally.by_grade[2] }
 
 // Takes the fastest way that suits the lesson. They all give the same survey.
-pub fn Survey.of(lesson: Lesson, top: Int) -> Survey {
-  require top >= 0
-
+pub fn Survey.of(lesson: Lesson, top: RowCount) -> Survey {
   if lesson.rules.limit > block.largest_number { return Survey.by_bitsets(lesson, top) }
 
   deck = Deck.of(lesson.deck, lesson.hand_size) else return Survey.by_bitsets(lesson, top)
@@ -104,8 +110,7 @@ pub fn Survey.of(lesson: Lesson, top: Int) -> Survey {
 }
 
 // Takes any limit and any size of hand.
-fn Survey.by_bitsets(lesson: Lesson, top: Int) -> Survey {
-  require top >= 0
+fn Survey.by_bitsets(lesson: Lesson, top: RowCount) -> Survey {
   claim result.is_exact(lesson, top)
 
   rater = Rater(lesson)
@@ -188,49 +193,6 @@ fn Survey.keep_best(edit self, top: Int) {
   @best.sort_by(rating => (-rating.tally.total(), rating.hand[..]))
   proof if are_small(old @best) { keeps_best(old self, self, top) }
   @best.truncate(top)
-}
-
-// Has the cores survey a share of a deck's hands at a time, by their ranks. A share has at least
-// `least` hands, unless it's the only one.
-inline fn Survey.of_shares(
-  deck: Deck,
-  least: Int,
-  top: Int,
-  rate: pure fn(Int, Int, edit Share),
-) -> Survey {
-  // Each share keeps its own best, so a long list is better made from a few large shares.
-  for_top = min(top.saturating_mul(64), deck.subset_count(deck.hand_size) / 4)
-  bounds = deck.shares(deck.hand_size, max(least, for_top))
-  shares = parallel.filled_by(bounds.size - 1, at => {
-    var share = Share { top, survey: Survey { hand_count: bounds[at + 1] - bounds[at] } }
-    rate(bounds[at], bounds[at + 1], edit share)
-    share.survey.keep_best(top)
-    share.survey
-  })
-
-  var whole = Survey {}
-  for share in take shares {
-    whole.hand_count += share.hand_count
-    whole.useful_count += share.useful_count
-    for at, count in share.tally.by_grade { whole.tally.by_grade[at] += count }
-    whole.best.append(take share.best)
-  }
-
-  whole.keep_best(top)
-  whole
-}
-
-// A hand with fewer puzzles than `least_total` isn't among the best.
-type Share { top: Int, survey: Survey, least_total: Int = 1 }
-
-fn Share.nominate(edit self, deck: Deck, run: Run, lowest: Kind, tally: Tally) {
-  var kinds = run.kinds
-  kinds[0] = lowest
-  @survey.best.push(Rating { hand: deck.cards(kinds[..run.size]), tally })
-  if @survey.best.size / 2 < @top { return }
-
-  @survey.keep_best(@top)
-  @least_total = @survey.best.last()?.tally.total() else Int.max_value()
 }
 
 // Has the tables of every part of every hand, built ahead so that threads only read them.

@@ -9,33 +9,42 @@ import ./lanes { Lanes, lane_count }
 const max_lane_hand = 5
 
 data LaneLesson {
+  lesson: read Lesson,
   deck: read Deck,
   tables: LaneTables,
   without_taught: LaneTables?,
   targets: lanes.Lane,
 }
 
-fn Survey.by_lanes(lesson: Lesson, deck: Deck, top: Int) -> Survey {
-  proved require lesson.rules.limit <= lanes.largest_number
+fn Survey.by_lanes(lesson: Lesson, deck: Deck, top: RowCount) -> Survey {
+  proved require lesson.rules.limit <= lanes.largest_number and lesson.has_deck(deck)
 
   (tables, without_taught) = parallel.both_complete(
     () => LaneTables(deck, lesson.rules),
     () => lesson.taught.map(taught => LaneTables(deck, lesson.rules.without(taught))),
   )
 
-  prepared = LaneLesson { deck, tables, without_taught, targets: lanes.lane_of(lesson.targets) }
-  Survey.of_shares(deck, 32_768, top, (first, end, edit share) => {
-    share.rate_lanes(prepared, first, end)
-  })
+  prepared = LaneLesson {
+    lesson,
+    deck,
+    tables,
+    without_taught,
+    targets: lanes.lane_of(lesson.targets),
+  }
+
+  bounds = share_bounds(deck, 32_768, top)
+  shares =
+    parallel.filled_by(bounds.size - 1, at => rate_lanes(prepared, top, bounds[at], bounds[at + 1]))
+  Survey.of_shares(shares, proof_only(lesson), proof_only(deck), proof_only(bounds), top)
 }
 
-simd fn Share.rate_lanes(edit self, lesson: LaneLesson, first: Int, end: Int) {
+simd fn rate_lanes(lesson: LaneLesson, top: RowCount, first: Size, end: Size) -> Survey {
   simd512.enable()
   words = lesson.tables.words[..]
   is_teaching = lesson.without_taught is not none
   var combiner = Combiner(lesson.tables)
   var without_taught = Combiner(lesson.without_taught else lesson.tables)
-  var counts = LaneCounts {}
+  var share = Share { lesson: lesson.lesson, deck: lesson.deck, top, first }, counts = LaneCounts {}
   lesson.deck.each_run(lesson.deck.hand_size, first, end, run => {
     combiner.start_run(run)
     if is_teaching { without_taught.start_run(run) }
@@ -60,11 +69,11 @@ simd fn Share.rate_lanes(edit self, lesson: LaneLesson, first: Int, end: Int) {
         puzzles
       }
 
-      @add_lanes(edit counts, lesson.deck, run, lowest, puzzles, easy, not_hard)
+      share.add_lanes(edit counts, run, lowest, puzzles, easy, not_hard)
     }
   })
 
-  @add_counts(counts)
+  share.finish(end, counts.sum())
 }
 
 // Counts of puzzles and hands, which are only added together at the end of a share.
@@ -78,7 +87,6 @@ data LaneCounts {
 inline fn Share.add_lanes<n>(
   edit self,
   edit counts: LaneCounts,
-  deck: Deck,
   run: Run,
   lowest: Kind,
   puzzles: [u64; n],
@@ -113,12 +121,11 @@ inline fn Share.add_lanes<n>(
 
   if best == 0 { return }
 
-  @nominate_lanes(deck, run, lowest, puzzles, easy, not_hard)
+  @nominate_lanes(run, lowest, puzzles, easy, not_hard)
 }
 
 simd fn Share.nominate_lanes<n>(
   edit self,
-  deck: Deck,
   run: Run,
   lowest: Kind,
   puzzles: [u64; n],
@@ -130,12 +137,15 @@ simd fn Share.nominate_lanes<n>(
     if total < @least_total { continue }
 
     tally = Tally.of(total, lanes.count(easy, lane), lanes.count(not_hard, lane))
-    @nominate(deck, run, lowest + lane, tally)
+    @nominate(run, lowest + lane, tally)
   }
 }
 
-fn Share.add_counts(edit self, counts: LaneCounts) {
-  @survey.useful_count = Int(counts.useful.sum()) / lanes.lane_words
-  @survey.tally =
-    Tally.of(Int(counts.puzzles.sum()), Int(counts.easy.sum()), Int(counts.not_hard.sum()))
+fn LaneCounts.sum(self) -> Counts {
+  Counts {
+    useful: Int(@useful.sum()) / lanes.lane_words,
+    total: Int(@puzzles.sum()),
+    easy: Int(@easy.sum()),
+    not_hard: Int(@not_hard.sum()),
+  }
 }

@@ -14,30 +14,34 @@ fn suits_sums(lesson: Lesson) -> Bool {
     and lesson.targets.low > 0
 }
 
-fn Survey.by_sums(lesson: Lesson, deck: Deck, top: Int) -> Survey {
-  proved require lesson.rules.limit <= lanes.largest_number
+fn Survey.by_sums(lesson: Lesson, deck: Deck, top: RowCount) -> Survey {
+  proved require lesson.rules.limit <= lanes.largest_number and lesson.has_deck(deck)
 
   var cards = deck.numbers.flat_map(number => List.filled(lanes.lane_words, u64(number)))
   cards.grow_by(sums.word_count, 0)
   targets = lanes.lane_of(lesson.targets)
-  Survey.of_shares(deck, 65_536, top, (first, end, edit share) => {
-    share.rate_sums(lesson, deck, cards, targets, first, end)
-  })
+  bounds = share_bounds(deck, 65_536, top)
+  shares = parallel.filled_by(
+    bounds.size - 1,
+    at => rate_sums(lesson, deck, cards, targets, top, bounds[at], bounds[at + 1]),
+  )
+  Survey.of_shares(shares, proof_only(lesson), proof_only(deck), proof_only(bounds), top)
 }
 
 // `cards` has a lane for each kind.
-simd fn Share.rate_sums(
-  edit self,
+simd fn rate_sums(
   lesson: Lesson,
   deck: Deck,
   cards: [u64],
   targets: lanes.Lane,
-  first: Int,
-  end: Int,
-) {
+  top: RowCount,
+  first: Size,
+  end: Size,
+) -> Survey {
   simd512.enable()
   is_teaching = lesson.taught is not none
-  var tables = SumTables(lesson.rules.permits(:subtract)), counts = LaneCounts {}
+  var tables = SumTables(lesson.rules.permits(:subtract))
+  var share = Share { lesson, deck, top, first }, counts = LaneCounts {}
   deck.each_run_of_cards(deck.hand_size, first, end, run => {
     tables.start_run(deck.numbers, run)
     for lowest in run.first..run.end by sums.lane_count {
@@ -52,9 +56,9 @@ simd fn Share.rate_sums(
       puzzles = lanes.difference(lanes.intersection(made.all, wanted), made.excluded)
       easy = lanes.intersection(puzzles, made.within_two)
       not_hard = lanes.intersection(puzzles, made.within_three)
-      @add_lanes(edit counts, deck, run, lowest, puzzles, easy, not_hard)
+      share.add_lanes(edit counts, run, lowest, puzzles, easy, not_hard)
     }
   })
 
-  @add_counts(counts)
+  share.finish(end, counts.sum())
 }

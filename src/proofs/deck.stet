@@ -555,3 +555,40 @@ pub proof fn Deck.ranks_are_in_range(self) {
     @rank_is_in_range(hand)
   }
 }
+
+// Returns the hand that has this rank.
+pub spec fn Deck.hand_at(self, rank: Int) -> [Value] {
+  opaque
+
+  claim if 0 <= rank < @count_of(@hand_size) {
+    result.size == @hand_size and @has(result) and @rank_of(result) == rank
+  }
+
+  if 0 <= rank < @count_of(@hand_size) { @filled_below([], @hand_size, rank) } else { [] }
+}
+
+spec fn Deck.filled_below(self, above: [Value], size: Int, left: Int) -> [Value] {
+  require @has(above), 0 <= size <= @hand_size, 0 <= left < @room_below(above, size)
+  decreases size
+  claim result.size == above.size + size
+    and @has(result)
+    and @rank_of(result) == left + @rank_above(above, size)
+
+  if size == 0 {
+    proof @no_room_but_one(above)
+    proof @rank_splits([], above)
+    return above
+  }
+
+  kind = (@ways.find_where(row => row[size] > left) else @ways.size) - 1
+  proof @next_card_fits(above, size - 1, kind, left)
+  @filled_below([@numbers[kind]] + above, size - 1, left - @ways_below(kind, size))
+}
+
+pub proof fn Deck.hand_has_its_rank(self, hand: [Value]) {
+  require @has(hand), hand.size == @hand_size
+  claim 0 <= @rank_of(hand) < @count_of(@hand_size) and @hand_at(@rank_of(hand)) == hand
+
+  @rank_is_in_range(hand)
+  @rank_is_unique(hand, @hand_at(@rank_of(hand)))
+}

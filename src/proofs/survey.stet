@@ -7,16 +7,20 @@ spec fn at_least(ratings: [Rating], total: Int) -> Int {
 }
 
 // A useful hand is only off the list if `top` others on it are as good.
-spec fn Survey.is_so_far(self, hands: [[Value]], lesson: Lesson, top: Int) -> Bool {
-  @has_counted(hands, lesson)
-    and (every rating in @best { rating.is_right(lesson) and rating.total() > 0 })
-    and (every hand: Cards { rows_for(@best, hand) <= hands.count_of(hand) })
-    and min(top, @useful_count) <= @best.size <= @useful_count
+spec fn is_ranking(best: [Rating], hands: [[Value]], lesson: Lesson, top: Int) -> Bool {
+  useful_count = hands.count(hand => lesson.puzzle_total(hand) > 0)
+  (every rating in best { rating.is_right(lesson) and rating.total() > 0 })
+    and (every hand: Cards { rows_for(best, hand) <= hands.count_of(hand) })
+    and min(top, useful_count) <= best.size <= useful_count
     and every hand in hands {
       lesson.puzzle_total(hand) == 0
-        or @lists(hand)
-        or at_least(@best, lesson.puzzle_total(hand)) >= top
+        or (any rating in best { rating.hand == hand })
+        or at_least(best, lesson.puzzle_total(hand)) >= top
     }
+}
+
+spec fn Survey.is_so_far(self, hands: [[Value]], lesson: Lesson, top: Int) -> Bool {
+  @has_counted(hands, lesson) and is_ranking(@best, hands, lesson, top)
 }
 
 spec fn Survey.has_added(self, before: Survey, rating: Rating) -> Bool {
@@ -128,4 +132,96 @@ proof fn all_are_at_least(ratings: [Rating], total: Int) {
   claim every rating in ratings { rating.total() >= total }
 
   count_range(ratings, rating => rating.total() < total)
+}
+
+// The hands with ranks in `first..end`.
+spec fn hands_of(deck: Deck, first: Int, end: Int) -> [[Value]] {
+  opaque
+
+  claim result.size == max(end - first, 0)
+  claim every at, hand in result { hand == deck.hand_at(first + at) }
+
+  range_list(first, end).map(rank => deck.hand_at(rank))
+}
+
+proof fn hands_join(deck: Deck, first: Int, middle: Int, end: Int) {
+  require first <= middle <= end
+  claim hands_of(deck, first, end) == hands_of(deck, first, middle) + hands_of(deck, middle, end)
+}
+
+proof fn one_more_hand(deck: Deck, first: Int, rank: Int) {
+  require first <= rank
+  claim hands_of(deck, first, rank + 1) == hands_of(deck, first, rank) + [deck.hand_at(rank)]
+}
+
+proof fn ranks_are_all_hands(deck: Deck, lesson: Lesson) {
+  require lesson.has_deck(deck)
+
+  spec all = hands_of(deck, 0, deck.count_of(deck.hand_size))
+  claim Hands { list: all }.are_those_of(lesson)
+
+  prove every hand: Cards { all.count_of(hand) == Int(lesson.deals(hand)) } by {
+    if lesson.deals(hand) {
+      deck.hand_has_its_rank(hand)
+      rank = deck.rank_of(hand)
+      prove all[..rank].count_of(hand) == 0 and all[rank + 1..].count_of(hand) == 0
+      prove all == all[..rank] + [hand[..]] + all[rank + 1..]
+    }
+  }
+}
+
+proof fn rankings_join(
+  best: [Rating],
+  hands: [[Value]],
+  more: [Rating],
+  later: [[Value]],
+  lesson: Lesson,
+  top: Int,
+) {
+  require top >= 0, is_ranking(best, hands, lesson, top), is_ranking(more, later, lesson, top)
+  claim is_ranking(best + more, hands + later, lesson, top)
+}
+
+proof fn ranking_takes(best: [Rating], hands: [[Value]], rating: Rating, lesson: Lesson, top: Int) {
+  require is_ranking(best, hands, lesson, top), rating.is_right(lesson), rating.total() > 0
+  claim is_ranking(best + [rating], hands + [rating.hand[..]], lesson, top)
+    and are_small(best + [rating])
+}
+
+proof fn ranking_drops(best: [Rating], kept: [Rating], hands: [[Value]], lesson: Lesson, top: Int) {
+  require top >= 0, is_ranking(best, hands, lesson, top), are_best_of(kept, best, top)
+  claim is_ranking(kept, hands, lesson, top)
+  claim if kept.last() is some(last) {
+    at_least(kept, last.total()) == kept.size and last.total() > 0
+  }
+}
+
+proof fn ranking_passes(
+  best: [Rating],
+  hands: [[Value]],
+  hand: [Value],
+  least: Int,
+  lesson: Lesson,
+  top: Int,
+) {
+  require is_ranking(best, hands, lesson, top), lesson.puzzle_total(hand) < least
+  require least == 1 or at_least(best, least) >= top
+  claim is_ranking(best, hands + [hand], lesson, top)
+
+  prove at_least(best, lesson.puzzle_total(hand)) >= at_least(best, least)
+}
+
+proof fn Share.passes(self, rank: Int) {
+  require @has_ranked(rank), @lesson.puzzle_total(@deck.hand_at(rank)) < @least_total
+  claim @has_ranked(rank + 1)
+
+  one_more_hand(@deck, @first, rank)
+  ranking_passes(
+    @survey.best,
+    hands_of(@deck, @first, rank),
+    @deck.hand_at(rank),
+    @least_total,
+    @lesson,
+    @top,
+  )
 }
