@@ -43,6 +43,22 @@ pub proof fn bits_of_shift_down(a: u64, distance: Int, k: Int) {
   claim is_set(a >> distance, k) == (k >= 0 and is_set(a, k + distance))
 }
 
+pub proof fn bits_of_left_turn(a: u64, distance: Int, k: Int) {
+  require 0 <= distance < 64
+
+  about is_set(a.rotate_left(distance), k)
+  claim is_set(a.rotate_left(distance), k)
+    == (0 <= k < 64 and (is_set(a, k - distance) or is_set(a, k - distance + 64)))
+}
+
+pub proof fn bits_of_right_turn(a: u64, distance: Int, k: Int) {
+  require 0 <= distance < 64
+
+  about is_set(a.rotate_right(distance), k)
+  claim is_set(a.rotate_right(distance), k)
+    == (0 <= k < 64 and (is_set(a, k + distance) or is_set(a, k + distance - 64)))
+}
+
 pub spec fn is_reversal(a: u64, b: u64) -> Bool {
   every k in 0..64 { is_set(a, k) == is_set(b, 63 - k) }
 }

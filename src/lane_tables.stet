@@ -125,13 +125,13 @@ inline fn Parts.list_subset(edit self, deck: Deck, run: Run, lowest: Kind, words
     if not @permitted.add { continue }
 
     number = deck.numbers[kind]
-    lanes.each_positive(others, other => {
+    for other in lanes.positives(others) {
       if other + number <= lanes.largest_number { lanes.add(edit sums, other + number) }
       if @permitted.subtract { lanes.add(edit sums, (other - number).abs()) }
-    })
+    }
   }
 
-  lanes.each_positive(fresh, total => @push_operand(total, not lanes.has(sums, total)))
+  for total in lanes.positives(fresh) { @push_operand(total, not lanes.has(sums, total)) }
   @end_slot()
 }
 
@@ -209,9 +209,9 @@ pub simd fn Combiner.totals(self, run: Run, lowest: Kind) -> Lanes {
   }
 
   with_card = @parts.with_card[lane_words * lowest..]
-  lanes.each_positive(@fresh, total => {
+  for total in lanes.positives(@fresh) {
     lanes.add_all(edit totals, lanes.load(with_card, @parts.row_size * total))
-  })
+  }
 
   lanes.add_all(edit totals, made_by(@words, run.size - 1, run, lowest))
   lanes.intersection(totals, lanes.repeated<lanes.word_count>(@parts.allowed))

@@ -33,7 +33,7 @@ fn plain_outcomes(operation: Operation, operand: Int, least: Int) -> Lanes {
 test "a lane's members are visited in order" (numbers: List<Number>) {
   var lane: Lane = [0; lane_words], visited = List<Number>()
   for n in numbers { add(edit lane, n) }
-  each_positive(lane, n => visited.push(n))
+  for n in positives(lane) { visited.push(n) }
   expect visited == Set.of(numbers).keys().sorted().filter(n => n > 0)
 }
 

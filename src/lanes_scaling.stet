@@ -18,25 +18,73 @@ pub type Shuffles { rows: [[u8; 64]; row_count] = [[0; 64]; row_count] }
 
 const row_count = lane_count * lane_bytes / 64
 
-pub inline fn Shuffles.new() -> Shuffles { Shuffles {} }
+// One of a lane's 128 bits is set.
+pub spec fn Shuffles.holds(self, lane: Int, at: Int) -> Bool {
+  0 <= lane < lane_count
+    and 0 <= at <= largest_number
+    and has_bit(@rows[lane / 4][lane_bytes * (lane % 4) + at / 8], at % 8)
+}
+
+pub inline fn Shuffles.new() -> Shuffles {
+  claim every lane: Int {
+    every at: Int { not result.holds(lane, at) }
+  }
+
+  Shuffles {}
+}
 
 pub inline fn Shuffles.add(edit self, lanes: Lanes, number: Int) {
+  claim every lane in 0..lane_count {
+    every at in 0..=largest_number {
+      @holds(lane, at) == ((old self).holds(lane, at) or sets_bit(number, lanes, lane, at))
+    }
+  } by {
+    shuffle_sets_bits(old @rows[lane / 4], @rows[lane / 4], lanes, number, lane, at)
+  }
+
   pattern = patterns.all[number]
   for row in 0..row_count {
-    var words = [u64(0); 8], source = [u8(0); 64]
-    for k in 0..8 { words[k] = lanes[8 * row + k] }
-    for k in 0..64 { source[k] = u8.wrap(words[k >> 3] >> (8 * (k & 7))) }
-    for k in 0..64 {
-      is_member = source[Int(pattern.byte[k] & 63)] & pattern.bit[k] != 0
-      @rows[row][k] = if is_member { @rows[row][k] | pattern.set[k] } else { @rows[row][k] }
+    invariant every done in 0..row {
+      is_shuffled(@rows[done], (old @rows)[done], lanes, done, pattern, 64)
     }
+
+    invariant every later in row..row_count { @rows[later] == (old @rows)[later] }
+
+    shuffle(edit @rows[row], lanes, row, pattern)
+  }
+}
+
+inline fn shuffle(edit bytes: [u8; 64], lanes: Lanes, row: Int, pattern: Pattern) {
+  proved require 0 <= row < row_count
+  claim is_shuffled(bytes, old bytes, lanes, row, pattern, 64)
+
+  var words = [u64(0); 8], source = [u8(0); 64]
+  for k in 0..8 { words[k] = lanes[8 * row + k] }
+  for k in 0..64 { source[k] = u8.wrap(words[k >> 3] >> (8 * (k & 7))) }
+  for k in 0..64 {
+    invariant is_shuffled(bytes, old bytes, lanes, row, pattern, k)
+
+    is_member = source[Int(pattern.byte[k] & 63)] & pattern.bit[k] != 0
+    prove is_member == picks(lanes, row, pattern.byte[k], pattern.bit[k])
+    bytes[k] = if is_member { bytes[k] | pattern.set[k] } else { bytes[k] }
   }
 }
 
 pub inline fn Shuffles.products(self) -> Lanes {
+  claim every lane: Int {
+    every n: Int { lane_has(result, lane, n) == @holds(lane, n) }
+  }
+
   var lanes: Lanes = [0; word_count]
   for row in 0..row_count {
-    for k in 0..8 { lanes[8 * row + k] = @rows[row].load_le64(8 * k) }
+    invariant @are_loaded(lanes, 8 * row)
+
+    for k in 0..8 {
+      invariant @are_loaded(lanes, 8 * row + k)
+
+      proof bits.bits_of_loaded_word(@rows[row], 8 * k)
+      lanes[8 * row + k] = @rows[row].load_le64(8 * k)
+    }
   }
 
   lanes
@@ -45,15 +93,42 @@ pub inline fn Shuffles.products(self) -> Lanes {
 // Most quotients are below 8, and a shuffle sets only one bit of a byte. So the whole first word
 // of a lane collects those, and the second collects the rest, which are below 64.
 pub inline fn Shuffles.quotients(self) -> Lanes {
+  claim every lane in 0..lane_count {
+    every n in 0..=largest_number {
+      lane_has(result, lane, n)
+        == any at in 0..=largest_number { quotient_at(at) == n and @holds(lane, at) }
+    }
+  }
+
   words = @products()
   var lanes: Lanes = [0; word_count]
   for k in 0..word_count {
-    halves = words[k] | (words[k] >> 32)
-    quarters = halves | (halves >> 16)
-    lanes[k] = if k & 1 == 0 { ((quarters | (quarters >> 8)) & 0xff) | words[k ^ 1] } else { 0 }
+    lanes[k] = if k & 1 == 0 { folded(words[k]) | words[k ^ 1] } else { 0 }
+  }
+
+  prove every lane in 0..lane_count {
+    every n in 0..=largest_number {
+      lane_has(lanes, lane, n)
+        == any at in 0..=largest_number { quotient_at(at) == n and lane_has(words, lane, at) }
+    }
+  } by {
+    prove lanes[2 * lane] == folded(words[2 * lane]) | words[2 * lane + 1]
+      and lanes[2 * lane + 1] == 0
+    folding_gives_quotients(words, lane, n)
   }
 
   lanes
+}
+
+pub fn quotient_at(at: Number) -> Number {
+  if at < 64 { at % 8 } else { at - 64 }
+}
+
+// Joins a word's bytes into one.
+inline fn folded(word: u64) -> u64 {
+  halves = word | (word >> 32)
+  quarters = halves | (halves >> 16)
+  (quarters | (quarters >> 8)) & 0xff
 }
 
 // Byte k of a row gets `set[k]` if the byte `byte[k]` of its lanes has `bit[k]`.
@@ -65,7 +140,10 @@ data Patterns {
   quotients: List<PatternRange> = [],
 }
 
-const patterns = list_patterns()
+// The build tests this, and so fails if any pattern is wrong.
+type RightPatterns = Patterns where it.are_right()
+
+const patterns: RightPatterns = list_patterns()
 
 // An operand of 0 or 1, or a member of 0 or 1, gives nothing that fewer cards don't.
 fn list_patterns() -> Patterns {
