@@ -18,6 +18,8 @@ pub type Number = Int where 0 <= it <= largest_number
 pub type Lane = [u64; lane_words]
 pub type Lanes = [u64; word_count]
 
+pub const empty: Lane = [0; lane_words]
+
 // The number is in one of the lanes that are laid end to end in `words`.
 pub spec fn lane_has(words: [u64], slot: Int, n: Int) -> Bool {
   0 <= n <= largest_number
@@ -38,18 +40,23 @@ pub fn lane_of(range: Range) -> Lane {
   lane
 }
 
-pub inline fn has(lane: Lane, n: Number) -> Bool {
-  claim result == has_number(lane, n)
-
-  (lane[n >> 6] >> (n & 63)) & 1 == 1
-}
-
 pub inline fn add(edit lane: Lane, member: Number) {
   claim every n: Int {
     has_number(lane, n) == (has_number(old lane, n) or n == member)
   }
 
   lane[member >> 6] |= u64(1) << (member & 63)
+}
+
+pub spec fn with(lane: Lane, member: Number) -> Lane {
+  opaque
+
+  claim every n: Int {
+    has_number(result, n) == (has_number(lane, n) or n == member)
+  }
+
+  bit = u64(1) << (member & 63)
+  if member < 64 { [lane[0] | bit, lane[1]] } else { [lane[0], lane[1] | bit] }
 }
 
 pub inline fn either(a: Lane, b: Lane) -> Lane {
@@ -129,6 +136,28 @@ pub inline fn load<n>(words: [u64], slot: Size) -> [u64; n] {
   var lanes = [u64(0); n]
   for k in 0..n { lanes[k] = stored[k] }
   lanes
+}
+
+// Returns the words from this slot on.
+pub inline fn from_slot(words: [u64], slot: Size) -> [u64] {
+  claim every at: Int {
+    every n: Int {
+      lane_has(result, at, n) == (at >= 0 and lane_has(words, slot + at, n))
+    }
+  }
+
+  words[lane_words * slot..]
+}
+
+pub inline fn store_one(edit words: [u64], slot: Size, lane: Lane) {
+  claim every at: Int {
+    every n: Int {
+      lane_has(words, at, n)
+        == if at == slot { has_number(lane, n) } else { lane_has(old words, at, n) }
+    }
+  }
+
+  (words[lane_words * slot], words[lane_words * slot + 1]) = (lane[0], lane[1])
 }
 
 // Stores the first `count` lanes from this slot on.

@@ -174,11 +174,6 @@ pub inline fn item_of(entry: u64) -> Item { Int(entry & ((1 << item_bits) - 1)) 
 // Returns the slot less the kind of the lowest card.
 pub inline fn slot_of(entry: u64) -> Size { Int(entry >> item_bits) }
 
-// Visits each item, with its slot less the kind of the lowest card.
-pub inline fn Queue.each(self, visit: fn(Item, Size)) {
-  for entry in @all() { visit(item_of(entry), slot_of(entry)) }
-}
-
 // Returns where the entries end.
 inline fn fill(
   edit entries: List<u64>,

@@ -2,7 +2,7 @@
 part of survey
 
 import cpu/simd512
-import ./lane_tables { Combiner, LaneTables, made_by }
+import ./lane_tables { Combiner, LaneTables, are_made }
 import ./lanes { Lanes, lane_count }
 
 // Larger hands have too many operands in their larger piles, and do better in blocks.
@@ -40,7 +40,6 @@ fn Survey.by_lanes(lesson: Lesson, deck: Deck, top: RowCount) -> Survey {
 
 simd fn rate_lanes(lesson: LaneLesson, top: RowCount, first: Size, end: Size) -> Survey {
   simd512.enable()
-  words = lesson.tables.words[..]
   is_teaching = lesson.without_taught is not none
   var combiner = Combiner(lesson.tables)
   var without_taught = Combiner(lesson.without_taught else lesson.tables)
@@ -52,19 +51,19 @@ simd fn rate_lanes(lesson: LaneLesson, top: RowCount, first: Size, end: Size) ->
       excluded = if is_teaching {
         without_taught.totals(run, lowest)
       } else {
-        made_by(words, 1, run, lowest)
+        lesson.tables.within(1, run, lowest)
       }
 
       wanted = lanes.first_lanes(lanes.repeated<lanes.word_count>(lesson.targets), run.end - lowest)
       puzzles = lanes.difference(lanes.intersection(combiner.totals(run, lowest), wanted), excluded)
       easy = if run.size > 2 {
-        lanes.intersection(puzzles, made_by(words, 2, run, lowest))
+        lanes.intersection(puzzles, lesson.tables.within(2, run, lowest))
       } else {
         puzzles
       }
 
       not_hard = if run.size > 3 {
-        lanes.intersection(puzzles, made_by(words, 3, run, lowest))
+        lanes.intersection(puzzles, lesson.tables.within(3, run, lowest))
       } else {
         puzzles
       }
