@@ -1,7 +1,14 @@
 // Counts the puzzles of every hand from a deck, on all cores.
-part survey_shares, survey_blocks, survey_lanes, survey_sums, proofs/survey
+part survey_shares
+part survey_blocks
+part survey_lane_counts
+part survey_lanes
+part survey_sums
+part proofs/survey
+part proofs/survey_lanes
 
 import parallel
+import ./bits { has_number }
 import ./block
 import ./lanes
 import ./deck { Deck, Kind, Run }
@@ -9,6 +16,7 @@ import ./bitset { Bitset }
 import ./cards { Cards, Subsets, subsets }
 import ./puzzle { Grade, Lesson, Pool }
 import ./rules { Rules, Value }
+import ./shortcuts
 import ./solvable { can_make, makes_within, takes }
 import ./splits
 import ./tables { Tables }

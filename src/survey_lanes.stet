@@ -3,12 +3,12 @@ part of survey
 
 import cpu/simd512
 import ./lane_tables { Combiner, LaneTables, are_made }
-import ./lanes { Lanes, lane_count }
+import ./lanes { Lanes, lane_count, lane_has }
 
 // Larger hands have too many operands in their larger piles, and do better in blocks.
 const max_lane_hand = 5
 
-data LaneLesson {
+type LaneLesson {
   lesson: read Lesson,
   deck: read Deck,
   tables: LaneTables,
@@ -16,9 +16,21 @@ data LaneLesson {
   targets: lanes.Lane,
 }
 
+spec fn LaneLesson.is_ready(self) -> Bool {
+  @lesson.has_deck(@deck)
+    and @tables.are_for(@deck, @lesson.rules)
+    and (@without_taught is none) == (@lesson.taught is none)
+    and (@without_taught is not some(tables)
+      or @lesson.taught is not some(taught)
+      or tables.are_for(@deck, @lesson.rules.without(taught)))
+    and every n: Int { has_number(@targets, n) == @lesson.targets.has(n) }
+}
+
 fn Survey.by_lanes(lesson: Lesson, deck: Deck, top: RowCount) -> Survey {
   proved require lesson.rules.limit <= lanes.largest_number and lesson.has_deck(deck)
+  claim result.is_exact(lesson, top)
 
+  prove lane_tables.fits(deck, lesson.rules)
   (tables, without_taught) = parallel.both_complete(
     () => LaneTables(deck, lesson.rules),
     () => lesson.taught.map(taught => LaneTables(deck, lesson.rules.without(taught))),
@@ -32,119 +44,117 @@ fn Survey.by_lanes(lesson: Lesson, deck: Deck, top: RowCount) -> Survey {
     targets: lanes.lane_of(lesson.targets),
   }
 
+  prove prepared.is_ready()
   bounds = share_bounds(deck, 32_768, top)
   shares =
     parallel.filled_by(bounds.size - 1, at => rate_lanes(prepared, top, bounds[at], bounds[at + 1]))
   Survey.of_shares(shares, proof_only(lesson), proof_only(deck), proof_only(bounds), top)
 }
 
-simd fn rate_lanes(lesson: LaneLesson, top: RowCount, first: Size, end: Size) -> Survey {
+simd fn rate_lanes(prepared: LaneLesson, top: RowCount, first: Size, end: Size) -> Survey {
+  proved require prepared.is_ready()
+  claim result.is_share(prepared.lesson, prepared.deck, top, first, end)
+
   simd512.enable()
-  is_teaching = lesson.without_taught is not none
-  var combiner = Combiner(lesson.tables)
-  var without_taught = Combiner(lesson.without_taught else lesson.tables)
-  var share = Share { lesson: lesson.lesson, deck: lesson.deck, top, first }, counts = LaneCounts {}
-  lesson.deck.each_run(lesson.deck.hand_size, first, end, run => {
+  (lesson, deck) = (prepared.lesson, prepared.deck)
+  var combiner = Combiner(prepared.tables)
+  var without_taught = Combiner(prepared.without_taught else prepared.tables)
+  var share = Share { lesson, deck, top, first }, counts = LaneCounts {}
+  var run = deck.first_run(deck.hand_size, first, end)
+  spec start = share
+  loop {
+    invariant run.leads_to(deck, end)
+      and run.size == deck.hand_size
+      and prepared.is_served(combiner, without_taught)
+    invariant share.is_same_as(start) and share.has_counted(counts, run.rank)
+
+    deck.find_slots(edit run)
+    prove run.leads_to(deck, end)
     combiner.start_run(run)
-    if is_teaching { without_taught.start_run(run) }
-    for lowest in run.first..run.end by lane_count {
-      excluded = if is_teaching {
-        without_taught.totals(run, lowest)
-      } else {
-        lesson.tables.within(1, run, lowest)
-      }
+    if prepared.without_taught is not none { without_taught.start_run(run) }
+    prove prepared.is_served(combiner, without_taught)
+    var lowest = run.first
+    while lowest < run.end {
+      invariant run.first <= lowest <= run.end
+      invariant share.is_same_as(start) and share.has_counted(counts, run.rank + lowest - run.first)
 
-      wanted = lanes.first_lanes(lanes.repeated<lanes.word_count>(lesson.targets), run.end - lowest)
-      puzzles = lanes.difference(lanes.intersection(combiner.totals(run, lowest), wanted), excluded)
-      easy = if run.size > 2 {
-        lanes.intersection(puzzles, lesson.tables.within(2, run, lowest))
-      } else {
-        puzzles
-      }
-
-      not_hard = if run.size > 3 {
-        lanes.intersection(puzzles, lesson.tables.within(3, run, lowest))
-      } else {
-        puzzles
-      }
-
+      puzzles = prepared.puzzles(combiner, without_taught, run, lowest)
+      easy = prepared.within(2, run, lowest, puzzles)
+      not_hard = prepared.within(3, run, lowest, puzzles)
       share.add_lanes(edit counts, run, lowest, puzzles, easy, not_hard)
+      lowest = min(lowest + lane_count, run.end)
     }
-  })
 
-  share.finish(end, counts.sum())
+    if not deck.next_run(edit run, end) { return share.finish(end, counts.sum()) }
+  }
 }
 
-// Counts of puzzles and hands, which are only added together at the end of a share.
-data LaneCounts {
-  puzzles: [u64; 8] = [0; 8],
-  easy: [u64; 8] = [0; 8],
-  not_hard: [u64; 8] = [0; 8],
-  useful: [u64; 8] = [0; 8],  // This counts a hand in both of its words.
+spec fn LaneLesson.is_served(self, combiner: Combiner, without_taught: Combiner) -> Bool {
+  combiner.serves(@deck, @lesson.rules, @deck.hand_size)
+    and (@lesson.taught is not some(taught)
+      or without_taught.serves(@deck, @lesson.rules.without(taught), @deck.hand_size))
 }
 
-inline fn Share.add_lanes<n>(
-  edit self,
-  edit counts: LaneCounts,
+spec fn LaneLesson.has_hands(self, run: Run, lowest: Kind) -> Bool {
+  @is_ready()
+    and run.is_of(@deck)
+    and run.has_slots(@deck)
+    and run.size == @deck.hand_size
+    and run.first <= lowest
+}
+
+// Returns the puzzles of the run's hands from this one on.
+inline fn LaneLesson.puzzles(
+  self,
+  combiner: Combiner,
+  without_taught: Combiner,
   run: Run,
   lowest: Kind,
-  puzzles: [u64; n],
-  easy: [u64; n],
-  not_hard: [u64; n],
-) {
-  var most = [u64(0); 8], added = LaneCounts {}
-  for row in 0..n / 8 {
-    var halves = [u64(0); 8]
-    for k in 0..8 { halves[k] = u64(puzzles[8 * row + k].count_ones()) }
-    for k in 0..8 {
-      total = halves[k] + halves[k ^ 1]
-      most[k] = max(most[k], total)
-      added.useful[k] += min(total, 1)
-      added.puzzles[k] += halves[k]
-      added.easy[k] += u64(easy[8 * row + k].count_ones())
-      added.not_hard[k] += u64(not_hard[8 * row + k].count_ones())
+) -> Lanes {
+  proved require @has_hands(run, lowest) and @is_served(combiner, without_taught)
+  proved require combiner.is_at(run) and (@without_taught is none or without_taught.is_at(run))
+  claim are_puzzles(result, run, lowest, run.size, @deck, @lesson)
+
+  excluded = if @without_taught is none {
+    @tables.within(1, run, lowest)
+  } else {
+    without_taught.totals(run, lowest)
+  }
+
+  wanted = lanes.first_lanes(lanes.repeated<lanes.word_count>(@targets), run.end - lowest)
+  totals = combiner.totals(run, lowest)
+  prove are_made(totals, run, lowest, run.size, @deck, @lesson.rules)
+  prove are_made(
+    excluded,
+    run,
+    lowest,
+    if @lesson.taught is none { 1 } else { run.size },
+    @deck,
+    excluding_rules(@lesson),
+  )
+  prove every lane in 0..min(lane_count, run.end - lowest) {
+    every n: Int {
+      @lesson.has_puzzle(run.pile(@deck, lowest + lane), n)
+        == (@lesson.targets.has(n)
+          and lane_has(totals, lane, n)
+          and not lane_has(excluded, lane, n))
     }
+  } by {
+    excluded_is_no_puzzle(run.pile(@deck, lowest + lane), n, @lesson)
   }
 
-  for k in 0..8 {
-    counts.useful[k] += added.useful[k]
-    counts.puzzles[k] += added.puzzles[k]
-    counts.easy[k] += added.easy[k]
-    counts.not_hard[k] += added.not_hard[k]
-  }
-
-  var best: u8 = 0
-  for k in 0..8 {
-    best |= if most[k] >= u64(@least_total) { u8(1) << k } else { 0 }
-  }
-
-  if best == 0 { return }
-
-  @nominate_lanes(run, lowest, puzzles, easy, not_hard)
+  lanes.difference(lanes.intersection(totals, wanted), excluded)
 }
 
-simd fn Share.nominate_lanes<n>(
-  edit self,
-  run: Run,
-  lowest: Kind,
-  puzzles: [u64; n],
-  easy: [u64; n],
-  not_hard: [u64; n],
-) {
-  for lane in 0..n / lanes.lane_words {
-    total = lanes.count(puzzles, lane)
-    if total < @least_total { continue }
+// Returns those of the puzzles that take no more than this many cards.
+inline fn LaneLesson.within(self, most: Int, run: Run, lowest: Kind, puzzles: Lanes) -> Lanes {
+  proved require most > 0
+    and @has_hands(run, lowest)
+    and are_puzzles(puzzles, run, lowest, run.size, @deck, @lesson)
+  claim are_puzzles(result, run, lowest, most, @deck, @lesson)
 
-    tally = Tally.of(total, lanes.count(easy, lane), lanes.count(not_hard, lane))
-    @nominate(run, lowest + lane, tally)
-  }
-}
-
-fn LaneCounts.sum(self) -> Counts {
-  Counts {
-    useful: Int(@useful.sum()) / lanes.lane_words,
-    total: Int(@puzzles.sum()),
-    easy: Int(@easy.sum()),
-    not_hard: Int(@not_hard.sum()),
-  }
+  if most >= run.size { return puzzles }
+  made = @tables.within(most, run, lowest)
+  prove are_made(made, run, lowest, most, @deck, @lesson.rules)
+  lanes.intersection(puzzles, made)
 }
