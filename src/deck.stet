@@ -341,33 +341,11 @@ pub inline fn Deck.place(self, kinds: Kinds, size: Size, edit run: Run) {
   @find_slots(edit run)
 }
 
-// Visits the subsets with ranks in `first..end`, in order.
-pub inline fn Deck.each_run(self, size: Size, first: Size, end: Size, visit: fn(Run)) {
-  var run = @first_run(size, first, end)
-  loop {
-    invariant run.leads_to(self, end)
-
-    @find_slots(edit run)
-    visit(run)
-    if not @next_run(edit run, end) { return }
-  }
-}
-
-// The same, for a caller that doesn't use the runs' slots.
-pub inline fn Deck.each_run_of_cards(self, size: Size, first: Size, end: Size, visit: fn(Run)) {
-  var run = @first_run(size, first, end)
-  loop {
-    invariant run.leads_to(self, end)
-
-    visit(run)
-    if not @next_run(edit run, end) { return }
-  }
-}
-
 // Returns the first of the runs that cover the ranks in `first..end`, without its slots.
 pub inline fn Deck.first_run(self, size: Size, first: Size, end: Size) -> Run {
   require size <= @hand_size, first < end <= @subset_count(size)
   claim result.leads_to(self, end) and result.size == size and result.rank == first
+  claim result.highest_change == size - 1
 
   var run = Run { size, kinds: @subset_at(size, first), rank: first, highest_change: size - 1 }
   @begin(edit run, end)
@@ -380,6 +358,11 @@ pub inline fn Deck.next_run(self, edit run: Run, end: Size) -> Bool {
   claim result == ((old run).end_rank() < end)
   claim if result {
     run.leads_to(self, end) and run.size == old run.size and run.rank == (old run).end_rank()
+  }
+
+  claim if result {
+    run.highest_change < run.size
+      and every at in run.highest_change + 1..run.size { run.kinds[at] == (old run).kinds[at] }
   }
 
   spec last = run.pile(self, run.end - 1)
@@ -415,6 +398,7 @@ inline fn Deck.begin(self, edit run: Run, end: Size) {
   proved require @has_kinds(run.kinds[..run.size]) and @has(@pile_of(run.kinds[..run.size]))
   proved require @rank_of(@pile_of(run.kinds[..run.size])) == run.rank
   claim run.leads_to(self, end) and run.size == old run.size and run.rank == old run.rank
+  claim run.kinds == old run.kinds and run.highest_change == old run.highest_change
 
   run.first = run.kinds[0]
   highest = @highest_kind(run, 0)

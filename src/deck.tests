@@ -35,12 +35,16 @@ test "runs cover any stretch of ranks, and know the slots of their parts" (pips:
   first = Int(cut) / 4 % expected.size
   end = max(first + 1, expected.size - Int(cut) % 3)
   var visited = List<Cards>()
-  deck.each_run(size, first, end, run => {
+  var run = deck.first_run(size, first, end)
+  loop {
+    deck.find_slots(edit run)
     for lowest in run.first..run.end {
       visited.push(deck.cards([Kind(lowest)] + run.kinds[1..size]))
       expect_slots(deck, run, lowest)
     }
-  })
+
+    if not deck.next_run(edit run, end) { break }
+  }
 
   expect visited == expected[first..end]
 }

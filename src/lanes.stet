@@ -127,6 +127,8 @@ pub inline fn load_one(words: [u64], slot: Size) -> Lane {
 
 // Returns that lane and those after it.
 pub inline fn load<n>(words: [u64], slot: Size) -> [u64; n] {
+  claim every k in 0..n { result[k] == words[lane_words * slot + k] }
+
   claim every lane in 0..n / lane_words {
     every m: Int { lane_has(result, lane, m) == lane_has(words, slot + lane, m) }
   }

@@ -134,7 +134,7 @@ pub proof fn spares_a_card(pile: Cards, total: Int, rules: Rules) {
   }
 }
 
-proof fn steps_add_cards(
+pub proof fn steps_add_cards(
   pile: Cards,
   way: Way,
   few_count: Int,

@@ -187,6 +187,7 @@ simd fn SurveyedStock.fill(edit self, hand: Cards, edit pool: Pool) {
   puzzles = block.load(@unused, @rank)
   var easy = block.empty, not_hard = block.empty
   if not @is_all_hard[@rank] {
+    // allow(slow-guard): a hand has at most eight cards.
     deck.place(kinds, hand.size, edit @run)
     easy = @blocks.within(2, @run, kinds[0], puzzles)
     not_hard = @blocks.within(3, @run, kinds[0], puzzles)

@@ -105,6 +105,8 @@ spec fn Rating.total(self) -> Int { @tally.by_grade[0] + @tally.by_grade[1] + @t
 
 // Takes the fastest way that suits the lesson. They all give the same survey.
 pub fn Survey.of(lesson: Lesson, top: RowCount) -> Survey {
+  claim result.is_exact(lesson, top)
+
   if lesson.rules.limit > block.largest_number { return Survey.by_bitsets(lesson, top) }
 
   deck = Deck.of(lesson.deck, lesson.hand_size) else return Survey.by_bitsets(lesson, top)

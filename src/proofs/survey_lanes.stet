@@ -227,3 +227,32 @@ proof fn excluded_is_no_puzzle(hand: Cards, n: Int, lesson: Lesson) {
 
   shortcuts.cards_need_no_step(hand, n, lesson.rules, excluding_rules(lesson))
 }
+
+spec fn has_sums(made: SumLanes, lane: Int, hand: [Value], lesson: Lesson) -> Bool {
+  every n in lesson.targets.low..=lesson.targets.high { has_sum(made, lane, hand, lesson, n) }
+}
+
+spec fn has_sum(made: SumLanes, lane: Int, hand: [Value], lesson: Lesson, n: Int) -> Bool {
+  lesson.has_puzzle(hand, n)
+      == (lane_has(made.all, lane, n) and not lane_has(made.excluded, lane, n))
+    and lane_has(made.within_two, lane, n) == makes_within(hand, 2, n, lesson.rules)
+    and lane_has(made.within_three, lane, n) == makes_within(hand, 3, n, lesson.rules)
+}
+
+proof fn sums_give_puzzles(made: SumLanes, lane: Int, hand: Cards, lesson: Lesson) {
+  require suits_sums(lesson), cards.is_part_of(hand, lesson.deck)
+  require made.are_of(lane, hand, lesson.rules.permits(:subtract), lesson.taught is not none)
+  claim has_sums(made, lane, hand, lesson)
+
+  shortcuts.parts_are_within(hand, lesson.deck, lesson.rules.limit)
+  prove every n in lesson.targets.low..=lesson.targets.high {
+    has_sum(made, lane, hand, lesson, n)
+  } by {
+    excluded_is_no_puzzle(hand, n, lesson)
+    signed_sums.order_does_not_matter(hand, 1, n, lesson.rules)
+    signed_sums.order_does_not_matter(hand, 2, n, lesson.rules)
+    signed_sums.order_does_not_matter(hand, 3, n, lesson.rules)
+    signed_sums.order_does_not_matter(hand, hand.size, n, lesson.rules)
+    signed_sums.order_does_not_matter(hand, hand.size, n, excluding_rules(lesson))
+  }
+}
