@@ -91,10 +91,6 @@ pub proof fn bits_of_constants(k: Int) {
   claim is_set(~u64(0), k) == (0 <= k < 64)
 }
 
-proof fn lowest_bit_counts(word: u64) {
-  claim word.count_ones() == (word >> 1).count_ones() + Int(word & 1) by bits
-}
-
 // If a row has no number outside a range, its bits count those inside.
 pub proof fn count_of_numbers(words: [u64], low: Int, end: Int) {
   require 0 <= low <= end
@@ -129,8 +125,6 @@ proof fn count_of_words(words: [u64], size: Int) {
   if size > 0 {
     count_of_words(words, size - 1)
     count_of_word(words, size - 1, 0)
-    prove numbers_in(words, 0, 64 * size)
-      == numbers_in(words, 0, 64 * size - 64) + numbers_in(words, 64 * size - 64, 64 * size)
   }
 }
 
@@ -140,31 +134,21 @@ proof fn count_of_word(words: [u64], at: Int, first: Int) {
   claim (words[at] >> first).count_ones() == numbers_in(words, 64 * at + first, 64 * at + 64)
 
   word = words[at]
-  lowest_bit_counts(word >> first)
   prove has_number(words, 64 * at + first) == ((word >> first) & 1 == 1)
-  if first < 63 {
-    count_of_word(words, at, first + 1)
-    prove (word >> first) >> 1 == word >> (first + 1) by bits
-  }
+  if first < 63 { count_of_word(words, at, first + 1) }
 }
 
 pub proof fn bits_of_loaded_word(bytes: [u8], at: Int) {
   require 0 <= at, at + 8 <= bytes.size
   claim every k in 0..64 {
     is_set(bytes.load_le64(at), k) == has_bit(bytes[at + k / 8], k % 8)
-  } by {
-    bit_of_byte(bytes.load_le64(at), k / 8, k % 8)
   }
-
-  loaded_word_has_bytes(bytes, at)
 }
 
 pub proof fn bit_of_byte(word: u64, byte: Int, bit: Int) {
   require 0 <= byte < 8, 0 <= bit < 8
   claim has_bit(byte_of(word, byte), bit) == is_set(word, 8 * byte + bit)
   claim has_bit(u8.wrap(word >> (8 * byte)), bit) == is_set(word, 8 * byte + bit)
-
-  unfold is_set(word, 8 * byte + bit)
 }
 
 pub proof fn bytes_meet(a: u8, b: u8) {
@@ -193,6 +177,4 @@ pub proof fn one_more_bit32(word: u32, at: Int, is_on: Bool) {
 pub proof fn bit_of_half(word: u64, half: Int, bit: Int) {
   require 0 <= half < 2, 0 <= bit < 32
   claim has_bit32(u32.wrap(word >> (32 * half)), bit) == is_set(word, 32 * half + bit)
-
-  unfold is_set(word, 32 * half + bit)
 }

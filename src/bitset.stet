@@ -25,13 +25,7 @@ pub fn Bitset.of(numbers: [Value]) -> Bitset {
   }
 
   var set = Bitset()
-  for at, number in numbers {
-    invariant every n: Int {
-      set.holds(n) == any i in 0..at { numbers[i] == n }
-    }
-
-    set.add(number)
-  }
+  for number in numbers { set.add(number) }
 
   set
 }
@@ -65,7 +59,6 @@ pub fn Bitset.largest(self) -> Value? {
   }
 
   last = try @words.last()
-  proof bits.highest_bit(last)
   64 * (@words.size - 1) + last.bit_width() - 1
 }
 
@@ -91,8 +84,6 @@ pub Members is Iterator {
     }
 
     while @remaining == 0 {
-      invariant every n: Int { @has_left(n) == (old self).has_left(n) }
-
       @remaining = try @words.get(@at + 1)
       @at += 1
     }
@@ -209,11 +200,7 @@ fn trim(edit words: List<u64>) {
   claim words.size == 0 or words[words.size - 1] != 0
   claim every n: Int { has_number(words, n) == has_number(old words, n) }
 
-  while words.last() == 0 {
-    invariant every n: Int { has_number(words, n) == has_number(old words, n) }
-
-    words.pop()
-  }
+  while words.last() == 0 { words.pop() }
 }
 
 // Returns n's bit in the word that holds it.

@@ -300,10 +300,7 @@ fn first_positive_gap(words: [u64]) -> Int {
     invariant every n in 1..64 * at { has_number(words, n) }
 
     gaps = if at == 0 { ~word & ~bit(0) } else { ~word }
-    if gaps != 0 {
-      proof bits.lowest_bit(gaps)
-      return 64 * at + gaps.trailing_zeros()
-    }
+    if gaps != 0 { return 64 * at + gaps.trailing_zeros() }
   }
 
   64 * words.size

@@ -135,11 +135,7 @@ pub inline fn count(block: Block) -> Int {
   claim result == block.sum(word => word.count_ones())
 
   var total: u64 = 0
-  for k in 0..block_words {
-    invariant total == block[..k].sum(word => word.count_ones())
-
-    total += u64(block[k].count_ones())
-  }
+  for k in 0..block_words { total += u64(block[k].count_ones()) }
 
   Int(total)
 }
@@ -180,7 +176,6 @@ pub inline fn smallest(block: Block) -> Number? {
   used = used_words(block)
   if used == 0 { return none }
   at = used.trailing_zeros()
-  proof bits.lowest_bit(block[at])
   64 * at + block[at].trailing_zeros()
 }
 

@@ -133,10 +133,6 @@ simd fn Combiner.outcomes(edit self, splits: Splits, lowest: Kind, wanted: Block
         @sums_and_differences<1>(words)
       },
     )
-    prove every n in 0..=largest_number {
-      (if has_number(sums, n) { trial.by_card(n, splits.size) or trial.by_term(n) })
-        and if has_number(missing, n) and trial.by_term(n) { has_number(sums, n) }
-    }
 
     missing = block.difference(missing, sums)
     if @permitted.multiply {
@@ -146,17 +142,10 @@ simd fn Combiner.outcomes(edit self, splits: Splits, lowest: Kind, wanted: Block
         @products<1>(words)
       }
 
-      prove every n in 0..=largest_number {
-        (if has_number(products, n) { trial.by_factor(n) })
-          and if has_number(missing, n) and trial.by_factor(n) { has_number(products, n) }
-      }
-
       missing = block.difference(missing, products)
     }
 
-    prove every n in 512..=largest_number { not trial.must_divide(n) } by {
-      trial.quotients_are_small(n)
-    }
+    prove every n in 512..=largest_number { not trial.must_divide(n) }
 
     if @permitted.divide and block.has_any_within(missing, block.half_words) {
       missing = block.difference(missing, @quotients(splits, lowest, missing))
@@ -289,13 +278,6 @@ inline fn partners_of(factors: [u64], words: [u64]) -> Partners {
   var partners = block.no_partners()
   for at, entry in factors {
     invariant every i in 0..at { item_of(factors[i]) <= largest_small_factor }
-    invariant every factor in 0..=largest_small_factor {
-      every n in 0..512 {
-        has_number(partners[factor], n) == any i in 0..at {
-          item_of(factors[i]) == factor and slot_has(words, slot_of(factors[i]), n)
-        }
-      }
-    }
 
     add_partners(edit partners, item_of(entry), block.load_half(words, slot_of(entry), 0))
   }

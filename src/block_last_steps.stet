@@ -49,7 +49,6 @@ inline fn has_last_step(tables: BlockTables, few: Int, many: Int, total: Number)
   }
 
   for known in operands_for(tables, few, many, total) {
-    invariant _rest.is_for(tables, few, many, total)
     invariant every done: Number {
       every partner: Number {
         if is_last_step(tables, few, many, done, partner, total) { _rest.has_left(done) }
@@ -150,10 +149,6 @@ OperandsFor is Iterator {
     claim if result is some(operand) { has_item(@lists.list(@few), operand) }
 
     while @found == 0 {
-      invariant @lists == old @lists
-        and @few == old @few
-        and @partners == old @partners
-        and @total == old @total
       invariant every n: Number {
         if (old self).has_left(n) { @has_left(n) }
       }
@@ -209,7 +204,6 @@ inline fn partners_for(words: [u64], many: Int, known: Number, total: Number) ->
     }
 
     is_present = block.has(words, many, min(partner, largest_number))
-    proof bits.one_more_bit32(present, at, is_present & (0 < partner) & (partner <= largest_number))
     present |= u32(is_present & (0 < partner) & (partner <= largest_number)) << at
   }
 
@@ -232,7 +226,6 @@ PartnersFor is Iterator {
     claim result is not none or every n: Int { not @has_left(n) }
 
     if @present == 0 { return none }
-    proof bits.lowest_bit32(@present)
     partner = @candidates[@present.trailing_zeros()]
     @present &= @present - 1
     Number(partner)
@@ -266,14 +259,6 @@ inline fn operations_for(permitted: Permitted, left: Number, right: Number, outc
       == is_permitted_step(permitted, left, operation, right, outcome)
   }
 
-  prove is_permitted_step(permitted, left, :add, right, outcome)
-    == (permitted.add and left + right == outcome)
-  prove is_permitted_step(permitted, left, :subtract, right, outcome)
-    == (permitted.subtract and left - right == outcome)
-  prove is_permitted_step(permitted, left, :multiply, right, outcome)
-    == (permitted.multiply and left * right == outcome)
-  prove is_permitted_step(permitted, left, :divide, right, outcome)
-    == (permitted.divide and outcome * right == left)
   u8(permitted.add & (left + right == outcome))
     | (u8(permitted.subtract & (left - right == outcome)) << 1)
     | (u8(permitted.multiply & (left * right == outcome)) << 2)
@@ -292,13 +277,7 @@ inline fn possible_operands(row: [u16], partners: Block, total: Number) -> u32 {
   simd512.enable()
   words = half_words(partners)
   var found = [u32(0); row_size]
-  for k in 0..row_size {
-    invariant every i in 0..k {
-      if row[i] <= largest_number and is_useful(row[i], partners, 0, total) { found[i] & 1 != 0 }
-    }
-
-    found[k] = is_possible(row[k], words, total)
-  }
+  for k in 0..row_size { found[k] = is_possible(row[k], words, total) }
 
   u32(masks.bitmask_x16(k => found[k] & 1 != 0))
 }
@@ -308,9 +287,7 @@ spec fn has_in_halves(words: [u32; 32], n: Int) -> Bool {
 }
 
 inline fn half_words(partners: Block) -> [u32; 32] {
-  claim every n in 0..=largest_number { has_in_halves(result, n) == has_number(partners, n) } by {
-    bits.bit_of_half(partners[n / 64], n / 32 % 2, n % 32)
-  }
+  claim every n in 0..=largest_number { has_in_halves(result, n) == has_number(partners, n) }
 
   var words = [u32(0); 32]
   for k in 0..32 { words[k] = u32.wrap(partners[k >> 1] >> (32 * (k & 1))) }
@@ -326,7 +303,6 @@ inline fn is_possible(operand: u16, words: [u32; 32], total: Number) -> u32 {
       result & 1 != 0
     }
   } by {
-    partner_is_candidate(total, operand, partner)
     floats_divide(max(Int(operand), total), min(Int(operand), total), partner)
   }
 

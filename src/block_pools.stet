@@ -37,7 +37,6 @@ pub fn BlockLesson.new(lesson: Lesson, deck: Deck) -> BlockLesson {
 
   var kind_by_number = List.filled(lesson.rules.limit + 1, u16(0))
   for kind, number in deck.numbers { kind_by_number[number] = u16(kind) }
-  prove is_within(deck.all_cards, lesson.rules.limit)
   (tables, without_taught) = parallel.both_complete(
     () => BlockTables(deck, lesson.rules),
     () => lesson.taught.map(taught => BlockTables(deck, lesson.rules.without(taught))),
@@ -102,7 +101,6 @@ pub inline fn Finder.start_run(edit self, edit run: Run) {
   claim @blocks == old @blocks and run.is_same_as(old run) and @is_at(run)
 
   @blocks.deck.find_slots(edit run)
-  prove run.is_of(@blocks.deck)
   @splits.find(run)
   @combiner.start_run()
   @without_taught.start_run()

@@ -159,7 +159,6 @@ inline fn add_pending(
   }
 
   for at, split in splits {
-    invariant count <= pending.size and every i in 0..count { pending[i].0 != 0 }
     invariant every divisor in 0..32 {
       every slot: Int {
         is_pending(pending, 0, count, divisor, slot)
@@ -171,7 +170,6 @@ inline fn add_pending(
     }
 
     divisors = factor_bits[Int(split.few) + to_few] & useful
-    proof bits.bits_of_intersection32(factor_bits[Int(split.few) + to_few], useful)
     pending[count] = (divisors, u32(Int(split.many) + to_many))
     count += Int(divisors != 0)
   }
@@ -246,21 +244,7 @@ inline fn add_each_few_over_many(
     )
   }
 
-  for at, split in splits {
-    invariant every n in 0..=largest_number {
-      gained(
-        old quotients,
-        quotients,
-        n,
-        any i in 0..at {
-          is_few_over_many(splits[i], words, lists, to_few, to_many, n, false)
-        },
-        n >= max(least, 1) and any i in 0..at {
-          is_few_over_many(splits[i], words, lists, to_few, to_many, n, true)
-        },
-      )
-    }
-
+  for split in splits {
     add_few_over_many(
       edit quotients,
       lists.of(Int(split.few) + to_few),
@@ -289,12 +273,7 @@ inline fn add_few_over_many(
     )
   }
 
-  for at, dividend in reverse dividends {
-    invariant every n in 0..=largest_number {
-      is_found = any i in at..dividends.size { is_quotient(n, dividends[i], words, many) }
-      gained(old quotients, quotients, n, is_found, is_found and n >= max(least, 1))
-    }
-
+  for dividend in reverse dividends {
     if Int(dividend) < 2 * least { return }
     add_quotients_of(edit quotients, dividend, words, many, least)
   }
@@ -393,7 +372,6 @@ inline fn divisions(dividend: Number) -> [Division] {
 
   found =
     all_divisions.all[Int(all_divisions.starts[dividend])..Int(all_divisions.starts[dividend + 1])]
-  prove are_divisions(found, dividend)
   proof divisions_are_all(found, dividend)
   found
 }

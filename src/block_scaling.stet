@@ -130,8 +130,6 @@ pub inline fn add_small_quotients(edit quotients: Block, partners: [Partners; 2]
         == (has_number(old quotients, n) or any i in 0..at { shrinks[i].gives(n, partners) })
     }
 
-    invariant every i in 0..at { shrinks[i].largest_quotient >= least }
-
     proof shrinks_are_in_order(at)
     if shrink.largest_quotient < least { break }
 
@@ -195,18 +193,7 @@ inline fn Products.add_stretched<first_half>(edit self, lower: Half, pattern: St
 
   source = half_bytes(lower)  // Twice any number in the other half is too large.
   for k in 64 * first_half..block_bytes {
-    invariant every i in 0..block_bytes {
-      @bytes[i]
-        == (old @bytes)[i]
-          | if 64 * first_half <= i < k and picks(lower, pattern.byte[i], pattern.bit[i]) {
-            pattern.set[i]
-          } else {
-            0
-          }
-    }
-
     is_member = is_picked(source, pattern.byte[k], pattern.bit[k])
-    prove is_member == picks(lower, pattern.byte[k], pattern.bit[k])
     @bytes[k] |= if is_member { pattern.set[k] } else { 0 }
   }
 }

@@ -71,12 +71,7 @@ pub simd fn BlockSearch.start_hand(edit self, kinds: Kinds) {
   claim @deck == old @deck and @rules == old @rules and @hand == hand
 
   var repeats: Pile = 0
-  for at in 1..@deck.hand_size {
-    invariant are_repeats(repeats, hand)
-
-    proof picks.one_more_bit(repeats, at - 1, kinds[at - 1] == kinds[at])
-    repeats |= Int(kinds[at - 1] == kinds[at]) << (at - 1)
-  }
+  for at in 1..@deck.hand_size { repeats |= Int(kinds[at - 1] == kinds[at]) << (at - 1) }
 
   @deck.find_all_slots(kinds, edit @slots)
   (@repeats, @hand) = (repeats, proof_only(hand))
@@ -106,7 +101,6 @@ pub simd fn BlockSearch.find_steps(edit self, target: Number, edit steps: List<S
   spec first = piles.find_where(pile => start.is_shortest(pile, target, fewest)) else 0
   prove first < piles.size and start.is_shortest(piles[first], target, fewest)
   for at, pile in piles {
-    invariant @is_same_as(start)
     invariant if least_cost == u32.max_value() {
       best == whole
     } else {
@@ -133,7 +127,6 @@ pub simd fn BlockSearch.find_steps(edit self, target: Number, edit steps: List<S
     proof @no_pile_is_shorter(pile, target)
     prove start.is_shortest(pile, target, fewest)
     route = @route(pile, target)
-    proof bits_of_both(always_used, route.always_used)
     always_used &= route.always_used
     if route.cost < least_cost { (best, least_cost) = (pile, route.cost) }
   }
@@ -162,12 +155,9 @@ pub simd fn BlockSearch.is_made_in(self, tables: BlockTables, target: Number) ->
 
   whole = @whole_hand()
   splits = splits_of(whole)
-  for at, few in splits {
-    invariant every i in 0..at { not @splits_to(tables, splits[i], target) }
-
+  for few in splits {
     if @is_distinct(few, whole)
         and has_last_step(tables, @slots[few], @slots[whole ^ few], target) {
-      prove @splits_to(tables, few, target)
       return true
     }
   }
@@ -245,7 +235,6 @@ simd fn BlockSearch.find_route(edit self, key: Size, pile: Pile, total: Number) 
   var best = Route {}, always_used: u8 = 0b1111
   splits = splits_of(pile)
   for at, few in splits {
-    invariant @is_same_as(old self) and best.is_so_far(key, pile)
     invariant if is_fresh(picked(@hand, pile), total, @rules) {
       every operation: Operation {
         has_operation(always_used, operation) == every i in 0..at {
@@ -290,8 +279,6 @@ inline fn BlockSearch.try_split(
   (few_slot, many_slot) = (@slots[few], @slots[many])
   spec counts = is_fresh(picked(@hand, pile), total, @rules)
   for known in operands_for(tables, few_slot, many_slot, total) {
-    invariant @is_same_as(old self) and best.is_so_far(key, pile)
-    invariant _rest.is_for(tables, few_slot, many_slot, total)
     invariant if counts {
       every operation: Operation {
         if has_operation(always_used, operation) {
@@ -340,7 +327,6 @@ inline fn BlockSearch.try_operand(
   many_slot = @slots[many]
   spec counts = is_fresh(picked(@hand, pile), total, @rules)
   for partner in partners_for(tables.words, many_slot, known, total) {
-    invariant @is_same_as(old self) and best.is_so_far(key, pile)
     invariant every n: Int {
       if _rest.has_left(n) { n > 0 and slot_has(tables.words, many_slot, n) }
     }

@@ -66,7 +66,6 @@ pub fn set_puzzles(
   puzzles.reserve(places.size)
   for at in places {
     invariant are_honest(solved, lesson.rules)
-    invariant every puzzle in puzzles { puzzle.is_honest() and puzzle.answer.rules == lesson.rules }
 
     puzzles.push(solved[at].take() else panic("each place is taken once"))
   }
@@ -98,11 +97,7 @@ fn solve_batch(
     search: BlockSearch(blocks.deck, blocks.tables, lesson.rules),
   }
 
-  for at, edit puzzle in batch {
-    invariant solver.blocks == blocks and are_honest(batch[..at], lesson.rules)
-
-    puzzle = solver.solve(choices[at])
-  }
+  for at, edit puzzle in batch { puzzle = solver.solve(choices[at]) }
 }
 
 type Solver {

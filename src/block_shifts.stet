@@ -142,10 +142,6 @@ pub inline fn Shifts.magnitudes(self) -> Block {
     reversed[k] = signed[zero_word - 1 - k].reverse_bits()
   }
 
-  prove every n in 0..=largest_number {
-    has_number(reversed, n) == has_number(signed, largest_number - n)
-  }
-
   for k in 0..block_words {
     invariant every n in 0..64 * k {
       has_number(block, n)
@@ -173,12 +169,6 @@ inline fn Shifts.settled(self) -> [u64; 2 * block_words] {
     }
 
     for k in 0..half_words {
-      invariant every at in 0..half_words * row + k {
-        signed[at] == @kept[at / 8][at % 8]
-          and carried[at] == @carried[at / 8][at % 8] >> 1
-          and borrowed[at] == @borrowed[at / 8][at % 8] <<% 1
-      }
-
       word = half_words * row + k
       (signed[word], carried[word]) = (@kept[row][k], @carried[row][k] >> 1)
       borrowed[word] = @borrowed[row][k] <<% 1
@@ -200,8 +190,6 @@ inline fn Shifts.shift_up(edit self, row: Int, words: Half, distance: Int) {
   require 0 <= distance < 64
   claim every n in -largest_number..=largest_number {
     @holds(n) == ((old self).holds(n) or has_number(words, n - 512 * (row - 2) - distance))
-  } by {
-    moved_bit(words, row, n + 64 * zero_word, -distance)
   }
 
   or_each_word_up(edit @kept, row, words, distance)
@@ -212,8 +200,6 @@ inline fn Shifts.shift_down(edit self, row: Int, words: Half, distance: Int) {
   require 0 <= distance < 64
   claim every n in -largest_number..=largest_number {
     @holds(n) == ((old self).holds(n) or has_number(words, n - 512 * (row - 2) + distance))
-  } by {
-    moved_bit(words, row, n + 64 * zero_word, distance)
   }
 
   or_each_word_down(edit @kept, row, words, distance)
@@ -255,16 +241,4 @@ spec fn gained_bits(
 
 spec fn word_has(words: Half, word: Int, bit: Int) -> Bool {
   0 <= word < half_words and is_set(words[word], bit)
-}
-
-// A bit that's less than a word away is in the same word, or in one beside it.
-proof fn moved_bit(words: Half, row: Int, at: Int, offset: Int) {
-  require at >= 0, -64 < offset < 64
-
-  spec word = at / 64 - half_words * row
-  spec bit = at % 64 + offset
-  claim has_number(words, at - 512 * row + offset)
-    == (word_has(words, word, bit)
-      or word_has(words, word - 1, bit + 64)
-      or word_has(words, word + 1, bit - 64))
 }

@@ -55,14 +55,12 @@ pub fn BlockTables.new(deck: Deck, rules: Rules) -> BlockTables {
     start = block_words * deck.first_slot(size)
     end = start + block_words * deck.subset_count(size)
     spec (earlier_words, earlier_operands) = (words, operands)
-    proof deck.sizes_are_in_order(1, size)
     proof deck.sizes_are_in_order(size, deck.hand_size)
     proof if is_valid { tables_stay(words, words[..start], deck, rules, size - 1) }
     built = build(deck, size, rules, operands, words[..start], edit words[start..end])
     proof if is_valid { tables_grow(earlier_words, words, deck, rules, size) }
     if 2 * size > deck.hand_size { continue }
 
-    proof deck.sizes_are_in_order(size, size + 1)
     operands.append(built)
     operands.skip_to(deck.first_slot(size + 1))
     proof if is_valid {
@@ -174,12 +172,7 @@ fn build_share(
   spec sources = combiner.sources()
   loop {
     invariant run.leads_to(deck, end) and run.size == size and run.rank >= first
-    invariant splits.numbers == deck.numbers and combiner.sources() == sources
     invariant found.ends_at(if has_operands { run.rank - first } else { 0 })
-    invariant if is_valid { are_ranked_tables(out, deck, rules, size, first, run.rank) }
-    invariant if is_valid and has_operands {
-      are_ranked_operands(found, deck, rules, size, first, run.rank)
-    }
 
     deck.find_slots(edit run)
     prove run.leads_to(deck, end)
@@ -188,7 +181,6 @@ fn build_share(
     for lowest in run.first..run.end {
       spec rank = run.rank + lowest - run.first
 
-      invariant combiner.sources() == sources and combiner.is_ready_for(splits)
       invariant found.ends_at(if has_operands { rank - first } else { 0 })
       invariant if is_valid { are_ranked_tables(out, deck, rules, size, first, rank) }
       invariant if is_valid and has_operands {

@@ -63,7 +63,6 @@ pub Subsets is Iterator {
     if @is_done { return none }
     subset = @positions.map(at => @cards[at])
     proof chosen_is_choice(@cards, @positions)
-    prove subset == chosen(@cards, @positions)
     @is_done = not advance(@cards, edit @positions)
     subset  // allow(slow-guard): a subset has only a few cards
   }
@@ -83,7 +82,6 @@ fn advance(cards: [Value], edit positions: [Int]) -> Bool {
   }
 
   for slot in reverse 0..positions.size {
-    invariant positions == old positions
     invariant every pile: Cards {
       every later in slot..positions.size {
         if is_choice(pile, cards, positions.size) { not is_first_lower_at(before, pile, later) }
@@ -120,14 +118,6 @@ fn advance(cards: [Value], edit positions: [Int]) -> Bool {
     }
 
     return true
-  }
-
-  prove every pile: Cards {
-    if pile.size == positions.size {
-      comes_before(pile, before) or pile == before or comes_before(before, pile)
-    }
-  } by {
-    one_comes_first(pile, before)
   }
 
   false

@@ -78,14 +78,12 @@ pub fn Deck.of(cards: Cards, hand_size: Size) -> Deck? {
   var ways: List<Ways> = [[1, 0, 0, 0, 0, 0, 0, 0, 0]], dealt = 0
   while dealt < cards.size {
     invariant 0 <= dealt <= cards.size and are_kinds(numbers, copies, cards, dealt)
-    invariant are_ways(ways, copies, hand_size)
     invariant are_lowest(lowest_cards, min(dealt, hand_size), numbers, ways, cards)
     invariant every size in dealt + 1..=hand_size { ways[numbers.size][size] == 0 }
 
     (kind, count) = (numbers.size, copies_at(cards, dealt))
     for at in dealt..min(dealt + count, max_hand_size) { lowest_cards[at] = kind }
     row = try with_kind(ways[kind], count, hand_size)
-    prove every size in dealt + count + 1..=hand_size { row[size] == 0 }
     ways.push(row)
     numbers.push(cards[dealt])
     copies.push(count)
@@ -119,8 +117,6 @@ fn with_kind(lower: Ways, copies: Int, hand_size: Size) -> Ways? {
 
   var row = lower
   for size in 1..hand_size + 1 {
-    invariant every done in 0..size { row[done] == with_copies(lower, done, copies) }
-
     var total = lower[size]
     for taken in 1..min(copies, size) + 1 {
       invariant total == with_copies(lower, size, taken - 1)
@@ -141,8 +137,6 @@ fn list_first_slots(counts: Ways, hand_size: Size) -> [Int; max_hand_size + 1]? 
   var first_slots = [spare_slots; max_hand_size + 1]
   first_slots[0] = 0  // No cards make nothing, which is what a spare slot holds.
   for size in 1..hand_size {
-    invariant are_first_slots(first_slots, counts, size)
-
     first_slots[size + 1] = Int(try u32.of(i128(first_slots[size]) + counts[size] + spare_slots))
   }
 
@@ -170,12 +164,7 @@ pub fn Deck.rank(self, kinds: [Kind]) -> Size {
   claim if @has_kinds(kinds) { result == @rank_of(@pile_of(kinds)) }
 
   var rank = 0
-  for at, kind in kinds {
-    invariant if @has_kinds(kinds) { rank == @rank_of(@pile_of(kinds)[..at]) }
-
-    proof if @has_kinds(kinds) { @rank_grows(@pile_of(kinds), at, kind) }
-    rank += @ways[kind][at + 1]
-  }
+  for at, kind in kinds { rank += @ways[kind][at + 1] }
 
   rank
 }
@@ -190,7 +179,6 @@ pub fn Deck.subset_at(self, size: Size, rank: Size) -> Kinds {
   spec var above: [Value] = []
   for at in reverse 0..size {
     invariant @has_kinds(kinds[at..size]) and above == @pile_of(kinds[at..size])
-    invariant @has(above) and 0 <= left < @room_below(above, at)
     invariant rank == left + @rank_above(above, at)
 
     kind = @ways.partition_point(row => row[at + 1] <= left) - 1
@@ -373,8 +361,6 @@ pub inline fn Deck.next_run(self, edit run: Run, end: Size) -> Bool {
   proof @lowest_is_highest(last, run.end - 1)
   var at = 1
   while run.kinds[at] == @highest_kind(run, at) {
-    invariant 1 <= at < run.size and @is_last_below(last, at)
-
     prove last[at + 1..] == @pile_of(run.kinds[at + 1..run.size])
     proof @stays_last(last, at, run.kinds[at])
     at += 1
@@ -420,7 +406,6 @@ inline fn Deck.highest_kind(self, run: Run, at: Size) -> Int {
   above = run.kinds[at + 1]
   last_copy = at + @copies[above]
   proof if at < run.size and @has_kinds(run.kinds[at + 1..run.size]) {
-    @kind_of_number(above)
     copies_in_a_row(@pile_of(run.kinds[at + 1..run.size]), @copies[above])
   }
 
@@ -437,21 +422,12 @@ pub inline fn Deck.find_slots(self, edit run: Run) {
   run.repeats = 0
   proof picks.picked_from_first(fixed, 0, 0)
   for card in 0..run.size - 1 {
-    invariant run.is_same_as(old run)
-    invariant every mask in 0..1 << card { run.has_slots_for(self, mask) }
-    invariant every at in 0..8 {
-      if is_picked(run.repeats, at) { at + 2 < run.size and run.kinds[at + 1] == run.kinds[at + 2] }
-    }
-
     ways = @ways[run.kinds[card + 1]]
     if card > 0 {
-      proof picks.one_more_bit(run.repeats, card - 1, run.kinds[card] == run.kinds[card + 1])
       run.repeats |= Int(run.kinds[card] == run.kinds[card + 1]) << (card - 1)
     }
 
-    spec repeats = run.repeats
     for lower in 0..1 << card {
-      invariant run.is_same_as(old run) and run.repeats == repeats
       invariant every mask in 0..lower + (1 << card) { run.has_slots_for(self, mask) }
 
       proof picks.one_more_pick(fixed, lower, card)
@@ -474,8 +450,6 @@ pub inline fn Deck.find_all_slots(self, hand: Kinds, edit slots: [u32; 2 * mask_
   slots[0] = 0
   proof picks.picked_from_first(cards, 0, 0)
   for card in 0..@hand_size {
-    invariant every mask in 0..1 << card { slots[mask] == @slot_of(picked(cards, mask)) }
-
     ways = @ways[hand[card]]
     for lower in 0..1 << card {
       invariant every mask in 0..lower + (1 << card) {

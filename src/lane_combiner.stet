@@ -123,9 +123,6 @@ pub simd fn Combiner.totals(self, run: Run, lowest: Kind) -> Lanes {
   simd512.enable()
   permitted = @parts.permitted
   var totals = shifted(@terms.all(), @words, lowest, permitted).magnitudes()
-  prove every lane in 0..lane_count {
-    every n in 0..=largest_number { lane_has(totals, lane, n) == @by_term(lowest + lane, n) }
-  }
 
   if permitted.multiply {
     lanes.add_all(edit totals, products(@product_patterns.all(), @words, lowest))
@@ -137,9 +134,6 @@ pub simd fn Combiner.totals(self, run: Run, lowest: Kind) -> Lanes {
 
   @add_with_card(edit totals, lowest)
   lanes.add_all(edit totals, made_by(@words, run.size - 1, run, lowest))
-  prove every lane in 0..lane_count {
-    every n in 0..=largest_number { lane_has(totals, lane, n) == @tries(run, lowest + lane, n) }
-  }
 
   lanes.intersection(totals, lanes.repeated<lanes.word_count>(@parts.allowed))
 }
@@ -165,11 +159,6 @@ inline fn shifted(terms: [u64], words: [u64], lowest: Kind, permitted: Permitted
     }
 
     others: Lanes = lanes.load(later, slot_of(entry))
-    prove every lane in 0..lane_count {
-      every n: Int {
-        lane_has(others, lane, n) == lane_has(words, slot_of(entry) + lowest + lane, n)
-      }
-    }
 
     if permitted.add { shifts.add_sums(others, item_of(entry)) }
     if permitted.subtract { shifts.add_differences(others, item_of(entry)) }
@@ -217,11 +206,6 @@ inline fn shuffled(patterns: [u64], words: [u64], lowest: Kind) -> Shuffles {
     }
 
     others: Lanes = lanes.load(later, slot_of(entry))
-    prove every lane in 0..lane_count {
-      every n: Int {
-        lane_has(others, lane, n) == lane_has(words, slot_of(entry) + lowest + lane, n)
-      }
-    }
 
     shuffles.add(others, item_of(entry))
   }

@@ -75,7 +75,6 @@ fn Operands.add_size(edit self, deck: Deck, rules: Rules, size: Size, words: [u6
   claim @ends_at(deck.start_of(size + 1)) and are_operands(self, deck, rules, size, 0)
 
   if size == 1 { @add_cards(deck, rules, words) } else { @add_piles(deck, rules, size, words) }
-  proof deck.sizes_are_in_order(size, size + 1)
   spec before = self
   @skip_to(deck.first_slot(size + 1))
   proof size_is_done(before, self, deck, rules, size)
@@ -88,8 +87,6 @@ fn Operands.add_cards(edit self, deck: Deck, rules: Rules, words: [u64]) {
   claim @ends_at(deck.start_of(1) + deck.count_of(1))
     and are_operands(self, deck, rules, 0, deck.count_of(1))
 
-  proof deck.rank_of_card(0)
-  prove are_operands(self, deck, rules, 0, 0) by { none_are_ranked(self, deck, rules) }
   for kind in 0..deck.numbers.size {
     invariant @ends_at(deck.start_of(1) + kind) and are_operands(self, deck, rules, 0, kind)
 
@@ -97,10 +94,6 @@ fn Operands.add_cards(edit self, deck: Deck, rules: Rules, words: [u64]) {
     spec before = self
     proof deck.rank_of_card(kind)
     totals = lanes.load_one(words, deck.first_slot(1) + kind)
-    prove every n: Int { has_number(totals, n) == is_fresh(card, n, rules) } by {
-      prove is_table(words, deck.slot_of(card), card, rules)
-      shortcuts.one_card(card, n, rules)
-    }
 
     @push(totals, lanes.empty, rules.permitted(), proof_only(card), proof_only(rules))
     proof one_more_slot(before, self, deck, rules, card)
@@ -161,15 +154,12 @@ inline fn fresh_and_sums(
 
   proof whole_has_slot(run, deck, lowest)
   var fresh = lanes.load_one(words, run.moving_slots[run.all_fixed()] + lowest), sums = lanes.empty
-  prove is_table(words, deck.slot_of(pile), pile, rules)
   for card in 0..run.size {
     invariant every n: Int {
       has_number(fresh, n)
         == (can_make(pile, n, rules)
           and every at in 0..card { not can_make(pile.without(at), n, rules) })
     }
-
-    invariant every n: Int { not (has_number(sums, n) and is_term(pile, n, rules)) }
 
     (kind, slot) = if card == 0 {
       (lowest, run.fixed_slots[run.all_fixed()])
@@ -180,15 +170,11 @@ inline fn fresh_and_sums(
     others = lanes.load_one(words, slot)
     proof splits.slot_without_card(run, deck, lowest, card)
     proof others_have_table(words, deck, rules, pile, card)
-    prove every n: Int {
-      has_number(others, n) == can_make(pile.without(card), n, rules)
-    }
 
     fresh = lanes.without(fresh, others)
     if not permitted.add { continue }
 
     with_card = sums_with(others, deck.numbers[kind], permitted.subtract)
-    prove deck.numbers[kind] == pile[card]
     prove every n: Int { not (has_number(with_card, n) and is_term(pile, n, rules)) } by {
       card_gives_no_term(others, pile, card, deck, n, rules)
     }
@@ -252,8 +238,6 @@ inline fn Operands.push(
     if permitted.divide { fresh } else { lanes.empty },
     :divide,
   )
-  prove are_patterns(@product_patterns.list(slot), pile, rules, :multiply)
-  prove are_patterns(@quotient_patterns.list(slot), pile, rules, :divide)
 }
 
 inline fn push_terms(edit lists: SlotLists, terms: Lane) {
@@ -264,7 +248,6 @@ inline fn push_terms(edit lists: SlotLists, terms: Lane) {
   }
 
   for term in lanes.positives(terms) {
-    invariant lists.slot_count() == old lists.slot_count() and lists.keeps(old lists)
     invariant every n: Int {
       (n > 0 and has_number(terms, n)) == (has_item(lists.pending(), n) or _rest.has_left(n))
     }
@@ -286,7 +269,6 @@ inline fn push_patterns(edit lists: SlotLists, operands: Lane, operation: Operat
 
   spec var done = lanes.empty
   for operand in lanes.positives(operands) {
-    invariant lists.slot_count() == old lists.slot_count() and lists.keeps(old lists)
     invariant every n: Int {
       (n > 0 and has_number(operands, n)) == (has_number(done, n) or _rest.has_left(n))
     }
@@ -310,13 +292,5 @@ inline fn push_range(edit lists: SlotLists, range: PatternRange) {
     has_item(lists.pending(), n) == (has_item(old lists.pending(), n) or range.has(n))
   }
 
-  for number in range.first..range.end {
-    invariant lists.slot_count() == old lists.slot_count() and lists.keeps(old lists)
-    invariant every n: Int {
-      has_item(lists.pending(), n)
-        == (has_item(old lists.pending(), n) or range.first <= n < number)
-    }
-
-    lists.push(number)
-  }
+  for number in range.first..range.end { lists.push(number) }
 }

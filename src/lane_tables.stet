@@ -68,16 +68,8 @@ pub fn LaneTables.new(deck: Deck, rules: Rules) -> LaneTables {
 fn card_tables(deck: Deck, rules: ProofOnly<Rules>) -> List<u64> {
   claim are_tables(result, deck, rules, 1)
 
-  proof deck.slots_of_cards()
   var words = List.filled(lane_words * deck.first_slot(deck.hand_size), u64(0))
   for kind, number in deck.numbers {
-    invariant every n: Int { not lane_has(words, 0, n) }
-    invariant every done in 0..kind {
-      every n: Int {
-        lane_has(words, deck.start_of(1) + done, n) == (n == deck.numbers[done])
-      }
-    }
-
     lanes.store_one(edit words, deck.first_slot(1) + kind, lanes.lane_of(Range {
       low: number,
       high: number,
@@ -124,17 +116,14 @@ fn build_share(
 
   var combiner = Combiner { words: smaller, parts }, run = deck.first_run(size, first, end)
   loop {
-    invariant run.leads_to(deck, end) and run.size == size and run.rank >= first
     invariant combiner.serves(deck, rules, size)
       and are_ranked_tables(out, deck, rules, size, first, run.rank)
 
     deck.find_slots(edit run)
-    prove run.leads_to(deck, end)
     combiner.start_run(run)
     prove combiner.serves(deck, rules, size)
     var lowest = run.first
     while lowest < run.end {
-      invariant run.first <= lowest <= run.end
       invariant are_ranked_tables(out, deck, rules, size, first, run.rank + lowest - run.first)
 
       spec before = out
@@ -157,16 +146,11 @@ fn Parts.new(deck: Deck, rules: Rules) -> Parts {
   allowed = lanes.lane_of(Range { low: 0, high: rules.limit })
   var with_card = List.filled(lane_words * row_size * (rules.limit + 1), u64(0))
   for number in 1..rules.limit + 1 {
-    invariant every done in 1..number {
-      is_row(with_card, row_start(row_size, done), done, deck, rules, deck.numbers.size)
-    }
-
     proof rows_are_apart(row_size, number)
     fill_row(edit with_card, row_size * number, number, deck, rules)
   }
 
   var operands = Operands {}
-  proof deck.slots_of_cards()
   operands.skip_to(deck.first_slot(1))
   Parts { permitted, allowed, with_card, row_size, operands }
 }
@@ -180,12 +164,6 @@ inline fn fill_row(edit words: [u64], start: Size, number: Number, deck: Deck, r
 
   permitted = rules.permitted()
   for kind, card in deck.numbers {
-    invariant is_row(words, start, number, deck, rules, kind)
-    invariant every slot in 0..start {
-      every n: Int { lane_has(words, slot, n) == lane_has(old words, slot, n) }
-    }
-
-    proof deck.kind_of_number(kind)
     lanes.store_one(
       edit words,
       start + kind,

@@ -31,11 +31,7 @@ pub fn lane_of(range: Range) -> Lane {
   claim every n: Int { has_number(result, n) == range.has(n) }
 
   var lane: Lane = [0; lane_words]
-  for member in range.low..range.high + 1 {
-    invariant every n: Int { has_number(lane, n) == (range.low <= n < member) }
-
-    add(edit lane, member)
-  }
+  for member in range.low..range.high + 1 { add(edit lane, member) }
 
   lane
 }
@@ -262,7 +258,6 @@ pub inline fn Shifts.add_sums(edit self, lanes: Lanes, n: Number) {
 
   shift = shift_masks[n]
   for k in 0..word_count {
-    invariant @down_one == old @down_one and @down_two == old @down_two
     invariant took_bits(@staying, old @staying, lanes, k, -n)
       and took_bits(@up_one, old @up_one, lanes, k, 64 - n)
 

@@ -43,15 +43,7 @@ pub inline fn Shuffles.add(edit self, lanes: Lanes, number: Int) {
   }
 
   pattern = patterns.all[number]
-  for row in 0..row_count {
-    invariant every done in 0..row {
-      is_shuffled(@rows[done], (old @rows)[done], lanes, done, pattern, 64)
-    }
-
-    invariant every later in row..row_count { @rows[later] == (old @rows)[later] }
-
-    shuffle(edit @rows[row], lanes, row, pattern)
-  }
+  for row in 0..row_count { shuffle(edit @rows[row], lanes, row, pattern) }
 }
 
 inline fn shuffle(edit bytes: [u8; 64], lanes: Lanes, row: Int, pattern: Pattern) {
@@ -62,10 +54,7 @@ inline fn shuffle(edit bytes: [u8; 64], lanes: Lanes, row: Int, pattern: Pattern
   for k in 0..8 { words[k] = lanes[8 * row + k] }
   for k in 0..64 { source[k] = u8.wrap(words[k >> 3] >> (8 * (k & 7))) }
   for k in 0..64 {
-    invariant is_shuffled(bytes, old bytes, lanes, row, pattern, k)
-
     is_member = source[Int(pattern.byte[k] & 63)] & pattern.bit[k] != 0
-    prove is_member == picks(lanes, row, pattern.byte[k], pattern.bit[k])
     bytes[k] = if is_member { bytes[k] | pattern.set[k] } else { bytes[k] }
   }
 }
@@ -77,8 +66,6 @@ pub inline fn Shuffles.products(self) -> Lanes {
 
   var lanes: Lanes = [0; word_count]
   for row in 0..row_count {
-    invariant @are_loaded(lanes, 8 * row)
-
     for k in 0..8 {
       invariant @are_loaded(lanes, 8 * row + k)
 
@@ -112,8 +99,6 @@ pub inline fn Shuffles.quotients(self) -> Lanes {
         == any at in 0..=largest_number { quotient_at(at) == n and lane_has(words, lane, at) }
     }
   } by {
-    prove lanes[2 * lane] == folded(words[2 * lane]) | words[2 * lane + 1]
-      and lanes[2 * lane + 1] == 0
     folding_gives_quotients(words, lane, n)
   }
 

@@ -32,8 +32,6 @@ pub proof fn size_of_picked(cards: [Value], mask: Pick) {
   if cards.size > 0 {
     top = cards.size - 1
     lower = mask & ((1 << top) - 1)
-    prove lower < 1 << top
-      and mask.count_ones() == lower.count_ones() + Int(is_picked(mask, top)) by bits
     size_of_picked(cards[..top], lower)
     same_picks(cards[..top], mask, lower)
   }
@@ -53,11 +51,7 @@ pub proof fn picked_from_first(cards: [Value], mask: Pick, count: Int) {
   decreases cards.size
   claim picked(cards, mask) == picked(cards[..count], mask)
 
-  if count < cards.size {
-    picked_from_first(cards[..cards.size - 1], mask, count)
-    prove not is_picked(mask, cards.size - 1)
-    prove cards[..cards.size - 1][..count] == cards[..count]
-  }
+  if count < cards.size { picked_from_first(cards[..cards.size - 1], mask, count) }
 }
 
 pub proof fn one_more_pick(cards: [Value], lower: Pick, at: Int) {
@@ -71,11 +65,8 @@ pub proof fn one_more_pick(cards: [Value], lower: Pick, at: Int) {
     below >= at or is_picked(mask, below) == is_picked(lower, below)
   } by bits
 
-  picked_from_first(cards, mask, at + 1)
-  picked_from_first(cards, lower, at)
   same_picks(cards[..at], mask, lower)
   size_of_picked(cards[..at], lower)
-  prove cards[..at + 1][..at] == cards[..at]
 }
 
 pub proof fn all_picked(cards: [Value], mask: Pick) {
@@ -109,7 +100,6 @@ pub proof fn picks_divide(cards: [Value], few: Pick, whole: Pick) {
   if cards.size > 0 {
     top = cards.size - 1
     picks_divide(cards[..top], few, whole)
-    prove Int(is_picked(few, top)) + Int(is_picked(whole ^ few, top)) == Int(is_picked(whole, top))
   }
 }
 
@@ -144,8 +134,6 @@ pub proof fn every_part_has_a_mask(cards: [Value], pile: [Value], whole: Pick) {
       picked(cards[..at], whole).count_of(cards[at])
         > picked(cards[..at - 1], whole).count_of(cards[at])
     }
-  } by {
-    prove cards[..at][..at - 1] == cards[..at - 1]
   }
 }
 
@@ -171,7 +159,6 @@ proof fn mask_takes_enough(cards: [Value], pile: [Value], whole: Pick) {
     mask_takes_enough(cards[..top], pile, whole)
     bits_with_one_more(lower, top, whole)
     same_picks(cards[..top], mask, lower)
-    prove every at in 0..top { cards[..top][..at] == cards[..at] }
   }
 }
 
@@ -199,14 +186,6 @@ pub proof fn whole_row(cards: [Value]) {
   require cards.size <= 8
   claim picked(cards, (1 << cards.size) - 1) == cards
   claim every at in 0..8 { is_picked((1 << cards.size) - 1, at) == (at < cards.size) }
-
-  low_bits_are_picked(cards.size)
-  all_picked(cards, (1 << cards.size) - 1)
-}
-
-proof fn low_bits_are_picked(count: Int) {
-  require 0 <= count <= 8
-  claim every at in 0..8 { is_picked((1 << count) - 1, at) == (at < count) } by bits
 }
 
 pub proof fn all_but_one(cards: [Value], left_out: Int) {
@@ -215,16 +194,7 @@ pub proof fn all_but_one(cards: [Value], left_out: Int) {
   spec mask = ((1 << cards.size) - 1) ^ (1 << left_out)
   claim 0 <= mask < 1 << cards.size and picked(cards, mask) == cards.without(left_out)
 
-  one_bit_is_left_out(cards.size, left_out)
   picks_all_but(cards, mask, left_out)
-}
-
-proof fn one_bit_is_left_out(count: Int, left_out: Int) {
-  require 0 <= left_out < count <= 8
-
-  spec mask = ((1 << count) - 1) ^ (1 << left_out)
-  claim 0 <= mask < 1 << count by bits
-  claim every at in 0..8 { is_picked(mask, at) == (at < count and at != left_out) } by bits
 }
 
 proof fn picks_all_but(cards: [Value], mask: Pick, left_out: Int) {
@@ -287,5 +257,4 @@ pub proof fn mask_takes_first_pick(cards: [Value], pile: [Value], whole: Pick) {
   claim if pile.count_of(cards[first]) > 0 { is_picked(mask_for(cards, pile, whole), first) }
 
   mask_takes_enough(cards, pile, whole)
-  lowest_pick(whole, cards.size)
 }

@@ -240,7 +240,6 @@ pub fn Setter.puzzles(edit self, hand: Cards, targets: Range) -> List<Puzzle> {
   var puzzles = unlabeled_puzzles(@tables, hand, targets, reach)
   spec unlabeled = puzzles
   for at, operation in Operation.all {
-    invariant @rules() == old @rules() and puzzles.size == unlabeled.size
     invariant every i in 0..puzzles.size { puzzles[i].answer == unlabeled[i].answer }
     invariant every puzzle in puzzles {
       every other: Operation {
@@ -259,7 +258,6 @@ pub fn Setter.puzzles(edit self, hand: Cards, targets: Range) -> List<Puzzle> {
     solvable.every_answer_counts(steps, hand, target, @rules())
   }
 
-  prove every puzzle in puzzles { puzzle.is_honest() }
   puzzles.sorted_by(puzzle => puzzle.answer.target)
 }
 
@@ -277,11 +275,6 @@ fn unlabeled_puzzles(tables: Tables, hand: Cards, targets: Range, reach: Reach) 
 
   var search = Search(tables, hand), puzzles = List<Puzzle>()
   for step_count, made in reach.by_steps {
-    invariant search.is_for(hand, tables.rules)
-    invariant every puzzle in puzzles {
-      puzzle.needs.is_empty() and is_shortest(puzzle.answer, hand, targets, tables.rules)
-    }
-
     invariant every n: Int {
       every i in 0..step_count {
         if reach.by_steps[i].holds(n) {
@@ -339,10 +332,7 @@ fn Setter.label(
   if not puzzles.any(puzzle => puzzle.answer.has_operation(operation)) { return }
 
   otherwise = @made_without(operation, hand, targets)
-  for at, edit puzzle in puzzles {
-    invariant every i in 0..at { is_labeled(puzzles[i], (old puzzles)[i], operation) }
-    invariant every i in at..puzzles.size { puzzles[i] == (old puzzles)[i] }
-
+  for edit puzzle in puzzles {
     proof needed_unless_made_without(operation, puzzle.answer, hand)
     if not otherwise.has(puzzle.answer.target) { puzzle.needs.push(operation) }
   }
@@ -382,6 +372,7 @@ pub proof fn needed_unless_made_without(operation: Operation, answer: Answer, ha
   spec others = answer.rules.without(operation)
   claim is_needed(operation, answer) == not can_make(hand, answer.target, others)
 
+  // An answer under the stricter rules is just one that never uses the operation.
   prove every steps: List<Step> {
     solves(steps, hand, answer.target, others)
       == (solves(steps, hand, answer.target, answer.rules)
@@ -411,7 +402,6 @@ pub proof fn steps_give_grade(
   }) == (targets.has(n) and has_grade(hand, n, rules, grade))
 
   solvable.within_the_hand(hand, 2, n, rules)
-  solvable.within_the_hand(hand, 3, n, rules)
 }
 
 // Counts a hand's puzzles that take no more than this many cards.
@@ -435,7 +425,6 @@ pub proof fn Lesson.bits_count_puzzles(self, words: [u64], hand: [Value], most: 
   claim words.sum(word => word.count_ones()) == @count_within(hand, most)
 
   bits.count_of_numbers(words, @targets.low, @targets.high + 1)
-  unfold @count_within(hand, most)
 }
 
 pub proof fn Lesson.grades_from_counts(self, hand: Cards) {
@@ -456,8 +445,4 @@ pub proof fn Lesson.grades_from_counts(self, hand: Cards) {
   prove every n: Int {
     if makes_within(hand, 1, n, @rules) { makes_within(hand, 2, n, @rules) }
   }
-
-  unfold @count_within(hand, 2)
-  unfold @count_within(hand, 3)
-  unfold @count_within(hand, hand.size)
 }

@@ -187,12 +187,7 @@ inline fn fill(
   claim are_entries(entries[at..result], lists, splits, lowest)
 
   loop {
-    invariant at <= entries.size and entries[..at] == (old entries)[..at]
-
     starts = lists.starts[lowest..]
-    prove every split in splits {
-      list_in(starts, lists.items, split.few) == lists.list(Int(split.few) + lowest)
-    }
 
     if try_fill(edit entries, at, starts, lists.items, splits, lowest) is some(end) { return end }
     entries.grow_by(entries.size + 16 * stride, 0)
@@ -217,16 +212,12 @@ simd fn try_fill(
   simd512.enable()
   var to: Int = at
   for done, split in splits {
-    invariant at <= to <= entries.size and entries[..at] == (old entries)[..at]
-    invariant are_filled(entries[at..to], starts, items, splits[..done], lowest)
-
     (start, end) = (Int(starts[split.few]), Int(starts[Int(split.few) + 1]))
     if to + end - start + stride > entries.size { return none }
 
     spec before = entries
     slot = u64(Int(split.many) - lowest)
     copy_list(edit entries, to, items, start, end, slot << item_bits)
-    prove entries[at..to + end - start] == before[at..to] + entries[to..to + end - start]
     proof one_more_list(
       before[at..to],
       entries[to..to + end - start],
@@ -236,7 +227,6 @@ simd fn try_fill(
       split,
       lowest,
     )
-    prove splits[..done + 1] == splits[..done] + [split]
     to += end - start
   }
 
@@ -280,26 +270,6 @@ proof fn one_more_list(
   }
 
   claim are_filled(entries + more, starts, items, splits + [split], lowest)
-
-  prove every at in 0..list.size {
-    item_of(more[at]) == list[at] and slot_of(more[at]) == Int(split.many) - lowest
-  } by {
-    entry_has_both(u32(Int(split.many) - lowest), list[at])
-  }
-
-  prove every item: Int {
-    every slot: Int {
-      has_entry(more, item, slot)
-        == (Int(split.many) - lowest == slot and any listed in list { listed == item })
-    }
-  }
-}
-
-proof fn entry_has_both(slot: u32, item: u16) {
-  require item < 1 << item_bits
-
-  spec entry = (u64(slot) << item_bits) | u64(item)
-  claim item_of(entry) == item and slot_of(entry) == slot by bits
 }
 
 // Copies the items in `start..end`, and may write up to a stride past them.

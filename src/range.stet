@@ -18,7 +18,6 @@ pub proof fn Range.full_count(self, passes: fn(Int) -> Bool) {
     every n in @low..=@high { passes(n) }
   }
 
-  count_range(range_list(@low, @high + 1), n => not passes(n))
   prove every n in @low..=@high { range_list(@low, @high + 1)[n - @low] == n }
 }
 
@@ -50,7 +49,6 @@ pub fn Range.gaps(self, numbers: [Value]) -> List<Range> {
   var gaps = List<Range>(), low: Int = @low
   for at, number in numbers {
     invariant low == if at == 0 { @low } else { numbers[at - 1] + 1 }
-    invariant every i in 0..at { numbers[i] < low }
     invariant every n: Value {
       (any gap in gaps { gap.has(n) }) == (@low <= n < low and not numbers[..at].has(n))
     }

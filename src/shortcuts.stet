@@ -102,21 +102,12 @@ pub proof fn totals_are_within(pile: [Value], total: Int, rules: Rules) {
 pub proof fn parts_are_within(pile: [Value], hand: [Value], limit: Int) {
   require is_part_of(pile, hand), is_within(hand, limit)
   claim is_within(pile, limit)
-
-  prove every card in pile { hand.has(card) } by { prove pile.count_of(card) > 0 }
 }
 
 pub proof fn one_card(pile: Cards, total: Int, rules: Rules) {
   require pile.size == 1
   claim can_make(pile, total, rules) == (total == pile[0])
   claim not makes_within(pile, 0, total, rules) and not is_sum(pile, total, rules)
-
-  solvable.card_makes_itself(pile, pile[0], rules)
-  prove every used: Cards {
-    if is_part_of(used, pile) and used.size == 1 { used == pile }
-  } by {
-    cards.part_is_no_larger(used, pile)
-  }
 }
 
 // Fewer cards make a total just if the pile can spare one.
@@ -164,7 +155,6 @@ pub proof fn steps_add_cards(
     cards.part_is_no_larger(second, way.many)
     both: Cards = merged(first, second)
     step_joins(both, Way { ..way, few: first, many: second }, total, rules)
-    prove is_part_of(both, pile)
   }
 }
 
@@ -172,17 +162,6 @@ proof fn step_joins(pile: Cards, way: Way, total: Value, rules: Rules) {
   require is_split(pile, way.few, way.many), is_step_of(total, way.operand, way.partner, rules)
   require all_make(way.few, way.operand, rules), all_make(way.many, way.partner, rules)
   claim all_make(pile, total, rules)
-
-  (a, b) = (way.operand, way.partner)
-  prove is_split(pile, way.many, way.few)
-  prove every operation: Operation {
-    if gives(a, operation, b, total, rules) or gives(b, operation, a, total, rules) {
-      all_make(pile, total, rules)
-    }
-  } by {
-    prove is_legal(Step { left: a, operation, right: b, outcome: total }, rules)
-      or is_legal(Step { left: b, operation, right: a, outcome: total }, rules)
-  }
 }
 
 // If the step's total takes every card, so do its two numbers, and it's neither of them.
@@ -235,7 +214,6 @@ pub proof fn fresh_has_a_way(pile: Cards, total: Int, rules: Rules) {
     }
   } by {
     found = Way { few, operand: step.left, many, partner: step.right }
-    prove is_part_of(few, few) and is_part_of(many, many)
     prove found.is_in(pile, rules) and is_step_of(total, found.operand, found.partner, rules)
   }
 }
@@ -291,6 +269,8 @@ pub proof fn some_term_will_do(pile: Cards, way: Way, total: Int, rules: Rules) 
       }
     } by {
       inner = if goes_between(total, found, way.partner, rules) { found } else { found.flipped() }
+
+      // One of the two orders always stays within the limit.
       prove goes_between(total, inner, way.partner, rules)
       middle: Value = middle_of(total, inner, way.partner, rules)
       regroups(pile, way, inner, middle, rules)
@@ -339,7 +319,6 @@ pub proof fn some_factor_will_do(pile: Cards, way: Way, total: Int, rules: Rules
       }
     } by {
       is_multiplied = gives(way.operand, :multiply, way.partner, total, rules)
-      factors_in_turn(inner.operand, inner.partner, if is_multiplied { way.partner } else { total })
       middle: Value = if is_multiplied {
         inner.partner * way.partner
       } else {
@@ -361,12 +340,6 @@ pub spec fn has_factor(pile: [Value], first: Way, total: Int, rules: Rules) -> B
   }
 }
 
-proof fn factors_in_turn(a: Int, b: Int, n: Int) {
-  require a > 0, b > 0, n >= 0
-  claim 0 <= n * a <= n * (a * b) and 0 <= b * n <= (a * b) * n
-  claim (n * a) * b == n * (a * b) and a * (b * n) == (a * b) * n
-}
-
 // Whatever a few cards make, some part of each larger size makes too.
 pub proof fn some_part_makes(hand: Cards, size: Int, total: Int, rules: Rules) {
   require 0 < size <= hand.size
@@ -374,8 +347,6 @@ pub proof fn some_part_makes(hand: Cards, size: Int, total: Int, rules: Rules) {
   claim makes_within(hand, size, total, rules) == any pile: Cards {
     pile.size == size and is_part_of(pile, hand) and can_make(pile, total, rules)
   }
-
-  prove is_part_of(hand, hand)
 
   if size < hand.size {
     prove every used: Cards {
@@ -403,12 +374,6 @@ pub proof fn some_part_makes(hand: Cards, size: Int, total: Int, rules: Rules) {
 // One card makes the same whatever the rules are.
 pub proof fn cards_need_no_step(hand: Cards, total: Int, rules: Rules, others: Rules) {
   claim if makes_within(hand, 1, total, rules) { can_make(hand, total, others) }
-
-  prove every pile: Cards {
-    if pile.size <= 1 and all_make(pile, total, rules) { all_make(pile, total, others) }
-  }
-
-  within_the_hand(hand, 1, total, others)
 }
 
 // The rules have the same limit, and permit nothing that the others don't.

@@ -93,16 +93,12 @@ proof fn some_card_is_added(cards: [Value], most: Int, total: Int, subtracts: Bo
   spec at = added_card(cards, most, total, subtracts)
   claim 0 <= at < cards.size and sums_to(cards.without(at), most - 1, total - cards[at], subtracts)
 
-  if sums_to(cards[1..], most - 1, total - cards[0], subtracts) {
-    prove cards.without(0) == cards[1..]
-  } else {
+  if not sums_to(cards[1..], most - 1, total - cards[0], subtracts) {
     if sums_to(cards[1..], most, total, subtracts) {
       some_card_is_added(cards[1..], most, total, subtracts)
     } else {
       some_card_is_added(cards[1..], most - 1, total + cards[0], subtracts)
     }
-
-    prove cards.without(at)[1..] == cards[1..].without(at - 1) and cards.without(at)[0] == cards[0]
   }
 }
 
@@ -122,11 +118,9 @@ proof fn sum_has_steps(hand: Cards, most: Int, total: Int, rules: Rules) {
   if rest == 0 {
     solvable.card_makes_itself(hand, card, rules)
   } else {
-    cards.card_splits_off(hand, at)
     way = Way { few: [card], operand: card, many: hand.without(at), partner: max(rest, -rest) }
     signs_can_flip(way.many, most - 1, rest)
     sum_has_steps(way.many, most - 1, way.partner, rules)
-    solvable.card_makes_itself(way.few, card, rules)
     shortcuts.steps_add_cards(hand, way, 1, most - 1, total, rules)
   }
 }
@@ -138,9 +132,7 @@ proof fn steps_give_sum(pile: Cards, total: Int, rules: Rules) {
   spec subtracts = rules.operations.has(:subtract)
   claim sums_to(pile, pile.size, total, subtracts)
 
-  if pile.size == 1 {
-    prove sums_to(pile[1..], 0, 0, subtracts)
-  } else {
+  if pile.size > 1 {
     prove every first: Cards {
       every second: Cards {
         every step: Step {
@@ -189,20 +181,15 @@ proof fn sums_add(
   claim sums_to(hand, a_most + b_most, a_total + b_total, subtracts)
 
   cards.skip_lowest(a, hand)
-  cards.skip_lowest(b, hand)
   if hand.size > 0 {
     (card, rest) = (hand[0], hand[1..])
-    prove hand == [card] + rest
     if a.size > 0 and a[0] == card {
-      prove a == [card] + a[1..]
       (most, total) = after_first(a, a_most, a_total, subtracts)
       sums_add(rest, a[1..], most, total, b, b_most, b_total, subtracts)
     } else if b.size > 0 and b[0] == card {
-      prove b == [card] + b[1..]
       (most, total) = after_first(b, b_most, b_total, subtracts)
       sums_add(rest, a, a_most, a_total, b[1..], most, total, subtracts)
     } else {
-      prove a.count_of(card) == 0 and b.count_of(card) == 0
       sums_add(rest, a, a_most, a_total, b, b_most, b_total, subtracts)
     }
   }

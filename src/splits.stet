@@ -93,7 +93,6 @@ inline fn SplitList.find(edit self, run: Run, most: Int, is_lowest_in_few: Bool)
 
   var count = 0
   for size in 1..most + 1 {
-    invariant @ends[0] == 0 and count == @ends[size - 1]
     invariant every done in 0..size {
       @ends[done] <= count and are_of_run(@items[..@ends[done]], run, done, is_lowest_in_few)
     }
@@ -101,24 +100,12 @@ inline fn SplitList.find(edit self, run: Run, most: Int, is_lowest_in_few: Bool)
     fixed_count = size - Int(is_lowest_in_few)
     piles = run.piles(fixed_count, fixed_count)
     spec earlier = @items[..count]
-    for at, pile in piles {
-      invariant earlier.size <= count <= capacity and @items[..earlier.size] == earlier
-      invariant every i in earlier.size..count {
-        any j in 0..at { is_split_for(@items[i], run, piles[j], is_lowest_in_few) }
-      }
-
-      invariant every j in 0..at {
-        if run.is_distinct(piles[j]) {
-          any i in 0..count { is_split_for(@items[i], run, piles[j], is_lowest_in_few) }
-        }
-      }
-
+    for pile in piles {
       @items[count] = split_for(run, pile, is_lowest_in_few)
       count += Int(run.is_distinct(pile))
     }
 
     @ends[size] = count
-    prove every done in 0..size { @items[..@ends[done]] == earlier[..@ends[done]] }
     proof one_more_size(earlier, @items[..count], piles, run, size, is_lowest_in_few)
   }
 }
@@ -192,13 +179,9 @@ pub simd fn Splits.find(edit self, run: Run) {
   @lowest_in_few.find(run, @half, true)
   (@size, @all_fixed_slot) = (run.size, run.fixed_slots[run.all_fixed()])
   for card in 0..run.size - 1 {
-    invariant every done in 0..card { @has_card(run, done) }
-
     others = run.moving_slots[run.all_fixed() ^ (1 << card)]
     @cards[card] = (@numbers[run.kinds[card + 1]], u32(others))
   }
-
-  prove @are_of_run(run)
 }
 
 // Returns one card of a subset of the run, and the slot of the other cards.

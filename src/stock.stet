@@ -97,8 +97,6 @@ pub fn SurveyedStock.new(blocks: BlockLesson) -> SurveyedStock {
     edit unused,
     bounds.map(rank => block_words * rank),
     (share, edit out) => {
-      invariant are_puzzles(unused, blocks, 0, bounds[share])
-
       list_puzzles(blocks, bounds[share], bounds[share + 1], edit out)
     },
   )
@@ -134,7 +132,6 @@ simd fn list_puzzles(blocks: BlockLesson, first: Int, end: Int, edit out: [u64])
   var finder = Finder(blocks), run = deck.first_run(deck.hand_size, first, end)
   var is_all_hard = List<Bool>()
   loop {
-    invariant finder.is_for(blocks) and run.leads_to(deck, end) and run.size == deck.hand_size
     invariant is_all_hard.size == run.rank - first and are_puzzles(out, blocks, first, run.rank)
 
     finder.start_run(edit run)
@@ -173,10 +170,6 @@ proof fn one_more_hand(before: [u64], after: [u64], blocks: BlockLesson, hand: C
     if blocks.lesson.deals(other) and blocks.deck.rank_of(other) == rank { other == hand }
   } by {
     blocks.deck.rank_is_unique(other, hand)
-  }
-
-  prove every slot in 0..rank - first {
-    every n: Int { slot_has(after, slot, n) == slot_has(before, slot, n) }
   }
 }
 

@@ -78,8 +78,6 @@ pub inline fn SumTables.start_run(edit self, deck: Deck, run: Run) {
   claim @subtracts == old @subtracts and @are_for(deck, run, 1)
 
   for at in reverse 2..run.highest_change + 1 {
-    invariant @subtracts == old @subtracts and @are_for(deck, run, at)
-
     @take_card(deck, run, at, 4, (2 * zero_word - 8) / 8)
   }
 
@@ -192,8 +190,6 @@ inline fn Totals.join(
   claim @are_joined(above, card, first_word, first_word + 8 * row_count, subtracts)
 
   for row in 0..row_count {
-    invariant @are_joined(above, card, first_word, first_word + 8 * row, subtracts)
-
     word = first_word + 8 * row
     join_row(edit @of_one, above.of_one, only_zero, word, card, subtracts)
     join_row(edit @within_two, above.within_two, above.of_one, word, card, subtracts)
@@ -227,18 +223,10 @@ inline fn join_row(
   claim every k in 0..min(word, 2 * zero_word) { out[k] == (old out)[k] }
 
   var row = [u64(0); 8]
-  for k in 0..8 {
-    invariant every i in 0..k { is_word_joined(row[i], kept, moved, card, word + i, false) }
-
-    row[k] = with_sums(kept, moved, word + k, card)
-  }
+  for k in 0..8 { row[k] = with_sums(kept, moved, word + k, card) }
 
   if subtracts {
-    for k in 0..8 {
-      invariant every i in 0..8 { is_word_joined(row[i], kept, moved, card, word + i, i < k) }
-
-      row[k] = with_differences(row[k], moved, word + k, card)
-    }
+    for k in 0..8 { row[k] = with_differences(row[k], moved, word + k, card) }
   }
 
   for k in 0..8 { out[word + k] = row[k] }
@@ -258,24 +246,12 @@ inline fn join_lanes<words>(kept: Signed, moved: Signed, cards: Lanes, subtracts
 
   var made: Lanes = [0; word_count]
   for k in 0..word_count {
-    invariant every i in 0..k {
-      if is_card(cards[i], words) {
-        is_word_joined(made[i], kept, moved, Int(cards[i]), zero_word + i % 2, false)
-      }
-    }
-
     made[k] = lane_with_sums<words>(kept, moved, zero_word + (k & 1), cards[k])
   }
 
   if not subtracts { return made }
 
   for k in 0..word_count {
-    invariant every i in 0..word_count {
-      if is_card(cards[i], words) {
-        is_word_joined(made[i], kept, moved, Int(cards[i]), zero_word + i % 2, i < k)
-      }
-    }
-
     made[k] = lane_with_differences<words>(made[k], moved, zero_word + (k & 1), cards[k])
   }
 
@@ -286,7 +262,6 @@ inline fn join_lanes<words>(kept: Signed, moved: Signed, cards: Lanes, subtracts
 inline fn with_sums(kept: Signed, moved: Signed, at: Int, card: Number) -> u64 {
   claim is_word_joined(result, kept, moved, card, at, false)
 
-  proof word_moves(moved, at, card)
   (from, bits) = (at - (card >> 6), card & 63)
   kept[at] | (moved[from] <<% bits) | ((moved[from - 1] >> 1) >> (63 - bits))
 }
@@ -294,7 +269,6 @@ inline fn with_sums(kept: Signed, moved: Signed, at: Int, card: Number) -> u64 {
 inline fn with_differences(sums: u64, moved: Signed, at: Int, card: Number) -> u64 {
   claim if at >= 0 { has_differences(result, sums, moved, card, at) }
 
-  proof word_moves(moved, at, card)
   (from, bits) = (at + (card >> 6), card & 63)
   word = sums | (moved[from] >> bits) | ((moved[from + 1] <<% 1) <<% (63 - bits))
   proof if at >= 0 { differences_join(word, sums, moved, card, at) }
@@ -309,7 +283,6 @@ inline fn lane_with_sums<words>(kept: Signed, moved: Signed, at: Int, card: u64)
   bits = Int(card & 63)
   word = if words == 1 or card < 64 { moved[at] } else { moved[at - 1] }
   below = if words == 1 or card < 64 { moved[at - 1] } else { moved[at - 2] }
-  proof if is_card(card, words) { word_moves(moved, at, Int(card)) }
   proof blend_turns(word, below, bits)
   kept[at] | blend(word, below, ~u64(0) >> bits).rotate_left(bits)
 }
@@ -322,7 +295,6 @@ inline fn lane_with_differences<words>(sums: u64, moved: Signed, at: Int, card: 
   above = if words == 1 or card < 64 { moved[at + 1] } else { moved[at + 2] }
   joined = sums | blend(word, above, ~u64(0) <<% bits).rotate_right(bits)
   proof if is_card(card, words) and at >= 0 {
-    word_moves(moved, at, Int(card))
     blend_turns(word, above, bits)
     differences_join(joined, sums, moved, Int(card), at)
   }

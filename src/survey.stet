@@ -174,13 +174,7 @@ fn next_batch(edit hands: Subsets) -> List<Cards> {
   }
 
   var batch = List<Cards>()
-  while batch.size < batch_size {
-    invariant every hand: Cards {
-      batch.count_of(hand) + Int(hands.has_left(hand)) == Int((old hands).has_left(hand))
-    }
-
-    batch.push(hands.next() else break)
-  }
+  while batch.size < batch_size { batch.push(hands.next() else break) }
 
   batch
 }

@@ -38,11 +38,9 @@ simd fn rate_blocks(
       and counts.are_of(hands_of(deck, first, run.rank), lesson)
 
     finder.start_run(edit run)
-    prove run.leads_to(deck, end)
     for lowest in run.first..run.end {
       spec rank = run.rank + lowest - run.first
 
-      invariant finder.blocks == blocks and finder.is_at(run)
       invariant share.is_same_as(start)
         and share.has_ranked(rank)
         and counts.are_of(hands_of(deck, first, rank), lesson)

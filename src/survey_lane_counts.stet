@@ -54,7 +54,6 @@ inline fn Share.add_lanes<n>(
   claim @is_same_as(old self) and @has_counted(counts, rank + count)
 
   spec rated = Rated { run, lowest, puzzles, easy, not_hard }
-  prove rated.is_right(@deck, @lesson)
   most = counts.add(puzzles, easy, not_hard)
   proof @lanes_add_up(old counts, counts, rated)
   var best: u8 = 0

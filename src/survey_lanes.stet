@@ -30,7 +30,6 @@ fn Survey.by_lanes(lesson: Lesson, deck: Deck, top: RowCount) -> Survey {
   proved require lesson.rules.limit <= lanes.largest_number and lesson.has_deck(deck)
   claim result.is_exact(lesson, top)
 
-  prove lane_tables.fits(deck, lesson.rules)
   (tables, without_taught) = parallel.both_complete(
     () => LaneTables(deck, lesson.rules),
     () => lesson.taught.map(taught => LaneTables(deck, lesson.rules.without(taught))),
@@ -44,7 +43,6 @@ fn Survey.by_lanes(lesson: Lesson, deck: Deck, top: RowCount) -> Survey {
     targets: lanes.lane_of(lesson.targets),
   }
 
-  prove prepared.is_ready()
   bounds = share_bounds(deck, 32_768, top)
   shares =
     parallel.filled_by(bounds.size - 1, at => rate_lanes(prepared, top, bounds[at], bounds[at + 1]))
@@ -123,15 +121,6 @@ inline fn LaneLesson.puzzles(
 
   wanted = lanes.first_lanes(lanes.repeated<lanes.word_count>(@targets), run.end - lowest)
   totals = combiner.totals(run, lowest)
-  prove are_made(totals, run, lowest, run.size, @deck, @lesson.rules)
-  prove are_made(
-    excluded,
-    run,
-    lowest,
-    if @lesson.taught is none { 1 } else { run.size },
-    @deck,
-    excluding_rules(@lesson),
-  )
   prove every lane in 0..min(lane_count, run.end - lowest) {
     every n: Int {
       @lesson.has_puzzle(run.pile(@deck, lowest + lane), n)
@@ -155,6 +144,5 @@ inline fn LaneLesson.within(self, most: Int, run: Run, lowest: Kind, puzzles: La
 
   if most >= run.size { return puzzles }
   made = @tables.within(most, run, lowest)
-  prove are_made(made, run, lowest, most, @deck, @lesson.rules)
   lanes.intersection(puzzles, made)
 }

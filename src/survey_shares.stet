@@ -38,8 +38,6 @@ fn Survey.of_shares(
 
   var whole = Survey {}
   for at, share in take shares {
-    invariant whole.is_share(lesson, deck, top, 0, bounds[at])
-
     spec (before, later) = (whole, share)
     whole.append(share)
     proof shares_join(before, later, whole, lesson, deck, top, bounds[at], bounds[at + 1])
@@ -183,7 +181,6 @@ fn Share.finish(take self, end: Size, counts: Counts) -> Survey {
   }
 
   spec before = survey
-  prove survey.has_counted(hands, lesson)
   survey.keep_best(@top)
   proof dropping_keeps_order(before, survey, hands, lesson, top)
   survey

@@ -22,7 +22,6 @@ fn Survey.by_sums(lesson: Lesson, deck: Deck, top: RowCount) -> Survey {
   word_count = lanes.lane_words * deck.numbers.size + sums.word_count
   cards = List.filled_by(word_count, k => u64(deck.numbers.get(k / lanes.lane_words) else 0))
   prepared = SumLesson { lesson, deck, cards, targets: lanes.lane_of(lesson.targets) }
-  prove prepared.is_ready()
   bounds = share_bounds(deck, 65_536, top)
   shares =
     parallel.filled_by(bounds.size - 1, at => rate_sums(prepared, top, bounds[at], bounds[at + 1]))
@@ -53,17 +52,11 @@ simd fn rate_sums(prepared: SumLesson, top: RowCount, first: Size, end: Size) ->
   var run = deck.first_run(deck.hand_size, first, end)
   spec start = share
   loop {
-    invariant run.leads_to(deck, end)
-      and run.size == deck.hand_size
-      and run.highest_change < run.size
-    invariant tables.subtracts == lesson.rules.permits(:subtract)
-      and tables.are_for(deck, run, run.highest_change + 1)
     invariant share.is_same_as(start) and share.has_counted(counts, run.rank)
 
     tables.start_run(deck, run)
     var lowest = run.first
     while lowest < run.end {
-      invariant run.first <= lowest <= run.end
       invariant share.is_same_as(start) and share.has_counted(counts, run.rank + lowest - run.first)
 
       (puzzles, easy, not_hard) = prepared.puzzles(tables, run, lowest)
@@ -71,11 +64,7 @@ simd fn rate_sums(prepared: SumLesson, top: RowCount, first: Size, end: Size) ->
       lowest = min(lowest + sums.lane_count, run.end)
     }
 
-    spec before = run
     if not deck.next_run(edit run, end) { return share.finish(end, counts.sum()) }
-    prove every at in run.highest_change + 1..=run.size {
-      run.kinds[at..run.size] == before.kinds[at..run.size]
-    }
   }
 }
 
@@ -106,7 +95,6 @@ inline fn SumLesson.puzzles(
     has_sums(made, lane, run.pile(@deck, lowest + lane), @lesson)
   } by {
     card = @deck.numbers[lowest + lane]
-    @deck.kind_of_number(lowest + lane)
     prove sums.has_card(cards, lane, card, if is_low { 1 } else { 2 })
     prove run.pile(@deck, lowest + lane) == [card] + run.fixed(@deck)
     sums_give_puzzles(made, lane, run.pile(@deck, lowest + lane), @lesson)

@@ -52,9 +52,6 @@ pub fn Tables.explore(edit self, hand: Cards, targets: Range) -> Reach {
 
   var reach = Reach { by_steps: [], all: Bitset() }
   while not reach.is_complete(hand, targets) {
-    invariant @rules == old @rules
-    invariant reach.by_steps.size <= hand.size and reach.is_so_far(hand, targets, @rules)
-
     size = reach.by_steps.size + 1
     if size < hand.size { @build(hand, size) }
     @add_next_size(edit reach, hand, targets)
@@ -75,11 +72,7 @@ pub fn Tables.reach(self, hand: Cards, targets: Range) -> Reach {
   claim result.is_of(hand, targets, @rules)
 
   var reach = Reach { by_steps: [], all: Bitset() }
-  while not reach.is_complete(hand, targets) {
-    invariant reach.by_steps.size <= hand.size and reach.is_so_far(hand, targets, @rules)
-
-    @add_next_size(edit reach, hand, targets)
-  }
+  while not reach.is_complete(hand, targets) { @add_next_size(edit reach, hand, targets) }
 
   reach
 }
@@ -96,13 +89,7 @@ fn Tables.build(edit self, cards: Cards, size: Size) {
 
   missing = subsets(cards, size).filter(subset => not @by_cards.has(subset))
   built = parallel.map(missing, subset => @combine(subset))
-  prove every at in 0..missing.size { is_table(built[at], missing[at], @rules) }
-  for at, totals in take built {
-    invariant @rules == old @rules
-    invariant every subset, known in @by_cards { is_table(known, subset, @rules) }
-
-    @by_cards[missing[at]] = totals
-  }
+  for at, totals in take built { @by_cards[missing[at]] = totals }
 }
 
 // The last step of any answer joins a total of some of the cards with a total of the others.
@@ -121,9 +108,7 @@ fn Tables.combine(self, cards: Cards) -> Bitset {
     @add_joined(edit totals, split.few, split.many)
   }
 
-  prove every n: Int { totals.holds(n) == all_make(cards, n, @rules) } by {
-    unfold all_make(cards, n, @rules)
-  }
+  prove every n: Int { totals.holds(n) == all_make(cards, n, @rules) }
 
   totals
 }
@@ -153,28 +138,7 @@ inline fn Tables.add_joined(self, edit totals: Bitset, few: Cards, many: Cards) 
         })
     }
 
-    invariant at == 0 or few_totals.is_within(@rules.limit) and many_totals.is_within(@rules.limit)
-
     totals.add_outcomes(operation, few_totals, many_totals, @rules.limit)
-  }
-
-  prove every n: Int {
-    joins_to(n, few, many, @rules) == any operation in @rules.operations {
-      is_step_to(n, few_totals, operation, many_totals, @rules.limit)
-    }
-  } by {
-    prove every operation in @rules.operations {
-      every left: Value {
-        every right: Value {
-          if 0 <= n <= @rules.limit
-              and left <= @rules.limit
-              and right <= @rules.limit
-              and is_outcome(n, left, operation, right) {
-            is_legal(Step { left, operation, right, outcome: n }, @rules)
-          }
-        }
-      }
-    }
   }
 }
 
@@ -198,16 +162,11 @@ fn Tables.totals_of_any(self, hand: Cards, size: Size) -> Bitset {
       cards.part_is_no_larger(pile, hand)
     }
 
-    prove is_part_of(hand, hand)
     return @combine(hand)
   }
 
   var totals = Bitset()
   for subset in subsets(hand, size) {
-    invariant every pile: Cards {
-      if _rest.has_left(pile) { pile.size == size and is_part_of(pile, hand) }
-    }
-
     invariant every n: Int {
       totals.holds(n) == any pile: Cards {
         pile.size == size
@@ -232,9 +191,6 @@ fn Tables.add_next_size(self, edit reach: Reach, hand: Cards, targets: Range) {
   var fresh = @totals_of_any(hand, reach.by_steps.size + 1)
   fresh.keep_within(targets)
   fresh.remove_all(reach.all)
-  prove every n: Int {
-    fresh.holds(n) == (targets.has(n) and takes(hand, reach.by_steps.size + 1, n, @rules))
-  }
 
   reach.all.add_all(fresh)
   reach.by_steps.push(fresh)

@@ -11,28 +11,11 @@ spec fn picks(half: Half, byte: u8, bit: u8) -> Bool {
 proof fn picks_from_bytes(half: Half, bytes: [u8; 64], byte: u8, bit: u8) {
   require every k in 0..64 { bytes[k] == u8.wrap(half[k >> 3] >> (8 * (k & 7))) }
   claim is_picked(bytes, byte, bit) == picks(half, byte, bit)
-
-  at = Int(byte % 64)
-  unfold picks(half, byte, bit)
-  bits.bytes_meet(bytes[at], bit)
-  prove every k in 0..8 { has_bit(bytes[at], k) == has_number(half, 8 * at + k) } by {
-    bits.bit_of_byte(half[at / 8], at % 8, k)
-  }
 }
 
 // The byte and the bit pick out just this number.
 fn is_only(byte: u8, bit: u8, n: Int) -> Bool {
   0 <= n < 512 and Int(byte) == n / 8 and bit == u8(1) << (n % 8)
-}
-
-proof fn picks_one(half: Half, byte: u8, bit: u8, n: Int) {
-  claim if is_only(byte, bit, n) { picks(half, byte, bit) == has_number(half, n) }
-  claim if bit == 0 { not picks(half, byte, bit) }
-
-  unfold picks(half, byte, bit)
-  if is_only(byte, bit, n) {
-    prove every k in 0..8 { has_bit(bit, k) == (k == n % 8) }
-  }
 }
 
 spec fn StretchPattern.gives(self, n: Int, lower: Half) -> Bool {
@@ -55,8 +38,6 @@ fn StretchPattern.only_multiplies(self, factor: Number) -> Bool {
 proof fn stretch_multiplies(pattern: StretchPattern, n: Number, factor: Number, lower: Half) {
   require pattern.only_multiplies(factor)
   claim pattern.gives(n, lower) == (pattern.sets(n) and is_multiple(n, factor, lower))
-
-  picks_one(lower, pattern.byte[n / 8], pattern.bit[n / 8], n / factor)
 }
 
 fn is_large_stretch(pattern: StretchPattern, factor: Number) -> Bool {
@@ -76,7 +57,6 @@ proof fn large_stretch_multiplies(n: Number, factor: Number, lower: Half) {
     == is_multiple(n, factor, lower)
 
   pattern = large_stretches[factor - largest_small_factor - 1]
-  prove is_large_stretch(pattern, factor)
   stretch_multiplies(pattern, n, factor, lower)
 }
 
@@ -194,11 +174,4 @@ proof fn shrink_divides(shrink: Shrink, n: Number, partners: [Partners; 2]) {
   require shrink.only_divides()
   claim shrink.gives(n, partners)
     == (shrink.finds(n) and is_partner(n * shrink.divisor, shrink.divisor, partners))
-
-  picks_one(
-    partners[shrink.half][shrink.divisor],
-    shrink.byte[n % 64],
-    shrink.bit[n % 64],
-    n * shrink.divisor - 512 * shrink.half,
-  )
 }

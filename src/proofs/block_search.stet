@@ -108,12 +108,6 @@ spec fn Route.is_kept_for(self, hand_count: Int, hand: [Value], rules: Rules) ->
       and @is_for(hand, question % pile_count, question / pile_count, rules)
 }
 
-proof fn bits_of_both(a: u8, b: u8) {
-  claim every operation: Operation {
-    has_operation(a & b, operation) == (has_operation(a, operation) and has_operation(b, operation))
-  }
-}
-
 spec fn has_other(operations: u8, operation: Operation) -> Bool {
   operations & ~(u8(1) << Int(operation)) != 0
 }
@@ -128,8 +122,6 @@ proof fn bits_of_step(used: u8, operations: u8, first: u8, second: u8) {
         and not (has_other(operations, operation)
           and not has_operation(first, operation)
           and not has_operation(second, operation)))
-  } by {
-    cases operation
   }
 }
 
@@ -160,12 +152,6 @@ proof fn BlockSearch.pile_is_dealt(self, pile: Pile) {
 
   picks.picked_in_order(@hand, pile)
   picks.size_of_picked(@hand, pile)
-  only_whole_has_all(pile, @hand.size)
-}
-
-proof fn only_whole_has_all(pile: Pile, size: Int) {
-  require 0 <= size <= 8, 0 < pile < 1 << size
-  claim pile.count_ones() > 0 and (pile.count_ones() < size) == (pile < (1 << size) - 1) by bits
 }
 
 proof fn BlockSearch.pile_is_served(self, tables: BlockTables, rules: Rules, pile: Pile) {
@@ -205,8 +191,6 @@ proof fn BlockSearch.fewer_make(self, tables: BlockTables, rules: Rules, total: 
   } by {
     others = ((1 << @hand.size) - 1) ^ (1 << at)
     picks.all_but_one(@hand, at)
-    picks.size_of_picked(@hand, others)
-    @pile_is_dealt(others)
     @pile_is_served(tables, rules, others)
   }
 }
@@ -246,7 +230,6 @@ proof fn BlockSearch.parts_split(self, few: Pile, pile: Pile) {
   claim is_split(picked(@hand, pile), picked(@hand, few), picked(@hand, pile ^ few))
   claim pile.count_ones() <= @hand.size
 
-  parts_of_pile(few, pile)
   @pile_is_dealt(pile)
   @pile_is_dealt(few)
   @pile_is_dealt(pile ^ few)
@@ -308,7 +291,6 @@ proof fn BlockSearch.last_step_joins(
   block_tables.is_in_range(picked(@hand, few), @deck, known, rules)
   block_tables.is_in_range(picked(@hand, pile ^ few), @deck, partner, rules)
   larger_goes_left(tables.permitted, known, partner, total, rules)
-  unfold joins_by(@hand, few, pile, known, partner, total, rules)
   if joins_by(@hand, few, pile, known, partner, total, rules) {
     @join_makes(few, pile, known, partner, total, rules)
   }
@@ -321,15 +303,6 @@ proof fn larger_goes_left(permitted: Permitted, a: Int, b: Int, total: Int, rule
   claim if right > 0 and left <= rules.limit and total <= rules.limit {
     is_step_of(total, a, b, rules)
       == any operation: Operation { is_permitted_step(permitted, left, operation, right, total) }
-  }
-
-  prove every operation: Operation {
-    if right > 0 and left <= rules.limit and total <= rules.limit {
-      is_permitted_step(permitted, left, operation, right, total)
-        == (gives(a, operation, b, total, rules) or gives(b, operation, a, total, rules))
-    }
-  } by {
-    cases operation
   }
 }
 
@@ -361,8 +334,6 @@ proof fn BlockSearch.split_is_served(
       @join_makes(few, pile, known, partner, total, rules)
     }
   }
-
-  parts_of_pile(few, pile)
 }
 
 spec fn BlockSearch.splits_to(self, tables: BlockTables, few: Pile, total: Int) -> Bool {
@@ -417,8 +388,6 @@ proof fn BlockSearch.steps_are_listed(self, few: Pile, pile: Pile, total: Number
     @stricter_join(few, pile, known, partner, total, operation)
     @last_step_joins(@tables, @rules, few, pile, known, partner, total)
   }
-
-  parts_of_pile(few, pile)
 }
 
 proof fn BlockSearch.stricter_join(
@@ -438,9 +407,6 @@ proof fn BlockSearch.stricter_join(
 
   (first, second) = (picked(@hand, few), picked(@hand, pile ^ few))
   shortcuts.stricter_rules_make_less(first, first.size, known, others, @rules)
-  shortcuts.stricter_rules_make_less(second, second.size, partner, others, @rules)
-  unfold joins_by(@hand, few, pile, known, partner, total, others)
-  unfold joins_by(@hand, few, pile, known, partner, total, @rules)
 }
 
 // A step avoids an operation if another one gives its outcome, and both of its numbers avoid it.
@@ -474,19 +440,16 @@ proof fn BlockSearch.step_avoids(
         and avoids(@hand, pile ^ few, partner, @rules, operation))
   } by {
     other_operation_gives(@tables.permitted, known, partner, total, @rules, operation)
-    unfold joins_by(@hand, few, pile, known, partner, total, @rules.without(operation))
   }
 
   @parts_split(few, pile)
   @pile_is_dealt(pile)
   @pile_is_dealt(few)
-  @pile_is_dealt(pile ^ few)
   @pile_is_served(@tables, @rules, few)
   @pile_is_served(@tables, @rules, pile ^ few)
   block_tables.is_in_range(picked(@hand, pile), @deck, total, @rules)
   block_tables.is_in_range(picked(@hand, few), @deck, known, @rules)
   block_tables.is_in_range(picked(@hand, pile ^ few), @deck, partner, @rules)
-  @last_step_joins(@tables, @rules, few, pile, known, partner, total)
   if operations != 0 { @join_makes(few, pile, known, partner, total, @rules) }
 }
 
@@ -503,28 +466,13 @@ proof fn other_operation_gives(
   spec operations = operations_for(permitted, max(a, b), min(a, b), total)
   claim has_other(operations, banned) == is_step_of(total, a, b, rules.without(banned))
 
-  larger_goes_left(rules.without(banned).permitted(), a, b, total, rules.without(banned))
   other_bits(operations, banned)
-  prove every operation: Operation {
-    is_permitted_step(rules.without(banned).permitted(), max(a, b), operation, min(a, b), total)
-      == (operation != banned and has_operation(operations, operation))
-  } by {
-    cases operation
-  }
 }
 
 proof fn other_bits(operations: u8, banned: Operation) {
   require operations < 16
   claim has_other(operations, banned)
     == any operation: Operation { operation != banned and has_operation(operations, operation) }
-
-  prove has_other(operations, banned)
-      == (banned != :add and has_operation(operations, :add)
-        or banned != :subtract and has_operation(operations, :subtract)
-        or banned != :multiply and has_operation(operations, :multiply)
-        or banned != :divide and has_operation(operations, :divide)) by {
-    cases banned
-  }
 }
 
 proof fn BlockSearch.part_has_mask(self, cards: Cards, pile: Pile) {
@@ -552,7 +500,6 @@ proof fn BlockSearch.some_split_joins(self, pile: Pile, total: Int, rules: Rules
   if cards.size > 1 and is_fresh(cards, total, rules) {
     shortcuts.fresh_has_a_way(cards, total, rules)
     first = @hand[picks.first_pick(@hand, pile)]
-    prove cards.count_of(first) > 0
     prove every way: Way {
       if way.is_in(cards, rules) and is_step_of(total, way.operand, way.partner, rules) {
         @has_join(pile, total, rules)
@@ -675,7 +622,6 @@ proof fn BlockSearch.no_pile_is_shorter(self, pile: Pile, total: Int) {
   claim if pile.count_ones() == fewest { is_fresh(picked(@hand, pile), total, @rules) }
 
   @pile_is_dealt(pile)
-  shortcuts.more_cards_make_more(picked(@hand, pile), @hand, total, @rules)
 }
 
 // If some cards can be spared, the shortest answers are those of the listed piles of one size.
@@ -693,7 +639,6 @@ proof fn BlockSearch.shortest_piles_are_listed(self, total: Int) {
     @shortest_piles_make(total, @rules.without(operation))
   }
 
-  prove fewest < @hand.size and takes(@hand, fewest, total, @rules)
   @shortest_piles_make(total, @rules)
 }
 
@@ -717,7 +662,6 @@ proof fn BlockSearch.shortest_piles_make(self, total: Int, rules: Rules) {
     }
   } by {
     @pile_is_dealt(pile)
-    shortcuts.more_cards_make_more(picked(@hand, pile), @hand, total, rules)
   }
 
   prove every cards: Cards {
@@ -729,10 +673,8 @@ proof fn BlockSearch.shortest_piles_make(self, total: Int, rules: Rules) {
   } by {
     mask = picks.mask_for(@hand, cards, whole)
     @part_has_mask(cards, whole)
-    @pile_is_dealt(mask)
     shortcuts.stricter_rules_make_less(cards, fewest, total, rules, @rules)
     @no_pile_is_shorter(mask, total)
-    prove 0 < mask < whole and @is_shortest(mask, total, fewest)
     has_every_pile(piles, whole, mask)
   }
 }

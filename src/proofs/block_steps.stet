@@ -130,10 +130,6 @@ spec fn Trial.must_divide(self, n: Int) -> Bool {
         and (n <= largest_small_factor or @by_dividend(n, @splits.under_half, true)))
 }
 
-proof fn Trial.quotients_are_small(self, n: Int) {
-  claim if @must_divide(n) { n < 512 }
-}
-
 spec fn Trial.by_any_but_division(self, n: Int) -> Bool {
   @by_fewer(n, @splits.size)
     or @by_card(n, @splits.size)
@@ -242,11 +238,6 @@ proof fn queue_has_pairs(queue: Queue, trial: Trial, lists: SlotLists, in_many: 
     trial.lowest,
     (item, slot) => trial.pairs(lists, in_many, in_few, item, slot),
   )
-
-  prove every entry in queue.queued() {
-    has_entry(queue.of_run(), item_of(entry), slot_of(entry))
-      or has_entry(queue.of_subset(), item_of(entry), slot_of(entry))
-  }
 }
 
 proof fn queues_have_pairs(combiner: Combiner, trial: Trial) {
@@ -265,10 +256,6 @@ proof fn queues_have_pairs(combiner: Combiner, trial: Trial) {
 
   (operands, splits) = (trial.sources.operands, trial.splits)
   queue_has_pairs(combiner.terms, trial, operands.terms, splits.half, splits.under_half)
-  queue_has_pairs(combiner.small_factors, trial, operands.small_factors, splits.half, splits.half)
-  queue_has_pairs(
-    combiner.large_factors, trial, operands.large_factors, splits.under_half, splits.under_half,
-  )
 }
 
 proof fn queues_give_steps(combiner: Combiner, trial: Trial, words: [u64]) {
@@ -377,10 +364,6 @@ proof fn small_divisors_are_gathered(
   prove every divisor in 2..=largest_small_factor {
     (divisor * least <= largest_number) == (divisor <= largest_number / least)
   }
-
-  prove every divisor in 2..=largest_small_factor {
-    if n >= least { n * divisor >= divisor * least }
-  }
 }
 
 spec fn is_quotient(n: Int, dividend: Int, words: [u64], slot: Int) -> Bool {
@@ -431,8 +414,5 @@ proof fn divisions_are_all(all: [Division], dividend: Number) {
         any division in all { division.divisor == divisor and division.quotient == n }
       }
     }
-  } by {
-    prove divisor <= dividend and dividend % divisor == 0
-    prove all.any(division => division.divisor == divisor)
   }
 }

@@ -82,15 +82,9 @@ proof fn card_has_parts(table: Block, near: Block, card: Value) {
   require near == if card < 64 { table } else { block.empty }
   claim every rules: Rules {
     every n: Int { can_make([card], n, rules) == (n == card) }
-  } by {
-    shortcuts.one_card([card], n, rules)
   }
 
-  claim every rules: Rules { are_parts(table, near, block.empty, [card], rules) } by {
-    prove every n: Int { is_fresh([card], n, rules) == (n == card) } by {
-      shortcuts.one_card([card], n, rules)
-    }
-  }
+  claim every rules: Rules { are_parts(table, near, block.empty, [card], rules) }
 }
 
 proof fn cards_are_right(words: [u64], operands: Operands, deck: Deck, rules: Rules) {
@@ -101,9 +95,6 @@ proof fn cards_are_right(words: [u64], operands: Operands, deck: Deck, rules: Ru
   claim are_tables(words, deck, rules, 1) and are_operands(operands, deck, rules, 1)
 
   deck.slots_of_cards()
-  prove every pile: Cards {
-    if pile.size == 1 { pile == [pile[0]] }
-  }
 }
 
 proof fn tables_stay(before: [u64], after: [u64], deck: Deck, rules: Rules, most: Int) {
@@ -118,10 +109,6 @@ proof fn tables_stay(before: [u64], after: [u64], deck: Deck, rules: Rules, most
     if deck.has(pile) and 0 < pile.size <= most { is_table(after, deck.slot_of(pile), pile, rules) }
   } by {
     deck.rank_is_in_range(pile)
-    prove 0 <= deck.slot_of(pile) < deck.start_of(most + 1)
-    prove every n: Int {
-      slot_has(after, deck.slot_of(pile), n) == slot_has(before, deck.slot_of(pile), n)
-    }
   }
 }
 
@@ -242,8 +229,6 @@ proof fn outcomes_are_exact(
   require trial.gave(outcomes, wanted), has_none_above(wanted, rules.limit)
   claim every n: Int {
     if can_make(pile, n, rules) { 0 <= n <= rules.limit }
-  } by {
-    is_in_range(pile, deck, n, rules)
   }
 
   claim every n: Int {
@@ -267,8 +252,6 @@ proof fn outcomes_are_exact(
   } by {
     steps_are_sound(trial, deck, rules, pile, n)
   }
-
-  unfold trial.is_of(deck, rules, pile)
 }
 
 proof fn totals_are_exact(trial: Trial, outcomes: Outcomes, wanted: Block) {
@@ -295,9 +278,6 @@ proof fn totals_are_exact(trial: Trial, outcomes: Outcomes, wanted: Block) {
 pub proof fn is_in_range(pile: [Value], deck: Deck, n: Int, rules: Rules) {
   require deck.has(pile), is_within(deck.all_cards, rules.limit)
   claim if can_make(pile, n, rules) { 0 <= n <= rules.limit }
-
-  shortcuts.parts_are_within(pile, deck.all_cards, rules.limit)
-  if can_make(pile, n, rules) { shortcuts.totals_are_within(pile, n, rules) }
 }
 
 // What's known of the two piles of any split.
@@ -320,7 +300,6 @@ proof fn split_is_served(
     if can_make(few, n, rules) or can_make(many, n, rules) { 0 <= n <= rules.limit }
   } by {
     is_in_range(few, deck, n, rules)
-    is_in_range(many, deck, n, rules)
   }
 
   prove deck.has(few) and deck.has(many)
@@ -336,7 +315,6 @@ proof fn fewer_is_exact(trial: Trial, deck: Deck, rules: Rules, pile: Cards, n: 
     trial.has(trial.splits.slot_without(at, trial.lowest), n)
       == can_make(pile.without(at), n, rules)
   } by {
-    cards.card_splits_off(pile, at)
     split_is_served(trial, deck, rules, pile, [pile[at]], pile.without(at))
   }
 }
@@ -470,7 +448,6 @@ proof fn queued_are_operands(
 
   (operands, half, under_half) =
     (trial.sources.operands, trial.splits.half, trial.splits.under_half)
-  prove half == pile.size / 2 and under_half == (pile.size - 1) / 2
   if trial.has_term(operand, slot) {
     paired_is_operand(trial, deck, rules, pile, operands.terms, half, under_half, operand, slot)
   } else if trial.has_small(operand, slot) {
@@ -504,10 +481,6 @@ proof fn paired_is_operand(
   require trial.pairs(lists, in_many, in_few, operand, slot)
 
   claim is_operand(operand, slot, deck, rules, pile)
-
-  prove any few_slot: Int {
-    trial.has_split(in_many, in_few, few_slot, slot) and has_item(lists.list(few_slot), operand)
-  }
 
   prove every few_slot: Int {
     if trial.has_split(in_many, in_few, few_slot, slot)
@@ -565,7 +538,6 @@ proof fn card_is_sound(trial: Trial, deck: Deck, rules: Rules, pile: Cards, n: I
   require trial.is_of(deck, rules, pile), 0 <= n <= rules.limit, trial.by_card(n, pile.size)
   claim trial.by_fewer(n, pile.size) or can_make(pile, n, rules) and is_sum(pile, n, rules)
 
-  prove every at in 0..pile.size { trial.splits.card_at(at, trial.lowest) == pile[at] }
   prove every at in 0..pile.size {
     if trial.shifts_to(n, pile[at], trial.splits.slot_without(at, trial.lowest)) {
       can_make(pile, n, rules) and is_sum(pile, n, rules)
@@ -574,8 +546,6 @@ proof fn card_is_sound(trial: Trial, deck: Deck, rules: Rules, pile: Cards, n: I
     cards.card_splits_off(pile, at)
     shortcuts.one_card([pile[at]], pile[at], rules)
     (few, many): (Cards, Cards) = ([pile[at]], pile.without(at))
-    prove is_split(pile, few, many)
-      and deck.slot_of(many) == trial.splits.slot_without(at, trial.lowest)
     shift_is_sound(trial, deck, rules, pile, pile[at], deck.slot_of(many), n)
   }
 }
@@ -627,7 +597,6 @@ proof fn quotient_is_sound(trial: Trial, deck: Deck, rules: Rules, pile: Cards, 
   claim can_make(pile, n, rules)
 
   half = pile.size / 2
-  prove trial.splits.half == half and trial.splits.under_half == (pile.size - 1) / 2
   if trial.by_small_divisor(n) {
     prove every divisor in 2..=largest_small_factor {
       every few_slot: Int {
@@ -752,7 +721,6 @@ proof fn split_is_listed(
 
   split_is_served(trial, deck, rules, pile, way.few, way.many)
   prove pile.count_of(pile[0]) > 0
-  prove way.few.has(pile[0]) or way.many.has(pile[0])
   prove are_splits(
     trial.splits.lowest_in_many.listed(in_many),
     deck,
@@ -769,7 +737,6 @@ proof fn split_is_listed(
     in_few,
     true,
   )
-  prove trial.has_split(in_many, in_few, few_slot, slot)
 }
 
 // Every total that the subset can make comes from some step that's tried.
@@ -808,11 +775,7 @@ proof fn way_is_tried(trial: Trial, deck: Deck, rules: Rules, pile: Cards, way: 
   claim trial.tries(n)
 
   (a, b, is_equal) = (way.operand, way.partner, way.few.size == way.many.size)
-  prove rules.limit <= largest_number
-  shortcuts.way_makes(pile, way, n, rules)
-  prove way.flipped().is_in(pile, rules)
   if is_sum_of(n, a, b, rules) {
-    prove pile.count_of(pile[0]) > 0
     sum_is_tried(
       trial,
       deck,
@@ -822,7 +785,6 @@ proof fn way_is_tried(trial: Trial, deck: Deck, rules: Rules, pile: Cards, way: 
       n,
     )
   } else if gives(a, :multiply, b, n, rules) {
-    one_factor_is_small(a, b)
     scaling_is_tried(
       trial,
       deck,
@@ -832,14 +794,12 @@ proof fn way_is_tried(trial: Trial, deck: Deck, rules: Rules, pile: Cards, way: 
       n,
     )
   } else if gives(b, :divide, a, n, rules) {
-    one_factor_is_small(n, a)
     if is_equal and a > largest_small_factor {
       dividend_is_tried(trial, deck, rules, pile, way.flipped(), n)
     } else {
       scaling_is_tried(trial, deck, rules, pile, way, n)
     }
   } else {
-    one_factor_is_small(n, b)
     if is_equal and n > largest_small_factor {
       scaling_is_tried(trial, deck, rules, pile, way.flipped(), n)
     } else {
@@ -876,12 +836,7 @@ proof fn sum_is_tried(trial: Trial, deck: Deck, rules: Rules, pile: Cards, first
     if way.few.size == 1 and way.operand < 64 {
       shortcuts.one_card(way.few, way.operand, rules)
       cards.split_off_a_card(pile, way.few, way.many)
-      prove every at in 0..pile.size {
-        trial.splits.card_at(at, trial.lowest) == pile[at]
-          and trial.splits.slot_without(at, trial.lowest) == deck.slot_of(pile.without(at))
-      }
     } else {
-      prove has_item(trial.sources.operands.terms.list(deck.slot_of(way.few)), way.operand)
       prove trial.has_term(way.operand, deck.slot_of(way.many))
     }
   }
@@ -929,18 +884,14 @@ proof fn factor_is_tried(trial: Trial, deck: Deck, rules: Rules, pile: Cards, wa
     one_factor_is_small(factor, way.partner)
     prove has_item(if is_small { lists.small_factors } else { lists.large_factors }, factor)
     prove trial.has_small(factor, slot) or trial.has_large(factor, slot)
-    prove is_multiple(n, factor, trial.sources.words, slot)
   } else if is_small {
+    // A small divisor is found among the bits of its pile's factors.
     prove has_bit32(lists.small_factor_bits, factor)
-    dividend_has_split(trial, factor, n * factor)
-    prove trial.by_small_divisor(n)
   } else if n == 1 {
     // A divisor that's too large to be listed can only divide itself.
     dividend_is_tried(trial, deck, rules, pile, way, n)
   } else {
     one_factor_is_small(n, factor)
-    prove factor < 512
-    prove has_item(lists.large_factors, factor)
     prove trial.has_large(factor, slot)
   }
 }
@@ -955,12 +906,8 @@ proof fn dividend_is_tried(trial: Trial, deck: Deck, rules: Rules, pile: Cards, 
   (few_slot, slot) = (deck.slot_of(way.few), deck.slot_of(way.many))
   shortcuts.way_makes(pile, way, n, rules)
   split_is_listed(trial, deck, rules, pile, way, pile.size / 2, pile.size / 2)
-  prove n > 0 and way.partner >= 2
-  prove has_item(trial.sources.operands.all.list(few_slot), way.operand)
   prove is_quotient(n, way.operand, trial.sources.words, slot)
-  prove trial.by_dividend(n, pile.size / 2, true)
   if way.few.size < way.many.size {
     split_is_listed(trial, deck, rules, pile, way, (pile.size - 1) / 2, (pile.size - 1) / 2)
-    prove trial.by_dividend(n, (pile.size - 1) / 2, true)
   }
 }

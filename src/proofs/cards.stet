@@ -33,22 +33,6 @@ spec fn comes_before(a: [Value], b: [Value]) -> Bool {
 proof fn one_comes_first(a: [Value], b: [Value]) {
   require a.size == b.size
   claim comes_before(a, b) or a == b or comes_before(b, a)
-
-  first_difference(a, b, 0)
-}
-
-proof fn first_difference(a: [Value], b: [Value], from: Int) {
-  require a.size == b.size, 0 <= from <= a.size, every i in 0..from { a[i] == b[i] }
-  decreases a.size - from
-  claim comes_before(a, b) or a == b or comes_before(b, a)
-
-  if from < a.size {
-    if a[from] == b[from] {
-      first_difference(a, b, from + 1)
-    } else {
-      prove is_first_lower_at(a, b, from) or is_first_lower_at(b, a, from)
-    }
-  }
 }
 
 proof fn nothing_between(before: [Value], after: [Value], pile: [Value], slot: Int) {
@@ -58,9 +42,6 @@ proof fn nothing_between(before: [Value], after: [Value], pile: [Value], slot: I
   claim not comes_before(pile, after) == (not comes_before(pile, before) and pile != before)
 
   one_comes_first(pile, before)
-  prove every at in 0..pile.size {
-    if is_first_lower_at(pile, before, at) { is_first_lower_at(pile, after, min(at, slot)) }
-  }
 }
 
 // The lowest card is either the pile's lowest too, or isn't in the pile.
@@ -69,12 +50,6 @@ pub proof fn skip_lowest(pile: [Value], cards: [Value]) {
   claim if pile.size > 0 { cards.size > 0 and cards[0] <= pile[0] }
   claim if cards.size > 0 {
     is_part_of(if pile.size > 0 and pile[0] == cards[0] { pile[1..] } else { pile }, cards[1..])
-  }
-
-  if pile.size > 0 {
-    prove pile.count_of(pile[0]) > 0
-    prove cards.has(pile[0])
-    if pile[0] != cards[0] { prove pile.count_of(cards[0]) == 0 }
   }
 }
 
@@ -99,13 +74,7 @@ proof fn rest_fits_above(pile: [Value], cards: [Value], slot: Int, higher: Int) 
       and every i in slot..pile.size { pile[i] >= cards[higher + i - slot] }
   }
 
-  if pile[slot] > cards[higher - 1] {
-    prove every n: Value { pile[slot..].count_of(n) <= cards[higher..].count_of(n) } by {
-      prove pile[slot..].count_of(n) == 0 or cards[..higher].count_of(n) == 0
-    }
-
-    none_is_lower(pile[slot..], cards[higher..])
-  }
+  if pile[slot] > cards[higher - 1] { none_is_lower(pile[slot..], cards[higher..]) }
 }
 
 proof fn chosen_is_choice(cards: [Value], positions: [Int]) {
@@ -175,14 +144,11 @@ pub proof fn smaller_part_leaves_a_card(pile: [Value], cards: [Value]) {
   decreases cards.size
   claim any at in 0..cards.size { is_part_of(pile, cards.without(at)) }
 
-  skip_lowest(pile, cards)
   if pile.size > 0 and pile[0] == cards[0] {
     smaller_part_leaves_a_card(pile[1..], cards[1..])
     prove every at in 0..cards.size - 1 {
       if is_part_of(pile[1..], cards[1..].without(at)) { is_part_of(pile, cards.without(at + 1)) }
     }
-  } else {
-    prove is_part_of(pile, cards.without(0))
   }
 }
 
@@ -195,10 +161,5 @@ pub proof fn split_off_a_card(cards: [Value], few: [Value], many: [Value]) {
   require is_rising(cards), is_rising(many), is_split(cards, few, many), few.size == 1
   claim any at in 0..cards.size { cards[at] == few[0] and cards.without(at) == many }
 
-  prove few == [few[0]] and cards.count_of(few[0]) > 0
-
-  if cards.find(few[0]) is some(at) {
-    card_splits_off(cards, at)
-    same_counts_are_equal(cards.without(at), many)
-  }
+  if cards.find(few[0]) is some(at) { same_counts_are_equal(cards.without(at), many) }
 }

@@ -85,9 +85,6 @@ pub proof fn Deck.kind_of_number(self, kind: Int) {
 pub proof fn Deck.card_has_kind(self, pile: [Value], at: Int) {
   require is_part_of(pile, @all_cards), 0 <= at < pile.size
   claim 0 <= @kind_of(pile[at]) < @numbers.size and @numbers[@kind_of(pile[at])] == pile[at]
-
-  prove pile.count_of(pile[at]) > 0
-  prove @all_cards.has(pile[at])
 }
 
 proof fn Deck.ways_are_counts(self, kind: Int) {
@@ -96,15 +93,7 @@ proof fn Deck.ways_are_counts(self, kind: Int) {
   claim every size in 0..=@hand_size { @ways[kind][size] >= 0 }
   claim @ways[kind][0] == 1 and @ways[kind][1] == kind
 
-  if kind > 0 {
-    @ways_are_counts(kind - 1)
-    prove every size in 0..=@hand_size {
-      with_copies(@ways[kind - 1], size, @copies[kind - 1]) >= 0
-    }
-
-    prove @ways[kind][1] == with_copies(@ways[kind - 1], 1, @copies[kind - 1])
-    prove @ways[kind][0] == with_copies(@ways[kind - 1], 0, @copies[kind - 1])
-  }
+  if kind > 0 { @ways_are_counts(kind - 1) }
 }
 
 // A subset either has no copy of the kind, or has one on top of a smaller subset.
@@ -120,11 +109,6 @@ proof fn Deck.ways_unfold(self, kind: Int, size: Int, copies: Int) {
   claim if size == 0 { ways == 1 }
 
   @ways_are_counts(kind)
-  unfold @ways_with(kind, size, copies)
-  unfold @ways_with(kind, size - 1, copies - 1)
-  prove @ways[kind + 1][size] == with_copies(@ways[kind], size, @copies[kind])
-  prove @ways[kind][max(size - @copies[kind], 0)..max(size - copies, 0)].sum() >= 0
-  prove @ways[kind][max(size - copies, 0)..size].sum() >= 0
 }
 
 proof fn Deck.ways_grow(self, low: Int, high: Int, size: Int) {
@@ -142,10 +126,6 @@ proof fn Deck.ways_grow(self, low: Int, high: Int, size: Int) {
 proof fn Deck.rank_grows(self, pile: [Value], at: Int, kind: Int) {
   require 0 <= at < pile.size, 0 <= kind < @numbers.size, pile[at] == @numbers[kind]
   claim @rank_of(pile[..at + 1]) == @rank_of(pile[..at]) + @ways_below(kind, at + 1)
-
-  @kind_of_number(kind)
-  unfold @rank_of(pile[..at + 1])
-  prove pile[..at + 1][..at] == pile[..at]
 }
 
 // A subset's rank is below the number of those that go no higher than it does.
@@ -164,7 +144,6 @@ proof fn Deck.rank_is_below(self, pile: [Value], kind: Int, copies: Int) {
       @rank_is_below(pile[..pile.size - 1], kind, copies - 1)
     } else {
       @rank_is_below(pile, top, @copies[top])
-      @ways_unfold(top, pile.size, @copies[top])
       @ways_grow(top + 1, kind, pile.size)
     }
   }
@@ -179,10 +158,8 @@ proof fn Deck.top_bounds_rank(self, pile: [Value]) {
     and @has(pile[..pile.size - 1])
   claim @ways_below(top, pile.size) <= @rank_of(pile) < @ways_below(top + 1, pile.size)
 
-  @card_has_kind(pile, pile.size - 1)
   @rank_is_below(pile, top, @copies[top])
   @rank_is_below(pile[..pile.size - 1], top, @copies[top])
-  @ways_unfold(top, pile.size, @copies[top])
 }
 
 // Each subset has a slot among those of its size, which end before the next size's begin.
@@ -199,7 +176,6 @@ pub proof fn Deck.rank_is_in_range(self, pile: [Value]) {
   @top_bounds_rank(pile)
   @ways_grow(top, top, pile.size)
   @ways_grow(top + 1, @numbers.size, pile.size)
-  if pile.size > 1 { @sizes_are_in_order(1, pile.size) }
 }
 
 pub proof fn Deck.sizes_are_in_order(self, small: Int, large: Int) {
@@ -232,7 +208,6 @@ pub proof fn Deck.rank_of_card(self, kind: Int) {
   claim @rank_of([@numbers[kind]]) == kind and @has([@numbers[kind]])
   claim @count_of(1) == @numbers.size
 
-  @rank_grows([@numbers[kind]], 0, kind)
   @ways_are_counts(kind)
   @ways_are_counts(@numbers.size)
 }
@@ -249,11 +224,7 @@ proof fn Deck.rank_splits(self, below: [Value], above: [Value]) {
   decreases above.size
   claim @rank_of(below + above) == @rank_of(below) + @rank_above(above, below.size)
 
-  if above.size > 0 {
-    @rank_splits(below + [above[0]], above[1..])
-    prove below + [above[0]] + above[1..] == below + above
-    prove (below + [above[0]])[..below.size] == below
-  }
+  if above.size > 0 { @rank_splits(below + [above[0]], above[1..]) }
 }
 
 // Counts the ways to put this many cards below some others.
@@ -273,14 +244,6 @@ proof fn copies_in_a_row(pile: [Value], copies: Int) {
   claim if is_rising(pile) {
     (pile.count_of(pile[0]) >= copies) == (copies <= pile.size and pile[copies - 1] == pile[0])
   }
-
-  if is_rising(pile) and copies <= pile.size {
-    if pile[copies - 1] == pile[0] {
-      prove pile[..copies].count_of(pile[0]) == copies
-    } else {
-      prove pile[copies - 1..].count_of(pile[0]) == 0
-    }
-  }
 }
 
 proof fn Deck.goes_below(self, kind: Int, highest: Int, above: [Value]) {
@@ -288,16 +251,6 @@ proof fn Deck.goes_below(self, kind: Int, highest: Int, above: [Value]) {
   claim @has([@numbers[kind]] + above) == (kind <= highest)
   claim if kind < highest { above.count_of(@numbers[kind]) == 0 }
   claim highest < @numbers.size
-
-  if above.size > 0 {
-    @card_has_kind(above, 0)
-    if kind < @kind_of(above[0]) { prove above.count_of(@numbers[kind]) == 0 }
-    if kind > @kind_of(above[0]) {
-      prove ([@numbers[kind]] + above)[1] < ([@numbers[kind]] + above)[0]
-    }
-
-    prove ([@numbers[kind]] + above).count_of(@numbers[kind]) == 1 + above.count_of(@numbers[kind])
-  }
 }
 
 spec fn Deck.highest_below(self, above: [Value]) -> Int {
@@ -320,17 +273,11 @@ proof fn Deck.room_unfolds(self, above: [Value], size: Int) {
   }
 
   if above.size > 0 {
-    @card_has_kind(above, 0)
-    prove above.count_of(above[0]) <= @all_cards.count_of(above[0])
     @ways_unfold(@kind_of(above[0]), size, @all_cards.count_of(above[0]) - above.count_of(above[0]))
   }
 
   if highest >= 0 {
-    @kind_of_number(highest)
-    if above.size == 0 or highest < @kind_of(above[0]) {
-      prove above.count_of(@numbers[highest]) == 0
-      @room_of_new_kind(above, size, highest)
-    }
+    if above.size == 0 or highest < @kind_of(above[0]) { @room_of_new_kind(above, size, highest) }
   }
 }
 
@@ -338,9 +285,6 @@ proof fn Deck.room_of_new_kind(self, above: [Value], size: Int, kind: Int) {
   require 0 < size <= @hand_size, 0 <= kind < @numbers.size, above.count_of(@numbers[kind]) == 0
   claim @ways_below(kind + 1, size)
     == @ways_below(kind, size) + @room_below([@numbers[kind]] + above, size - 1)
-
-  @kind_of_number(kind)
-  @ways_unfold(kind, size, @copies[kind])
 }
 
 proof fn Deck.next_card_fits(self, above: [Value], at: Int, kind: Int, left: Int) {
@@ -356,10 +300,7 @@ proof fn Deck.next_card_fits(self, above: [Value], at: Int, kind: Int, left: Int
   highest = @highest_below(above)
   @room_unfolds(above, at + 1)
   if kind > highest { @ways_grow(highest + 1, kind, at + 1) }
-  prove 0 <= kind <= highest
   @goes_below(kind, highest, above)
-  @kind_of_number(kind)
-  prove ([@numbers[kind]] + above)[1..] == above
   if kind < highest { @room_of_new_kind(above, at + 1, kind) }
 }
 
@@ -376,10 +317,6 @@ proof fn Deck.lowest_can_rise(self, above: [Value], first: Int, highest: Int) {
     @rank_of_card(kind)
   }
 
-  @parts_can_be_dealt([@numbers[first]] + above, 1)
-  prove ([@numbers[first]] + above)[1..] == above
-  @goes_below(first, highest, above)
-  @rank_splits([@numbers[first]], above)
   @rank_of_card(first)
 }
 
@@ -411,10 +348,7 @@ proof fn Deck.stays_last(self, pile: [Value], at: Int, kind: Int) {
   claim @is_last_below(pile, at + 1)
   claim at + 1 < pile.size or @rank_of(pile) + 1 == @count_of(pile.size)
 
-  @parts_can_be_dealt(pile, at + 1)
   @room_unfolds(pile[at + 1..], at + 1)
-  @rank_grows(pile, at, kind)
-  prove pile[at..] == [@numbers[kind]] + pile[at + 1..]
 }
 
 proof fn Deck.lowest_has_no_rank(self, size: Int) {
@@ -422,10 +356,7 @@ proof fn Deck.lowest_has_no_rank(self, size: Int) {
   decreases size
   claim @rank_of(@all_cards[..size]) == 0
 
-  if size > 0 {
-    @lowest_has_no_rank(size - 1)
-    @rank_grows(@all_cards, size - 1, @lowest_cards[size - 1])
-  }
+  if size > 0 { @lowest_has_no_rank(size - 1) }
 }
 
 proof fn Deck.raising_gives_next(self, pile: [Value], at: Int, kind: Int) {
@@ -441,14 +372,11 @@ proof fn Deck.raising_gives_next(self, pile: [Value], at: Int, kind: Int) {
 
   above = pile[at + 1..]
   @parts_can_be_dealt(pile, at)
-  @parts_can_be_dealt(pile, at + 1)
   prove pile[at..] == [@numbers[kind]] + above
   @goes_below(kind, @highest_below(above), above)
   @goes_below(kind + 1, @highest_below(above), above)
   raised = [@numbers[kind + 1]] + above
   cards.none_is_lower(pile, @all_cards)
-  prove @all_cards[at - 1] < raised[0]
-  @parts_can_be_dealt(@all_cards, at)
   @lower_cards_join(@all_cards[..at], raised)
   prove @all_cards[..at] + raised == @all_cards[..at] + [@numbers[kind + 1]] + above
 
@@ -465,8 +393,6 @@ proof fn Deck.raising_gives_next(self, pile: [Value], at: Int, kind: Int) {
 proof fn Deck.lower_cards_join(self, below: [Value], above: [Value]) {
   require @has(below), @has(above), below.size > 0, above.size > 0, below[below.size - 1] < above[0]
   claim @has(below + above)
-
-  prove every n: Value { below.count_of(n) == 0 or above.count_of(n) == 0 }
 }
 
 // There's one way to put no cards below the others.
@@ -476,7 +402,6 @@ proof fn Deck.no_room_but_one(self, above: [Value]) {
 
   @ways_are_counts(@numbers.size)
   if above.size > 0 {
-    @card_has_kind(above, 0)
     @ways_unfold(@kind_of(above[0]), 0, @all_cards.count_of(above[0]) - above.count_of(above[0]))
   }
 }
@@ -521,13 +446,7 @@ proof fn Deck.slot_with_top(self, pile: [Value], kind: Int) {
   claim @rank_of(larger) == @rank_of(pile) + @ways_below(kind, larger.size)
   claim @rank_above(larger, 1) == @rank_above(pile, 1) + @ways_below(kind, larger.size + 1)
 
-  @rank_grows(larger, pile.size, kind)
-  prove larger[..pile.size] == pile and larger[..larger.size] == larger
-  @rank_splits([0], pile)
   @rank_splits([0], larger)
-  @rank_grows([0] + larger, pile.size + 1, kind)
-  prove ([0] + larger)[..pile.size + 1] == [0] + pile
-    and ([0] + larger)[..pile.size + 2] == [0] + larger
 }
 
 // Single cards come first, after some spare slots, and each has its kind as its rank.
@@ -540,9 +459,7 @@ pub proof fn Deck.slots_of_cards(self) {
         and @rank_of(pile) == @kind_of(pile[0])
     }
   } by {
-    @card_has_kind(pile, 0)
     @rank_of_card(@kind_of(pile[0]))
-    prove pile == [pile[0]]
   }
 
   @ways_are_counts(@numbers.size)

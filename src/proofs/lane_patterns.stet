@@ -94,8 +94,6 @@ proof fn picks_one(lanes: Lanes, lane: Int, byte: u8, bit: u8, member: Number) {
   claim picks(lanes, lane / 4, byte, bit) == lane_has(lanes, lane, member)
 
   word = lanes[lane_words * lane + member / 64]
-  unfold picks(lanes, lane / 4, byte, bit)
-  bits.bit_of_byte(word, member / 8 % 8, member % 8)
   one_bit_meets(u8.wrap(word >> (8 * (member / 8 % 8))), bit)
 }
 
@@ -110,8 +108,6 @@ proof fn folding_gives_quotients(words: Lanes, lane: Int, n: Number) {
     == any at in 0..=largest_number { quotient_at(at) == n and lane_has(words, lane, at) }
 
   prove is_set(0xff, n) == (n < 8)
-  prove is_set(folded(words[2 * lane]), n)
-    == (n < 8 and any byte in 0..8 { is_set(words[2 * lane], 8 * byte + n) })
 
   if n < 64 {
     prove quotient_at(n + 64) == n
@@ -217,14 +213,6 @@ pub proof fn pattern_only_divides(
   }
 
   prove patterns.divide_by(operand)
-
-  pattern = patterns.all[number]
-  prove pattern.only_divides(operand)
-  prove every at in 0..=largest_number {
-    if quotient_at(at) == n and sets_bit(number, words, slot, at) {
-      0 < pattern.source(at) <= largest_number and is_quotient(n, operand, pattern.source(at))
-    }
-  }
 }
 
 pub proof fn some_pattern_divides(

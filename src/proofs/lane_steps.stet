@@ -63,9 +63,6 @@ proof fn parts_make(
   claim part_has(words, size, run, lowest, n)
     == makes_within(run.pile(deck, lowest), size, n, rules)
 
-  prove part_has(words, size, run, lowest, n)
-    == splits.has_part(run, lowest, size, slot => lane_has(words, slot, n))
-
   splits.parts_make(run, deck, lowest, size, n, rules, slot => lane_has(words, slot, n))
 }
 
@@ -111,8 +108,6 @@ proof fn lanes_are_exact(
     }
   } by {
     trial = Trial { combiner, run, lowest: lowest + lane, deck, rules }
-    unfold trial.is_valid()
-    trial.has_basics()
     is_in_range(trial.pile(), deck, n, rules)
     if 0 <= n <= rules.limit {
       trial.is_sound(n)
@@ -130,9 +125,6 @@ proof fn Trial.has_basics(self) {
 
   claim @deck.has(@pile()) and @pile().size == @run.size and is_placed(@run, @deck, @lowest)
   claim are_tables(@combiner.words, @deck, @rules, @run.size - 1)
-
-  unfold @is_valid()
-  unfold @combiner.serves(@deck, @rules, @run.size)
 }
 
 // The entries pair an item of each fixed pile's list with the slot of the other cards.
@@ -180,11 +172,8 @@ proof fn Trial.split_has_entry(
     item_of(entry) == item and slot_of(entry) + @lowest == @deck.slot_of(many)
   }
 
-  unfold @is_valid()
   listed = @combiner.splits.listed(@run.size - 2)
   splits.run_gives_splits(listed, @run, @deck, @lowest, @run.size - 2, false)
-  prove any split in listed { split.is_of(few, many, @deck, 0, @lowest) }
-  prove queue.is_listed(lists, listed, 0, item, @deck.slot_of(many) - @lowest)
   prove has_entry(entries, item, @deck.slot_of(many) - @lowest)
 }
 
@@ -199,30 +188,10 @@ proof fn Trial.serves_split(self, few: Cards, many: Cards) {
     if can_make(few, n, @rules) or can_make(many, n, @rules) { 0 <= n <= @rules.limit }
   } by {
     is_in_range(few, @deck, n, @rules)
-    is_in_range(many, @deck, n, @rules)
   }
 
   @has_basics()
-  unfold @is_valid()
-  unfold @combiner.serves(@deck, @rules, @run.size)
   prove @deck.has(few) and @deck.has(many)
-  prove is_table(@combiner.words, @deck.slot_of(many), many, @rules)
-}
-
-proof fn Trial.has_queues(self) {
-  require @is_valid()
-
-  spec operands = @combiner.parts.operands
-  claim @has_queued(@combiner.terms.queued(), operands.terms)
-  claim if @combiner.parts.permitted.multiply {
-    @has_queued(@combiner.product_patterns.queued(), operands.product_patterns)
-  }
-
-  claim if @combiner.parts.permitted.divide {
-    @has_queued(@combiner.quotient_patterns.queued(), operands.quotient_patterns)
-  }
-
-  unfold @is_valid()
 }
 
 // No step that's tried gives a total that the subset can't make.
@@ -233,7 +202,6 @@ proof fn Trial.is_sound(self, n: Number) {
   @has_basics()
   (words, permitted) = (@combiner.words, @combiner.parts.permitted)
   parts_make(words, @run.size - 1, @run, @lowest, @deck, @rules, n)
-  solvable.within_the_hand(@pile(), @run.size - 1, n, @rules)
   if @combiner.by_term(@lowest, n) { @term_is_sound(n) }
   if permitted.multiply and shuffles_to(@combiner.product_patterns.queued(), words, @lowest, n) {
     @product_is_sound(n)
@@ -254,7 +222,6 @@ proof fn Trial.step_makes(self, few: Cards, operand: Int, many: Cards, partner: 
     can_make(@pile(), n, @rules)
   }
 
-  @has_basics()
   if can_make(few, operand, @rules)
       and can_make(many, partner, @rules)
       and is_step_of(n, operand, partner, @rules) {
@@ -267,7 +234,6 @@ proof fn Trial.term_is_sound(self, n: Number) {
   claim can_make(@pile(), n, @rules)
 
   @has_basics()
-  @has_queues()
   (words, permitted, lists) =
     (@combiner.words, @combiner.parts.permitted, @combiner.parts.operands.terms)
   prove every entry in @combiner.terms.queued() {
@@ -288,7 +254,6 @@ proof fn Trial.term_is_sound(self, n: Number) {
       }
     } by {
       @serves_split(few, many)
-      prove can_make(few, term, @rules)
       @step_makes(few, term, many, n - term, n)
       @step_makes(few, term, many, term + n, n)
       @step_makes(few, term, many, term - n, n)
@@ -302,7 +267,6 @@ proof fn Trial.product_is_sound(self, n: Number) {
   claim can_make(@pile(), n, @rules)
 
   @has_basics()
-  @has_queues()
   (entries, lists) =
     (@combiner.product_patterns.queued(), @combiner.parts.operands.product_patterns)
   prove every entry in entries {
@@ -331,7 +295,6 @@ proof fn Trial.quotient_is_sound(self, n: Number) {
   claim can_make(@pile(), n, @rules)
 
   @has_basics()
-  @has_queues()
   (entries, lists) =
     (@combiner.quotient_patterns.queued(), @combiner.parts.operands.quotient_patterns)
   prove every entry in entries {
@@ -376,9 +339,6 @@ proof fn Trial.pattern_is_sound(
   claim can_make(@pile(), n, @rules)
 
   @serves_split(few, many)
-  prove @rules.operations.has(operation) and any operand in 1..=largest_number {
-    is_fresh(few, operand, @rules) and patterns_of(operand, operation).has(number)
-  }
 
   prove every operand in 1..=largest_number {
     if is_fresh(few, operand, @rules) and patterns_of(operand, operation).has(number) {
@@ -389,10 +349,6 @@ proof fn Trial.pattern_is_sound(
       lanes.patterns_multiply(operand, @combiner.words, slot, n)
     } else {
       lanes.pattern_only_divides(number, operand, @combiner.words, slot, n)
-    }
-
-    prove any partner: Number {
-      can_make(many, partner, @rules) and is_step_of(n, operand, partner, @rules)
     }
 
     prove every partner: Number {
@@ -423,26 +379,13 @@ proof fn Trial.has_card_steps(self, number: Number, n: Number) {
   @has_basics()
   unfold @is_valid()
   unfold @combiner.serves(@deck, @rules, @run.size)
-  cards.card_splits_off(@pile(), 0)
-  prove fixed == @run.fixed(@deck) and card == @deck.numbers[@lowest] and @deck.has(fixed)
   fixed_are_fresh(@combiner.words, @run, @deck, @rules, number)
   is_in_range(fixed, @deck, number, @rules)
   @deck.kind_of_number(@lowest)
   if number <= @rules.limit {
     prove @combiner.parts.has_outcome(number, @lowest, n)
       == is_outcome_of(n, max(number, card), min(number, card), @rules.permitted())
-    outcomes_are_steps(n, number, card, @rules)
   }
-}
-
-proof fn outcomes_are_steps(n: Number, number: Number, card: Number, rules: Rules) {
-  require 0 < number <= rules.limit, card <= rules.limit, n <= rules.limit
-
-  spec is_listed = is_outcome_of(n, max(number, card), min(number, card), rules.permitted())
-  claim if is_listed { is_step_of(n, card, number, rules) }
-  claim if card > 0 and is_step_of(n, card, number, rules) { is_listed }
-
-  unfold is_outcome_of(n, max(number, card), min(number, card), rules.permitted())
 }
 
 proof fn fixed_are_fresh(words: [u64], run: Run, deck: Deck, rules: Rules, n: Int) {
@@ -463,11 +406,7 @@ proof fn fixed_are_fresh(words: [u64], run: Run, deck: Deck, rules: Rules, n: In
   } by {
     picks.all_but_one(fixed, card)
     prove run.has_slots_for(deck, run.all_fixed() ^ (1 << card))
-    if pile.size > 1 {
-      others_have_table(words, deck, rules, pile, card)
-    } else {
-      prove deck.slot_of([]) == 0
-    }
+    if pile.size > 1 { others_have_table(words, deck, rules, pile, card) }
   }
 }
 
@@ -475,8 +414,6 @@ proof fn Trial.card_is_sound(self, n: Number) {
   require @is_valid(), n <= @rules.limit, @combiner.parts.pairs_to(@combiner.fresh, @lowest, n)
   claim can_make(@pile(), n, @rules)
 
-  @has_basics()
-  cards.card_splits_off(@pile(), 0)
   shortcuts.one_card([@pile()[0]], @pile()[0], @rules)
   prove every number in 1..=largest_number {
     if has_number(@combiner.fresh, number) and @combiner.parts.has_outcome(number, @lowest, n) {
@@ -503,7 +440,6 @@ proof fn Trial.is_enough(self, n: Number) {
         @combiner.tries(@run, @lowest, n)
       }
     } by {
-      prove pile.count_of(pile[0]) > 0
       way = if found.many.has(pile[0]) { found } else { found.flipped() }
       prove way.is_in(pile, @rules) and way.many.has(pile[0])
       if way.many.size == 1 {
@@ -547,7 +483,6 @@ proof fn Trial.sum_is_tried(self, first: Way, n: Number) {
   claim @combiner.by_term(@lowest, n)
 
   @has_basics()
-  @has_queues()
   shortcuts.some_term_will_do(@pile(), first, n, @rules)
   prove every way: Way {
     if way.refines(first)
@@ -557,7 +492,6 @@ proof fn Trial.sum_is_tried(self, first: Way, n: Number) {
       @combiner.by_term(@lowest, n)
     }
   } by {
-    prove first.many.count_of(@pile()[0]) > 0 and way.many.has(@pile()[0])
     @serves_split(way.few, way.many)
     @split_has_entry(
       @combiner.terms.queued(),
@@ -566,7 +500,6 @@ proof fn Trial.sum_is_tried(self, first: Way, n: Number) {
       way.many,
       way.operand,
     )
-    prove lane_has(@combiner.words, @deck.slot_of(way.many), way.partner)
   }
 }
 
@@ -578,16 +511,12 @@ proof fn Trial.scaling_is_tried(self, way: Way, n: Number) {
   claim @combiner.tries(@run, @lowest, n)
 
   @has_basics()
-  @has_queues()
   @serves_split(way.few, way.many)
   shortcuts.way_makes(@pile(), way, n, @rules)
   (words, slot, operands) = (@combiner.words, @deck.slot_of(way.many), @combiner.parts.operands)
   prove way.operand >= 2 and way.partner >= 2 and lane_has(words, slot, way.partner)
   if gives(way.operand, :multiply, way.partner, n, @rules) {
     lanes.patterns_multiply(way.operand, words, slot, n)
-    prove any number: Int {
-      patterns_of(way.operand, :multiply).has(number) and sets_bit(number, words, slot, n)
-    }
 
     prove every number: Int {
       if patterns_of(way.operand, :multiply).has(number) and sets_bit(number, words, slot, n) {

@@ -127,15 +127,10 @@ proof fn tables_stay(before: [u64], after: [u64], deck: Deck, rules: Rules, most
 
   claim are_tables(after, deck, rules, most)
 
-  prove every n: Int { lane_has(after, 0, n) == lane_has(before, 0, n) }
   prove every pile: Cards {
     if deck.has(pile) and 0 < pile.size <= most { is_table(after, deck.slot_of(pile), pile, rules) }
   } by {
     deck.rank_is_in_range(pile)
-    prove 0 <= deck.slot_of(pile) < deck.start_of(most + 1)
-    prove every n: Int {
-      lane_has(after, deck.slot_of(pile), n) == lane_has(before, deck.slot_of(pile), n)
-    }
   }
 }
 
@@ -195,27 +190,8 @@ proof fn more_tables(
     }
   } by {
     lane = deck.rank_of(pile) - rank
-    if lane >= 0 {
-      deck.rank_is_unique(pile, run.pile(deck, lowest + lane))
-      prove every n: Int { lane_has(totals, lane, n) == can_make(pile, n, rules) }
-      prove every n: Int {
-        lane_has(after, deck.rank_of(pile) - first, n) == lane_has(totals, lane, n)
-      }
-    } else {
-      prove is_table(before, deck.rank_of(pile) - first, pile, rules)
-      unfold is_table(before, deck.rank_of(pile) - first, pile, rules)
-      prove every n: Int {
-        lane_has(after, deck.rank_of(pile) - first, n)
-          == lane_has(before, deck.rank_of(pile) - first, n)
-      }
-    }
-
-    unfold is_table(after, deck.rank_of(pile) - first, pile, rules)
+    if lane >= 0 { deck.rank_is_unique(pile, run.pile(deck, lowest + lane)) }
   }
-}
-
-proof fn none_are_ranked(operands: Operands, deck: Deck, rules: Rules) {
-  claim are_operands(operands, deck, rules, 0, 0)
 }
 
 proof fn one_more_slot(before: Operands, after: Operands, deck: Deck, rules: Rules, pile: Cards) {
@@ -264,7 +240,6 @@ proof fn whole_has_slot(run: Run, deck: Deck, lowest: Kind) {
 
   picks.whole_row(run.fixed(deck))
   splits.mask_divides(run, deck, lowest, run.all_fixed())
-  prove run.pile(deck, lowest) == [deck.numbers[lowest]] + run.fixed(deck)
 }
 
 proof fn others_have_table(words: [u64], deck: Deck, rules: Rules, pile: Cards, at: Int) {
@@ -275,10 +250,6 @@ proof fn others_have_table(words: [u64], deck: Deck, rules: Rules, pile: Cards, 
   claim every n: Int {
     lane_has(words, deck.slot_of(pile.without(at)), n) == can_make(pile.without(at), n, rules)
   }
-
-  cards.card_splits_off(pile, at)
-  others: Cards = pile.without(at)
-  prove deck.has(others) and is_table(words, deck.slot_of(others), others, rules)
 }
 
 proof fn card_gives_no_term(others: Lane, pile: Cards, at: Int, deck: Deck, n: Int, rules: Rules) {
@@ -294,11 +265,8 @@ proof fn card_gives_no_term(others: Lane, pile: Cards, at: Int, deck: Deck, n: I
   claim not (is_sum_with(n, others, pile[at], rules.operations.has(:subtract))
     and is_term(pile, n, rules))
 
-  cards.card_splits_off(pile, at)
   (few, many, card): (Cards, Cards, Value) = ([pile[at]], pile.without(at), pile[at])
   shortcuts.one_card(few, card, rules)
-  is_in_range(few, deck, card, rules)
-  is_in_range(pile, deck, n, rules)
   prove every partner: Int {
     if has_number(others, partner) {
       0 <= partner <= rules.limit and Way { few, operand: card, many, partner }.is_in(pile, rules)

@@ -4,9 +4,6 @@ part of solvable
 pub proof fn card_makes_itself(hand: [Value], card: Value, rules: Rules) {
   require hand.has(card)
   claim makes_within(hand, 1, card, rules)
-
-  pile: Cards = [card]
-  prove is_part_of(pile, hand) and all_make(pile, card, rules)
 }
 
 pub proof fn within_the_hand(hand: Cards, most: Int, total: Int, rules: Rules) {
@@ -68,10 +65,8 @@ proof fn step_keeps_heaps(heaps: [Heap], step: Step, rules: Rules) {
       == showing(heaps, n) + Int(n == step.outcome) - Int(n == step.left) - Int(n == step.right)
   }
 
-  unfold played(heaps, step)
   if heaps.find_where(heap => heap.total == step.left) is some(left) {
     rest = heaps.without(left)
-    prove showing(rest, step.right) >= 1
     if rest.find_where(heap => heap.total == step.right) is some(right) {
       prove joins(rest.without(right)) >= 0
       piles_join(heaps[left].cards, rest[right].cards, step, rules)
@@ -83,8 +78,6 @@ pub proof fn piles_join(first: Cards, second: Cards, step: Step, rules: Rules) {
   require first.size + second.size <= 1 << 48, is_legal(step, rules)
   require all_make(first, step.left, rules), all_make(second, step.right, rules)
   claim all_make(cards.merged(first, second), step.outcome, rules)
-
-  prove is_split(cards.merged(first, second), first, second)
 }
 
 proof fn heaps_follow_steps(steps: [Step], hand: Cards, rules: Rules) {
@@ -102,9 +95,7 @@ proof fn heaps_follow_steps(steps: [Step], hand: Cards, rules: Rules) {
 
   if steps.last() is some(step) {
     earlier = steps[..steps.size - 1]
-    prove every i in 0..earlier.size { earlier[..i] == steps[..i] }
     heaps_follow_steps(earlier, hand, rules)
-    prove can_take(step, hand, earlier)
     step_keeps_heaps(heaps_after(earlier, hand), step, rules)
   }
 }
@@ -120,7 +111,6 @@ proof fn last_heap_is_made(steps: [Step], hand: Cards, rules: Rules) {
   last = heaps[heaps.size - 1]
   prove is_made(last, rules)
   prove joins(heaps[..heaps.size - 1]) >= 0
-  prove last.cards.size <= steps.size + 1
   prove every n: Value { last.cards.count_of(n) <= holding(heaps, n) }
 }
 
@@ -217,10 +207,5 @@ proof fn spare_cards_do_no_harm(
   require solves(steps, pile, total, rules), is_part_of(pile, hand)
   claim solves(steps, hand, total, rules)
 
-  prove every n: Value { left_over(n, pile, []) <= left_over(n, hand, []) } by {
-    copies_are_counts(pile, n)
-    copies_are_counts(hand, n)
-  }
-
-  if steps.size == 0 { prove pile.count_of(total) > 0 }
+  prove every n: Value { left_over(n, pile, []) <= left_over(n, hand, []) }
 }

@@ -57,13 +57,6 @@ proof fn one_more_size(
   }
 
   claim are_of_run(splits, run, size, is_lowest_in_few)
-
-  prove every mask: SmallMask {
-    is_few(run, mask, size, is_lowest_in_few)
-      == (is_few(run, mask, size - 1, is_lowest_in_few) or piles.has(mask))
-  }
-
-  prove every i in 0..earlier.size { splits[i] == earlier[i] }
 }
 
 spec fn Splits.has_card(self, run: Run, card: Int) -> Bool {
@@ -109,7 +102,6 @@ proof fn splits_are_for_pile(splits: Splits, run: Run, deck: Deck, lowest: Kind)
       and splits.slot_without(at, lowest) == deck.slot_of(pile.without(at))
   } by {
     slot_without_card(run, deck, lowest, at)
-    if at > 0 { prove splits.has_card(run, at - 1) }
   }
 }
 
@@ -123,13 +115,8 @@ pub proof fn slot_without_card(run: Run, deck: Deck, lowest: Kind, at: Int) {
     }
 
   fixed = run.fixed(deck)
-  if at == 0 {
-    picks.whole_row(fixed)
-    prove run.has_slots_for(deck, run.all_fixed())
-    prove run.pile(deck, lowest).without(0) == fixed
-  } else {
+  if at > 0 {
     picks.all_but_one(fixed, at - 1)
-    prove run.has_slots_for(deck, run.all_fixed() ^ (1 << (at - 1)))
     deck.slot_with_lowest(lowest, fixed.without(at - 1))
     prove run.pile(deck, lowest).without(at) == [deck.numbers[lowest]] + fixed.without(at - 1)
   }
@@ -185,7 +172,6 @@ pub proof fn part_has_mask(run: Run, deck: Deck, lowest: Kind, pile: [Value]) {
   claim mask <= run.all_fixed() and picked(run.fixed(deck), mask) == pile and run.is_distinct(mask)
 
   fixed = run.fixed(deck)
-  prove every at in 0..fixed.size { fixed[at] == run.pile(deck, lowest)[at + 1] }
   picks.whole_row(fixed)
   picks.every_part_has_a_mask(fixed, pile, run.all_fixed())
   picks.is_first_copies(mask, 255, run.repeats)
@@ -221,11 +207,6 @@ pub proof fn run_gives_splits(
     }
   } by {
     mask_gives_split(split, run, deck, lowest, mask, is_lowest_in_few)
-    few: Cards = few_of(run, deck, lowest, mask, is_lowest_in_few)
-    many: Cards = many_of(run, deck, lowest, mask, is_lowest_in_few)
-    prove is_split(pile, few, many)
-      and few.size <= most
-      and split.is_of(few, many, deck, to_few, to_many)
   }
 
   prove every few: Cards {

@@ -69,27 +69,6 @@ spec fn Totals.are_joined(
     and is_joined(@by_adding, above.by_adding, above.by_adding, card, first, end, false)
 }
 
-// The bits that a card moves into a word come from two others.
-proof fn word_moves(moved: Signed, at: Int, card: Number) {
-  spec skipped = card / 64
-  spec bits = card % 64
-  claim if skipped < at < 2 * zero_word {
-    every bit in 0..64 {
-      has_number(moved, 64 * at + bit - card)
-        == (is_set(moved[at - skipped], bit - bits)
-          or is_set(moved[at - skipped - 1], bit - bits + 64))
-    }
-  }
-
-  claim if 0 <= at < 2 * zero_word - skipped - 1 {
-    every bit in 0..64 {
-      has_number(moved, 64 * at + bit + card)
-        == (is_set(moved[at + skipped], bit + bits)
-          or is_set(moved[at + skipped + 1], bit + bits - 64))
-    }
-  }
-}
-
 // Whatever sums the word had before, it now has their differences too.
 spec fn has_differences(after: u64, before: u64, moved: Signed, card: Int, at: Int) -> Bool {
   every kept: Signed {
@@ -134,11 +113,6 @@ proof fn bit_is_joined(
     64 * first <= 64 * zero_word + n < 64 * end
   claim holds(set, n)
     == (holds(kept, n) or holds(moved, n - card) or subtracts and holds(moved, n + card))
-
-  bit = 64 * zero_word + n
-  prove is_word_joined(set[bit / 64], kept, moved, card, bit / 64, subtracts)
-  prove is_set(set[bit / 64], bit % 64)
-    == joins_to(64 * (bit / 64) + bit % 64, kept, moved, card, subtracts)
 }
 
 // What one more card does to the sums of any number of cards.
@@ -158,10 +132,7 @@ proof fn one_more_card(card: Value, others: [Value], n: Int, subtracts: Bool) {
   claim sums_to(others, 0, n - card, subtracts) == holds(only_zero, n - card)
   claim sums_to(others, 0, n + card, subtracts) == holds(only_zero, n + card)
 
-  prove cards[1..] == others and cards[0] == card
   signed_sums.all_cards_are_enough(others, cards.size, n, subtracts)
-  signed_sums.no_cards_give_zero(others, n - card, subtracts)
-  signed_sums.no_cards_give_zero(others, n + card, subtracts)
 }
 
 proof fn table_has_sums(
@@ -188,14 +159,10 @@ proof fn table_has_sums(
       and holds(table.by_adding, n) == sums_to(cards, cards.size, n, false)
   } by {
     one_more_card(card, others, n, subtracts)
-    one_more_card(card, others, n, false)
-    bit_is_joined(table.of_one, above.of_one, only_zero, card, first, end, subtracts, n)
     bit_is_joined(table.within_two, above.within_two, above.of_one, card, first, end, subtracts, n)
     bit_is_joined(
       table.within_three, above.within_three, above.within_two, card, first, end, subtracts, n,
     )
-    bit_is_joined(table.all, above.all, above.all, card, first, end, subtracts, n)
-    bit_is_joined(table.by_adding, above.by_adding, above.by_adding, card, first, end, false, n)
   }
 }
 

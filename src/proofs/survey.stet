@@ -77,23 +77,6 @@ proof fn keeps_best(before: Survey, sorted: Survey, top: Int) {
 
   spec kept = sorted.best[..min(max(top, 0), sorted.best.size)]
   claim if top >= 0 { are_best_of(kept, before.best, top) }
-
-  if top >= 0 {
-    dropped = sorted.best[kept.size..]
-    prove every total: Int {
-      at_least(kept, total) == min(top, at_least(before.best, total))
-    } by {
-      prove at_least(before.best, total) == at_least(sorted.best, total)
-      prove at_least(sorted.best, total) == at_least(kept, total) + at_least(dropped, total)
-      prove at_least(dropped, total) == 0 or at_least(kept, total) == kept.size
-    }
-
-    prove every hand: Cards { rows_for(kept, hand) <= rows_for(before.best, hand) } by {
-      prove rows_for(before.best, hand) == rows_for(sorted.best, hand)
-    }
-
-    prove every rating in dropped { at_least(kept, rating.total()) >= top }
-  }
 }
 
 proof fn dropping_keeps_order(
@@ -122,7 +105,6 @@ proof fn ends_exact(survey: Survey, all: Hands, lesson: Lesson, top: Int) {
       every rating in survey.best { rating.total() >= lesson.puzzle_total(hand) }
     }
   } by {
-    prove all.list.has(hand)
     if lesson.puzzle_total(hand) > 0 { all_are_at_least(survey.best, lesson.puzzle_total(hand)) }
   }
 }
@@ -130,8 +112,6 @@ proof fn ends_exact(survey: Survey, all: Hands, lesson: Lesson, top: Int) {
 proof fn all_are_at_least(ratings: [Rating], total: Int) {
   require at_least(ratings, total) >= ratings.size
   claim every rating in ratings { rating.total() >= total }
-
-  count_range(ratings, rating => rating.total() < total)
 }
 
 // The hands with ranks in `first..end`.
@@ -215,7 +195,6 @@ proof fn Share.passes(self, rank: Int) {
   require @has_ranked(rank), @lesson.puzzle_total(@deck.hand_at(rank)) < @least_total
   claim @has_ranked(rank + 1)
 
-  one_more_hand(@deck, @first, rank)
   ranking_passes(
     @survey.best,
     hands_of(@deck, @first, rank),

@@ -64,10 +64,6 @@ proof fn one_more_row(before: Row, after: Row, words: [u64], row: Int) {
   claim sum_of(after) - sum_of(before)
     == members_in(words, 4 * row + 4) - members_in(words, 4 * row)
 
-  prove every lane in 4 * row..4 * row + 4 {
-    members_in(words, lane + 1) == members_in(words, lane) + size_of(words, lane)
-  }
-
   prove members_in(words, 4 * row + 2)
     == members_in(words, 4 * row) + size_of(words, 4 * row) + size_of(words, 4 * row + 1)
 }
@@ -80,15 +76,6 @@ proof fn more_useful(before: Row, after: Row, words: [u64], row: Int) {
 
   claim sum_of(after) - sum_of(before)
     == 2 * (useful_in(words, 4 * row + 4) - useful_in(words, 4 * row))
-
-  prove every lane in 4 * row..4 * row + 4 {
-    useful_in(words, lane + 1) == useful_in(words, lane) + min(size_of(words, lane), 1)
-  }
-
-  prove useful_in(words, 4 * row + 2)
-    == useful_in(words, 4 * row)
-      + min(size_of(words, 4 * row), 1)
-      + min(size_of(words, 4 * row + 1), 1)
 }
 
 // The lanes of a run's hands from one on.
@@ -129,7 +116,6 @@ proof fn lane_counts_puzzles(
 
   pair = [words[2 * lane], words[2 * lane + 1]]
   prove every n: Int { has_number(pair, n) == lane_has(words, lane, n) }
-  prove pair.sum(word => word.count_ones()) == size_of(words, lane)
   if lowest + lane < run.end {
     lesson.bits_count_puzzles(pair, run.pile(deck, lowest + lane), most)
   } else {
@@ -154,7 +140,6 @@ proof fn Rated.lane_is_right(self, lane: Int, deck: Deck, lesson: Lesson) {
     total == 0 and easy == 0 and not_hard == 0
   }
 
-  unfold @is_right(deck, lesson)
   lane_counts_puzzles(@puzzles, @run, @lowest, lane, @run.size, deck, lesson)
   lane_counts_puzzles(@easy, @run, @lowest, lane, 2, deck, lesson)
   lane_counts_puzzles(@not_hard, @run, @lowest, lane, 3, deck, lesson)
@@ -224,8 +209,6 @@ proof fn excluded_is_no_puzzle(hand: Cards, n: Int, lesson: Lesson) {
         n,
         excluding_rules(lesson),
       ))
-
-  shortcuts.cards_need_no_step(hand, n, lesson.rules, excluding_rules(lesson))
 }
 
 spec fn has_sums(made: SumLanes, lane: Int, hand: [Value], lesson: Lesson) -> Bool {
@@ -248,11 +231,7 @@ proof fn sums_give_puzzles(made: SumLanes, lane: Int, hand: Cards, lesson: Lesso
   prove every n in lesson.targets.low..=lesson.targets.high {
     has_sum(made, lane, hand, lesson, n)
   } by {
-    excluded_is_no_puzzle(hand, n, lesson)
     signed_sums.order_does_not_matter(hand, 1, n, lesson.rules)
-    signed_sums.order_does_not_matter(hand, 2, n, lesson.rules)
-    signed_sums.order_does_not_matter(hand, 3, n, lesson.rules)
-    signed_sums.order_does_not_matter(hand, hand.size, n, lesson.rules)
     signed_sums.order_does_not_matter(hand, hand.size, n, excluding_rules(lesson))
   }
 }
