@@ -78,14 +78,30 @@ Hands can be any size, but each extra card can triple the work. Solving 15 cards
 
 ## What's proved, and what isn't
 
+**Proved,** for any cards, operations and limit, and for the general tables, blocks, lanes and sums alike:
+
+| Promise | Claim |
+|-|-|
+| No child can find an answer with fewer cards than the one that `solve` or a worksheet gives. | `Puzzle.is_honest`, in `Solutions.of` and `worksheet.choose` |
+| A puzzle is labeled as needing an operation exactly if every answer under the teacher's rules uses it. | The same |
+| `solve` gives each target an answer or says that it can't be made, and then it has no answer. | `Solutions.of` |
+| A survey counts each different hand once, with just its puzzles of each grade. It lists as many hands as were asked for, if that many have a puzzle, with the most puzzles first. No hand that's left off has more than one that's listed. | `Survey.is_exact`, in `Survey.of` |
+| Blocks, lanes and sums are never given a limit that they can't hold. | Their `proved require`s |
+
+The first three speak of any list of steps that a child could write (`solves`, in `src/answer.stet`). A survey's counts speak of `can_make`, in `src/solvable.stet`, which is proved to mean the same. The proofs go down to the bits of each shift and shuffle, and cover the sharing of tables between hands and cores.
+
 **Checked on every answer, by a check that's proved exact.** No answer uses a card twice, or one that isn't in the hand. Every step is right, uses a permitted operation, and gives a whole number from 0 to the limit. The last step gives the target. The program would stop before it printed an answer that failed this check.
 
-**Only tested.** These are compared, on generated hands of three and four cards, with a plain version that plays out every possible game:
-- Each answer uses the fewest cards.
-- A puzzle that's labeled as needing an operation has no solution without it.
-- A target that's reported as impossible can't be made.
-- A survey's counts and ranking are right, and a worksheet's puzzles are all different and fit the options.
+**Checked when the program is built.** The patterns by which blocks and lanes multiply and divide, and a few smaller constants, are checked in full. The build fails if one is wrong, and the proofs start from that.
 
-Blocks, lanes and sums aren't proved either. They're also compared with the general tables, on generated lessons with hands of two to eight cards, and `test/run.sh` checks the last four of the timed runs against what the general tables gave.
+**Where the proofs stop.** They're about runs that finish. It isn't proved that the program never stops at one of its own checks, or runs out of time or memory. They also start after the command line has been read, and end before the results are laid out as text.
 
-For six cards, a survey with the general tables agrees with the known number of solvable games in Countdown's numbers round. Sharing tables, reading the command line and laying out the pages are tested by examples.
+**Only tested:**
+- A worksheet has as many puzzles as were asked for, and they're all different. Their hands come from the deck, and they fit `--targets`, `--grade` and `--teach`. If there are too few, the message has the right number.
+- Of the answers with the fewest cards, the gentlest is printed.
+- Lower cards win a tie in a survey.
+- The command line is read correctly, and the pages show the answers, grades, labels and counts that were worked out.
+
+The tests compare `solve`, surveys and worksheets with a plain version that tries every step, on generated hands of two to nine cards with limits up to 1,100. That one is itself compared with another that plays out every possible game, for up to five cards. The faster ways are also compared with the general tables, including on both sides of each limit at which the program changes its way.
+
+`test/sheets.stet` has the built program print ten long worksheets, and marks each from its printed words against the plain version. `test/run.sh` checks the last four of the timed runs against what the general tables gave, and a survey of six cards against the known number of solvable games in Countdown's numbers round.
