@@ -34,4 +34,24 @@ expect_sheet 1-100 --ops add --grade hard --targets 1-14
 # Three cards never take three steps.
 expect_shortage "no puzzles" 1-10000 --limit 10000 --hand 3 --grade hard
 
+# Whatever a lesson asks for, it promptly gets a sheet if the survey counts enough puzzles, and
+# otherwise that count.
+for rules in "--ops add" "--ops multiply" "--ops divide" "--ops add,subtract --teach add" \
+  "--teach multiply" "--teach divide"; do
+  for targets in 0 1-3 11 97; do
+    set -- $("$PROGRAM" survey 1-100 $rules --targets $targets --top 0 | tail -n 1 | tr -d ,)
+    shift 3  # This leaves the count for each grade.
+    for grade in easy medium hard; do
+      lesson="1-100 $rules --targets $targets --grade $grade"
+      case $1 in
+        0) expect_shortage "no puzzles" $lesson ;;
+        1) expect_shortage "only 1 puzzle" $lesson ;;
+        [2-9]) expect_shortage "only $1 puzzles" $lesson ;;
+        *) expect_sheet $lesson ;;
+      esac
+      shift
+    done
+  done
+done
+
 exit "$failed"
