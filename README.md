@@ -61,7 +61,7 @@ The general tables, in `src/tables.stet`, take any limit and any hand, and `solv
 | Lanes | Surveys of up to five cards, with limits up to 127 | Rates sixteen hands at once, which differ only in their lowest card |
 | Sums | Surveys that only add and subtract, with limits up to 127, unless they teach addition or have 0 as a target | Shifts the other cards' table by the lowest card, and needs no other subset |
 
-A long worksheet surveys its deck first, so that it only searches for the answers that it prints. One that takes a few puzzles from a large deck rates its hands as they're dealt.
+A long worksheet surveys its deck first, so that it only searches for the answers that it prints. One that takes a few puzzles from a large deck rates its hands as they're dealt. If those deals keep missing, a survey says whether the deck has enough puzzles, and which hands hold them. That takes a limit up to 1,023, hands of up to eight cards, and a deck no larger than about five cards out of 1 to 100. Otherwise, a sheet with few puzzles to choose from can take minutes or more.
 
 | On four cores, teaching division unless it says otherwise | Hands | Time | Memory |
 |-|-:|-:|-:|
@@ -104,4 +104,4 @@ The first three speak of any list of steps that a child could write (`solves`, i
 
 The tests compare `solve`, surveys and worksheets with a plain version that tries every step, on generated hands of two to nine cards with limits up to 1,100. That one is itself compared with another that plays out every possible game, for up to five cards. The faster ways are also compared with the general tables, including on both sides of each limit at which the program changes its way.
 
-`test/sheets.stet` has the built program print ten long worksheets, and marks each from its printed words against the plain version. `test/run.sh` checks the last four of the timed runs against what the general tables gave, and a survey of six cards against the known number of solvable games in Countdown's numbers round.
+`test/sheets.stet` has the built program print ten long worksheets, and marks each from its printed words against the plain version. `test/scarce.sh` checks that narrow lessons on the cards 1 to 100 promptly get a sheet or the right shortage. `test/run.sh` checks the last four of the timed runs against what the general tables gave, and a survey of six cards against the known number of solvable games in Countdown's numbers round.

@@ -4,13 +4,14 @@ import random
 import ./block
 import ./block_pools { BlockLesson }
 import ./block_setter { set_puzzles, tables_without }
+import ./census { Census }
 import ./deck { Deck }
 import ./bitset { Bitset }
 import ./cards { Cards, subsets }
-import ./puzzle { Grade, Lesson, Pool, Puzzle }
+import ./puzzle { Grade, Lesson, Pool, Puzzle, grade_of }
 import ./stock { DealtStock, Stock, SurveyedStock }
 
-// Every hand was tried, and this is how many puzzles they have between them.
+// This is how many puzzles the deck's hands have between them.
 pub data TooFewPuzzles { available: Int }
 
 // Returns different puzzles of the given grades, with the shortest answers first.
@@ -18,6 +19,10 @@ pub fn choose(lesson: Lesson, grades: [Grade], count: Int, seed: u32) -> List<Pu
   // No answer has fewer cards, and a puzzle needs an operation exactly if every answer uses it.
   claim if succeeds {
     every puzzle in result { puzzle.is_honest() and puzzle.answer.rules == lesson.rules }
+  }
+
+  if count > 0 and grades.all(grade => is_too_hard(grade, lesson.hand_size)) {
+    fail TooFewPuzzles { available: 0 }
   }
 
   // Surveying the deck only pays if it isn't much larger than the sheet.
@@ -28,19 +33,30 @@ pub fn choose(lesson: Lesson, grades: [Grade], count: Int, seed: u32) -> List<Pu
     return choose_after_survey(lesson, deck, grades, count, seed)
   }
 
-  choose_as_dealt(lesson, grades, count, seed)
+  choose_as_dealt(lesson, grades, count, seed, census.patience(lesson))
+}
+
+// An answer has fewer steps than the hand has cards.
+fn is_too_hard(grade: Grade, hand_size: Size) -> Bool {
+  grade_of(hand_size - 1) is not some(hardest) or Int(grade) > Int(hardest)
 }
 
 // Without a survey, each puzzle takes tables for about this many new subsets.
 fn subsets_per_puzzle(deck: Deck) -> Int { 1 << (deck.hand_size - 1) }
 
-fn choose_as_dealt(lesson: Lesson, grades: [Grade], count: Int, seed: u32) -> List<Puzzle> {
+fn choose_as_dealt(
+  lesson: Lesson,
+  grades: [Grade],
+  count: Int,
+  seed: u32,
+  patience: Int? = none,
+) -> List<Puzzle> {
   claim if succeeds {
     every puzzle in result { puzzle.is_honest() and puzzle.answer.rules == lesson.rules }
   }
 
   var draft = Draft { lesson, grades, stock: DealtStock(lesson), rng: random.new(seed) }
-  draft.deal(count)
+  draft.deal(count, patience)
   draft.stock.finish().sorted_by(puzzle => puzzle.answer.card_count())
 }
 
@@ -62,7 +78,7 @@ fn choose_after_survey(
   // Each deal depends on those before it, so the other cores prepare for the answers meanwhile.
   (choices, without) = parallel.both_complete(
     () => {
-      draft.deal(count)
+      draft.deal(count, none)
       draft.stock.finish()
     },
     () => tables_without(lesson, deck),
@@ -81,19 +97,33 @@ type Draft<S: Stock> {
   used_targets: Bitset = Bitset(),
   // The unused targets of the hand that was last looked at.
   pool: Pool = Pool(),
+  // If this is known, no other hand has a puzzle.
+  useful_hands: Set<Cards>? = none,
 }
 
-fn Draft.deal(edit self, count: Int) {
+// Takes a census once `patience` deals have missed. That saves time and never changes the sheet, so
+// that a seed always prints the same one.
+fn Draft.deal(edit self, count: Int, patience: Int?) {
   // Dealing can't show that no puzzles are left. Once it has missed as many times as there are
   // hands, it costs no more to go through them all.
-  var allowance = subsets(@lesson.deck, @lesson.hand_size)
+  var allowance = subsets(@lesson.deck, @lesson.hand_size), miss_count = 0
   while @count < count {
     hand = @rng.sample(@lesson.deck, @lesson.hand_size).sorted()
-    if not @add_from(hand) and allowance.next() is none { break }
+    if @add_from(hand) { continue }
+    if allowance.next() is none { break }
+
+    miss_count += 1
+    if miss_count == patience { @take_census(count) }
   }
 
   if @count < count { @fill_from_every_hand(count) }
   if @count < count { fail TooFewPuzzles { available: @count } }
+}
+
+fn Draft.take_census(edit self, count: Int) {
+  Census { puzzle_count, hands } = Census.of(@lesson, @grades, count)
+  if puzzle_count < count { fail TooFewPuzzles { available: puzzle_count } }
+  @useful_hands = hands
 }
 
 // Takes a puzzle from each hand in turn, until there are enough or the hands run out.
@@ -122,6 +152,8 @@ fn Draft.add_from(edit self, hand: Cards) -> Bool {
 
 // Of the grades in which the hand has a puzzle left, returns the one that the sheet has least of.
 fn Draft.look_at(edit self, hand: Cards) -> Grade? {
+  if @useful_hands is some(hands) and not hands.has(hand) { return none }
+
   @stock.look_at(hand, edit @pool)
   var rarest: Grade? = none
   for grade in @grades {

@@ -101,3 +101,28 @@ test "a long sheet is the same on both sides of each limit of the blocks" {
 
   expect choose(lesson, Grade.all, 40, 1) == choose_as_dealt(lesson, Grade.all, 40, 1)
 }
+
+// Asking for all that there are makes the deals miss, and makes the hands worth listing.
+test "a census changes neither the sheet nor the shortage" (
+  small: SmallLesson,
+  only: Grade?,
+  seed: u32,
+) {
+  lesson = small.lesson()
+  grades = Grade.all.filter(grade => only is none or only == grade)
+  _ = choose_as_dealt(lesson, grades, Int.max_value(), seed) catch too_few {
+    available = too_few.available
+    expect choose_as_dealt(lesson, grades, available + 1, seed, patience: 1) fails TooFewPuzzles {
+      available,
+    }
+
+    for count in [available / 2, available] {
+      expect choose_as_dealt(lesson, grades, count, seed, patience: 1)
+        == choose_as_dealt(lesson, grades, count, seed)
+    }
+
+    return
+  }
+
+  panic("it set more puzzles than there are")
+}

@@ -1,0 +1,42 @@
+// What a survey can tell a worksheet whose deals keep missing. It rates a hand hundreds of times
+// faster than a deal does, but has to rate them all.
+import ./block
+import ./cards { Cards }
+import ./deck { Deck }
+import ./puzzle { Grade, Lesson }
+import ./survey { Survey, Tally }
+
+// These keep a census to about a gigabyte. The first allows hands of five from 1 to 100.
+const max_table_count = 1 << 22
+const max_listed_hands = 1 << 20
+
+// Returns how many deals should miss before a census is taken, or none if it would cost too much.
+pub fn patience(lesson: Lesson) -> Int? {
+  deck = try Deck.of(lesson.deck, lesson.hand_size)
+  if lesson.rules.limit > block.largest_number { return none }
+  if deck.first_slot(deck.hand_size) > max_table_count { return none }
+
+  deck.slot_count().ceil_div(256)
+}
+
+// `hands` has each hand that has one of the puzzles, if they were worth listing.
+pub data Census { puzzle_count: Int, hands: Set<Cards>? }
+
+// Counts the deck's puzzles of these grades, for a sheet that needs `wanted` of them.
+pub fn Census.of(lesson: Lesson, grades: [Grade], wanted: Int) -> Census {
+  counted = Survey.of(lesson, 0)
+  puzzle_count = count_in(counted.tally, grades)
+  if puzzle_count < max(wanted, 1) { return Census { puzzle_count, hands: none } }
+
+  // A survey lists the hands with a puzzle of any grade, and each costs about as much as a deal.
+  deal_count = i128(counted.hand_count) * wanted / puzzle_count
+  if counted.useful_count > min(deal_count, max_listed_hands) {
+    return Census { puzzle_count, hands: none }
+  }
+
+  ratings = Survey.of(lesson, counted.useful_count).best
+  hands = ratings.filter(rating => count_in(rating.tally, grades) > 0).map(rating => rating.hand)
+  Census { puzzle_count, hands: Set.of(hands) }
+}
+
+fn count_in(tally: Tally, grades: [Grade]) -> Int { grades.sum(grade => tally.count(grade)) }
