@@ -1,3 +1,4 @@
+import tasks
 import ./model { SmallLesson, WideLesson }
 import ./range { Range }
 import ./rules { Operation, Rules, Value }
@@ -125,4 +126,22 @@ test "a census changes neither the sheet nor the shortage" (
   }
 
   panic("it set more puzzles than there are")
+}
+
+// Returns how many puzzles were set, or fails if that took more memory than this.
+fn count_set_within(byte_count: Int, set: fn() -> List<Puzzle> fails TooFewPuzzles) -> Int {
+  tasks.isolated(limits: tasks.Limits { memory: byte_count }, () => set().size)
+}
+
+test "a short sheet from thousands of deals doesn't keep all of their tables" {
+  set_time_limit(120s)
+  lesson = Lesson {
+    deck: List.filled_by(100_000, at => Value(at + 1)),
+    hand_size: 4,
+    rules: Rules { operations: Operation.all, limit: 100_000 },
+    targets: Range { low: 1, high: 100_000 },
+    taught: :divide,
+  }
+
+  expect count_set_within(256 << 20, () => choose(lesson, [:easy], 10, 1)) == 10
 }
