@@ -128,20 +128,34 @@ test "a census changes neither the sheet nor the shortage" (
   panic("it set more puzzles than there are")
 }
 
-// Returns how many puzzles were set, or fails if that took more memory than this.
-fn count_set_within(byte_count: Int, set: fn() -> List<Puzzle> fails TooFewPuzzles) -> Int {
-  tasks.isolated(limits: tasks.Limits { memory: byte_count }, () => set().size)
+// The deck has each number up to the limit.
+fn expect_modest_memory(
+  limit: Value,
+  hand_size: Size,
+  taught: Operation?,
+  grades: [Grade],
+  count: Int,
+) {
+  lesson = Lesson {
+    deck: List.filled_by(limit, at => Value(at + 1)),
+    hand_size,
+    rules: Rules { operations: Operation.all, limit },
+    targets: Range { low: 1, high: limit },
+    taught,
+  }
+
+  limits = tasks.Limits { memory: 256 << 20 }
+  expect tasks.isolated(limits: limits, () => choose(lesson, grades, count, 1).size) == count
 }
 
 test "a short sheet from thousands of deals doesn't keep all of their tables" {
   set_time_limit(120s)
-  lesson = Lesson {
-    deck: List.filled_by(100_000, at => Value(at + 1)),
-    hand_size: 4,
-    rules: Rules { operations: Operation.all, limit: 100_000 },
-    targets: Range { low: 1, high: 100_000 },
-    taught: :divide,
-  }
+  expect_modest_memory(100_000, 4, :divide, [:easy], 10)
+}
 
-  expect count_set_within(256 << 20, () => choose(lesson, [:easy], 10, 1)) == 10
+// The first would go over the limit if each puzzle left even one bitset of its targets behind.
+test "a long sheet's memory doesn't grow with its hands, whatever their size and limit" {
+  set_time_limit(120s)
+  (limit, hand_size, count) = each((1_000_000, 2, 5000), (100_000, 3, 3000), (10_000, 5, 3000))
+  expect_modest_memory(limit, hand_size, each(none, :subtract), Grade.all, count)
 }
