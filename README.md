@@ -74,7 +74,7 @@ A long worksheet surveys its deck first, so that it only searches for the answer
 
 Those times are with AVX-512. Built without it, the last four take 1.3 to 2.5 times as long.
 
-Hands can be any size, but each extra card can triple the work. Solving 15 cards up to 1,000 takes a second. Memory grows with the totals that the cards can make, and cards in the billions take gigabytes.
+Hands can be any size, but each extra card can triple the work. Solving 15 cards up to 1,000 takes a second. Memory grows with the totals that the cards can make, and cards in the billions take gigabytes. A worksheet that rates hands as they're dealt keeps about 128 MB of earlier hands' tables at most.
 
 ## What's proved, and what isn't
 

@@ -32,6 +32,17 @@ pub fn Bitset.of(numbers: [Value]) -> Bitset {
 
 pub fn Bitset.is_empty(self) -> Bool { @words.is_empty() }
 
+// Leaves out the room that a set keeps when it loses members, until it's `compacted`.
+pub fn Bitset.byte_count(self) -> Int { 8 * @words.size }
+
+pub fn Bitset.compacted(take self) -> Bitset {
+  claim every n: Int { result.holds(n) == (old self).holds(n) }
+
+  var words = take @words
+  words.shrink_to_fit()
+  Bitset { words }
+}
+
 pub fn Bitset.count(self) -> Int {
   claim every range: Range {
     if every n: Int {

@@ -201,6 +201,17 @@ pub fn Setter.new(rules: Rules) -> Setter {
   }
 }
 
+pub fn Setter.byte_count(self) -> Int {
+  @tables.byte_count + @without.sum(tables => tables.byte_count)
+}
+
+pub fn Setter.drop_tables(edit self) {
+  claim @rules() == old @rules()
+
+  @tables.clear()
+  for edit tables in @without { tables.clear() }
+}
+
 pub fn Setter.pool(edit self, hand: Cards, targets: Range, taught: Operation?) -> Pool {
   claim @rules() == old @rules()
 

@@ -17,12 +17,15 @@ pub trait Stock {
   choose(edit self, hand: Cards, target: Value)
 }
 
+// A large deck's hands share few tables, so those of earlier hands are dropped once they take this.
+const max_table_bytes = 128 << 20
+
 // Works on each hand as it's dealt, so it takes any deck, limit and size of hand.
 pub type DealtStock {
   lesson: read Lesson,
   setter: Setter,
   chosen: List<Puzzle> = [],
-  used_by_hand: Map<Cards, Bitset> = Map(),
+  used_by_hand: Map<Cards, List<Value>> = Map(),
 }
   claim every puzzle in @chosen {
     puzzle.is_honest() and puzzle.answer.rules == @setter.rules()
@@ -42,13 +45,14 @@ pub fn DealtStock.finish(edit self) -> List<Puzzle> {
 
 pub DealtStock is Stock {
   fn look_at(edit self, hand: Cards, edit pool: Pool) {
+    if @setter.byte_count() > max_table_bytes { @setter.drop_tables() }
     pool = @setter.pool(hand, @lesson.targets, @lesson.taught)
-    if @used_by_hand.get(hand) is some(used) { pool.remove_all(used) }
+    if @used_by_hand.get(hand) is some(used) { pool.remove_all(Bitset.of(used)) }
   }
 
   fn choose(edit self, hand: Cards, target: Value) {
     @chosen.append(@setter.puzzles(hand, Range { low: target, high: target }))
-    @used_by_hand.get_or_insert(hand, Bitset()).add(target)
+    @used_by_hand.get_or_insert(hand, []).push(target)
   }
 }
 

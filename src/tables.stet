@@ -7,7 +7,15 @@ import ./cards { Cards, Split, is_part_of, is_split, splits, subsets }
 import ./rules { Operation, Rules, Step, Value, is_legal, is_outcome }
 import ./solvable { all_make, can_make, makes_within, takes }
 
-pub type Tables { pub readonly rules: Rules, by_cards: Map<Cards, Bitset> }
+// About what a table takes apart from its bits, for its cards and its place in the map.
+const bytes_per_entry = 160
+
+pub type Tables {
+  pub readonly rules: Rules,
+  by_cards: Map<Cards, Bitset>,
+  // Roughly how much memory they take.
+  pub readonly byte_count: Int = 0,
+}
   // Each table is exact, whichever hands were looked at before.
   claim every cards, totals in @by_cards { is_table(totals, cards, @rules) }
 
@@ -43,6 +51,12 @@ pub fn Tables.new(rules: Rules) -> Tables {
   claim result.rules == rules
 
   Tables { rules, by_cards: Map() }
+}
+
+pub fn Tables.clear(edit self) {
+  claim @rules == old @rules
+
+  (@by_cards, @byte_count) = (Map(), 0)
 }
 
 // Only builds the tables that it needs and doesn't have.
@@ -88,7 +102,8 @@ fn Tables.build(edit self, cards: Cards, size: Size) {
   claim @rules == old @rules
 
   missing = subsets(cards, size).filter(subset => not @by_cards.has(subset))
-  built = parallel.map(missing, subset => @combine(subset))
+  built = parallel.map(missing, subset => @combine(subset).compacted())
+  @byte_count += built.sum(totals => bytes_per_entry + totals.byte_count())
   for at, totals in take built { @by_cards[missing[at]] = totals }
 }
 

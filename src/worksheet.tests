@@ -135,11 +135,12 @@ fn expect_modest_memory(
   taught: Operation?,
   grades: [Grade],
   count: Int,
+  operations: [Operation] = Operation.all,
 ) {
   lesson = Lesson {
     deck: List.filled_by(limit, at => Value(at + 1)),
     hand_size,
-    rules: Rules { operations: Operation.all, limit },
+    rules: Rules { operations, limit },
     targets: Range { low: 1, high: limit },
     taught,
   }
@@ -158,4 +159,10 @@ test "a long sheet's memory doesn't grow with its hands, whatever their size and
   set_time_limit(120s)
   (limit, hand_size, count) = each((1_000_000, 2, 5000), (100_000, 3, 3000), (10_000, 5, 3000))
   expect_modest_memory(limit, hand_size, each(none, :subtract), Grade.all, count)
+}
+
+// A table of quotients starts out as long as its dividends, and ends up nearly empty.
+test "a sheet's memory isn't hidden in tables that have shrunk" {
+  set_time_limit(120s)
+  expect_modest_memory(100_000, 4, none, Grade.all, 10, operations: [:divide])
 }
