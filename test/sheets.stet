@@ -65,6 +65,7 @@ fn faults_of_sheet(sheet: Str, order: Order) -> List<Text> {
   }
 
   var faults = List<Text>()
+  if not states_rules(question_page, order) { faults.push("it doesn't state the teacher's rules") }
   for at, row in rows {
     if questions[at] != question_for(row, order) { faults.push("{row.line}: wrong question") }
   }
@@ -75,6 +76,16 @@ fn faults_of_sheet(sheet: Str, order: Order) -> List<Text> {
 
   by_hand = rows.group_by(row => copy row.hand).values()
   faults + parallel.map(by_hand, of_hand => faults_of_hand(of_hand, order)).flatten()
+}
+
+// The labels and the shortest answers are only true under the rules that the children are given.
+fn states_rules(page: Str, order: Order) -> Bool {
+  lines = page.lines()
+  permitted = lines
+    .filter_map(line => line.strip_prefix("You may use: "))
+    .flat_map(symbols => symbols.words().filter_map(read_symbol))
+  permitted == order.operations
+    and lines.has("Every step has to give a whole number from 0 to {order.limit}.")
 }
 
 // Returns the lines that begin with a number and a full stop, with single spaces.
