@@ -51,3 +51,47 @@ test "the television game's famous 952 takes all six cards" {
   expect "{search.answer(952, 5)}"
     == "100 + 3 = 103, 75 × 6 = 450, 450 ÷ 50 = 9, 103 × 9 = 927, 927 + 25 = 952"
 }
+
+// How many steps an answer has, how hard their operations are, and how large their numbers.
+type Effort = (Int, Int, Int)
+
+fn with_step(effort: Effort, operation: Operation, numbers: [Int]) -> Effort {
+  hardness = match operation {
+    :add => 0
+    :subtract => 1
+    :multiply => 2
+    :divide => 3
+  }
+
+  (effort.0 + 1, effort.1 + hardness, effort.2 + (numbers.max() else panic("a step has three")))
+}
+
+// Plays every game from these numbers on, and keeps the least effort that reaches each total.
+fn play(numbers: [Int], so_far: Effort, rules: Rules, edit least: Map<Int, Effort>) {
+  for number in numbers { least[number] = min(least.get(number) else so_far, so_far) }
+  for i, left in numbers {
+    for j, right in numbers {
+      if i == j { continue }
+      for operation in rules.operations {
+        outcome = model.plain_outcome(left, operation, right, rules.limit) else continue
+        var next = copy numbers
+        next[i] = outcome
+        next.remove(j)
+        play(next, with_step(so_far, operation, [left, right, outcome]), rules, edit least)
+      }
+    }
+  }
+}
+
+test "no game reaches a target more gently than its answer does" (game: Game) {
+  var least = Map<Int, Effort>()
+  play(game.hand().map(card => Int(card)), (0, 0, 0), game.rules(), edit least)
+  for target, answer in answers(game.hand(), game.rules()) {
+    var effort: Effort = (0, 0, 0)
+    for Step { left, operation, right, outcome } in answer.steps {
+      effort = with_step(effort, operation, [left, right, outcome])
+    }
+
+    expect effort == least.get(target)
+  }
+}
