@@ -47,7 +47,9 @@ Give cards as numbers or ranges, and repeat a number to have it twice.
 | `--seed N` | worksheet | With the same options, prints an earlier sheet again. It's on the answer page | random |
 | `--top N` | survey | How many hands to list | 10 |
 
-It exits with 1 if the cards can't make any of the targets, or enough puzzles for the sheet, and with 2 for a wrong command line.
+If an option is given twice, the last one counts.
+
+It exits with 1 if `solve` can't make any of the targets or the deck has too few puzzles for a worksheet, with 2 for a wrong command line, and with 3 if the output couldn't be written. A survey that finds no puzzles exits with 0.
 
 ## How it works
 
@@ -74,7 +76,7 @@ A long worksheet surveys its deck first, so that it only searches for the answer
 
 Those times are with AVX-512. Built without it, the last four take 1.3 to 2.5 times as long.
 
-Hands can be any size, but each extra card can triple the work. Solving 15 cards up to 1,000 takes a second. Memory grows with the totals that the cards can make, and cards in the billions take gigabytes. A worksheet that rates hands as they're dealt keeps about 128 MB of earlier hands' tables at most.
+Hands can be any size, but each extra card can triple the work. Solving 15 cards up to 1,000 takes a second. Memory grows with the totals that the cards can make, and cards in the billions take gigabytes. A survey keeps a table for every part of every hand, so seven cards out of 1 to 100 need more memory than a computer has. A worksheet that rates hands as they're dealt keeps about 128 MB of earlier hands' tables at most.
 
 ## What's proved, and what isn't
 
@@ -98,9 +100,10 @@ The first three speak of any list of steps that a child could write (`solves`, i
 
 **Only tested:**
 - A worksheet has as many puzzles as were asked for, and they're all different. Their hands come from the deck, and they fit `--targets`, `--grade` and `--teach`. If there are too few, the message has the right number.
+- A dealt worksheet's time and memory stay as described above.
 - Of the answers with the fewest cards, the gentlest is printed.
 - Lower cards win a tie in a survey.
-- The command line is read correctly, and the pages show the answers, grades, labels and counts that were worked out.
+- The command line is read correctly, and the pages show the teacher's rules, and the answers, grades, labels and counts that were worked out.
 
 The tests compare `solve`, surveys and worksheets with a plain version that tries every step, on generated hands of two to nine cards with limits up to 1,100. That one is itself compared with another that plays out every possible game, for up to five cards. The faster ways are also compared with the general tables, including on both sides of each limit at which the program changes its way.
 

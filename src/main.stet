@@ -1,6 +1,7 @@
 // make-target COMMAND CARDS...
 //
-// Exits with 1 if the cards can't make what was asked for, and with 2 for a wrong command line.
+// Exits with 1 if the cards can't make what was asked for, with 2 for a wrong command line, and
+// with 3 if the output couldn't be written.
 import cli
 import io
 import system

@@ -2,8 +2,8 @@
 # Asks the built program for sheets that a large deck has few puzzles for, or none.
 set -eu
 
-# Each run takes a second or two of the processor's time. Rating every hand as it's dealt takes
-# most of a minute.
+# Each run takes up to a second of the processor's time, where rating every hand takes 15 to 75.
+# That's with `stet test --thorough`. Without it, the build is up to twenty times slower.
 worksheet() {
   code=0
   (ulimit -t 15; exec "$PROGRAM" worksheet "$@" --seed 1) > out 2> complaint || code=$?
