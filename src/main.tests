@@ -150,6 +150,25 @@ test "a wrong command line is refused" with scenarios {
   })
 }
 
+test "a deck that's given for a hand is refused" with scenarios {
+  with_tool(() => {
+    for arguments in ["solve 1-12 1", "solve 1-20 --targets 3"] {
+      expect_complaint(arguments, 2, "a hand has at most 12 cards")
+    }
+
+    expect run_command("solve 1-12 --ops add --targets 79-80")
+      == CommandResult { exit_code: 1, stdout: "Can't be made: 79-80\n" }
+  })
+}
+
+const too_many_hands =
+  "a survey takes at most 100,000,000 different hands (try fewer cards, or a smaller --hand)"
+
+test "a survey of far too many hands is refused" with scenarios {
+  arguments = each("survey 1-100 --hand 6", "survey 1-100 --hand 7", "survey 1-1000 --limit 1000")
+  with_tool(() => expect_complaint(arguments, 2, too_many_hands))
+}
+
 test "a reader that goes away ends the tool with 141" with scenarios {
   with_tool(() => {
     process = start_command("solve 3 4")
