@@ -40,7 +40,7 @@ Give cards as numbers or ranges, and repeat a number to have it twice.
 | `--ops add,subtract` | all | The permitted operations, out of add, subtract, multiply and divide | all four |
 | `--limit N` | all | The largest number that may appear, as a card, a target or a step | 100 |
 | `--targets 20-50` | all | One target, or a range of them | 1 to the limit |
-| `--hand N` | worksheet, survey | How many cards are in a hand | 4 |
+| `--hand N` | worksheet, survey | How many cards are in a hand, from 2 to 12 | 4 |
 | `--teach divide` | worksheet, survey | Only take puzzles that need this operation | |
 | `--grade easy` | worksheet | Only take easy, medium or hard puzzles | a mix |
 | `--count N` | worksheet | How many puzzles to set | 10 |
@@ -50,6 +50,13 @@ Give cards as numbers or ranges, and repeat a number to have it twice.
 If an option is given twice, the last one counts.
 
 It exits with 1 if `solve` can't make any of the targets or the deck has too few puzzles for a worksheet, with 2 for a wrong command line, and with 3 if the output couldn't be written. A survey that finds no puzzles exits with 0.
+
+## Too many cards
+
+These are refused at once, as a wrong command line:
+
+- A hand of more than 12 cards, counting repeats, whether it's given to `solve` or set by `--hand`.
+- A survey of more than 100,000,000 different hands, such as `survey 1-100 --hand 6`. Hands with the same numbers count once. A worksheet has no such bound on its deck.
 
 ## How it works
 
@@ -76,7 +83,7 @@ A long worksheet surveys its deck first, so that it only searches for the answer
 
 Those times are with AVX-512. Built without it, the last four take 1.3 to 2.5 times as long.
 
-Hands can be any size, but each extra card can triple the work. Solving 15 cards up to 1,000 takes a second. Memory grows with the totals that the cards can make, and cards in the billions take gigabytes. A survey keeps a table for every part of every hand, so seven cards out of 1 to 100 need more memory than a computer has. A worksheet that rates hands as they're dealt keeps about 128 MB of earlier hands' tables at most.
+Each extra card can triple the work. Memory grows with the totals that the cards can make, and cards in the billions take gigabytes. A survey keeps a table for every part of every hand. A worksheet that rates hands as they're dealt keeps about 128 MB of earlier hands' tables at most.
 
 ## What's proved, and what isn't
 

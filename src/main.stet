@@ -32,13 +32,13 @@ fn run(options: Options) -> u8 {
 }
 
 fn solve(options: Options, cards: [Range]) -> u8 {
-  found = Solutions.of(options.cards(cards), options.target_range(), options.rules())
+  found = Solutions.of(options.hand(cards), options.target_range(), options.rules())
   print(report.solutions(found))
   if found.puzzles.is_empty() { 1 } else { 0 }
 }
 
 fn survey_deck(options: Options, cards: [Range], choices: SurveyOptions) -> u8 {
-  lesson = options.lesson(cards, choices.hand, choices.teach)
+  lesson = options.survey_lesson(cards, choices)
   print(report.rankings(Survey.of(lesson, choices.top), lesson))
   0
 }

@@ -1,10 +1,15 @@
 // The command line, and the checks that its parts agree with each other.
 import cli
 import ./cards { Cards }
+import ./hand_count
 import ./puzzle { Grade, Lesson }
 import ./range { Range }
 import ./rules { Operation, Rules, Value }
 import ./survey { RowCount }
+
+// The owner set these two, so that a slip on the command line can't hang or crash the program.
+const max_hand_size = 12
+const max_survey_hands = 100_000_000
 
 // Sets puzzles in which children combine number cards to make a target. Give cards as numbers or
 // ranges, as in 1-10 25 50.
@@ -50,7 +55,7 @@ pub Options is cli.Cli {
 }
 
 pub type Limit = Int where 1 <= it < 1 << 32
-pub type HandSize = Int where it >= 2
+pub type HandSize = Int where 2 <= it <= max_hand_size
 pub type PuzzleCount = Int where it >= 1
 pub type CardRanges = List<Range> where it.size > 0
 
@@ -68,7 +73,15 @@ pub fn Options.target_range(self) -> Range {
   targets
 }
 
-pub fn Options.cards(self, ranges: [Range]) -> Cards {
+pub fn Options.hand(self, ranges: [Range]) -> Cards {
+  if ranges.sum(range => range.size()) > max_hand_size {
+    fail Conflict { message: "a hand has at most {max_hand_size} cards" }
+  }
+
+  @cards(ranges)
+}
+
+fn Options.cards(self, ranges: [Range]) -> Cards {
   var numbers = List<Value>()
   for range in ranges {
     @check_within_limit("card", range)
@@ -92,6 +105,17 @@ pub fn Options.lesson(self, ranges: [Range], hand_size: HandSize, taught: Operat
   }
 
   Lesson { deck, hand_size, rules, targets: @target_range(), taught }
+}
+
+pub fn Options.survey_lesson(self, ranges: [Range], choices: SurveyOptions) -> Lesson {
+  if hand_count.exceeds(ranges, choices.hand, max_survey_hands) {
+    fail Conflict {
+      message: "a survey takes at most {max_survey_hands.with_commas()} different hands"
+        + " (try fewer cards, or a smaller --hand)",
+    }
+  }
+
+  @lesson(ranges, choices.hand, choices.teach)
 }
 
 fn Options.check_within_limit(self, what: Str, range: Range) {
