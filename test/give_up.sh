@@ -25,4 +25,20 @@ expect_to_give_up "0 of the 10" 1-100 --ops add,subtract --limit 10000 --targets
 expect_to_give_up "0 of the 10" 1-100 --teach multiply --grade easy --targets 97 --limit 2000
 expect_to_give_up "0 of the 10" 1-1000 --limit 1000 --teach divide --targets 600-1000 --grade easy
 
+# Wherever its time would go, a lesson with no puzzles gets a prompt answer. No single step
+# has to multiply for a prime, and only 1 and 17 divide to 17.
+for size in 2 5 8; do
+  expect_to_give_up "0 of the 10" 1-10000 --limit 10000 --hand $size \
+    --teach multiply --grade easy --targets 9973
+done
+
+# Here it would go to a census, of many hands or of many tables.
+expect_to_give_up "0 of the 10" 1-220 --limit 1000 --teach multiply --grade easy --targets 7
+expect_to_give_up "0 of the 10" 1-31 --limit 1000 --hand 8 --ops subtract,multiply,divide \
+  --teach divide --grade easy --targets 17
+
+# Here it would go to the survey that a long sheet starts with.
+expect_to_give_up "0 of the 10000000" 1-100 --limit 1000 --hand 5 --count 10000000 \
+  --teach multiply --grade easy --targets 97
+
 exit "$failed"
