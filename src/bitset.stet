@@ -4,6 +4,7 @@ part bitset_arithmetic
 import ./bits { has_number, is_set }
 import ./range { Range }
 import ./rules { Operation, Value, is_outcome }
+import ./work
 
 const all_ones = ~u64(0)
 

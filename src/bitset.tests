@@ -59,7 +59,7 @@ fn expect_plain_outcomes(
   }
 
   var set = set_of(had)
-  set.add_outcomes(operation, set_of(few), set_of(many), limit)
+  _ = set.add_outcomes(operation, set_of(few), set_of(many), limit)
   expect set == expected
 }
 

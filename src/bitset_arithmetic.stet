@@ -1,4 +1,5 @@
 // Arithmetic on two whole sets at once. This is where the general tables take their time.
+// The functions that return an Int return the work that they did.
 part of bitset
 
 // The operation gives n from a member of the first set, on its left, and one of the second.
@@ -18,7 +19,7 @@ pub fn Bitset.add_outcomes(
   few: Bitset,
   many: Bitset,
   limit: Value,
-) {
+) -> Int {
   require @is_within(limit), few.is_within(limit), many.is_within(limit)
   claim every n: Int {
     if @holds(n) { n <= limit }
@@ -31,9 +32,9 @@ pub fn Bitset.add_outcomes(
         or comes_from(n, many, operation, few))
   }
 
-  few_top = few.largest() else return
-  many_top = many.largest() else return
-  match operation {
+  few_top = few.largest() else return 0
+  many_top = many.largest() else return 0
+  spent = match operation {
     :add => {
       make_room_for(edit @words, min(few_top + many_top, limit))
       or_sums(edit @words, few, many)
@@ -48,12 +49,12 @@ pub fn Bitset.add_outcomes(
     }
     :divide => {
       make_room_for(edit @words, max(few_top, many_top))
-      or_quotients(edit @words, many, few)
-      or_quotients(edit @words, few, many)
+      or_quotients(edit @words, many, few) + or_quotients(edit @words, few, many)
     }
   }
 
   drop_above(edit @words, limit)
+  spent + work.per_operation + work.per_operand_word * (few.words.size + many.words.size)
 }
 
 pub fn Bitset.is_within(self, limit: Value) -> Bool {
@@ -65,12 +66,13 @@ pub fn Bitset.is_within(self, limit: Value) -> Bool {
 }
 
 // Adding n to every member moves the whole set up by n bits.
-simd fn or_sums(edit out: [u64], few: Bitset, many: Bitset) {
+simd fn or_sums(edit out: [u64], few: Bitset, many: Bitset) -> Int {
   claim every n in 0..64 * out.size {
     has_number(out, n)
       == (has_number(old out, n) or any term: Value { few.holds(term) and many.holds(n - term) })
   }
 
+  var shift_count = 0
   for term in few.rising() {
     invariant every n: Int {
       if _rest.has_left(n) { few.holds(n) }
@@ -84,12 +86,15 @@ simd fn or_sums(edit out: [u64], few: Bitset, many: Bitset) {
     }
 
     or_shifted_up(edit out, many.words, term)
+    shift_count += 1
   }
+
+  shift_count * (work.per_member + many.words.size)
 }
 
 // Taking n from every member moves the set down by n bits, and the negative results fall off the
 // end. Taking every member from n is the same move, of the set's mirror image.
-simd fn or_differences(edit out: [u64], few: Bitset, many: Bitset) {
+simd fn or_differences(edit out: [u64], few: Bitset, many: Bitset) -> Int {
   claim every n in 0..64 * out.size {
     has_number(out, n)
       == (has_number(old out, n) or any term: Value { few.holds(term) and is_apart(many, n, term) })
@@ -97,6 +102,7 @@ simd fn or_differences(edit out: [u64], few: Bitset, many: Bitset) {
 
   size = few.words.size
   mirror = mirror_image(many.words, size)
+  var shift_count = 0
   for term in few.rising() {
     invariant every n: Int {
       if _rest.has_left(n) { few.holds(n) }
@@ -111,7 +117,10 @@ simd fn or_differences(edit out: [u64], few: Bitset, many: Bitset) {
 
     or_shifted_down(edit out, many.words, term)
     or_shifted_down(edit out, mirror, 64 * size - 1 - term)
+    shift_count += 2
   }
+
+  shift_count * (work.per_member + many.words.size)
 }
 
 inline fn mirror_image(words: [u64], size: Size) -> List<u64> {
@@ -137,7 +146,7 @@ spec fn is_apart(set: Bitset, distance: Int, from: Int) -> Bool {
 }
 
 // Only visits the pairs whose product is within the limit.
-fn or_products(edit out: [u64], few: Bitset, many: Bitset, limit: Value) {
+fn or_products(edit out: [u64], few: Bitset, many: Bitset, limit: Value) -> Int {
   proved require any n: Value { many.holds(n) }
   claim every n in 0..=limit {
     has_number(out, n)
@@ -145,6 +154,7 @@ fn or_products(edit out: [u64], few: Bitset, many: Bitset, limit: Value) {
         or any factor: Value { few.holds(factor) and is_multiple(n, factor, many) })
   }
 
+  var spent = 0
   for factor in few.rising() {
     invariant every n: Int {
       if _rest.has_left(n) { few.holds(n) }
@@ -157,23 +167,29 @@ fn or_products(edit out: [u64], few: Bitset, many: Bitset, limit: Value) {
         })
     }
 
-    or_multiples(edit out, factor, many, limit)
+    spent += work.per_member + or_multiples(edit out, factor, many, limit)
   }
+
+  spent
 }
 
 spec fn is_multiple(n: Int, factor: Int, others: Bitset) -> Bool {
   any other: Value { others.holds(other) and n == factor * other }
 }
 
-inline fn or_multiples(edit out: [u64], factor: Value, others: Bitset, limit: Value) {
+inline fn or_multiples(edit out: [u64], factor: Value, others: Bitset, limit: Value) -> Int {
   proved require any n: Value { others.holds(n) }
   claim every n in 0..=limit {
     has_number(out, n) == (has_number(old out, n) or is_multiple(n, factor, others))
   }
 
-  if factor == 0 { return set_bit(edit out, 0) }
+  if factor == 0 {
+    set_bit(edit out, 0)
+    return 0
+  }
 
   largest = limit / factor
+  var pair_count = 0
   for other in others.rising() {
     invariant every n: Int {
       if _rest.has_left(n) { others.holds(n) }
@@ -186,14 +202,17 @@ inline fn or_multiples(edit out: [u64], factor: Value, others: Bitset, limit: Va
         })
     }
 
-    if other > largest { return }
+    if other > largest { break }
     set_bit(edit out, factor * other)
+    pair_count += 1
   }
+
+  work.per_pair * pair_count
 }
 
 // Quotients are small, and most small numbers have been made already. So this doesn't divide each
 // pair, but asks of each number that's still missing whether it's a quotient.
-fn or_quotients(edit out: [u64], dividends: Bitset, divisors: Bitset) {
+fn or_quotients(edit out: [u64], dividends: Bitset, divisors: Bitset) -> Int {
   claim every n in 0..64 * out.size {
     has_number(out, n)
       == (has_number(old out, n) or any divisor: Value {
@@ -201,7 +220,7 @@ fn or_quotients(edit out: [u64], dividends: Bitset, divisors: Bitset) {
       })
   }
 
-  top = dividends.largest() else return
+  top = dividends.largest() else return 0
   if dividends.has(0) and not divisors.is_within(0) { set_bit(edit out, 0) }
 
   spec start = out
@@ -217,6 +236,7 @@ fn or_quotients(edit out: [u64], dividends: Bitset, divisors: Bitset) {
     small_quotient(n, divisor, top, gap)
   }
 
+  var spent = 0
   for divisor in divisors.rising() {
     invariant every n: Int {
       if _rest.has_left(n) { divisors.holds(n) }
@@ -229,9 +249,13 @@ fn or_quotients(edit out: [u64], dividends: Bitset, divisors: Bitset) {
         })
     }
 
-    if divisor > largest { return }
-    if divisor > 0 { or_quotients_by(edit out, dividends, divisor, top / divisor) }
+    if divisor > largest { break }
+    if divisor > 0 {
+      spent += or_quotients_by(edit out, dividends, divisor, top / divisor)
+    }
   }
+
+  spent
 }
 
 proof fn small_quotient(quotient: Int, divisor: Int, top: Int, gap: Int) {
@@ -244,13 +268,14 @@ spec fn is_quotient(n: Int, dividends: Bitset, divisor: Int) -> Bool {
   divisor > 0 and dividends.holds(n * divisor)
 }
 
-inline fn or_quotients_by(edit out: [u64], dividends: Bitset, divisor: Value, last: Value) {
+inline fn or_quotients_by(edit out: [u64], dividends: Bitset, divisor: Value, last: Value) -> Int {
   proved require divisor > 0
   claim every n in 0..64 * out.size {
     has_number(out, n)
       == (has_number(old out, n) or n <= last and is_quotient(n, dividends, divisor))
   }
 
+  var pair_count = 0
   for at in 0..(last >> 6) + 1 {
     invariant every n in 0..64 * out.size {
       has_number(out, n)
@@ -260,7 +285,10 @@ inline fn or_quotients_by(edit out: [u64], dividends: Bitset, divisor: Value, la
 
     gaps = if at == last >> 6 { ~out[at] & bits_up_to(last) } else { ~out[at] }
     out[at] |= quotients_among(gaps, 64 * at, dividends, divisor)
+    pair_count += gaps.count_ones()
   }
+
+  work.per_member + work.per_pair * pair_count
 }
 
 // Returns those of the bits that are quotients, where bit 0 is the number `first`.

@@ -205,6 +205,8 @@ pub fn Setter.byte_count(self) -> Int {
   @tables.byte_count + @without.sum(tables => tables.byte_count)
 }
 
+pub fn Setter.spent(self) -> Int { @tables.spent + @without.sum(tables => tables.spent) }
+
 pub fn Setter.drop_tables(edit self) {
   claim @rules() == old @rules()
 

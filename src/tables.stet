@@ -6,6 +6,7 @@ import ./range { Range }
 import ./cards { Cards, Split, is_part_of, is_split, splits, subsets }
 import ./rules { Operation, Rules, Step, Value, is_legal, is_outcome }
 import ./solvable { all_make, can_make, makes_within, takes }
+import ./work
 
 // About what a table takes apart from its bits, for its cards and its place in the map.
 const bytes_per_entry = 160
@@ -15,6 +16,8 @@ pub type Tables {
   by_cards: Map<Cards, Bitset>,
   // Roughly how much memory they take.
   pub readonly byte_count: Int = 0,
+  // The work of all their exploring and building so far.
+  pub readonly spent: Int = 0,
 }
   // Each table is exact, whichever hands were looked at before.
   claim every cards, totals in @by_cards { is_table(totals, cards, @rules) }
@@ -68,7 +71,7 @@ pub fn Tables.explore(edit self, hand: Cards, targets: Range) -> Reach {
   while not reach.is_complete(hand, targets) {
     size = reach.by_steps.size + 1
     if size < hand.size { @build(hand, size) }
-    @add_next_size(edit reach, hand, targets)
+    @spent += @add_next_size(edit reach, hand, targets)
   }
 
   reach
@@ -86,7 +89,7 @@ pub fn Tables.reach(self, hand: Cards, targets: Range) -> Reach {
   claim result.is_of(hand, targets, @rules)
 
   var reach = Reach { by_steps: [], all: Bitset() }
-  while not reach.is_complete(hand, targets) { @add_next_size(edit reach, hand, targets) }
+  while not reach.is_complete(hand, targets) { _ = @add_next_size(edit reach, hand, targets) }
 
   reach
 }
@@ -102,13 +105,23 @@ fn Tables.build(edit self, cards: Cards, size: Size) {
   claim @rules == old @rules
 
   missing = subsets(cards, size).filter(subset => not @by_cards.has(subset))
-  built = parallel.map(missing, subset => @combine(subset).compacted())
-  @byte_count += built.sum(totals => bytes_per_entry + totals.byte_count())
-  for at, totals in take built { @by_cards[missing[at]] = totals }
+  built = parallel.map(missing, subset => {
+    var spent = 0
+    totals = @combine(subset, edit spent).compacted()
+    Built { totals, spent }
+  })
+
+  byte_count = built.sum(table => table.totals.byte_count())
+  @byte_count += bytes_per_entry * built.size + byte_count
+  @spent += work.per_table * built.size + work.per_byte * byte_count
+  @spent += work.in_parallel(built.size, built.sum(table => table.spent))
+  for at, table in take built { @by_cards[missing[at]] = take table.totals }
 }
 
+data Built { totals: Bitset, spent: Int }
+
 // The last step of any answer joins a total of some of the cards with a total of the others.
-fn Tables.combine(self, cards: Cards) -> Bitset {
+fn Tables.combine(self, cards: Cards, edit spent: Int) -> Bitset {
   claim is_table(result, cards, @rules)
 
   if cards.size == 1 { return Bitset.of(cards) }
@@ -120,7 +133,7 @@ fn Tables.combine(self, cards: Cards) -> Bitset {
       totals.holds(n) == any i in 0..at { joins_to(n, ways[i].few, ways[i].many, @rules) }
     }
 
-    @add_joined(edit totals, split.few, split.many)
+    spent += @add_joined(edit totals, split.few, split.many)
   }
 
   prove every n: Int { totals.holds(n) == all_make(cards, n, @rules) }
@@ -138,13 +151,14 @@ spec fn joins_to(n: Int, few: [Value], many: [Value], rules: Rules) -> Bool {
   }
 }
 
-inline fn Tables.add_joined(self, edit totals: Bitset, few: Cards, many: Cards) {
+inline fn Tables.add_joined(self, edit totals: Bitset, few: Cards, many: Cards) -> Int {
   claim every n: Int {
     totals.holds(n) == ((old totals).holds(n) or joins_to(n, few, many, @rules))
   }
 
   few_totals = @totals(few)
   many_totals = @totals(many)
+  var spent = work.per_split
   for at, operation in @rules.operations {
     invariant every n: Int {
       totals.holds(n)
@@ -153,8 +167,10 @@ inline fn Tables.add_joined(self, edit totals: Bitset, few: Cards, many: Cards) 
         })
     }
 
-    totals.add_outcomes(operation, few_totals, many_totals, @rules.limit)
+    spent += totals.add_outcomes(operation, few_totals, many_totals, @rules.limit)
   }
+
+  spent
 }
 
 spec fn is_step_to(n: Int, few: Bitset, operation: Operation, many: Bitset, limit: Int) -> Bool {
@@ -163,7 +179,7 @@ spec fn is_step_to(n: Int, few: Bitset, operation: Operation, many: Bitset, limi
 
 // Returns the totals that take exactly `size` of the hand's cards. The whole hand's table isn't
 // kept, as it's no part of any other hand.
-fn Tables.totals_of_any(self, hand: Cards, size: Size) -> Bitset {
+fn Tables.totals_of_any(self, hand: Cards, size: Size, edit spent: Int) -> Bitset {
   claim every n: Int {
     result.holds(n) == any pile: Cards {
       pile.size == size and is_part_of(pile, hand) and all_make(pile, n, @rules)
@@ -177,7 +193,7 @@ fn Tables.totals_of_any(self, hand: Cards, size: Size) -> Bitset {
       cards.part_is_no_larger(pile, hand)
     }
 
-    return @combine(hand)
+    return @combine(hand, edit spent)
   }
 
   var totals = Bitset()
@@ -191,24 +207,29 @@ fn Tables.totals_of_any(self, hand: Cards, size: Size) -> Bitset {
       }
     }
 
-    totals.add_all(@totals(subset))
+    table = @totals(subset)
+    totals.add_all(table)
+    spent += work.per_lookup(@by_cards.size) + work.per_byte * table.byte_count()
   }
 
   totals
 }
 
-// Adds the targets that take one more card than any so far.
-fn Tables.add_next_size(self, edit reach: Reach, hand: Cards, targets: Range) {
+// Adds the targets that take one more card than any so far, and returns the work that it did.
+fn Tables.add_next_size(self, edit reach: Reach, hand: Cards, targets: Range) -> Int {
   proved require reach.is_so_far(hand, targets, @rules)
   claim reach.by_steps.size == old reach.by_steps.size + 1
   claim reach.is_so_far(hand, targets, @rules)
 
-  var fresh = @totals_of_any(hand, reach.by_steps.size + 1)
+  var spent = 0
+  var fresh = @totals_of_any(hand, reach.by_steps.size + 1, edit spent)
+  spent += work.per_byte * fresh.byte_count()
   fresh.keep_within(targets)
   fresh.remove_all(reach.all)
 
   reach.all.add_all(fresh)
   reach.by_steps.push(fresh)
+  spent
 }
 
 fn Reach.is_complete(self, hand: Cards, targets: Range) -> Bool {

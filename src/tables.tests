@@ -56,3 +56,25 @@ test "a large hand stops as soon as every target is made" {
   reach = tables.explore(List.filled_by(40, at => at + 1), Range { low: 1, high: 79 })
   expect reach.by_steps.map(targets => targets.count()) == [40, 39]
 }
+
+fn work_of(edit tables: Tables, hand: Cards) -> Int {
+  before = tables.spent
+  _ = tables.explore(hand, up_to(tables.rules.limit))
+  tables.spent - before
+}
+
+test "every hand counts as work, and as less once its tables are built" (game: Game) {
+  var tables = Tables(game.rules())
+  first = work_of(edit tables, game.hand())
+  expect 0 < work_of(edit tables, game.hand()) < first
+
+  tables.clear()
+  expect tables.spent > first and work_of(edit tables, game.hand()) == first
+}
+
+test "each operation's work is counted, and grows with its numbers" {
+  rules = Rules { operations: [each(Operation.all)], limit: 10_000 }
+  var tables = Tables(rules), idle = Tables(Rules { ..rules, operations: [] })
+  small = work_of(edit tables, [2, 4])
+  expect work_of(edit idle, [2, 4]) < small < work_of(edit tables, [3, 3000])
+}

@@ -1,0 +1,28 @@
+// What each part of the search for puzzles counts as, so that a worksheet can give up after the
+// same work on any machine. A unit is about a tenth of a nanosecond on four cores. The weights were
+// fitted to the times of several hundred random lessons.
+
+// The general tables.
+pub const per_table = 900
+pub const per_split = 820
+pub const per_operation = 220
+
+// Each word of an operation's two sets, and each member that it goes through.
+pub const per_operand_word = 6
+pub const per_member = 90
+
+// Each product or quotient that's tried.
+pub const per_pair = 17
+
+// Each byte of a table that's kept, or joined to others.
+pub const per_byte = 2
+
+// A table takes longer to find once they're too many for the processor's cache.
+pub fn per_lookup(table_count: Size) -> Int {
+  if table_count > 30_000 { 940 } else { 520 }
+}
+
+// Jobs that are offered to the cores only get quicker if they're worth waking them for.
+pub fn in_parallel(job_count: Size, total: Int) -> Int {
+  if job_count < 2 { total } else { min(16_000 + total, 145_000 + total / 3) }
+}
