@@ -1,7 +1,7 @@
 // make-target COMMAND CARDS...
 //
-// Exits with 1 if the cards can't make what was asked for, with 2 for a wrong command line, and
-// with 3 if the output couldn't be written.
+// Exits with 1 if the cards can't make what was asked for or a worksheet gives up, with 2 for a
+// wrong command line, and with 3 if the output couldn't be written.
 import cli
 import io
 import system
@@ -10,7 +10,8 @@ import ./puzzle { Grade, Solutions }
 import ./range { Range }
 import ./report
 import ./survey { Survey }
-import ./worksheet { TooFewPuzzles }
+import ./work
+import ./worksheet { GaveUp, TooFewPuzzles }
 
 fn main() -> u8 {
   options = cli.read<Options>("make-target") catch e { return cli.report(e) }
@@ -47,7 +48,11 @@ fn set_worksheet(options: Options, cards: [Range], choices: WorksheetOptions) ->
   lesson = options.lesson(cards, choices.hand, choices.teach)
   grades = Grade.all.filter(grade => choices.grade is none or choices.grade == grade)
   seed = choices.seed else u32(Random.below(1_000_000))  // It's short enough to type back in.
-  puzzles = worksheet.choose(lesson, grades, choices.count, seed)
+  budget = if choices.keep_looking { none } else { some(work.budget) }
+  puzzles = worksheet.choose(lesson, grades, choices.count, seed, budget) catch GaveUp(gave_up) {
+    return complain(1, report.gave_up(gave_up.found, choices.count))
+  }
+
   io.with_stdout(add => report.worksheet(puzzles, lesson, seed, add))
   0
 }

@@ -104,6 +104,37 @@ test "a worksheet has its answers on a page of their own" with scenarios {
   })
 }
 
+test "a sheet that's found in time is the same with --keep-looking" with scenarios {
+  lesson = "1-100 --teach divide --limit 10000 --targets 1000 --count 2 --seed 1"
+  pages = """
+    Make the Target Number                    Name: ____________________
+
+    Use each card once at most. You don't have to use them all.
+    You may use: + - × ÷
+    Every step has to give a whole number from 0 to 10000.
+
+    1. Make 1000 from [4] [40] [83] [100]   (medium, needs ÷)
+
+       ________________________________________________________________
+
+    2. Make 1000 from [25] [36] [38] [72]   (hard, needs ÷)
+
+       ________________________________________________________________
+    \u{c}
+    Answers (seed 1)
+    Each uses as few cards as possible. Other answers may be right too.
+
+        Cards        Target  Grade   Needs  Answer
+    1.  4 40 83 100    1000  medium  × ÷    40 ÷ 4 = 10, 100 × 10 = 1000
+    2.  25 36 38 72    1000  hard    + × ÷  72 ÷ 36 = 2, 38 + 2 = 40, 40 × 25 = 1000
+    """
+  with_tool(() => {
+    for arguments in [lesson, "{lesson} --keep-looking", "--keep-looking {lesson}"] {
+      expect_output("worksheet {arguments}", pages)
+    }
+  })
+}
+
 test "the printed seed makes the same sheet again" with scenarios {
   with_tool(() => {
     first = run_command("worksheet 1-10 --grade medium")

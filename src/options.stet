@@ -43,6 +43,7 @@ pub data WorksheetOptions {
   grade: Grade?,            // only set puzzles of this grade
   count: PuzzleCount = 10,  // how many puzzles to set
   seed: u32?,               // print an earlier sheet again, by the seed on its answer page
+  keep_looking: Bool,       // never give up, however long it takes to find a puzzle
 }
 
 pub WorksheetOptions is cli.Cli { teach as "--teach", grade as "--grade" }

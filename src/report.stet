@@ -160,6 +160,11 @@ pub fn shortage(available: Int) -> Text {
   "these cards have {found} of that kind"
 }
 
+pub fn gave_up(found: Int, wanted: Int) -> Text {
+  "gave up after finding {found} of the {wanted} puzzles; there may be more"
+    + " (widen the lesson, or see --keep-looking)"
+}
+
 const answer_headings: List<Text> = ["Target", "Grade", "Needs", "Answer"]
 
 fn answer_cells(puzzle: Puzzle) -> List<Text> {

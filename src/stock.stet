@@ -8,10 +8,11 @@ import ./deck { Run }
 import ./puzzle { Lesson, Pool, Puzzle, Setter }
 import ./range { Range }
 import ./rules { Rules, Value }
+import ./work
 
 pub trait Stock {
-  // Fills the pool with the hand's targets that haven't been chosen.
-  look_at(edit self, hand: Cards, edit pool: Pool)
+  // Fills the pool with the hand's targets that haven't been chosen, and returns the work it did.
+  look_at(edit self, hand: Cards, edit pool: Pool) -> Int
 
   // The hand is the one that was last looked at.
   choose(edit self, hand: Cards, target: Value)
@@ -44,10 +45,12 @@ pub fn DealtStock.finish(edit self) -> List<Puzzle> {
 }
 
 pub DealtStock is Stock {
-  fn look_at(edit self, hand: Cards, edit pool: Pool) {
+  fn look_at(edit self, hand: Cards, edit pool: Pool) -> Int {
+    spent_before = @setter.spent()
     if @setter.byte_count() > max_table_bytes { @setter.drop_tables() }
     pool = @setter.pool(hand, @lesson.targets, @lesson.taught)
     if @used_by_hand.get(hand) is some(used) { pool.remove_all(Bitset.of(used)) }
+    @setter.spent() - spent_before
   }
 
   fn choose(edit self, hand: Cards, target: Value) {
@@ -117,7 +120,10 @@ pub fn SurveyedStock.finish(edit self) -> List<Choice> {
 }
 
 pub SurveyedStock is Stock {
-  fn look_at(edit self, hand: Cards, edit pool: Pool) { @fill(hand, edit pool) }
+  fn look_at(edit self, hand: Cards, edit pool: Pool) -> Int {
+    @fill(hand, edit pool)
+    work.per_surveyed_hand
+  }
 
   fn choose(edit self, _hand: Cards, target: Value) {
     if not block.has(@unused, @rank, target) { panic("the hand has that puzzle left") }

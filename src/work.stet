@@ -2,6 +2,15 @@
 // same work on any machine. A unit is about a tenth of a nanosecond on four cores. The weights were
 // fitted to the times of several hundred random lessons.
 
+// A worksheet gives up after this much without finding a puzzle. That has to take at least two
+// seconds and at most about five, so it's midway, to allow for error in the weights either way.
+pub const budget = 32_000_000_000
+
+// Dealing a hand, and looking it up in a census's list or among a survey's puzzles.
+pub const per_dealt_card = 200
+pub const per_listed_hand = 300
+pub const per_surveyed_hand = 1500
+
 // The general tables.
 pub const per_table = 900
 pub const per_split = 820

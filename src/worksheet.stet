@@ -10,12 +10,23 @@ import ./bitset { Bitset }
 import ./cards { Cards, subsets }
 import ./puzzle { Grade, Lesson, Pool, Puzzle, grade_of }
 import ./stock { DealtStock, Stock, SurveyedStock }
+import ./work
 
 // This is how many puzzles the deck's hands have between them.
 pub data TooFewPuzzles { available: Int }
 
-// Returns different puzzles of the given grades, with the shortest answers first.
-pub fn choose(lesson: Lesson, grades: [Grade], count: Int, seed: u32) -> List<Puzzle> {
+// The sheet had this many puzzles so far, and the deck may have more.
+pub data GaveUp { found: Int }
+
+// Returns different puzzles of the given grades, with the shortest answers first. It gives up if it
+// does more work than the budget without finding one. A budget never changes the sheet.
+pub fn choose(
+  lesson: Lesson,
+  grades: [Grade],
+  count: Int,
+  seed: u32,
+  budget: Int? = none,
+) -> List<Puzzle> {
   // No answer has fewer cards, and a puzzle needs an operation exactly if every answer uses it.
   claim if succeeds {
     every puzzle in result { puzzle.is_honest() and puzzle.answer.rules == lesson.rules }
@@ -30,10 +41,10 @@ pub fn choose(lesson: Lesson, grades: [Grade], count: Int, seed: u32) -> List<Pu
       and Deck.of(lesson.deck, lesson.hand_size) is some(deck)
       and u32.of(deck.slot_count()) is not none
       and deck.slot_count() / subsets_per_puzzle(deck) <= count {
-    return choose_after_survey(lesson, deck, grades, count, seed)
+    return choose_after_survey(lesson, deck, grades, count, seed, budget)
   }
 
-  choose_as_dealt(lesson, grades, count, seed, census.patience(lesson))
+  choose_as_dealt(lesson, grades, count, seed, census.patience(lesson), budget)
 }
 
 // An answer has fewer steps than the hand has cards.
@@ -50,12 +61,13 @@ fn choose_as_dealt(
   count: Int,
   seed: u32,
   patience: Int? = none,
+  budget: Int? = none,
 ) -> List<Puzzle> {
   claim if succeeds {
     every puzzle in result { puzzle.is_honest() and puzzle.answer.rules == lesson.rules }
   }
 
-  var draft = Draft { lesson, grades, stock: DealtStock(lesson), rng: random.new(seed) }
+  var draft = Draft { lesson, grades, stock: DealtStock(lesson), rng: random.new(seed), budget }
   draft.deal(count, patience)
   draft.stock.finish().sorted_by(puzzle => puzzle.answer.card_count())
 }
@@ -66,6 +78,7 @@ fn choose_after_survey(
   grades: [Grade],
   count: Int,
   seed: u32,
+  budget: Int? = none,
 ) -> List<Puzzle> {
   proved require lesson.rules.limit <= block.largest_number and lesson.has_deck(deck)
   claim if succeeds {
@@ -73,7 +86,7 @@ fn choose_after_survey(
   }
 
   blocks = BlockLesson(lesson, deck)
-  var draft = Draft { lesson, grades, stock: SurveyedStock(blocks), rng: random.new(seed) }
+  var draft = Draft { lesson, grades, stock: SurveyedStock(blocks), rng: random.new(seed), budget }
 
   // Each deal depends on those before it, so the other cores prepare for the answers meanwhile.
   (choices, without) = parallel.both_complete(
@@ -92,6 +105,9 @@ type Draft<S: Stock> {
   grades: [Grade],
   stock: S,
   rng: random.Rng,
+  budget: Int?,
+  // The work that's been done since a hand last had a puzzle.
+  spent: Int = 0,
   count: Int = 0,
   grade_counts: [Int; 3] = [0; 3],
   used_targets: Bitset = Bitset(),
@@ -109,6 +125,7 @@ fn Draft.deal(edit self, count: Int, patience: Int?) {
   var allowance = subsets(@lesson.deck, @lesson.hand_size), miss_count = 0
   while @count < count {
     hand = @rng.sample(@lesson.deck, @lesson.hand_size).sorted()
+    @spent += work.per_dealt_card * hand.size
     if @add_from(hand) { continue }
     if allowance.next() is none { break }
 
@@ -152,9 +169,13 @@ fn Draft.add_from(edit self, hand: Cards) -> Bool {
 
 // Of the grades in which the hand has a puzzle left, returns the one that the sheet has least of.
 fn Draft.look_at(edit self, hand: Cards) -> Grade? {
-  if @useful_hands is some(hands) and not hands.has(hand) { return none }
+  if not @can_afford(0) { fail GaveUp { found: @count } }
+  if @useful_hands is some(hands) and not hands.has(hand) {
+    @spent += work.per_listed_hand
+    return none
+  }
 
-  @stock.look_at(hand, edit @pool)
+  @spent += @stock.look_at(hand, edit @pool)
   var rarest: Grade? = none
   for grade in @grades {
     if @pool.targets(grade).is_empty() { continue }
@@ -163,5 +184,8 @@ fn Draft.look_at(edit self, hand: Cards) -> Grade? {
     }
   }
 
+  if rarest is not none { @spent = 0 }
   rarest
 }
+
+fn Draft.can_afford(self, more: Int) -> Bool { @budget is not some(most) or @spent + more <= most }

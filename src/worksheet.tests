@@ -42,7 +42,7 @@ test "it can set every puzzle that the plain version finds, and no more" (
   model.expect_plain_labels(puzzles, lesson.rules)
   if lesson.taught is some(taught) { expect puzzles.all(puzzle => puzzle.needs.has(taught)) }
 
-  _ = choose(lesson, grades, expected.size + 1, seed) catch too_few {
+  _ = choose(lesson, grades, expected.size + 1, seed) catch TooFewPuzzles(too_few) {
     expect too_few.available == expected.size
     return
   }
@@ -81,7 +81,7 @@ test "surveying the deck first gives the same sheet" (drawn: WideLesson, seed: u
   if lesson.rules.limit > block.largest_number { return }
 
   deck = Deck.of(lesson.deck, lesson.hand_size) else return
-  expected = choose_as_dealt(lesson, Grade.all, 12, seed) catch too_few {
+  expected = choose_as_dealt(lesson, Grade.all, 12, seed) catch TooFewPuzzles(too_few) {
     expect choose_after_survey(lesson, deck, Grade.all, 12, seed) fails TooFewPuzzles { .. }
     choose_as_dealt(lesson, Grade.all, too_few.available, seed)
   }
@@ -111,7 +111,7 @@ test "a census changes neither the sheet nor the shortage" (
 ) {
   lesson = small.lesson()
   grades = Grade.all.filter(grade => only is none or only == grade)
-  _ = choose_as_dealt(lesson, grades, Int.max_value(), seed) catch too_few {
+  _ = choose_as_dealt(lesson, grades, Int.max_value(), seed) catch TooFewPuzzles(too_few) {
     available = too_few.available
     expect choose_as_dealt(lesson, grades, available + 1, seed, patience: 1) fails TooFewPuzzles {
       available,
@@ -126,6 +126,74 @@ test "a census changes neither the sheet nor the shortage" (
   }
 
   panic("it set more puzzles than there are")
+}
+
+type Outcome = sheet(List<Puzzle>) | too_few(Int) | gave_up(Int)
+
+fn outcome_of(attempt: fn() -> List<Puzzle> fails TooFewPuzzles | GaveUp) -> Outcome {
+  puzzles = attempt() catch e {
+    return match e {
+      TooFewPuzzles(too_few) => :too_few(too_few.available)
+      GaveUp(gave_up) => :gave_up(gave_up.found)
+    }
+  }
+
+  :sheet(puzzles)
+}
+
+type SheetSize = Int where 1 <= it <= 60
+
+// The budget doubles until it's enough, so the sheet gives up at each stage along the way.
+test "whatever its budget, a sheet gives up or ends as it would with none" (
+  small: SmallLesson,
+  only: Grade?,
+  count: SheetSize,
+  seed: u32,
+) {
+  lesson = small.lesson()
+  grades = Grade.all.filter(grade => only is none or only == grade)
+  expected = outcome_of(() => choose(lesson, grades, count, seed))
+  most = if expected is :too_few(available) { available } else { count - 1 }
+  way = each(0..3)
+  var budget = 1000
+  loop {
+    outcome = outcome_of(() => match way {
+      0 => choose(lesson, grades, count, seed, budget)
+      1 => choose_as_dealt(lesson, grades, count, seed, budget: budget)
+      else => choose_as_dealt(lesson, grades, count, seed, patience: 1, budget: budget)
+    })
+
+    if outcome == expected { return }
+    expect outcome is :gave_up(found) and found <= most
+    budget *= 2
+  }
+}
+
+// Only 2 × 3 makes 6 in one step without being a sum or a difference of these cards.
+fn three_puzzles() -> Lesson {
+  Lesson {
+    deck: [2, 3, 20, 30, 40],
+    hand_size: 3,
+    rules: Rules { operations: Operation.all, limit: 2000 },
+    targets: Range { low: 6, high: 6 },
+    taught: none,
+  }
+}
+
+test "a sheet that gives up says how many puzzles it had found" {
+  expect choose(three_puzzles(), [:easy], 5, 1) fails TooFewPuzzles { available: 3 }
+  expect choose(three_puzzles(), [:easy], 5, 1, budget: 100_000) fails GaveUp { found: 3 }
+}
+
+// The whole sheet takes over twenty times the budget, with a survey first or without.
+test "a long sheet that keeps finding puzzles doesn't give up" {
+  lesson = Lesson {
+    ..one_to_ten(:divide),
+    deck: List.filled_by(25, at => Value(at + 1)),
+    rules: Rules { operations: Operation.all, limit: each(100, 2000) },
+  }
+
+  expect choose(lesson, Grade.all, 10_000, 1, budget: lesson.rules.limit * 500).size == 10_000
 }
 
 // The deck has each number up to the limit.
