@@ -296,3 +296,20 @@ inline fn add_partners(edit partners: Partners, factor: Number, half: block.Half
 
   block.add_half(edit partners[factor], half)
 }
+
+// Returns roughly what the first subset of a run took, given the wanted numbers that it didn't
+// make.
+pub fn Combiner.last_work(self, size: Size, missing: Block) -> Int {
+  var spent = size * work.per_block_card
+  if not @is_run_queued { return spent }
+
+  factor_count = @small_factors.all().size + @large_factors.all().size
+  spent += (@terms.all().size + factor_count) * work.per_queued_operand
+  if @permitted.multiply { spent += work.per_block_products }
+  if @permitted.divide and least_positive(missing) is some(least) and 2 * least <= largest_number {
+    spent += (1 << size) * work.per_divided_split
+    if least <= largest_small_factor { spent += factor_count * work.per_block_divisor }
+  }
+
+  spent
+}

@@ -20,6 +20,7 @@ import ./shortcuts {
 }
 import ./solvable { can_make, makes_within }
 import ./splits { Split, Splits, are_splits }
+import ./work
 
 pub type BlockTables {
   pub readonly words: List<u64>,

@@ -3,8 +3,10 @@
 import ./block
 import ./cards { Cards }
 import ./deck { Deck }
+import ./estimate
 import ./puzzle { Grade, Lesson }
 import ./survey { Survey, Tally }
+import ./work
 
 // These keep a census to about a gigabyte. The first allows hands of five from 1 to 100.
 const max_table_count = 1 << 22
@@ -20,23 +22,29 @@ pub fn patience(lesson: Lesson) -> Int? {
 }
 
 // `hands` has each hand that has one of the puzzles, if they were worth listing.
-pub data Census { puzzle_count: Int, hands: Set<Cards>? }
+pub data Census { puzzle_count: Int, hands: Set<Cards>?, spent: Int }
 
-// Counts the deck's puzzles of these grades, for a sheet that needs `wanted` of them.
-pub fn Census.of(lesson: Lesson, grades: [Grade], wanted: Int) -> Census {
+// Counts the deck's puzzles of these grades, for a sheet that needs `wanted` of them. Returns none
+// if that would take more than `most_work`.
+pub fn Census.of(lesson: Lesson, grades: [Grade], wanted: Int, most_work: Int) -> Census? {
+  survey_work = estimate.survey(lesson, try Deck.of(lesson.deck, lesson.hand_size))
+  if survey_work > most_work { return none }
+
   counted = Survey.of(lesson, 0)
   puzzle_count = count_in(counted.tally, grades)
-  if puzzle_count < max(wanted, 1) { return Census { puzzle_count, hands: none } }
+  unlisted = Census { puzzle_count, hands: none, spent: survey_work }
+  if puzzle_count < max(wanted, 1) { return unlisted }
 
   // A survey lists the hands with a puzzle of any grade, and each costs about as much as a deal.
   deal_count = i128(counted.hand_count) * wanted / puzzle_count
-  if counted.useful_count > min(deal_count, max_listed_hands) {
-    return Census { puzzle_count, hands: none }
+  spent = 2 * survey_work + counted.useful_count * work.per_census_hand
+  if counted.useful_count > min(deal_count, max_listed_hands) or spent > most_work {
+    return unlisted
   }
 
   ratings = Survey.of(lesson, counted.useful_count).best
   hands = ratings.filter(rating => count_in(rating.tally, grades) > 0).map(rating => rating.hand)
-  Census { puzzle_count, hands: Set.of(hands) }
+  Census { puzzle_count, hands: Set.of(hands), spent }
 }
 
 fn count_in(tally: Tally, grades: [Grade]) -> Int { grades.sum(grade => tally.count(grade)) }

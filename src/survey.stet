@@ -112,7 +112,7 @@ pub fn Survey.of(lesson: Lesson, top: RowCount) -> Survey {
   deck = Deck.of(lesson.deck, lesson.hand_size) else return Survey.by_bitsets(lesson, top)
   if suits_sums(lesson) {
     Survey.by_sums(lesson, deck, top)
-  } else if lesson.rules.limit <= lanes.largest_number and lesson.hand_size <= max_lane_hand {
+  } else if suits_lanes(lesson) {
     Survey.by_lanes(lesson, deck, top)
   } else {
     Survey.by_blocks(lesson, deck, top)

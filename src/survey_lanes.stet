@@ -8,6 +8,10 @@ import ./lanes { Lanes, lane_count, lane_has }
 // Larger hands have too many operands in their larger piles, and do better in blocks.
 const max_lane_hand = 5
 
+pub fn suits_lanes(lesson: Lesson) -> Bool {
+  lesson.rules.limit <= lanes.largest_number and lesson.hand_size <= max_lane_hand
+}
+
 type LaneLesson {
   lesson: read Lesson,
   deck: read Deck,

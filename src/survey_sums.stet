@@ -5,7 +5,7 @@ import ./signed_sums
 import ./sums { SumLanes, SumTables }
 
 // The order of the steps does matter for subtraction alone, which teaching addition asks about.
-fn suits_sums(lesson: Lesson) -> Bool {
+pub fn suits_sums(lesson: Lesson) -> Bool {
   permitted = lesson.rules.permitted()
   permitted.add
     and not permitted.multiply

@@ -35,3 +35,19 @@ pub fn per_lookup(table_count: Size) -> Int {
 pub fn in_parallel(job_count: Size, total: Int) -> Int {
   if job_count < 2 { total } else { min(16_000 + total, 145_000 + total / 3) }
 }
+
+// Surveys in sums and lanes. A pass is for one operation and one choice of a hand's cards.
+pub const per_summed_card = 3
+pub const per_lane_pass = 1
+
+// Surveys in blocks. The first is for a whole subset, and the rest are for its parts.
+pub const per_typical_block = 1000
+pub const per_block_card = 38
+pub const per_run_split = 4
+pub const per_queued_operand = 7
+pub const per_block_products = 300
+pub const per_divided_split = 8
+pub const per_block_divisor = 97
+
+// Each hand that a census has a survey list.
+pub const per_census_hand = 5000

@@ -6,6 +6,7 @@ import ./block_pools { BlockLesson }
 import ./block_setter { set_puzzles, tables_without }
 import ./census { Census }
 import ./deck { Deck }
+import ./estimate
 import ./bitset { Bitset }
 import ./cards { Cards, subsets }
 import ./puzzle { Grade, Lesson, Pool, Puzzle, grade_of }
@@ -41,6 +42,11 @@ pub fn choose(
       and Deck.of(lesson.deck, lesson.hand_size) is some(deck)
       and u32.of(deck.slot_count()) is not none
       and deck.slot_count() / subsets_per_puzzle(deck) <= count {
+    // Nothing can stop a long survey, so first make sure that it has puzzles to find.
+    if budget is some(most) and work_to_exhaust(lesson, deck) > most {
+      _ = choose_as_dealt(lesson, grades, 1, seed, census.patience(lesson), budget)
+    }
+
     return choose_after_survey(lesson, deck, grades, count, seed, budget)
   }
 
@@ -54,6 +60,12 @@ fn is_too_hard(grade: Grade, hand_size: Size) -> Bool {
 
 // Without a survey, each puzzle takes tables for about this many new subsets.
 fn subsets_per_puzzle(deck: Deck) -> Int { 1 << (deck.hand_size - 1) }
+
+// After the survey, it takes a deal and a second look for each hand to show that none has a puzzle.
+fn work_to_exhaust(lesson: Lesson, deck: Deck) -> Int {
+  per_hand = work.per_dealt_card * deck.hand_size + 2 * work.per_surveyed_hand
+  estimate.blocks(lesson, deck) + per_hand * deck.subset_count(deck.hand_size)
+}
 
 fn choose_as_dealt(
   lesson: Lesson,
@@ -138,9 +150,13 @@ fn Draft.deal(edit self, count: Int, patience: Int?) {
 }
 
 fn Draft.take_census(edit self, count: Int) {
-  Census { puzzle_count, hands } = Census.of(@lesson, @grades, count)
+  left = @work_left()
+  Census { puzzle_count, hands, spent } = Census.of(@lesson, @grades, count, left) else return
   if puzzle_count < count { fail TooFewPuzzles { available: puzzle_count } }
   @useful_hands = hands
+
+  // The puzzles are there, so the census mustn't be what stops a sheet that keeps finding them.
+  @spent += min(spent, left / 2)
 }
 
 // Takes a puzzle from each hand in turn, until there are enough or the hands run out.
@@ -169,7 +185,7 @@ fn Draft.add_from(edit self, hand: Cards) -> Bool {
 
 // Of the grades in which the hand has a puzzle left, returns the one that the sheet has least of.
 fn Draft.look_at(edit self, hand: Cards) -> Grade? {
-  if not @can_afford(0) { fail GaveUp { found: @count } }
+  if @work_left() < 0 { fail GaveUp { found: @count } }
   if @useful_hands is some(hands) and not hands.has(hand) {
     @spent += work.per_listed_hand
     return none
@@ -188,4 +204,6 @@ fn Draft.look_at(edit self, hand: Cards) -> Grade? {
   rarest
 }
 
-fn Draft.can_afford(self, more: Int) -> Bool { @budget is not some(most) or @spent + more <= most }
+fn Draft.work_left(self) -> Int {
+  if @budget is some(most) { most - @spent } else { Int.max_value() }
+}

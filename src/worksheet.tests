@@ -196,6 +196,53 @@ test "a long sheet that keeps finding puzzles doesn't give up" {
   expect choose(lesson, Grade.all, 10_000, 1, budget: lesson.rules.limit * 500).size == 10_000
 }
 
+fn no_puzzles(highest_card: Value, limit: Value) -> Lesson {
+  Lesson {
+    deck: List.filled_by(highest_card, at => Value(at + 1)),
+    hand_size: 4,
+    rules: Rules { operations: [:add], limit },
+    targets: Range { low: 0, high: 0 },
+    taught: none,
+  }
+}
+
+test "a census is only taken if the budget has room for it" {
+  lesson = no_puzzles(50, each(100, 1000))
+  deck = Deck.of(lesson.deck, 4) else panic("it's small")
+  needed = estimate.survey(lesson, deck)
+  expect choose_as_dealt(lesson, Grade.all, 1, 1, patience: 1, budget: needed) fails GaveUp {
+    found: 0,
+  }
+
+  expect choose_as_dealt(
+    lesson,
+    Grade.all,
+    1,
+    1,
+    patience: 1,
+    budget: needed + 100_000,
+  ) fails TooFewPuzzles { available: 0 }
+}
+
+test "a census doesn't use up the budget of a sheet that keeps finding puzzles" {
+  lesson = Lesson { ..no_puzzles(50, 1000), targets: Range { low: 100, high: 100 } }
+  deck = Deck.of(lesson.deck, 4) else panic("it's small")
+  expected = choose_as_dealt(lesson, Grade.all, 5, 1)
+  for spare in 0..=200_000 by 50_000 {
+    budget = estimate.survey(lesson, deck) + spare
+    expect choose_as_dealt(lesson, Grade.all, 5, 1, patience: 1, budget: budget) == expected
+  }
+}
+
+// This survey would take 500 MB.
+test "a long sheet with no puzzles gives up without starting a long survey" {
+  outcome = tasks.isolated(limits: tasks.Limits { memory: 64 << 20 }, () => {
+    outcome_of(() => choose(no_puzzles(100, 1000), Grade.all, 1_000_000, 1, budget: 10_000_000))
+  })
+
+  expect outcome == :gave_up(0)
+}
+
 // The deck has each number up to the limit.
 fn expect_modest_memory(
   limit: Value,

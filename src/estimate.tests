@@ -1,0 +1,34 @@
+import ./model { WideLesson }
+import ./rules { Operation, Value }
+
+// These are the samples that an estimate could take from such a deck.
+test "any subset of any lesson can be sampled" (drawn: WideLesson) {
+  lesson = drawn.lesson()
+  if lesson.rules.limit > block.largest_number { return }
+
+  for size in 2..=min(lesson.hand_size, 8) {
+    for cards in [lesson.deck.first_items(size), lesson.deck.last_items(size)] {
+      expect subset_work(lesson, copy cards) > 0
+    }
+  }
+}
+
+fn eight_of_22(operations: [Operation], limit: Value) -> Int {
+  lesson = Lesson {
+    deck: List.filled_by(22, at => Value(at + 1)),
+    hand_size: 8,
+    rules: Rules { operations, limit },
+    targets: Range { low: 1, high: limit },
+    taught: none,
+  }
+
+  survey(lesson, Deck.of(lesson.deck, 8) else panic("it's small"))
+}
+
+// Each survey takes about ten times as long as the one before, and an estimate can be out by two.
+test "the same deck's estimate follows the lesson" {
+  sums = eight_of_22([:add, :subtract], 100)
+  all_soon_made = eight_of_22(Operation.all, 30)
+  expect 5 * sums < all_soon_made
+  expect 5 * all_soon_made < eight_of_22([:multiply, :divide], 1023)
+}
