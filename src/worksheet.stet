@@ -20,14 +20,15 @@ pub data TooFewPuzzles { available: Int }
 pub data GaveUp { found: Int }
 
 // Returns different puzzles of the given grades, with the shortest answers first. It gives up if it
-// does more work than the budget without finding one. A budget never changes the sheet.
+// does more work than the budget without finding one. A budget never changes the sheet. It
+// uses no port, so neither the clock nor the number of cores can change how it ends.
 pub fn choose(
   lesson: Lesson,
   grades: [Grade],
   count: Int,
   seed: u32,
   budget: Int? = none,
-) -> List<Puzzle> {
+) -> List<Puzzle> uses nothing {
   // No answer has fewer cards, and a puzzle needs an operation exactly if every answer uses it.
   claim if succeeds {
     every puzzle in result { puzzle.is_honest() and puzzle.answer.rules == lesson.rules }
