@@ -1,7 +1,7 @@
 # Notes
 
 ## Open questions about the spec
-None.
+- **May a very long sheet survey its deck for more than five seconds?** We take it that it may, once dealing has shown that the deck has a puzzle, since the survey is then finding puzzles. That takes a `--count` of tens of thousands or more. The alternative is to deal the whole sheet, which is many times slower.
 
 ## Rules that must always hold
 1. No answer uses a card twice, or a card that isn't in the hand.
@@ -26,5 +26,7 @@ None.
 - A survey only lists hands that have a puzzle, and lower cards win a tie.
 - With `--teach`, every puzzle on the sheet needs that operation, which has to be a permitted one.
 - A sheet never sets the same target for the same hand twice. Each hand that's dealt gives a puzzle of the grade that the sheet has least of so far, among those that it has left. Within that grade, it prefers a target that isn't on the sheet yet. The shortest answers come first.
-- If the deck has fewer puzzles than were asked for, no sheet is printed, and the message says how many there are.
+- If the deck has fewer puzzles than were asked for, no sheet is printed, and the message says how many there are, unless it gives up first.
+- A sheet that gives up counts the puzzles that it had chosen. It can give up even though a census has shown that there are enough, if they're too rare to deal.
+- Too many cards are reported before a card or a target that's above the limit.
 - The question page only names the operation being taught. The answer page, after a form feed, names every operation that a puzzle needs.

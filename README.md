@@ -21,6 +21,16 @@ The answers follow on a page of their own:
 
 Each answer uses the fewest cards possible. A puzzle is easy if that takes one step, medium if it takes two, and hard if it takes more. It *needs* an operation if the other permitted ones can't make its target, however many of the cards they use.
 
+### When there are too few puzzles
+
+If the deck has too few puzzles of the kind you asked for, no sheet is printed. "These cards have no puzzles" and "only 3 puzzles" are exact counts. Where counting would take too long, you get this instead:
+
+    make-target: gave up after finding 2 of the 10 puzzles; there may be more (widen the lesson, or see --keep-looking)
+
+A worksheet gives up when it has done a fixed amount of work without finding another puzzle. The count starts again with each one, so a long sheet that keeps finding puzzles doesn't give up. Work is counted in hands dealt, tables built and arithmetic done, and never by the clock, so the same command line and seed give up at the same point on any computer. For hands of up to eight cards and limits up to 10,000, that takes two to about five seconds on four cores. A hand is never left half done, so larger ones can take longer.
+
+With `--keep-looking` it never gives up, and may take hours or more. A sheet that's printed is the same with or without it.
+
 ## One hand, or a whole deck
 
 `solve` lists what one hand can and can't make:
@@ -45,11 +55,12 @@ Give cards as numbers or ranges, and repeat a number to have it twice.
 | `--grade easy` | worksheet | Only take easy, medium or hard puzzles | a mix |
 | `--count N` | worksheet | How many puzzles to set | 10 |
 | `--seed N` | worksheet | With the same options, prints an earlier sheet again. It's on the answer page | random |
+| `--keep-looking` | worksheet | Never gives up on finding another puzzle | |
 | `--top N` | survey | How many hands to list | 10 |
 
 If an option is given twice, the last one counts.
 
-It exits with 1 if `solve` can't make any of the targets or the deck has too few puzzles for a worksheet, with 2 for a wrong command line, and with 3 if the output couldn't be written. A survey that finds no puzzles exits with 0.
+It exits with 1 if `solve` can't make any of the targets, or a worksheet has too few puzzles or gives up, with 2 for a wrong command line, and with 3 if the output couldn't be written. A survey that finds no puzzles exits with 0.
 
 ## Too many cards
 
@@ -57,6 +68,13 @@ These are refused at once, as a wrong command line:
 
 - A hand of more than 12 cards, counting repeats, whether it's given to `solve` or set by `--hand`.
 - A survey of more than 100,000,000 different hands, such as `survey 1-100 --hand 6`. Hands with the same numbers count once. A worksheet has no such bound on its deck.
+
+Within those limits, some runs are still slow or large, and `solve` and `survey` never give up:
+
+- Each extra card can triple a hand's work, and memory grows with the totals that the cards can make. Cards in the billions take gigabytes, and so does a worksheet's deck of hundreds of millions of cards.
+- A survey keeps a table for every part of every hand. `survey 1-100 --hand 5` takes about a second, but `survey 1-222 --limit 1000` takes 17, and `survey 1-41 --hand 8 --limit 1000` takes 3.5 GB.
+- With a limit above 1,023 or hands above eight cards, a survey is far slower. Near the bound, as with `survey 1-30 --hand 12`, it can take hours or run out of memory.
+- A worksheet can spend a few seconds on each of its puzzles, and one with millions of them takes gigabytes.
 
 ## How it works
 
@@ -70,7 +88,9 @@ The general tables, in `src/tables.stet`, take any limit and any hand, and `solv
 | Lanes | Surveys of up to five cards, with limits up to 127 | Rates sixteen hands at once, which differ only in their lowest card |
 | Sums | Surveys that only add and subtract, with limits up to 127, unless they teach addition or have 0 as a target | Shifts the other cards' table by the lowest card, and needs no other subset |
 
-A long worksheet surveys its deck first, so that it only searches for the answers that it prints. One that takes a few puzzles from a large deck rates its hands as they're dealt. If those deals keep missing, a survey says whether the deck has enough puzzles, and which hands hold them, unless over a million hands have a puzzle of some grade. That takes up to about a gigabyte, and needs a limit up to 1,023, hands of up to eight cards, and a deck no larger than about five cards out of 1 to 100. Otherwise, a sheet with few puzzles to choose from can take minutes or more.
+A long worksheet surveys its deck first, so that it only searches for the answers that it prints. One that takes a few puzzles from a large deck rates its hands as they're dealt. If those deals keep missing, a survey says whether the deck has enough puzzles, and which hands hold them, unless over a million hands have a puzzle of some grade. That takes up to about a gigabyte, and needs a limit up to 1,023, hands of up to eight cards, and a deck no larger than about five cards out of 1 to 100. Otherwise, a sheet with few puzzles to choose from is likely to give up.
+
+A survey can't be stopped partway, so a worksheet estimates its work first (`src/estimate.stet`). When deals keep missing, it leaves out a survey that wouldn't fit in the work that it has left. A long sheet whose survey wouldn't fit has to find one puzzle by dealing, and then takes as long as the survey needs. `src/work.stet` has the amount of work, and what each step counts as.
 
 | On four cores, teaching division unless it says otherwise | Hands | Time | Memory |
 |-|-:|-:|-:|
@@ -83,7 +103,7 @@ A long worksheet surveys its deck first, so that it only searches for the answer
 
 Those times are with AVX-512. Built without it, the last four take 1.3 to 2.5 times as long.
 
-Each extra card can triple the work. Memory grows with the totals that the cards can make, and cards in the billions take gigabytes. A survey keeps a table for every part of every hand. A worksheet that rates hands as they're dealt keeps about 128 MB of earlier hands' tables at most.
+A worksheet that rates hands as they're dealt keeps about 128 MB of earlier hands' tables at most.
 
 ## What's proved, and what isn't
 
@@ -101,17 +121,19 @@ The first three speak of any list of steps that a child could write (`solves`, i
 
 **Checked on every answer, by a check that's proved exact.** No answer uses a card twice, or one that isn't in the hand. Every step is right, uses a permitted operation, and gives a whole number from 0 to the limit. The last step gives the target. The program would stop before it printed an answer that failed this check.
 
-**Checked when the program is built.** The patterns by which blocks and lanes multiply and divide, and a few smaller constants, are checked in full. The build fails if one is wrong, and the proofs start from that.
+**Checked when the program is built.** The patterns by which blocks and lanes multiply and divide, and a few smaller constants, are checked in full. The build fails if one is wrong, and the proofs start from that. The compiler also checks that choosing a sheet's puzzles can't read the clock or count the cores.
 
 **Where the proofs stop.** They're about runs that finish. It isn't proved that the program never stops at one of its own checks, or runs out of time or memory. They also start after the command line has been read, and end before the results are laid out as text.
 
 **Only tested:**
 - A worksheet has as many puzzles as were asked for, and they're all different. Their hands come from the deck, and they fit `--targets`, `--grade` and `--teach`. If there are too few, the message has the right number.
 - A dealt worksheet's time and memory stay as described above.
+- A worksheet gives up as described above, and otherwise ends as it would with `--keep-looking`. The two to five seconds are measured, by `slow/give_up_times.sh`, and a busy computer takes longer.
+- Hands and surveys above the limits are refused, and no others.
 - Of the answers with the fewest cards, the gentlest is printed.
 - Lower cards win a tie in a survey.
 - The command line is read correctly, and the pages show the teacher's rules, and the answers, grades, labels and counts that were worked out.
 
 The tests compare `solve`, surveys and worksheets with a plain version that tries every step, on generated hands of two to nine cards with limits up to 1,100. That one is itself compared with another that plays out every possible game, for up to five cards. The faster ways are also compared with the general tables, including on both sides of each limit at which the program changes its way.
 
-`test/sheets.stet` has the built program print ten long worksheets, and marks each from its printed words against the plain version. `test/scarce.sh` checks that narrow lessons on the cards 1 to 100 promptly get a sheet or the right shortage. `test/run.sh` checks the last four of the timed runs against what the general tables gave, and a survey of six cards against the known number of solvable games in Countdown's numbers round.
+`test/sheets.stet` has the built program print ten long worksheets, and marks each from its printed words against the plain version. `test/scarce.sh` checks that narrow lessons on the cards 1 to 100 promptly get a sheet or the right shortage. `test/give_up.sh` and `test/keep_looking.sh` check which lessons give up, and `test/oversize.sh` that too many cards are refused at once. `test/run.sh` checks the last four of the timed runs against what the general tables gave, and a survey of six cards against the known number of solvable games in Countdown's numbers round.
