@@ -2,11 +2,12 @@
 # Asks the built program for sheets that it could look for in vain for minutes or years.
 set -eu
 
-# Five seconds on four cores are 20 of the processor's. That's with `stet test --thorough`. Without
-# it, the build is up to twenty times slower.
+# The limit only stops a run that hangs, since a busy machine can triple these times, which are up to
+# 12 seconds of the processor's. slow/give_up_times.sh measures them. That's with
+# `stet test --thorough`. Without it, the build is up to twenty times slower.
 worksheet() {
   code=0
-  (ulimit -t 20; exec "$PROGRAM" worksheet "$@" --seed 1) > out 2> complaint || code=$?
+  (ulimit -t 45; exec "$PROGRAM" worksheet "$@" --seed 1) > out 2> complaint || code=$?
 }
 
 expect_to_give_up() {
