@@ -1,7 +1,7 @@
 #!/bin/sh
 # Times the built program, $PROGRAM, to the point of giving up, for whoever changes the speed of the
 # tables or the weights in src/work.stet. On four idle cores, each should take two to about five
-# seconds. They include the quickest and the slowest of a few hundred random lessons.
+# seconds. They include the quickest and the slowest of 128 random lessons.
 set -eu
 
 easy_product="--teach multiply --grade easy"
