@@ -1,7 +1,7 @@
 # Notes
 
 ## Open questions about the spec
-- **May a very long sheet survey its deck for more than five seconds?** We take it that it may, once dealing has shown that the deck has a puzzle, since the survey is then finding puzzles. That takes a `--count` of tens of thousands or more. The alternative is to deal the whole sheet, which is many times slower.
+None.
 
 ## Rules that must always hold
 1. No answer uses a card twice, or a card that isn't in the hand.
@@ -12,9 +12,11 @@
 6. A hand's results are the same whichever hands were looked at before it.
 7. If I'm told that my cards have no puzzles, or only so many, that's exactly true.
 8. Any sheet that's printed is the one that the same options and seed printed before.
+9. With `--tables`, no printed answer multiplies or divides outside my tables.
+10. A puzzle that's labeled as needing a table has no solution without the steps that its label names.
 
 ## Other rules
-- "Needs" is judged under the teacher's operations and limit. A puzzle needs multiplication if the other permitted operations can't make its target, with any of its cards, within the limit and without fractions or negative numbers.
+- "Needs" is judged under the teacher's operations, limit and times tables. A puzzle needs multiplication if the other permitted operations can't make its target, with any of its cards, within the limit and the tables, and without fractions or negative numbers.
 - The limit covers cards and targets too, so one that's above it is refused.
 - A grade goes by the number of steps in the shortest answer: one is easy, two are medium, and more are hard.
 - Of a repeated option, the last one counts, so `--ops add --ops subtract` permits only subtraction.
@@ -29,4 +31,9 @@
 - If the deck has fewer puzzles than were asked for, no sheet is printed, and the message says how many there are, unless it gives up first.
 - A sheet that gives up counts the puzzles that it had chosen. It can give up even though a census has shown that there are enough, if they're too rare to deal.
 - Too many cards are reported before a card or a target that's above the limit.
-- The question page only names the operation being taught. The answer page, after a form feed, names every operation that a puzzle needs.
+- A very long sheet may survey its deck for more than five seconds, once dealing has shown that the deck has a puzzle.
+- The facts of a table are that number times 1 to 12, either way round, and the divisions that undo them. So with `--tables`, no step multiplies or divides with 0, and 7 × 1 takes the 7 or the 1 table.
+- Spaces around the commas of `--tables` are ignored, as they are in `--ops`. A falling range, such as `5-2`, is malformed.
+- With `--teach-table`, a step counts for that table even if it's a fact of another listed one too. With `--teach` as well, one and the same step has to be that operation and a fact of that table.
+- A table that's taught but is above the limit is no error. It just has no puzzles.
+- The question page only names the operation and the table being taught. The answer page, after a form feed, names every operation that a puzzle needs.
