@@ -1,4 +1,5 @@
 import ./rules { Operation }
+import ./times_tables { TimesTables }
 
 fn step(left: Value, operation: Operation, right: Value, outcome: Value) -> Step {
   Step { left, operation, right, outcome }
@@ -34,4 +35,12 @@ test "an answer has to end at the target" {
   expect checked([1, 2], 2, [step(2, :add, 1, 3)]) is none
   expect checked([1, 2], 3, []) is none
   expect checked([1, 2], 2, []) is not none
+}
+
+test "an earlier outcome has to keep to the tables too" {
+  times_tables = Frozen.of(TimesTables { known: [5] })
+  rules = Rules { operations: Operation.all, limit: 100, times_tables }
+  sum = each(12, 13)
+  steps = [step(sum - 1, :add, 1, sum), step(sum, :multiply, 5, 5 * sum)]
+  expect (Answer.check([1, 5, sum - 1], 5 * sum, rules, steps) is not none) == (sum == 12)
 }

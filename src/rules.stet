@@ -1,4 +1,5 @@
 // What a teacher allows in a single step of arithmetic.
+import ./times_tables { TimesTables }
 
 // The spec sets no largest number. This range is a machine word's: a table spends one bit on each
 // number, so at the top of the range a single table takes 512 MB.
@@ -12,7 +13,15 @@ pub table Operation | symbol: Str | noun: Str {
   divide            | "÷"         | "division"
 }
 
-pub data Rules { operations: List<Operation>, limit: Value }
+pub fn Operation.scales(self) -> Bool { self is :multiply | :divide }
+
+pub data Rules {
+  operations: List<Operation>,
+  limit: Value,
+  // If there are any, each step that multiplies or divides has to be one of their facts. Every
+  // answer keeps its rules, so they share one copy.
+  times_tables: Frozen<TimesTables>? = none,
+}
 
 pub fn Rules.permits(self, operation: Operation) -> Bool { @operations.has(operation) }
 
@@ -38,12 +47,12 @@ pub fn Rules.permitted(self) -> Permitted {
 }
 
 pub fn Rules.without(self, banned: Operation) -> Rules {
-  claim result.limit == @limit
+  claim result.limit == @limit and result.times_tables == @times_tables
   claim every operation: Operation {
     result.operations.has(operation) == (@operations.has(operation) and operation != banned)
   }
 
-  Rules { operations: @operations.filter(operation => operation != banned), limit: @limit }
+  Rules { ..self, operations: @operations.filter(operation => operation != banned) }
 }
 
 pub data Step { left: Value, operation: Operation, right: Value, outcome: Value }
@@ -59,16 +68,23 @@ pub fn Rules.allows(self, step: Step) -> Bool {
     :divide => right != 0 and left % right == 0 and left / right == outcome
   }
 
-  is_right and @permits(operation) and max(max(left, right), outcome) <= @limit
+  is_right
+    and @permits(operation)
+    and max(max(left, right), outcome) <= @limit
+    and (@times_tables is not some(tables) or not operation.scales() or tables.has(step))
 }
 
-// The step is permitted, its numbers are whole and from 0 to the limit, and it's exactly right.
+// The step is permitted, its numbers are whole and from 0 to the limit, it's exactly right, and it
+// keeps to any times tables.
 pub spec fn is_legal(step: Step, rules: Rules) -> Bool {
   rules.operations.has(step.operation)
     and 0 <= step.left <= rules.limit
     and 0 <= step.right <= rules.limit
     and 0 <= step.outcome <= rules.limit
     and is_outcome(step.outcome, step.left, step.operation, step.right)
+    and (rules.times_tables is not some(tables)
+      or step.operation is :add | :subtract
+      or tables.have(step))
 }
 
 pub spec fn is_outcome(outcome: Int, left: Int, operation: Operation, right: Int) -> Bool {

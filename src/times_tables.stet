@@ -1,0 +1,44 @@
+// The times tables that a class knows, and which steps are facts of them.
+import ./rules { Operation, Step }
+
+// The owner set these two.
+pub const largest_table = 100
+pub const largest_multiplier = 12
+
+pub type TimesTable = Int where 1 <= it <= largest_table
+
+// The step has the numbers of one of the table's facts: the table times 1 to 12, either way round,
+// or a division that undoes that.
+pub spec fn is_fact_of(step: Step, table: Int) -> Bool {
+  any times in 1..=12 {
+    match step.operation {
+      :add | :subtract => false
+      :multiply =>
+        (step.left, step.right) == (table, times) or (step.left, step.right) == (times, table)
+      :divide =>
+        (step.right, step.outcome) == (table, times) or (step.right, step.outcome) == (times, table)
+    }
+  }
+}
+
+fn is_in_table(step: Step, table: TimesTable) -> Bool {
+  claim result == is_fact_of(step, table)
+
+  other = if step.operation is :divide { step.outcome } else { step.left }
+  step.operation.scales()
+    and (step.right == table and 1 <= other <= largest_multiplier
+      or other == table and 1 <= step.right <= largest_multiplier)
+}
+
+pub data TimesTables { known: List<TimesTable> }
+
+pub spec fn TimesTables.have(self, step: Step) -> Bool {
+  opaque
+  any table in @known { is_fact_of(step, table) }
+}
+
+pub fn TimesTables.has(self, step: Step) -> Bool {
+  claim result == @have(step)
+
+  @known.any(table => is_in_table(step, table))
+}
