@@ -42,3 +42,19 @@ pub fn TimesTables.has(self, step: Step) -> Bool {
 
   @known.any(table => is_in_table(step, table))
 }
+
+// Lists every fact of these tables, and some of them twice.
+pub fn TimesTables.facts(self) -> List<Step> {
+  var facts = List<Step>()
+  for table in @known {
+    for times in 1..largest_multiplier + 1 {
+      product = table * times
+      facts.push(Step { left: table, operation: :multiply, right: times, outcome: product })
+      facts.push(Step { left: times, operation: :multiply, right: table, outcome: product })
+      facts.push(Step { left: product, operation: :divide, right: table, outcome: times })
+      facts.push(Step { left: product, operation: :divide, right: times, outcome: table })
+    }
+  }
+
+  facts
+}

@@ -3,7 +3,7 @@
 // nothing between hands, and calls none of the program's code.
 import /src/rules { Operation, Rules, Value }
 
-pub fn outcome(left: Int, operation: Operation, right: Int, limit: Int) -> Int? {
+pub fn outcome(left: Int, operation: Operation, right: Int, rules: Rules) -> Int? {
   exact = match operation {
     :add => left + right
     :subtract => left - right
@@ -11,7 +11,29 @@ pub fn outcome(left: Int, operation: Operation, right: Int, limit: Int) -> Int? 
     :divide => if right != 0 and left % right == 0 { left / right } else { return none }
   }
 
-  if 0 <= exact <= limit { exact } else { none }
+  if not (0 <= exact <= rules.limit) { return none }
+  if rules.times_tables is some(tables)
+      and operation is :multiply | :divide
+      and not tables.known.any(table => is_fact(left, operation, right, table)) {
+    return none
+  }
+
+  exact
+}
+
+// The facts of the 5 table are 5 × 1 to 5 × 12, either way round, and the divisions that undo them.
+pub fn is_fact(left: Int, operation: Operation, right: Int, table: Int) -> Bool {
+  for times in 1..=12 {
+    is_match = match operation {
+      :add | :subtract => false
+      :multiply => left == table and right == times or left == times and right == table
+      :divide => left == table * times and (right == table or right == times)
+    }
+
+    if is_match { return true }
+  }
+
+  false
 }
 
 // Returns the fewest cards that make each total.
@@ -36,7 +58,7 @@ pub fn fewest_cards(hand: [Value], rules: Rules) -> Map<Int, Int> {
 
 pub fn totals_without(banned: Operation, hand: [Value], rules: Rules) -> Set<Int> {
   operations = rules.operations.filter(operation => operation != banned)
-  Set.of(fewest_cards(hand, Rules { operations, limit: rules.limit }).keys())
+  Set.of(fewest_cards(hand, Rules { ..rules, operations }).keys())
 }
 
 fn joined(pile: Int, totals: [List<Int>], rules: Rules) -> List<Int> {
@@ -46,7 +68,7 @@ fn joined(pile: Int, totals: [List<Int>], rules: Rules) -> List<Int> {
     for operation in rules.operations {
       for left in totals[part] {
         for right in totals[pile - part] {
-          total = outcome(left, operation, right, rules.limit) else continue
+          total = outcome(left, operation, right, rules) else continue
           if not is_made[total] { made.push(total) }
           is_made[total] = true
         }

@@ -172,7 +172,7 @@ fn plays_out(row: Row, rules: Rules) -> Bool {
   var numbers = row.hand.map(card => Int(card))
   for Step { left, operation, right, outcome } in row.steps {
     if not rules.operations.has(operation) { return false }
-    if plain.outcome(left, operation, right, rules.limit) != outcome { return false }
+    if plain.outcome(left, operation, right, rules) != outcome { return false }
     numbers.remove(numbers.find(left) else return false)
     numbers.remove(numbers.find(right) else return false)
     numbers.push(outcome)

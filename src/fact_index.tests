@@ -1,0 +1,42 @@
+import /test/plain
+import ./rules { Operation }
+import ./times_tables { TimesTable, TimesTables }
+
+fn expect_plain_outcomes(few: [Value], many: [Value], rules: Rules) {
+  var expected = Bitset()
+  for a in few {
+    for b in many {
+      for operation in rules.operations.filter(operation => operation.scales()) {
+        if plain.outcome(a, operation, b, rules) is some(n) { expected.add(n) }
+        if plain.outcome(b, operation, a, rules) is some(n) { expected.add(n) }
+      }
+    }
+  }
+
+  index = FactIndex.of(rules) else panic("the rules have tables")
+  var totals = Bitset()
+  _ = index.add_outcomes(edit totals, Bitset.of(few), Bitset.of(many))
+  expect totals == expected
+}
+
+test "each number joins the others as the plain version has it, up to 100 × 12 and beyond" {
+  lists: List<List<TimesTable>> = [[1], [2, 5, 10], [12, 13, 99, 100]]
+  rules = Rules {
+    operations: [each(:multiply, :divide)],
+    limit: each(1199, 1300),
+    times_tables: Frozen.of(TimesTables { known: lists[each(0..3)] }),
+  }
+
+  every_number = List.filled_by(rules.limit + 1, n => Value(n))
+  for number in every_number { expect_plain_outcomes([number], every_number, rules) }
+}
+
+test "whole sets join as the plain version has it" (
+  known: List<TimesTable>,
+  few: List<u8>,
+  many: List<u8>,
+) {
+  times_tables = Frozen.of(TimesTables { known })
+  rules = Rules { operations: Operation.all, limit: 255, times_tables }
+  expect_plain_outcomes(few.map(n => Value(n)), many.map(n => Value(n)), rules)
+}
