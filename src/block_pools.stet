@@ -2,7 +2,7 @@
 import parallel
 import ./bits { has_number }
 import ./block { Block, slot_has }
-import ./block_tables { BlockTables, Combiner }
+import ./block_tables { BlockTables, Combiner, suits_blocks }
 import ./cards { Cards }
 import ./deck { Deck, Kind, Kinds, Run, max_hand_size }
 import ./rules { Value }
@@ -32,7 +32,7 @@ pub spec fn is_pool(puzzles: Block, hand: [Value], lesson: Lesson) -> Bool {
 }
 
 pub fn BlockLesson.new(lesson: Lesson, deck: Deck) -> BlockLesson {
-  proved require lesson.rules.limit <= block.largest_number and lesson.has_deck(deck)
+  proved require suits_blocks(lesson.rules) and lesson.has_deck(deck)
   claim result.lesson == lesson and result.deck == deck
 
   var kind_by_number = List.filled(lesson.rules.limit + 1, u16(0))

@@ -4,7 +4,7 @@ import ./answer { Answer, solves }
 import ./block
 import ./block_pools { BlockLesson }
 import ./block_search { BlockSearch, are_needed_within }
-import ./block_tables { BlockTables }
+import ./block_tables { BlockTables, suits_blocks }
 import ./deck { Deck }
 import ./puzzle { Lesson, Puzzle, is_needed }
 import ./rules { Operation, Rules, Step }
@@ -14,7 +14,7 @@ import ./stock { Choice }
 
 // Returns the tables that ban each operation, or none if it's banned already or is being taught.
 pub fn tables_without(lesson: Lesson, deck: Deck) -> List<BlockTables?> {
-  proved require lesson.rules.limit <= block.largest_number and lesson.has_deck(deck)
+  proved require suits_blocks(lesson.rules) and lesson.has_deck(deck)
   claim are_without(result, lesson, deck)
 
   prove is_within(deck.all_cards, lesson.rules.limit)

@@ -22,6 +22,12 @@ import ./solvable { can_make, makes_within }
 import ./splits { Split, Splits, are_splits }
 import ./work
 
+// Blocks and lanes skip any step that could be taken in another order, as 7 × (2 × 3) can be by
+// (7 × 2) × 3. Times tables may allow only one of the orders, so they need the general tables.
+pub fn suits_blocks(rules: Rules) -> Bool {
+  rules.limit <= largest_number and rules.times_tables is none
+}
+
 pub type BlockTables {
   pub readonly words: List<u64>,
   pub readonly operands: Operands,
@@ -39,7 +45,7 @@ pub spec fn BlockTables.are_for(self, deck: Deck, rules: Rules) -> Bool {
 
 pub fn BlockTables.new(deck: Deck, rules: Rules) -> BlockTables {
   require rules.limit <= block.largest_number
-  proved require rules.limit <= block.largest_number
+  proved require suits_blocks(rules)
   claim if is_within(deck.all_cards, rules.limit) { result.are_for(deck, rules) }
 
   spec is_valid = is_within(deck.all_cards, rules.limit)

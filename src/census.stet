@@ -1,6 +1,6 @@
 // What a survey can tell a worksheet whose deals keep missing. It rates a hand hundreds of times
 // faster than a deal does, but has to rate them all.
-import ./block
+import ./block_tables { suits_blocks }
 import ./cards { Cards }
 import ./deck { Deck }
 import ./estimate
@@ -15,7 +15,7 @@ const max_listed_hands = 1 << 20
 // Returns how many deals should miss before a census is taken, or none if it would cost too much.
 pub fn patience(lesson: Lesson) -> Int? {
   deck = try Deck.of(lesson.deck, lesson.hand_size)
-  if lesson.rules.limit > block.largest_number { return none }
+  if not suits_blocks(lesson.rules) { return none }
   if deck.first_slot(deck.hand_size) > max_table_count { return none }
 
   deck.slot_count().ceil_div(256)

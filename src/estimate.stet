@@ -1,7 +1,7 @@
 // Estimates the work of surveying a deck, for a worksheet to weigh before it starts a survey that
-// can't be stopped partway. The lesson's limit has to fit in a block.
+// can't be stopped partway. The lesson's rules have to suit blocks.
 import ./block { Block }
-import ./block_tables { BlockTables, Combiner }
+import ./block_tables { BlockTables, Combiner, suits_blocks }
 import ./cards { Cards }
 import ./deck { Deck }
 import ./puzzle { Lesson }
@@ -76,7 +76,7 @@ fn subset_work(lesson: Lesson, cards: Cards) -> Int {
 data Combined { missing: Block, spent: Int }
 
 fn Combined.of(cards: Cards, rules: Rules, wanted: Block) -> Combined {
-  if rules.limit > block.largest_number { panic("the limit fits in a block") }
+  if not suits_blocks(rules) { panic("the rules suit blocks") }
 
   deck = Deck.of(cards, cards.size) else panic("they're part of a deck that was numbered")
   tables = BlockTables(deck, rules)

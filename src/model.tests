@@ -6,6 +6,7 @@ import ./cards { Cards }
 import ./puzzle { Lesson, Puzzle }
 import ./range { Range }
 import ./rules { Operation, Rules, Value }
+import ./times_tables { TimesTable, TimesTables }
 
 type Pip = Int where 0 <= it <= 12
 type Headroom = Int where 0 <= it <= 200
@@ -62,6 +63,42 @@ pub fn WideLesson.lesson(self) -> Lesson {
   }
 }
 
+// A lesson with times tables, and hands of two to six cards. Many of its cards are multiples of a
+// table, some just beyond the last one.
+pub type TablesLesson { seed: u32 }
+
+pub fn TablesLesson.lesson(self) -> Lesson {
+  var rng = random.new(@seed)
+  limit = [1 + rng.below(130), 100, 144, 1000, 1300][rng.below(5)]
+  known = List.filled_by(1 + rng.below(6), _ => {
+    TimesTable(1 + rng.below(if rng.below(6) == 0 { 100 } else { 13 }))
+  })
+
+  hand_size = 2 + rng.below(3) + (if rng.below(6) == 0 { 2 } else { 0 })
+  deck = List.filled_by(hand_size + rng.below(3), _ => {
+    table = known[rng.below(known.size)]
+    Value(min(limit, [rng.below(14), table, table * rng.below(14)][rng.below(3)]))
+  })
+
+  operations = Operation.all.filter(_ => rng.below(5) > 0)
+  Lesson {
+    deck: deck.sorted(),
+    hand_size,
+    rules: Rules { operations, limit, times_tables: Frozen.of(TimesTables { known }) },
+    targets: Range { low: rng.below(2), high: limit },
+    taught: operations.get(rng.below(8)),
+  }
+}
+
+// Returns the outcome of a step, if the rules allow it.
+pub fn plain_step(left: Int, operation: Operation, right: Int, rules: Rules) -> Int? {
+  outcome = try plain_outcome(left, operation, right, rules.limit)
+  tables = rules.times_tables else return outcome
+  is_known = operation is :add | :subtract
+    or tables.known.any(table => plain.is_fact(left, operation, right, table))
+  if is_known { outcome } else { none }
+}
+
 pub fn plain_outcome(left: Int, operation: Operation, right: Int, limit: Int) -> Int? {
   outcome = match operation {
     :add => left + right
@@ -94,7 +131,7 @@ fn play(piles: [Pile], rules: Rules, edit fewest: Map<Int, Int>) {
     for j, right in piles {
       if i == j { continue }
       for operation in rules.operations {
-        total = plain_outcome(left.total, operation, right.total, rules.limit) else continue
+        total = plain_step(left.total, operation, right.total, rules) else continue
         card_count = left.card_count + right.card_count
         fewest[total] = min(fewest.get(total) else card_count, card_count)
 
@@ -109,7 +146,7 @@ fn play(piles: [Pile], rules: Rules, edit fewest: Map<Int, Int>) {
 
 pub fn totals_without(banned: Operation, hand: [Value], rules: Rules) -> Set<Int> {
   operations = rules.operations.filter(operation => operation != banned)
-  Set.of(fewest_cards(hand, Rules { operations, limit: rules.limit }).keys())
+  Set.of(fewest_cards(hand, Rules { ..rules, operations }).keys())
 }
 
 // Returns the fewest cards for each target that makes a puzzle for the lesson.
@@ -154,8 +191,13 @@ pub fn lesson_hands(lesson: Lesson) -> List<List<Value>> {
   hands.keys().sorted()
 }
 
-test "the two plain versions agree, on hands of up to five cards" (drawn: WideLesson) {
-  lesson = drawn.lesson()
+fn expect_agreement(lesson: Lesson) {
   hand = lesson.deck.last_items(min(lesson.hand_size, 5))
   expect plain.fewest_cards(hand, lesson.rules) == play_every_game(hand, lesson.rules)
 }
+
+test "the two plain versions agree, on hands of up to five cards" (drawn: WideLesson) {
+  expect_agreement(drawn.lesson())
+}
+
+test "they agree within times tables too" (drawn: TablesLesson) { expect_agreement(drawn.lesson()) }

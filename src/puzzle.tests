@@ -1,4 +1,4 @@
-import ./model { Game, WideLesson }
+import ./model { Game, TablesLesson, WideLesson }
 import ./rules { Value }
 
 fn puzzle_for(hand: Cards, target: Value, limit: Value = 100) -> Puzzle {
@@ -21,9 +21,7 @@ test "a puzzle needs just the operations that the plain version can't do without
   }
 }
 
-test "a large hand's answers and labels are the plain version's" (drawn: WideLesson) {
-  set_time_limit(120s)
-  lesson = drawn.lesson()
+fn expect_plain_puzzles(lesson: Lesson) {
   hand: Cards = lesson.deck.last_items(lesson.hand_size).list()
   var setter = Setter(lesson.rules)
   puzzles = setter.puzzles(hand, lesson.targets)
@@ -31,6 +29,16 @@ test "a large hand's answers and labels are the plain version's" (drawn: WideLes
   expect puzzles.map(puzzle => Int(puzzle.answer.target))
     == made.filter(target => lesson.targets.low <= target <= lesson.targets.high)
   model.expect_plain_labels(puzzles, lesson.rules)
+}
+
+test "a large hand's answers and labels are the plain version's" (drawn: WideLesson) {
+  set_time_limit(120s)
+  expect_plain_puzzles(drawn.lesson())
+}
+
+test "so are a hand's within times tables" (drawn: TablesLesson) {
+  set_time_limit(120s)
+  expect_plain_puzzles(drawn.lesson())
 }
 
 test "an operation isn't needed if a longer answer avoids it" {

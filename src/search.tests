@@ -1,5 +1,5 @@
 import ./range { Range }
-import ./model { Game }
+import ./model { Game, TablesLesson }
 import ./rules { Operation, Rules }
 
 // Returns an answer for each target that the hand can make.
@@ -73,7 +73,7 @@ fn play(numbers: [Int], so_far: Effort, rules: Rules, edit least: Map<Int, Effor
     for j, right in numbers {
       if i == j { continue }
       for operation in rules.operations {
-        outcome = model.plain_outcome(left, operation, right, rules.limit) else continue
+        outcome = model.plain_step(left, operation, right, rules) else continue
         var next = copy numbers
         next[i] = outcome
         next.remove(j)
@@ -83,10 +83,10 @@ fn play(numbers: [Int], so_far: Effort, rules: Rules, edit least: Map<Int, Effor
   }
 }
 
-test "no game reaches a target more gently than its answer does" (game: Game) {
+fn expect_gentlest(hand: Cards, rules: Rules) {
   var least = Map<Int, Effort>()
-  play(game.hand().map(card => Int(card)), (0, 0, 0), game.rules(), edit least)
-  for target, answer in answers(game.hand(), game.rules()) {
+  play(hand.map(card => Int(card)), (0, 0, 0), rules, edit least)
+  for target, answer in answers(hand, rules) {
     var effort: Effort = (0, 0, 0)
     for Step { left, operation, right, outcome } in answer.steps {
       effort = with_step(effort, operation, [left, right, outcome])
@@ -94,4 +94,13 @@ test "no game reaches a target more gently than its answer does" (game: Game) {
 
     expect effort == least.get(target)
   }
+}
+
+test "no game reaches a target more gently than its answer does" (game: Game) {
+  expect_gentlest(game.hand(), game.rules())
+}
+
+test "nor does any game within the times tables" (drawn: TablesLesson) {
+  lesson = drawn.lesson()
+  expect_gentlest(lesson.deck.first_items(4).list(), lesson.rules)
 }

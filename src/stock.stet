@@ -21,7 +21,7 @@ pub trait Stock {
 // A large deck's hands share few tables, so those of earlier hands are dropped once they take this.
 const max_table_bytes = 128 << 20
 
-// Works on each hand as it's dealt, so it takes any deck, limit and size of hand.
+// Works on each hand as it's dealt, so it takes any deck, rules and size of hand.
 pub type DealtStock {
   lesson: read Lesson,
   setter: Setter,

@@ -10,6 +10,7 @@ part proofs/survey_lanes
 import parallel
 import ./bits { has_number }
 import ./block
+import ./block_tables { suits_blocks }
 import ./lanes
 import ./deck { Deck, Kind, Run }
 import ./bitset { Bitset }
@@ -107,7 +108,7 @@ spec fn Rating.total(self) -> Int { @tally.by_grade[0] + @tally.by_grade[1] + @t
 pub fn Survey.of(lesson: Lesson, top: RowCount) -> Survey {
   claim result.is_exact(lesson, top)
 
-  if lesson.rules.limit > block.largest_number { return Survey.by_bitsets(lesson, top) }
+  if not suits_blocks(lesson.rules) { return Survey.by_bitsets(lesson, top) }
 
   deck = Deck.of(lesson.deck, lesson.hand_size) else return Survey.by_bitsets(lesson, top)
   if suits_sums(lesson) {
@@ -119,7 +120,7 @@ pub fn Survey.of(lesson: Lesson, top: RowCount) -> Survey {
   }
 }
 
-// Takes any limit and any size of hand.
+// Takes any rules and any size of hand.
 fn Survey.by_bitsets(lesson: Lesson, top: RowCount) -> Survey {
   claim result.is_exact(lesson, top)
 

@@ -1,4 +1,4 @@
-import ./model { SmallLesson, WideLesson }
+import ./model { SmallLesson, TablesLesson, WideLesson }
 import ./range { Range }
 import ./rules { Operation, Value }
 
@@ -33,6 +33,13 @@ test "a survey of large hands counts and ranks as the plain version does" (drawn
   ratings = model.lesson_hands(lesson).map(hand => plain_rating(hand, lesson))
   expect_ratings(Survey.of(lesson, 100), ratings, 100)
   expect_ratings(Survey.by_bitsets(lesson, 100), ratings, 100)
+}
+
+test "a survey within times tables counts as the plain version does" (drawn: TablesLesson) {
+  set_time_limit(120s)
+  lesson = drawn.lesson()
+  ratings = model.lesson_hands(lesson).map(hand => plain_rating(hand, lesson))
+  expect_ratings(Survey.of(lesson, 100), ratings, 100)
 }
 
 test "each way of surveying agrees with the general one" (drawn: WideLesson, top: u8) {

@@ -4,7 +4,7 @@ part of survey
 import ./block_pools { BlockLesson, Finder, is_pool }
 
 fn Survey.by_blocks(lesson: Lesson, deck: Deck, top: RowCount) -> Survey {
-  proved require lesson.rules.limit <= block.largest_number and lesson.has_deck(deck)
+  proved require suits_blocks(lesson.rules) and lesson.has_deck(deck)
   claim result.is_exact(lesson, top)
 
   blocks = BlockLesson(lesson, deck)

@@ -4,6 +4,7 @@ import parallel
 import ./bitset { Bitset, comes_from }
 import ./range { Range }
 import ./cards { Cards, Split, is_part_of, is_split, splits, subsets }
+import ./fact_index { FactIndex }
 import ./rules { Operation, Rules, Step, Value, is_legal, is_outcome }
 import ./solvable { all_make, can_make, makes_within, takes }
 import ./work
@@ -13,6 +14,7 @@ const bytes_per_entry = 160
 
 pub type Tables {
   pub readonly rules: Rules,
+  facts: FactIndex?,
   by_cards: Map<Cards, Bitset>,
   // Roughly how much memory they take.
   pub readonly byte_count: Int = 0,
@@ -53,7 +55,7 @@ spec fn Reach.is_so_far(self, hand: [Value], targets: Range, rules: Rules) -> Bo
 pub fn Tables.new(rules: Rules) -> Tables {
   claim result.rules == rules
 
-  Tables { rules, by_cards: Map() }
+  Tables { rules, facts: FactIndex.of(rules), by_cards: Map() }
 }
 
 pub fn Tables.clear(edit self) {
@@ -167,7 +169,12 @@ inline fn Tables.add_joined(self, edit totals: Bitset, few: Cards, many: Cards) 
         })
     }
 
+    if @facts is not none and operation.scales() { continue }
     spent += totals.add_outcomes(operation, few_totals, many_totals, @rules.limit)
+  }
+
+  if @facts is some(facts) {
+    spent += facts.add_outcomes(edit totals, few_totals, many_totals)
   }
 
   spent

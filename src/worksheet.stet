@@ -1,9 +1,9 @@
 // Chooses a worksheet's puzzles, from hands that are dealt at random.
 import parallel
 import random
-import ./block
 import ./block_pools { BlockLesson }
 import ./block_setter { set_puzzles, tables_without }
+import ./block_tables { suits_blocks }
 import ./census { Census }
 import ./deck { Deck }
 import ./estimate
@@ -39,7 +39,7 @@ pub fn choose(
   }
 
   // Surveying the deck only pays if it isn't much larger than the sheet.
-  if lesson.rules.limit <= block.largest_number
+  if suits_blocks(lesson.rules)
       and Deck.of(lesson.deck, lesson.hand_size) is some(deck)
       and u32.of(deck.slot_count()) is not none
       and deck.slot_count() / subsets_per_puzzle(deck) <= count {
@@ -93,7 +93,7 @@ fn choose_after_survey(
   seed: u32,
   budget: Int? = none,
 ) -> List<Puzzle> {
-  proved require lesson.rules.limit <= block.largest_number and lesson.has_deck(deck)
+  proved require suits_blocks(lesson.rules) and lesson.has_deck(deck)
   claim if succeeds {
     every puzzle in result { puzzle.is_honest() and puzzle.answer.rules == lesson.rules }
   }

@@ -1,5 +1,6 @@
 import tasks
-import ./model { SmallLesson, WideLesson }
+import ./block
+import ./model { SmallLesson, TablesLesson, WideLesson }
 import ./range { Range }
 import ./rules { Operation, Rules, Value }
 
@@ -18,12 +19,7 @@ fn plain_grade(card_count: Int) -> Grade {
 }
 
 // Asking for all that there are shows that none is missed, repeated or wrongly included.
-test "it can set every puzzle that the plain version finds, and no more" (
-  small: SmallLesson,
-  only: Grade?,
-  seed: u32,
-) {
-  lesson = small.lesson()
+fn expect_every_puzzle(lesson: Lesson, only: Grade?, seed: u32) {
   grades = Grade.all.filter(grade => only is none or only == grade)
   var expected = List<(List<Value>, Int, Int)>()
   for hand in model.lesson_hands(lesson) {
@@ -48,6 +44,19 @@ test "it can set every puzzle that the plain version finds, and no more" (
   }
 
   panic("it set more puzzles than there are")
+}
+
+test "it can set every puzzle that the plain version finds, and no more" (
+  small: SmallLesson,
+  only: Grade?,
+  seed: u32,
+) {
+  expect_every_puzzle(small.lesson(), only, seed)
+}
+
+test "it can within times tables too" (drawn: TablesLesson, only: Grade?, seed: u32) {
+  set_time_limit(120s)
+  expect_every_puzzle(drawn.lesson(), only, seed)
 }
 
 // Asking for all that there are takes every hand's every target through the search and the labels.
