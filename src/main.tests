@@ -200,6 +200,87 @@ test "a survey of far too many hands is refused" with scenarios {
   with_tool(() => expect_complaint(arguments, 2, too_many_hands))
 }
 
+test "solve keeps to the times tables" with scenarios {
+  with_tool(() => {
+    expect_output(
+      "solve 2 5 12 13 --tables 2,5,10 --targets 60-65",
+      """
+        Target  Grade   Needs  Answer
+            60  easy    ×      12 × 5 = 60
+            62  medium  + ×    12 × 5 = 60, 60 + 2 = 62
+            63  hard    + - ×  12 - 2 = 10, 10 × 5 = 50, 50 + 13 = 63
+        Can't be made: 61, 64-65
+        """,
+    )
+    expect_output(
+      "solve 5 7 35 65 --tables 10,5,2,5 --targets 1-13",
+      """
+        Target  Grade   Needs  Answer
+             1  medium  ÷      35 ÷ 7 = 5, 5 ÷ 5 = 1
+             2  easy    -      7 - 5 = 2
+             5                 it's one of the cards
+             6  medium  - ÷    65 - 35 = 30, 30 ÷ 5 = 6
+             7                 it's one of the cards
+            10  medium  + ÷    35 ÷ 7 = 5, 5 + 5 = 10
+            12  easy           7 + 5 = 12
+            13  hard    + - ÷  65 - 35 = 30, 30 ÷ 5 = 6, 7 + 6 = 13
+        Can't be made: 3-4, 8-9, 11
+        """,
+    )
+  })
+}
+
+test "the question page lists each table once, rising, even above the limit" with scenarios {
+  with_tool(() => {
+    sheet = run_command("worksheet 1-10 --tables 7 --tables 100,10,2-5,3,1 --limit 20").stdout
+    expect sheet.contains(
+      "You may use: + - × ÷\nTimes tables (up to × 12): 1, 2, 3, 4, 5, 10, 100\nEvery step"
+    )
+  })
+}
+
+test "a shortage is judged under the times tables" with scenarios {
+  with_tool(() => {
+    expect_complaint(
+      "worksheet 1-10 --tables 2,5,10 --teach divide --grade medium --count 50 --seed 1",
+      1,
+      "these cards have only 43 puzzles of that kind",
+    )
+  })
+}
+
+fn expect_blame(arguments: Str, option: Str) {
+  result = run_command(arguments)
+  expect result.exit_code == 2 and result.stdout.is_empty() and result.stderr.contains(option)
+}
+
+test "a wrong list of tables is refused" with scenarios {
+  command = each("solve", "survey", "worksheet")
+  with_tool(() => {
+    for list in ["", ",", "2,", ",2", "2,,5", "x", "2-", "-2", "5-2", "2-3-4", "2.5"] {
+      expect_blame("{command} 1-5 --tables={list}", "--tables")
+    }
+
+    for list in ["0", "101", "0-5", "2,99-101", "1-4294967295", "99999999999999999999"] {
+      expect_blame("{command} 1-5 --tables {list}", "--tables")
+    }
+  })
+}
+
+test "tables are refused if no step could use them" with scenarios {
+  command = each("solve", "survey", "worksheet")
+  with_tool(() => {
+    expect_complaint(
+      "{command} 1-5 --tables 2 --ops add,subtract",
+      2,
+      "--tables needs multiplication or division to be permitted (see --ops)",
+    )
+    for operation in ["multiply", "divide"] {
+      expect run_command("{command} 1-6 --tables 1-5 --ops add,{operation}").exit_code == 0
+    }
+  })
+}
+
 test "a reader that goes away ends the tool with 141" with scenarios {
   with_tool(() => {
     process = start_command("solve 3 4")

@@ -6,6 +6,7 @@ import ./puzzle { Grade, Lesson }
 import ./range { Range }
 import ./rules { Operation, Rules, Value }
 import ./survey { RowCount }
+import ./times_tables { TimesTable, TimesTables }
 
 // The owner set these two, so that a slip on the command line can't hang or crash the program.
 const max_hand_size = 12
@@ -18,6 +19,8 @@ pub data Options {
   operations: Operations?,
   limit: Limit = 100,  // the largest number that may appear anywhere
   targets: Range?,     // one target, or a range such as 20-50 (default: 1 to the limit)
+  // only multiply and divide within these times tables, such as 2-5,10
+  tables: TableList?,
   command: Command,
 }
 
@@ -52,6 +55,7 @@ pub Options is cli.Cli {
   operations as "--ops LIST",
   limit as "--limit N",
   targets as "--targets RANGE",
+  tables as "--tables LIST",
   command as "COMMAND"
 }
 
@@ -65,7 +69,14 @@ pub data Conflict { message: Text }
 
 pub fn Options.rules(self) -> Rules {
   operations = if @operations is some(chosen) { chosen.permitted } else { Operation.all.list() }
-  Rules { operations, limit: @limit }
+  if @tables is not none and not operations.any(operation => operation.scales()) {
+    fail Conflict {
+      message: "--tables needs multiplication or division to be permitted (see --ops)",
+    }
+  }
+
+  times_tables = @tables.map(list => Frozen.of(TimesTables { known: list.rising }))
+  Rules { operations, limit: @limit, times_tables }
 }
 
 pub fn Options.target_range(self) -> Range {
@@ -140,5 +151,26 @@ pub Operations is FromText {
     var named = List<Operation>()
     for name in text.split(',') { named.push(try Operation.from_name(name.trim())) }
     Operations { permitted: Operation.all.filter(operation => named.has(operation)) }
+  }
+}
+
+// It has each table once.
+pub data TableList { rising: List<TimesTable> }
+
+pub TableList is Shown {
+  fn text(self) -> Text { @rising.map(table => "{table}").join(",") }
+}
+
+pub TableList is FromText {
+  misfit = "must be numbers or rising ranges from 1 to 100, with commas between"
+
+  fn read(text: Str) -> TableList? {
+    var named = List<TimesTable>()
+    for part in text.split(',') {
+      range = try Range.read(part.trim())
+      for n in range.low..=range.high { named.push_unique(try TimesTable.of(n)) }
+    }
+
+    TableList { rising: named.sorted() }
   }
 }

@@ -6,6 +6,7 @@ fn is_surveyed(highest_cards: [Value], hand: HandSize) -> Bool {
     operations: none,
     limit: 20_000,
     targets: none,
+    tables: none,
     command: :survey(ranges, choices),
   }
 
@@ -28,4 +29,10 @@ test "a survey takes the longest deck that's within the bound, for each size of 
 
 test "the bound is on different hands, and not on the ways to deal them" {
   expect is_surveyed(List.filled(1000, 10), 12)
+}
+
+test "a list of tables takes ranges, repeats and spaces, in any order" {
+  expect TableList.read("10, 2-5 ,3") == TableList { rising: [2, 3, 4, 5, 10] }
+  expect TableList.read("1-100")?.rising.size == 100
+  expect TableList.read(each(" ", "2 5", "2 - 5")) is none
 }

@@ -3,6 +3,7 @@ import unicode
 import ./puzzle { Grade, Lesson, Puzzle, Solutions }
 import ./rules { Operation, Value }
 import ./survey { Survey, Tally }
+import ./times_tables { largest_multiplier }
 
 pub fn solutions(found: Solutions) -> Text {
   Solutions { puzzles, impossible } = found
@@ -86,12 +87,18 @@ fn Columns.of(puzzles: [Puzzle]) -> Columns {
 }
 
 fn instructions(lesson: Lesson) -> Text {
+  tables_line = if lesson.rules.times_tables is some(tables) {
+    "Times tables (up to × {largest_multiplier}): {tables.known.map(table => "{table}").join(", ")}\n"
+  } else {
+    ""
+  }
+
   """
     Make the Target Number                    Name: ____________________
 
     Use each card once at most. You don't have to use them all.
     You may use: {symbols(lesson.rules.operations)}
-    Every step has to give a whole number from 0 to {lesson.rules.limit}.
+    {tables_line}Every step has to give a whole number from 0 to {lesson.rules.limit}.
 
     """
 }
