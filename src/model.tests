@@ -81,12 +81,15 @@ pub fn TablesLesson.lesson(self) -> Lesson {
   })
 
   operations = Operation.all.filter(_ => rng.below(5) > 0)
+  taught_table = known.get(rng.below(2 * known.size))
+  teachable = operations.filter(operation => taught_table is none or operation.scales())
   Lesson {
     deck: deck.sorted(),
     hand_size,
     rules: Rules { operations, limit, times_tables: Frozen.of(TimesTables { known }) },
     targets: Range { low: rng.below(2), high: limit },
-    taught: operations.get(rng.below(8)),
+    taught: teachable.get(rng.below(2 * teachable.size + 1)),
+    taught_table,
   }
 }
 
@@ -156,7 +159,11 @@ pub fn lesson_puzzles(hand: [Value], lesson: Lesson) -> Map<Int, Int> {
     card_count > 1 and lesson.targets.low <= target <= lesson.targets.high
   })
 
-  if lesson.taught is some(taught) {
+  if lesson.taught_table is some(table) {
+    label = plain.Label { table, operation: lesson.taught }
+    otherwise = plain.fewest_cards(hand, lesson.rules, label)
+    puzzles.retain((target, _) => not otherwise.has(target))
+  } else if lesson.taught is some(taught) {
     otherwise = totals_without(taught, hand, lesson.rules)
     puzzles.retain((target, _) => not otherwise.has(target))
   }
@@ -169,7 +176,7 @@ pub fn expect_plain_labels(puzzles: [Puzzle], rules: Rules) {
   for hand, of_hand in puzzles.group_by(puzzle => copy puzzle.answer.hand) {
     fewest = fewest_cards(hand, rules)
     otherwise = Operation.all.map(banned => totals_without(banned, hand, rules))
-    for Puzzle { answer, needs } in of_hand {
+    for Puzzle { answer, needs, needed_facts: _ } in of_hand {
       expect answer.rules == rules and answer.card_count() == fewest.get(answer.target)
       expect needs == Operation.all.filter(banned => not otherwise[Int(banned)].has(answer.target))
     }

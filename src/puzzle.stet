@@ -9,6 +9,7 @@ import ./rules { Operation, Rules, Step, Value }
 import ./search { Search }
 import ./solvable { can_make, makes_within, takes }
 import ./tables { Reach, Tables }
+import ./times_tables { Facts, TimesTable }
 
 pub type Grade = easy | medium | hard
 
@@ -20,12 +21,14 @@ pub table grade_of(step_count: Size) -> Grade? {
   else => :hard
 }
 
-// `needs` has each operation without which the target can't be made.
-pub data Puzzle { answer: Answer, needs: List<Operation> }
+// `needs` has each operation without which the target can't be made, and `needed_facts` has those
+// being taught, if it can't be made without one of them.
+pub data Puzzle { answer: Answer, needs: List<Operation>, needed_facts: Facts? = none }
 
-// The two promises that a puzzle makes, against every answer that a child could write.
+// The promises that a puzzle makes, against every answer that a child could write.
 pub spec fn Puzzle.is_honest(self) -> Bool {
   has_fewest_cards(@answer)
+    and (@needed_facts is not some(facts) or are_needed(facts, @answer))
     and every operation: Operation { @needs.has(operation) == is_needed(operation, @answer) }
 }
 
@@ -43,12 +46,40 @@ pub spec fn is_needed(operation: Operation, answer: Answer) -> Bool {
   }
 }
 
+pub spec fn are_needed(facts: Facts, answer: Answer) -> Bool {
+  every steps: List<Step> {
+    if solves(steps, answer.hand, answer.target, answer.rules) {
+      any step in steps { facts.include(step) }
+    }
+  }
+}
+
 pub fn Puzzle.grade(self) -> Grade? { grade_of(@answer.steps.size) }
 
-// What a teacher wants from the hands of a deck. If an operation is being taught, a target only
-// counts as a puzzle if it needs that operation.
-pub data Lesson { deck: Cards, hand_size: Size, rules: Rules, targets: Range, taught: Operation? }
-  where 2 <= hand_size <= deck.size, deck[deck.size - 1] <= rules.limit, targets.high <= rules.limit
+// What a teacher wants from the hands of a deck. If an operation or a table is being taught, a
+// target only counts as a puzzle if it needs that. If both are, it has to need them in one step.
+pub data Lesson {
+  deck: Cards,
+  hand_size: Size,
+  rules: Rules,
+  targets: Range,
+  taught: Operation?,
+  taught_table: TimesTable? = none,
+}
+  where 2 <= hand_size <= deck.size,
+    deck[deck.size - 1] <= rules.limit,
+    targets.high <= rules.limit,
+    taught_table is none or rules.times_tables is not none
+
+pub fn Lesson.taught_facts(self) -> Facts? {
+  Facts { table: try @taught_table, operation: @taught }
+}
+
+// Returns the rules that ban what's being taught, if anything is.
+pub fn Lesson.rules_without_taught(self) -> Rules? {
+  if @taught_facts() is some(facts) { return @rules.without_facts(facts) }
+  @rules.without(try @taught)
+}
 
 // The hand and the target make a puzzle of this grade for the lesson.
 pub spec fn Lesson.is_puzzle(self, hand: [Value], target: Int, grade: Grade) -> Bool {
@@ -63,8 +94,13 @@ pub spec fn Lesson.has_puzzle(self, hand: [Value], target: Int) -> Bool {
 }
 
 pub spec fn Lesson.is_wanted(self, hand: [Value], target: Int) -> Bool {
-  @targets.has(target)
-    and not (@taught is some(operation) and can_make(hand, target, @rules.without(operation)))
+  is_avoidable = if @taught_table is some(table) {
+    can_make(hand, target, @rules.without_facts(Facts { table, operation: @taught }))
+  } else {
+    @taught is some(operation) and can_make(hand, target, @rules.without(operation))
+  }
+
+  @targets.has(target) and not is_avoidable
 }
 
 pub spec fn Lesson.puzzle_count(self, hand: [Value], grade: Grade) -> Int {
@@ -115,7 +151,7 @@ pub fn Pool.new() -> Pool {
   Pool { by_grade: [Bitset(), Bitset(), Bitset()] }
 }
 
-// `excluded` has the targets that can be made without the operation being taught.
+// `excluded` has the targets that can be made without what's being taught.
 pub fn Pool.of(reach: Reach, excluded: Bitset) -> Pool {
   claim every grade: Grade {
     every n: Int {
@@ -185,39 +221,51 @@ pub fn Solutions.of(hand: Cards, targets: Range, rules: Rules) -> Solutions {
 }
 
 // Keeps the tables for the teacher's rules, and those for the same rules with each operation
-// banned.
-pub type Setter { tables: Tables, without: List<Tables> }
+// banned, and with any facts that are being taught banned.
+pub type Setter { tables: Tables, without: List<Tables>, without_facts: WithoutFacts? }
   claim @without.size == 4
   claim every banned: Operation { @without[Int(banned)].rules == @tables.rules.without(banned) }
 
+type WithoutFacts { facts: Facts, tables: Tables }
+
 pub spec fn Setter.rules(self) -> Rules { @tables.rules }
 
-pub fn Setter.new(rules: Rules) -> Setter {
+pub fn Setter.new(rules: Rules, taught_facts: Facts? = none) -> Setter {
   claim result.rules() == rules
 
   Setter {
     tables: Tables(rules),
     without: Operation.all.map(banned => Tables(rules.without(banned))),
+    without_facts: taught_facts.map(facts => {
+      WithoutFacts { facts, tables: Tables(rules.without_facts(facts)) }
+    }),
   }
 }
 
 pub fn Setter.byte_count(self) -> Int {
-  @tables.byte_count + @without.sum(tables => tables.byte_count)
+  @tables.byte_count
+    + @without.sum(tables => tables.byte_count)
+    + (@without_facts?.tables.byte_count else 0)
 }
 
-pub fn Setter.spent(self) -> Int { @tables.spent + @without.sum(tables => tables.spent) }
+pub fn Setter.spent(self) -> Int {
+  @tables.spent + @without.sum(tables => tables.spent) + (@without_facts?.tables.spent else 0)
+}
 
 pub fn Setter.drop_tables(edit self) {
   claim @rules() == old @rules()
 
   @tables.clear()
   for edit tables in @without { tables.clear() }
+  if edit @without_facts is some(without) { without.tables.clear() }
 }
 
 pub fn Setter.pool(edit self, hand: Cards, targets: Range, taught: Operation?) -> Pool {
   claim @rules() == old @rules()
 
-  excluded = if taught is some(operation) {
+  excluded = if edit @without_facts is some(without) {
+    without.tables.explore(hand, targets).all
+  } else if taught is some(operation) {
     @made_without(operation, hand, targets)
   } else {
     Bitset()
@@ -263,6 +311,7 @@ pub fn Setter.puzzles(edit self, hand: Cards, targets: Range) -> List<Puzzle> {
     @label(edit puzzles, operation, hand, targets)
   }
 
+  @label_facts(edit puzzles, hand, targets)
   prove every target in targets.low..=targets.high {
     every steps: List<Step> {
       if solves(steps, hand, target, @rules()) { reach.all.holds(target) }
@@ -355,6 +404,15 @@ spec fn is_labeled(puzzle: Puzzle, before: Puzzle, operation: Operation) -> Bool
   puzzle.answer == before.answer and every other: Operation {
     puzzle.needs.has(other)
       == (before.needs.has(other) or other == operation and is_needed(operation, puzzle.answer))
+  }
+}
+
+// Marks each puzzle that has no answer without one of the facts being taught.
+fn Setter.label_facts(edit self, edit puzzles: [Puzzle], hand: Cards, targets: Range) {
+  edit without = @without_facts else return
+  otherwise = without.tables.explore(hand, targets).all
+  for edit puzzle in puzzles {
+    if not otherwise.has(puzzle.answer.target) { puzzle.needed_facts = without.facts }
   }
 }
 

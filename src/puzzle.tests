@@ -1,5 +1,6 @@
 import ./model { Game, TablesLesson, WideLesson }
 import ./rules { Value }
+import ./times_tables { TimesTables }
 
 fn puzzle_for(hand: Cards, target: Value, limit: Value = 100) -> Puzzle {
   var setter = Setter(Rules { operations: Operation.all, limit })
@@ -46,6 +47,24 @@ test "an operation isn't needed if a longer answer avoids it" {
   expect "{puzzle.answer}" == "4 × 3 = 12" and puzzle.needs.is_empty()
   expect puzzle_for([3, 4, 5], 20).needs == [:multiply]
   expect puzzle_for([3, 4, 5], 23).needs == [:add, :multiply]
+}
+
+fn is_labeled_with(facts: Facts, hand: Cards, target: Value) -> Bool {
+  times_tables = Frozen.of(TimesTables { known: [2, 3, 4, 7] })
+  var setter = Setter(Rules { operations: Operation.all, limit: 100, times_tables }, facts)
+  setter.puzzles(hand, Range { low: target, high: target })[0].needed_facts == facts
+}
+
+test "a table is needed even if another has the fact, but not if a longer answer avoids it" {
+  expect is_labeled_with(Facts { table: 7 }, [4, 7], 28)
+  expect not is_labeled_with(Facts { table: 7 }, [4, 7, 17], 28)
+}
+
+// The only answer is 12 ÷ 3 = 4, 7 × 4 = 28.
+test "an operation and a table have to be needed in the same step" {
+  expect is_labeled_with(Facts { table: 7, operation: :multiply }, [3, 7, 12], 28)
+  expect is_labeled_with(Facts { table: 3, operation: :divide }, [3, 7, 12], 28)
+  expect not is_labeled_with(Facts { table: 7, operation: :divide }, [3, 7, 12], 28)
 }
 
 test "the grade follows the shortest answer" {

@@ -1,5 +1,5 @@
 // What a teacher allows in a single step of arithmetic.
-import ./times_tables { TimesTables }
+import ./times_tables { Facts, TimesTables }
 
 // The spec sets no largest number. This range is a machine word's: a table spends one bit on each
 // number, so at the top of the range a single table takes 512 MB.
@@ -53,6 +53,19 @@ pub fn Rules.without(self, banned: Operation) -> Rules {
   }
 
   Rules { ..self, operations: @operations.filter(operation => operation != banned) }
+}
+
+pub fn Rules.without_facts(self, facts: Facts) -> Rules {
+  require @times_tables is not none
+  claim every step: Step {
+    is_legal(step, result) == (is_legal(step, self) and not facts.include(step))
+  }
+
+  times_tables = @times_tables.map(tables => {
+    Frozen.of(TimesTables { known: tables.known, banned: tables.banned + [facts] })
+  })
+
+  Rules { ..self, times_tables }
 }
 
 pub data Step { left: Value, operation: Operation, right: Value, outcome: Value }

@@ -54,4 +54,16 @@ test "tables leave adding and subtracting alone, and the other rules still apply
   expect not rules.without(:divide).has(6, :multiply, 7, 42)
 }
 
+test "a table's facts can be banned, even those that another table shares" {
+  rules = knowing([4, 7]).without_facts(Facts { table: 7 })
+  expect not rules.has(7, :multiply, 4, 28) and not rules.has(28, :divide, 4, 7)
+  expect rules.has(8, :multiply, 4, 32) and rules.has(7, :add, 7, 14)
+}
+
+test "so can just those of one operation" {
+  rules = knowing([4, 7]).without_facts(Facts { table: 7, operation: :divide })
+  expect not rules.has(28, :divide, 4, 7) and not rules.has(28, :divide, 7, 4)
+  expect rules.has(7, :multiply, 4, 28) and rules.has(32, :divide, 4, 8)
+}
+
 expect "{Step { left: 6, operation: :divide, right: 3, outcome: 2 }}" == "6 ÷ 3 = 2"

@@ -35,7 +35,7 @@ pub type DealtStock {
 pub spec fn DealtStock.rules(self) -> Rules { @setter.rules() }
 
 pub fn DealtStock.new(lesson: Lesson) -> DealtStock {
-  DealtStock { lesson, setter: Setter(lesson.rules) }
+  DealtStock { lesson, setter: Setter(lesson.rules, lesson.taught_facts()) }
 }
 
 pub fn DealtStock.finish(edit self) -> List<Puzzle> {

@@ -203,13 +203,10 @@ fn Survey.keep_best(edit self, top: Int) {
 // Has the tables of every part of every hand, built ahead so that threads only read them.
 type Rater { lesson: Lesson, tables: Tables, without_taught: Tables? }
   claim @tables.rules == @lesson.rules
-  claim (@without_taught is none) == (@lesson.taught is none)
-  claim if @without_taught is some(tables) and @lesson.taught is some(taught) {
-    tables.rules == @lesson.rules.without(taught)
-  }
+  claim @without_taught?.rules == @lesson.rules_without_taught()
 
 fn Rater.new(lesson: Lesson) -> Rater {
-  without_taught = lesson.taught.map(taught => prepared(lesson, lesson.rules.without(taught)))
+  without_taught = lesson.rules_without_taught().map(rules => prepared(lesson, rules))
   Rater { lesson, tables: prepared(lesson, lesson.rules), without_taught }
 }
 

@@ -30,20 +30,35 @@ fn is_in_table(step: Step, table: TimesTable) -> Bool {
       or other == table and 1 <= step.right <= largest_multiplier)
 }
 
-pub data TimesTables { known: List<TimesTable> }
+// The facts of one table, or only those of them that use one operation.
+pub data Facts { table: TimesTable, operation: Operation? = none }
+
+pub spec fn Facts.include(self, step: Step) -> Bool {
+  is_fact_of(step, @table) and (@operation is none or @operation == step.operation)
+}
+
+fn Facts.has(self, step: Step) -> Bool {
+  claim result == @include(step)
+
+  is_in_table(step, @table) and (@operation is none or @operation == step.operation)
+}
+
+// A banned fact is left out even if another of the known tables has it too.
+pub data TimesTables { known: List<TimesTable>, banned: List<Facts> = [] }
 
 pub spec fn TimesTables.have(self, step: Step) -> Bool {
   opaque
-  any table in @known { is_fact_of(step, table) }
+  (any table in @known { is_fact_of(step, table) })
+    and not any facts in @banned { facts.include(step) }
 }
 
 pub fn TimesTables.has(self, step: Step) -> Bool {
   claim result == @have(step)
 
-  @known.any(table => is_in_table(step, table))
+  @known.any(table => is_in_table(step, table)) and not @banned.any(facts => facts.has(step))
 }
 
-// Lists every fact of these tables, and some of them twice.
+// Lists every fact of the known tables, banned or not, and some of them twice.
 pub fn TimesTables.facts(self) -> List<Step> {
   var facts = List<Step>()
   for table in @known {

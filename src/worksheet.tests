@@ -37,6 +37,7 @@ fn expect_every_puzzle(lesson: Lesson, only: Grade?, seed: u32) {
   expect found.is_sorted_by(entry => entry.2)
   model.expect_plain_labels(puzzles, lesson.rules)
   if lesson.taught is some(taught) { expect puzzles.all(puzzle => puzzle.needs.has(taught)) }
+  expect puzzles.all(puzzle => puzzle.needed_facts == lesson.taught_facts())
 
   _ = choose(lesson, grades, expected.size + 1, seed) catch TooFewPuzzles(too_few) {
     expect too_few.available == expected.size

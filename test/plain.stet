@@ -36,8 +36,15 @@ pub fn is_fact(left: Int, operation: Operation, right: Int, table: Int) -> Bool 
   false
 }
 
-// Returns the fewest cards that make each total.
-pub fn fewest_cards(hand: [Value], rules: Rules) -> Map<Int, Int> {
+// The steps that a label names: the facts of a table, and perhaps only those of one operation.
+pub data Label { table: Int, operation: Operation? }
+
+pub fn Label.names(self, left: Int, operation: Operation, right: Int) -> Bool {
+  is_fact(left, operation, right, @table) and (@operation else operation) == operation
+}
+
+// Returns the fewest cards that make each total, without any step that `avoided` names.
+pub fn fewest_cards(hand: [Value], rules: Rules, avoided: Label? = none) -> Map<Int, Int> {
   // A pile has a bit for each card, and its totals take all of those cards.
   var totals = List<List<Int>>.filled(1 << hand.size, []), fewest = Map<Int, Int>()
   for pile in 1..1 << hand.size {
@@ -45,7 +52,7 @@ pub fn fewest_cards(hand: [Value], rules: Rules) -> Map<Int, Int> {
     totals[pile] = if card_count == 1 {
       [hand[pile.trailing_zeros()]]
     } else {
-      joined(pile, totals, rules)
+      joined(pile, totals, rules, avoided)
     }
 
     for total in totals[pile] {
@@ -61,7 +68,7 @@ pub fn totals_without(banned: Operation, hand: [Value], rules: Rules) -> Set<Int
   Set.of(fewest_cards(hand, Rules { ..rules, operations }).keys())
 }
 
-fn joined(pile: Int, totals: [List<Int>], rules: Rules) -> List<Int> {
+fn joined(pile: Int, totals: [List<Int>], rules: Rules, avoided: Label?) -> List<Int> {
   var is_made = List.filled(rules.limit + 1, false), made = List<Int>()
   for part in 1..pile {
     if part & pile != part { continue }
@@ -69,6 +76,7 @@ fn joined(pile: Int, totals: [List<Int>], rules: Rules) -> List<Int> {
       for left in totals[part] {
         for right in totals[pile - part] {
           total = outcome(left, operation, right, rules) else continue
+          if avoided is some(label) and label.names(left, operation, right) { continue }
           if not is_made[total] { made.push(total) }
           is_made[total] = true
         }
