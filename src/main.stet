@@ -45,7 +45,7 @@ fn survey_deck(options: Options, cards: [Range], choices: SurveyOptions) -> u8 {
 }
 
 fn set_worksheet(options: Options, cards: [Range], choices: WorksheetOptions) -> u8 {
-  lesson = options.lesson(cards, choices.hand, choices.teach)
+  lesson = options.lesson(cards, choices.hand, choices.teach, choices.teach_table)
   grades = Grade.all.filter(grade => choices.grade is none or choices.grade == grade)
   seed = choices.seed else u32(Random.below(1_000_000))  // It's short enough to type back in.
   budget = if choices.keep_looking { none } else { some(work.budget) }

@@ -281,6 +281,141 @@ test "tables are refused if no step could use them" with scenarios {
   })
 }
 
+test "a worksheet teaches a table" with scenarios {
+  with_tool(() => {
+    expect_output(
+      "worksheet 2 3 4 7 --tables 10,2-5,7,3 --teach-table 7 --targets 26-28 --count 2 --seed 1",
+      """
+        Make the Target Number                    Name: ____________________
+
+        Use each card once at most. You don't have to use them all.
+        You may use: + - × ÷
+        Times tables (up to × 12): 2, 3, 4, 5, 7, 10
+        Every step has to give a whole number from 0 to 100.
+
+        1. Make 28 from [2] [3] [4] [7]   (easy, needs the 7 times table)
+
+           ________________________________________________________________
+
+        2. Make 26 from [2] [3] [4] [7]   (medium, needs the 7 times table)
+
+           ________________________________________________________________
+        \u{c}
+        Answers (seed 1)
+        Each uses as few cards as possible. Other answers may be right too.
+
+            Cards    Target  Grade   Needs  Answer
+        1.  2 3 4 7      28  easy    ×      7 × 4 = 28
+        2.  2 3 4 7      26  medium  ×      7 × 4 = 28, 28 - 2 = 26
+        """,
+    )
+  })
+}
+
+test "a worksheet teaches dividing by a table" with scenarios {
+  with_tool(() => {
+    expect_output(
+      "worksheet 2 7 56 --hand 3 --tables 2,7 --teach divide --teach-table 7 --targets 7-10 --count 2 --seed 1",
+      """
+        Make the Target Number                    Name: ____________________
+
+        Use each card once at most. You don't have to use them all.
+        You may use: + - × ÷
+        Times tables (up to × 12): 2, 7
+        Every step has to give a whole number from 0 to 100.
+
+        1. Make 8 from [2] [7] [56]   (easy, needs ÷ from the 7 times table)
+
+           ________________________________________________________________
+
+        2. Make 10 from [2] [7] [56]   (medium, needs ÷ from the 7 times table)
+
+           ________________________________________________________________
+        \u{c}
+        Answers (seed 1)
+        Each uses as few cards as possible. Other answers may be right too.
+
+            Cards   Target  Grade   Needs  Answer
+        1.  2 7 56       8  easy    ÷      56 ÷ 7 = 8
+        2.  2 7 56      10  medium  + ÷    56 ÷ 7 = 8, 8 + 2 = 10
+        """,
+    )
+  })
+}
+
+test "a survey counts the puzzles that need a table" with scenarios {
+  with_tool(() => {
+    expect_output(
+      "survey 1-10 --tables 2-12 --teach-table 7 --top 3",
+      """
+        Hands of 4 cards: 210
+        Hands with a puzzle needing the 7 times table: 197
+
+        Cards      Puzzles  Easy  Medium   Hard
+        2 5 7 9         25     2      10     13
+        1 6 7 10        24     2      10     12
+        2 3 7 9         24     1       6     17
+        All hands    1,784   130     653  1,001
+        """,
+    )
+    expect_output(
+      "survey 2 3 4 7 14 21 28 42 --tables 2-5,7,10 --teach divide --teach-table 7 --top 3",
+      """
+        Hands of 4 cards: 70
+        Hands with a puzzle needing division from the 7 times table: 63
+
+        Cards       Puzzles  Easy  Medium  Hard
+        7 14 21 42       31     3      16    12
+        7 21 28 42       30     3      15    12
+        7 14 21 28       26     3      13    10
+        All hands       625    41     208   376
+        """,
+    )
+  })
+}
+
+test "multiplying by a table is named as dividing is" with scenarios {
+  lesson = "1-10 --tables 2-10 --teach multiply --teach-table 7"
+  with_tool(() => {
+    expect run_command("worksheet {lesson}").stdout.count(", needs × from the 7 times table)\n")
+      == 10
+    expect run_command("survey {lesson}").stdout
+      .contains("\nHands with a puzzle needing multiplication from the 7 times table: ")
+  })
+}
+
+test "a table above the limit can be taught, but has no puzzles" with scenarios {
+  with_tool(() => {
+    expect_complaint(
+      "worksheet 1-10 --limit 20 --tables 2,21 --teach-table 21",
+      1,
+      "these cards have no puzzles of that kind",
+    )
+  })
+}
+
+test "a table that can't be taught is refused" with scenarios {
+  lesson = "{each("survey", "worksheet")} 1-10 --teach-table"
+  with_tool(() => {
+    expect_complaint(
+      "{lesson} 7 --tables 2,5,10",
+      2,
+      "--teach-table 7 isn't one of the listed tables (see --tables)",
+    )
+    expect_complaint("{lesson} 7", 2, "--teach-table needs a list of tables (see --tables)")
+    expect_complaint(
+      "{lesson} 7 --tables 7 --teach subtract",
+      2,
+      "--teach-table can't be used to teach subtraction (see --teach)",
+    )
+    for rest in ["7 --teach add", "7 --teach add --ops multiply", "0", "101", "2-3"] {
+      expect_blame("{lesson} {rest} --tables 1-100", "--teach-table")
+    }
+
+    expect_blame("solve 4 7 --tables 7 --teach-table 7", "--teach-table")
+  })
+}
+
 test "a reader that goes away ends the tool with 141" with scenarios {
   with_tool(() => {
     process = start_command("solve 3 4")

@@ -33,23 +33,27 @@ pub type Command =
   | worksheet(cards: CardRanges, WorksheetOptions)
 
 pub data SurveyOptions {
-  hand: HandSize = 4,  // how many cards are in a hand
-  teach: Operation?,   // only count the puzzles that need this operation
-  top: RowCount = 10,  // how many hands to list
+  hand: HandSize = 4,        // how many cards are in a hand
+  teach: Operation?,         // only count the puzzles that need this operation
+  teach_table: TimesTable?,  // only count the puzzles that need this one of the --tables
+  top: RowCount = 10,        // how many hands to list
 }
 
-pub SurveyOptions is cli.Cli { teach as "--teach" }
+pub SurveyOptions is cli.Cli { teach as "--teach", teach_table as "--teach-table N" }
 
 pub data WorksheetOptions {
-  hand: HandSize = 4,       // how many cards are in a hand
-  teach: Operation?,        // only set puzzles that need this operation
-  grade: Grade?,            // only set puzzles of this grade
-  count: PuzzleCount = 10,  // how many puzzles to set
-  seed: u32?,               // print an earlier sheet again, by the seed on its answer page
-  keep_looking: Bool,       // never give up, however long it takes to find a puzzle
+  hand: HandSize = 4,        // how many cards are in a hand
+  teach: Operation?,         // only set puzzles that need this operation
+  teach_table: TimesTable?,  // only set puzzles that need this one of the --tables
+  grade: Grade?,             // only set puzzles of this grade
+  count: PuzzleCount = 10,   // how many puzzles to set
+  seed: u32?,                // print an earlier sheet again, by the seed on its answer page
+  keep_looking: Bool,        // never give up, however long it takes to find a puzzle
 }
 
-pub WorksheetOptions is cli.Cli { teach as "--teach", grade as "--grade" }
+pub WorksheetOptions is cli.Cli {
+  teach as "--teach", teach_table as "--teach-table N", grade as "--grade"
+}
 
 pub Options is cli.Cli {
   operations as "--ops LIST",
@@ -103,7 +107,13 @@ fn Options.cards(self, ranges: [Range]) -> Cards {
   numbers.sorted()
 }
 
-pub fn Options.lesson(self, ranges: [Range], hand_size: HandSize, taught: Operation?) -> Lesson {
+pub fn Options.lesson(
+  self,
+  ranges: [Range],
+  hand_size: HandSize,
+  taught: Operation?,
+  taught_table: TimesTable?,
+) -> Lesson {
   deck = @cards(ranges)
   if hand_size > deck.size {
     fail Conflict {
@@ -112,11 +122,24 @@ pub fn Options.lesson(self, ranges: [Range], hand_size: HandSize, taught: Operat
   }
 
   rules = @rules()
+  if taught_table is some(table) { @check_taught_table(table, taught) }
   if taught is some(operation) and not rules.permits(operation) {
     fail Conflict { message: "{operation.noun} is being taught, but isn't permitted (see --ops)" }
   }
 
-  Lesson { deck, hand_size, rules, targets: @target_range(), taught }
+  Lesson { deck, hand_size, rules, targets: @target_range(), taught, taught_table }
+}
+
+fn Options.check_taught_table(self, table: TimesTable, taught: Operation?) {
+  listed = @tables
+    else fail Conflict { message: "--teach-table needs a list of tables (see --tables)" }
+  if not listed.rising.has(table) {
+    fail Conflict { message: "--teach-table {table} isn't one of the listed tables (see --tables)" }
+  }
+
+  if taught is some(operation) and not operation.scales() {
+    fail Conflict { message: "--teach-table can't be used to teach {operation.noun} (see --teach)" }
+  }
 }
 
 pub fn Options.survey_lesson(self, ranges: [Range], choices: SurveyOptions) -> Lesson {
@@ -127,7 +150,7 @@ pub fn Options.survey_lesson(self, ranges: [Range], choices: SurveyOptions) -> L
     }
   }
 
-  @lesson(ranges, choices.hand, choices.teach)
+  @lesson(ranges, choices.hand, choices.teach, choices.teach_table)
 }
 
 fn Options.check_within_limit(self, what: Str, range: Range) {

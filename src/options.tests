@@ -1,7 +1,7 @@
 // Each range starts at 1.
 fn is_surveyed(highest_cards: [Value], hand: HandSize) -> Bool {
   ranges = highest_cards.map(high => Range { low: 1, high })
-  choices = SurveyOptions { hand, teach: none }
+  choices = SurveyOptions { hand, teach: none, teach_table: none }
   options = Options {
     operations: none,
     limit: 20_000,

@@ -3,7 +3,7 @@ import unicode
 import ./puzzle { Grade, Lesson, Puzzle, Solutions }
 import ./rules { Operation, Value }
 import ./survey { Survey, Tally }
-import ./times_tables { largest_multiplier }
+import ./times_tables { TimesTable, largest_multiplier }
 
 pub fn solutions(found: Solutions) -> Text {
   Solutions { puzzles, impossible } = found
@@ -17,7 +17,14 @@ pub fn solutions(found: Solutions) -> Text {
 }
 
 pub fn rankings(survey: Survey, lesson: Lesson) -> Text {
-  needing = if lesson.taught is some(operation) { " needing {operation.noun}" } else { "" }
+  needing = if lesson.taught_facts() is some(facts) {
+    " needing {facts_name(facts.table, facts.operation?.noun)}"
+  } else if lesson.taught is some(operation) {
+    " needing {operation.noun}"
+  } else {
+    ""
+  }
+
   var rows: List<List<Text>> = [["Cards", "Puzzles", "Easy", "Medium", "Hard"]]
   for rating in survey.best { rows.push(tally_row(spaced(rating.hand), rating.tally)) }
   rows.push(tally_row("All hands", survey.tally))
@@ -103,7 +110,7 @@ fn instructions(lesson: Lesson) -> Text {
     """
 }
 
-// Children only see the operation being taught, since the rest would give too much away.
+// Children only see what's being taught, since the rest would give too much away.
 fn add_question(
   edit text: Text,
   columns: Columns,
@@ -115,11 +122,21 @@ fn add_question(
   text.add("Make {puzzle.answer.target} from")
   for card in puzzle.answer.hand { text.add(" [{card}]") }
   text.add("   ({grade_name(puzzle)}")
-  if taught is some(operation) and puzzle.needs.has(operation) {
+  if puzzle.needed_facts is some(facts) {
+    text.add(", needs {facts_name(facts.table, facts.operation?.symbol)}")
+  } else if taught is some(operation) and puzzle.needs.has(operation) {
     text.add(", needs {operation.symbol}")
   }
 
   text.add(")\n\n{spaces(columns.number + 2)}{writing_line}\n")
+}
+
+fn facts_name(table: TimesTable, operation: Str?) -> Text {
+  if operation is some(name) {
+    "{name} from the {table} times table"
+  } else {
+    "the {table} times table"
+  }
 }
 
 const writing_line = "_".repeat(64)
