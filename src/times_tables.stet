@@ -5,7 +5,8 @@ import ./rules { Operation, Step }
 pub const largest_table = 100
 pub const largest_multiplier = 12
 
-pub type TimesTable = Int where 1 <= it <= largest_table
+// It's a byte, since each of a sheet's puzzles has room for one.
+pub type TimesTable = u8 where 1 <= it <= largest_table
 
 // The step has the numbers of one of the table's facts: the table times 1 to 12, either way round,
 // or a division that undoes that.
