@@ -1,7 +1,7 @@
 #!/bin/sh
 # Times the built program, $PROGRAM, to the point of giving up, for whoever changes the speed of the
 # tables or the weights in src/work.stet. On four idle cores, each should take two to about five
-# seconds. They include the quickest and the slowest of 128 random lessons.
+# seconds. They include the quickest and the slowest of 128 random lessons, and of 36 with tables.
 set -eu
 
 easy_product="--teach multiply --grade easy"
@@ -22,4 +22,6 @@ done <<END
 7-39 --hand 8 --limit 40 $easy_product --targets 37
 1-200 --limit 200 --ops add --grade hard --targets 1-10 --count 1
 1-170 --limit 300 $easy_product --targets 293 --count 20000000
+1-1000 --hand 5 --limit 1000 --ops multiply,divide --tables 2-12 --teach-table 2 --grade easy --targets 89
+1-100 --hand 8 --tables 2,5,10 --teach-table 2 $easy_product --targets 23
 END

@@ -32,11 +32,11 @@ test "each number joins the others as the plain version has it, up to 100 × 12 
 }
 
 test "whole sets join as the plain version has it" (
-  known: List<TimesTable>,
-  few: List<u8>,
-  many: List<u8>,
+  known: Set<TimesTable>,
+  few: [u8; 8],
+  many: Set<u8>,
 ) {
-  times_tables = Frozen.of(TimesTables { known })
+  times_tables = Frozen.of(TimesTables { known: known.keys() })
   rules = Rules { operations: Operation.all, limit: 255, times_tables }
   expect_plain_outcomes(few.map(n => Value(n)), many.map(n => Value(n)), rules)
 }

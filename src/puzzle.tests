@@ -74,3 +74,15 @@ test "the grade follows the shortest answer" {
   expect puzzle_for(hand, 33).grade() == :medium
   expect puzzle_for(hand, 65).grade() == :hard
 }
+
+test "the tables without the taught facts count as work and memory, and are dropped too" {
+  times_tables = Frozen.of(TimesTables { known: [7] })
+  rules = Rules { operations: Operation.all, limit: 100, times_tables }
+  var teaching = Setter(rules, Facts { table: 7 }), idle = Setter(rules)
+  _ = teaching.pool([2, 3, 7], Range { low: 1, high: 100 }, none)
+  _ = idle.pool([2, 3, 7], Range { low: 1, high: 100 }, none)
+  expect teaching.spent() > idle.spent() and teaching.byte_count() > idle.byte_count()
+
+  teaching.drop_tables()
+  expect teaching.byte_count() == 0
+}

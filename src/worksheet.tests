@@ -3,6 +3,7 @@ import ./block
 import ./model { SmallLesson, TablesLesson, WideLesson }
 import ./range { Range }
 import ./rules { Operation, Rules, Value }
+import ./times_tables { TimesTables }
 
 fn one_to_ten(taught: Operation?) -> Lesson {
   Lesson {
@@ -86,6 +87,18 @@ test "a sheet mixes the grades and the targets" {
   expect Set.of(puzzles.map(puzzle => puzzle.answer.target)).size == 9
 }
 
+test "a sheet that teaches a table follows its seed, and mixes the grades" {
+  lesson = one_to_ten(each(none, :multiply))
+  rules = Rules { ..lesson.rules, times_tables: Frozen.of(TimesTables { known: [2, 5, 7, 10] }) }
+  sevens = Lesson { ..lesson, rules, taught_table: 7 }
+  sheet = choose(sevens, Grade.all, 30, 1)
+  expect choose(sevens, Grade.all, 30, 1) == sheet and choose(sevens, Grade.all, 30, 2) != sheet
+
+  // The mix is only even if every hand has each grade, as this one does.
+  even = choose(Lesson { ..sevens, deck: [2, 5, 7, 9] }, Grade.all, 6, each(1, 2, 3))
+  for grade in Grade.all { expect even.count(puzzle => puzzle.grade() == grade) == 2 }
+}
+
 test "surveying the deck first gives the same sheet" (drawn: WideLesson, seed: u32) {
   lesson = drawn.lesson()
   if lesson.rules.limit > block.largest_number { return }
@@ -154,13 +167,7 @@ fn outcome_of(attempt: fn() -> List<Puzzle> fails TooFewPuzzles | GaveUp) -> Out
 type SheetSize = Int where 1 <= it <= 60
 
 // The budget doubles until it's enough, so the sheet gives up at each stage along the way.
-test "whatever its budget, a sheet gives up or ends as it would with none" (
-  small: SmallLesson,
-  only: Grade?,
-  count: SheetSize,
-  seed: u32,
-) {
-  lesson = small.lesson()
+fn expect_budget_to_change_nothing(lesson: Lesson, only: Grade?, count: SheetSize, seed: u32) {
   grades = Grade.all.filter(grade => only is none or only == grade)
   expected = outcome_of(() => choose(lesson, grades, count, seed))
   most = if expected is :too_few(available) { available } else { count - 1 }
@@ -177,6 +184,20 @@ test "whatever its budget, a sheet gives up or ends as it would with none" (
     expect outcome is :gave_up(found) and found <= most
     budget *= 2
   }
+}
+
+test "whatever its budget, a sheet gives up or ends as it would with none" (
+  small: SmallLesson,
+  only: Grade?,
+  count: SheetSize,
+  seed: u32,
+) {
+  expect_budget_to_change_nothing(small.lesson(), only, count, seed)
+}
+
+test "so does a sheet within times tables" (drawn: TablesLesson, count: SheetSize, seed: u32) {
+  set_time_limit(120s)
+  expect_budget_to_change_nothing(drawn.lesson(), none, count, seed)
 }
 
 // Only 2 × 3 makes 6 in one step without being a sum or a difference of these cards.

@@ -42,4 +42,7 @@ expect_to_give_up "0 of the 10" 1-31 --limit 1000 --hand 8 --ops subtract,multip
 expect_to_give_up "0 of the 10000000" 1-100 --limit 1000 --hand 5 --count 10000000 \
   --teach multiply --grade easy --targets 97
 
+# Here it would go to the facts of the times tables, of which 97 is none.
+expect_to_give_up "0 of the 10" 1-100 --tables 2-12 --teach-table 7 --grade easy --targets 97
+
 exit "$failed"

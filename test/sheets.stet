@@ -3,6 +3,7 @@
 import exec
 import parallel
 import /src/rules { Operation, Rules, Value }
+import /src/times_tables { TimesTable, TimesTables }
 import ./plain
 
 const television_deck = "1-10 1-10 25 50 75 100"
@@ -19,6 +20,18 @@ const orders: List<Order> = [
   Order { deck: "1-10", hand: 4, limit: 1024, count: 100 },
   Order { deck: "1-2 1-2 1-2 1-2 3 50", hand: 9, limit: 400, count: 100 },
   Order { deck: "1-100", hand: 4, limit: 100, count: 200, taught: :multiply },
+  // So do these, which keep to times tables.
+  Order { deck: "1-10", hand: 4, limit: 100, count: 1000, taught: :multiply, tables: [2, 5, 10] },
+  Order { deck: "0-20", hand: 5, limit: 150, count: 1000, tables: [2, 3, 4, 7], taught_table: 7 },
+  Order {
+    deck: "2-8 14 28 56 84 91",
+    hand: 4,
+    limit: 100,
+    count: 1000,
+    taught: :divide,
+    tables: [2, 4, 7, 13],
+    taught_table: 7,
+  },
 ]
 
 data Order {
@@ -28,16 +41,25 @@ data Order {
   count: Int,
   operations: List<Operation> = Operation.all,
   taught: Operation? = none,
+  tables: List<TimesTable>? = none,
+  taught_table: TimesTable? = none,
 }
 
-fn Order.rules(self) -> Rules { Rules { operations: @operations, limit: @limit } }
+fn Order.rules(self) -> Rules {
+  times_tables = @tables.map(known => Frozen.of(TimesTables { known }))
+  Rules { operations: @operations, limit: @limit, times_tables }
+}
+
+fn Order.table_list(self) -> Text? { @tables.map(known => known.map(n => "{n}").join(", ")) }
 
 fn Order.command(self) -> Command {
   program = Env.get("PROGRAM") else panic("stet test --scripts names the built program")
   cards = exec.any_argument(@deck.words().list())
   names = exec.any_argument(@operations.map(operation => "{operation.name}").join(","))
   taught = exec.any_argument(@taught.map(operation => "{operation.name}"))
-  "{program} worksheet {cards} --hand {@hand} --limit {@limit} --ops={names} --teach={taught} --count {@count} --seed 1"
+  tables = exec.any_argument(@table_list())
+  taught_table = exec.any_argument(@taught_table.map(table => "{table}"))
+  "{program} worksheet {cards} --hand {@hand} --limit {@limit} --ops={names} --teach={taught} --tables={tables} --teach-table={taught_table} --count {@count} --seed 1"
 }
 
 fn main() -> u8 {
@@ -84,7 +106,9 @@ fn states_rules(page: Str, order: Order) -> Bool {
   permitted = lines
     .filter_map(line => line.strip_prefix("You may use: "))
     .flat_map(symbols => symbols.words().filter_map(read_symbol))
+  tables = lines.filter_map(line => line.strip_prefix("Times tables (up to × 12): "))
   permitted == order.operations
+    and tables.join("\n") == (order.table_list() else "")
     and lines.has("Every step has to give a whole number from 0 to {order.limit}.")
 }
 
@@ -139,7 +163,13 @@ table read_symbol(symbol: Str) -> Operation? {
 
 fn question_for(row: Row, order: Order) -> Text {
   cards = row.hand.map(card => "[{card}]").join(" ")
-  label = if order.taught is some(operation) { ", needs {operation.symbol}" } else { "" }
+  label = match (order.taught, order.taught_table) {
+    (none, none) => ""
+    (some(operation), none) => ", needs {operation.symbol}"
+    (none, some(table)) => ", needs the {table} times table"
+    (some(operation), some(table)) => ", needs {operation.symbol} from the {table} times table"
+  }
+
   "{row.number} Make {row.target} from {cards} ({row.grade}{label})"
 }
 
@@ -148,6 +178,10 @@ fn faults_of_hand(rows: [Row], order: Order) -> List<Text> {
   (hand, rules) = (rows[0].hand, order.rules())
   fewest = plain.fewest_cards(hand, rules)
   otherwise = Operation.all.map(banned => plain.totals_without(banned, hand, rules))
+  without_table = order.taught_table.map(table => {
+    plain.fewest_cards(hand, rules, plain.Label { table, operation: order.taught })
+  })
+
   var faults = List<Text>()
   for row in rows {
     needs = Operation.all.filter(banned => not otherwise[Int(banned)].has(row.target))
@@ -158,6 +192,7 @@ fn faults_of_hand(rows: [Row], order: Order) -> List<Text> {
       (row.grade == ["easy", "medium", "hard"][min(row.steps.size, 3) - 1], "wrong grade"),
       (row.needs == needs, "it needs {needs}"),
       (order.taught is not some(taught) or needs.has(taught), "doesn't need what's taught"),
+      (without_table is not some(made) or not made.has(row.target), "doesn't need the table"),
     ]
 
     for (is_right, fault) in checks {
