@@ -69,7 +69,7 @@ pub data Lesson {
   where 2 <= hand_size <= deck.size,
     deck[deck.size - 1] <= rules.limit,
     targets.high <= rules.limit,
-    taught_table is none or rules.times_tables is not none
+    taught_table is none or rules.can_ban_facts()
 
 pub fn Lesson.taught_facts(self) -> Facts? {
   Facts { table: try @taught_table, operation: @taught }
@@ -225,6 +225,10 @@ pub fn Solutions.of(hand: Cards, targets: Range, rules: Rules) -> Solutions {
 pub type Setter { tables: Tables, without: List<Tables>, without_facts: WithoutFacts? }
   claim @without.size == 4
   claim every banned: Operation { @without[Int(banned)].rules == @tables.rules.without(banned) }
+  claim if @without_facts is some(without) {
+    @tables.rules.can_ban_facts()
+      and without.tables.rules == @tables.rules.without_facts(without.facts)
+  }
 
 type WithoutFacts { facts: Facts, tables: Tables }
 
@@ -301,7 +305,10 @@ pub fn Setter.puzzles(edit self, hand: Cards, targets: Range) -> List<Puzzle> {
   var puzzles = unlabeled_puzzles(@tables, hand, targets, reach)
   spec unlabeled = puzzles
   for at, operation in Operation.all {
-    invariant every i in 0..puzzles.size { puzzles[i].answer == unlabeled[i].answer }
+    invariant every i in 0..puzzles.size {
+      puzzles[i].answer == unlabeled[i].answer and puzzles[i].needed_facts is none
+    }
+
     invariant every puzzle in puzzles {
       every other: Operation {
         puzzle.needs.has(other) == (Int(other) < at and is_needed(other, puzzle.answer))
@@ -326,7 +333,9 @@ pub fn Setter.puzzles(edit self, hand: Cards, targets: Range) -> List<Puzzle> {
 fn unlabeled_puzzles(tables: Tables, hand: Cards, targets: Range, reach: Reach) -> List<Puzzle> {
   proved require reach.is_of(hand, targets, tables.rules)
   claim every puzzle in result {
-    puzzle.needs.is_empty() and is_shortest(puzzle.answer, hand, targets, tables.rules)
+    puzzle.needs.is_empty()
+      and puzzle.needed_facts is none
+      and is_shortest(puzzle.answer, hand, targets, tables.rules)
   }
 
   claim every n: Int {
@@ -353,7 +362,9 @@ fn unlabeled_puzzles(tables: Tables, hand: Cards, targets: Range, reach: Reach) 
       }
 
       invariant every puzzle in puzzles {
-        puzzle.needs.is_empty() and is_shortest(puzzle.answer, hand, targets, tables.rules)
+        puzzle.needs.is_empty()
+          and puzzle.needed_facts is none
+          and is_shortest(puzzle.answer, hand, targets, tables.rules)
       }
 
       invariant every n: Int {
@@ -401,17 +412,29 @@ fn Setter.label(
 }
 
 spec fn is_labeled(puzzle: Puzzle, before: Puzzle, operation: Operation) -> Bool {
-  puzzle.answer == before.answer and every other: Operation {
-    puzzle.needs.has(other)
-      == (before.needs.has(other) or other == operation and is_needed(operation, puzzle.answer))
-  }
+  puzzle.answer == before.answer
+    and puzzle.needed_facts == before.needed_facts
+    and every other: Operation {
+      puzzle.needs.has(other)
+        == (before.needs.has(other) or other == operation and is_needed(operation, puzzle.answer))
+    }
 }
 
 // Marks each puzzle that has no answer without one of the facts being taught.
 fn Setter.label_facts(edit self, edit puzzles: [Puzzle], hand: Cards, targets: Range) {
+  proved require every puzzle in puzzles {
+    puzzle.is_honest() and is_shortest(puzzle.answer, hand, targets, @rules())
+  }
+
+  claim @rules() == old @rules()
+  claim every at, puzzle in puzzles {
+    puzzle.answer == (old puzzles)[at].answer and puzzle.is_honest()
+  }
+
   edit without = @without_facts else return
   otherwise = without.tables.explore(hand, targets).all
   for edit puzzle in puzzles {
+    proof facts_needed_unless_made_without(without.facts, puzzle.answer, hand)
     if not otherwise.has(puzzle.answer.target) { puzzle.needed_facts = without.facts }
   }
 }
@@ -448,6 +471,27 @@ pub proof fn needed_unless_made_without(operation: Operation, answer: Answer, ha
     solves(steps, hand, answer.target, others)
       == (solves(steps, hand, answer.target, answer.rules)
         and every step in steps { step.operation != operation })
+  }
+
+  if can_make(hand, answer.target, others) {
+    solvable.every_total_has_an_answer(hand, hand.size, answer.target, others)
+  } else {
+    prove every steps: List<Step> { not solves(steps, hand, answer.target, others) } by {
+      solvable.every_answer_counts(steps, hand, answer.target, others)
+    }
+  }
+}
+
+pub proof fn facts_needed_unless_made_without(facts: Facts, answer: Answer, hand: Cards) {
+  require answer.hand == hand, answer.rules.can_ban_facts()
+
+  spec others = answer.rules.without_facts(facts)
+  claim are_needed(facts, answer) == not can_make(hand, answer.target, others)
+
+  prove every steps: List<Step> {
+    solves(steps, hand, answer.target, others)
+      == (solves(steps, hand, answer.target, answer.rules)
+        and every step in steps { not facts.include(step) })
   }
 
   if can_make(hand, answer.target, others) {

@@ -25,18 +25,20 @@ pub data Rules {
 
 pub fn Rules.permits(self, operation: Operation) -> Bool { @operations.has(operation) }
 
-// The same as a list of operations, for hot loops to test.
+// The same as a list of operations, for hot loops to test. It's only for rules with no times
+// tables.
 pub data Permitted { add: Bool, subtract: Bool, multiply: Bool, divide: Bool }
 
 pub spec fn Permitted.is_of(self, rules: Rules) -> Bool {
-  @add == rules.operations.has(:add)
+  rules.times_tables is none
+    and @add == rules.operations.has(:add)
     and @subtract == rules.operations.has(:subtract)
     and @multiply == rules.operations.has(:multiply)
     and @divide == rules.operations.has(:divide)
 }
 
 pub fn Rules.permitted(self) -> Permitted {
-  claim result.is_of(self)
+  claim if @times_tables is none { result.is_of(self) }
 
   Permitted {
     add: @permits(:add),
@@ -55,14 +57,16 @@ pub fn Rules.without(self, banned: Operation) -> Rules {
   Rules { ..self, operations: @operations.filter(operation => operation != banned) }
 }
 
+pub fn Rules.can_ban_facts(self) -> Bool { @times_tables is some(tables) and tables.banned is none }
+
 pub fn Rules.without_facts(self, facts: Facts) -> Rules {
-  require @times_tables is not none
+  require @can_ban_facts()
   claim every step: Step {
     is_legal(step, result) == (is_legal(step, self) and not facts.include(step))
   }
 
   times_tables = @times_tables.map(tables => {
-    Frozen.of(TimesTables { known: tables.known, banned: tables.banned + [facts] })
+    Frozen.of(TimesTables { known: tables.known, banned: facts })
   })
 
   Rules { ..self, times_tables }
@@ -98,6 +102,21 @@ pub spec fn is_legal(step: Step, rules: Rules) -> Bool {
     and (rules.times_tables is not some(tables)
       or step.operation is :add | :subtract
       or tables.have(step))
+}
+
+// A child is never asked to make or share out a number that isn't in one of the known tables, and
+// never loses a sum or a difference to them.
+pub proof fn tables_do_no_harm(step: Step, rules: Rules) {
+  spec product = if step.operation is :divide { step.left } else { step.outcome }
+  claim if rules.times_tables is some(tables)
+      and step.operation.scales()
+      and is_legal(step, rules) {
+    any table in tables.known { table <= product <= 12 * table and product % table == 0 }
+  }
+
+  claim if not step.operation.scales() {
+    is_legal(step, rules) == is_legal(step, Rules { ..rules, times_tables: none })
+  }
 }
 
 pub spec fn is_outcome(outcome: Int, left: Int, operation: Operation, right: Int) -> Bool {

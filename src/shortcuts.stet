@@ -13,9 +13,10 @@ pub spec fn is_within(pile: [Value], limit: Int) -> Bool {
   every card in pile { card <= limit }
 }
 
-// This is `is_legal`, for any numbers.
+// This is `is_legal`, for any numbers, and only for rules with no times tables.
 pub spec fn gives(left: Int, operation: Operation, right: Int, outcome: Int, rules: Rules) -> Bool {
-  rules.operations.has(operation)
+  rules.times_tables is none
+    and rules.operations.has(operation)
     and 0 <= left <= rules.limit
     and 0 <= right <= rules.limit
     and 0 <= outcome <= rules.limit
@@ -185,7 +186,7 @@ pub proof fn way_makes(pile: Cards, way: Way, total: Int, rules: Rules) {
 }
 
 pub proof fn fresh_has_a_way(pile: Cards, total: Int, rules: Rules) {
-  require pile.size > 1, is_fresh(pile, total, rules)
+  require pile.size > 1, is_fresh(pile, total, rules), rules.times_tables is none
   claim any way: Way {
     way.is_in(pile, rules) and is_step_of(total, way.operand, way.partner, rules)
   }
@@ -376,9 +377,10 @@ pub proof fn cards_need_no_step(hand: Cards, total: Int, rules: Rules, others: R
   claim if makes_within(hand, 1, total, rules) { can_make(hand, total, others) }
 }
 
-// The rules have the same limit, and permit nothing that the others don't.
+// The rules have the same limit and tables, and permit nothing that the others don't.
 pub spec fn is_stricter(rules: Rules, others: Rules) -> Bool {
   rules.limit == others.limit
+    and rules.times_tables == others.times_tables
     and every operation in rules.operations { others.operations.has(operation) }
 }
 

@@ -19,7 +19,8 @@ pub spec fn sums_to(cards: [Value], most: Int, total: Int, subtracts: Bool) -> B
 }
 
 pub spec fn only_sums(rules: Rules) -> Bool {
-  rules.operations.has(:add)
+  rules.times_tables is none
+    and rules.operations.has(:add)
     and not rules.operations.has(:multiply)
     and not rules.operations.has(:divide)
 }

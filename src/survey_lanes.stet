@@ -9,7 +9,9 @@ import ./lanes { Lanes, lane_count, lane_has }
 const max_lane_hand = 5
 
 pub fn suits_lanes(lesson: Lesson) -> Bool {
-  lesson.rules.limit <= lanes.largest_number and lesson.hand_size <= max_lane_hand
+  lesson.rules.times_tables is none
+    and lesson.rules.limit <= lanes.largest_number
+    and lesson.hand_size <= max_lane_hand
 }
 
 type LaneLesson {
@@ -32,6 +34,7 @@ spec fn LaneLesson.is_ready(self) -> Bool {
 
 fn Survey.by_lanes(lesson: Lesson, deck: Deck, top: RowCount) -> Survey {
   proved require lesson.rules.limit <= lanes.largest_number and lesson.has_deck(deck)
+  proved require lesson.rules.times_tables is none
   claim result.is_exact(lesson, top)
 
   (tables, without_taught) = parallel.both_complete(

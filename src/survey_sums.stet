@@ -7,7 +7,8 @@ import ./sums { SumLanes, SumTables }
 // The order of the steps does matter for subtraction alone, which teaching addition asks about.
 pub fn suits_sums(lesson: Lesson) -> Bool {
   permitted = lesson.rules.permitted()
-  permitted.add
+  lesson.rules.times_tables is none
+    and permitted.add
     and not permitted.multiply
     and not permitted.divide
     and lesson.taught is none | some(:subtract)
@@ -30,19 +31,13 @@ fn Survey.by_sums(lesson: Lesson, deck: Deck, top: RowCount) -> Survey {
 
 // `cards` has a lane for each kind.
 type SumLesson { lesson: read Lesson, deck: read Deck, cards: List<u64>, targets: lanes.Lane }
-
-spec fn SumLesson.is_ready(self) -> Bool {
-  suits_sums(@lesson)
-    and @lesson.has_deck(@deck)
-    and (every n: Int { has_number(@targets, n) == @lesson.targets.has(n) })
-    and @cards.size >= 2 * @deck.numbers.size
-    and every kind, number in @deck.numbers {
-      @cards[2 * kind] == number and @cards[2 * kind + 1] == number
-    }
-}
+  claim suits_sums(@lesson) and @lesson.has_deck(@deck)
+  claim every n: Int { has_number(@targets, n) == @lesson.targets.has(n) }
+  claim @cards.size >= 2 * @deck.numbers.size and every kind, number in @deck.numbers {
+    @cards[2 * kind] == number and @cards[2 * kind + 1] == number
+  }
 
 simd fn rate_sums(prepared: SumLesson, top: RowCount, first: Size, end: Size) -> Survey {
-  proved require prepared.is_ready()
   claim result.is_share(prepared.lesson, prepared.deck, top, first, end)
 
   simd512.enable()
@@ -75,7 +70,7 @@ inline fn SumLesson.puzzles(
   run: Run,
   lowest: Kind,
 ) -> (sums.Lanes, sums.Lanes, sums.Lanes) {
-  proved require @is_ready() and run.is_of(@deck) and run.first <= lowest
+  proved require run.is_of(@deck) and run.first <= lowest
   proved require tables.subtracts == @lesson.rules.permits(:subtract)
     and tables.are_for(@deck, run, 1)
   claim are_puzzles(result.0, run, lowest, run.size, @deck, @lesson)

@@ -4,7 +4,7 @@ import parallel
 import ./bitset { Bitset, comes_from }
 import ./range { Range }
 import ./cards { Cards, Split, is_part_of, is_split, splits, subsets }
-import ./fact_index { FactIndex }
+import ./fact_index { FactIndex, is_fact_to }
 import ./rules { Operation, Rules, Step, Value, is_legal, is_outcome }
 import ./solvable { all_make, can_make, makes_within, takes }
 import ./work
@@ -21,6 +21,8 @@ pub type Tables {
   // The work of all their exploring and building so far.
   pub readonly spent: Int = 0,
 }
+  claim (@facts is none) == (@rules.times_tables is none)
+  claim if @facts is some(facts) { facts.is_of(@rules) }
   // Each table is exact, whichever hands were looked at before.
   claim every cards, totals in @by_cards { is_table(totals, cards, @rules) }
 
@@ -165,12 +167,14 @@ inline fn Tables.add_joined(self, edit totals: Bitset, few: Cards, many: Cards) 
     invariant every n: Int {
       totals.holds(n)
         == ((old totals).holds(n) or any i in 0..at {
-          is_step_to(n, few_totals, @rules.operations[i], many_totals, @rules.limit)
+          not (@facts is not none and @rules.operations[i].scales())
+            and joins_by(n, few_totals, @rules.operations[i], many_totals, @rules)
         })
     }
 
     if @facts is not none and operation.scales() { continue }
     spent += totals.add_outcomes(operation, few_totals, many_totals, @rules.limit)
+    proof outcomes_are_legal(few_totals, operation, many_totals, @rules)
   }
 
   if @facts is some(facts) {
@@ -178,6 +182,27 @@ inline fn Tables.add_joined(self, edit totals: Bitset, few: Cards, many: Cards) 
   }
 
   spent
+}
+
+spec fn joins_by(n: Int, few: Bitset, operation: Operation, many: Bitset, rules: Rules) -> Bool {
+  any step: Step {
+    is_legal(step, rules)
+      and step.operation == operation
+      and step.outcome == n
+      and (few.holds(step.left) and many.holds(step.right)
+        or many.holds(step.left) and few.holds(step.right))
+  }
+}
+
+proof fn outcomes_are_legal(few: Bitset, operation: Operation, many: Bitset, rules: Rules) {
+  require rules.operations.has(operation), rules.times_tables is none or not operation.scales()
+  require every n: Int {
+    if few.holds(n) or many.holds(n) { n <= rules.limit }
+  }
+
+  claim every n: Int {
+    joins_by(n, few, operation, many, rules) == is_step_to(n, few, operation, many, rules.limit)
+  }
 }
 
 spec fn is_step_to(n: Int, few: Bitset, operation: Operation, many: Bitset, limit: Int) -> Bool {

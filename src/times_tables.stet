@@ -1,5 +1,5 @@
 // The times tables that a class knows, and which steps are facts of them.
-import ./rules { Operation, Step }
+import ./rules { Operation, Step, is_outcome }
 
 // The owner set these two.
 pub const largest_table = 100
@@ -45,32 +45,55 @@ fn Facts.has(self, step: Step) -> Bool {
 }
 
 // A banned fact is left out even if another of the known tables has it too.
-pub data TimesTables { known: List<TimesTable>, banned: List<Facts> = [] }
+pub data TimesTables { known: List<TimesTable>, banned: Facts? = none }
 
 pub spec fn TimesTables.have(self, step: Step) -> Bool {
   opaque
   (any table in @known { is_fact_of(step, table) })
-    and not any facts in @banned { facts.include(step) }
+    and not (@banned is some(facts) and facts.include(step))
 }
 
 pub fn TimesTables.has(self, step: Step) -> Bool {
   claim result == @have(step)
 
-  @known.any(table => is_in_table(step, table)) and not @banned.any(facts => facts.has(step))
+  @known.any(table => is_in_table(step, table)) and not (@banned is some(facts) and facts.has(step))
 }
 
 // Lists every fact of the known tables, banned or not, and some of them twice.
 pub fn TimesTables.facts(self) -> List<Step> {
+  claim every step: Step {
+    result.has(step) == (is_right(step) and any table in @known { is_fact_of(step, table) })
+  }
+
+  @known.flat_map(facts_of)
+}
+
+fn facts_of(table: TimesTable) -> List<Step> {
+  claim every step: Step {
+    result.has(step) == (is_right(step) and is_fact_of(step, table))
+  }
+
   var facts = List<Step>()
-  for table in @known {
-    for times in 1..largest_multiplier + 1 {
-      product = table * times
-      facts.push(Step { left: table, operation: :multiply, right: times, outcome: product })
-      facts.push(Step { left: times, operation: :multiply, right: table, outcome: product })
-      facts.push(Step { left: product, operation: :divide, right: table, outcome: times })
-      facts.push(Step { left: product, operation: :divide, right: times, outcome: table })
+  for times in 1..largest_multiplier + 1 {
+    invariant every step: Step {
+      facts.has(step)
+        == (is_right(step) and is_fact_of(step, table) and product_of(step) < table * times)
     }
+
+    product = table * times
+    facts.push(Step { left: table, operation: :multiply, right: times, outcome: product })
+    facts.push(Step { left: times, operation: :multiply, right: table, outcome: product })
+    facts.push(Step { left: product, operation: :divide, right: table, outcome: times })
+    facts.push(Step { left: product, operation: :divide, right: times, outcome: table })
   }
 
   facts
+}
+
+pub spec fn is_right(step: Step) -> Bool {
+  is_outcome(step.outcome, step.left, step.operation, step.right)
+}
+
+spec fn product_of(step: Step) -> Int {
+  if step.operation is :divide { step.left } else { step.outcome }
 }

@@ -491,7 +491,7 @@ proof fn BlockSearch.part_has_mask(self, cards: Cards, pile: Pile) {
 
 // A total that takes all of a pile's cards has a last step in one of the splits that are tried.
 proof fn BlockSearch.some_split_joins(self, pile: Pile, total: Int, rules: Rules) {
-  require @has_pile(pile), rules.limit <= largest_number
+  require @has_pile(pile), rules.limit <= largest_number, rules.times_tables is none
 
   spec cards = picked(@hand, pile)
   claim if cards.size > 1 and is_fresh(cards, total, rules) { @has_join(pile, total, rules) }

@@ -22,7 +22,8 @@ pub spec fn are_operands(operands: Operands, deck: Deck, rules: Rules, most: Int
 }
 
 spec fn are_sources(words: [u64], operands: Operands, deck: Deck, rules: Rules, size: Int) -> Bool {
-  rules.limit <= largest_number
+  rules.times_tables is none
+    and rules.limit <= largest_number
     and is_within(deck.all_cards, rules.limit)
     and are_tables(words, deck, rules, size - 1)
     and are_operands(operands, deck, rules, size / 2)

@@ -2,7 +2,9 @@
 part of lane_tables
 
 pub spec fn fits(deck: Deck, rules: Rules) -> Bool {
-  rules.limit <= largest_number and is_within(deck.all_cards, rules.limit)
+  rules.times_tables is none
+    and rules.limit <= largest_number
+    and is_within(deck.all_cards, rules.limit)
 }
 
 spec fn is_table(words: [u64], slot: Int, pile: [Value], rules: Rules) -> Bool {

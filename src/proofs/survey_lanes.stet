@@ -200,6 +200,7 @@ spec fn excluding_rules(lesson: Lesson) -> Rules {
 }
 
 proof fn excluded_is_no_puzzle(hand: Cards, n: Int, lesson: Lesson) {
+  require lesson.taught_table is none
   claim lesson.has_puzzle(hand, n)
     == (lesson.targets.has(n)
       and can_make(hand, n, lesson.rules)
