@@ -133,6 +133,10 @@ fn Solver.solve(edit self, choice: Choice) -> Puzzle {
   prove every operation: Operation { needs.has(operation) == is_needed(operation, answer) } by {
     puzzle.needed_unless_made_without(operation, answer, hand)
     prove solves(answer.steps, hand, target, rules)
+    prove if is_needed(operation, answer) { rules.operations.has(operation) }
+    prove if rules.operations.has(operation) {
+      needs.has(operation) == not can_make(hand, target, rules.without(operation))
+    }
   }
 
   Puzzle { answer, needs }

@@ -488,6 +488,7 @@ pub proof fn facts_needed_unless_made_without(facts: Facts, answer: Answer, hand
   spec others = answer.rules.without_facts(facts)
   claim are_needed(facts, answer) == not can_make(hand, answer.target, others)
 
+  // An answer under the stricter rules is just one that has none of the facts.
   prove every steps: List<Step> {
     solves(steps, hand, answer.target, others)
       == (solves(steps, hand, answer.target, answer.rules)

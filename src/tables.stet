@@ -174,7 +174,6 @@ inline fn Tables.add_joined(self, edit totals: Bitset, few: Cards, many: Cards) 
 
     if @facts is not none and operation.scales() { continue }
     spent += totals.add_outcomes(operation, few_totals, many_totals, @rules.limit)
-    proof outcomes_are_legal(few_totals, operation, many_totals, @rules)
   }
 
   if @facts is some(facts) {
@@ -192,21 +191,6 @@ spec fn joins_by(n: Int, few: Bitset, operation: Operation, many: Bitset, rules:
       and (few.holds(step.left) and many.holds(step.right)
         or many.holds(step.left) and few.holds(step.right))
   }
-}
-
-proof fn outcomes_are_legal(few: Bitset, operation: Operation, many: Bitset, rules: Rules) {
-  require rules.operations.has(operation), rules.times_tables is none or not operation.scales()
-  require every n: Int {
-    if few.holds(n) or many.holds(n) { n <= rules.limit }
-  }
-
-  claim every n: Int {
-    joins_by(n, few, operation, many, rules) == is_step_to(n, few, operation, many, rules.limit)
-  }
-}
-
-spec fn is_step_to(n: Int, few: Bitset, operation: Operation, many: Bitset, limit: Int) -> Bool {
-  0 <= n <= limit and (comes_from(n, few, operation, many) or comes_from(n, many, operation, few))
 }
 
 // Returns the totals that take exactly `size` of the hand's cards. The whole hand's table isn't

@@ -75,11 +75,6 @@ fn facts_of(table: TimesTable) -> List<Step> {
 
   var facts = List<Step>()
   for times in 1..largest_multiplier + 1 {
-    invariant every step: Step {
-      facts.has(step)
-        == (is_right(step) and is_fact_of(step, table) and product_of(step) < table * times)
-    }
-
     product = table * times
     facts.push(Step { left: table, operation: :multiply, right: times, outcome: product })
     facts.push(Step { left: times, operation: :multiply, right: table, outcome: product })
@@ -90,10 +85,6 @@ fn facts_of(table: TimesTable) -> List<Step> {
   facts
 }
 
-pub spec fn is_right(step: Step) -> Bool {
+spec fn is_right(step: Step) -> Bool {
   is_outcome(step.outcome, step.left, step.operation, step.right)
-}
-
-spec fn product_of(step: Step) -> Int {
-  if step.operation is :divide { step.left } else { step.outcome }
 }
