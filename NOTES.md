@@ -1,7 +1,7 @@
 # Notes
 
 ## Open questions about the spec
-None.
+- **Does the second for a sheet or a survey of `1-20` with tables cover larger hands?** We take it to mean the usual hand of four. Surveys meet it up to hands of six, but take about two seconds for eight. With six or more cards, a sheet that has few puzzles or none takes seconds to say so, or gives up.
 
 ## Rules that must always hold
 1. No answer uses a card twice, or a card that isn't in the hand.

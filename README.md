@@ -1,6 +1,6 @@
 # make-target
 
-Sets arithmetic puzzles in which children combine a few number cards to make a target. You choose the cards, the operations and the largest number that may appear, and it prints worksheets with answers.
+Sets arithmetic puzzles in which children combine a few number cards to make a target. You choose the cards, the operations, the times tables and the largest number that may appear, and it prints worksheets with answers.
 
 Build it with `stet build -o tmp/make-target`.
 
@@ -20,6 +20,24 @@ The answers follow on a page of their own:
     3.  3 6 8 10      35  hard    - ×    10 - 6 = 4, 8 × 4 = 32, 32 + 3 = 35
 
 Each answer uses the fewest cards possible. A puzzle is easy if that takes one step, medium if it takes two, and hard if it takes more. It *needs* an operation if the other permitted ones can't make its target, however many of the cards they use.
+
+### Times tables
+
+`--tables` keeps every × and ÷ step to the tables that your class knows, and the question page lists them. The facts of the 5 table are 5 × 1 to 5 × 12, either way round, and the divisions that undo them. So it has 7 × 5, 35 ÷ 5 and 35 ÷ 7, but not 13 × 5 or 7 ÷ 7. Answers, grades, "needs" and counts are all judged within those tables, in all three commands.
+
+To practise one of them, add `--teach-table`:
+
+    tmp/make-target worksheet 1-10 --tables 2-5,7,10 --teach-table 7 --count 3 --seed 7
+
+Every way to solve each puzzle then uses a fact of the 7 table, as 9 - 2 = 7, 7 × 6 = 42 does here:
+
+    1. Make 42 from [2] [3] [6] [9]   (medium, needs the 7 times table)
+
+With `--teach multiply` or `--teach divide` as well, that fact has to use that operation. A lesson on dividing by a table needs its multiples in the deck. The cards 1 to 10 have only six such puzzles, where this deck has 1,668:
+
+    tmp/make-target worksheet 2-5 7 14 21 28 35 42 --tables 2-5,7,10 --teach divide --teach-table 7 --count 3 --seed 7
+
+    2. Make 6 from [5] [28] [35] [42]   (medium, needs ÷ from the 7 times table)
 
 ### When there are too few puzzles
 
@@ -50,8 +68,10 @@ Give cards as numbers or ranges, and repeat a number to have it twice.
 | `--ops add,subtract` | all | The permitted operations, out of add, subtract, multiply and divide | all four |
 | `--limit N` | all | The largest number that may appear, as a card, a target or a step | 100 |
 | `--targets 20-50` | all | One target, or a range of them | 1 to the limit |
+| `--tables 2-5,10` | all | Only multiply and divide within these times tables, from 1 to 100. It needs × or ÷ to be permitted | any × or ÷ |
 | `--hand N` | worksheet, survey | How many cards are in a hand, from 2 to 12 | 4 |
 | `--teach divide` | worksheet, survey | Only take puzzles that need this operation | |
+| `--teach-table 7` | worksheet, survey | Only take puzzles that need this one of the `--tables`. It can't go with `--teach add` or `--teach subtract` | |
 | `--grade easy` | worksheet | Only take easy, medium or hard puzzles | a mix |
 | `--count N` | worksheet | How many puzzles to set | 10 |
 | `--seed N` | worksheet | With the same options, prints an earlier sheet again. It's on the answer page | random |
@@ -74,13 +94,14 @@ Within those limits, some runs are still slow or large, and `solve` and `survey`
 - Each extra card can triple a hand's work, and memory grows with the totals that the cards can make. Cards in the billions take gigabytes, and so does a worksheet's deck of hundreds of millions of cards.
 - A survey keeps a table for every part of every hand. `survey 1-100 --hand 5` takes about a second, but `survey 1-222 --limit 1000` takes 17, and `survey 1-41 --hand 8 --limit 1000` takes 3.5 GB.
 - With a limit above 1,023 or hands above eight cards, a survey is far slower. Near the bound, as with `survey 1-30 --hand 12`, it can take hours or run out of memory.
+- So is a survey with `--tables`. Teaching a table, `survey 1-20` takes 20 ms, or 0.3 s with `--hand 6` and 2 s with `--hand 8`. `survey 1-100` takes about five seconds, and `survey 1-170 --limit 1000` a minute.
 - A worksheet can spend a few seconds on each of its puzzles, and one with millions of them takes gigabytes.
 
 ## How it works
 
 Each subset of cards has a table, with a bit for each total that it can make. Adding or subtracting a number shifts a whole table, 64 totals to a word. Hands that hold the same subset share its table.
 
-The general tables, in `src/tables.stet`, take any limit and any hand, and `solve` always uses them. Surveys and long worksheets with hands of up to eight cards take a faster way if the limit allows, and give the same results:
+The general tables, in `src/tables.stet`, take any rules and any hand, and `solve` always uses them. So does any run with `--tables`, which multiplies and divides by looking up each number's facts (`src/fact_index.stet`). Other surveys and long worksheets with hands of up to eight cards take a faster way if the limit allows, and give the same results:
 
 | Way | For | What it does |
 |-|-|-|
@@ -88,7 +109,7 @@ The general tables, in `src/tables.stet`, take any limit and any hand, and `solv
 | Lanes | Surveys of up to five cards, with limits up to 127 | Rates sixteen hands at once, which differ only in their lowest card |
 | Sums | Surveys that only add and subtract, with limits up to 127, unless they teach addition or have 0 as a target | Shifts the other cards' table by the lowest card, and needs no other subset |
 
-A long worksheet surveys its deck first, so that it only searches for the answers that it prints. One that takes a few puzzles from a large deck rates its hands as they're dealt. If those deals keep missing, a survey says whether the deck has enough puzzles, and which hands hold them, unless over a million hands have a puzzle of some grade. That takes up to about a gigabyte, and needs a limit up to 1,023, hands of up to eight cards, and a deck no larger than about five cards out of 1 to 100. Otherwise, a sheet with few puzzles to choose from is likely to give up.
+A long worksheet surveys its deck first, so that it only searches for the answers that it prints. One that takes a few puzzles from a large deck rates its hands as they're dealt. If those deals keep missing, a survey says whether the deck has enough puzzles, and which hands hold them, unless over a million hands have a puzzle of some grade. That takes up to about a gigabyte, and needs a lesson without `--tables`, a limit up to 1,023, hands of up to eight cards, and a deck no larger than about five cards out of 1 to 100. Otherwise, a sheet with few puzzles to choose from is likely to give up.
 
 A survey can't be stopped partway, so a worksheet estimates its work first (`src/estimate.stet`). When deals keep missing, it leaves out a survey that wouldn't fit in the work that it has left. A long sheet whose survey wouldn't fit has to find one puzzle by dealing, and then takes as long as the survey needs. `src/work.stet` has the amount of work, and what each step counts as.
 
@@ -107,26 +128,27 @@ A worksheet that rates hands as they're dealt keeps about 128 MB of earlier hand
 
 ## What's proved, and what isn't
 
-**Proved,** for any cards, operations and limit, and for the general tables, blocks, lanes and sums alike:
+**Proved,** for any cards, operations, limit and times tables, and for the general tables, blocks, lanes and sums alike:
 
 | Promise | Claim |
 |-|-|
 | No child can find an answer with fewer cards than the one that `solve` or a worksheet gives. | `Puzzle.is_honest`, in `Solutions.of` and `worksheet.choose` |
 | A puzzle is labeled as needing an operation exactly if every answer under the teacher's rules uses it. | The same |
+| A puzzle that's labeled as needing a table has no answer under the teacher's rules without a step that's a fact of that table, and that uses the label's operation, if it names one. | The same |
 | `solve` gives each target an answer or says that it can't be made, and then it has no answer. | `Solutions.of` |
 | A survey counts each different hand once, with just its puzzles of each grade. It lists as many hands as were asked for, if that many have a puzzle, with the most puzzles first. No hand that's left off has more than one that's listed. | `Survey.is_exact`, in `Survey.of` |
-| Blocks, lanes and sums are never given a limit that they can't hold. | Their `proved require`s |
+| Blocks, lanes and sums are never given a limit that they can't hold, or any times tables. | Their `proved require`s |
 
-The first three speak of any list of steps that a child could write (`solves`, in `src/answer.stet`). A survey's counts speak of `can_make`, in `src/solvable.stet`, which is proved to mean the same. The proofs go down to the bits of each shift and shuffle, and cover the sharing of tables between hands and cores.
+The first four speak of any list of steps that a child could write (`solves`, in `src/answer.stet`). A survey's counts speak of `can_make`, in `src/solvable.stet`, which is proved to mean the same. The proofs go down to the bits of each shift and shuffle, and cover the sharing of tables between hands and cores.
 
-**Checked on every answer, by a check that's proved exact.** No answer uses a card twice, or one that isn't in the hand. Every step is right, uses a permitted operation, and gives a whole number from 0 to the limit. The last step gives the target. The program would stop before it printed an answer that failed this check.
+**Checked on every answer, by a check that's proved exact.** No answer uses a card twice, or one that isn't in the hand. Every step is right, uses a permitted operation, and gives a whole number from 0 to the limit. With `--tables`, every × or ÷ step is a fact of a listed table. The last step gives the target. The program would stop before it printed an answer that failed this check.
 
 **Checked when the program is built.** The patterns by which blocks and lanes multiply and divide, and a few smaller constants, are checked in full. The build fails if one is wrong, and the proofs start from that. The compiler also checks that choosing a sheet's puzzles can't read the clock or count the cores.
 
 **Where the proofs stop.** They're about runs that finish. It isn't proved that the program never stops at one of its own checks, or runs out of time or memory. They also start after the command line has been read, and end before the results are laid out as text.
 
 **Only tested:**
-- A worksheet has as many puzzles as were asked for, and they're all different. Their hands come from the deck, and they fit `--targets`, `--grade` and `--teach`. If there are too few, the message has the right number.
+- A worksheet has as many puzzles as were asked for, and they're all different. Their hands come from the deck, and they fit `--targets`, `--grade`, `--teach` and `--teach-table`. With the last, each one carries the table's label. If there are too few, the message has the right number.
 - A dealt worksheet's time and memory stay as described above.
 - A worksheet gives up as described above, and otherwise ends as it would with `--keep-looking`. The two to five seconds are measured, by `slow/give_up_times.sh`, and a busy computer takes longer.
 - Hands and surveys above the limits are refused, and no others.
@@ -134,6 +156,6 @@ The first three speak of any list of steps that a child could write (`solves`, i
 - Lower cards win a tie in a survey.
 - The command line is read correctly, and the pages show the teacher's rules, and the answers, grades, labels and counts that were worked out.
 
-The tests compare `solve`, surveys and worksheets with a plain version that tries every step, on generated hands of two to nine cards with limits up to 1,100. That one is itself compared with another that plays out every possible game, for up to five cards. The faster ways are also compared with the general tables, including on both sides of each limit at which the program changes its way.
+The tests compare `solve`, surveys and worksheets with a plain version that tries every step, on generated hands of two to nine cards with limits up to 1,100, and within times tables on hands of two to six with limits up to 1,300. That one is itself compared with another that plays out every possible game, for up to five cards. The faster ways are also compared with the general tables, including on both sides of each limit at which the program changes its way.
 
-`test/sheets.stet` has the built program print ten long worksheets, and marks each from its printed words against the plain version. `test/scarce.sh` checks that narrow lessons on the cards 1 to 100 promptly get a sheet or the right shortage. `test/give_up.sh` and `test/keep_looking.sh` check which lessons give up, and `test/oversize.sh` that too many cards are refused at once. `test/run.sh` checks the last four of the timed runs against what the general tables gave, and a survey of six cards against the known number of solvable games in Countdown's numbers round.
+`test/sheets.stet` has the built program print thirteen long worksheets, three of them with times tables, and marks each from its printed words against the plain version. `test/scarce.sh` checks that narrow lessons on the cards 1 to 100 promptly get a sheet or the right shortage. `test/give_up.sh` and `test/keep_looking.sh` check which lessons give up, and `test/oversize.sh` that too many cards are refused at once. `test/tables.sh` checks that sheets of 30 and surveys from `1-20` take under a second with times tables, in hands of four. `test/run.sh` checks the last four of the timed runs against what the general tables gave, and a survey of six cards against the known number of solvable games in Countdown's numbers round.
