@@ -95,7 +95,8 @@ fn Columns.of(puzzles: [Puzzle]) -> Columns {
 
 fn instructions(lesson: Lesson) -> Text {
   tables_line = if lesson.rules.times_tables is some(tables) {
-    "Times tables (up to × {largest_multiplier}): {tables.known.map(table => "{table}").join(", ")}\n"
+    listed = tables.known.map(table => "{table}").join(", ")
+    "Times tables (up to × {largest_multiplier}): {listed}\n"
   } else {
     ""
   }

@@ -1,10 +1,10 @@
 // The totals that cards can make. A subset's table has the totals that use all of its cards, and
 // depends on nothing but those cards and the rules, so every hand that holds them shares it.
 import parallel
-import ./bitset { Bitset, comes_from }
+import ./bitset { Bitset }
 import ./range { Range }
 import ./cards { Cards, Split, is_part_of, is_split, splits, subsets }
-import ./fact_index { FactIndex, is_fact_to }
+import ./fact_index { FactIndex }
 import ./rules { Operation, Rules, Step, Value, is_legal, is_outcome }
 import ./solvable { all_make, can_make, makes_within, takes }
 import ./work
