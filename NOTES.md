@@ -1,7 +1,8 @@
 # Notes
 
 ## Open questions about the spec
-- **Does the second for a sheet or a survey of `1-20` with tables cover larger hands?** We take it to mean the usual hand of four. Surveys meet it up to hands of six, but take about two seconds for eight. With six or more cards, a sheet that has few puzzles or none takes seconds to say so, or gives up.
+- **Should a sentence keep brackets that only keep it within the limit or the tables?** We keep them, because rules 2 and 9 outrank leaving brackets out. With a limit of 20, `11 + (10 - 2) = 19` would pass through 21 without them. With `--tables 2-12`, `7 × (3 × 2) = 42` would take 21 × 2.
+- **Are brackets needed if the sentence only comes to its target without them by chance?** We take it that they aren't, so `28 - (4 + 2) ÷ 2 = 25` is printed as `28 - 4 + 2 ÷ 2 = 25`. It's rare.
 
 ## Rules that must always hold
 1. No answer uses a card twice, or a card that isn't in the hand.
@@ -14,6 +15,8 @@
 8. Any sheet that's printed is the one that the same options and seed printed before.
 9. With `--tables`, no printed answer multiplies or divides outside my tables.
 10. A puzzle that's labeled as needing a table has no solution without the steps that its label names.
+11. A sentence comes to its target, with the same cards and operations as the steps that it replaces. Rules 1, 2 and 9 cover the steps that a child takes to work it out: brackets first, then × and ÷, then + and -, from left to right.
+12. With the same seed and other options, a sheet has the same puzzles with or without `--sentences`.
 
 ## Other rules
 - "Needs" is judged under the teacher's operations, limit and times tables. A puzzle needs multiplication if the other permitted operations can't make its target, with any of its cards, within the limit and the tables, and without fractions or negative numbers.
@@ -37,3 +40,6 @@
 - With `--teach-table`, a step counts for that table even if it's a fact of another listed one too. With `--teach` as well, one and the same step has to be that operation and a fact of that table.
 - A table that's taught but is above the limit is no error. It just has no puzzles.
 - The question page only names the operation and the table being taught. The answer page, after a form feed, names every operation that a puzzle needs.
+- With `--tables`, a sheet of 30 or a survey from `1-20` takes under a second. That only covers hands of up to four.
+- A sentence has its numbers and signs in the order that comes of replacing each earlier outcome by its working, starting from the last step. If a step's number could be a card or an earlier outcome, it's the outcome, and the left number is matched first.
+- A sentence keeps as few of those workings in brackets as it can. If that leaves a choice, the later steps keep theirs, so it's `22 + (9 - 5 + 4)` and not `22 + (9 - 5) + 4`.
