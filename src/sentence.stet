@@ -1,8 +1,82 @@
 // An answer as one number sentence, such as 20 - (3 + 2) = 15.
+import ./answer { Answer }
 import ./rules { Operation, Step, Value }
 
 // Each pair of brackets is numbered by the step whose working it holds.
 type Symbol = number(Value) | sign(Operation) | open(pair: Int) | close(pair: Int)
+
+// `working` has the steps that a child takes. With brackets left out, they may not be the answer's
+// own, so they're checked as any answer is.
+pub type Sentence { symbols: List<Symbol>, working: Answer }
+
+// The answer has to use the outcome of every step, as a shortest one does.
+pub fn Sentence.of(answer: Answer) -> Sentence {
+  require answer.steps.size > 0
+
+  full = fully_bracketed(answer.steps)
+  pair_count = answer.steps.size - 1
+
+  // `kept` has a bit for each pair. The total alone doesn't say which are needed: without its
+  // brackets, 11 + (10 - 2) breaks a limit of 20, and 7 × (3 × 2) leaves the tables up to 12.
+  for kept_count in 0..=pair_count {
+    for kept in reverse 0..1 << pair_count {
+      if kept.count_ones() != kept_count { continue }
+      symbols = full.filter(symbol => symbol.is_kept(kept))
+      steps = steps_of(symbols) else continue
+      working = Answer.check(answer.hand, answer.target, answer.rules, steps) else continue
+      return Sentence { symbols, working }
+    }
+  }
+
+  panic("with all of its brackets, a sentence takes the answer's own steps")
+}
+
+fn Symbol.is_kept(self, kept: Int) -> Bool {
+  match self {
+    :open(pair) | :close(pair) => (kept >> pair) & 1 == 1
+    :number(_) | :sign(_) => true
+  }
+}
+
+pub fn Sentence.add_to(self, edit text: Text) {
+  for symbol in @symbols {
+    match symbol {
+      :number(n) => text.add_int(n)
+      :sign(operation) => text.add(" {operation.symbol} ")
+      :open(_) => text.push('(')
+      :close(_) => text.push(')')
+    }
+  }
+
+  text.add(" = {@working.target}")
+}
+
+// The outcome of a step that no later step has taken yet, and how it was made.
+data Part { step: Int, outcome: Value, symbols: List<Symbol> }
+
+// Replaces each earlier outcome by its working, in brackets.
+fn fully_bracketed(steps: [Step]) -> List<Symbol> {
+  var parts = List<Part>()
+  for at, step in steps {
+    var symbols = List<Symbol>()
+    add_operand(edit symbols, step.left, edit parts)
+    symbols.push(:sign(step.operation))
+    add_operand(edit symbols, step.right, edit parts)
+    parts.push(Part { step: at, outcome: step.outcome, symbols })
+  }
+
+  [whole] = parts else panic("a shortest answer uses the outcome of every step")
+  whole.symbols
+}
+
+// Takes an earlier outcome rather than a card with the same number, so that no step is left out.
+fn add_operand(edit symbols: List<Symbol>, n: Value, edit parts: List<Part>) {
+  at = parts.find_where(part => part.outcome == n) else return symbols.push(:number(n))
+  part = parts.remove(at)
+  symbols.push(:open(part.step))
+  symbols.extend(part.symbols)
+  symbols.push(:close(part.step))
+}
 
 // Returns the steps that a child takes to work the symbols out, or none if one of them doesn't give
 // a Value.
