@@ -5,7 +5,7 @@
 import cli
 import io
 import system
-import ./options { Conflict, Options, SurveyOptions, WorksheetOptions }
+import ./options { Conflict, Options, SolveOptions, SurveyOptions, WorksheetOptions }
 import ./puzzle { Grade, Solutions }
 import ./range { Range }
 import ./report
@@ -26,15 +26,15 @@ fn main() -> u8 {
 
 fn run(options: Options) -> u8 {
   match options.command {
-    :solve(cards) => solve(options, cards)
+    :solve(cards, choices) => solve(options, cards, choices)
     :survey(cards, choices) => survey_deck(options, cards, choices)
     :worksheet(cards, choices) => set_worksheet(options, cards, choices)
   }
 }
 
-fn solve(options: Options, cards: [Range]) -> u8 {
+fn solve(options: Options, cards: [Range], choices: SolveOptions) -> u8 {
   found = Solutions.of(options.hand(cards), options.target_range(), options.rules())
-  print(report.solutions(found))
+  print(report.solutions(found, choices.sentences))
   if found.puzzles.is_empty() { 1 } else { 0 }
 }
 
@@ -53,7 +53,7 @@ fn set_worksheet(options: Options, cards: [Range], choices: WorksheetOptions) ->
     return complain(1, report.gave_up(gave_up.found, choices.count))
   }
 
-  io.with_stdout(add => report.worksheet(puzzles, lesson, seed, add))
+  io.with_stdout(add => report.worksheet(puzzles, lesson, seed, choices.sentences, add))
   0
 }
 

@@ -416,6 +416,118 @@ test "a table that can't be taught is refused" with scenarios {
   })
 }
 
+test "solve writes each answer as one sentence" with scenarios {
+  with_tool(() => {
+    expect_output(
+      "solve 2 3 20 --targets 13-26 --sentences",
+      """
+        Target  Grade   Needs  Answer
+            13  medium  + ÷    20 ÷ 2 + 3 = 13
+            14  medium  - ×    20 - 3 × 2 = 14
+            15  medium  -      20 - (3 + 2) = 15
+            17  easy    -      20 - 3 = 17
+            18  easy    -      20 - 2 = 18
+            19  medium  -      20 - 3 + 2 = 19
+            20                 it's one of the cards
+            21  medium  + -    20 + 3 - 2 = 21
+            22  easy    +      20 + 2 = 22
+            23  easy    +      20 + 3 = 23
+            25  medium  +      20 + 3 + 2 = 25
+            26  medium  + ×    20 + 3 × 2 = 26
+        Can't be made: 16, 24
+        """,
+    )
+    expect_output(
+      "solve 2 3 20 --targets 4 --sentences",
+      """
+        Target  Grade   Needs  Answer
+             4  medium  + ÷    20 ÷ (3 + 2) = 4
+        """,
+    )
+    expect_output(
+      "solve 2 3 7 --targets 35-42 --sentences",
+      """
+        Target  Grade   Needs  Answer
+            35  medium  + ×    7 × (3 + 2) = 35
+            42  medium  ×      7 × 3 × 2 = 42
+        Can't be made: 36-41
+        """,
+    )
+    expect_output(
+      "solve 3 6 8 10 --targets 35 --sentences",
+      """
+        Target  Grade  Needs  Answer
+            35  hard   - ×    8 × (10 - 6) + 3 = 35
+        """,
+    )
+    expect_output(
+      "solve 2 3 7 60 --targets 100 --sentences",
+      """
+        Target  Grade  Needs  Answer
+           100  hard   - ×    (60 - (7 + 3)) × 2 = 100
+        """,
+    )
+  })
+}
+
+test "a sentence keeps to the teacher's limit and tables" with scenarios {
+  with_tool(() => {
+    expect_output(
+      "solve 2 10 11 --limit 20 --targets 19 --sentences",
+      """
+        Target  Grade   Needs  Answer
+            19  medium  + -    11 + (10 - 2) = 19
+        """,
+    )
+    expect_output(
+      "solve 2 3 7 --tables 2-12 --targets 42 --sentences",
+      """
+        Target  Grade   Needs  Answer
+            42  medium  ×      7 × (3 × 2) = 42
+        """,
+    )
+  })
+}
+
+test "a worksheet writes each answer as one sentence" with scenarios {
+  with_tool(() => {
+    expect_output(
+      "worksheet 2 3 6 9 --teach multiply --targets 54-56 --count 3 --seed 1 --sentences",
+      """
+        Make the Target Number                    Name: ____________________
+
+        Use each card once at most. You don't have to use them all.
+        You may use: + - × ÷
+        Every step has to give a whole number from 0 to 100.
+
+        1. Make 54 from [2] [3] [6] [9]   (easy, needs ×)
+
+           ________________________________________________________________
+
+        2. Make 56 from [2] [3] [6] [9]   (medium, needs ×)
+
+           ________________________________________________________________
+
+        3. Make 55 from [2] [3] [6] [9]   (hard, needs ×)
+
+           ________________________________________________________________
+        \u{c}
+        Answers (seed 1)
+        Each uses as few cards as possible. Other answers may be right too.
+
+            Cards    Target  Grade   Needs  Answer
+        1.  2 3 6 9      54  easy    ×      9 × 6 = 54
+        2.  2 3 6 9      56  medium  + ×    9 × 6 + 2 = 56
+        3.  2 3 6 9      55  hard    + - ×  9 × 6 + 3 - 2 = 55
+        """,
+    )
+  })
+}
+
+test "a survey has no answers to write as sentences" with scenarios {
+  with_tool(() => expect_blame("survey 1-10 --sentences", "--sentences"))
+}
+
 test "a reader that goes away ends the tool with 141" with scenarios {
   with_tool(() => {
     process = start_command("solve 3 4")

@@ -26,11 +26,15 @@ pub data Options {
 
 pub type Command =
   // print a simplest answer for each target of one hand
-  | solve(cards: CardRanges)
+  | solve(cards: CardRanges, SolveOptions)
   // rank every hand from a deck by how many puzzles it has
   | survey(cards: CardRanges, SurveyOptions)
   // print puzzles from hands that are dealt from a deck, and then their answers
   | worksheet(cards: CardRanges, WorksheetOptions)
+
+pub data SolveOptions {
+  sentences: Bool,  // print each answer as one number sentence
+}
 
 pub data SurveyOptions {
   hand: HandSize = 4,        // how many cards are in a hand
@@ -49,6 +53,7 @@ pub data WorksheetOptions {
   count: PuzzleCount = 10,   // how many puzzles to set
   seed: u32?,                // print an earlier sheet again, by the seed on its answer page
   keep_looking: Bool,        // never give up, however long it takes to find a puzzle
+  sentences: Bool,           // print each answer as one number sentence
 }
 
 pub WorksheetOptions is cli.Cli {

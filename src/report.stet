@@ -1,13 +1,15 @@
 // Lays results out as plain text.
 import unicode
+import ./answer { Answer }
 import ./puzzle { Grade, Lesson, Puzzle, Solutions }
 import ./rules { Operation, Value }
+import ./sentence { Sentence }
 import ./survey { Survey, Tally }
 import ./times_tables { TimesTable, largest_multiplier }
 
-pub fn solutions(found: Solutions) -> Text {
+pub fn solutions(found: Solutions, as_sentences: Bool) -> Text {
   Solutions { puzzles, impossible } = found
-  rows = [answer_headings] + puzzles.map(answer_cells)
+  rows = [answer_headings] + puzzles.map(puzzle => answer_cells(puzzle, as_sentences))
   var text = if puzzles.is_empty() { "" } else { unicode.format_table(rows, [:right]) }
   if not impossible.is_empty() {
     text.add("Can't be made: {impossible.map(run => "{run}").join(", ")}\n")
@@ -35,7 +37,13 @@ pub fn rankings(survey: Survey, lesson: Lesson) -> Text {
 }
 
 // Passes the question page and then the answer page to `write`, a piece at a time.
-pub fn worksheet<E>(puzzles: [Puzzle], lesson: Lesson, seed: u32, write: fn([u8]) fails E) {
+pub fn worksheet<E>(
+  puzzles: [Puzzle],
+  lesson: Lesson,
+  seed: u32,
+  as_sentences: Bool,
+  write: fn([u8]) fails E,
+) {
   require puzzles.size > 0
 
   columns = Columns.of(puzzles)
@@ -52,7 +60,7 @@ pub fn worksheet<E>(puzzles: [Puzzle], lesson: Lesson, seed: u32, write: fn([u8]
   write(answer_heading(columns, seed))
   for first in 0..puzzles.size by pieces.size * piece_size {
     lay_out(edit pieces, puzzles, first, (edit text, number, puzzle) => {
-      add_answer(edit text, columns, number, puzzle)
+      add_answer(edit text, columns, number, puzzle, as_sentences)
     })
 
     for piece in pieces { write(piece) }
@@ -150,7 +158,7 @@ fn answer_heading(columns: Columns, seed: u32) -> Text {
     + "  {"Needs".pad_end(columns.needs)}  Answer\n"
 }
 
-fn add_answer(edit text: Text, columns: Columns, number: Int, puzzle: Puzzle) {
+fn add_answer(edit text: Text, columns: Columns, number: Int, puzzle: Puzzle, as_sentence: Bool) {
   text.add("{spaces(columns.number - digit_count(number))}{number}. ")
   for card in puzzle.answer.hand { text.add(" {card}") }
   target = puzzle.answer.target
@@ -159,8 +167,17 @@ fn add_answer(edit text: Text, columns: Columns, number: Int, puzzle: Puzzle) {
   text.add("{grade_name(puzzle)}{spaces(columns.grade - grade_name(puzzle).size)} ")
   for operation in puzzle.needs { text.add(" {operation.symbol}") }
   text.add(spaces(columns.needs - needs_width(puzzle) + 2))
-  puzzle.answer.add_to(edit text)
+  add_working(edit text, puzzle.answer, as_sentence)
   text.push('\n')
+}
+
+// A target that's one of the cards has no sentence.
+fn add_working(edit text: Text, answer: Answer, as_sentence: Bool) {
+  if as_sentence and answer.steps.size > 0 {
+    Sentence.of(answer).add_to(edit text)
+  } else {
+    answer.add_to(edit text)
+  }
 }
 
 fn cards_width(puzzle: Puzzle) -> Int { puzzle.answer.hand.sum(card => digit_count(card) + 1) - 1 }
@@ -192,8 +209,10 @@ pub fn gave_up(found: Int, wanted: Int) -> Text {
 
 const answer_headings: List<Text> = ["Target", "Grade", "Needs", "Answer"]
 
-fn answer_cells(puzzle: Puzzle) -> List<Text> {
-  ["{puzzle.answer.target}", "{grade_name(puzzle)}", symbols(puzzle.needs), "{puzzle.answer}"]
+fn answer_cells(puzzle: Puzzle, as_sentence: Bool) -> List<Text> {
+  var working = ""
+  add_working(edit working, puzzle.answer, as_sentence)
+  ["{puzzle.answer.target}", "{grade_name(puzzle)}", symbols(puzzle.needs), working]
 }
 
 fn tally_row(title: Text, tally: Tally) -> List<Text> {

@@ -4,7 +4,7 @@ import ./range { Range }
 import ./rules { Rules }
 
 // Builds both pages whole, and leaves the columns to the library.
-fn plain_worksheet(puzzles: [Puzzle], lesson: Lesson, seed: u32) -> Text {
+fn plain_worksheet(puzzles: [Puzzle], lesson: Lesson, seed: u32, as_sentences: Bool) -> Text {
   var text = instructions(lesson), rows: List<List<Text>> = [["", "Cards"] + answer_headings]
   width = "{puzzles.size}".size
   for at, puzzle in puzzles {
@@ -13,7 +13,7 @@ fn plain_worksheet(puzzles: [Puzzle], lesson: Lesson, seed: u32) -> Text {
     label = "{grade_name(puzzle)}{if taught.is_empty() { "" } else { ", needs " }}{symbols(taught)}"
     text.add("\n{"{at + 1}".pad_start(width)}. Make {puzzle.answer.target} from {cards}")
     text.add("   ({label})\n\n{" ".repeat(width + 2)}{"_".repeat(64)}\n")
-    rows.push(["{at + 1}.", spaced(puzzle.answer.hand)] + answer_cells(puzzle))
+    rows.push(["{at + 1}.", spaced(puzzle.answer.hand)] + answer_cells(puzzle, as_sentences))
   }
 
   text
@@ -23,9 +23,11 @@ fn plain_worksheet(puzzles: [Puzzle], lesson: Lesson, seed: u32) -> Text {
 }
 
 fn expect_plain_layout(puzzles: [Puzzle], lesson: Lesson) {
-  var written = List<u8>()
-  worksheet(puzzles, lesson, 7, piece => written.extend(piece))
-  expect written.utf8() == plain_worksheet(puzzles, lesson, 7)
+  for as_sentences in [false, true] {
+    var written = List<u8>()
+    worksheet(puzzles, lesson, 7, as_sentences, piece => written.extend(piece))
+    expect written.utf8() == plain_worksheet(puzzles, lesson, 7, as_sentences)
+  }
 }
 
 fn lesson_puzzles(lesson: Lesson) -> List<Puzzle> {
