@@ -1,3 +1,6 @@
+import /test/plain_sentence
+import ./model { TablesLesson, WideLesson }
+import ./puzzle { Lesson, Solutions }
 import ./rules { Rules }
 import ./times_tables { TimesTable, TimesTables }
 
@@ -90,4 +93,36 @@ test "an outcome is used once, even if a card or another outcome equals it" {
   expect sentence_for("3 + 2 = 5, 4 + 1 = 5, 5 × 5 = 25") == "(3 + 2) × (4 + 1) = 25"
   expect sentence_for("3 + 2 = 5, 5 × 4 = 20, 20 - 5 = 15") == "(3 + 2) × 4 - 5 = 15"
   expect sentence_for("3 + 2 = 5, 5 - 5 = 0") == "3 + 2 - 5 = 0"
+}
+
+fn expect_plain_sentences(lesson: Lesson) {
+  hand = copy lesson.deck.last_items(min(lesson.hand_size, 6))
+  for puzzle in Solutions.of(hand, lesson.targets, lesson.rules).puzzles {
+    if puzzle.answer.steps.is_empty() { continue }
+    var text = ""
+    Sentence.of(puzzle.answer).add_to(edit text)
+    expect plain_sentence.fault(text, "{puzzle.answer}", hand, lesson.rules) is none
+  }
+}
+
+test "the plain version finds no fault with a sentence" (drawn: WideLesson) {
+  expect_plain_sentences(drawn.lesson())
+}
+
+test "it finds none within times tables either" (drawn: TablesLesson) {
+  expect_plain_sentences(drawn.lesson())
+}
+
+test "it does find the faults of wrong sentences" {
+  rules = Rules { operations: Operation.all, limit: 22 }
+  for (sentence, fault) in [
+    ("20 + 3 - 2 = 21", "it breaks a rule or misses its target"),
+    ("20 - 2 + 3 = 21", "it isn't the steps' working"),
+    ("20 + (3 - 2) = 22", "it names the wrong target"),
+  ] {
+    expect plain_sentence.fault(sentence, "3 - 2 = 1, 20 + 1 = 21", [2, 3, 20], rules) == fault
+  }
+
+  expect plain_sentence.fault("9 + (3 - 2) = 10", "3 - 2 = 1, 9 + 1 = 10", [2, 3, 9], rules)
+    == "9 + 3 - 2 would do"
 }

@@ -1,10 +1,12 @@
 // Has the built program print long worksheets, and marks each from its printed words alone, against
-// the plain version. Unlike a checksum, this can't be renewed when the layout changes.
+// the plain version. Unlike a checksum, this can't be renewed when the layout changes. Each is then
+// printed again with --sentences, and marked against the first.
 import exec
 import parallel
 import /src/rules { Operation, Rules, Value }
 import /src/times_tables { TimesTable, TimesTables }
 import ./plain
+import ./plain_sentence
 
 const television_deck = "1-10 1-10 25 50 75 100"
 
@@ -66,7 +68,9 @@ fn main() -> u8 {
   var exit_code: u8 = 0
   for order in orders {
     sheet = exec.output(order.command(), timeout: 1m)
-    faults = faults_of_sheet(sheet, order)
+    with_sentences =
+      exec.output(exec.any_command(order.command().words() + ["--sentences"]), timeout: 1m)
+    faults = faults_of_sheet(sheet, order) + faults_of_sentences(with_sentences, sheet, order)
     if faults.is_empty() { continue }
 
     Console.print("{order.command().words()[1..].join(" ")}")
@@ -98,6 +102,34 @@ fn faults_of_sheet(sheet: Str, order: Order) -> List<Text> {
 
   by_hand = rows.group_by(row => copy row.hand).values()
   faults + parallel.map(by_hand, of_hand => faults_of_hand(of_hand, order)).flatten()
+}
+
+// Only the Answer column may differ between the two sheets.
+fn faults_of_sentences(sheet: Str, with_steps: Str, order: Order) -> List<Text> {
+  (lines, step_lines) = (sheet.lines(), with_steps.lines())
+  first = step_lines.size - order.count
+  if lines.size != step_lines.size or lines[..first] != step_lines[..first] {
+    return ["--sentences changes more than the answers"]
+  }
+
+  column = step_lines[first - 1].trim_suffix("Answer").size
+  var faults = List<Text>()
+  for at in first..lines.size {
+    (start, sentence) = cut_at_column(lines[at], column)
+    (step_start, steps) = cut_at_column(step_lines[at], column)
+    row = read_row(step_lines[at]) else return ["{step_lines[at]}: it can't be read"]
+    if start != step_start { faults.push("{lines[at]}: it's not the same puzzle") }
+    if plain_sentence.fault(sentence, steps, row.hand, order.rules()) is some(fault) {
+      faults.push("{lines[at]}: {fault}")
+    }
+  }
+
+  faults
+}
+
+fn cut_at_column(line: Str, column: Int) -> (Str, Str) {
+  at = line.char_list().first_items(column).sum(char => char.utf8_size())
+  (line[..at], line[at..])
 }
 
 // The labels and the shortest answers are only true under the rules that the children are given.
