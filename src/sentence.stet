@@ -8,10 +8,15 @@ type Symbol = number(Value) | sign(Operation) | open(pair: Int) | close(pair: In
 // `working` has the steps that a child takes. With brackets left out, they may not be the answer's
 // own, so they're checked as any answer is.
 pub type Sentence { symbols: List<Symbol>, working: Answer }
+  claim steps_of(@symbols) == @working.steps
 
 // The answer has to use the outcome of every step, as a shortest one does.
 pub fn Sentence.of(answer: Answer) -> Sentence {
   require answer.steps.size > 0
+  claim result.working.hand == answer.hand
+    and result.working.target == answer.target
+    and result.working.rules == answer.rules
+  claim has_same_pieces(result.symbols, answer.steps)
 
   full = fully_bracketed(answer.steps)
   pair_count = answer.steps.size - 1
@@ -30,6 +35,22 @@ pub fn Sentence.of(answer: Answer) -> Sentence {
 
   panic("with all of its brackets, a sentence takes the answer's own steps")
 }
+
+// The symbols have each operation as often as the steps do, and just the cards that they take.
+spec fn has_same_pieces(symbols: [Symbol], steps: [Step]) -> Bool {
+  (every operation: Operation {
+    symbols.count_of(:sign(operation)) == steps.count(step => step.operation == operation)
+  })
+    and every n: Value {
+      symbols.count_of(:number(n)) == times_taken(n, steps) - times_made(n, steps[..steps.size - 1])
+    }
+}
+
+spec fn times_taken(n: Value, steps: [Step]) -> Int {
+  steps.count(step => step.left == n) + steps.count(step => step.right == n)
+}
+
+spec fn times_made(n: Value, steps: [Step]) -> Int { steps.count(step => step.outcome == n) }
 
 fn Symbol.is_kept(self, kept: Int) -> Bool {
   match self {
@@ -54,10 +75,28 @@ pub fn Sentence.add_to(self, edit text: Text) {
 // The outcome of a step that no later step has taken yet, and how it was made.
 data Part { step: Int, outcome: Value, symbols: List<Symbol> }
 
+spec fn times_written(symbol: Symbol, parts: [Part]) -> Int {
+  parts.sum(part => part.symbols.count_of(symbol))
+}
+
 // Replaces each earlier outcome by its working, in brackets.
 fn fully_bracketed(steps: [Step]) -> List<Symbol> {
+  require steps.size > 0
+  claim has_same_pieces(result, steps)
+
   var parts = List<Part>()
   for at, step in steps {
+    invariant at == 0 or parts.size > 0 and parts[parts.size - 1].outcome == steps[at - 1].outcome
+    invariant every operation: Operation {
+      times_written(:sign(operation), parts)
+        == steps[..at].count(each => each.operation == operation)
+    }
+
+    invariant every n: Value {
+      times_written(:number(n), parts) - parts.count(part => part.outcome == n)
+        == times_taken(n, steps[..at]) - times_made(n, steps[..at])
+    }
+
     var symbols = List<Symbol>()
     add_operand(edit symbols, step.left, edit parts)
     symbols.push(:sign(step.operation))
