@@ -43,6 +43,10 @@ expect_line '^1316053462 3092097$'
 "$PROGRAM" solve 3 6 25 50 75 100 --limit 4294967295 > out
 expect_line '^168750000  hard '
 
+# A sentence can take all twelve cards, and its brackets are chosen from ten pairs.
+"$PROGRAM" solve 2 2 2 2 2 2 2 3 3 3 3 3 --limit 100000 --sentences > out
+expect_line '^ *2231  hard .* \(\(3 \+ 2\) × \(2 \+ 2\) × \(3 \+ 2\) - 3\) × \(.*\) = 2231$'
+
 code=0
 "$PROGRAM" solve 2 4 --targets 7 > out || code=$?
 [ "$code" = 1 ]
