@@ -21,6 +21,21 @@ The answers follow on a page of their own:
 
 Each answer uses the fewest cards possible. A puzzle is easy if that takes one step, medium if it takes two, and hard if it takes more. It *needs* an operation if the other permitted ones can't make its target, however many of the cards they use.
 
+### Number sentences
+
+`--sentences` prints each answer as one number sentence, in `worksheet` and `solve`:
+
+    tmp/make-target worksheet 1-10 --teach multiply --count 3 --limit 50 --seed 7 --sentences
+
+The puzzles are the same, and only the Answer column changes:
+
+        Cards     Target  Grade   Needs  Answer
+    1.  4 8 9 10      40  easy    ×      10 × 4 = 40
+    2.  2 3 6 9       24  medium  ×      (6 + 2) × 3 = 24
+    3.  3 6 8 10      35  hard    - ×    8 × (10 - 6) + 3 = 35
+
+Children work out brackets first, then × and ÷, then + and -, from left to right. Brackets are left out unless a child would then miss the target or break one of your rules. So `11 + (10 - 2) = 19` keeps its brackets under `--limit 20`, since 11 + 10 is too large, and `7 × (3 × 2) = 42` does under `--tables 2-12`, since 21 × 2 isn't in them.
+
 ### Times tables
 
 `--tables` keeps every × and ÷ step to the tables that your class knows, and the question page lists them. The facts of the 5 table are 5 × 1 to 5 × 12, either way round, and the divisions that undo them. So it has 7 × 5, 35 ÷ 5 and 35 ÷ 7, but not 13 × 5 or 7 ÷ 7. Answers, grades, "needs" and counts are all judged within those tables, in all three commands.
@@ -69,6 +84,7 @@ Give cards as numbers or ranges, and repeat a number to have it twice.
 | `--limit N` | all | The largest number that may appear, as a card, a target or a step | 100 |
 | `--targets 20-50` | all | One target, or a range of them | 1 to the limit |
 | `--tables 2-5,10` | all | Only multiply and divide within these times tables, from 1 to 100. It needs × or ÷ to be permitted | any × or ÷ |
+| `--sentences` | solve, worksheet | Prints each answer as one number sentence | separate steps |
 | `--hand N` | worksheet, survey | How many cards are in a hand, from 2 to 12 | 4 |
 | `--teach divide` | worksheet, survey | Only take puzzles that need this operation | |
 | `--teach-table 7` | worksheet, survey | Only take puzzles that need this one of the `--tables`. It can't go with `--teach add` or `--teach subtract` | |
@@ -137,11 +153,12 @@ A worksheet that rates hands as they're dealt keeps about 128 MB of earlier hand
 | A puzzle that's labeled as needing a table has no answer under the teacher's rules without a step that's a fact of that table, and that uses the label's operation, if it names one. | The same |
 | `solve` gives each target an answer or says that it can't be made, and then it has no answer. | `Solutions.of` |
 | A survey counts each different hand once, with just its puzzles of each grade. It lists as many hands as were asked for, if that many have a puzzle, with the most puzzles first. No hand that's left off has more than one that's listed. | `Survey.is_exact`, in `Survey.of` |
+| A sentence has the same cards and operations as the steps that it replaces, and each as many times. | `has_same_pieces`, in `Sentence.of` |
 | Blocks, lanes and sums are never given a limit that they can't hold, or any times tables. | Their `proved require`s |
 
 The first four speak of any list of steps that a child could write (`solves`, in `src/answer.stet`). A survey's counts speak of `can_make`, in `src/solvable.stet`, which is proved to mean the same. The proofs go down to the bits of each shift and shuffle, and cover the sharing of tables between hands and cores.
 
-**Checked on every answer, by a check that's proved exact.** No answer uses a card twice, or one that isn't in the hand. Every step is right, uses a permitted operation, and gives a whole number from 0 to the limit. With `--tables`, every × or ÷ step is a fact of a listed table. The last step gives the target. The program would stop before it printed an answer that failed this check.
+**Checked on every answer, by a check that's proved exact.** No answer uses a card twice, or one that isn't in the hand. Every step is right, uses a permitted operation, and gives a whole number from 0 to the limit. With `--tables`, every × or ÷ step is a fact of a listed table. The last step gives the target. The program would stop before it printed an answer that failed this check. With `--sentences`, the steps that a child takes to work out the sentence have to pass it too. Reading those steps from the sentence is only tested.
 
 **Checked when the program is built.** The patterns by which blocks and lanes multiply and divide, and a few smaller constants, are checked in full. The build fails if one is wrong, and the proofs start from that. The compiler also checks that choosing a sheet's puzzles can't read the clock or count the cores.
 
@@ -153,9 +170,10 @@ The first four speak of any list of steps that a child could write (`solves`, in
 - A worksheet gives up as described above, and otherwise ends as it would with `--keep-looking`. The two to five seconds are measured, by `slow/give_up_times.sh`, and a busy computer takes longer.
 - Hands and surveys above the limits are refused, and no others.
 - Of the answers with the fewest cards, the gentlest is printed.
+- A sentence keeps its steps' numbers and signs in order, and has no brackets that could be left out. `--sentences` changes nothing but the Answer column.
 - Lower cards win a tie in a survey.
 - The command line is read correctly, and the pages show the teacher's rules, and the answers, grades, labels and counts that were worked out.
 
 The tests compare `solve`, surveys and worksheets with a plain version that tries every step, on generated hands of two to nine cards with limits up to 1,100, and within times tables on hands of two to six with limits up to 1,300. That one is itself compared with another that plays out every possible game, for up to five cards. The faster ways are also compared with the general tables, including on both sides of each limit at which the program changes its way.
 
-`test/sheets.stet` has the built program print thirteen long worksheets, three of them with times tables, and marks each from its printed words against the plain version. `test/scarce.sh` checks that narrow lessons on the cards 1 to 100 promptly get a sheet or the right shortage. `test/give_up.sh` and `test/keep_looking.sh` check which lessons give up, and `test/oversize.sh` that too many cards are refused at once. `test/tables.sh` checks that sheets of 30 and surveys from `1-20` take under a second with times tables, in hands of four. `test/run.sh` checks the last four of the timed runs against what the general tables gave, and a survey of six cards against the known number of solvable games in Countdown's numbers round.
+`test/sheets.stet` has the built program print thirteen long worksheets, three of them with times tables, and marks each from its printed words against the plain version. It then prints each with `--sentences`, and `test/plain_sentence.stet` marks those against the steps, as it does for generated hands. `test/scarce.sh` checks that narrow lessons on the cards 1 to 100 promptly get a sheet or the right shortage. `test/give_up.sh` and `test/keep_looking.sh` check which lessons give up, and `test/oversize.sh` that too many cards are refused at once. `test/tables.sh` checks that sheets of 30 and surveys from `1-20` take under a second with times tables, in hands of four. `test/run.sh` checks the last four of the timed runs against what the general tables gave, and a survey of six cards against the known number of solvable games in Countdown's numbers round.
