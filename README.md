@@ -144,21 +144,23 @@ A worksheet that rates hands as they're dealt keeps about 128 MB of earlier hand
 
 ## What's proved, and what isn't
 
-**Proved,** for any cards, operations, limit and times tables, and for the general tables, blocks, lanes and sums alike:
+An *answer* here is any list of steps that keeps to your operations, limit and times tables, with no fractions or negative numbers. A child who goes outside those may do better. With `--tables 2,5,10`, making 26 from 2, 13 and 15 takes three cards and needs subtraction, since 13 × 2 isn't in those tables.
+
+**Proved,** for any cards and rules, whichever of the ways above the program takes:
 
 | Promise | Claim |
 |-|-|
 | No child can find an answer with fewer cards than the one that `solve` or a worksheet gives. | `Puzzle.is_honest`, in `Solutions.of` and `worksheet.choose` |
-| A puzzle is labeled as needing an operation exactly if every answer under the teacher's rules uses it. | The same |
-| A puzzle that's labeled as needing a table has no answer under the teacher's rules without a step that's a fact of that table, and that uses the label's operation, if it names one. | The same |
-| `solve` gives each target an answer or says that it can't be made, and then it has no answer. | `Solutions.of` |
-| A survey counts each different hand once, with just its puzzles of each grade. It lists as many hands as were asked for, if that many have a puzzle, with the most puzzles first. No hand that's left off has more than one that's listed. | `Survey.is_exact`, in `Survey.of` |
+| An operation is listed under Needs exactly if every answer to the puzzle uses it. | The same |
+| If a puzzle is labeled as needing a table, every answer uses a fact of that table. If the label names × or ÷ too, that fact uses it. The fact may be in another table as well, as 7 × 2 is. | The same |
+| `solve` answers every target that has an answer, and says that the rest can't be made. | `Solutions.of` |
+| A survey counts each different hand once, and its counts of easy, medium and hard puzzles are exact. It lists as many hands as were asked for, if that many have a puzzle, with the most puzzles first. No hand that's left off has more than one that's listed. | `Survey.is_exact`, in `Survey.of` |
 | A sentence has the same cards and operations as the steps that it replaces, and each as many times. | `has_same_pieces`, in `Sentence.of` |
-| Blocks, lanes and sums are never given a limit that they can't hold, or any times tables. | Their `proved require`s |
+| The faster ways (blocks, lanes and sums) are only taken for limits that they can hold, and never with `--tables`. | Their `proved require`s |
 
-The first four speak of any list of steps that a child could write (`solves`, in `src/answer.stet`). A survey's counts speak of `can_make`, in `src/solvable.stet`, which is proved to mean the same. The proofs go down to the bits of each shift and shuffle, and cover the sharing of tables between hands and cores.
+The first four claims define an answer by `solves`, in `src/answer.stet`. A survey's counts go by `can_make`, in `src/solvable.stet`, which is proved to mean the same. The proofs go down to the bits of each shift and shuffle, and cover the sharing of tables between hands and cores.
 
-**Checked on every answer, by a check that's proved exact.** No answer uses a card twice, or one that isn't in the hand. Every step is right, uses a permitted operation, and gives a whole number from 0 to the limit. With `--tables`, every × or ÷ step is a fact of a listed table. The last step gives the target. The program would stop before it printed an answer that failed this check. With `--sentences`, the steps that a child takes to work out the sentence have to pass it too. Reading those steps from the sentence is only tested.
+**Checked on every answer, by a check that's proved exact.** No answer uses a card twice, or one that isn't in the hand. Every step is right, uses a permitted operation, and gives a whole number from 0 to the limit. With `--tables`, every × or ÷ step is a fact of a listed table. The last step gives the target. The program would stop before it printed an answer that failed this check. With `--sentences`, the program works each sentence out, and those steps have to pass the check too. That it reads brackets and the order of operations as a child would is only tested.
 
 **Checked when the program is built.** The patterns by which blocks and lanes multiply and divide, and a few smaller constants, are checked in full. The build fails if one is wrong, and the proofs start from that. The compiler also checks that choosing a sheet's puzzles can't read the clock or count the cores.
 
