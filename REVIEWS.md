@@ -32,3 +32,27 @@ These look deliberate, or are named in README.md or NOTES.md, but could trip up 
 - **Giving up can take longer than "about five seconds" with tables and eight cards.** `worksheet 1-50 --hand 8 --tables 2-12 --teach-table 7 --teach divide --targets 97 --seed 1` took 6 to 11 s in four runs. This machine's times were unsteady, and the lessons in `slow/give_up_times.sh` took 3.5 to 8 s, so I don't count it as a bug.
 - **A sheet of rare puzzles can be silent for a long time,** since each puzzle restarts the count. I stopped `worksheet 100-999 --ops add,multiply,divide --limit 1000 --teach divide --targets 950 --grade hard --count 100 --seed 1` after 30 s.
 - **Huge cards are slow as well as large.** `solve 4294967295 1 2 --limit 4294967295` took 64 s and 7.5 GB to print under a kilobyte.
+
+## 2027-01-09, second review, at efac201
+
+I looked where the review above didn't, and found no wrong answer, label, grade or count, and no panic. I found one more slow case. The code hasn't changed, so the three bugs above still stand.
+
+### What I tried
+- About 11,500 random command lines against older builds, for rule 8: the first finished version (077bb84), or with `--tables` the one before sentences (1bf0c38). I also ran each in a build without AVX-512. Every output, message and exit code was the same, byte for byte. Six timed runs were as fast as before sentences and tables, within this machine's noise.
+- About 2,000 lessons, with 400,000 answers, against a separate model: hands of 10 to 12 cards, limits from 65,537 to 10,000,000, and long sheets in hands of four to eight. It marked the steps, fewest cards, labels, shortages, the tie that smaller numbers break, and each sentence's order and brackets. All agreed.
+- 90 lessons with no puzzles, on decks with many repeats, zeros or gaps, and about 50 timed runs, most with large hands or high limits.
+- A reader that waits 75 s, a non-blocking pipe, an output file that's cut short, a closed or full standard error, and signals during the work and the printing. A random seed printed its sheet again, with the cards in another order. I also tried options on both sides of the command, mistyped lists and numbers, and README.md's counts of 6 and 1,668.
+
+### Bugs, worst first
+1. **A sheet of easy puzzles takes minutes with large hands and a high limit.** Few teachers would ask for this.
+   - Input: `worksheet 1-20 --hand 12 --limit 1000000 --grade easy --count 30 --seed 1`.
+   - Right: the sheet in seconds. Every puzzle takes one step, so no target can be above 20 × 19. Adding `--targets 1-380` prints the same sheet, byte for byte, in 0.9 s.
+   - Seen: the right sheet, after 269 s of silence on four cores. With the default of ten puzzles it took 78 and 82 s, against 0.1 s.
+
+### For the owner to decide
+- **Small cards take gigabytes if the limit is set as high as it goes,** which is the only way to ask for no limit. README.md says that memory grows with the totals, but its example is "cards in the billions".
+  - `worksheet 1-100 --hand 7 --targets 100-999 --limit 4294967295 --seed 1` took 90 to 100 s and over 7 GB. With `--limit 100000`, it sets the same puzzles and answers in 0.1 s and 16 MB.
+  - I stopped `solve 11 23 37 45 58 62 79 94 --targets 100-999 --limit 4294967295` at 12 GB, after 15 s. With `--limit 100000` it takes 0.1 s.
+- **A list with spaces quietly adds cards.** `worksheet 1-10 --tables 2 5 10 --count 30 --seed 1` keeps to the 2 table alone, and adds a second 5 and 10 to the deck, so it sets `[2] [5] [5] [10]`. The question page does list only the 2 table. Likewise `solve 2 3 --targets 5 6` takes 6 as a card, and `solve` never shows the hand.
+- **A sheet can give up on a deck that `survey` settles sooner.** `worksheet 1-100 --hand 5 --ops add --limit 1000 --targets 490 --count 1` gave up after 6 to 7 s with each of three seeds, saying "0 of the 1 puzzles". The same survey takes 3 s, and `--keep-looking` printed the sheet in 22 s. README.md allows this.
+- **Giving up can take longer than "about five seconds" without tables too.** `worksheet 50-100 50-100 --hand 7 --teach multiply --grade easy --targets 97 --seed 1` took 9 s in each of three runs. The 54 lessons that gave up took 3.4 to 12 s. This machine took about 1.7 times README.md's time for `survey 1-222 --limit 1000`, so I don't count it as a bug either.
