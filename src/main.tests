@@ -239,6 +239,33 @@ test "the question page lists each table once, rising, even above the limit" wit
   })
 }
 
+// 4 × 3 = 12 would beat both the answer and the label.
+test "the question page tells children to keep to the times tables" with scenarios {
+  with_tool(() => {
+    expect_output(
+      "worksheet 1 3 4 6 --tables 2,5,10 --teach subtract --targets 12 --count 1 --seed 1",
+      """
+        Make the Target Number                    Name: ____________________
+
+        Use each card once at most. You don't have to use them all.
+        You may use: + - × ÷
+        Only use these times tables (up to × 12): 2, 5, 10
+        Every step has to give a whole number from 0 to 100.
+
+        1. Make 12 from [1] [3] [4] [6]   (medium, needs -)
+
+           ________________________________________________________________
+        \u{c}
+        Answers (seed 1)
+        Each uses as few cards as possible. Other answers may be right too.
+
+            Cards    Target  Grade   Needs  Answer
+        1.  1 3 4 6      12  medium  -      3 - 1 = 2, 6 × 2 = 12
+        """,
+    )
+  })
+}
+
 test "a shortage is judged under the times tables" with scenarios {
   with_tool(() => {
     expect_complaint(
