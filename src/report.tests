@@ -1,7 +1,8 @@
-import ./model { WideLesson }
+import ./model { TablesLesson, WideLesson }
 import ./puzzle { Setter }
 import ./range { Range }
 import ./rules { Rules }
+import ./times_tables { TimesTables }
 
 // Builds both pages whole, and leaves the columns to the library.
 fn plain_worksheet(puzzles: [Puzzle], lesson: Lesson, seed: u32, as_sentences: Bool) -> Text {
@@ -53,4 +54,40 @@ test "a sheet of many pieces, with narrow and wide rows" {
   kinds = lesson_puzzles(lesson) + setter.puzzles([2, 3], lesson.targets)
   count = each(1, piece_size, 8 * piece_size + 1)
   expect_plain_layout(List.filled_by(count, at => kinds[at % kinds.size]), lesson)
+}
+
+// A child only keeps to what the page says that they may, must or mustn't do.
+fn rules_told_by(page: Str) -> Rules {
+  var told = Rules { operations: Operation.all, limit: 4_294_967_295 }
+  for line in page.lines() {
+    if line.strip_prefix("You may use: ") is some(listed) {
+      told.operations = Operation.all.filter(operation => listed.words().has(operation.symbol))
+    } else if line.strip_prefix("Only use these times tables (up to × 12): ") is some(listed) {
+      known = listed.split(',').map(table => TimesTable(number_in(table)))
+      told.times_tables = Frozen.of(TimesTables { known })
+    } else if line.strip_prefix("Every step has to give a whole number from 0 to ") is some(limit) {
+      told.limit = number_in(limit)
+    }
+  }
+
+  told
+}
+
+fn number_in(text: Str) -> Int {
+  text.trim().trim_suffix(".").to_int() else panic("it's a number")
+}
+
+fn expect_page_to_tell_rules(lesson: Lesson) {
+  page = instructions(lesson)
+  expect page.contains("\nUse each card once at most. You don't have to use them all.\n")
+  for puzzle in lesson_puzzles(lesson) { expect puzzle.answer.rules == rules_told_by(page) }
+}
+
+// Answers and labels are proved against their own rules, so these have to be the child's.
+test "the question page tells every rule that its puzzles are judged by" (
+  drawn: WideLesson,
+  with_tables: TablesLesson,
+) {
+  expect_page_to_tell_rules(drawn.lesson())
+  expect_page_to_tell_rules(with_tables.lesson())
 }
