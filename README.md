@@ -38,7 +38,7 @@ Children work out brackets first, then × and ÷, then + and -, from left to rig
 
 ### Times tables
 
-`--tables` keeps every × and ÷ step to the tables that your class knows, and the question page lists them. The facts of the 5 table are 5 × 1 to 5 × 12, either way round, and the divisions that undo them. So it has 7 × 5, 35 ÷ 5 and 35 ÷ 7, but not 13 × 5 or 7 ÷ 7. Answers, grades, "needs" and counts are all judged within those tables, in all three commands.
+`--tables` keeps every × and ÷ step to the tables that your class knows, and the question page tells children to use only those. The facts of the 5 table are 5 × 1 to 5 × 12, either way round, and the divisions that undo them. So it has 7 × 5, 35 ÷ 5 and 35 ÷ 7, but not 13 × 5 or 7 ÷ 7. Answers, grades, "needs" and counts are all judged within those tables, in all three commands.
 
 To practise one of them, add `--teach-table`:
 

@@ -234,7 +234,8 @@ test "the question page lists each table once, rising, even above the limit" wit
   with_tool(() => {
     sheet = run_command("worksheet 1-10 --tables 7 --tables 100,10,2-5,3,1 --limit 20").stdout
     expect sheet.contains(
-      "You may use: + - × ÷\nTimes tables (up to × 12): 1, 2, 3, 4, 5, 10, 100\nEvery step"
+      "You may use: + - × ÷\n"
+        + "Only use these times tables (up to × 12): 1, 2, 3, 4, 5, 10, 100\nEvery step"
     )
   })
 }
@@ -317,7 +318,7 @@ test "a worksheet teaches a table" with scenarios {
 
         Use each card once at most. You don't have to use them all.
         You may use: + - × ÷
-        Times tables (up to × 12): 2, 3, 4, 5, 7, 10
+        Only use these times tables (up to × 12): 2, 3, 4, 5, 7, 10
         Every step has to give a whole number from 0 to 100.
 
         1. Make 28 from [2] [3] [4] [7]   (easy, needs the 7 times table)
@@ -348,7 +349,7 @@ test "a worksheet teaches dividing by a table" with scenarios {
 
         Use each card once at most. You don't have to use them all.
         You may use: + - × ÷
-        Times tables (up to × 12): 2, 7
+        Only use these times tables (up to × 12): 2, 7
         Every step has to give a whole number from 0 to 100.
 
         1. Make 8 from [2] [7] [56]   (easy, needs ÷ from the 7 times table)

@@ -101,10 +101,11 @@ fn Columns.of(puzzles: [Puzzle]) -> Columns {
   columns
 }
 
+// This has to tell children every rule that the answers and labels are judged by.
 fn instructions(lesson: Lesson) -> Text {
   tables_line = if lesson.rules.times_tables is some(tables) {
     listed = tables.known.map(table => "{table}").join(", ")
-    "Times tables (up to × {largest_multiplier}): {listed}\n"
+    "Only use these times tables (up to × {largest_multiplier}): {listed}\n"
   } else {
     ""
   }

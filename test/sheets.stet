@@ -138,7 +138,7 @@ fn states_rules(page: Str, order: Order) -> Bool {
   permitted = lines
     .filter_map(line => line.strip_prefix("You may use: "))
     .flat_map(symbols => symbols.words().filter_map(read_symbol))
-  tables = lines.filter_map(line => line.strip_prefix("Times tables (up to × 12): "))
+  tables = lines.filter_map(line => line.strip_prefix("Only use these times tables (up to × 12): "))
   permitted == order.operations
     and tables.join("\n") == (order.table_list() else "")
     and lines.has("Every step has to give a whole number from 0 to {order.limit}.")
