@@ -181,6 +181,35 @@ test "a wrong command line is refused" with scenarios {
   })
 }
 
+const cards_apart = "give the cards together, with no option between them"
+  + " (lists take commas, as in --tables 2,5,10)"
+
+test "a list with spaces doesn't add to the cards" with scenarios {
+  arguments = each(
+    "worksheet 1-10 --tables 2 5 10 --count 30 --seed 1",
+    "solve 2 3 --targets 5 6",
+    "survey 1-5 --hand=3 6-10",
+  )
+
+  with_tool(() => expect_complaint(arguments, 2, cards_apart))
+}
+
+test "options may come on both sides of the cards" with scenarios {
+  with_tool(() => {
+    expect_output(
+      "--limit 50 solve --ops add,multiply 2 3-4 --targets 10-14",
+      """
+        Target  Grade   Needs  Answer
+            10  medium  + ×    3 × 2 = 6, 6 + 4 = 10
+            11  medium  + ×    4 × 2 = 8, 8 + 3 = 11
+            12  easy    ×      4 × 3 = 12
+            14  medium  + ×    4 + 3 = 7, 7 × 2 = 14
+        Can't be made: 13
+        """,
+    )
+  })
+}
+
 test "a deck that's given for a hand is refused" with scenarios {
   with_tool(() => {
     for arguments in ["solve 1-12 1", "solve 1-20 --targets 3"] {
