@@ -210,6 +210,49 @@ test "options may come on both sides of the cards" with scenarios {
   })
 }
 
+// Reads the options from the command's help, so that a new one is tried too.
+fn option_spellings(command: Str) -> List<Text> {
+  help = run_command("{command} --help").stdout
+  help.lines().filter(line => line.starts_with("  --")).flat_map(line => {
+    (name, placeholder) = line.trim().cut_text("  ").0.cut(' ')
+    var spellings: List<Text> = [name]
+    if placeholder is not none {
+      spellings = ["{name} {sample_value(name)}", "{name}={sample_value(name)}"]
+    }
+
+    spellings
+  })
+}
+
+// Most of them could pass for cards.
+table sample_value(option: Str) -> Str {
+  "--ops"     => "add,multiply"
+  "--teach"   => "multiply"
+  "--grade"   => "easy"
+  "--limit"   => "50"
+  "--targets" => "6-20"
+  else        => "3"
+}
+
+test "any option may come before or after the cards, and none between them" with scenarios {
+  command = each("solve", "survey", "worksheet")
+  settings = if command == "worksheet" { "--count 2 --seed 1 --tables 3" } else { "--tables 3" }
+  with_tool(() => {
+    spellings = option_spellings(command)
+    expect spellings.has("--limit 50")
+    for option in spellings {
+      start = "{command} {settings}"
+      expected = run_command("{start} 3 4-6 3 {option}")
+      expect expected.exit_code == 0
+      expect run_command("{start} {option} 3 4-6 3") == expected
+      expect run_command("{start} {option} 3 -- 4-6 3") == expected
+      expect_complaint("{start} 3 {option} 4-6 3", 2, cards_apart)
+      expect_complaint("{start} 3 4-6 {option} -- 3", 2, cards_apart)
+      expect_complaint("{start} {option} 3 {option} 4-6 3 {option}", 2, cards_apart)
+    }
+  })
+}
+
 test "a deck that's given for a hand is refused" with scenarios {
   with_tool(() => {
     for arguments in ["solve 1-12 1", "solve 1-20 --targets 3"] {
