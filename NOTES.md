@@ -24,6 +24,7 @@
 - The limit covers cards and targets too, so one that's above it is refused.
 - A grade goes by the number of steps in the shortest answer: one is easy, two are medium, and more are hard.
 - Of a repeated option, the last one counts, so `--ops add --ops subtract` permits only subtraction.
+- `--` isn't an option, so it may come between two cards.
 - A sheet may repeat a target with another hand.
 - Numbers go from 0 to 4,294,967,295. Zero can be a card, a target or the outcome of a step, but nothing is divided by it.
 - Of the answers with the fewest cards, the gentlest is printed. Each step counts 0 for +, 1 for -, 2 for × and 3 for ÷, and the lowest sum wins. Smaller numbers break a tie.

@@ -76,7 +76,9 @@ With `--keep-looking` it never gives up, and may take hours or more. A sheet tha
 
 ## Options
 
-Give cards as numbers or ranges, and repeat a number to have it twice.
+Give cards as numbers or ranges, and repeat a number to have it twice. Give them together: options may come before the cards, after them or both, but an option between two cards is refused.
+
+Lists take commas, as in `--tables 2,5,10`. **Take care with a list that comes just before the cards.** `worksheet --tables 2 5 10 1-10` can't be told from a right command line, so it keeps to the 2 table alone, and adds a 5 and a 10 to the deck.
 
 | Option | Commands | Meaning | Default |
 |-|-|-|-|

@@ -5,7 +5,9 @@
 import cli
 import io
 import system
-import ./options { Conflict, Options, SolveOptions, SurveyOptions, WorksheetOptions }
+import ./options {
+  Conflict, Options, SolveOptions, SurveyOptions, WorksheetOptions, check_cards_are_together,
+}
 import ./puzzle { Grade, Solutions }
 import ./range { Range }
 import ./report
@@ -25,6 +27,7 @@ fn main() -> u8 {
 }
 
 fn run(options: Options) -> u8 {
+  check_cards_are_together(Env.args().map(argument => "{argument}"))
   match options.command {
     :solve(cards, choices) => solve(options, cards, choices)
     :survey(cards, choices) => survey_deck(options, cards, choices)

@@ -76,6 +76,31 @@ pub type CardRanges = List<Range> where it.size > 0
 // A command line whose parts are each well formed, but don't fit together.
 pub data Conflict { message: Text }
 
+// The options that take no value.
+const flags: List<Text> = ["--keep-looking", "--sentences"]
+
+// `cli` gathers cards from anywhere on the line, so it takes the 5 of `--tables 2 5` for one. These
+// are arguments that it has accepted.
+pub fn check_cards_are_together(arguments: [Text]) {
+  var operand_count = 0, is_value_next = false, have_cards_ended = false
+  for argument in arguments {
+    if argument == "--" { continue }
+    if argument.starts_with("--") {
+      is_value_next = not argument.contains("=") and not flags.has(argument)
+      have_cards_ended = operand_count > 1  // The first operand is the command.
+    } else if is_value_next {
+      is_value_next = false
+    } else if have_cards_ended {
+      fail Conflict {
+        message: "give the cards together, with no option between them"
+          + " (lists take commas, as in --tables 2,5,10)",
+      }
+    } else {
+      operand_count += 1
+    }
+  }
+}
+
 pub fn Options.rules(self) -> Rules {
   operations = if @operations is some(chosen) { chosen.permitted } else { Operation.all.list() }
   if @tables is not none and not operations.any(operation => operation.scales()) {
