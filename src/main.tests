@@ -516,6 +516,17 @@ test "a table that can't be taught is refused" with scenarios {
   })
 }
 
+test "a table that's far out of range is told the range of tables" with scenarios {
+  lesson = "{each("survey", "worksheet")} 1-10 --tables 2"
+  with_tool(() => {
+    for taught in [
+      "--teach-table 258", "--teach-table=-1", "--teach-table 0", "--teach-table 101",
+    ] {
+      expect_complaint("{lesson} {taught}", 2, "--teach-table must be 1 to 100 (see --help)")
+    }
+  })
+}
+
 test "solve writes each answer as one sentence" with scenarios {
   with_tool(() => {
     expect_output(
