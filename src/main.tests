@@ -527,6 +527,36 @@ test "a table that's far out of range is told the range of tables" with scenario
   })
 }
 
+// Returns why an option's value is refused, if it is.
+fn refusal(command: Str, option: Str, value: Int) -> Text? {
+  _ = cli.parse<Options>("make-target", [command, "1", "{option}={value}"]) catch e { return "{e}" }
+
+  none
+}
+
+// A range is only true if both its ends are taken, and the numbers beyond them aren't.
+fn expect_true_range(message: Str, command: Str, option: Str) {
+  ends = message.words().filter_map(word => word.trim_suffix(",").to_int())
+  for at, end in ends {
+    expect refusal(command, option, end) is none
+    expect refusal(command, option, if at == 0 { end - 1 } else { end + 1 }) is not none
+  }
+}
+
+test "a message that gives an option's range gives the true one" with scenarios {
+  powers = List.filled_by(63, exponent => 1 << exponent)
+  command = each("solve", "survey", "worksheet")
+  with_tool(() => {
+    for spelling in option_spellings(command) {
+      (option, some(_)) = spelling.cut('=') else continue
+      for value in powers + powers.map(power => -power) {
+        message = refusal(command, option, value) else continue
+        expect_true_range(message, command, option)
+      }
+    }
+  })
+}
+
 test "solve writes each answer as one sentence" with scenarios {
   with_tool(() => {
     expect_output(
