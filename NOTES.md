@@ -18,6 +18,7 @@
 11. A sentence comes to its target, with the same cards and operations as the steps that it replaces. Rules 1, 2 and 9 cover the steps that a child takes to work it out: brackets first, then × and ÷, then + and -, from left to right.
 12. With the same seed and other options, a sheet has the same puzzles with or without `--sentences`.
 13. The question page tells children every rule by which its labels and answers are judged.
+14. A message that gives an option's range gives the true one.
 
 ## Other rules
 - "Needs" is judged under the teacher's operations, limit and times tables. A puzzle needs multiplication if the other permitted operations can't make its target, with any of its cards, within the limit and the tables, and without fractions or negative numbers.

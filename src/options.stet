@@ -6,7 +6,7 @@ import ./puzzle { Grade, Lesson }
 import ./range { Range }
 import ./rules { Operation, Rules, Value }
 import ./survey { RowCount }
-import ./times_tables { TimesTable, TimesTables }
+import ./times_tables { TimesTable, TimesTables, largest_table }
 
 // The owner set these two, so that a slip on the command line can't hang or crash the program.
 const max_hand_size = 12
@@ -37,23 +37,23 @@ pub data SolveOptions {
 }
 
 pub data SurveyOptions {
-  hand: HandSize = 4,        // how many cards are in a hand
-  teach: Operation?,         // only count the puzzles that need this operation
-  teach_table: TimesTable?,  // only count the puzzles that need this one of the --tables
-  top: RowCount = 10,        // how many hands to list
+  hand: HandSize = 4,         // how many cards are in a hand
+  teach: Operation?,          // only count the puzzles that need this operation
+  teach_table: TableNumber?,  // only count the puzzles that need this one of the --tables
+  top: RowCount = 10,         // how many hands to list
 }
 
 pub SurveyOptions is cli.Cli { teach as "--teach", teach_table as "--teach-table N" }
 
 pub data WorksheetOptions {
-  hand: HandSize = 4,        // how many cards are in a hand
-  teach: Operation?,         // only set puzzles that need this operation
-  teach_table: TimesTable?,  // only set puzzles that need this one of the --tables
-  grade: Grade?,             // only set puzzles of this grade
-  count: PuzzleCount = 10,   // how many puzzles to set
-  seed: u32?,                // print an earlier sheet again, by the seed on its answer page
-  keep_looking: Bool,        // never give up, however long it takes to find a puzzle
-  sentences: Bool,           // print each answer as one number sentence
+  hand: HandSize = 4,         // how many cards are in a hand
+  teach: Operation?,          // only set puzzles that need this operation
+  teach_table: TableNumber?,  // only set puzzles that need this one of the --tables
+  grade: Grade?,              // only set puzzles of this grade
+  count: PuzzleCount = 10,    // how many puzzles to set
+  seed: u32?,                 // print an earlier sheet again, by the seed on its answer page
+  keep_looking: Bool,         // never give up, however long it takes to find a puzzle
+  sentences: Bool,            // print each answer as one number sentence
 }
 
 pub WorksheetOptions is cli.Cli {
@@ -72,6 +72,9 @@ pub type Limit = Int where 1 <= it < 1 << 32
 pub type HandSize = Int where 2 <= it <= max_hand_size
 pub type PuzzleCount = Int where it >= 1
 pub type CardRanges = List<Range> where it.size > 0
+
+// It's not a TimesTable, since `cli` would give a byte's range for a number that doesn't fit one.
+pub type TableNumber = Int where 1 <= it <= largest_table
 
 // A command line whose parts are each well formed, but don't fit together.
 pub data Conflict { message: Text }
@@ -142,7 +145,7 @@ pub fn Options.lesson(
   ranges: [Range],
   hand_size: HandSize,
   taught: Operation?,
-  taught_table: TimesTable?,
+  table_number: TableNumber?,
 ) -> Lesson {
   deck = @cards(ranges)
   if hand_size > deck.size {
@@ -152,6 +155,7 @@ pub fn Options.lesson(
   }
 
   rules = @rules()
+  taught_table = table_number.map(number => TimesTable(number))
   if taught_table is some(table) { @check_taught_table(table, taught) }
   if taught is some(operation) and not rules.permits(operation) {
     fail Conflict { message: "{operation.noun} is being taught, but isn't permitted (see --ops)" }
