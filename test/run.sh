@@ -47,6 +47,14 @@ expect_line '^168750000  hard '
 "$PROGRAM" solve 2 2 2 2 2 2 2 3 3 3 3 3 --limit 100000 --sentences > out
 expect_line '^ *2231  hard .* \(\(3 \+ 2\) × \(2 \+ 2\) × \(3 \+ 2\) - 3\) × \(.*\) = 2231$'
 
+# The order of the search chooses between equally gentle answers, and that choice mustn't change.
+for hand in 1-7 "0 1 1 2 2 3 12" "2 2 2 4 4 8 16" "3 6 25 50 75 100" "5 7 35 49 70 245"; do
+  for rules in "" --ops=add,multiply --ops=subtract,divide --ops=multiply,divide --tables=2-7; do
+    for limit in 250 5000; do "$PROGRAM" solve $hand $rules --limit $limit --targets 0-$limit; done
+  done
+done | cksum > out
+expect_line '^144846189 1648660$'
+
 code=0
 "$PROGRAM" solve 2 4 --targets 7 > out || code=$?
 [ "$code" = 1 ]
