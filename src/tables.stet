@@ -99,6 +99,7 @@ pub fn Tables.reach(self, hand: Cards, targets: Range) -> Reach {
 }
 
 pub fn Tables.totals(self, cards: Cards) -> read Bitset {
+  from self
   claim is_table(result, cards, @rules)
 
   @by_cards.get(cards) else panic("a table is built before those of larger subsets")
