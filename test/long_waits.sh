@@ -25,4 +25,6 @@ expect_within 10 "1928126893 11193502" solve 2-10 --limit 100000 --ops subtract,
 expect_within 6 "3418160842 11865438" solve 2 3 5 7 11 13 17 19 --limit 100000
 expect_within 35 "2814213016 1460919" solve 1 10 100 1000 10000 100000 1000000 --limit 10000000
 
+expect_within 6 "1048137987 2620" worksheet 1-20 --hand 12 --limit 1000000 --grade easy --seed 1
+
 exit "$failed"
