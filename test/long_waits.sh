@@ -27,4 +27,19 @@ expect_within 35 "2814213016 1460919" solve 1 10 100 1000 10000 100000 1000000 -
 
 expect_within 6 "1048137987 2620" worksheet 1-20 --hand 12 --limit 1000000 --grade easy --seed 1
 
+# A sheet doesn't wait for answers that are longer than its grade's, whatever it teaches.
+expect_sheet() {
+  expected=$1
+  shift
+  expect_within 10 "$expected" worksheet "$@" --seed 1
+}
+
+high="1-20 --limit 1000000"
+expect_sheet "2395506580 2775" $high --hand 11 --grade medium
+expect_sheet "2070539105 2749" $high --hand 12 --grade easy --teach multiply
+expect_sheet "1221442776 2781" $high --hand 11 --grade medium --teach multiply --sentences
+expect_sheet "2787367128 2509" $high --hand 10 --grade easy --targets 300-1000000 --keep-looking
+expect_sheet "2554891053 2719" 100-999 --limit 1000000 --hand 9 --grade easy
+expect_sheet "1319557144 2316" 1-100 --limit 100000000 --hand 7 --grade easy
+
 exit "$failed"
