@@ -54,6 +54,13 @@ pub spec fn are_needed(facts: Facts, answer: Answer) -> Bool {
   }
 }
 
+// How many cards a puzzle of the grade takes. A hard one may take the whole hand.
+pub table cards_for(grade: Grade) -> Size? {
+  :easy   => 2
+  :medium => 3
+  :hard   => none
+}
+
 pub fn Puzzle.grade(self) -> Grade? { grade_of(@answer.steps.size) }
 
 // What a teacher wants from the hands of a deck. If an operation or a table is being taught, a
@@ -276,6 +283,35 @@ pub fn Setter.pool(edit self, hand: Cards, targets: Range, taught: Operation?) -
   }
 
   Pool.of(@tables.explore(hand, targets), excluded)
+}
+
+// The same, but it may leave out the other grades, and the tables that only they need.
+pub fn Setter.pool_for(
+  edit self,
+  grade: Grade,
+  hand: Cards,
+  targets: Range,
+  taught: Operation?,
+) -> Pool {
+  claim @rules() == old @rules()
+
+  card_count = cards_for(grade) else return @pool(hand, targets, taught)
+  reach = @tables.explore_until(hand, targets, so_far => so_far.by_steps.size == card_count)
+  made = reach.by_steps.get(card_count - 1) else return Pool()
+
+  // An answer of any length shows that what's taught isn't needed.
+  excluded = if edit @without_facts is some(without) {
+    without.tables.explore_for(hand, targets, made)
+  } else if taught is some(operation) {
+    @without[Int(operation)].explore_for(hand, targets, made)
+  } else {
+    Bitset()
+  }
+
+  var pool = Pool()
+  pool.by_grade[Int(grade)].add_all(made)
+  pool.remove_all(excluded)
+  pool
 }
 
 // Returns a puzzle for each of the targets that the hand can make, in rising order.

@@ -5,7 +5,7 @@ import ./block { block_words, slot_has }
 import ./block_pools { BlockLesson, Finder }
 import ./cards { Cards }
 import ./deck { Run }
-import ./puzzle { Lesson, Pool, Puzzle, Setter }
+import ./puzzle { Grade, Lesson, Pool, Puzzle, Setter }
 import ./range { Range }
 import ./rules { Rules, Value }
 import ./work
@@ -25,6 +25,8 @@ const max_table_bytes = 128 << 20
 pub type DealtStock {
   lesson: read Lesson,
   setter: Setter,
+  // If this is set, it needn't find the puzzles of other grades.
+  only: Grade?,
   chosen: List<Puzzle> = [],
   used_by_hand: Map<Cards, List<Value>> = Map(),
 }
@@ -34,8 +36,8 @@ pub type DealtStock {
 
 pub spec fn DealtStock.rules(self) -> Rules { @setter.rules() }
 
-pub fn DealtStock.new(lesson: Lesson) -> DealtStock {
-  DealtStock { lesson, setter: Setter(lesson.rules, lesson.taught_facts()) }
+pub fn DealtStock.new(lesson: Lesson, only: Grade?) -> DealtStock {
+  DealtStock { lesson, setter: Setter(lesson.rules, lesson.taught_facts()), only }
 }
 
 pub fn DealtStock.finish(edit self) -> List<Puzzle> {
@@ -48,7 +50,12 @@ pub DealtStock is Stock {
   fn look_at(edit self, hand: Cards, edit pool: Pool) -> Int {
     spent_before = @setter.spent()
     if @setter.byte_count() > max_table_bytes { @setter.drop_tables() }
-    pool = @setter.pool(hand, @lesson.targets, @lesson.taught)
+    pool = if @only is some(grade) {
+      @setter.pool_for(grade, hand, @lesson.targets, @lesson.taught)
+    } else {
+      @setter.pool(hand, @lesson.targets, @lesson.taught)
+    }
+
     if @used_by_hand.get(hand) is some(used) { pool.remove_all(Bitset.of(used)) }
     @setter.spent() - spent_before
   }

@@ -71,14 +71,34 @@ pub fn Tables.explore(edit self, hand: Cards, targets: Range) -> Reach {
   claim @rules == old @rules
   claim result.is_of(hand, targets, @rules)
 
+  @explore_until(hand, targets, _ => false)
+}
+
+// The same, but it stops short of the next card once it has found enough.
+pub inline fn Tables.explore_until(
+  edit self,
+  hand: Cards,
+  targets: Range,
+  is_enough: pure fn(Reach) -> Bool,
+) -> Reach {
+  claim @rules == old @rules
+  claim is_enough(result) or result.is_of(hand, targets, @rules)
+
   var reach = Reach { by_steps: [], all: Bitset() }
-  while not reach.is_complete(hand, targets) {
+  while not reach.is_complete(hand, targets) and not is_enough(reach) {
     size = reach.by_steps.size + 1
     if size < hand.size { @build(hand, size) }
     @spent += @add_next_size(edit reach, hand, targets)
   }
 
   reach
+}
+
+// Returns some of the targets that the hand can make, including all of those that are wanted.
+pub fn Tables.explore_for(edit self, hand: Cards, targets: Range, wanted: Bitset) -> Bitset {
+  claim @rules == old @rules
+
+  @explore_until(hand, targets, so_far => wanted.count_outside(so_far.all) == 0).all
 }
 
 // Builds all that `reach` needs for any hand from this deck.

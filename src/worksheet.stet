@@ -9,7 +9,7 @@ import ./deck { Deck }
 import ./estimate
 import ./bitset { Bitset }
 import ./cards { Cards, subsets }
-import ./puzzle { Grade, Lesson, Pool, Puzzle, grade_of }
+import ./puzzle { Grade, Lesson, Pool, Puzzle, cards_for, grade_of }
 import ./stock { DealtStock, Stock, SurveyedStock }
 import ./work
 
@@ -51,7 +51,40 @@ pub fn choose(
     return choose_after_survey(lesson, deck, grades, count, seed, budget)
   }
 
+  if grades is [grade]
+      and has_many_spare_cards(lesson, grade)
+      and choose_short(lesson, grade, count, seed, budget) is some(puzzles) {
+    return puzzles
+  }
+
   choose_as_dealt(lesson, grades, count, seed, census.patience(lesson), budget)
+}
+
+// Otherwise, `choose_short` would save too little to risk having to start again.
+fn has_many_spare_cards(lesson: Lesson, grade: Grade) -> Bool {
+  cards_for(grade) is some(card_count)
+    and lesson.hand_size >= card_count + 3
+    and lesson.rules.limit > 1000
+}
+
+// Only builds the tables that a short answer takes. Where a sheet gives up goes by the work of
+// whole hands, which only counts once a deal misses. So with a budget, it returns none if one does.
+fn choose_short(
+  lesson: Lesson,
+  grade: Grade,
+  count: Int,
+  seed: u32,
+  budget: Int?,
+) -> List<Puzzle>? {
+  claim if succeeds and result is some(puzzles) {
+    every puzzle in puzzles { puzzle.is_honest() and puzzle.answer.rules == lesson.rules }
+  }
+
+  one_deal = budget.map(most => min(most, work.per_dealt_card * lesson.hand_size))
+  patience = if budget is none { census.patience(lesson) } else { none }
+  choose_as_dealt(lesson, [grade], count, seed, patience, one_deal, only: grade) catch GaveUp(_) {
+    return none
+  }
 }
 
 // An answer has fewer steps than the hand has cards.
@@ -75,12 +108,14 @@ fn choose_as_dealt(
   seed: u32,
   patience: Int? = none,
   budget: Int? = none,
+  only: Grade? = none,
 ) -> List<Puzzle> {
   claim if succeeds {
     every puzzle in result { puzzle.is_honest() and puzzle.answer.rules == lesson.rules }
   }
 
-  var draft = Draft { lesson, grades, stock: DealtStock(lesson), rng: random.new(seed), budget }
+  stock = DealtStock(lesson, only)
+  var draft = Draft { lesson, grades, stock, rng: random.new(seed), budget }
   draft.deal(count, patience)
   draft.stock.finish().sorted_by(puzzle => puzzle.answer.card_count())
 }

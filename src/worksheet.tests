@@ -200,6 +200,43 @@ test "so does a sheet within times tables" (drawn: TablesLesson, count: SheetSiz
   expect_budget_to_change_nothing(drawn.lesson(), none, count, seed)
 }
 
+fn expect_same_sheet_for_one_grade(lesson: Lesson, count: SheetSize, seed: u32) {
+  for grade in Grade.all {
+    expect outcome_of(() => choose_as_dealt(lesson, [grade], count, seed, only: grade))
+      == outcome_of(() => choose_as_dealt(lesson, [grade], count, seed))
+  }
+}
+
+test "leaving out the other grades' tables changes neither the sheet nor the shortage" (
+  drawn: WideLesson,
+  with_tables: TablesLesson,
+  count: SheetSize,
+  seed: u32,
+) {
+  set_time_limit(120s)
+  expect_same_sheet_for_one_grade(drawn.lesson(), count, seed)
+  expect_same_sheet_for_one_grade(with_tables.lesson(), count, seed)
+}
+
+// Many of these hands can't make the higher targets, so the deals miss.
+test "nor does it change where a sheet gives up" {
+  set_time_limit(120s)
+  (grade, hand_size, low) = each((Grade.easy, 5, 1), (Grade.easy, 5, 60), (Grade.medium, 6, 500))
+  lesson = Lesson {
+    ..one_to_ten(each(none, :multiply)),
+    hand_size,
+    rules: Rules { operations: Operation.all, limit: 2000 },
+    targets: Range { low, high: 2000 },
+  }
+
+  expect has_many_spare_cards(lesson, grade)
+  for power in 9..=29 {
+    budget = 1 << power
+    expect outcome_of(() => choose(lesson, [grade], 10, 1, budget))
+      == outcome_of(() => choose_as_dealt(lesson, [grade], 10, 1, budget: budget))
+  }
+}
+
 // Only 2 × 3 makes 6 in one step without being a sum or a difference of these cards.
 fn three_puzzles() -> Lesson {
   Lesson {
