@@ -113,6 +113,8 @@ Within those limits, some runs are still slow or large, and `solve` and `survey`
 - A survey keeps a table for every part of every hand. `survey 1-100 --hand 5` takes about a second, but `survey 1-222 --limit 1000` takes 17, and `survey 1-41 --hand 8 --limit 1000` takes 3.5 GB.
 - With a limit above 1,023 or hands above eight cards, a survey is far slower. Near the bound, as with `survey 1-30 --hand 12`, it can take hours or run out of memory.
 - So is a survey with `--tables`. Teaching a table, `survey 1-20` takes 20 ms, or 0.3 s with `--hand 6` and 2 s with `--hand 8`. `survey 1-100` takes about five seconds, and `survey 1-170 --limit 1000` a minute.
+- `solve` searches for each target's gentlest answer. `solve 1-10 --limit 100000` takes about seven seconds, and `1-12` about twenty.
+- With large hands and a high limit, `--grade easy` and `--grade medium` are quick so long as every hand that's dealt has such a puzzle. If one doesn't, the sheet is slow and may give up, and `--keep-looking` is usually far quicker.
 - A worksheet can spend a few seconds on each of its puzzles, and one with millions of them takes gigabytes.
 
 ## How it works
@@ -128,6 +130,8 @@ The general tables, in `src/tables.stet`, take any rules and any hand, and `solv
 | Sums | Surveys that only add and subtract, with limits up to 127, unless they teach addition or have 0 as a target | Shifts the other cards' table by the lowest card, and needs no other subset |
 
 A long worksheet surveys its deck first, so that it only searches for the answers that it prints. One that takes a few puzzles from a large deck rates its hands as they're dealt. If those deals keep missing, a survey says whether the deck has enough puzzles, and which hands hold them, unless over a million hands have a puzzle of some grade. That takes up to about a gigabyte, and needs a lesson without `--tables`, a limit up to 1,023, hands of up to eight cards, and a deck no larger than about five cards out of 1 to 100. Otherwise, a sheet with few puzzles to choose from is likely to give up.
+
+An easy or medium sheet with large hands and a limit above 1,000 only builds the tables that its short answers and its labels need. But giving up goes by the work of rating whole hands. So if it deals a hand with no puzzle left, it starts again and rates them whole, unless you gave `--keep-looking`.
 
 A survey can't be stopped partway, so a worksheet estimates its work first (`src/estimate.stet`). When deals keep missing, it leaves out a survey that wouldn't fit in the work that it has left. A long sheet whose survey wouldn't fit has to find one puzzle by dealing, and then takes as long as the survey needs. `src/work.stet` has the amount of work, and what each step counts as.
 
@@ -176,8 +180,9 @@ The first four claims define an answer by `solves`, in `src/answer.stet`. A surv
 - Of the answers with the fewest cards, the gentlest is printed.
 - A sentence keeps its steps' numbers and signs in order, and has no brackets that could be left out. `--sentences` changes nothing but the Answer column.
 - Lower cards win a tie in a survey.
-- The command line is read correctly, and the pages show the teacher's rules, and the answers, grades, labels and counts that were worked out.
+- The command line is read correctly, cards that aren't together are refused, and a message gives an option's true range.
+- The question page tells children every rule that its answers and labels are judged by, and the pages show the answers, grades, labels and counts that were worked out.
 
 The tests compare `solve`, surveys and worksheets with a plain version that tries every step, on generated hands of two to nine cards with limits up to 1,100, and within times tables on hands of two to six with limits up to 1,300. That one is itself compared with another that plays out every possible game, for up to five cards. The faster ways are also compared with the general tables, including on both sides of each limit at which the program changes its way.
 
-`test/sheets.stet` has the built program print thirteen long worksheets, three of them with times tables, and marks each from its printed words against the plain version. It then prints each with `--sentences`, and `test/plain_sentence.stet` marks those against the steps, as it does for generated hands. `test/scarce.sh` checks that narrow lessons on the cards 1 to 100 promptly get a sheet or the right shortage. `test/give_up.sh` and `test/keep_looking.sh` check which lessons give up, and `test/oversize.sh` that too many cards are refused at once. `test/tables.sh` checks that sheets of 30 and surveys from `1-20` take under a second with times tables, in hands of four. `test/run.sh` checks the last four of the timed runs against what the general tables gave, and a survey of six cards against the known number of solvable games in Countdown's numbers round.
+`test/sheets.stet` has the built program print thirteen long worksheets, three of them with times tables, and marks each from its printed words against the plain version. It then prints each with `--sentences`, and `test/plain_sentence.stet` marks those against the steps, as it does for generated hands. `test/scarce.sh` checks that narrow lessons on the cards 1 to 100 promptly get a sheet or the right shortage. `test/give_up.sh` and `test/keep_looking.sh` check which lessons give up, and `test/oversize.sh` that too many cards are refused at once. `test/tables.sh` checks that sheets of 30 and surveys from `1-20` take under a second with times tables, in hands of four. `test/long_waits.sh` times `solve`, and easy and medium sheets, with many cards and high limits. `test/run.sh` checks the last four of the timed runs against what the general tables gave, and a survey of six cards against the known number of solvable games in Countdown's numbers round.
