@@ -2,8 +2,6 @@
 
 ## Open questions about the spec
 - **May an easy or medium sheet give up later than it always has?** We take it that it may not, since every result is to stay the same. So once a deal misses, the sheet does and counts the work of whole hands. `worksheet 1-20 --hand 10 --limit 1000000 --grade easy --targets 300-1000000 --seed 1` takes 15 s, where `--keep-looking` prints the same sheet at once. Counting only the work that the grade needs would make such sheets quick, and some that now give up would be printed.
-- **Should a sentence keep brackets that only keep it within the limit or the tables?** We keep them, because rules 2 and 9 outrank leaving brackets out. With a limit of 20, `11 + (10 - 2) = 19` would pass through 21 without them. With `--tables 2-12`, `7 × (3 × 2) = 42` would take 21 × 2.
-- **Are brackets needed if the sentence only comes to its target without them by chance?** We take it that they aren't, so `28 - (4 + 2) ÷ 2 = 25` is printed as `28 - 4 + 2 ÷ 2 = 25`. It's rare.
 
 ## Rules that must always hold
 1. No answer uses a card twice, or a card that isn't in the hand.
@@ -46,4 +44,5 @@
 - The question page only names the operation and the table being taught. The answer page, after a form feed, names every operation that a puzzle needs.
 - With `--tables`, a sheet of 30 or a survey from `1-20` takes under a second. That only covers hands of up to four.
 - A sentence has its numbers and signs in the order that comes of replacing each earlier outcome by its working, starting from the last step. If a step's number could be a card or an earlier outcome, it's the outcome, and the left number is matched first.
-- A sentence keeps as few of those workings in brackets as it can. If that leaves a choice, the later steps keep theirs, so it's `22 + (9 - 5 + 4)` and not `22 + (9 - 5) + 4`.
+- A sentence keeps brackets that only keep it within the limit or the tables. It drops those that make no difference only by chance, so `28 - (4 + 2) ÷ 2 = 25` is printed as `28 - 4 + 2 ÷ 2 = 25`.
+- A sentence keeps as few workings in brackets as it can. If that leaves a choice, the later steps keep theirs, so it's `22 + (9 - 5 + 4)` and not `22 + (9 - 5) + 4`.
