@@ -113,7 +113,7 @@ Within those limits, some runs are still slow or large, and `solve` and `survey`
 - A survey keeps a table for every part of every hand. `survey 1-100 --hand 5` takes about a second, but `survey 1-222 --limit 1000` takes 17, and `survey 1-41 --hand 8 --limit 1000` takes 3.5 GB.
 - With a limit above 1,023 or hands above eight cards, a survey is far slower. Near the bound, as with `survey 1-30 --hand 12`, it can take hours or run out of memory.
 - So is a survey with `--tables`. Teaching a table, `survey 1-20` takes 20 ms, or 0.3 s with `--hand 6` and 2 s with `--hand 8`. `survey 1-100` takes about five seconds, and `survey 1-170 --limit 1000` a minute.
-- `solve` searches for each target's gentlest answer. `solve 1-10 --limit 100000` takes about seven seconds, and `1-12` about twenty.
+- `solve` searches for each target's gentlest answer. `solve 1-10 --limit 100000` takes about seven seconds, and `1-12` about fifteen.
 - With large hands and a high limit, `--grade easy` and `--grade medium` are quick so long as every hand that's dealt has such a puzzle. If one doesn't, the sheet is slow and may give up, and `--keep-looking` is usually far quicker.
 - A worksheet can spend a few seconds on each of its puzzles, and one with millions of them takes gigabytes.
 
