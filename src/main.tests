@@ -104,33 +104,45 @@ test "a worksheet has its answers on a page of their own" with scenarios {
   })
 }
 
+// The sheet has to be for seed 1, and permit every operation. The test above shows a whole one.
+fn expect_sheet(
+  arguments: Str,
+  questions: [Str],
+  answers: Str,
+  limit: Int = 100,
+  tables: Str? = none,
+) {
+  var sheet = "Make the Target Number                    Name: ____________________\n\n"
+  sheet.add("Use each card once at most. You don't have to use them all.\n")
+  sheet.add("You may use: + - × ÷\n")
+  if tables is some(listed) {
+    sheet.add("Only use these times tables (up to × 12): {listed}\n")
+  }
+
+  sheet.add("Every step has to give a whole number from 0 to {limit}.\n")
+  for question in questions { sheet.add("\n{question}\n\n   {"_".repeat(64)}\n") }
+  sheet.add("\u{c}\nAnswers (seed 1)\n")
+  sheet.add("Each uses as few cards as possible. Other answers may be right too.\n\n")
+  expect_output(arguments, sheet + answers)
+}
+
 test "a sheet that's found in time is the same with --keep-looking" with scenarios {
   lesson = "1-100 --teach divide --limit 10000 --targets 1000 --count 2 --seed 1"
-  pages = """
-    Make the Target Number                    Name: ____________________
-
-    Use each card once at most. You don't have to use them all.
-    You may use: + - × ÷
-    Every step has to give a whole number from 0 to 10000.
-
-    1. Make 1000 from [4] [40] [83] [100]   (medium, needs ÷)
-
-       ________________________________________________________________
-
-    2. Make 1000 from [25] [36] [38] [72]   (hard, needs ÷)
-
-       ________________________________________________________________
-    \u{c}
-    Answers (seed 1)
-    Each uses as few cards as possible. Other answers may be right too.
-
-        Cards        Target  Grade   Needs  Answer
-    1.  4 40 83 100    1000  medium  × ÷    40 ÷ 4 = 10, 100 × 10 = 1000
-    2.  25 36 38 72    1000  hard    + × ÷  72 ÷ 36 = 2, 38 + 2 = 40, 40 × 25 = 1000
-    """
   with_tool(() => {
     for arguments in [lesson, "{lesson} --keep-looking", "--keep-looking {lesson}"] {
-      expect_output("worksheet {arguments}", pages)
+      expect_sheet(
+        "worksheet {arguments}",
+        [
+          "1. Make 1000 from [4] [40] [83] [100]   (medium, needs ÷)",
+          "2. Make 1000 from [25] [36] [38] [72]   (hard, needs ÷)",
+        ],
+        """
+              Cards        Target  Grade   Needs  Answer
+          1.  4 40 83 100    1000  medium  × ÷    40 ÷ 4 = 10, 100 × 10 = 1000
+          2.  25 36 38 72    1000  hard    + × ÷  72 ÷ 36 = 2, 38 + 2 = 40, 40 × 25 = 1000
+          """,
+        limit: 10_000,
+      )
     }
   })
 }
@@ -315,26 +327,14 @@ test "the question page lists each table once, rising, even above the limit" wit
 // 4 × 3 = 12 would beat both the answer and the label.
 test "the question page tells children to keep to the times tables" with scenarios {
   with_tool(() => {
-    expect_output(
+    expect_sheet(
       "worksheet 1 3 4 6 --tables 2,5,10 --teach subtract --targets 12 --count 1 --seed 1",
+      ["1. Make 12 from [1] [3] [4] [6]   (medium, needs -)"],
       """
-        Make the Target Number                    Name: ____________________
-
-        Use each card once at most. You don't have to use them all.
-        You may use: + - × ÷
-        Only use these times tables (up to × 12): 2, 5, 10
-        Every step has to give a whole number from 0 to 100.
-
-        1. Make 12 from [1] [3] [4] [6]   (medium, needs -)
-
-           ________________________________________________________________
-        \u{c}
-        Answers (seed 1)
-        Each uses as few cards as possible. Other answers may be right too.
-
             Cards    Target  Grade   Needs  Answer
         1.  1 3 4 6      12  medium  -      3 - 1 = 2, 6 × 2 = 12
         """,
+      tables: "2, 5, 10",
     )
   })
 }
@@ -383,62 +383,36 @@ test "tables are refused if no step could use them" with scenarios {
 
 test "a worksheet teaches a table" with scenarios {
   with_tool(() => {
-    expect_output(
+    expect_sheet(
       "worksheet 2 3 4 7 --tables 10,2-5,7,3 --teach-table 7 --targets 26-28 --count 2 --seed 1",
+      [
+        "1. Make 28 from [2] [3] [4] [7]   (easy, needs the 7 times table)",
+        "2. Make 26 from [2] [3] [4] [7]   (medium, needs the 7 times table)",
+      ],
       """
-        Make the Target Number                    Name: ____________________
-
-        Use each card once at most. You don't have to use them all.
-        You may use: + - × ÷
-        Only use these times tables (up to × 12): 2, 3, 4, 5, 7, 10
-        Every step has to give a whole number from 0 to 100.
-
-        1. Make 28 from [2] [3] [4] [7]   (easy, needs the 7 times table)
-
-           ________________________________________________________________
-
-        2. Make 26 from [2] [3] [4] [7]   (medium, needs the 7 times table)
-
-           ________________________________________________________________
-        \u{c}
-        Answers (seed 1)
-        Each uses as few cards as possible. Other answers may be right too.
-
             Cards    Target  Grade   Needs  Answer
         1.  2 3 4 7      28  easy    ×      7 × 4 = 28
         2.  2 3 4 7      26  medium  ×      7 × 4 = 28, 28 - 2 = 26
         """,
+      tables: "2, 3, 4, 5, 7, 10",
     )
   })
 }
 
 test "a worksheet teaches dividing by a table" with scenarios {
   with_tool(() => {
-    expect_output(
+    expect_sheet(
       "worksheet 2 7 56 --hand 3 --tables 2,7 --teach divide --teach-table 7 --targets 7-10 --count 2 --seed 1",
+      [
+        "1. Make 8 from [2] [7] [56]   (easy, needs ÷ from the 7 times table)",
+        "2. Make 10 from [2] [7] [56]   (medium, needs ÷ from the 7 times table)",
+      ],
       """
-        Make the Target Number                    Name: ____________________
-
-        Use each card once at most. You don't have to use them all.
-        You may use: + - × ÷
-        Only use these times tables (up to × 12): 2, 7
-        Every step has to give a whole number from 0 to 100.
-
-        1. Make 8 from [2] [7] [56]   (easy, needs ÷ from the 7 times table)
-
-           ________________________________________________________________
-
-        2. Make 10 from [2] [7] [56]   (medium, needs ÷ from the 7 times table)
-
-           ________________________________________________________________
-        \u{c}
-        Answers (seed 1)
-        Each uses as few cards as possible. Other answers may be right too.
-
             Cards   Target  Grade   Needs  Answer
         1.  2 7 56       8  easy    ÷      56 ÷ 7 = 8
         2.  2 7 56      10  medium  + ÷    56 ÷ 7 = 8, 8 + 2 = 10
         """,
+      tables: "2, 7",
     )
   })
 }
@@ -632,30 +606,14 @@ test "a sentence keeps to the teacher's limit and tables" with scenarios {
 
 test "a worksheet writes each answer as one sentence" with scenarios {
   with_tool(() => {
-    expect_output(
+    expect_sheet(
       "worksheet 2 3 6 9 --teach multiply --targets 54-56 --count 3 --seed 1 --sentences",
+      [
+        "1. Make 54 from [2] [3] [6] [9]   (easy, needs ×)",
+        "2. Make 56 from [2] [3] [6] [9]   (medium, needs ×)",
+        "3. Make 55 from [2] [3] [6] [9]   (hard, needs ×)",
+      ],
       """
-        Make the Target Number                    Name: ____________________
-
-        Use each card once at most. You don't have to use them all.
-        You may use: + - × ÷
-        Every step has to give a whole number from 0 to 100.
-
-        1. Make 54 from [2] [3] [6] [9]   (easy, needs ×)
-
-           ________________________________________________________________
-
-        2. Make 56 from [2] [3] [6] [9]   (medium, needs ×)
-
-           ________________________________________________________________
-
-        3. Make 55 from [2] [3] [6] [9]   (hard, needs ×)
-
-           ________________________________________________________________
-        \u{c}
-        Answers (seed 1)
-        Each uses as few cards as possible. Other answers may be right too.
-
             Cards    Target  Grade   Needs  Answer
         1.  2 3 6 9      54  easy    ×      9 × 6 = 54
         2.  2 3 6 9      56  medium  + ×    9 × 6 + 2 = 56
