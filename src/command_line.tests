@@ -136,6 +136,23 @@ test "options may come on both sides of the cards" with scenarios {
   })
 }
 
+test "the last of a repeated option counts, and -- may come between cards" with scenarios {
+  with_tool(() => {
+    expect_output(
+      "solve --ops add --ops subtract --targets 1-7 9 -- 4 1",
+      """
+        Target  Grade   Needs  Answer
+             1                 it's one of the cards
+             3  easy    -      4 - 1 = 3
+             4                 it's one of the cards
+             5  easy    -      9 - 4 = 5
+             6  medium  -      4 - 1 = 3, 9 - 3 = 6
+        Can't be made: 2, 7
+        """,
+    )
+  })
+}
+
 // Reads the options from the command's help, so that a new one is tried too.
 fn option_spellings(command: Str) -> List<Text> {
   help = run_command("{command} --help").stdout

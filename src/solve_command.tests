@@ -22,6 +22,22 @@ test "solve lists each target" with scenarios {
   })
 }
 
+test "solve takes zero as a card and as a target" with scenarios {
+  with_tool(() => {
+    expect_output(
+      "solve 0 4 4 --targets 0-8",
+      """
+        Target  Grade  Needs  Answer
+             0                it's one of the cards
+             1  easy   ÷      4 ÷ 4 = 1
+             4                it's one of the cards
+             8  easy   +      4 + 4 = 8
+        Can't be made: 2-3, 5-7
+        """,
+    )
+  })
+}
+
 test "solve keeps to the teacher's operations and limit" with scenarios {
   with_tool(() => {
     expect_output(
@@ -134,6 +150,18 @@ test "a sentence keeps to the teacher's limit and tables" with scenarios {
       """
         Target  Grade   Needs  Answer
             42  medium  ×      7 × (3 × 2) = 42
+        """,
+    )
+  })
+}
+
+test "--sentences doesn't take the card after it for a value" with scenarios {
+  with_tool(() => {
+    expect_output(
+      "solve --sentences 2 10 11 --limit 20 --targets 19",
+      """
+        Target  Grade   Needs  Answer
+            19  medium  + -    11 + (10 - 2) = 19
         """,
     )
   })

@@ -20,6 +20,40 @@ test "survey ranks the hands of a deck" with scenarios {
   })
 }
 
+test "a survey counts a hand once if a repeated card deals it twice" with scenarios {
+  with_tool(() => {
+    expect_output(
+      "survey 1-6 6 --hand 3 --teach subtract --top 4",
+      """
+        Hands of 3 cards: 25
+        Hands with a puzzle needing subtraction: 23
+
+        Cards      Puzzles  Easy  Medium  Hard
+        1 4 5            6     1       5     0
+        1 4 6            6     2       4     0
+        1 5 6            6     1       5     0
+        2 5 6            6     2       4     0
+        All hands       83    20      63     0
+        """,
+    )
+  })
+}
+
+test "a survey with no puzzles lists no hands, and succeeds" with scenarios {
+  with_tool(() => {
+    expect_output(
+      "survey 2 3 5 --hand 2 --teach divide",
+      """
+        Hands of 2 cards: 3
+        Hands with a puzzle needing division: 0
+
+        Cards      Puzzles  Easy  Medium  Hard
+        All hands        0     0       0     0
+        """,
+    )
+  })
+}
+
 test "a survey counts the puzzles that need a table" with scenarios {
   with_tool(() => {
     expect_output(

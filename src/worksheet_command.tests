@@ -110,6 +110,20 @@ test "a sheet that's found in time is the same with --keep-looking" with scenari
   })
 }
 
+test "a medium sheet from large hands with a high limit is answered and labeled" with scenarios {
+  with_tool(() => {
+    expect_sheet(
+      "worksheet 2 3 5 7 11 13 --hand 6 --limit 2000 --grade medium --teach multiply --targets 715 --count 1 --seed 1",
+      ["1. Make 715 from [2] [3] [5] [7] [11] [13]   (medium, needs ×)"],
+      """
+            Cards          Target  Grade   Needs  Answer
+        1.  2 3 5 7 11 13     715  medium  ×      11 × 5 = 55, 55 × 13 = 715
+        """,
+      limit: 2000,
+    )
+  })
+}
+
 test "the question page lists each table once, rising, even above the limit" with scenarios {
   with_tool(() => {
     sheet = run_command("worksheet 1-10 --tables 7 --tables 100,10,2-5,3,1 --limit 20").stdout
@@ -153,6 +167,24 @@ test "a worksheet teaches a table" with scenarios {
   })
 }
 
+test "a worksheet teaches multiplying by a table" with scenarios {
+  with_tool(() => {
+    expect_sheet(
+      "worksheet 2 7 9 --hand 3 --tables 2,7 --teach multiply --teach-table 7 --targets 63-65 --count 2 --seed 1",
+      [
+        "1. Make 63 from [2] [7] [9]   (easy, needs × from the 7 times table)",
+        "2. Make 65 from [2] [7] [9]   (medium, needs × from the 7 times table)",
+      ],
+      """
+            Cards  Target  Grade   Needs  Answer
+        1.  2 7 9      63  easy    ×      9 × 7 = 63
+        2.  2 7 9      65  medium  + ×    9 × 7 = 63, 63 + 2 = 65
+        """,
+      tables: "2, 7",
+    )
+  })
+}
+
 test "a worksheet teaches dividing by a table" with scenarios {
   with_tool(() => {
     expect_sheet(
@@ -188,6 +220,16 @@ test "no sheet is printed if there are too few puzzles" with scenarios {
       "worksheet 1-10 --hand 3 --grade hard",
       1,
       "these cards have no puzzles of that kind",
+    )
+  })
+}
+
+test "an easy sheet from large hands with a high limit counts its shortage" with scenarios {
+  with_tool(() => {
+    expect_complaint(
+      "worksheet 2 3 5 7 11 13 --hand 5 --limit 2000 --grade easy --teach multiply --count 100 --seed 1",
+      1,
+      "these cards have only 29 puzzles of that kind",
     )
   })
 }
