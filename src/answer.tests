@@ -1,12 +1,12 @@
 import ./rules { Operation }
-import ./times_tables { TimesTables }
+import ./samples
 
 fn step(left: Value, operation: Operation, right: Value, outcome: Value) -> Step {
   Step { left, operation, right, outcome }
 }
 
 fn checked(hand: [Value], target: Value, steps: [Step]) -> Answer? {
-  Answer.check(hand, target, Rules { operations: Operation.all, limit: 30 }, steps)
+  Answer.check(hand, target, samples.rules(30), steps)
 }
 
 test "a right answer is accepted, and needn't use every card" {
@@ -38,8 +38,7 @@ test "an answer has to end at the target" {
 }
 
 test "an earlier outcome has to keep to the tables too" {
-  times_tables = Frozen.of(TimesTables { known: [5] })
-  rules = Rules { operations: Operation.all, limit: 100, times_tables }
+  rules = samples.rules(tables: [5])
   sum = each(12, 13)
   steps = [step(sum - 1, :add, 1, sum), step(sum, :multiply, 5, 5 * sum)]
   expect (Answer.check([1, 5, sum - 1], 5 * sum, rules, steps) is not none) == (sum == 12)

@@ -1,5 +1,6 @@
 import ./model { WideLesson }
 import ./rules { Operation, Value }
+import ./samples
 
 // These are the samples that an estimate could take from such a deck.
 test "any subset of any lesson can be sampled" (drawn: WideLesson) {
@@ -14,14 +15,7 @@ test "any subset of any lesson can be sampled" (drawn: WideLesson) {
 }
 
 fn eight_of_22(operations: [Operation], limit: Value) -> Int {
-  lesson = Lesson {
-    deck: List.filled_by(22, at => Value(at + 1)),
-    hand_size: 8,
-    rules: Rules { operations, limit },
-    targets: Range { low: 1, high: limit },
-    taught: none,
-  }
-
+  lesson = samples.lesson(22, samples.rules(limit, operations), hand_size: 8)
   survey(lesson, Deck.of(lesson.deck, 8) else panic("it's small"))
 }
 

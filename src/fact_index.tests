@@ -1,6 +1,7 @@
 import /test/plain
 import ./rules { Operation }
-import ./times_tables { TimesTable, TimesTables }
+import ./samples
+import ./times_tables { TimesTable }
 
 fn expect_plain_outcomes(few: [Value], many: [Value], rules: Rules) {
   var expected = Bitset()
@@ -21,12 +22,7 @@ fn expect_plain_outcomes(few: [Value], many: [Value], rules: Rules) {
 
 test "each number joins the others as the plain version has it, up to 100 × 12 and beyond" {
   lists: List<List<TimesTable>> = [[1], [2, 5, 10], [12, 13, 99, 100]]
-  rules = Rules {
-    operations: [each(:multiply, :divide)],
-    limit: each(1199, 1300),
-    times_tables: Frozen.of(TimesTables { known: lists[each(0..3)] }),
-  }
-
+  rules = samples.rules(each(1199, 1300), [each(:multiply, :divide)], tables: lists[each(0..3)])
   every_number = List.filled_by(rules.limit + 1, n => Value(n))
   for number in every_number { expect_plain_outcomes([number], every_number, rules) }
 }
@@ -36,7 +32,6 @@ test "whole sets join as the plain version has it" (
   few: [u8; 8],
   many: Set<u8>,
 ) {
-  times_tables = Frozen.of(TimesTables { known: known.keys() })
-  rules = Rules { operations: Operation.all, limit: 255, times_tables }
+  rules = samples.rules(255, tables: known.keys())
   expect_plain_outcomes(few.map(n => Value(n)), many.map(n => Value(n)), rules)
 }

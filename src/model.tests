@@ -6,7 +6,8 @@ import ./cards { Cards }
 import ./puzzle { Lesson, Puzzle }
 import ./range { Range }
 import ./rules { Operation, Rules, Value }
-import ./times_tables { TimesTable, TimesTables }
+import ./samples
+import ./times_tables { TimesTable }
 
 type Pip = Int where 0 <= it <= 12
 type Headroom = Int where 0 <= it <= 200
@@ -86,7 +87,7 @@ pub fn TablesLesson.lesson(self) -> Lesson {
   Lesson {
     deck: deck.sorted(),
     hand_size,
-    rules: Rules { operations, limit, times_tables: Frozen.of(TimesTables { known }) },
+    rules: samples.rules(limit, operations, tables: known),
     targets: Range { low: rng.below(2), high: limit },
     taught: teachable.get(rng.below(2 * teachable.size + 1)),
     taught_table,

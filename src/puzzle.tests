@@ -1,9 +1,9 @@
 import ./model { Game, TablesLesson, WideLesson }
 import ./rules { Value }
-import ./times_tables { TimesTables }
+import ./samples
 
 fn puzzle_for(hand: Cards, target: Value, limit: Value = 100) -> Puzzle {
-  var setter = Setter(Rules { operations: Operation.all, limit })
+  var setter = Setter(samples.rules(limit))
   setter.puzzles(hand, Range { low: target, high: target })[0]
 }
 
@@ -50,8 +50,7 @@ test "an operation isn't needed if a longer answer avoids it" {
 }
 
 fn is_labeled_with(facts: Facts, hand: Cards, target: Value) -> Bool {
-  times_tables = Frozen.of(TimesTables { known: [2, 3, 4, 7] })
-  var setter = Setter(Rules { operations: Operation.all, limit: 100, times_tables }, facts)
+  var setter = Setter(samples.rules(tables: [2, 3, 4, 7]), facts)
   setter.puzzles(hand, Range { low: target, high: target })[0].needed_facts == facts
 }
 
@@ -76,8 +75,7 @@ test "the grade follows the shortest answer" {
 }
 
 test "the tables without the taught facts count as work and memory, and are dropped too" {
-  times_tables = Frozen.of(TimesTables { known: [7] })
-  rules = Rules { operations: Operation.all, limit: 100, times_tables }
+  rules = samples.rules(tables: [7])
   var teaching = Setter(rules, Facts { table: 7 }), idle = Setter(rules)
   _ = teaching.pool([2, 3, 7], Range { low: 1, high: 100 }, none)
   _ = idle.pool([2, 3, 7], Range { low: 1, high: 100 }, none)

@@ -2,7 +2,7 @@ import ./model { TablesLesson, WideLesson }
 import ./puzzle { Setter }
 import ./range { Range }
 import ./rules { Rules }
-import ./times_tables { TimesTables }
+import ./samples
 
 // Builds both pages whole, and leaves the columns to the library.
 fn plain_worksheet(puzzles: [Puzzle], lesson: Lesson, seed: u32, as_sentences: Bool) -> Text {
@@ -45,7 +45,7 @@ test "a sheet of many pieces, with narrow and wide rows" {
   lesson = Lesson {
     deck: [1, 7, 40, 1_000_000],
     hand_size: 4,
-    rules: Rules { operations: Operation.all, limit: 2_000_000 },
+    rules: samples.rules(2_000_000),
     targets: Range { low: 1, high: 2_000_000 },
     taught: :divide,
   }
@@ -58,13 +58,13 @@ test "a sheet of many pieces, with narrow and wide rows" {
 
 // A child only keeps to what the page says that they may, must or mustn't do.
 fn rules_told_by(page: Str) -> Rules {
-  var told = Rules { operations: Operation.all, limit: 4_294_967_295 }
+  var told = samples.rules(4_294_967_295)
   for line in page.lines() {
     if line.strip_prefix("You may use: ") is some(listed) {
       told.operations = Operation.all.filter(operation => listed.words().has(operation.symbol))
     } else if line.strip_prefix("Only use these times tables (up to × 12): ") is some(listed) {
       known = listed.split(',').map(table => TimesTable(number_in(table)))
-      told.times_tables = Frozen.of(TimesTables { known })
+      told = samples.rules(told.limit, told.operations, tables: known)
     } else if line.strip_prefix("Every step has to give a whole number from 0 to ") is some(limit) {
       told.limit = number_in(limit)
     }

@@ -1,6 +1,7 @@
 import ./range { Range }
 import ./model { Game, TablesLesson }
 import ./rules { Operation, Rules }
+import ./samples
 
 // Returns an answer for each target that the hand can make.
 fn answers(hand: Cards, rules: Rules) -> Map<Int, Answer> {
@@ -15,7 +16,7 @@ fn answers(hand: Cards, rules: Rules) -> Map<Int, Answer> {
 }
 
 fn answer_text(hand: Cards, target: Value, limit: Value = 100) -> Text {
-  found = answers(hand, Rules { operations: Operation.all, limit })
+  found = answers(hand, samples.rules(limit))
   "{found.get(target) else panic("it can't be made")}"
 }
 
@@ -45,7 +46,7 @@ test "zero can be a target or a card" {
 
 test "the television game's famous 952 takes all six cards" {
   hand: Cards = [3, 6, 25, 50, 75, 100]
-  var tables = Tables(Rules { operations: Operation.all, limit: 1000 })
+  var tables = Tables(samples.rules(1000))
   expect tables.explore(hand, Range { low: 952, high: 952 }).by_steps[5].has(952)
   var search = Search(tables, hand)
   expect "{search.answer(952, 5)}"

@@ -2,7 +2,8 @@ import /test/plain_sentence
 import ./model { TablesLesson, WideLesson }
 import ./puzzle { Lesson, Solutions }
 import ./rules { Rules }
-import ./times_tables { TimesTable, TimesTables }
+import ./samples
+import ./times_tables { TimesTable }
 
 fn symbols_in(text: Str) -> List<Symbol> {
   text.replace("(", "( ").replace(")", " )").words().map(word => {
@@ -38,8 +39,7 @@ fn sentence_for(printed: Str, limit: Value = 100, tables: List<TimesTable>? = no
     steps_of(symbols_in(step.cut('=').0)) else panic("it's not a step")
   })
 
-  times_tables = tables.map(known => Frozen.of(TimesTables { known }))
-  rules = Rules { operations: Operation.all, limit, times_tables }
+  rules = samples.rules(limit, tables: tables)
   hand = steps.flat_map(step => [step.left, step.right])
   answer =
     Answer.check(hand, steps[steps.size - 1].outcome, rules, steps) else panic("it's not an answer")
@@ -114,7 +114,7 @@ test "it finds none within times tables either" (drawn: TablesLesson) {
 }
 
 test "it does find the faults of wrong sentences" {
-  rules = Rules { operations: Operation.all, limit: 22 }
+  rules = samples.rules(22)
   for (sentence, fault) in [
     ("20 + 3 - 2 = 21", "it breaks a rule or misses its target"),
     ("20 - 2 + 3 = 21", "it isn't the steps' working"),

@@ -1,6 +1,7 @@
 import ./model { SmallLesson, TablesLesson, WideLesson }
 import ./range { Range }
 import ./rules { Operation, Value }
+import ./samples
 
 fn plain_rating(hand: Cards, lesson: Lesson) -> Rating {
   counts = model.lesson_puzzles(hand, lesson).values()
@@ -68,7 +69,7 @@ test "hands of six that miss only large targets" {
   lesson = Lesson {
     deck: [2, 3, 3, 7, 8, 13, 25, 75, 100],
     hand_size: 6,
-    rules: Rules { operations: Operation.all, limit: each(1000, 1023, 1024) },
+    rules: samples.rules(each(1000, 1023, 1024)),
     targets: Range { low: each(0, 512, 576), high: 1000 },
     taught: each(none, :subtract, :divide),
   }
@@ -89,14 +90,7 @@ test "runs that are longer than the lanes, with cards in both words" {
 }
 
 test "the ranking holds across batches and shares" {
-  lesson = Lesson {
-    deck: List.filled_by(130, at => Value(at + 1)),
-    hand_size: 2,
-    rules: Rules { operations: [:subtract, :divide], limit: 130 },
-    targets: Range { low: 1, high: 130 },
-    taught: none,
-  }
-
+  lesson = samples.lesson(130, samples.rules(130, [:subtract, :divide]), hand_size: 2)
   ratings = subsets(lesson.deck, 2).map(hand => plain_rating(hand, lesson))
   expect ratings.size > batch_size
   expect_ratings(Survey.by_bitsets(lesson, 600), ratings, 600)

@@ -1,5 +1,6 @@
 import ./model { Game }
 import ./rules { Operation }
+import ./samples
 
 fn card_counts(reach: Reach) -> Map<Int, Int> {
   var counts = Map<Int, Int>()
@@ -24,7 +25,7 @@ test "a hand reaches what the plain version does, with as few cards" (game: Game
 }
 
 test "five cards, with totals that span many words" {
-  rules = Rules { operations: Operation.all, limit: each(100, 1000, 70_000) }
+  rules = samples.rules(each(100, 1000, 70_000))
   hand: Cards = [3, 7, 7, 25, 100]
   var tables = Tables(rules)
   expect card_counts(tables.explore(hand, up_to(rules.limit))) == model.play_every_game(hand, rules)
@@ -38,7 +39,7 @@ test "a total that's only reached by way of a value above the limit is left out"
 }
 
 test "shared tables give each hand what its own would" {
-  rules = Rules { operations: Operation.all, limit: 70 }
+  rules = samples.rules(70)
   deck: Cards = [0, 1, 2, 2, 5, 9, 9, 64]
   targets = each(up_to(70), Range { low: 3, high: 5 })
   var prepared = Tables(rules), used = Tables(rules)
@@ -52,8 +53,8 @@ test "shared tables give each hand what its own would" {
 }
 
 test "a large hand stops as soon as every target is made" {
-  var tables = Tables(Rules { operations: Operation.all, limit: 100 })
-  reach = tables.explore(List.filled_by(40, at => at + 1), Range { low: 1, high: 79 })
+  var tables = Tables(samples.rules(100))
+  reach = tables.explore(samples.one_to(40), Range { low: 1, high: 79 })
   expect reach.by_steps.map(targets => targets.count()) == [40, 39]
 }
 

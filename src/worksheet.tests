@@ -3,17 +3,9 @@ import ./block
 import ./model { SmallLesson, TablesLesson, WideLesson }
 import ./range { Range }
 import ./rules { Operation, Rules, Value }
-import ./times_tables { TimesTables }
+import ./samples
 
-fn one_to_ten(taught: Operation?) -> Lesson {
-  Lesson {
-    deck: List.filled_by(10, at => Value(at + 1)),
-    hand_size: 4,
-    rules: Rules { operations: Operation.all, limit: 100 },
-    targets: Range { low: 1, high: 100 },
-    taught,
-  }
-}
+fn one_to_ten(taught: Operation?) -> Lesson { samples.lesson(10, samples.rules(), taught: taught) }
 
 fn plain_grade(card_count: Int) -> Grade {
   if card_count == 2 { :easy } else if card_count == 3 { :medium } else { :hard }
@@ -88,9 +80,8 @@ test "a sheet mixes the grades and the targets" {
 }
 
 test "a sheet that teaches a table follows its seed, and mixes the grades" {
-  lesson = one_to_ten(each(none, :multiply))
-  rules = Rules { ..lesson.rules, times_tables: Frozen.of(TimesTables { known: [2, 5, 7, 10] }) }
-  sevens = Lesson { ..lesson, rules, taught_table: 7 }
+  lesson = samples.lesson(10, samples.rules(tables: [2, 5, 7, 10]), taught: each(none, :multiply))
+  sevens = Lesson { ..lesson, taught_table: 7 }
   sheet = choose(sevens, Grade.all, 30, 1)
   expect choose(sevens, Grade.all, 30, 1) == sheet and choose(sevens, Grade.all, 30, 2) != sheet
 
@@ -118,7 +109,7 @@ test "a long sheet is the same on both sides of each limit of the blocks" {
   lesson = Lesson {
     deck: [1, 1, 1, 2, 2, 2, 3, 3, 3, limit - 1, limit],
     hand_size,
-    rules: Rules { operations: Operation.all, limit },
+    rules: samples.rules(limit),
     targets: Range { low: limit - 20, high: limit },
     taught: each(none, :subtract),
   }
@@ -223,9 +214,7 @@ test "nor does it change where a sheet gives up" {
   set_time_limit(120s)
   (grade, hand_size, low) = each((Grade.easy, 5, 1), (Grade.easy, 5, 60), (Grade.medium, 6, 500))
   lesson = Lesson {
-    ..one_to_ten(each(none, :multiply)),
-    hand_size,
-    rules: Rules { operations: Operation.all, limit: 2000 },
+    ..samples.lesson(10, samples.rules(2000), hand_size, taught: each(none, :multiply)),
     targets: Range { low, high: 2000 },
   }
 
@@ -242,7 +231,7 @@ fn three_puzzles() -> Lesson {
   Lesson {
     deck: [2, 3, 20, 30, 40],
     hand_size: 3,
-    rules: Rules { operations: Operation.all, limit: 2000 },
+    rules: samples.rules(2000),
     targets: Range { low: 6, high: 6 },
     taught: none,
   }
@@ -256,22 +245,16 @@ test "a sheet that gives up says how many puzzles it had found" {
 // The whole sheet takes over twenty times the budget, with a survey first or without.
 test "a long sheet that keeps finding puzzles doesn't give up" {
   lesson = Lesson {
-    ..one_to_ten(:divide),
-    deck: List.filled_by(25, at => Value(at + 1)),
-    rules: Rules { operations: Operation.all, limit: each(100, 2000) },
+    ..samples.lesson(25, samples.rules(each(100, 2000)), taught: :divide),
+    targets: Range { low: 1, high: 100 },
   }
 
   expect choose(lesson, Grade.all, 10_000, 1, budget: lesson.rules.limit * 500).size == 10_000
 }
 
 fn no_puzzles(highest_card: Value, limit: Value) -> Lesson {
-  Lesson {
-    deck: List.filled_by(highest_card, at => Value(at + 1)),
-    hand_size: 4,
-    rules: Rules { operations: [:add], limit },
-    targets: Range { low: 0, high: 0 },
-    taught: none,
-  }
+  sums = samples.lesson(highest_card, samples.rules(limit, [:add]))
+  Lesson { ..sums, targets: Range { low: 0, high: 0 } }
 }
 
 test "a census is only taken if the budget has room for it" {
@@ -320,14 +303,7 @@ fn expect_modest_memory(
   count: Int,
   operations: [Operation] = Operation.all,
 ) {
-  lesson = Lesson {
-    deck: List.filled_by(limit, at => Value(at + 1)),
-    hand_size,
-    rules: Rules { operations, limit },
-    targets: Range { low: 1, high: limit },
-    taught,
-  }
-
+  lesson = samples.lesson(limit, samples.rules(limit, operations), hand_size, taught)
   limits = tasks.Limits { memory: 256 << 20 }
   expect tasks.isolated(limits: limits, () => choose(lesson, grades, count, 1).size) == count
 }
