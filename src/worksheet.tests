@@ -7,6 +7,19 @@ import ./samples
 
 fn one_to_ten(taught: Operation?) -> Lesson { samples.lesson(10, samples.rules(), taught: taught) }
 
+type Outcome = sheet(List<Puzzle>) | too_few(Int) | gave_up(Int)
+
+fn outcome_of(attempt: fn() -> List<Puzzle> fails TooFewPuzzles | GaveUp) -> Outcome {
+  puzzles = attempt() catch e {
+    return match e {
+      TooFewPuzzles(too_few) => :too_few(too_few.available)
+      GaveUp(gave_up) => :gave_up(gave_up.found)
+    }
+  }
+
+  :sheet(puzzles)
+}
+
 fn plain_grade(card_count: Int) -> Grade {
   if card_count == 2 { :easy } else if card_count == 3 { :medium } else { :hard }
 }
@@ -32,12 +45,8 @@ fn expect_every_puzzle(lesson: Lesson, only: Grade?, seed: u32) {
   if lesson.taught is some(taught) { expect puzzles.all(puzzle => puzzle.needs.has(taught)) }
   expect puzzles.all(puzzle => puzzle.needed_facts == lesson.taught_facts())
 
-  _ = choose(lesson, grades, expected.size + 1, seed) catch TooFewPuzzles(too_few) {
-    expect too_few.available == expected.size
-    return
-  }
-
-  panic("it set more puzzles than there are")
+  expect outcome_of(() => choose(lesson, grades, expected.size + 1, seed))
+    == :too_few(expected.size)
 }
 
 test "it can set every puzzle that the plain version finds, and no more" (
@@ -95,12 +104,12 @@ test "surveying the deck first gives the same sheet" (drawn: WideLesson, seed: u
   if lesson.rules.limit > block.largest_number { return }
 
   deck = Deck.of(lesson.deck, lesson.hand_size) else return
-  expected = choose_as_dealt(lesson, Grade.all, 12, seed) catch TooFewPuzzles(too_few) {
-    expect choose_after_survey(lesson, deck, Grade.all, 12, seed) fails TooFewPuzzles { .. }
-    choose_as_dealt(lesson, Grade.all, too_few.available, seed)
+  expected = outcome_of(() => choose_as_dealt(lesson, Grade.all, 12, seed))
+  expect outcome_of(() => choose_after_survey(lesson, deck, Grade.all, 12, seed)) == expected
+  if expected is :too_few(available) {
+    expect choose_after_survey(lesson, deck, Grade.all, available, seed)
+      == choose_as_dealt(lesson, Grade.all, available, seed)
   }
-
-  expect choose_after_survey(lesson, deck, Grade.all, expected.size, seed) == expected
 }
 
 // The sheet is long enough to be worth a survey, so only the limit or the hand decides the way.
@@ -125,34 +134,14 @@ test "a census changes neither the sheet nor the shortage" (
 ) {
   lesson = small.lesson()
   grades = Grade.all.filter(grade => only is none or only == grade)
-  _ = choose_as_dealt(lesson, grades, Int.max_value(), seed) catch TooFewPuzzles(too_few) {
-    available = too_few.available
-    expect choose_as_dealt(lesson, grades, available + 1, seed, patience: 1) fails TooFewPuzzles {
-      available,
-    }
-
-    for count in [available / 2, available] {
-      expect choose_as_dealt(lesson, grades, count, seed, patience: 1)
-        == choose_as_dealt(lesson, grades, count, seed)
-    }
-
-    return
+  shortage = outcome_of(() => choose_as_dealt(lesson, grades, Int.max_value(), seed))
+  :too_few(available) = shortage else panic("it set more puzzles than there are")
+  expect outcome_of(() => choose_as_dealt(lesson, grades, available + 1, seed, patience: 1))
+    == shortage
+  for count in [available / 2, available] {
+    expect choose_as_dealt(lesson, grades, count, seed, patience: 1)
+      == choose_as_dealt(lesson, grades, count, seed)
   }
-
-  panic("it set more puzzles than there are")
-}
-
-type Outcome = sheet(List<Puzzle>) | too_few(Int) | gave_up(Int)
-
-fn outcome_of(attempt: fn() -> List<Puzzle> fails TooFewPuzzles | GaveUp) -> Outcome {
-  puzzles = attempt() catch e {
-    return match e {
-      TooFewPuzzles(too_few) => :too_few(too_few.available)
-      GaveUp(gave_up) => :gave_up(gave_up.found)
-    }
-  }
-
-  :sheet(puzzles)
 }
 
 type SheetSize = Int where 1 <= it <= 60
