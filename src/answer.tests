@@ -37,7 +37,7 @@ test "an answer has to end at the target" {
   expect checked([1, 2], 2, []) is not none
 }
 
-test "an earlier outcome has to keep to the tables too" {
+test "a step on an earlier outcome has to keep to the times tables" {
   rules = samples.rules(tables: [5])
   sum = each(12, 13)
   steps = [step(sum - 1, :add, 1, sum), step(sum, :multiply, 5, 5 * sum)]

@@ -5,7 +5,7 @@ type Small = Int where 0 <= it < 320
 
 fn set_of(numbers: [Small]) -> Bitset { Bitset.of(numbers.map(n => Value(n))) }
 
-test "it holds the numbers that were added" (numbers: List<Small>) {
+test "a bitset holds the numbers that were added" (numbers: List<Small>) {
   set = set_of(numbers)
   expected = Set.of(numbers).keys().sorted()
   expect set.members() == expected
@@ -15,7 +15,10 @@ test "it holds the numbers that were added" (numbers: List<Small>) {
 }
 
 // Comparing whole sets also shows that no empty word is left at the end.
-test "union and difference" (first: List<Small>, second: List<Small>) {
+test "a bitset's union and difference have the right members" (
+  first: List<Small>,
+  second: List<Small>,
+) {
   var union = set_of(first), difference = set_of(first)
   union.add_all(set_of(second))
   difference.remove_all(set_of(second))
@@ -89,7 +92,7 @@ test "quotients are found beyond a run of numbers that were already made" {
   expect_plain_outcomes(:divide, had, [1], [63, 64, 127], 300)
 }
 
-test "sets that hold zero, or nothing else" {
+test "arithmetic is right on sets that hold zero, or are empty" {
   sets: List<List<Small>> = [[], [0], [5], [0, 5]]
   expect_plain_outcomes(each(Operation.all), [], sets[each(0..4)], sets[each(0..4)], 30)
 }

@@ -21,7 +21,7 @@ fn samples() -> List<List<Number>> {
   [all.filter(n => n * n % 1021 < 500), all.filter(n => n * n % 1021 >= 500), [0, 63, 64, 1023]]
 }
 
-test "it holds the numbers that were added" (numbers: List<Number>) {
+test "a block holds the numbers that were added" (numbers: List<Number>) {
   block = block_of(numbers)
   expected = Set.of(numbers).keys().sorted()
   expect members(block) == expected and smallest(block) == expected.first()

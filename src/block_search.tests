@@ -2,7 +2,7 @@ import ./model { WideLesson }
 import ./puzzle { Setter }
 import ./range { Range }
 
-test "it finds the general search's answers, and what other rules make" (drawn: WideLesson) {
+test "a search in blocks finds the general search's answers and labels" (drawn: WideLesson) {
   lesson = drawn.lesson()
   (hand, rules) = (lesson.deck.last_items(lesson.hand_size).list(), lesson.rules)
   if rules.limit > largest_number { return }

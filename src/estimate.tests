@@ -20,7 +20,7 @@ fn eight_of_22(operations: [Operation], limit: Value) -> Int {
 }
 
 // Each survey takes about ten times as long as the one before, and an estimate can be out by two.
-test "the same deck's estimate follows the lesson" {
+test "a deck's estimate follows the lesson's operations and limit" {
   sums = eight_of_22([:add, :subtract], 100)
   all_soon_made = eight_of_22(Operation.all, 30)
   expect 5 * sums < all_soon_made

@@ -5,7 +5,7 @@ import ./rules { Value }
 type Pip = Int where 0 <= it <= 5
 type Ends = List<(Pip, Pip)> where it.size <= 5
 
-test "it counts the hands that the deck's cards give" (ends: Ends) {
+test "the count of hands is the number that the deck's cards give" (ends: Ends) {
   deck = ends.map(((a, b)) => Range { low: min(a, b), high: max(a, b) })
   cards = deck.flat_map(range => List.filled_by(range.size(), at => Value(range.low + at))).sorted()
   for size in 2..=12 {

@@ -12,7 +12,7 @@ pub fn expect_complaint(arguments: Str, exit_code: u8, message: Str) {
   expect run_command(arguments) == CommandResult { exit_code, stderr: "make-target: {message}\n" }
 }
 
-test "it has help" with scenarios {
+test "--help prints the usage" with scenarios {
   with_tool(() => { expect run_command("--help").stdout.contains("usage") })
 }
 

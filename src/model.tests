@@ -208,4 +208,6 @@ test "the two plain versions agree, on hands of up to five cards" (drawn: WideLe
   expect_agreement(drawn.lesson())
 }
 
-test "they agree within times tables too" (drawn: TablesLesson) { expect_agreement(drawn.lesson()) }
+test "the two plain versions agree within times tables" (drawn: TablesLesson) {
+  expect_agreement(drawn.lesson())
+}

@@ -27,7 +27,7 @@ test "a survey takes the longest deck that's within the bound, for each size of 
   }
 }
 
-test "the bound is on different hands, and not on the ways to deal them" {
+test "a survey's bound is on different hands, and not on the ways to deal them" {
   expect is_surveyed(List.filled(1000, 10), 12)
 }
 

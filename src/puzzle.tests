@@ -37,7 +37,7 @@ test "a large hand's answers and labels are the plain version's" (drawn: WideLes
   expect_plain_puzzles(drawn.lesson())
 }
 
-test "so are a hand's within times tables" (drawn: TablesLesson) {
+test "answers and labels within times tables are the plain version's" (drawn: TablesLesson) {
   set_time_limit(120s)
   expect_plain_puzzles(drawn.lesson())
 }

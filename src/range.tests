@@ -1,6 +1,6 @@
 test "a range reads back as it prints" (range: Range) { expect Range.read("{range}") == range }
 
-test "anything else is refused" {
+test "text that isn't a number or a rising range is refused" {
   text =
     each("", "-", "-3", "3-", "5-4", "1-2-3", "1.5", "+2", "x", "4294967296", "1-" + "9".repeat(30))
   expect Range.read(text) is none

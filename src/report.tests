@@ -41,7 +41,7 @@ test "a worksheet is laid out as the plain version does it" (drawn: WideLesson) 
   if puzzles.size > 0 { expect_plain_layout(puzzles, drawn.lesson()) }  // A sheet is never empty.
 }
 
-test "a sheet of many pieces, with narrow and wide rows" {
+test "a sheet of many pieces lines up its narrow and wide rows" {
   lesson = Lesson {
     deck: [1, 7, 40, 1_000_000],
     hand_size: 4,

@@ -55,7 +55,7 @@ test "a table's facts can be banned, even those that another table shares" {
   expect rules.has(8, :multiply, 4, 32) and rules.has(7, :add, 7, 14)
 }
 
-test "so can just those of one operation" {
+test "a table's facts can be banned for just one operation" {
   rules = samples.rules(tables: [4, 7]).without_facts(Facts { table: 7, operation: :divide })
   expect not rules.has(28, :divide, 4, 7) and not rules.has(28, :divide, 7, 4)
   expect rules.has(7, :multiply, 4, 28) and rules.has(32, :divide, 4, 8)

@@ -101,7 +101,7 @@ test "no game reaches a target more gently than its answer does" (game: Game) {
   expect_gentlest(game.hand(), game.rules())
 }
 
-test "nor does any game within the times tables" (drawn: TablesLesson) {
+test "no game within times tables is gentler than the answer" (drawn: TablesLesson) {
   lesson = drawn.lesson()
   expect_gentlest(lesson.deck.first_items(4).list(), lesson.rules)
 }

@@ -109,11 +109,11 @@ test "the plain version finds no fault with a sentence" (drawn: WideLesson) {
   expect_plain_sentences(drawn.lesson())
 }
 
-test "it finds none within times tables either" (drawn: TablesLesson) {
+test "the plain version finds no fault with a sentence within times tables" (drawn: TablesLesson) {
   expect_plain_sentences(drawn.lesson())
 }
 
-test "it does find the faults of wrong sentences" {
+test "the plain version finds the faults of wrong sentences" {
   rules = samples.rules(22)
   for (sentence, fault) in [
     ("20 + 3 - 2 = 21", "it breaks a rule or misses its target"),

@@ -52,7 +52,7 @@ test "each way of surveying agrees with the general one" (drawn: WideLesson, top
   }
 }
 
-test "sums and differences whose running totals leave the range" {
+test "a survey in sums is right when running totals leave the range" {
   lesson = Lesson {
     deck: [0, 1, 63, 64, 64, 65, 120, 125, 126, 127, 127],
     hand_size: each(2, 5, 8),
@@ -65,7 +65,7 @@ test "sums and differences whose running totals leave the range" {
   expect Survey.of(lesson, 500) == Survey.by_bitsets(lesson, 500)
 }
 
-test "hands of six that miss only large targets" {
+test "a survey is right for hands of six that miss only large targets" {
   lesson = Lesson {
     deck: [2, 3, 3, 7, 8, 13, 25, 75, 100],
     hand_size: 6,
@@ -77,7 +77,7 @@ test "hands of six that miss only large targets" {
   expect Survey.of(lesson, 100) == Survey.by_bitsets(lesson, 100)
 }
 
-test "runs that are longer than the lanes, with cards in both words" {
+test "a survey is right for runs longer than the lanes, with cards in both words" {
   lesson = Lesson {
     deck: List.filled_by(24, at => Value(at * at / 5)),
     hand_size: 3,

@@ -24,7 +24,7 @@ test "a hand reaches what the plain version does, with as few cards" (game: Game
   expect card_counts(reach) == model.fewest_cards(game.hand(), rules)
 }
 
-test "five cards, with totals that span many words" {
+test "five cards reach the plain version's totals, across many words" {
   rules = samples.rules(each(100, 1000, 70_000))
   hand: Cards = [3, 7, 7, 25, 100]
   var tables = Tables(rules)

@@ -49,7 +49,7 @@ fn expect_every_puzzle(lesson: Lesson, only: Grade?, seed: u32) {
     == :too_few(expected.size)
 }
 
-test "it can set every puzzle that the plain version finds, and no more" (
+test "a sheet can have every puzzle that the plain version finds, and no more" (
   small: SmallLesson,
   only: Grade?,
   seed: u32,
@@ -57,7 +57,11 @@ test "it can set every puzzle that the plain version finds, and no more" (
   expect_every_puzzle(small.lesson(), only, seed)
 }
 
-test "it can within times tables too" (drawn: TablesLesson, only: Grade?, seed: u32) {
+test "a sheet within times tables can have just the plain version's puzzles" (
+  drawn: TablesLesson,
+  only: Grade?,
+  seed: u32,
+) {
   set_time_limit(120s)
   expect_every_puzzle(drawn.lesson(), only, seed)
 }
@@ -175,7 +179,11 @@ test "whatever its budget, a sheet gives up or ends as it would with none" (
   expect_budget_to_change_nothing(small.lesson(), only, count, seed)
 }
 
-test "so does a sheet within times tables" (drawn: TablesLesson, count: SheetSize, seed: u32) {
+test "a sheet within times tables gives up, or ends as it would with no budget" (
+  drawn: TablesLesson,
+  count: SheetSize,
+  seed: u32,
+) {
   set_time_limit(120s)
   expect_budget_to_change_nothing(drawn.lesson(), none, count, seed)
 }
@@ -199,7 +207,7 @@ test "leaving out the other grades' tables changes neither the sheet nor the sho
 }
 
 // Many of these hands can't make the higher targets, so the deals miss.
-test "nor does it change where a sheet gives up" {
+test "leaving out the other grades' tables doesn't change where a sheet gives up" {
   set_time_limit(120s)
   (grade, hand_size, low) = each((Grade.easy, 5, 1), (Grade.easy, 5, 60), (Grade.medium, 6, 500))
   lesson = Lesson {

@@ -203,7 +203,7 @@ test "a worksheet teaches dividing by a table" with scenarios {
   })
 }
 
-test "multiplying by a table is named as dividing is" with scenarios {
+test "a label and a survey both name multiplying by a table" with scenarios {
   lesson = "1-10 --tables 2-10 --teach multiply --teach-table 7"
   with_tool(() => {
     expect run_command("worksheet {lesson}").stdout.count(", needs × from the 7 times table)\n")
