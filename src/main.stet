@@ -8,12 +8,12 @@ import system
 import ./options {
   Conflict, Options, SolveOptions, SurveyOptions, WorksheetOptions, check_cards_are_together,
 }
-import ./puzzle { Grade, Solutions }
+import ./puzzle { Solutions }
 import ./range { Range }
 import ./report
 import ./survey { Survey }
 import ./work
-import ./worksheet { GaveUp, TooFewPuzzles }
+import ./worksheet { GaveUp, Request, TooFewPuzzles }
 
 fn main() -> u8 {
   options = cli.read<Options>("make-target") catch e { return cli.report(e) }
@@ -49,10 +49,10 @@ fn survey_deck(options: Options, cards: [Range], choices: SurveyOptions) -> u8 {
 
 fn set_worksheet(options: Options, cards: [Range], choices: WorksheetOptions) -> u8 {
   lesson = options.lesson(cards, choices.hand, choices.teach, choices.teach_table)
-  grades = Grade.all.filter(grade => choices.grade is none or choices.grade == grade)
   seed = choices.seed else u32(Random.below(1_000_000))  // It's short enough to type back in.
   budget = if choices.keep_looking { none } else { some(work.budget) }
-  puzzles = worksheet.choose(lesson, grades, choices.count, seed, budget) catch GaveUp(gave_up) {
+  request = Request { count: choices.count, seed, grade: choices.grade, budget }
+  puzzles = worksheet.choose(lesson, request) catch GaveUp(gave_up) {
     return complain(1, report.gave_up(gave_up.found, choices.count))
   }
 

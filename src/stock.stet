@@ -36,14 +36,15 @@ pub type DealtStock {
 
 pub spec fn DealtStock.rules(self) -> Rules { @setter.rules() }
 
-pub fn DealtStock.new(lesson: Lesson, only: Grade?) -> DealtStock {
+pub fn DealtStock.new(lesson: Lesson, only: Grade? = none) -> DealtStock {
   DealtStock { lesson, setter: Setter(lesson.rules, lesson.taught_facts()), only }
 }
 
+// Returns what was chosen, with the shortest answers first.
 pub fn DealtStock.finish(edit self) -> List<Puzzle> {
   claim every puzzle in result { puzzle.is_honest() and puzzle.answer.rules == @rules() }
 
-  @chosen.take()
+  @chosen.take().sorted_by(puzzle => puzzle.answer.card_count())
 }
 
 pub DealtStock is Stock {

@@ -19,72 +19,44 @@ pub data TooFewPuzzles { available: Int }
 // The sheet had this many puzzles so far, and the deck may have more.
 pub data GaveUp { found: Int }
 
-// Returns different puzzles of the given grades, with the shortest answers first. It gives up if it
-// does more work than the budget without finding one. A budget never changes the sheet. It
-// uses no port, so neither the clock nor the number of cores can change how it ends.
-pub fn choose(
-  lesson: Lesson,
-  grades: [Grade],
+pub data Request {
   count: Int,
   seed: u32,
+  // With none, the sheet mixes the grades.
+  grade: Grade? = none,
+  // The sheet gives up if it does more work than this without finding a puzzle. A budget never
+  // changes a sheet that's printed.
   budget: Int? = none,
-) -> List<Puzzle> uses nothing {
-  // No answer has fewer cards, and a puzzle needs an operation exactly if every answer uses it.
-  claim if succeeds {
-    every puzzle in result { puzzle.is_honest() and puzzle.answer.rules == lesson.rules }
-  }
+}
 
-  if count > 0 and grades.all(grade => is_too_hard(grade, lesson.hand_size)) {
+fn Request.grades(self) -> List<Grade> {
+  Grade.all.filter(grade => @grade is none or @grade == grade)
+}
+
+// Returns different puzzles, with the shortest answers first. It uses no port, so neither the clock
+// nor the number of cores can change how it ends.
+pub fn choose(lesson: Lesson, request: Request) -> List<Puzzle> uses nothing {
+  // No answer has fewer cards, and a puzzle needs an operation exactly if every answer uses it.
+  claim if succeeds { are_honest(result, lesson) }
+
+  if request.count > 0 and request.grades().all(grade => is_too_hard(grade, lesson.hand_size)) {
     fail TooFewPuzzles { available: 0 }
   }
 
-  // Surveying the deck only pays if it isn't much larger than the sheet.
-  if suits_blocks(lesson.rules)
-      and Deck.of(lesson.deck, lesson.hand_size) is some(deck)
-      and u32.of(deck.slot_count()) is not none
-      and deck.slot_count() / subsets_per_puzzle(deck) <= count {
-    // Nothing can stop a long survey, so first make sure that it has puzzles to find.
-    if budget is some(most) and work_to_exhaust(lesson, deck) > most {
-      _ = choose_as_dealt(lesson, grades, 1, seed, census.patience(lesson), budget)
+  match way_for(lesson, request) {
+    :after_survey(deck) => {
+      check_before_long_survey(lesson, request, deck)
+      choose_after_survey(lesson, request, deck)
     }
-
-    return choose_after_survey(lesson, deck, grades, count, seed, budget)
+    :short_answers => choose_short(lesson, request, census.patience(lesson))
+    :short_answers_until_miss => choose_short_until_miss(lesson, request)
+      else choose_from_whole_hands(lesson, request, census.patience(lesson))
+    :whole_hands => choose_from_whole_hands(lesson, request, census.patience(lesson))
   }
-
-  if grades is [grade]
-      and has_many_spare_cards(lesson, grade)
-      and choose_short(lesson, grade, count, seed, budget) is some(puzzles) {
-    return puzzles
-  }
-
-  choose_as_dealt(lesson, grades, count, seed, census.patience(lesson), budget)
 }
 
-// Otherwise, `choose_short` would save too little to risk having to start again.
-fn has_many_spare_cards(lesson: Lesson, grade: Grade) -> Bool {
-  cards_for(grade) is some(card_count)
-    and lesson.hand_size >= card_count + 3
-    and lesson.rules.limit > 1000
-}
-
-// Only builds the tables that a short answer takes. Where a sheet gives up goes by the work of
-// whole hands, which only counts once a deal misses. So with a budget, it returns none if one does.
-fn choose_short(
-  lesson: Lesson,
-  grade: Grade,
-  count: Int,
-  seed: u32,
-  budget: Int?,
-) -> List<Puzzle>? {
-  claim if succeeds and result is some(puzzles) {
-    every puzzle in puzzles { puzzle.is_honest() and puzzle.answer.rules == lesson.rules }
-  }
-
-  one_deal = budget.map(most => min(most, work.per_dealt_card * lesson.hand_size))
-  patience = if budget is none { census.patience(lesson) } else { none }
-  choose_as_dealt(lesson, [grade], count, seed, patience, one_deal, only: grade) catch GaveUp(_) {
-    return none
-  }
+spec fn are_honest(puzzles: [Puzzle], lesson: Lesson) -> Bool {
+  every puzzle in puzzles { puzzle.is_honest() and puzzle.answer.rules == lesson.rules }
 }
 
 // An answer has fewer steps than the hand has cards.
@@ -92,8 +64,57 @@ fn is_too_hard(grade: Grade, hand_size: Size) -> Bool {
   grade_of(hand_size - 1) is not some(hardest) or Int(grade) > Int(hardest)
 }
 
-// Without a survey, each puzzle takes tables for about this many new subsets.
-fn subsets_per_puzzle(deck: Deck) -> Int { 1 << (deck.hand_size - 1) }
+// How a sheet finds out which puzzles a hand has. A seed sets the same puzzles in every way.
+type Way =
+  // Rates every hand of the deck before it deals any.
+  | after_survey(Deck)
+  // Rates each hand as it's dealt, with only the tables that an easy or medium answer takes.
+  | short_answers
+  // The same, for a sheet that may give up. That goes by the work of whole hands, which only adds
+  // up once a deal misses. So if one does, the sheet starts again with whole hands.
+  | short_answers_until_miss
+  // Rates each hand as it's dealt, for every grade.
+  | whole_hands
+
+fn way_for(lesson: Lesson, request: Request) -> Way {
+  claim if result is :after_survey(deck) { suits_blocks(lesson.rules) and lesson.has_deck(deck) }
+
+  if suits_blocks(lesson.rules)
+      and Deck.of(lesson.deck, lesson.hand_size) is some(deck)
+      and is_worth_surveying(deck, request.count) {
+    :after_survey(deck)
+  } else if request.grade is some(grade) and saves_many_tables(lesson, grade) {
+    if request.budget is none { :short_answers } else { :short_answers_until_miss }
+  } else {
+    :whole_hands
+  }
+}
+
+// A survey builds a table for each subset of the deck, so it only pays if dealing would build as
+// many. Its slots also have to fit in 32 bits.
+fn is_worth_surveying(deck: Deck, puzzle_count: Int) -> Bool {
+  subsets_per_puzzle = 1 << (deck.hand_size - 1)
+  u32.of(deck.slot_count()) is not none and deck.slot_count() / subsets_per_puzzle <= puzzle_count
+}
+
+// A whole hand is slow to rate if it has this many cards more than the answer takes, and the limit
+// is above this. Short of either, too little is saved to risk having to start again.
+const least_spare_cards = 3
+const highest_quick_limit = 1000
+
+fn saves_many_tables(lesson: Lesson, grade: Grade) -> Bool {
+  cards_for(grade) is some(card_count)
+    and lesson.hand_size >= card_count + least_spare_cards
+    and lesson.rules.limit > highest_quick_limit
+}
+
+// Nothing can stop a survey. So if this one might outlast the budget, first deal for one puzzle,
+// and fail as that does if there's none to be found.
+fn check_before_long_survey(lesson: Lesson, request: Request, deck: Deck) {
+  if request.budget is some(most) and work_to_exhaust(lesson, deck) > most {
+    _ = choose_from_whole_hands(lesson, Request { ..request, count: 1 }, census.patience(lesson))
+  }
+}
 
 // After the survey, it takes a deal and a second look for each hand to show that none has a puzzle.
 fn work_to_exhaust(lesson: Lesson, deck: Deck) -> Int {
@@ -101,45 +122,17 @@ fn work_to_exhaust(lesson: Lesson, deck: Deck) -> Int {
   estimate.blocks(lesson, deck) + per_hand * deck.subset_count(deck.hand_size)
 }
 
-fn choose_as_dealt(
-  lesson: Lesson,
-  grades: [Grade],
-  count: Int,
-  seed: u32,
-  patience: Int? = none,
-  budget: Int? = none,
-  only: Grade? = none,
-) -> List<Puzzle> {
-  claim if succeeds {
-    every puzzle in result { puzzle.is_honest() and puzzle.answer.rules == lesson.rules }
-  }
-
-  stock = DealtStock(lesson, only)
-  var draft = Draft { lesson, grades, stock, rng: random.new(seed), budget }
-  draft.deal(count, patience)
-  draft.stock.finish().sorted_by(puzzle => puzzle.answer.card_count())
-}
-
-fn choose_after_survey(
-  lesson: Lesson,
-  deck: Deck,
-  grades: [Grade],
-  count: Int,
-  seed: u32,
-  budget: Int? = none,
-) -> List<Puzzle> {
+fn choose_after_survey(lesson: Lesson, request: Request, deck: Deck) -> List<Puzzle> {
   proved require suits_blocks(lesson.rules) and lesson.has_deck(deck)
-  claim if succeeds {
-    every puzzle in result { puzzle.is_honest() and puzzle.answer.rules == lesson.rules }
-  }
+  claim if succeeds { are_honest(result, lesson) }
 
   blocks = BlockLesson(lesson, deck)
-  var draft = Draft { lesson, grades, stock: SurveyedStock(blocks), rng: random.new(seed), budget }
+  var draft = new_draft(lesson, request, SurveyedStock(blocks))
 
   // Each deal depends on those before it, so the other cores prepare for the answers meanwhile.
   (choices, without) = parallel.both_complete(
     () => {
-      draft.deal(count, none)
+      draft.fill(patience: none)
       draft.stock.finish()
     },
     () => tables_without(lesson, deck),
@@ -148,12 +141,44 @@ fn choose_after_survey(
   set_puzzles(lesson, blocks, without, choices)
 }
 
+fn choose_short(lesson: Lesson, request: Request, patience: Int? = none) -> List<Puzzle> {
+  claim if succeeds { are_honest(result, lesson) }
+
+  var draft = new_draft(lesson, request, DealtStock(lesson, only: request.grade))
+  draft.fill(patience)
+  draft.stock.finish()
+}
+
+// Returns none if a deal misses.
+fn choose_short_until_miss(lesson: Lesson, request: Request) -> List<Puzzle>? {
+  claim if succeeds and result is some(puzzles) { are_honest(puzzles, lesson) }
+
+  var draft = new_draft(lesson, request, DealtStock(lesson, only: request.grade))
+  while not draft.is_full() {
+    if not draft.deal() { return none }
+  }
+
+  draft.stock.finish()
+}
+
+fn choose_from_whole_hands(
+  lesson: Lesson,
+  request: Request,
+  patience: Int? = none,
+) -> List<Puzzle> {
+  claim if succeeds { are_honest(result, lesson) }
+
+  var draft = new_draft(lesson, request, DealtStock(lesson))
+  draft.fill(patience)
+  draft.stock.finish()
+}
+
 type Draft<S: Stock> {
   lesson: read Lesson,
-  grades: [Grade],
+  request: Request,
+  grades: List<Grade>,
   stock: S,
   rng: random.Rng,
-  budget: Int?,
   // The work that's been done since a hand last had a puzzle.
   spent: Int = 0,
   count: Int = 0,
@@ -165,30 +190,41 @@ type Draft<S: Stock> {
   useful_hands: Set<Cards>? = none,
 }
 
+fn new_draft<S: Stock>(lesson: Lesson, request: Request, take stock: S) -> Draft<S> {
+  Draft { lesson, request, grades: request.grades(), stock, rng: random.new(request.seed) }
+}
+
+fn Draft.is_full(self) -> Bool { @count >= @request.count }
+
 // Takes a census once `patience` deals have missed. That saves time and never changes the sheet, so
 // that a seed always prints the same one.
-fn Draft.deal(edit self, count: Int, patience: Int?) {
+fn Draft.fill(edit self, patience: Int?) {
   // Dealing can't show that no puzzles are left. Once it has missed as many times as there are
   // hands, it costs no more to go through them all.
   var allowance = subsets(@lesson.deck, @lesson.hand_size), miss_count = 0
-  while @count < count {
-    hand = @rng.sample(@lesson.deck, @lesson.hand_size).sorted()
-    @spent += work.per_dealt_card * hand.size
-    if @add_from(hand) { continue }
+  while not @is_full() {
+    if @deal() { continue }
     if allowance.next() is none { break }
 
     miss_count += 1
-    if miss_count == patience { @take_census(count) }
+    if miss_count == patience { @take_census() }
   }
 
-  if @count < count { @fill_from_every_hand(count) }
-  if @count < count { fail TooFewPuzzles { available: @count } }
+  if not @is_full() { @fill_from_every_hand() }
+  if not @is_full() { fail TooFewPuzzles { available: @count } }
 }
 
-fn Draft.take_census(edit self, count: Int) {
-  left = @work_left()
-  Census { puzzle_count, hands, spent } = Census.of(@lesson, @grades, count, left) else return
-  if puzzle_count < count { fail TooFewPuzzles { available: puzzle_count } }
+// Deals a hand and takes a puzzle from it. Returns false for a miss, when it has none left.
+fn Draft.deal(edit self) -> Bool {
+  hand = @rng.sample(@lesson.deck, @lesson.hand_size).sorted()
+  @spent += work.per_dealt_card * hand.size
+  @add_from(hand)
+}
+
+fn Draft.take_census(edit self) {
+  (wanted, left) = (@request.count, @work_left())
+  Census { puzzle_count, hands, spent } = Census.of(@lesson, @grades, wanted, left) else return
+  if puzzle_count < wanted { fail TooFewPuzzles { available: puzzle_count } }
   @useful_hands = hands
 
   // The puzzles are there, so the census mustn't be what stops a sheet that keeps finding them.
@@ -196,10 +232,10 @@ fn Draft.take_census(edit self, count: Int) {
 }
 
 // Takes a puzzle from each hand in turn, until there are enough or the hands run out.
-fn Draft.fill_from_every_hand(edit self, count: Int) {
+fn Draft.fill_from_every_hand(edit self) {
   var hands = subsets(@lesson.deck, @lesson.hand_size).filter(hand => @look_at(hand) is not none)
   @rng.shuffle(edit hands)
-  while not hands.is_empty() { hands.retain(hand => @count < count and @add_from(hand)) }
+  while not hands.is_empty() { hands.retain(hand => not @is_full() and @add_from(hand)) }
 }
 
 // Returns false if the hand has no puzzle left. For variety, it prefers a target that isn't on the
@@ -241,5 +277,5 @@ fn Draft.look_at(edit self, hand: Cards) -> Grade? {
 }
 
 fn Draft.work_left(self) -> Int {
-  if @budget is some(most) { most - @spent } else { Int.max_value() }
+  if @request.budget is some(most) { most - @spent } else { Int.max_value() }
 }

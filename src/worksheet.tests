@@ -26,15 +26,17 @@ fn plain_grade(card_count: Int) -> Grade {
 
 // Asking for all that there are shows that none is missed, repeated or wrongly included.
 fn expect_every_puzzle(lesson: Lesson, only: Grade?, seed: u32) {
-  grades = Grade.all.filter(grade => only is none or only == grade)
   var expected = List<(List<Value>, Int, Int)>()
   for hand in model.lesson_hands(lesson) {
     for target, card_count in model.lesson_puzzles(hand, lesson) {
-      if grades.has(plain_grade(card_count)) { expected.push((copy hand, target, card_count)) }
+      if only is none or only == plain_grade(card_count) {
+        expected.push((copy hand, target, card_count))
+      }
     }
   }
 
-  puzzles = choose(lesson, grades, expected.size, seed)
+  request = Request { count: expected.size, seed, grade: only }
+  puzzles = choose(lesson, request)
   found = puzzles.map(puzzle => {
     (copy puzzle.answer.hand, Int(puzzle.answer.target), puzzle.answer.card_count())
   })
@@ -45,7 +47,7 @@ fn expect_every_puzzle(lesson: Lesson, only: Grade?, seed: u32) {
   if lesson.taught is some(taught) { expect puzzles.all(puzzle => puzzle.needs.has(taught)) }
   expect puzzles.all(puzzle => puzzle.needed_facts == lesson.taught_facts())
 
-  expect outcome_of(() => choose(lesson, grades, expected.size + 1, seed))
+  expect outcome_of(() => choose(lesson, Request { ..request, count: expected.size + 1 }))
     == :too_few(expected.size)
 }
 
@@ -74,20 +76,20 @@ test "the longest sheet of large hands has the plain version's puzzles" (drawn: 
     model.lesson_puzzles(hand, lesson).keys().map(target => (copy hand, target))
   })
 
-  puzzles = choose(lesson, Grade.all, expected.size, 1)
+  puzzles = choose(lesson, Request { count: expected.size, seed: 1 })
   expect puzzles.map(puzzle => (copy puzzle.answer.hand, Int(puzzle.answer.target))).sorted()
     == expected.sorted()
   model.expect_plain_labels(puzzles, lesson.rules)
 }
 
 test "the seed decides the sheet" {
-  sheet = choose(one_to_ten(:divide), Grade.all, 10, 1)
-  expect choose(one_to_ten(:divide), Grade.all, 10, 1) == sheet
-  expect choose(one_to_ten(:divide), Grade.all, 10, 2) != sheet
+  sheet = choose(one_to_ten(:divide), Request { count: 10, seed: 1 })
+  expect choose(one_to_ten(:divide), Request { count: 10, seed: 1 }) == sheet
+  expect choose(one_to_ten(:divide), Request { count: 10, seed: 2 }) != sheet
 }
 
 test "a sheet mixes the grades and the targets" {
-  puzzles = choose(one_to_ten(none), Grade.all, 9, each(1, 2, 3))
+  puzzles = choose(one_to_ten(none), Request { count: 9, seed: each(1, 2, 3) })
   for grade in Grade.all { expect puzzles.count(puzzle => puzzle.grade() == grade) == 3 }
   expect Set.of(puzzles.map(puzzle => puzzle.answer.target)).size == 9
 }
@@ -95,12 +97,26 @@ test "a sheet mixes the grades and the targets" {
 test "a sheet that teaches a table follows its seed, and mixes the grades" {
   lesson = samples.lesson(10, samples.rules(tables: [2, 5, 7, 10]), taught: each(none, :multiply))
   sevens = Lesson { ..lesson, taught_table: 7 }
-  sheet = choose(sevens, Grade.all, 30, 1)
-  expect choose(sevens, Grade.all, 30, 1) == sheet and choose(sevens, Grade.all, 30, 2) != sheet
+  sheet = choose(sevens, Request { count: 30, seed: 1 })
+  expect choose(sevens, Request { count: 30, seed: 1 }) == sheet
+    and choose(sevens, Request { count: 30, seed: 2 }) != sheet
 
   // The mix is only even if every hand has each grade, as this one does.
-  even = choose(Lesson { ..sevens, deck: [2, 5, 7, 9] }, Grade.all, 6, each(1, 2, 3))
+  even = choose(Lesson { ..sevens, deck: [2, 5, 7, 9] }, Request { count: 6, seed: each(1, 2, 3) })
   for grade in Grade.all { expect even.count(puzzle => puzzle.grade() == grade) == 2 }
+}
+
+test "a sheet takes the way that suits its length, its grade and its hands" {
+  long = Request { count: 1000, seed: 1 }
+  expect way_for(one_to_ten(none), long) is :after_survey(_)
+  expect way_for(one_to_ten(none), Request { count: 10, seed: 1 }) is :whole_hands
+
+  easy = Request { count: 10, seed: 1, grade: :easy }
+  slow_hands = samples.lesson(20, samples.rules(1001), hand_size: 5)
+  expect way_for(slow_hands, easy) is :short_answers
+  expect way_for(slow_hands, Request { ..easy, budget: work.budget }) is :short_answers_until_miss
+  expect way_for(slow_hands, Request { ..easy, grade: each(none, :medium, :hard) }) is :whole_hands
+  expect way_for(samples.lesson(20, samples.rules(1000), hand_size: 5), easy) is :whole_hands
 }
 
 test "surveying the deck first gives the same sheet" (drawn: WideLesson, seed: u32) {
@@ -108,11 +124,12 @@ test "surveying the deck first gives the same sheet" (drawn: WideLesson, seed: u
   if lesson.rules.limit > block.largest_number { return }
 
   deck = Deck.of(lesson.deck, lesson.hand_size) else return
-  expected = outcome_of(() => choose_as_dealt(lesson, Grade.all, 12, seed))
-  expect outcome_of(() => choose_after_survey(lesson, deck, Grade.all, 12, seed)) == expected
+  request = Request { count: 12, seed }
+  expected = outcome_of(() => choose_from_whole_hands(lesson, request))
+  expect outcome_of(() => choose_after_survey(lesson, request, deck)) == expected
   if expected is :too_few(available) {
-    expect choose_after_survey(lesson, deck, Grade.all, available, seed)
-      == choose_as_dealt(lesson, Grade.all, available, seed)
+    all = Request { count: available, seed }
+    expect choose_after_survey(lesson, all, deck) == choose_from_whole_hands(lesson, all)
   }
 }
 
@@ -127,41 +144,43 @@ test "a long sheet is the same on both sides of each limit of the blocks" {
     taught: each(none, :subtract),
   }
 
-  expect choose(lesson, Grade.all, 40, 1) == choose_as_dealt(lesson, Grade.all, 40, 1)
+  request = Request { count: 40, seed: 1 }
+  expect choose(lesson, request) == choose_from_whole_hands(lesson, request)
 }
 
 // Asking for all that there are makes the deals miss, and makes the hands worth listing.
 test "a census changes neither the sheet nor the shortage" (
   small: SmallLesson,
-  only: Grade?,
+  grade: Grade?,
   seed: u32,
 ) {
   lesson = small.lesson()
-  grades = Grade.all.filter(grade => only is none or only == grade)
-  shortage = outcome_of(() => choose_as_dealt(lesson, grades, Int.max_value(), seed))
+  endless = Request { count: Int.max_value(), seed, grade }
+  shortage = outcome_of(() => choose_from_whole_hands(lesson, endless))
   :too_few(available) = shortage else panic("it set more puzzles than there are")
-  expect outcome_of(() => choose_as_dealt(lesson, grades, available + 1, seed, patience: 1))
-    == shortage
+  one_too_many = Request { count: available + 1, seed, grade }
+  expect outcome_of(() => choose_from_whole_hands(lesson, one_too_many, patience: 1)) == shortage
   for count in [available / 2, available] {
-    expect choose_as_dealt(lesson, grades, count, seed, patience: 1)
-      == choose_as_dealt(lesson, grades, count, seed)
+    request = Request { count, seed, grade }
+    expect choose_from_whole_hands(lesson, request, patience: 1)
+      == choose_from_whole_hands(lesson, request)
   }
 }
 
 type SheetSize = Int where 1 <= it <= 60
 
 // The budget doubles until it's enough, so the sheet gives up at each stage along the way.
-fn expect_budget_to_change_nothing(lesson: Lesson, only: Grade?, count: SheetSize, seed: u32) {
-  grades = Grade.all.filter(grade => only is none or only == grade)
-  expected = outcome_of(() => choose(lesson, grades, count, seed))
+fn expect_budget_to_change_nothing(lesson: Lesson, grade: Grade?, count: SheetSize, seed: u32) {
+  expected = outcome_of(() => choose(lesson, Request { count, seed, grade }))
   most = if expected is :too_few(available) { available } else { count - 1 }
   way = each(0..3)
   var budget = 1000
   loop {
+    request = Request { count, seed, grade, budget }
     outcome = outcome_of(() => match way {
-      0 => choose(lesson, grades, count, seed, budget)
-      1 => choose_as_dealt(lesson, grades, count, seed, budget: budget)
-      else => choose_as_dealt(lesson, grades, count, seed, patience: 1, budget: budget)
+      0 => choose(lesson, request)
+      1 => choose_from_whole_hands(lesson, request)
+      else => choose_from_whole_hands(lesson, request, patience: 1)
     })
 
     if outcome == expected { return }
@@ -190,8 +209,9 @@ test "a sheet within times tables gives up, or ends as it would with no budget" 
 
 fn expect_same_sheet_for_one_grade(lesson: Lesson, count: SheetSize, seed: u32) {
   for grade in Grade.all {
-    expect outcome_of(() => choose_as_dealt(lesson, [grade], count, seed, only: grade))
-      == outcome_of(() => choose_as_dealt(lesson, [grade], count, seed))
+    request = Request { count, seed, grade }
+    expect outcome_of(() => choose_short(lesson, request))
+      == outcome_of(() => choose_from_whole_hands(lesson, request))
   }
 }
 
@@ -215,11 +235,11 @@ test "leaving out the other grades' tables doesn't change where a sheet gives up
     targets: Range { low, high: 2000 },
   }
 
-  expect has_many_spare_cards(lesson, grade)
   for power in 9..=29 {
-    budget = 1 << power
-    expect outcome_of(() => choose(lesson, [grade], 10, 1, budget))
-      == outcome_of(() => choose_as_dealt(lesson, [grade], 10, 1, budget: budget))
+    request = Request { count: 10, seed: 1, grade, budget: 1 << power }
+    expect way_for(lesson, request) is :short_answers_until_miss
+    expect outcome_of(() => choose(lesson, request))
+      == outcome_of(() => choose_from_whole_hands(lesson, request))
   }
 }
 
@@ -235,8 +255,9 @@ fn three_puzzles() -> Lesson {
 }
 
 test "a sheet that gives up says how many puzzles it had found" {
-  expect choose(three_puzzles(), [:easy], 5, 1) fails TooFewPuzzles { available: 3 }
-  expect choose(three_puzzles(), [:easy], 5, 1, budget: 100_000) fails GaveUp { found: 3 }
+  request = Request { count: 5, seed: 1, grade: :easy }
+  expect choose(three_puzzles(), request) fails TooFewPuzzles { available: 3 }
+  expect choose(three_puzzles(), Request { ..request, budget: 100_000 }) fails GaveUp { found: 3 }
 }
 
 // The whole sheet takes over twenty times the budget, with a survey first or without.
@@ -246,7 +267,8 @@ test "a long sheet that keeps finding puzzles doesn't give up" {
     targets: Range { low: 1, high: 100 },
   }
 
-  expect choose(lesson, Grade.all, 10_000, 1, budget: lesson.rules.limit * 500).size == 10_000
+  request = Request { count: 10_000, seed: 1, budget: lesson.rules.limit * 500 }
+  expect choose(lesson, request).size == 10_000
 }
 
 fn no_puzzles(highest_card: Value, limit: Value) -> Lesson {
@@ -258,34 +280,28 @@ test "a census is only taken if the budget has room for it" {
   lesson = no_puzzles(50, each(100, 1000))
   deck = Deck.of(lesson.deck, 4) else panic("it's small")
   needed = estimate.survey(lesson, deck)
-  expect choose_as_dealt(lesson, Grade.all, 1, 1, patience: 1, budget: needed) fails GaveUp {
-    found: 0,
-  }
+  tight = Request { count: 1, seed: 1, budget: needed }
+  expect outcome_of(() => choose_from_whole_hands(lesson, tight, patience: 1)) == :gave_up(0)
 
-  expect choose_as_dealt(
-    lesson,
-    Grade.all,
-    1,
-    1,
-    patience: 1,
-    budget: needed + 100_000,
-  ) fails TooFewPuzzles { available: 0 }
+  roomy = Request { ..tight, budget: needed + 100_000 }
+  expect outcome_of(() => choose_from_whole_hands(lesson, roomy, patience: 1)) == :too_few(0)
 }
 
 test "a census doesn't use up the budget of a sheet that keeps finding puzzles" {
   lesson = Lesson { ..no_puzzles(50, 1000), targets: Range { low: 100, high: 100 } }
   deck = Deck.of(lesson.deck, 4) else panic("it's small")
-  expected = choose_as_dealt(lesson, Grade.all, 5, 1)
+  expected = choose_from_whole_hands(lesson, Request { count: 5, seed: 1 })
   for spare in 0..=200_000 by 50_000 {
-    budget = estimate.survey(lesson, deck) + spare
-    expect choose_as_dealt(lesson, Grade.all, 5, 1, patience: 1, budget: budget) == expected
+    request = Request { count: 5, seed: 1, budget: estimate.survey(lesson, deck) + spare }
+    expect choose_from_whole_hands(lesson, request, patience: 1) == expected
   }
 }
 
 // This survey would take 500 MB.
 test "a long sheet with no puzzles gives up without starting a long survey" {
+  request = Request { count: 1_000_000, seed: 1, budget: 10_000_000 }
   outcome = tasks.isolated(limits: tasks.Limits { memory: 64 << 20 }, () => {
-    outcome_of(() => choose(no_puzzles(100, 1000), Grade.all, 1_000_000, 1, budget: 10_000_000))
+    outcome_of(() => choose(no_puzzles(100, 1000), request))
   })
 
   expect outcome == :gave_up(0)
@@ -296,29 +312,30 @@ fn expect_modest_memory(
   limit: Value,
   hand_size: Size,
   taught: Operation?,
-  grades: [Grade],
+  grade: Grade?,
   count: Int,
   operations: [Operation] = Operation.all,
 ) {
   lesson = samples.lesson(limit, samples.rules(limit, operations), hand_size, taught)
+  request = Request { count, seed: 1, grade }
   limits = tasks.Limits { memory: 256 << 20 }
-  expect tasks.isolated(limits: limits, () => choose(lesson, grades, count, 1).size) == count
+  expect tasks.isolated(limits: limits, () => choose(lesson, request).size) == count
 }
 
 test "a short sheet from thousands of deals doesn't keep all of their tables" {
   set_time_limit(120s)
-  expect_modest_memory(100_000, 4, :divide, [:easy], 10)
+  expect_modest_memory(100_000, 4, :divide, :easy, 10)
 }
 
 // The first would go over the limit if each puzzle left even one bitset of its targets behind.
 test "a long sheet's memory doesn't grow with its hands, whatever their size and limit" {
   set_time_limit(120s)
   (limit, hand_size, count) = each((1_000_000, 2, 5000), (100_000, 3, 3000), (10_000, 5, 3000))
-  expect_modest_memory(limit, hand_size, each(none, :subtract), Grade.all, count)
+  expect_modest_memory(limit, hand_size, each(none, :subtract), none, count)
 }
 
 // A table of quotients starts out as long as its dividends, and ends up nearly empty.
 test "a sheet's memory isn't hidden in tables that have shrunk" {
   set_time_limit(120s)
-  expect_modest_memory(100_000, 4, none, Grade.all, 10, operations: [:divide])
+  expect_modest_memory(100_000, 4, none, none, 10, operations: [:divide])
 }
