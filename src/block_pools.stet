@@ -5,8 +5,8 @@ import ./block { Block, slot_has }
 import ./block_tables { BlockTables, Combiner, suits_blocks }
 import ./cards { Cards }
 import ./deck { Deck, Kind, Kinds, Run, max_hand_size }
+import ./lesson { Lesson }
 import ./rules { Value }
-import ./puzzle { Lesson }
 import ./shortcuts { is_within }
 import ./solvable { can_make, makes_within }
 import ./splits { Splits, has_part, is_placed }

@@ -1,6 +1,6 @@
 import ./model { WideLesson }
-import ./puzzle { Setter }
 import ./range { Range }
+import ./setter { Setter }
 
 test "a search in blocks finds the general search's answers and labels" (drawn: WideLesson) {
   lesson = drawn.lesson()

@@ -6,7 +6,8 @@ import ./block_pools { BlockLesson }
 import ./block_search { BlockSearch, are_needed_within }
 import ./block_tables { BlockTables, suits_blocks }
 import ./deck { Deck }
-import ./puzzle { Lesson, Puzzle, is_needed }
+import ./lesson { Lesson }
+import ./puzzle { Puzzle, is_needed }
 import ./rules { Operation, Rules, Step }
 import ./shortcuts { is_within }
 import ./solvable { can_make }

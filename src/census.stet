@@ -4,7 +4,8 @@ import ./block_tables { suits_blocks }
 import ./cards { Cards }
 import ./deck { Deck }
 import ./estimate
-import ./puzzle { Grade, Lesson }
+import ./grade { Grade }
+import ./lesson { Lesson }
 import ./survey { Survey, Tally }
 import ./work
 

@@ -4,7 +4,7 @@ import ./block { Block }
 import ./block_tables { BlockTables, Combiner, suits_blocks }
 import ./cards { Cards }
 import ./deck { Deck }
-import ./puzzle { Lesson }
+import ./lesson { Lesson }
 import ./range { Range }
 import ./rules { Rules }
 import ./splits { Splits }

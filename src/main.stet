@@ -8,9 +8,9 @@ import system
 import ./options {
   Conflict, Options, SolveOptions, SurveyOptions, WorksheetOptions, check_cards_are_together,
 }
-import ./puzzle { Solutions }
 import ./range { Range }
 import ./report
+import ./setter { Solutions }
 import ./survey { Survey }
 import ./work
 import ./worksheet { GaveUp, Request, TooFewPuzzles }

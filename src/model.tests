@@ -3,7 +3,8 @@
 import random
 import /test/plain
 import ./cards { Cards }
-import ./puzzle { Lesson, Puzzle }
+import ./lesson { Lesson }
+import ./puzzle { Puzzle }
 import ./range { Range }
 import ./rules { Operation, Rules, Value }
 import ./samples

@@ -1,8 +1,9 @@
 // The command line, and the checks that its parts agree with each other.
 import cli
 import ./cards { Cards }
+import ./grade { Grade }
 import ./hand_count
-import ./puzzle { Grade, Lesson }
+import ./lesson { Lesson }
 import ./range { Range }
 import ./rules { Operation, Rules, Value }
 import ./survey { RowCount }

@@ -1,9 +1,12 @@
 // Lays results out as plain text.
 import unicode
 import ./answer { Answer }
-import ./puzzle { Grade, Lesson, Puzzle, Solutions }
+import ./grade { Grade }
+import ./lesson { Lesson }
+import ./puzzle { Puzzle }
 import ./rules { Operation, Value }
 import ./sentence { Sentence }
+import ./setter { Solutions }
 import ./survey { Survey, Tally }
 import ./times_tables { TimesTable, largest_multiplier }
 

@@ -1,8 +1,8 @@
 import ./model { TablesLesson, WideLesson }
-import ./puzzle { Setter }
 import ./range { Range }
 import ./rules { Rules }
 import ./samples
+import ./setter { Setter }
 
 // Builds both pages whole, and leaves the columns to the library.
 fn plain_worksheet(puzzles: [Puzzle], lesson: Lesson, seed: u32, as_sentences: Bool) -> Text {

@@ -1,6 +1,6 @@
 // The rules and lessons that many tests start from.
 import ./cards { Cards }
-import ./puzzle { Lesson }
+import ./lesson { Lesson }
 import ./range { Range }
 import ./rules { Operation, Rules, Value }
 import ./times_tables { TimesTable, TimesTables }

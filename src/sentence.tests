@@ -1,8 +1,9 @@
 import /test/plain_sentence
+import ./lesson { Lesson }
 import ./model { TablesLesson, WideLesson }
-import ./puzzle { Lesson, Solutions }
 import ./rules { Rules }
 import ./samples
+import ./setter { Solutions }
 import ./times_tables { TimesTable }
 
 fn symbols_in(text: Str) -> List<Symbol> {

@@ -5,9 +5,13 @@ import ./block { block_words, slot_has }
 import ./block_pools { BlockLesson, Finder }
 import ./cards { Cards }
 import ./deck { Run }
-import ./puzzle { Grade, Lesson, Pool, Puzzle, Setter }
+import ./grade { Grade }
+import ./lesson { Lesson }
+import ./pool { Pool }
+import ./puzzle { Puzzle }
 import ./range { Range }
 import ./rules { Rules, Value }
+import ./setter { Setter }
 import ./work
 
 pub trait Stock {

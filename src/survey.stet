@@ -11,11 +11,13 @@ import parallel
 import ./bits { has_number }
 import ./block
 import ./block_tables { suits_blocks }
+import ./grade { Grade }
 import ./lanes
 import ./deck { Deck, Kind, Run }
 import ./bitset { Bitset }
 import ./cards { Cards, Subsets, subsets }
-import ./puzzle { Grade, Lesson, Pool }
+import ./lesson { Lesson }
+import ./pool { Pool, steps_give_grade }
 import ./rules { Rules, Value }
 import ./shortcuts
 import ./solvable { can_make, makes_within, takes }
@@ -236,7 +238,7 @@ fn Rater.rate(self, hand: Cards) -> Rating {
   prove every grade: Grade {
     every n: Int { pool.holds(n, grade) == @lesson.is_puzzle(hand, n, grade) }
   } by {
-    puzzle.steps_give_grade(reach, hand, targets, @lesson.rules, n, grade)
+    steps_give_grade(reach, hand, targets, @lesson.rules, n, grade)
   }
 
   var tally = Tally {}

@@ -9,7 +9,10 @@ import ./deck { Deck }
 import ./estimate
 import ./bitset { Bitset }
 import ./cards { Cards, subsets }
-import ./puzzle { Grade, Lesson, Pool, Puzzle, cards_for, grade_of }
+import ./grade { Grade, cards_for, grade_of }
+import ./lesson { Lesson }
+import ./pool { Pool }
+import ./puzzle { Puzzle }
 import ./stock { DealtStock, Stock, SurveyedStock }
 import ./work
 

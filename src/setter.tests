@@ -1,6 +1,7 @@
 import ./model { Game, TablesLesson, WideLesson }
 import ./rules { Value }
 import ./samples
+import ./lesson { Lesson }
 
 fn puzzle_for(hand: Cards, target: Value, limit: Value = 100) -> Puzzle {
   var setter = Setter(samples.rules(limit))
