@@ -1,6 +1,7 @@
 // An answer that has been checked. The search is only trusted to propose steps: all that's printed
 // as an answer comes through `Answer.check`, which plays them out as a child would.
 import ./rules { Operation, Rules, Step, Value, is_legal }
+import ./topic { Topic }
 
 pub type Answer {
   pub readonly hand: List<Value>,
@@ -36,9 +37,7 @@ pub fn Answer.check(hand: [Value], target: Value, rules: Rules, steps: [Step]) -
 // Each step joins two numbers into one.
 pub fn Answer.card_count(self) -> Int { @steps.size + 1 }
 
-pub fn Answer.has_operation(self, operation: Operation) -> Bool {
-  @steps.any(step => step.operation == operation)
-}
+pub fn Answer.has_step_of(self, topic: Topic) -> Bool { @steps.any(step => topic.has(step)) }
 
 pub fn Answer.add_to(self, edit text: Text) {
   if @steps.is_empty() { text.add("it's one of the cards") }

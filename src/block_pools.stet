@@ -22,7 +22,7 @@ pub type BlockLesson {
   claim @lesson.has_deck(@deck) and @tables.are_for(@deck, @lesson.rules)
   claim (@without_taught is none) == (@lesson.taught is none)
   claim if @without_taught is some(tables) and @lesson.taught is some(taught) {
-    tables.are_for(@deck, @lesson.rules.without(taught))
+    tables.are_for(@deck, @lesson.rules.without_topic(taught))
   }
   claim every n: Int { has_number(@targets, n) == @lesson.targets.has(n) }
 
@@ -39,7 +39,7 @@ pub fn BlockLesson.new(lesson: Lesson, deck: Deck) -> BlockLesson {
   for kind, number in deck.numbers { kind_by_number[number] = u16(kind) }
   (tables, without_taught) = parallel.both_complete(
     () => BlockTables(deck, lesson.rules),
-    () => lesson.taught.map(taught => BlockTables(deck, lesson.rules.without(taught))),
+    () => lesson.taught.map(taught => BlockTables(deck, lesson.rules.without_topic(taught))),
   )
 
   BlockLesson {
@@ -128,8 +128,8 @@ pub inline fn Finder.puzzles(edit self, run: Run, lowest: Kind) -> Block {
       == (lesson.is_wanted(hand, n) and not makes_within(hand, 1, n, lesson.rules))
   } by {
     if lesson.taught is some(taught) {
-      prove @without_taught.sources().serve(deck, lesson.rules.without(taught), hand.size)
-      shortcuts.cards_need_no_step(hand, n, lesson.rules, lesson.rules.without(taught))
+      prove @without_taught.sources().serve(deck, lesson.rules.without_topic(taught), hand.size)
+      shortcuts.cards_need_no_step(hand, n, lesson.rules, lesson.rules.without_topic(taught))
     }
   }
 

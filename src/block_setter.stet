@@ -20,7 +20,7 @@ pub fn tables_without(lesson: Lesson, deck: Deck) -> List<BlockTables?> {
 
   prove is_within(deck.all_cards, lesson.rules.limit)
   parallel.map(Operation.all, banned => {
-    if not lesson.rules.permits(banned) or banned == lesson.taught { return none }
+    if not lesson.rules.permits(banned) or lesson.taught == :operation(banned) { return none }
     some(BlockTables(deck, lesson.rules.without(banned)))
   })
 }
@@ -30,7 +30,7 @@ pub spec fn are_without(without: [BlockTables?], lesson: Lesson, deck: Deck) -> 
     if without[Int(banned)] is some(tables) {
       tables.are_for(deck, lesson.rules.without(banned))
     } else {
-      not lesson.rules.operations.has(banned) or banned == lesson.taught
+      not lesson.rules.operations.has(banned) or lesson.taught == :operation(banned)
     }
   }
 }
@@ -131,10 +131,12 @@ fn Solver.solve(edit self, choice: Choice) -> Puzzle {
   needs = rules.operations.filter(
     operation => @needs(operation, always_used, answer.card_count(), target)
   )
-  prove every operation: Operation { needs.has(operation) == is_needed(operation, answer) } by {
-    puzzle.needed_unless_made_without(operation, answer, hand)
+  prove every operation: Operation {
+    needs.has(operation) == is_needed(:operation(operation), answer)
+  } by {
+    puzzle.needed_unless_made_without(:operation(operation), answer, hand)
     prove solves(answer.steps, hand, target, rules)
-    prove if is_needed(operation, answer) { rules.operations.has(operation) }
+    prove if is_needed(:operation(operation), answer) { rules.operations.has(operation) }
     prove if rules.operations.has(operation) {
       needs.has(operation) == not can_make(hand, target, rules.without(operation))
     }

@@ -59,7 +59,7 @@ fn subset_work(lesson: Lesson, cards: Cards) -> Int {
   numbers = if is_hand { lesson.targets } else { Range { low: 0, high: lesson.rules.limit } }
   var wanted = block.of_range(numbers), spent = 0
   if lesson.taught is some(taught) {
-    without = Combined.of(cards, lesson.rules.without(taught), wanted)
+    without = Combined.of(cards, lesson.rules.without_topic(taught), wanted)
     spent = without.spent
     if is_hand { wanted = without.missing }
   }

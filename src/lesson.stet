@@ -4,34 +4,20 @@ import ./cards { Cards, is_part_of }
 import ./deck { Deck }
 import ./grade { Grade, has_grade }
 import ./range { Range }
-import ./rules { Operation, Rules, Value }
+import ./rules { Rules, Value }
 import ./solvable { can_make, makes_within }
-import ./times_tables { Facts, TimesTable }
+import ./topic { Topic }
 
-// What a teacher wants from the hands of a deck. If an operation or a table is being taught, a
-// target only counts as a puzzle if it needs that. If both are, it has to need them in one step.
-pub data Lesson {
-  deck: Cards,
-  hand_size: Size,
-  rules: Rules,
-  targets: Range,
-  taught: Operation?,
-  taught_table: TimesTable? = none,
-}
+// What a teacher wants from the hands of a deck. If a topic is being taught, a target only counts
+// as a puzzle if it needs that.
+pub data Lesson { deck: Cards, hand_size: Size, rules: Rules, targets: Range, taught: Topic? }
   where 2 <= hand_size <= deck.size,
     deck[deck.size - 1] <= rules.limit,
     targets.high <= rules.limit,
-    taught_table is none or rules.can_ban_facts()
-
-pub fn Lesson.taught_facts(self) -> Facts? {
-  Facts { table: try @taught_table, operation: @taught }
-}
+    taught is not some(topic) or rules.can_ban(topic)
 
 // Returns the rules that ban what's being taught, if anything is.
-pub fn Lesson.rules_without_taught(self) -> Rules? {
-  if @taught_facts() is some(facts) { return @rules.without_facts(facts) }
-  @rules.without(try @taught)
-}
+pub fn Lesson.rules_without_taught(self) -> Rules? { @rules.without_topic(try @taught) }
 
 // The hand and the target make a puzzle of this grade for the lesson.
 pub spec fn Lesson.is_puzzle(self, hand: [Value], target: Int, grade: Grade) -> Bool {
@@ -46,10 +32,10 @@ pub spec fn Lesson.has_puzzle(self, hand: [Value], target: Int) -> Bool {
 }
 
 pub spec fn Lesson.is_wanted(self, hand: [Value], target: Int) -> Bool {
-  is_avoidable = if @taught_table is some(table) {
-    can_make(hand, target, @rules.without_facts(Facts { table, operation: @taught }))
-  } else {
-    @taught is some(operation) and can_make(hand, target, @rules.without(operation))
+  is_avoidable = match @taught {
+    none => false
+    some(:operation(operation)) => can_make(hand, target, @rules.without(operation))
+    some(:facts(facts)) => can_make(hand, target, @rules.without_facts(facts))
   }
 
   @targets.has(target) and not is_avoidable

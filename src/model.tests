@@ -8,7 +8,8 @@ import ./puzzle { Puzzle }
 import ./range { Range }
 import ./rules { Operation, Rules, Value }
 import ./samples
-import ./times_tables { TimesTable }
+import ./times_tables { Facts, TimesTable }
+import ./topic { Topic }
 
 type Pip = Int where 0 <= it <= 12
 type Headroom = Int where 0 <= it <= 200
@@ -35,7 +36,7 @@ pub fn SmallLesson.lesson(self) -> Lesson {
     hand_size: hand.size,
     rules,
     targets: Range { low: @lowest, high: max(@lowest, rules.limit / 2) },
-    taught: @taught,
+    taught: samples.teaching(@taught),
   }
 }
 
@@ -61,7 +62,7 @@ pub fn WideLesson.lesson(self) -> Lesson {
     hand_size,
     rules: Rules { operations, limit },
     targets: Range { low, high: if rng.below(3) > 0 { limit } else { rng.between(low, limit) } },
-    taught: operations.get(rng.below(5)),
+    taught: samples.teaching(operations.get(rng.below(5))),
   }
 }
 
@@ -85,13 +86,15 @@ pub fn TablesLesson.lesson(self) -> Lesson {
   operations = Operation.all.filter(_ => rng.below(5) > 0)
   taught_table = known.get(rng.below(2 * known.size))
   teachable = operations.filter(operation => taught_table is none or operation.scales())
+  targets = Range { low: rng.below(2), high: limit }
+  operation = teachable.get(rng.below(2 * teachable.size + 1))
+  facts = taught_table.map(table => Topic.facts(Facts { table, operation }))
   Lesson {
     deck: deck.sorted(),
     hand_size,
     rules: samples.rules(limit, operations, tables: known),
-    targets: Range { low: rng.below(2), high: limit },
-    taught: teachable.get(rng.below(2 * teachable.size + 1)),
-    taught_table,
+    targets,
+    taught: facts else samples.teaching(operation),
   }
 }
 
@@ -161,11 +164,11 @@ pub fn lesson_puzzles(hand: [Value], lesson: Lesson) -> Map<Int, Int> {
     card_count > 1 and lesson.targets.low <= target <= lesson.targets.high
   })
 
-  if lesson.taught_table is some(table) {
-    label = plain.Label { table, operation: lesson.taught }
+  if lesson.taught is some(:facts(facts)) {
+    label = plain.Label { table: facts.table, operation: facts.operation }
     otherwise = plain.fewest_cards(hand, lesson.rules, label)
     puzzles.retain((target, _) => not otherwise.has(target))
-  } else if lesson.taught is some(taught) {
+  } else if lesson.taught is some(:operation(taught)) {
     otherwise = totals_without(taught, hand, lesson.rules)
     puzzles.retain((target, _) => not otherwise.has(target))
   }

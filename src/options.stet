@@ -7,7 +7,8 @@ import ./lesson { Lesson }
 import ./range { Range }
 import ./rules { Operation, Rules, Value }
 import ./survey { RowCount }
-import ./times_tables { TimesTable, TimesTables, largest_table }
+import ./times_tables { Facts, TimesTable, TimesTables, largest_table }
+import ./topic { Topic }
 
 // The owner set these two, so that a slip on the command line can't hang or crash the program.
 const max_hand_size = 12
@@ -145,7 +146,7 @@ pub fn Options.lesson(
   self,
   ranges: [Range],
   hand_size: HandSize,
-  taught: Operation?,
+  operation: Operation?,
   table_number: TableNumber?,
 ) -> Lesson {
   deck = @cards(ranges)
@@ -156,13 +157,19 @@ pub fn Options.lesson(
   }
 
   rules = @rules()
-  taught_table = table_number.map(number => TimesTable(number))
-  if taught_table is some(table) { @check_taught_table(table, taught) }
-  if taught is some(operation) and not rules.permits(operation) {
-    fail Conflict { message: "{operation.noun} is being taught, but isn't permitted (see --ops)" }
+  taught = @topic(rules, operation, table_number.map(number => TimesTable(number)))
+  Lesson { deck, hand_size, rules, targets: @target_range(), taught }
+}
+
+// An operation and a table together are one topic: those of the table's facts that use it.
+fn Options.topic(self, rules: Rules, operation: Operation?, table: TimesTable?) -> Topic? {
+  if table is some(taught) { @check_taught_table(taught, operation) }
+  if operation is some(taught) and not rules.permits(taught) {
+    fail Conflict { message: "{taught.noun} is being taught, but isn't permitted (see --ops)" }
   }
 
-  Lesson { deck, hand_size, rules, targets: @target_range(), taught, taught_table }
+  if table is some(taught) { return :facts(Facts { table: taught, operation }) }
+  :operation(try operation)
 }
 
 fn Options.check_taught_table(self, table: TimesTable, taught: Operation?) {

@@ -8,7 +8,8 @@ import ./rules { Operation, Value }
 import ./sentence { Sentence }
 import ./setter { Solutions }
 import ./survey { Survey, Tally }
-import ./times_tables { TimesTable, largest_multiplier }
+import ./times_tables { largest_multiplier }
+import ./topic { Topic }
 
 pub fn solutions(found: Solutions, as_sentences: Bool) -> Text {
   Solutions { puzzles, impossible } = found
@@ -22,12 +23,10 @@ pub fn solutions(found: Solutions, as_sentences: Bool) -> Text {
 }
 
 pub fn rankings(survey: Survey, lesson: Lesson) -> Text {
-  needing = if lesson.taught_facts() is some(facts) {
-    " needing {facts_name(facts.table, facts.operation?.noun)}"
-  } else if lesson.taught is some(operation) {
-    " needing {operation.noun}"
-  } else {
-    ""
+  var needing = ""
+  if lesson.taught is some(topic) {
+    needing.add(" needing ")
+    add_topic(edit needing, topic, operation => operation.noun)
   }
 
   var rows: List<List<Text>> = [["Cards", "Puzzles", "Easy", "Medium", "Hard"]]
@@ -124,31 +123,26 @@ fn instructions(lesson: Lesson) -> Text {
 }
 
 // Children only see what's being taught, since the rest would give too much away.
-fn add_question(
-  edit text: Text,
-  columns: Columns,
-  number: Int,
-  puzzle: Puzzle,
-  taught: Operation?,
-) {
+fn add_question(edit text: Text, columns: Columns, number: Int, puzzle: Puzzle, taught: Topic?) {
   text.add("\n{spaces(columns.number - digit_count(number))}{number}. ")
   text.add("Make {puzzle.answer.target} from")
   for card in puzzle.answer.hand { text.add(" [{card}]") }
   text.add("   ({grade_name(puzzle)}")
-  if puzzle.needed_facts is some(facts) {
-    text.add(", needs {facts_name(facts.table, facts.operation?.symbol)}")
-  } else if taught is some(operation) and puzzle.needs.has(operation) {
-    text.add(", needs {operation.symbol}")
+  if taught is some(topic) and puzzle.has_label(topic) {
+    text.add(", needs ")
+    add_topic(edit text, topic, operation => operation.symbol)
   }
 
   text.add(")\n\n{spaces(columns.number + 2)}{writing_line}\n")
 }
 
-fn facts_name(table: TimesTable, operation: Str?) -> Text {
-  if operation is some(name) {
-    "{name} from the {table} times table"
-  } else {
-    "the {table} times table"
+inline fn add_topic(edit text: Text, topic: Topic, name_of: pure fn(Operation) -> Str) {
+  match topic {
+    :operation(operation) => text.add(name_of(operation))
+    :facts(facts) => {
+      if facts.operation is some(operation) { text.add("{name_of(operation)} from ") }
+      text.add("the {facts.table} times table")
+    }
   }
 }
 

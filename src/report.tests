@@ -3,6 +3,7 @@ import ./range { Range }
 import ./rules { Rules }
 import ./samples
 import ./setter { Setter }
+import ./times_tables { TimesTable }
 
 // Builds both pages whole, and leaves the columns to the library.
 fn plain_worksheet(puzzles: [Puzzle], lesson: Lesson, seed: u32, as_sentences: Bool) -> Text {
@@ -10,7 +11,7 @@ fn plain_worksheet(puzzles: [Puzzle], lesson: Lesson, seed: u32, as_sentences: B
   width = "{puzzles.size}".size
   for at, puzzle in puzzles {
     cards = puzzle.answer.hand.map(card => "[{card}]").join(" ")
-    taught = puzzle.needs.filter(operation => operation == lesson.taught)
+    taught = puzzle.needs.filter(operation => lesson.taught == :operation(operation))
     label = "{grade_name(puzzle)}{if taught.is_empty() { "" } else { ", needs " }}{symbols(taught)}"
     text.add("\n{"{at + 1}".pad_start(width)}. Make {puzzle.answer.target} from {cards}")
     text.add("   ({label})\n\n{" ".repeat(width + 2)}{"_".repeat(64)}\n")
@@ -47,7 +48,7 @@ test "a sheet of many pieces lines up its narrow and wide rows" {
     hand_size: 4,
     rules: samples.rules(2_000_000),
     targets: Range { low: 1, high: 2_000_000 },
-    taught: :divide,
+    taught: :operation(:divide),
   }
 
   var setter = Setter(lesson.rules)

@@ -1,5 +1,6 @@
 // What a teacher allows in a single step of arithmetic.
 import ./times_tables { Facts, TimesTables }
+import ./topic { Topic }
 
 // The spec sets no largest number. This range is a machine word's: a table spends one bit on each
 // number, so at the top of the range a single table takes 512 MB.
@@ -70,6 +71,18 @@ pub fn Rules.without_facts(self, facts: Facts) -> Rules {
   })
 
   Rules { ..self, times_tables }
+}
+
+pub fn Rules.can_ban(self, topic: Topic) -> Bool { topic is :operation(_) or @can_ban_facts() }
+
+pub fn Rules.without_topic(self, topic: Topic) -> Rules {
+  require @can_ban(topic)
+  claim result.limit == @limit and (result.times_tables is none) == (@times_tables is none)
+
+  match topic {
+    :operation(operation) => @without(operation)
+    :facts(facts) => @without_facts(facts)
+  }
 }
 
 pub data Step { left: Value, operation: Operation, right: Value, outcome: Value }

@@ -4,16 +4,13 @@ import ./bitset { Bitset }
 import ./cards { Cards }
 import ./grade { Grade, cards_for }
 import ./pool { Pool }
-import ./puzzle {
-  Puzzle, facts_needed_unless_made_without, has_fewest_cards, is_needed, needed_unless_made_without,
-  none_is_shorter,
-}
+import ./puzzle { Puzzle, has_fewest_cards, is_needed, needed_unless_made_without, none_is_shorter }
 import ./range { Range }
 import ./rules { Operation, Rules, Step, Value }
 import ./search { Search }
 import ./solvable { can_make }
 import ./tables { Reach, Tables }
-import ./times_tables { Facts }
+import ./topic { Topic }
 
 // All that one hand can and can't make.
 pub data Solutions { puzzles: List<Puzzle>, impossible: List<Range> }
@@ -42,90 +39,72 @@ pub fn Solutions.of(hand: Cards, targets: Range, rules: Rules) -> Solutions {
   Solutions { puzzles, impossible }
 }
 
-// Keeps the tables for the teacher's rules, and those for the same rules with each operation
-// banned, and with any facts that are being taught banned.
-pub type Setter { tables: Tables, without: List<Tables>, without_facts: WithoutFacts? }
-  claim @without.size == 4
-  claim every banned: Operation { @without[Int(banned)].rules == @tables.rules.without(banned) }
-  claim if @without_facts is some(without) {
-    @tables.rules.can_ban_facts()
-      and without.tables.rules == @tables.rules.without_facts(without.facts)
-  }
+// Keeps the tables for the teacher's rules, and a ban for each topic that it labels puzzles with.
+// Those are the four operations, and whatever is being taught.
+pub type Setter { tables: Tables, taught: Topic?, bans: List<Ban> }
+  claim every ban in @bans { ban.is_from(@tables.rules) }
 
-type WithoutFacts { facts: Facts, tables: Tables }
+// The tables for the same rules, with no step of the topic.
+type Ban { topic: Topic, tables: Tables }
+
+spec fn Ban.is_from(self, rules: Rules) -> Bool {
+  rules.can_ban(@topic) and @tables.rules == rules.without_topic(@topic)
+}
 
 pub spec fn Setter.rules(self) -> Rules { @tables.rules }
 
-pub fn Setter.new(rules: Rules, taught_facts: Facts? = none) -> Setter {
+pub fn Setter.new(rules: Rules, taught: Topic? = none) -> Setter {
   claim result.rules() == rules
 
-  Setter {
-    tables: Tables(rules),
-    without: Operation.all.map(banned => Tables(rules.without(banned))),
-    without_facts: taught_facts.map(facts => {
-      WithoutFacts { facts, tables: Tables(rules.without_facts(facts)) }
-    }),
-  }
+  var topics = Operation.all.map(operation => Topic.operation(operation))
+  if taught is some(topic) { topics.push_unique(topic) }
+  bans = topics.map(topic => Ban { topic, tables: Tables(rules.without_topic(topic)) })
+  Setter { tables: Tables(rules), taught, bans }
+}
+
+fn Setter.find_ban(self, topic: Topic) -> Size {
+  claim result < @bans.size and @bans[result].topic == topic
+
+  @bans.find_where(ban => ban.topic == topic) else panic("it's an operation, or is being taught")
 }
 
 pub fn Setter.byte_count(self) -> Int {
-  @tables.byte_count
-    + @without.sum(tables => tables.byte_count)
-    + (@without_facts?.tables.byte_count else 0)
+  @tables.byte_count + @bans.sum(ban => ban.tables.byte_count)
 }
 
-pub fn Setter.spent(self) -> Int {
-  @tables.spent + @without.sum(tables => tables.spent) + (@without_facts?.tables.spent else 0)
-}
+pub fn Setter.spent(self) -> Int { @tables.spent + @bans.sum(ban => ban.tables.spent) }
 
 pub fn Setter.drop_tables(edit self) {
   claim @rules() == old @rules()
 
   @tables.clear()
-  for edit tables in @without { tables.clear() }
-  if edit @without_facts is some(without) { without.tables.clear() }
+  for edit ban in @bans { ban.tables.clear() }
 }
 
-pub fn Setter.pool(edit self, hand: Cards, targets: Range, taught: Operation?) -> Pool {
+// Returns the hand's puzzles that need what's being taught.
+pub fn Setter.pool(edit self, hand: Cards, targets: Range) -> Pool {
   claim @rules() == old @rules()
 
-  excluded = if edit @without_facts is some(without) {
-    without.tables.explore(hand, targets).all
-  } else if taught is some(operation) {
-    @made_without(operation, hand, targets)
-  } else {
-    Bitset()
-  }
-
+  excluded = if @taught is some(topic) { @made_without(topic, hand, targets) } else { Bitset() }
   Pool.of(@tables.explore(hand, targets), excluded)
 }
 
 // The same, but it may leave out the other grades, and the tables that only they need.
-pub fn Setter.pool_for(
-  edit self,
-  grade: Grade,
-  hand: Cards,
-  targets: Range,
-  taught: Operation?,
-) -> Pool {
+pub fn Setter.pool_for(edit self, grade: Grade, hand: Cards, targets: Range) -> Pool {
   claim @rules() == old @rules()
 
-  card_count = cards_for(grade) else return @pool(hand, targets, taught)
+  card_count = cards_for(grade) else return @pool(hand, targets)
   reach = @tables.explore_until(hand, targets, so_far => so_far.by_steps.size == card_count)
   made = reach.by_steps.get(card_count - 1) else return Pool()
-
-  // An answer of any length shows that what's taught isn't needed.
-  excluded = if edit @without_facts is some(without) {
-    without.tables.explore_for(hand, targets, made)
-  } else if taught is some(operation) {
-    @without[Int(operation)].explore_for(hand, targets, made)
-  } else {
-    Bitset()
-  }
-
   var pool = Pool()
   pool.add_all(grade, made)
-  pool.remove_all(excluded)
+
+  // An answer of any length shows that what's taught isn't needed.
+  if @taught is some(topic) {
+    at = @find_ban(topic)
+    pool.remove_all(@bans[at].tables.explore_for(hand, targets, made))
+  }
+
   pool
 }
 
@@ -162,14 +141,14 @@ pub fn Setter.puzzles(edit self, hand: Cards, targets: Range) -> List<Puzzle> {
 
     invariant every puzzle in puzzles {
       every other: Operation {
-        puzzle.needs.has(other) == (Int(other) < at and is_needed(other, puzzle.answer))
+        puzzle.needs.has(other) == (Int(other) < at and is_needed(:operation(other), puzzle.answer))
       }
     }
 
-    @label(edit puzzles, operation, hand, targets)
+    @label(edit puzzles, :operation(operation), hand, targets)
   }
 
-  @label_facts(edit puzzles, hand, targets)
+  if @taught is some(:facts(facts)) { @label(edit puzzles, :facts(facts), hand, targets) }
   prove every target in targets.low..=targets.high {
     every steps: List<Step> {
       if solves(steps, hand, target, @rules()) { reach.all.holds(target) }
@@ -240,61 +219,45 @@ spec fn is_shortest(answer: Answer, hand: [Value], targets: Range, rules: Rules)
     and has_fewest_cards(answer)
 }
 
-// Adds the operation to the needs of each puzzle that has no answer without it.
-fn Setter.label(
-  edit self,
-  edit puzzles: [Puzzle],
-  operation: Operation,
-  hand: Cards,
-  targets: Range,
-) {
+// Labels each puzzle that has no answer without a step of the topic.
+fn Setter.label(edit self, edit puzzles: [Puzzle], topic: Topic, hand: Cards, targets: Range) {
   proved require every puzzle in puzzles { is_shortest(puzzle.answer, hand, targets, @rules()) }
   claim @rules() == old @rules()
-  claim every at, puzzle in puzzles { is_labeled(puzzle, (old puzzles)[at], operation) }
+  claim every at, puzzle in puzzles { is_labeled(puzzle, (old puzzles)[at], topic) }
 
-  // An answer that doesn't use the operation already shows that it isn't needed.
-  if not puzzles.any(puzzle => puzzle.answer.has_operation(operation)) { return }
+  // An answer with no such step already shows that it isn't needed.
+  if not puzzles.any(puzzle => puzzle.answer.has_step_of(topic)) { return }
 
-  otherwise = @made_without(operation, hand, targets)
+  otherwise = @made_without(topic, hand, targets)
   for edit puzzle in puzzles {
-    proof needed_unless_made_without(operation, puzzle.answer, hand)
-    if not otherwise.has(puzzle.answer.target) { puzzle.needs.push(operation) }
+    proof needed_unless_made_without(topic, puzzle.answer, hand)
+    if not otherwise.has(puzzle.answer.target) { puzzle.add_label(topic) }
   }
 }
 
-spec fn is_labeled(puzzle: Puzzle, before: Puzzle, operation: Operation) -> Bool {
+// The puzzle has gained the topic's label if it needs that, and is otherwise as before.
+spec fn is_labeled(puzzle: Puzzle, before: Puzzle, topic: Topic) -> Bool {
+  is_gained = is_needed(topic, before.answer)
+  needed_facts = if is_gained and topic is :facts(facts) {
+    some(facts)
+  } else {
+    before.needed_facts
+  }
+
   puzzle.answer == before.answer
-    and puzzle.needed_facts == before.needed_facts
-    and every other: Operation {
-      puzzle.needs.has(other)
-        == (before.needs.has(other) or other == operation and is_needed(operation, puzzle.answer))
+    and puzzle.needed_facts == needed_facts
+    and every operation: Operation {
+      puzzle.needs.has(operation)
+        == (before.needs.has(operation) or is_gained and topic == :operation(operation))
     }
 }
 
-// Marks each puzzle that has no answer without one of the facts being taught.
-fn Setter.label_facts(edit self, edit puzzles: [Puzzle], hand: Cards, targets: Range) {
-  proved require every puzzle in puzzles {
-    puzzle.is_honest() and is_shortest(puzzle.answer, hand, targets, @rules())
-  }
-
-  claim @rules() == old @rules()
-  claim every at, puzzle in puzzles {
-    puzzle.answer == (old puzzles)[at].answer and puzzle.is_honest()
-  }
-
-  edit without = @without_facts else return
-  otherwise = without.tables.explore(hand, targets).all
-  for edit puzzle in puzzles {
-    proof facts_needed_unless_made_without(without.facts, puzzle.answer, hand)
-    if not otherwise.has(puzzle.answer.target) { puzzle.needed_facts = without.facts }
-  }
-}
-
-fn Setter.made_without(edit self, banned: Operation, hand: Cards, targets: Range) -> Bitset {
-  claim @rules() == old @rules()
+fn Setter.made_without(edit self, topic: Topic, hand: Cards, targets: Range) -> Bitset {
+  claim @rules() == old @rules() and @rules().can_ban(topic)
   claim every n: Int {
-    result.holds(n) == (targets.has(n) and can_make(hand, n, @rules().without(banned)))
+    result.holds(n) == (targets.has(n) and can_make(hand, n, @rules().without_topic(topic)))
   }
 
-  @without[Int(banned)].explore(hand, targets).all
+  at = @find_ban(topic)
+  @bans[at].tables.explore(hand, targets).all
 }

@@ -1,7 +1,8 @@
+import ./lesson { Lesson }
 import ./model { Game, TablesLesson, WideLesson }
 import ./rules { Value }
 import ./samples
-import ./lesson { Lesson }
+import ./times_tables { Facts }
 
 fn puzzle_for(hand: Cards, target: Value, limit: Value = 100) -> Puzzle {
   var setter = Setter(samples.rules(limit))
@@ -51,7 +52,7 @@ test "an operation isn't needed if a longer answer avoids it" {
 }
 
 fn is_labeled_with(facts: Facts, hand: Cards, target: Value) -> Bool {
-  var setter = Setter(samples.rules(tables: [2, 3, 4, 7]), facts)
+  var setter = Setter(samples.rules(tables: [2, 3, 4, 7]), :facts(facts))
   setter.puzzles(hand, Range { low: target, high: target })[0].needed_facts == facts
 }
 
@@ -77,9 +78,9 @@ test "the grade follows the shortest answer" {
 
 test "the tables without the taught facts count as work and memory, and are dropped too" {
   rules = samples.rules(tables: [7])
-  var teaching = Setter(rules, Facts { table: 7 }), idle = Setter(rules)
-  _ = teaching.pool([2, 3, 7], Range { low: 1, high: 100 }, none)
-  _ = idle.pool([2, 3, 7], Range { low: 1, high: 100 }, none)
+  var teaching = Setter(rules, :facts(Facts { table: 7 })), idle = Setter(rules)
+  _ = teaching.pool([2, 3, 7], Range { low: 1, high: 100 })
+  _ = idle.pool([2, 3, 7], Range { low: 1, high: 100 })
   expect teaching.spent() > idle.spent() and teaching.byte_count() > idle.byte_count()
 
   teaching.drop_tables()

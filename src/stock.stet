@@ -41,7 +41,7 @@ pub type DealtStock {
 pub spec fn DealtStock.rules(self) -> Rules { @setter.rules() }
 
 pub fn DealtStock.new(lesson: Lesson, only: Grade? = none) -> DealtStock {
-  DealtStock { lesson, setter: Setter(lesson.rules, lesson.taught_facts()), only }
+  DealtStock { lesson, setter: Setter(lesson.rules, lesson.taught), only }
 }
 
 // Returns what was chosen, with the shortest answers first.
@@ -56,9 +56,9 @@ pub DealtStock is Stock {
     spent_before = @setter.spent()
     if @setter.byte_count() > max_table_bytes { @setter.drop_tables() }
     pool = if @only is some(grade) {
-      @setter.pool_for(grade, hand, @lesson.targets, @lesson.taught)
+      @setter.pool_for(grade, hand, @lesson.targets)
     } else {
-      @setter.pool(hand, @lesson.targets, @lesson.taught)
+      @setter.pool(hand, @lesson.targets)
     }
 
     if @used_by_hand.get(hand) is some(used) { pool.remove_all(Bitset.of(used)) }

@@ -58,7 +58,7 @@ test "a survey in sums is right when running totals leave the range" {
     hand_size: each(2, 5, 8),
     rules: Rules { operations: Operation.all.first_items(each(1, 2)), limit: 127 },
     targets: Range { low: 1, high: 127 },
-    taught: each(none, :subtract),
+    taught: samples.teaching(each(none, :subtract)),
   }
 
   expect suits_sums(lesson)
@@ -71,7 +71,7 @@ test "a survey is right for hands of six that miss only large targets" {
     hand_size: 6,
     rules: samples.rules(each(1000, 1023, 1024)),
     targets: Range { low: each(0, 512, 576), high: 1000 },
-    taught: each(none, :subtract, :divide),
+    taught: samples.teaching(each(none, :subtract, :divide)),
   }
 
   expect Survey.of(lesson, 100) == Survey.by_bitsets(lesson, 100)
@@ -83,7 +83,7 @@ test "a survey is right for runs longer than the lanes, with cards in both words
     hand_size: 3,
     rules: Rules { operations: Operation.all.filter(_ => each(true, false)), limit: 120 },
     targets: Range { low: 1, high: 120 },
-    taught: each(none, :subtract),
+    taught: samples.teaching(each(none, :subtract)),
   }
 
   expect Survey.of(lesson, 50) == Survey.by_bitsets(lesson, 50)
@@ -104,7 +104,7 @@ test "a survey is the same on both sides of each limit at which it changes its w
     hand_size,
     rules: Rules { operations: Operation.all.first_items(each(2, 4)), limit },
     targets: Range { low: each(0, 1), high: limit },
-    taught: each(none, :add, :subtract),
+    taught: samples.teaching(each(none, :add, :subtract)),
   }
 
   expect Survey.of(lesson, 100) == Survey.by_bitsets(lesson, 100)

@@ -28,7 +28,7 @@ spec fn LaneLesson.is_ready(self) -> Bool {
     and (@without_taught is none) == (@lesson.taught is none)
     and (@without_taught is not some(tables)
       or @lesson.taught is not some(taught)
-      or tables.are_for(@deck, @lesson.rules.without(taught)))
+      or tables.are_for(@deck, @lesson.rules.without_topic(taught)))
     and every n: Int { has_number(@targets, n) == @lesson.targets.has(n) }
 }
 
@@ -37,9 +37,11 @@ fn Survey.by_lanes(lesson: Lesson, deck: Deck, top: RowCount) -> Survey {
   proved require lesson.rules.times_tables is none
   claim result.is_exact(lesson, top)
 
+  // Without this, the prover takes a minute over the two calls below.
+  prove shortcuts.is_within(deck.all_cards, lesson.rules.limit)
   (tables, without_taught) = parallel.both_complete(
     () => LaneTables(deck, lesson.rules),
-    () => lesson.taught.map(taught => LaneTables(deck, lesson.rules.without(taught))),
+    () => lesson.taught.map(taught => LaneTables(deck, lesson.rules.without_topic(taught))),
   )
 
   prepared = LaneLesson {
@@ -97,7 +99,7 @@ simd fn rate_lanes(prepared: LaneLesson, top: RowCount, first: Size, end: Size) 
 spec fn LaneLesson.is_served(self, combiner: Combiner, without_taught: Combiner) -> Bool {
   combiner.serves(@deck, @lesson.rules, @deck.hand_size)
     and (@lesson.taught is not some(taught)
-      or without_taught.serves(@deck, @lesson.rules.without(taught), @deck.hand_size))
+      or without_taught.serves(@deck, @lesson.rules.without_topic(taught), @deck.hand_size))
 }
 
 spec fn LaneLesson.has_hands(self, run: Run, lowest: Kind) -> Bool {

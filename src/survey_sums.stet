@@ -11,7 +11,7 @@ pub fn suits_sums(lesson: Lesson) -> Bool {
     and permitted.add
     and not permitted.multiply
     and not permitted.divide
-    and lesson.taught is none | some(:subtract)
+    and lesson.taught is none | some(:operation(:subtract))
     and lesson.rules.limit <= lanes.largest_number
     and lesson.targets.low > 0
 }

@@ -38,7 +38,7 @@ pub spec fn Facts.include(self, step: Step) -> Bool {
   is_fact_of(step, @table) and (@operation is none or @operation == step.operation)
 }
 
-fn Facts.has(self, step: Step) -> Bool {
+pub fn Facts.has(self, step: Step) -> Bool {
   claim result == @include(step)
 
   is_in_table(step, @table) and (@operation is none or @operation == step.operation)

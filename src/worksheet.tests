@@ -4,6 +4,7 @@ import ./model { SmallLesson, TablesLesson, WideLesson }
 import ./range { Range }
 import ./rules { Operation, Rules, Value }
 import ./samples
+import ./times_tables { Facts }
 
 fn one_to_ten(taught: Operation?) -> Lesson { samples.lesson(10, samples.rules(), taught: taught) }
 
@@ -44,8 +45,16 @@ fn expect_every_puzzle(lesson: Lesson, only: Grade?, seed: u32) {
   expect found.sorted() == expected.sorted()
   expect found.is_sorted_by(entry => entry.2)
   model.expect_plain_labels(puzzles, lesson.rules)
-  if lesson.taught is some(taught) { expect puzzles.all(puzzle => puzzle.needs.has(taught)) }
-  expect puzzles.all(puzzle => puzzle.needed_facts == lesson.taught_facts())
+
+  facts = if lesson.taught is some(:facts(taught)) { some(taught) } else { none }
+  operation = if lesson.taught is some(:operation(taught)) {
+    some(taught)
+  } else {
+    facts?.operation
+  }
+
+  if operation is some(taught) { expect puzzles.all(puzzle => puzzle.needs.has(taught)) }
+  expect puzzles.all(puzzle => puzzle.needed_facts == facts)
 
   expect outcome_of(() => choose(lesson, Request { ..request, count: expected.size + 1 }))
     == :too_few(expected.size)
@@ -95,8 +104,9 @@ test "a sheet mixes the grades and the targets" {
 }
 
 test "a sheet that teaches a table follows its seed, and mixes the grades" {
-  lesson = samples.lesson(10, samples.rules(tables: [2, 5, 7, 10]), taught: each(none, :multiply))
-  sevens = Lesson { ..lesson, taught_table: 7 }
+  lesson = samples.lesson(10, samples.rules(tables: [2, 5, 7, 10]))
+  facts = Facts { table: 7, operation: each(none, :multiply) }
+  sevens = Lesson { ..lesson, taught: :facts(facts) }
   sheet = choose(sevens, Request { count: 30, seed: 1 })
   expect choose(sevens, Request { count: 30, seed: 1 }) == sheet
     and choose(sevens, Request { count: 30, seed: 2 }) != sheet
@@ -141,7 +151,7 @@ test "a long sheet is the same on both sides of each limit of the blocks" {
     hand_size,
     rules: samples.rules(limit),
     targets: Range { low: limit - 20, high: limit },
-    taught: each(none, :subtract),
+    taught: samples.teaching(each(none, :subtract)),
   }
 
   request = Request { count: 40, seed: 1 }

@@ -196,11 +196,11 @@ proof fn Share.passes_lanes(self, rated: Rated, count: Int) {
 
 // A target is no puzzle if it's a card, or if it can be made without the taught operation.
 spec fn excluding_rules(lesson: Lesson) -> Rules {
-  if lesson.taught is some(taught) { lesson.rules.without(taught) } else { lesson.rules }
+  if lesson.taught is some(taught) { lesson.rules.without_topic(taught) } else { lesson.rules }
 }
 
 proof fn excluded_is_no_puzzle(hand: Cards, n: Int, lesson: Lesson) {
-  require lesson.taught_table is none
+  require lesson.taught is not some(:facts(_))
   claim lesson.has_puzzle(hand, n)
     == (lesson.targets.has(n)
       and can_make(hand, n, lesson.rules)
