@@ -115,6 +115,7 @@ test "a list with spaces doesn't add to the cards" with scenarios {
     "worksheet 1-10 --tables 2 5 10 --count 30 --seed 1",
     "solve 2 3 --targets 5 6",
     "survey 1-5 --hand=3 6-10",
+    "--limit 50 solve 2 --sentences 3",
   )
 
   with_tool(() => expect_complaint(arguments, 2, cards_apart))

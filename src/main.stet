@@ -48,7 +48,7 @@ fn survey_deck(options: Options, cards: [Range], choices: SurveyOptions) -> u8 {
 }
 
 fn set_worksheet(options: Options, cards: [Range], choices: WorksheetOptions) -> u8 {
-  lesson = options.lesson(cards, choices.hand, choices.teach, choices.teach_table)
+  lesson = options.worksheet_lesson(cards, choices)
   seed = choices.seed else u32(Random.below(1_000_000))  // It's short enough to type back in.
   budget = if choices.keep_looking { none } else { some(work.budget) }
   request = Request { count: choices.count, seed, grade: choices.grade, budget }

@@ -81,29 +81,35 @@ pub type TableNumber = Int where 1 <= it <= largest_table
 // A command line whose parts are each well formed, but don't fit together.
 pub data Conflict { message: Text }
 
-// The options that take no value.
-const flags: List<Text> = ["--keep-looking", "--sentences"]
-
-// `cli` gathers cards from anywhere on the line, so it takes the 5 of `--tables 2 5` for one. These
-// are arguments that it has accepted.
+// `cli` gathers cards from anywhere on the line, so it takes the 5 of `--tables 2 5` for one. It
+// doesn't say where it found them, so this goes back over the arguments that it has accepted.
 pub fn check_cards_are_together(arguments: [Text]) {
-  var operand_count = 0, is_value_next = false, have_cards_ended = false
+  var command: Str? = none, has_cards = false, have_cards_ended = false, is_value_next = false
   for argument in arguments {
     if argument == "--" { continue }
     if argument.starts_with("--") {
-      is_value_next = not argument.contains("=") and not flags.has(argument)
-      have_cards_ended = operand_count > 1  // The first operand is the command.
+      is_value_next = lacks_value(argument, command)
+      have_cards_ended = has_cards
     } else if is_value_next {
       is_value_next = false
+    } else if command is none {
+      command = argument
     } else if have_cards_ended {
       fail Conflict {
         message: "give the cards together, with no option between them"
           + " (lists take commas, as in --tables 2,5,10)",
       }
     } else {
-      operand_count += 1
+      has_cards = true
     }
   }
+}
+
+// Tries the option with nothing after it, so that its type decides whether it takes a value.
+fn lacks_value(option: Str, command: Str?) -> Bool {
+  words: List<Str> = if command is some(name) { [name, option] } else { [option] }
+  _ = cli.parse<Options>("make-target", words) catch e { return e.reason is :missing_value }
+  false
 }
 
 pub fn Options.rules(self) -> Rules {
@@ -142,7 +148,22 @@ fn Options.cards(self, ranges: [Range]) -> Cards {
   numbers.sorted()
 }
 
-pub fn Options.lesson(
+pub fn Options.survey_lesson(self, ranges: [Range], choices: SurveyOptions) -> Lesson {
+  if hand_count.exceeds(ranges, choices.hand, max_survey_hands) {
+    fail Conflict {
+      message: "a survey takes at most {max_survey_hands.with_commas()} different hands"
+        + " (try fewer cards, or a smaller --hand)",
+    }
+  }
+
+  @lesson(ranges, choices.hand, choices.teach, choices.teach_table)
+}
+
+pub fn Options.worksheet_lesson(self, ranges: [Range], choices: WorksheetOptions) -> Lesson {
+  @lesson(ranges, choices.hand, choices.teach, choices.teach_table)
+}
+
+fn Options.lesson(
   self,
   ranges: [Range],
   hand_size: HandSize,
@@ -182,17 +203,6 @@ fn Options.check_taught_table(self, table: TimesTable, taught: Operation?) {
   if taught is some(operation) and not operation.scales() {
     fail Conflict { message: "--teach-table can't be used to teach {operation.noun} (see --teach)" }
   }
-}
-
-pub fn Options.survey_lesson(self, ranges: [Range], choices: SurveyOptions) -> Lesson {
-  if hand_count.exceeds(ranges, choices.hand, max_survey_hands) {
-    fail Conflict {
-      message: "a survey takes at most {max_survey_hands.with_commas()} different hands"
-        + " (try fewer cards, or a smaller --hand)",
-    }
-  }
-
-  @lesson(ranges, choices.hand, choices.teach, choices.teach_table)
 }
 
 fn Options.check_within_limit(self, what: Str, range: Range) {
