@@ -4,7 +4,7 @@ import ./bits { has_number }
 import ./block { Block, slot_has }
 import ./block_tables { BlockTables, Combiner, suits_blocks }
 import ./cards { Cards }
-import ./deck { Deck, Kind, Kinds, Run, max_hand_size }
+import ./deck { Deck, Kind, Kinds, Run, max_subset_size }
 import ./lesson { Lesson }
 import ./rules { Value }
 import ./shortcuts { is_within }
@@ -53,7 +53,7 @@ pub fn BlockLesson.new(lesson: Lesson, deck: Deck) -> BlockLesson {
 }
 
 pub inline fn BlockLesson.kinds(self, hand: [Value]) -> Kinds {
-  var kinds: Kinds = [0; max_hand_size]
+  var kinds: Kinds = [0; max_subset_size]
   for at, card in hand { kinds[at] = @kind_by_number[card] }
   kinds
 }

@@ -3,12 +3,12 @@
 part of block_tables
 
 // For each split that has useful divisors, a bit for each, and the slot that they divide.
-type Pending = [(u32, u32); 1 << max_hand_size]
+type Pending = [(u32, u32); 1 << max_subset_size]
 
 // Scratch space, which is kept so that it needn't all be cleared for each subset.
 data Dividends {
   partners: [Partners; 2] = [block.no_partners(); 2],
-  pending: Pending = [(0, 0); 1 << max_hand_size],
+  pending: Pending = [(0, 0); 1 << max_subset_size],
 }
 
 simd fn Combiner.quotients(edit self, splits: Splits, lowest: Kind, missing: Block) -> Block {

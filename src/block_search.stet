@@ -8,7 +8,7 @@ import ./bits { has_number }
 import ./block { Block, Number, largest_number, slot_has }
 import ./block_tables { BlockTables, is_table }
 import ./cards { Cards, is_part_of, is_rising, is_split }
-import ./deck { Deck, Kinds, max_hand_size }
+import ./deck { Deck, Kinds, max_subset_size }
 import ./operands { has_item }
 import ./picks { is_picked, picked }
 import ./queue { SlotLists }
@@ -16,7 +16,7 @@ import ./rules { Operation, Permitted, Rules, Step, Value }
 import ./shortcuts { Way, gives, is_fresh, is_step_of }
 import ./solvable { can_make, makes_within, takes }
 
-const pile_count = 1 << max_hand_size
+const pile_count = 1 << max_subset_size
 
 type Pile = Int where 0 <= it < pile_count
 
@@ -367,7 +367,7 @@ inline fn BlockSearch.try_operand(
 
 // A step's operation counts for more than all of the numbers of an answer together.
 inline fn step_cost(operation: Operation, left: u16, outcome: Number) -> u32 {
-  u32(Int(operation) * max_hand_size * (largest_number + 1) + max(Int(left), outcome))
+  u32(Int(operation) * max_subset_size * (largest_number + 1) + max(Int(left), outcome))
 }
 
 // Returns the smaller pile of each way to divide a pile, in the order of `cards.splits`.
@@ -386,13 +386,13 @@ inline fn piles_in_order(hand_size: Int) -> [u8] {
 
 // The build tests these two.
 type AllPiles = List<List<u8>>
-  where it.size == max_hand_size + 1
-    and every size in 0..max_hand_size + 1 { are_piles_in(it[size], (1 << size) - 1) }
+  where it.size == max_subset_size + 1
+    and every size in 0..max_subset_size + 1 { are_piles_in(it[size], (1 << size) - 1) }
 
 type AllSplits = List<List<u8>>
   where it.size == pile_count and every pile in 0..pile_count { are_splits_of(it[pile], pile) }
 
-const all_piles: AllPiles = List.filled_by(max_hand_size + 1, size => parts_of((1 << size) - 1))
+const all_piles: AllPiles = List.filled_by(max_subset_size + 1, size => parts_of((1 << size) - 1))
 
 const all_splits: AllSplits = List.filled_by(pile_count, pile => {
   // Of two equal piles, the one with the first card comes first.

@@ -10,7 +10,7 @@ import ./block {
   largest_small_factor, slot_has,
 }
 import ./cards { Cards, is_part_of, is_split }
-import ./deck { Deck, Kind, Mask, Run, max_hand_size }
+import ./deck { Deck, Kind, Mask, Run, max_subset_size }
 import ./operands { Operands, are_parts, has_item, is_ordered }
 import ./queue { Queue, SlotLists, are_entries, has_entry, is_listed, item_of, slot_of }
 import ./range { Range }

@@ -8,7 +8,7 @@ import ./picks { is_picked, picked }
 import ./rules { Value }
 
 // Larger hands are left to src/tables, which can stop before it has listed all of their subsets.
-pub const max_hand_size = 8
+pub const max_subset_size = 8
 
 // There are this many unused slots around each size's, so that a vector may read past a table.
 pub const spare_slots = 16
@@ -17,9 +17,9 @@ pub const spare_slots = 16
 pub type Kind = Int where 0 <= it < 1 << 32
 
 // The kinds of a subset's cards in rising order, and then anything.
-pub type Kinds = [Kind; max_hand_size]
+pub type Kinds = [Kind; max_subset_size]
 
-type Ways = [Int; max_hand_size + 1]
+type Ways = [Int; max_subset_size + 1]
 
 pub type Deck {
   pub readonly numbers: List<Value>,
@@ -29,8 +29,8 @@ pub type Deck {
   lowest_cards: Kinds,
   // `ways[kind][size]` is the number of subsets that have only lower kinds.
   ways: List<Ways>,
-  first_slots: [Int; max_hand_size + 1],
-} where 2 <= hand_size <= max_hand_size
+  first_slots: [Int; max_subset_size + 1],
+} where 2 <= hand_size <= max_subset_size
   claim are_kinds(@numbers, @copies, @all_cards, @all_cards.size)
   claim are_ways(@ways, @copies, @hand_size)
   claim @hand_size <= @all_cards.size
@@ -73,8 +73,8 @@ pub fn Deck.of(cards: Cards, hand_size: Size) -> Deck? {
   require 2 <= hand_size <= cards.size
   claim if result is some(deck) { deck.all_cards == cards and deck.hand_size == hand_size }
 
-  if hand_size > max_hand_size { return none }
-  var numbers = List<Value>(), copies = List<Int>(), lowest_cards: Kinds = [0; max_hand_size]
+  if hand_size > max_subset_size { return none }
+  var numbers = List<Value>(), copies = List<Int>(), lowest_cards: Kinds = [0; max_subset_size]
   var ways: List<Ways> = [[1, 0, 0, 0, 0, 0, 0, 0, 0]], dealt = 0
   while dealt < cards.size {
     invariant 0 <= dealt <= cards.size and are_kinds(numbers, copies, cards, dealt)
@@ -82,7 +82,7 @@ pub fn Deck.of(cards: Cards, hand_size: Size) -> Deck? {
     invariant every size in dealt + 1..=hand_size { ways[numbers.size][size] == 0 }
 
     (kind, count) = (numbers.size, copies_at(cards, dealt))
-    for at in dealt..min(dealt + count, max_hand_size) { lowest_cards[at] = kind }
+    for at in dealt..min(dealt + count, max_subset_size) { lowest_cards[at] = kind }
     row = try with_kind(ways[kind], count, hand_size)
     ways.push(row)
     numbers.push(cards[dealt])
@@ -110,7 +110,7 @@ fn copies_at(cards: Cards, first: Size) -> Int {
 
 // Counts the subsets of each size once there's one more kind. Returns none if that overflows.
 fn with_kind(lower: Ways, copies: Int, hand_size: Size) -> Ways? {
-  proved require copies >= 0 and hand_size <= max_hand_size
+  proved require copies >= 0 and hand_size <= max_subset_size
   claim if result is some(row) {
     every size in 0..=hand_size { row[size] == with_copies(lower, size, copies) }
   }
@@ -130,11 +130,11 @@ fn with_kind(lower: Ways, copies: Int, hand_size: Size) -> Ways? {
   row
 }
 
-fn list_first_slots(counts: Ways, hand_size: Size) -> [Int; max_hand_size + 1]? {
-  proved require 1 <= hand_size <= max_hand_size
+fn list_first_slots(counts: Ways, hand_size: Size) -> [Int; max_subset_size + 1]? {
+  proved require 1 <= hand_size <= max_subset_size
   claim if result is some(first_slots) { are_first_slots(first_slots, counts, hand_size) }
 
-  var first_slots = [spare_slots; max_hand_size + 1]
+  var first_slots = [spare_slots; max_subset_size + 1]
   first_slots[0] = 0  // No cards make nothing, which is what a spare slot holds.
   for size in 1..hand_size {
     first_slots[size + 1] = Int(try u32.of(i128(first_slots[size]) + counts[size] + spare_slots))
@@ -175,7 +175,7 @@ pub fn Deck.subset_at(self, size: Size, rank: Size) -> Kinds {
   claim @has_kinds(result[..size]) and @has(@pile_of(result[..size]))
   claim @rank_of(@pile_of(result[..size])) == rank
 
-  var kinds: Kinds = [0; max_hand_size], left: Int = rank
+  var kinds: Kinds = [0; max_subset_size], left: Int = rank
   spec var above: [Value] = []
   for at in reverse 0..size {
     invariant @has_kinds(kinds[at..size]) and above == @pile_of(kinds[at..size])
@@ -214,18 +214,18 @@ const max_share_count = 256
 // A choice among a run's fixed cards, with a bit for each.
 pub type Mask = Int where 0 <= it < mask_count
 
-const mask_count = 1 << (max_hand_size - 1)
+const mask_count = 1 << (max_subset_size - 1)
 
 // Subsets whose lowest card has each kind in `first..end`, and whose other cards are fixed.
 pub data Run {
-  size: Int where 2 <= it <= max_hand_size = 2,
-  kinds: Kinds = [0; max_hand_size],
+  size: Int where 2 <= it <= max_subset_size = 2,
+  kinds: Kinds = [0; max_subset_size],
   first: Kind = 0,
   end: Kind = 0,
   // The rank of the first of them.
   rank: Size = 0,
   // The cards above this position are the same as in the run that was visited before.
-  highest_change: Int where 0 <= it < max_hand_size = 0,
+  highest_change: Int where 0 <= it < max_subset_size = 0,
   // The slot of each choice of fixed cards.
   fixed_slots: [Int; mask_count] = [0; mask_count],
   // The slot of each choice together with the lowest card, less that card's kind.
@@ -296,9 +296,9 @@ pub inline fn Run.piles(self, fewest: Int, most: Int) -> [SmallMask] {
 pub type SmallMask = u8 where it < 128
 
 // Every choice among some cards. Those of n cards begin at `starts[n]`.
-data Piles { masks: [SmallMask; mask_count], starts: [u8; max_hand_size + 1] }
+data Piles { masks: [SmallMask; mask_count], starts: [u8; max_subset_size + 1] }
 
-pub type FixedCount = Int where 0 <= it < max_hand_size
+pub type FixedCount = Int where 0 <= it < max_subset_size
 
 pub fn is_pile(mask: SmallMask, card_count: FixedCount, fewest: Int, most: Int) -> Bool {
   Int(mask) < 1 << card_count and fewest <= mask.count_ones() <= most
@@ -306,13 +306,14 @@ pub fn is_pile(mask: SmallMask, card_count: FixedCount, fewest: Int, most: Int) 
 
 // The build tests this.
 type AllPiles = List<Piles>
-  where it.size == max_hand_size and every count in 0..max_hand_size { are_piles(it[count], count) }
+  where it.size == max_subset_size
+    and every count in 0..max_subset_size { are_piles(it[count], count) }
 
-const all_piles: AllPiles = List.filled_by(max_hand_size, piles_of)
+const all_piles: AllPiles = List.filled_by(max_subset_size, piles_of)
 
 fn piles_of(card_count: Int) -> Piles {
   masks = List.filled_by(1 << card_count, mask => mask).sorted_by(mask => mask.count_ones())
-  var piles = Piles { masks: [0; mask_count], starts: [0; max_hand_size + 1] }
+  var piles = Piles { masks: [0; mask_count], starts: [0; max_subset_size + 1] }
   for at, mask in masks {
     piles.masks[at] = u8(mask)
     piles.starts[mask.count_ones() + 1] = u8(at + 1)

@@ -16,7 +16,7 @@ fn ranked(cards: Cards, size: Size) -> List<Cards> {
 
 test "each different subset has one rank" (pips: Pips) {
   cards = cards_of(pips)
-  deck = deck_of(cards, min(cards.size, max_hand_size))
+  deck = deck_of(cards, min(cards.size, max_subset_size))
   for size in 1..=deck.hand_size {
     expected = ranked(cards, size)
     expect deck.subset_count(size) == expected.size

@@ -3,7 +3,7 @@ part proofs/splits
 
 import ./cards { Cards, is_part_of, is_rising, is_split }
 import ./rules { Rules, Value }
-import ./deck { Deck, Kind, Mask, Run, SmallMask, is_pile, max_hand_size }
+import ./deck { Deck, Kind, Mask, Run, SmallMask, is_pile, max_subset_size }
 import ./picks { is_picked, picked }
 import ./shortcuts
 import ./solvable { can_make, makes_within }
@@ -14,11 +14,11 @@ pub data Split { few: u32 = 0, many: u32 = 0 }
 pub type SplitList {
   items: [Split; capacity] = [Split {}; capacity],
   // `ends[n]` counts the splits whose `few` pile has at most n cards.
-  ends: [Count; max_hand_size] = [0; max_hand_size],
+  ends: [Count; max_subset_size] = [0; max_subset_size],
 }
   claim @ends[0] == 0
 
-const capacity = 1 << (max_hand_size - 1)
+const capacity = 1 << (max_subset_size - 1)
 
 type Count = Int where 0 <= it < capacity
 
@@ -131,7 +131,7 @@ pub type Splits {
   pub readonly numbers: [Value],
   pub readonly size: Size = 0,
   // Each fixed card, and the slot of the other cards less the lowest one's kind.
-  cards: [(Value, u32); max_hand_size] = [(0, 0); max_hand_size],
+  cards: [(Value, u32); max_subset_size] = [(0, 0); max_subset_size],
   all_fixed_slot: Size = 0,
 }
 
@@ -153,11 +153,11 @@ pub spec fn Splits.are_for(self, deck: Deck, pile: [Value], lowest: Kind) -> Boo
 }
 
 pub spec fn Splits.card_at(self, at: Int, lowest: Int) -> Int {
-  if 0 < at <= max_hand_size { @cards[at - 1].0 } else { @numbers.get(lowest) else 0 }
+  if 0 < at <= max_subset_size { @cards[at - 1].0 } else { @numbers.get(lowest) else 0 }
 }
 
 pub spec fn Splits.slot_without(self, at: Int, lowest: Int) -> Int {
-  if 0 < at <= max_hand_size { Int(@cards[at - 1].1) + lowest } else { @all_fixed_slot }
+  if 0 < at <= max_subset_size { Int(@cards[at - 1].1) + lowest } else { @all_fixed_slot }
 }
 
 pub fn Splits.new(deck: Deck) -> Splits { Splits { numbers: deck.numbers } }

@@ -5,7 +5,7 @@
 part proofs/sums
 
 import ./bits { has_number, is_set }
-import ./deck { Deck, Run, max_hand_size }
+import ./deck { Deck, Run, max_subset_size }
 import ./rules { Value }
 import ./lanes { Number, lane_has, lane_words, largest_number }
 import ./signed_sums { sums_to }
@@ -20,7 +20,7 @@ pub type Lanes = [u64; word_count]
 type Signed = [u64; 2 * zero_word]
 
 // This has room for the sum of any cards, and for a shift to read past that.
-const zero_word = lane_words * max_hand_size + 4
+const zero_word = lane_words * max_subset_size + 4
 
 // Each has 0, for taking no cards. So they can't tell whether 0 can be made.
 data Totals {
@@ -45,7 +45,7 @@ spec fn Totals.are_of(self, cards: [Value], lower_count: Int, subtracts: Bool) -
 }
 
 // `tables[n]` is for a run's cards from position n up, and is shared by all hands that have those.
-pub type SumTables { tables: [Totals; max_hand_size + 1], pub readonly subtracts: Bool }
+pub type SumTables { tables: [Totals; max_subset_size + 1], pub readonly subtracts: Bool }
 
 // It has the tables of the run's cards from this position up.
 pub spec fn SumTables.are_for(self, deck: Deck, run: Run, first: Int) -> Bool {
@@ -69,7 +69,7 @@ pub fn SumTables.new(subtracts: Bool) -> SumTables {
     by_adding: zero,
   }
 
-  SumTables { tables: [nothing; max_hand_size + 1], subtracts }
+  SumTables { tables: [nothing; max_subset_size + 1], subtracts }
 }
 
 // Rebuilds the tables that have a card which has changed since the last run.

@@ -25,7 +25,7 @@ pub spec fn BlockSearch.is_same_as(self, other: BlockSearch) -> Bool {
 }
 
 spec fn BlockSearch.has_pile(self, pile: Pile) -> Bool {
-  0 < @hand.size <= max_hand_size and 0 < pile < 1 << @hand.size
+  0 < @hand.size <= max_subset_size and 0 < pile < 1 << @hand.size
 }
 
 // The bits are those of the operations that the total can't do without, if it has so few cards.

@@ -18,13 +18,13 @@ spec fn are_kinds(numbers: [Value], copies: [Int], cards: [Value], dealt: Int) -
 spec fn with_copies(lower: Ways, size: Int, copies: Int) -> Int {
   decreases size
 
-  if size < 0 or size > max_hand_size or copies < 0 { return 0 }
+  if size < 0 or size > max_subset_size or copies < 0 { return 0 }
   lower[max(size - copies, 0)..size + 1].sum()
 }
 
 spec fn are_ways(ways: [Ways], copies: [Int], hand_size: Int) -> Bool {
   ways.size == copies.size + 1
-    and hand_size <= max_hand_size
+    and hand_size <= max_subset_size
     and (every size in 0..=hand_size { ways[0][size] == Int(size == 0) })
     and every kind in 0..copies.size {
       every size in 0..=hand_size {
@@ -40,7 +40,7 @@ spec fn are_lowest(
   ways: [Ways],
   cards: [Value],
 ) -> Bool {
-  count <= min(cards.size, max_hand_size)
+  count <= min(cards.size, max_subset_size)
     and ways.size == numbers.size + 1
     and every at in 0..count {
       lowest[at] < numbers.size
@@ -50,7 +50,7 @@ spec fn are_lowest(
 }
 
 spec fn are_first_slots(first_slots: Ways, counts: Ways, hand_size: Int) -> Bool {
-  hand_size <= max_hand_size
+  hand_size <= max_subset_size
     and first_slots[0] == 0
     and first_slots[1] == spare_slots
     and every size in 1..hand_size {
@@ -67,7 +67,7 @@ pub spec fn Deck.kind_of(self, card: Value) -> Int {
 }
 
 spec fn Deck.ways_below(self, kind: Int, size: Int) -> Int {
-  if 0 <= kind < @ways.size and 0 <= size <= max_hand_size { @ways[kind][size] } else { 0 }
+  if 0 <= kind < @ways.size and 0 <= size <= max_subset_size { @ways[kind][size] } else { 0 }
 }
 
 spec fn Deck.ways_with(self, kind: Int, size: Int, copies: Int) -> Int {

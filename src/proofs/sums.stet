@@ -147,7 +147,7 @@ proof fn table_has_sums(
 ) {
   require above.are_of(others, at + 1, subtracts),
     table.are_joined(above, card, first, end, subtracts)
-  require 0 < at < max_hand_size, first <= zero_word - 2 * at, zero_word + 2 * (at + 1) <= end
+  require 0 < at < max_subset_size, first <= zero_word - 2 * at, zero_word + 2 * (at + 1) <= end
   claim table.are_of([card] + others, at, subtracts)
 
   cards = [card] + others
