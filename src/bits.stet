@@ -77,20 +77,6 @@ pub proof fn lowest_bit(a: u64) {
   }
 }
 
-pub proof fn highest_bit(a: u64) {
-  require a != 0
-  claim is_set(a, a.bit_width() - 1)
-  claim every k in 0..64 {
-    if is_set(a, k) { k < a.bit_width() }
-  }
-}
-
-pub proof fn bits_of_constants(k: Int) {
-  claim not is_set(0, k)
-  claim is_set(1, k) == (k == 0)
-  claim is_set(~u64(0), k) == (0 <= k < 64)
-}
-
 // If a row has no number outside a range, its bits count those inside.
 pub proof fn count_of_numbers(words: [u64], low: Int, end: Int) {
   require 0 <= low <= end
@@ -145,36 +131,10 @@ pub proof fn bits_of_loaded_word(bytes: [u8], at: Int) {
   }
 }
 
-pub proof fn bit_of_byte(word: u64, byte: Int, bit: Int) {
-  require 0 <= byte < 8, 0 <= bit < 8
-  claim has_bit(byte_of(word, byte), bit) == is_set(word, 8 * byte + bit)
-  claim has_bit(u8.wrap(word >> (8 * byte)), bit) == is_set(word, 8 * byte + bit)
-}
-
-pub proof fn bytes_meet(a: u8, b: u8) {
-  claim (a & b != 0) == any bit in 0..8 { has_bit(a, bit) and has_bit(b, bit) }
-}
-
-pub proof fn bits_of_intersection32(a: u32, b: u32) {
-  claim every k in 0..32 { has_bit32(a & b, k) == (has_bit32(a, k) and has_bit32(b, k)) }
-}
-
 pub proof fn lowest_bit32(a: u32) {
   require a != 0
   claim has_bit32(a, a.trailing_zeros())
   claim every k in 0..32 {
     has_bit32(a & (a - 1), k) == (has_bit32(a, k) and k != a.trailing_zeros())
   }
-}
-
-pub proof fn one_more_bit32(word: u32, at: Int, is_on: Bool) {
-  require 0 <= at < 32
-  claim every k in 0..32 {
-    has_bit32(word | (u32(is_on) << at), k) == (has_bit32(word, k) or is_on and k == at)
-  }
-}
-
-pub proof fn bit_of_half(word: u64, half: Int, bit: Int) {
-  require 0 <= half < 2, 0 <= bit < 32
-  claim has_bit32(u32.wrap(word >> (32 * half)), bit) == is_set(word, 32 * half + bit)
 }

@@ -174,14 +174,6 @@ proof fn bits_with_one_more(lower: Pick, top: Int, whole: Pick) {
   } by bits
 }
 
-pub proof fn one_more_bit(mask: Pick, at: Int, is_set: Bool) {
-  require 0 <= at < 8
-  claim 0 <= mask | (Int(is_set) << at) < 256
-  claim every k in 0..8 {
-    is_picked(mask | (Int(is_set) << at), k) == (is_picked(mask, k) or is_set and k == at)
-  } by bits
-}
-
 pub proof fn whole_row(cards: [Value]) {
   require cards.size <= 8
   claim picked(cards, (1 << cards.size) - 1) == cards

@@ -89,17 +89,6 @@ pub proof fn more_cards_make_more(pile: Cards, hand: Cards, total: Int, rules: R
   within_the_hand(hand, pile.size, total, rules)
 }
 
-pub proof fn totals_are_within(pile: [Value], total: Int, rules: Rules) {
-  require is_within(pile, rules.limit), can_make(pile, total, rules)
-  claim 0 <= total <= rules.limit
-
-  prove every used: Cards {
-    if is_part_of(used, pile) and all_make(used, total, rules) { total <= rules.limit }
-  } by {
-    if used.size == 1 { prove used.count_of(used[0]) > 0 and pile.has(used[0]) }
-  }
-}
-
 pub proof fn parts_are_within(pile: [Value], hand: [Value], limit: Int) {
   require is_part_of(pile, hand), is_within(hand, limit)
   claim is_within(pile, limit)
