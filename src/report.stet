@@ -11,9 +11,19 @@ import ./survey { Survey, Tally }
 import ./times_tables { largest_multiplier }
 import ./topic { Topic }
 
+// The columns of an answer page. `solve` has just one hand, so it leaves out the cards.
+table Column | heading: Str {
+  cards      | "Cards"
+  target     | "Target"
+  grade      | "Grade"
+  needs      | "Needs"
+  answer     | "Answer"
+}
+
 pub fn solutions(found: Solutions, as_sentences: Bool) -> Text {
   Solutions { puzzles, impossible } = found
-  rows = [answer_headings] + puzzles.map(puzzle => answer_cells(puzzle, as_sentences))
+  headings = [Column.target, :grade, :needs, :answer].map(column => "{column.heading}")
+  rows = [headings] + puzzles.map(puzzle => answer_cells(puzzle, as_sentences))
   var text = if puzzles.is_empty() { "" } else { unicode.format_table(rows, [:right]) }
   if not impossible.is_empty() {
     text.add("Can't be made: {impossible.map(run => "{run}").join(", ")}\n")
@@ -38,7 +48,9 @@ pub fn rankings(survey: Survey, lesson: Lesson) -> Text {
     + unicode.format_table(rows, [:left, :right, :right, :right, :right])
 }
 
-// Passes the question page and then the answer page to `write`, a piece at a time.
+// Passes the question page and then the answer page to `write`, a piece at a time. The answers line
+// up as `unicode.format_table` would have them, but that holds every cell at once and uses one
+// core, which would be much of a long sheet's time and memory.
 pub fn worksheet<E>(
   puzzles: [Puzzle],
   lesson: Lesson,
@@ -48,59 +60,62 @@ pub fn worksheet<E>(
 ) {
   require puzzles.size > 0
 
-  columns = Columns.of(puzzles)
-  var pieces = List<Text>.filled(8, "")
+  widths = Widths.of(puzzles)
   write(instructions(lesson))
-  for first in 0..puzzles.size by pieces.size * piece_size {
-    lay_out(edit pieces, puzzles, first, (edit text, number, puzzle) => {
-      add_question(edit text, columns, number, puzzle, lesson.taught)
-    })
+  write_page(puzzles, write, (edit text, number, puzzle) => {
+    add_question(edit text, widths, number, puzzle, lesson.taught)
+  })
 
-    for piece in pieces { write(piece) }
-  }
-
-  write(answer_heading(columns, seed))
-  for first in 0..puzzles.size by pieces.size * piece_size {
-    lay_out(edit pieces, puzzles, first, (edit text, number, puzzle) => {
-      add_answer(edit text, columns, number, puzzle, as_sentences)
-    })
-
-    for piece in pieces { write(piece) }
-  }
+  write(answer_page_top(widths, seed))
+  write_page(puzzles, write, (edit text, number, puzzle) => {
+    add_answer(edit text, widths, number, puzzle, as_sentences)
+  })
 }
 
+// The cores lay out this many pieces at a time, each of this many puzzles.
+const piece_count = 8
 const piece_size = 256
 
-// Has the cores fill the pieces with the lines of the puzzles from `first` on.
-inline fn lay_out(
-  edit pieces: [Text],
+// Writes the lines that `add` gives for each puzzle and its number.
+inline fn write_page<E>(
   puzzles: [Puzzle],
-  first: Int,
+  write: fn([u8]) fails E,
   add: pure fn(edit Text, Int, Puzzle),
 ) {
-  for edit piece in pieces { piece.clear() }
-  pieces.first_items((puzzles.size - first).ceil_div(piece_size))
-    .parallel_each((at, edit piece) => {
-      start = first + at * piece_size
-      for offset, puzzle in puzzles[start..].first_items(piece_size) {
-        add(edit piece, start + offset + 1, puzzle)
-      }
-    })
+  var pieces = List<Text>.filled(piece_count, "")
+  for first in 0..puzzles.size by piece_count * piece_size {
+    for edit piece in pieces { piece.clear() }
+    pieces.first_items((puzzles.size - first).ceil_div(piece_size))
+      .parallel_each((at, edit piece) => {
+        start = first + at * piece_size
+        for offset, puzzle in puzzles[start..].first_items(piece_size) {
+          add(edit piece, start + offset + 1, puzzle)
+        }
+      })
+
+    for piece in pieces { write(piece) }
+  }
 }
 
 // The widths of a sheet's columns, which are at least those of their headings.
-data Columns { number: Int, cards: Int = 5, target: Int = 6, grade: Int = 5, needs: Int = 5 }
+data Widths {
+  number: Int,
+  cards: Int = Column.cards.heading.size,
+  target: Int = Column.target.heading.size,
+  grade: Int = Column.grade.heading.size,
+  needs: Int = Column.needs.heading.size,
+}
 
-fn Columns.of(puzzles: [Puzzle]) -> Columns {
-  var columns = Columns { number: digit_count(puzzles.size) }
+fn Widths.of(puzzles: [Puzzle]) -> Widths {
+  var widths = Widths { number: digit_count(puzzles.size) }
   for puzzle in puzzles {
-    columns.cards = max(columns.cards, cards_width(puzzle))
-    columns.target = max(columns.target, digit_count(puzzle.answer.target))
-    columns.grade = max(columns.grade, grade_name(puzzle).size)
-    columns.needs = max(columns.needs, needs_width(puzzle))
+    widths.cards = max(widths.cards, cards_width(puzzle))
+    widths.target = max(widths.target, digit_count(puzzle.answer.target))
+    widths.grade = max(widths.grade, grade_name(puzzle).size)
+    widths.needs = max(widths.needs, needs_width(puzzle))
   }
 
-  columns
+  widths
 }
 
 // This has to tell children every rule that the answers and labels are judged by.
@@ -123,8 +138,8 @@ fn instructions(lesson: Lesson) -> Text {
 }
 
 // Children only see what's being taught, since the rest would give too much away.
-fn add_question(edit text: Text, columns: Columns, number: Int, puzzle: Puzzle, taught: Topic?) {
-  text.add("\n{spaces(columns.number - digit_count(number))}{number}. ")
+fn add_question(edit text: Text, widths: Widths, number: Int, puzzle: Puzzle, taught: Topic?) {
+  text.add("\n{spaces(widths.number - digit_count(number))}{number}. ")
   text.add("Make {puzzle.answer.target} from")
   for card in puzzle.answer.hand { text.add(" [{card}]") }
   text.add("   ({grade_name(puzzle)}")
@@ -133,7 +148,7 @@ fn add_question(edit text: Text, columns: Columns, number: Int, puzzle: Puzzle, 
     add_topic(edit text, topic, operation => operation.symbol)
   }
 
-  text.add(")\n\n{spaces(columns.number + 2)}{writing_line}\n")
+  text.add(")\n\n{spaces(widths.number + 2)}{writing_line}\n")
 }
 
 inline fn add_topic(edit text: Text, topic: Topic, name_of: pure fn(Operation) -> Str) {
@@ -148,23 +163,30 @@ inline fn add_topic(edit text: Text, topic: Topic, name_of: pure fn(Operation) -
 
 const writing_line = "_".repeat(64)
 
-fn answer_heading(columns: Columns, seed: u32) -> Text {
+fn answer_page_top(widths: Widths, seed: u32) -> Text {
+  headings = [
+    " ".repeat(widths.number + 1),
+    Column.cards.heading.pad_end(widths.cards),
+    Column.target.heading.pad_start(widths.target),
+    Column.grade.heading.pad_end(widths.grade),
+    Column.needs.heading.pad_end(widths.needs),
+    "{Column.answer.heading}",
+  ]
+
   "\u{c}\nAnswers (seed {seed})\n"
     + "Each uses as few cards as possible. Other answers may be right too.\n\n"
-    + "{spaces(columns.number + 1)}  {"Cards".pad_end(columns.cards)}"
-    + "  {"Target".pad_start(columns.target)}  {"Grade".pad_end(columns.grade)}"
-    + "  {"Needs".pad_end(columns.needs)}  Answer\n"
+    + "{headings.join("  ")}\n"
 }
 
-fn add_answer(edit text: Text, columns: Columns, number: Int, puzzle: Puzzle, as_sentence: Bool) {
-  text.add("{spaces(columns.number - digit_count(number))}{number}. ")
+fn add_answer(edit text: Text, widths: Widths, number: Int, puzzle: Puzzle, as_sentence: Bool) {
+  text.add("{spaces(widths.number - digit_count(number))}{number}. ")
   for card in puzzle.answer.hand { text.add(" {card}") }
   target = puzzle.answer.target
-  for _ in cards_width(puzzle)..columns.cards { text.push(' ') }
-  text.add("{spaces(2 + columns.target - digit_count(target))}{target}  ")
-  text.add("{grade_name(puzzle)}{spaces(columns.grade - grade_name(puzzle).size)} ")
+  for _ in cards_width(puzzle)..widths.cards { text.push(' ') }
+  text.add("{spaces(2 + widths.target - digit_count(target))}{target}  ")
+  text.add("{grade_name(puzzle)}{spaces(widths.grade - grade_name(puzzle).size)} ")
   for operation in puzzle.needs { text.add(" {operation.symbol}") }
-  text.add(spaces(columns.needs - needs_width(puzzle) + 2))
+  text.add(spaces(widths.needs - needs_width(puzzle) + 2))
   add_working(edit text, puzzle.answer, as_sentence)
   text.push('\n')
 }
@@ -204,8 +226,6 @@ pub fn gave_up(found: Int, wanted: Int) -> Text {
   "gave up after finding {found} of the {wanted} puzzles; there may be more"
     + " (widen the lesson, or see --keep-looking)"
 }
-
-const answer_headings: List<Text> = ["Target", "Grade", "Needs", "Answer"]
 
 fn answer_cells(puzzle: Puzzle, as_sentence: Bool) -> List<Text> {
   var working = ""

@@ -7,7 +7,8 @@ import ./times_tables { TimesTable }
 
 // Builds both pages whole, and leaves the columns to the library.
 fn plain_worksheet(puzzles: [Puzzle], lesson: Lesson, seed: u32, as_sentences: Bool) -> Text {
-  var text = instructions(lesson), rows: List<List<Text>> = [["", "Cards"] + answer_headings]
+  var text = instructions(lesson)
+  var rows: List<List<Text>> = [["", "Cards", "Target", "Grade", "Needs", "Answer"]]
   width = "{puzzles.size}".size
   for at, puzzle in puzzles {
     cards = puzzle.answer.hand.map(card => "[{card}]").join(" ")
@@ -53,7 +54,7 @@ test "a sheet of many pieces lines up its narrow and wide rows" {
 
   var setter = Setter(lesson.rules)
   kinds = lesson_puzzles(lesson) + setter.puzzles([2, 3], lesson.targets)
-  count = each(1, piece_size, 8 * piece_size + 1)
+  count = each(1, piece_size, piece_count * piece_size + 1)
   expect_plain_layout(List.filled_by(count, at => kinds[at % kinds.size]), lesson)
 }
 
