@@ -1,5 +1,5 @@
-// Marks a printed sentence against the printed steps that it replaces. It's written from the
-// ticket's words, works on text, and calls none of the program's code.
+// Marks a printed sentence against the printed steps that it replaces. It's written from the rules
+// for sentences in README.md and NOTES.md, works on text, and calls none of the program's code.
 import /src/rules { Rules, Value }
 import ./plain
 
