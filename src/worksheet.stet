@@ -221,6 +221,8 @@ fn Draft.fill(edit self, patience: Int?) {
 fn Draft.deal(edit self) -> Bool {
   hand = @rng.sample(@lesson.deck, @lesson.hand_size).sorted()
   @spent += work.per_dealt_card * hand.size
+
+  // allow(slow-guard): checking that a hand is sorted takes a dozen steps at most.
   @add_from(hand)
 }
 
