@@ -37,7 +37,7 @@ fn Survey.by_lanes(lesson: Lesson, deck: Deck, top: RowCount) -> Survey {
   proved require lesson.rules.times_tables is none
   claim result.is_exact(lesson, top)
 
-  // Without this, the prover takes a minute over the two calls below.
+  // This shortens the prover's search at the two calls below, which is one of its longest.
   prove shortcuts.is_within(deck.all_cards, lesson.rules.limit)
   (tables, without_taught) = parallel.both_complete(
     () => LaneTables(deck, lesson.rules),
